@@ -1,0 +1,39 @@
+# Notes
+
+## Open questions about the spec
+Each has an answer that the app follows today. Say so if one is wrong.
+
+1. **When does an approval "depend on" a trial?** An approval inside the outline rests on the good trials that stood when it was given. It's flagged once those that are left no longer surround its point, even if newer trials do. An engineer's approval outside the outline rests on the nearest good trial that they were shown, and is flagged if that one is withdrawn.
+2. **What is "nearest", when the axes have different units?** Settings are in °C and MPa, and distance is a straight line on which 1 °C counts the same as 1 MPa. The chart draws both at one scale, so the nearest trial also looks nearest. In a tie it's the earlier trial.
+3. **What about a bad trial inside the outline?** It doesn't dent the outline, so a shift lead may still approve there. The screen warns when a bad trial is at least as near to a setting as any good one.
+4. **May someone approve their own request?** No, not even an engineer.
+
+## Rules that must always hold
+- Settings are whole numbers.
+- A mold's outline is the convex hull of its good trials that haven't been withdrawn. A point exactly on it is inside. With one good trial it's a point, and with several in a row it's a line.
+- A shift lead never approves a point outside the current outline, even from an old screen.
+- A request outside the outline waits for an engineer, and shows the nearest good trial.
+- Withdrawing a trial flags every approval that depended on it, in the same change, and no others.
+- Nobody decides their own request, and a technician decides none.
+- Only an engineer adds or edits a mold, or records or withdraws a trial.
+- A trial is never edited or deleted, and one that's withdrawn stays withdrawn.
+- What was requested never changes. A request's history only grows, and each entry is in the name of whoever made it.
+- Nobody sees anything without an invitation. Only an admin sees email addresses.
+
+## Other rules
+| Role | May |
+|-|-|
+| Technician | See every mold, trial and request. Request a setting, and cancel their own request while it waits |
+| Shift lead | Also approve, decline or revoke someone else's request that's inside the outline |
+| Engineer | Also decide those outside it, add and edit molds, and record and withdraw trials |
+| Admin | All that an engineer may. Also invite people, give roles and disable accounts |
+
+- Temperature is from 1 to 600 °C, and pressure from 1 to 600 MPa.
+- No two molds have the same name, whatever its capitals.
+- Whom a request waits for follows the outline as it is now, so a new or withdrawn trial can move it between the shift leads and the engineers.
+- A decision is refused once if the request, or where it lies, has changed since the screen showed it.
+- Declining, revoking, approving outside the outline and withdrawing a trial each need a reason.
+- A flagged approval no longer stands. It's approved again or revoked, by the same rules as a new request.
+- A declined, revoked or canceled request is closed for good.
+- An approval isn't a trial, so it never widens the outline.
+- Nobody can have two open requests for the same setting of one mold.
