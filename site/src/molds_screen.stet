@@ -1,0 +1,57 @@
+// Every mold, and the form that adds one.
+import icons { Icon }
+import widgets/dialog
+import ../../src/account
+import ../../src/molds { MoldCard }
+import ./layout { Field, Shell }
+import ./words
+
+view MoldsScreen() at "/" in Shell {
+  live me = await Server.account.me()
+  live all_molds = await Server.molds.list()
+  var is_adding = false
+
+  <title>"Molds"</title>
+  <header>
+    <h1>"Molds"</h1>
+    if @me.allowed.has(:edit_molds) {
+      <button class="primary" on.click={@is_adding = true}>
+        <Icon name={icons.plus}/>"Add a mold"
+      </button>
+    }
+  </header>
+  if @all_molds.is_empty() {
+    <p class="empty">"No molds yet. An engineer adds them here."</p>
+  }
+  <div class="mold-cards">
+    for mold in @all_molds { <Card mold={mold}/> }
+  </div>
+  if @is_adding { <NewMold on.close={@is_adding = false}/> }
+}
+
+view Card(mold: MoldCard) {
+  <div class="card mold-card">
+    <h3>{mold.details.name}</h3>
+    <p class="muted">{words.part_and_resin(mold.details)}</p>
+  </div>
+}
+
+view NewMold(on.close) {
+  <dialog.Dialog aria-label="New mold" on.close={on.close()}>
+    <form
+      on.submit={
+        _ = await Server.molds.add(form)
+        await on.close()
+      }
+    >
+      <h2>"New mold"</h2>
+      <Field label="Name or number" name="name" required autofocus/>
+      <Field label="Part" name="part"/>
+      <Field label="Resin" name="resin"/>
+      <footer>
+        <button type="button" on.click={on.close()}>"Cancel"</button>
+        <button class="primary">"Add mold"</button>
+      </footer>
+    </form>
+  </dialog.Dialog>
+}

@@ -1,0 +1,33 @@
+// The plant's molds.
+import calls
+import unicode
+import server/backend { Tx, User }
+import ./access
+import ./state { Label, Mold, MoldName, State }
+
+pub data Details { name: MoldName, part: Label, resin: Label }
+
+fn Details.of(mold: Mold) -> Details {
+  Details { name: mold.name, part: mold.part, resin: mold.resin }
+}
+
+pub data MoldCard { key id: Int, details: Details }
+
+export query list(_user: User, db: State) -> List<MoldCard> {
+  db.molds.all().map(row => MoldCard { id: row.key(), details: Details.of(row.value()) })
+}
+
+// Returns the new mold's id.
+export mutation add(_user: User, edit db: State, edit tx: Tx, details: Details) -> Int {
+  access.permit(tx.role, :edit_molds)
+  id = db.molds.size() + 1
+  check_name_is_free(db, details.name, id)
+  db.molds.insert(id, Mold { name: details.name, part: details.part, resin: details.resin })
+  id
+}
+
+fn check_name_is_free(db: State, name: Str, own_id: Int) {
+  if db.molds.find(it => it.name, unicode.name_key(name)) is some((id, _)) and id != own_id {
+    fail calls.invalid("Another mold has that name.", field: "name")
+  }
+}

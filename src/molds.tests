@@ -1,0 +1,36 @@
+import test_tabs { css }
+import server/scenarios { TestClient, anonymous }
+import ./account { signed_in }
+import ./main { play }
+import ./people { invited }
+
+pub fn add_mold(engineer: TestClient, name: Str = "M-1") -> Int {
+  engineer.send(Server.molds.add(Details { name, part: "Cap", resin: "PP" }))
+}
+
+test "an engineer adds a mold, but not a second with its name" with scenarios, test_tabs {
+  play(() => {
+    tab = invited("eva", :engineer).0.open_tab("/")
+    for name in ["M-14", "m-14"] {
+      tab.visit("/")
+      tab.click("Add a mold")
+      tab.type("Name or number", name)
+      tab.click("Add mold")
+    }
+
+    expect tab.is_visible("Another mold has that name.")
+    tab.click("Cancel")
+    expect tab.texts(css(".mold-card h3")) == ["M-14"]
+  })
+}
+
+test "only an engineer adds a mold, and a visitor sees none" with scenarios, test_tabs {
+  play(() => {
+    _ = add_mold(signed_in("admin"))
+    (person, _) = invited("pat", each(:technician, :shift_lead))
+    expect not person.open_tab("/").is_visible("Add a mold")
+    expect add_mold(person, "M-2") fails e
+      and e.message == "Only an engineer can add or edit a mold."
+    expect anonymous().send(Server.molds.list()) fails e and e.kind is :signed_out
+  })
+}
