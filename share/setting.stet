@@ -14,6 +14,12 @@ pub fn Setting.new(temperature: Celsius, pressure: Megapascals) -> Setting {
 
 pub fn Setting.text(self) -> Text { "{@temperature} °C, {@pressure} MPa" }
 
+// One degree counts as much as one megapascal, as it does on the chart.
+pub fn Setting.distance_squared(self, other: Setting) -> Int {
+  (across, up) = (other.temperature - @temperature, other.pressure - @pressure)
+  across * across + up * up
+}
+
 // For someone who stands at `from` and faces `toward`, this is positive if `other` is to their
 // left, negative if it's to their right, and zero if the three are in line.
 pub fn turn(from: Setting, toward: Setting, other: Setting) -> Int {

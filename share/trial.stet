@@ -1,0 +1,79 @@
+// A mold's trials, and where a setting lies among them. Everyone at the plant may read all of a
+// trial. Trials are only ever added at the end of their list, so each is known by its position.
+import ./outline
+import ./setting { Setting }
+import ./signature { Signature }
+
+pub table Outcome | label: Str {
+  good            | "Good parts"
+  short_shot      | "Short shot"
+  flash           | "Flash"
+  sink_marks      | "Sink marks"
+  burn_marks      | "Burn marks"
+  warping         | "Warping"
+  other_defect    | "Other defect"
+}
+
+pub data Trial {
+  setting: Setting,
+  outcome: Outcome,
+  recorded: Signature,
+  withdrawn: Signature? = none,
+}
+
+pub fn trial_name(position: Int) -> Text { "T{position + 1}" }
+
+// Whether this is one of the trials that the outline goes around.
+pub fn Trial.counts(self) -> Bool { @outcome is :good and @withdrawn is none }
+
+pub fn good_settings(trials: [Trial]) -> List<Setting> {
+  claim every setting: Setting {
+    result.has(setting)
+      == trials.any(it => it.setting == setting and it.outcome is :good and it.withdrawn is none)
+  }
+
+  trials.filter(trial => trial.counts()).map(trial => trial.setting)
+}
+
+// A setting that's outside has the position of the nearest good trial, unless there's none yet.
+pub type Placement = inside | outside(nearest: Size) | untried
+
+pub fn place(trials: [Trial], setting: Setting) -> Placement {
+  claim (result is :inside) == outline.is_inside(good_settings(trials), setting)
+  claim if result is :outside(nearest) { nearest_good(trials, setting) == nearest }
+  claim if result is :untried { not trials.any(trial => trial.counts()) }
+
+  if outline.is_inside(good_settings(trials), setting) { return :inside }
+  :outside(nearest_good(trials, setting) else return :untried)
+}
+
+// Of two that are equally near, this gives the earlier.
+pub fn nearest_good(trials: [Trial], setting: Setting) -> Size? {
+  claim (result is none) == not trials.any(trial => trial.counts())
+  claim if result is some(nearest) {
+    nearest < trials.size and trials[nearest].counts() and every other in trials {
+      if other.counts() {
+        trials[nearest].setting.distance_squared(setting) <= other.setting.distance_squared(setting)
+      }
+    }
+  }
+
+  nearest_where(trials, setting, trial => trial.counts())
+}
+
+// A bad trial doesn't dent the outline. But if one is as near as any good trial, people should
+// know.
+pub fn bad_neighbor(trials: [Trial], setting: Setting) -> Size? {
+  bad = try nearest_where(trials, setting, it => it.outcome is not :good and it.withdrawn is none)
+  good = nearest_good(trials, setting) else return bad
+  is_as_near =
+    trials[bad].setting.distance_squared(setting) <= trials[good].setting.distance_squared(setting)
+  if is_as_near { bad } else { none }
+}
+
+fn nearest_where(trials: [Trial], setting: Setting, is_wanted: fn(Trial) -> Bool) -> Size? {
+  positions = List.filled_by(trials.size, position => position)
+  positions
+    .filter(position => is_wanted(trials[position]))
+    .min_by(position => trials[position].setting.distance_squared(setting))
+}
