@@ -18,3 +18,8 @@ fieldset[name=code] { display: contents }
 .mold-cards { display: grid; grid-template-columns: repeat(auto-fill, minmax(15rem, 1fr)); gap: 1rem }
 .mold-card { display: grid; gap: .25rem; align-content: start; color: inherit; text-decoration: none }
 .mold-card:hover { border-color: var(--ring) }
+
+.workbench { display: grid; grid-template-columns: minmax(0, 1fr) 22rem; gap: 1.5rem; align-items: start }
+.pair { display: grid; grid-template-columns: 1fr 1fr; gap: .75rem }
+.pair input { width: 100%; min-width: 0 }
+@media (max-width: 60rem) { .workbench { grid-template-columns: minmax(0, 1fr) } }

@@ -5,6 +5,7 @@ import ./roles { Role }
 
 pub table Action | least: Role | refusal: Str {
   edit_molds     | :engineer   | "Only an engineer can add or edit a mold."
+  keep_trials    | :engineer   | "Only an engineer can record or withdraw a trial."
   manage_people  | :admin      | "Only an admin can manage people."
 }
 

@@ -13,6 +13,7 @@ test "each route keeps users apart" with scenarios {
     :shared("/_calls/account/join"),
     :shared("/_calls/reset/*"),
     :shared("/_calls/molds/*"),
+    :shared("/_calls/trials/*"),
   ])
 }
 
@@ -33,7 +34,8 @@ test "only an admin can tell what someone's email address is" with scenarios {
 
 // What each role may not use. What it may use follows `except`, so a route that's added later is
 // refused until it's listed.
-const above_shift_leads = "/_calls/molds/* except /_calls/molds/list"
+const above_shift_leads =
+  "/_calls/molds/* /_calls/trials/* except /_calls/molds/list /_calls/molds/one"
 
 // This is called for each of two users, on one server. If the test can't make an export work, it
 // prints a line to add here, and a release waits for that.

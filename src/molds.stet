@@ -1,7 +1,8 @@
 // The plant's molds.
-import calls
+import calls { Edit }
 import unicode
 import server/backend { Tx, User }
+import ../share/trial { Trial }
 import ./access
 import ./state { Label, Mold, MoldName, State }
 
@@ -17,6 +18,13 @@ export query list(_user: User, db: State) -> List<MoldCard> {
   db.molds.all().map(row => MoldCard { id: row.key(), details: Details.of(row.value()) })
 }
 
+pub data MoldPage { key id: Int, details: Details, trials: List<Trial> }
+
+export query one(_user: User, db: State, id: Int) -> MoldPage {
+  mold = db.mold(id)
+  MoldPage { id, details: Details.of(mold), trials: mold.trials }
+}
+
 // Returns the new mold's id.
 export mutation add(_user: User, edit db: State, edit tx: Tx, details: Details) -> Int {
   access.permit(tx.role, :edit_molds)
@@ -24,6 +32,21 @@ export mutation add(_user: User, edit db: State, edit tx: Tx, details: Details) 
   check_name_is_free(db, details.name, id)
   db.molds.insert(id, Mold { name: details.name, part: details.part, resin: details.resin })
   id
+}
+
+export mutation update(
+  _user: User,
+  edit db: State,
+  edit tx: Tx,
+  id: Int,
+  change: Edit<Details>,
+) -> Details {
+  access.permit(tx.role, :edit_molds)
+  mold = db.mold(id)
+  details = change.over(Details.of(mold))
+  check_name_is_free(db, details.name, id)
+  db.molds.put(id, Mold { ..mold, name: details.name, part: details.part, resin: details.resin })
+  details
 }
 
 fn check_name_is_free(db: State, name: Str, own_id: Int) {

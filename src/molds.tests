@@ -3,6 +3,7 @@ import server/scenarios { TestClient, anonymous }
 import ./account { signed_in }
 import ./main { play }
 import ./people { invited }
+import ./trials { add_triangle }
 
 pub fn add_mold(engineer: TestClient, name: Str = "M-1") -> Int {
   engineer.send(Server.molds.add(Details { name, part: "Cap", resin: "PP" }))
@@ -32,5 +33,22 @@ test "only an engineer adds a mold, and a visitor sees none" with scenarios, tes
     expect add_mold(person, "M-2") fails e
       and e.message == "Only an engineer can add or edit a mold."
     expect anonymous().send(Server.molds.list()) fails e and e.kind is :signed_out
+  })
+}
+
+test "an edit keeps a mold's trials, and doesn't undo someone else's" with scenarios, test_tabs {
+  play(() => {
+    (admin, (eva, _)) = (signed_in("admin"), invited("eva", :engineer))
+    id = add_triangle(admin)
+    (first, second) = (admin.open_tab("/molds/{id}"), eva.open_tab("/molds/{id}"))
+    for (tab, part) in [(first, "Lid"), (second, "Cup")] {
+      tab.click("Edit")
+      tab.type("Part", part)
+    }
+
+    first.click("Save")
+    second.click("Save")
+    expect second.has_text(css("dialog"), "This changed to “Lid”")
+    expect first.is_visible("Lid · PP") and admin.send(Server.molds.one(id)).trials.size == 3
   })
 }

@@ -1,10 +1,14 @@
 // What the server saves, and the rules that it follows. Rows are held in memory, and each change is
 // synced to a log on disk before the reply is sent.
+import calls
 import unicode
 import server/members
 import server/saved_state
 import server/store
+import ../share/signature { Note, Signature }
+import ../share/trial { Trial }
 import ./roles { Role }
+import ./rules
 
 // A form shows the message that follows each `where`.
 pub type UserName = Text
@@ -15,7 +19,7 @@ pub type MoldName = Text
 
 pub type Label = Text where it.char_count() <= 80, "Keep this to 80 characters."
 
-pub data Mold { name: MoldName, part: Label, resin: Label }
+pub data Mold { name: MoldName, part: Label, resin: Label, trials: List<Trial> = [] }
 
 pub data MoldIndexes { name: store.Index<Text> }
 
@@ -32,6 +36,15 @@ pub type State {
 }
 
 pub State is store.Tables
+
+pub fn State.mold(self, id: Int) -> Mold {
+  @molds.get(id) else fail calls.not_found("There's no such mold.")
+}
+
+// Signs something in the caller's name.
+pub fn State.sign(self, tx: saved_state.Tx, note: Note) -> Signature {
+  Signature { user_id: tx.user_id, name: @names.get(tx.user_id) else "", at: tx.now, note }
+}
 
 pub const database = saved_state.Database<State>.new()
 
@@ -64,5 +77,13 @@ pub State is saved_state.Stored {
     by_engineer = molds.all_changes(before.molds, (_, _, _) => is_engineer)
     kept_by_engineer = tx.keeps_rule("only an engineer can change a mold", by_engineer)
     proved require kept_by_engineer
+
+    trials_stay = molds.all_changes(before.molds, (_, old_mold, new_mold) => {
+      mold = new_mold else return false
+      rules.keeps_trials(old_mold?.trials else [], mold.trials, tx)
+    })
+
+    kept_trials = tx.keeps_rule("a trial is signed, and is never edited or deleted", trials_stay)
+    proved require kept_trials
   }
 }

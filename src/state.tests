@@ -1,9 +1,16 @@
 // These tests break each rule in `State.rules` on purpose. The mutations never do, so nothing else
 // would notice if a rule were weakened or removed.
 
+import ../share/setting { Setting }
+import ../share/trial { signed, tried }
+
+fn mold_with(trials: List<Trial>) -> Mold { Mold { name: "M-1", part: "", resin: "", trials } }
+
+fn line() -> List<Trial> { [tried(Setting(200, 60)), tried(Setting(240, 60))] }
+
 fn plant() -> State {
   var db = State {}
-  db.molds.insert(1, Mold { name: "M-1", part: "", resin: "" })
+  db.molds.insert(1, mold_with(line()))
   db
 }
 
@@ -23,7 +30,22 @@ test "only an admin can set someone else's name" {
 }
 
 test "only an engineer can change a mold" {
-  (id, mold) = (each(1, 2), Mold { name: "M-2", part: "", resin: "" })
+  (id, mold) = (each(1, 2), Mold { ..mold_with(line()), name: "M-2" })
   expect broken_rule("eva", :engineer, db => db.molds.put(id, mold)) == ""
   expect broken_rule("lee", :shift_lead, db => db.molds.put(id, mold)).contains("only an engineer")
+}
+
+fn rule_against_trials(trials: List<Trial>) -> Text {
+  broken_rule("eva", :engineer, db => db.molds.put(1, mold_with(trials)))
+}
+
+test "a trial is signed, and is never edited or deleted" {
+  (first, new) = (copy line()[0], tried(Setting(220, 90)))
+  expect rule_against_trials(line() + [new]) == ""
+
+  forged = Trial { ..new, recorded: signed("ed") }
+  expect rule_against_trials(line() + [forged]).contains("a trial is signed")
+  expect rule_against_trials([first, new]).contains("never edited")
+  expect rule_against_trials([first]).contains("never edited")
+  expect broken_rule("eva", :engineer, db => db.molds.remove(1)).contains("never edited")
 }

@@ -4,6 +4,7 @@ import calls { CallError }
 import site
 import ./layout { Plain }
 import ./account_screen
+import ./mold_screen
 import ./molds_screen
 import ./people_screen
 import ./reset_screens

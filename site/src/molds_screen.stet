@@ -1,9 +1,9 @@
-// Every mold, and the form that adds one.
+// Every mold.
 import icons { Icon }
-import widgets/dialog
 import ../../src/account
 import ../../src/molds { MoldCard }
 import ./layout { Field, Shell }
+import ./mold_forms { NewMold }
 import ./words
 
 view MoldsScreen() at "/" in Shell {
@@ -30,28 +30,8 @@ view MoldsScreen() at "/" in Shell {
 }
 
 view Card(mold: MoldCard) {
-  <div class="card mold-card">
+  <a class="card mold-card" href="/molds/{mold.id}">
     <h3>{mold.details.name}</h3>
     <p class="muted">{words.part_and_resin(mold.details)}</p>
-  </div>
-}
-
-view NewMold(on.close) {
-  <dialog.Dialog aria-label="New mold" on.close={on.close()}>
-    <form
-      on.submit={
-        _ = await Server.molds.add(form)
-        await on.close()
-      }
-    >
-      <h2>"New mold"</h2>
-      <Field label="Name or number" name="name" required autofocus/>
-      <Field label="Part" name="part"/>
-      <Field label="Resin" name="resin"/>
-      <footer>
-        <button type="button" on.click={on.close()}>"Cancel"</button>
-        <button class="primary">"Add mold"</button>
-      </footer>
-    </form>
-  </dialog.Dialog>
+  </a>
 }

@@ -1,0 +1,57 @@
+// The dialogs that add a mold and edit one.
+import editing { Draft }
+import router
+import widgets/dialog
+import ../../src/molds { Details }
+import ./layout { Field }
+
+pub view NewMold(on.close) {
+  var draft = Draft<Details>.blank()
+
+  <dialog.Dialog aria-label="New mold" on.close={on.close()}>
+    <form
+      edits={edit @draft}
+      key={0}
+      on.submit={
+        id = await Server.molds.add(form)
+        router.push("/molds/{id}")
+      }
+    >
+      <h2>"New mold"</h2>
+      <MoldFields mold={edit @draft}/>
+      <footer>
+        <button type="button" on.click={on.close()}>"Cancel"</button>
+        <button class="primary">"Add mold"</button>
+      </footer>
+    </form>
+  </dialog.Dialog>
+}
+
+pub view EditMold(id: Int, details: Details, on.close) {
+  var draft = Draft.of(details)
+
+  <dialog.Dialog aria-label="Edit mold" on.close={on.close()}>
+    <form
+      edits={edit @draft}
+      key={id}
+      on.submit={
+        await Server.molds.update(id, form)
+        await on.close()
+      }
+    >
+      <h2>"Edit mold"</h2>
+      <MoldFields mold={edit @draft}/>
+      <p class="muted">"Its trials stay. To run another resin in it, add it as a new mold."</p>
+      <footer>
+        <button type="button" on.click={on.close()}>"Cancel"</button>
+        <button class="primary">"Save"</button>
+      </footer>
+    </form>
+  </dialog.Dialog>
+}
+
+view MoldFields(edit mold: Draft<Details>) {
+  <Field label="Name or number" value={edit @mold.name} required autofocus/>
+  <Field label="Part" value={edit @mold.part}/>
+  <Field label="Resin" value={edit @mold.resin}/>
+}

@@ -1,0 +1,96 @@
+import test_tabs { BrowserTab, css }
+import server/scenarios { TestClient, kill, start }
+import ./account { signed_in }
+import ./main { play }
+import ./molds { add_mold }
+import ./people { invited }
+
+pub fn add_trial(engineer: TestClient, mold_id: Int, setting: Setting, outcome: Outcome = :good) {
+  _ = engineer.send(Server.trials.record(mold_id, setting, outcome, ""))
+}
+
+// Adds a mold whose good trials are T1 at (200, 60), T2 at (240, 60) and T3 at (220, 100).
+pub fn add_triangle(engineer: TestClient, name: Str = "M-1") -> Int {
+  id = add_mold(engineer, name)
+  for corner in [Setting(200, 60), Setting(240, 60), Setting(220, 100)] {
+    add_trial(engineer, id, corner)
+  }
+
+  id
+}
+
+pub fn type_setting(tab: BrowserTab, temperature: Str, pressure: Str) {
+  tab.type("Temperature (°C)", temperature)
+  tab.type("Pressure (MPa)", pressure)
+}
+
+// What's in one column of the table that's showing. The first is 1.
+pub fn column(tab: BrowserTab, number: Int) -> List<Text> {
+  tab.texts(css("tbody td:nth-child({number})"))
+}
+
+test "an engineer records a trial, and it's listed first" with scenarios, test_tabs {
+  play(() => {
+    (eva, _) = invited("eva", :engineer)
+    tab = eva.open_tab("/molds/{add_triangle(eva)}")
+    type_setting(tab, "250", "110")
+    tab.type(css("form select"), "flash")
+    tab.type("Note", "Along the parting line")
+    tab.click("Record trial")
+    expect column(tab, 1) == ["T4", "T3", "T2", "T1"]
+    expect column(tab, 2) == ["250", "220", "240", "200"]
+    expect column(tab, 3) == ["110", "100", "60", "60"]
+    expect column(tab, 4) == ["Flash", "Good parts", "Good parts", "Good parts"]
+    expect column(tab, 5)[0] == "Along the parting line" and tab.value("Pressure (MPa)") == ""
+  })
+}
+
+test "a setting has to be a whole number within the limits" with scenarios, test_tabs {
+  play(() => {
+    admin = signed_in("admin")
+    id = add_mold(admin)
+    (wrong, advice) = each(
+      ("220.5", "The two nearest valid values are 220 and 221."),
+      ("0", "greater than or equal to 1."),
+      ("601", "less than or equal to 600."),
+    )
+
+    tab = admin.open_tab("/molds/{id}")
+    type_setting(tab, wrong, "80")
+    tab.type(css("form select"), "good")
+    tab.click("Record trial")
+    expect tab.has_text(css("form"), advice)
+
+    expect post_trial(admin, id, wrong) == 400
+    expect admin.send(Server.molds.one(id)).trials.is_empty()
+    expect post_trial(admin, id, "600") == 200
+  })
+}
+
+fn post_trial(engineer: TestClient, mold_id: Int, temperature: Str) -> Int {
+  setting = "\{\"temperature\":{temperature},\"pressure\":80}"
+  body = "\{\"mold_id\":{mold_id},\"setting\":{setting},\"outcome\":\"good\",\"note\":\"\"}"
+  engineer.post("/_calls/trials/record", body).status()
+}
+
+test "only an engineer records a trial" with scenarios, test_tabs {
+  play(() => {
+    id = add_mold(signed_in("admin"))
+    (person, _) = invited("pat", each(:technician, :shift_lead))
+    expect not person.open_tab("/molds/{id}").is_visible("Record trial")
+    expect add_trial(person, id, Setting(200, 60)) fails e and e.kind is :forbidden
+  })
+}
+
+test "a trial that's sent again after a restart is recorded once" with scenarios {
+  play(() => {
+    admin = signed_in("admin")
+    id = add_mold(admin)
+    same_call = admin.with_header("idempotency-key", "k1")
+    add_trial(same_call, id, Setting(200, 60))
+    kill()
+    start([])
+    add_trial(same_call, id, Setting(200, 60))
+    expect admin.send(Server.molds.one(id)).trials.size == 1
+  })
+}
