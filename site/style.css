@@ -1,4 +1,5 @@
 @import "stet/look";
+@import "./chart.css";
 
 /* The build works out the page's colors from this steel blue. That leaves green, amber and red to say how things stand. */
 @palette { color: #1d5fa8; gray: cool }
@@ -23,3 +24,5 @@ fieldset[name=code] { display: contents }
 .pair { display: grid; grid-template-columns: 1fr 1fr; gap: .75rem }
 .pair input { width: 100%; min-width: 0 }
 @media (max-width: 60rem) { .workbench { grid-template-columns: minmax(0, 1fr) } }
+figure.card { margin: 0; display: grid; gap: .5rem }
+.facts { font-size: .875em }

@@ -2,7 +2,9 @@
 import calls { Edit }
 import unicode
 import server/backend { Tx, User }
-import ../share/trial { Trial }
+import ../share/outline
+import ../share/setting { Setting }
+import ../share/trial { Trial, good_settings }
 import ./access
 import ./state { Label, Mold, MoldName, State }
 
@@ -12,10 +14,15 @@ fn Details.of(mold: Mold) -> Details {
   Details { name: mold.name, part: mold.part, resin: mold.resin }
 }
 
-pub data MoldCard { key id: Int, details: Details }
+pub data MoldCard { key id: Int, details: Details, corners: List<Setting>, good_trials: Int }
+
+fn MoldCard.new(id: Int, mold: Mold) -> MoldCard {
+  good = good_settings(mold.trials)
+  MoldCard { id, details: Details.of(mold), corners: outline.corners(good), good_trials: good.size }
+}
 
 export query list(_user: User, db: State) -> List<MoldCard> {
-  db.molds.all().map(row => MoldCard { id: row.key(), details: Details.of(row.value()) })
+  db.molds.all().map(row => MoldCard(row.key(), row.value()))
 }
 
 pub data MoldPage { key id: Int, details: Details, trials: List<Trial> }

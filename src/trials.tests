@@ -1,5 +1,5 @@
-import test_tabs { BrowserTab, css }
-import server/scenarios { TestClient, kill, start }
+import test_tabs { BrowserTab, css, role }
+import server/scenarios { TestClient, becomes_true, kill, start }
 import ./account { signed_in }
 import ./main { play }
 import ./molds { add_mold }
@@ -92,5 +92,39 @@ test "a trial that's sent again after a restart is recorded once" with scenarios
     start([])
     add_trial(same_call, id, Setting(200, 60))
     expect admin.send(Server.molds.one(id)).trials.size == 1
+  })
+}
+
+// Where an element of the chart is drawn. In the triangle's chart, (220, 80) is at 380 across and
+// 224 down, and each degree or megapascal is 8 long.
+pub fn place_of(tab: BrowserTab, target: Str) -> Text { tab.attribute(target, "transform") else "" }
+
+pub fn drawn_outline(tab: BrowserTab) -> Text {
+  tab.attribute(css(".chart .outline"), "points") else ""
+}
+
+test "the chart plots each trial by its axes, and outlines the good ones"
+    with scenarios, test_tabs {
+  play(() => {
+    admin = signed_in("admin")
+    id = add_triangle(admin)
+    add_trial(admin, id, Setting(220, 70))
+    add_trial(admin, id, Setting(240, 100), :flash)
+    tab = admin.open_tab("/molds/{id}")
+    expect tab.attribute(css(".axes .across", text: "240"), "x") == "540"
+    expect tab.attribute(css(".axes .up", text: "100"), "y") == "64"
+    expect place_of(tab, role(:img, "T4: 220 °C, 70 MPa. Good parts")) == "translate(380.0 304.0)"
+    expect place_of(tab, role(:img, "T5: 240 °C, 100 MPa. Flash")) == "translate(540.0 64.0)"
+    expect tab.count(css(".chart .dot")) == 4 and tab.count(css(".chart .cross")) == 1
+    expect drawn_outline(tab) == "220.0,384.0 540.0,384.0 380.0,64.0"
+
+    // Someone else's trial comes in by itself.
+    add_trial(admin, id, Setting(200, 100))
+    wider = "220.0,384.0 540.0,384.0 380.0,64.0 220.0,64.0"
+    expect becomes_true(15s, () => drawn_outline(tab) == wider)
+
+    tab.click("Molds")
+    expect tab.attribute(css(".thumbnail .outline"), "points") == wider
+    expect tab.is_visible("5 good trials")
   })
 }

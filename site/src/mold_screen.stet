@@ -1,7 +1,9 @@
-// One mold, with its trials.
+// One mold, with its chart and its trials.
 import icons { Icon }
 import ../../src/account
 import ../../src/molds
+import ./chart { Chart, Legend }
+import ./frame { Frame }
 import ./layout { Shell }
 import ./mold_forms { EditMold }
 import ./setting_forms { Entry, TrialForm }
@@ -11,6 +13,7 @@ import ./words
 view MoldScreen(id: Int) at "/molds/{id}" in Shell {
   live me = await Server.account.me()
   live mold = await Server.molds.one(id)
+  live frame = Frame.around(@mold.trials.filter(it => it.withdrawn is none).map(it => it.setting))
   var entry = Entry {}
   var is_editing = false
 
@@ -22,6 +25,15 @@ view MoldScreen(id: Int) at "/molds/{id}" in Shell {
     }
   </header>
   <div class="workbench">
+    <figure class="card">
+      <Chart
+        frame={@frame}
+        trials={@mold.trials}
+        class="pickable"
+        on.pick={@entry = Entry.of(value)}
+      />
+      <Legend/>
+    </figure>
     if @me.allowed.has(:keep_trials) {
       <div class="card stack"><TrialForm mold_id={id} entry={edit @entry}/></div>
     }

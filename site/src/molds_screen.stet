@@ -2,7 +2,9 @@
 import icons { Icon }
 import ../../src/account
 import ../../src/molds { MoldCard }
-import ./layout { Field, Shell }
+import ./chart { Thumbnail }
+import ./frame { Frame }
+import ./layout { Shell }
 import ./mold_forms { NewMold }
 import ./words
 
@@ -31,7 +33,9 @@ view MoldsScreen() at "/" in Shell {
 
 view Card(mold: MoldCard) {
   <a class="card mold-card" href="/molds/{mold.id}">
+    <Thumbnail frame={Frame.around(mold.corners)} corners={mold.corners}/>
     <h3>{mold.details.name}</h3>
     <p class="muted">{words.part_and_resin(mold.details)}</p>
+    <p class="facts">{mold.good_trials.with_noun("good trial", "good trials")}</p>
   </a>
 }

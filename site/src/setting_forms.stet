@@ -8,6 +8,10 @@ import ./layout { Field }
 // A setting while it's being entered.
 pub data Entry { temperature: Celsius? = none, pressure: Megapascals? = none }
 
+pub fn Entry.of(setting: Setting) -> Entry {
+  Entry { temperature: setting.temperature, pressure: setting.pressure }
+}
+
 pub fn Entry.setting(self) -> Setting? { Setting(try @temperature, try @pressure) }
 
 view SettingFields(edit entry: Entry) {

@@ -1,0 +1,28 @@
+/* Each kind of mark has its own shape, so the chart can be read without its colors. */
+.chart { display: block; width: 100%; font-size: 13px; font-variant-numeric: tabular-nums; user-select: none }
+.chart.pickable { cursor: crosshair }
+.chart text { fill: var(--muted-foreground); text-anchor: middle }
+
+.axes rect { fill: var(--muted); stroke: var(--border) }
+.axes line { stroke: var(--border) }
+.axes .up { text-anchor: end; dominant-baseline: central }
+.axes .name { font-weight: 600 }
+
+.outline { fill: var(--success-mark); fill-opacity: .16; stroke: var(--success-mark); stroke-width: 2; stroke-linejoin: round }
+.dot { fill: var(--success); stroke: var(--card); stroke-width: 1.5 }
+.cross { stroke: var(--destructive); stroke-width: 2.5; stroke-linecap: round; pointer-events: bounding-box }
+.chart .trial text { fill: var(--success); font-weight: 600 }
+
+.legend { display: flex; flex-wrap: wrap; justify-content: center; gap: .25rem 1rem; margin: 0; padding: 0; list-style: none; font-size: .8125rem; color: var(--muted-foreground) }
+.legend li { display: flex; align-items: center; gap: .3rem; margin: 0 }
+.legend svg { width: 1.125rem; height: 1.125rem }
+
+.thumbnail { display: block; width: 100%; border-radius: var(--radius); background: var(--muted) }
+.thumbnail .outline { vector-effect: non-scaling-stroke }
+.thumbnail g > * { scale: 2 }
+
+/* The whole drawing shrinks on a phone, so its words and marks start larger. */
+@media (max-width: 40rem) {
+  .chart { font-size: 20px }
+  .chart :is(.dot, .cross) { scale: 1.4 }
+}
