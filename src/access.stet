@@ -1,6 +1,7 @@
 // Who may do what. Everyone who has been invited sees every mold, trial and request, so this is
 // only about changes. Queries ask here too, so the page offers just what the server would allow.
 import calls
+import ../share/request { Request }
 import ./roles { Role }
 
 pub table Action | least: Role | refusal: Str {
@@ -13,4 +14,11 @@ pub fn may(rank: Int, action: Action) -> Bool { rank >= action.least.rank() }
 
 pub fn permit(rank: Int, action: Action) {
   if not may(rank, action) { fail calls.forbidden(action.refusal) }
+}
+
+// Returns why someone may not cancel this request, or none if they may.
+pub fn cancel_refusal(user_id: Str, request: Request) -> Str? {
+  if request.asked.user_id != user_id { return "Only the person who asked can cancel a request." }
+  if request.status() is not :waiting { return "This request is no longer waiting." }
+  none
 }

@@ -14,6 +14,8 @@ test "each route keeps users apart" with scenarios {
     :shared("/_calls/reset/*"),
     :shared("/_calls/molds/*"),
     :shared("/_calls/trials/*"),
+    :shared("/_calls/requests/ask"),
+    :shared("/_calls/requests/on_chart"),
   ])
 }
 

@@ -5,6 +5,7 @@ import ./account
 import ./account_mail
 import ./molds
 import ./people
+import ./requests
 import ./reset
 import ./state { database }
 import ./trials
@@ -21,6 +22,7 @@ pub fn add(edit router: backend.Router) {
   account.add_routes(edit router)
   molds.add_routes(edit router)
   people.add_routes(edit router)
+  requests.add_routes(edit router)
   reset.add_routes(edit router)
   trials.add_routes(edit router)
   backend.add_sign_out(edit router, database)

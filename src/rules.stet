@@ -1,5 +1,6 @@
 // What `State.rules` asks of each row that changes.
 import server/saved_state { Tx }
+import ../share/request { Request }
 import ../share/signature { Signature }
 import ../share/trial { Trial }
 
@@ -20,4 +21,25 @@ pub fn keeps_trials(before: [Trial], after: [Trial], tx: Tx) -> Bool {
   }
 
   true
+}
+
+// Whether this is a new request in the caller's name, or the earlier one with one more step in it.
+pub fn keeps_history(before: Request?, after: Request, tx: Tx) -> Bool {
+  earlier = before else return after.history.is_empty() and is_signed_by_caller(after.asked, tx)
+  step = after.history.last() else return false
+  is_signed_by_caller(step.signature, tx)
+    and (after.mold_id, after.setting, after.asked)
+      == (earlier.mold_id, earlier.setting, earlier.asked)
+    and after.history[..after.history.size - 1] == earlier.history
+}
+
+// Nothing leads out of declined, revoked or canceled.
+pub fn is_in_order(before: Request, after: Request, tx: Tx) -> Bool {
+  match after.status() {
+    :waiting => false
+    :approved(_) => before.is_open()
+    :declined => before.status() is :waiting
+    :revoked => before.status() is :approved(_)
+    :canceled => before.status() is :waiting and before.asked.user_id == tx.user_id
+  }
 }

@@ -5,6 +5,7 @@ import unicode
 import server/members
 import server/saved_state
 import server/store
+import ../share/request { Request }
 import ../share/signature { Note, Signature }
 import ../share/trial { Trial }
 import ./roles { Role }
@@ -27,18 +28,38 @@ pub MoldIndexes is store.Indexes<Int, Mold> {
   fn add_keys(edit self, _id: Int, mold: Mold) { @name.add_unique(unicode.name_key(mold.name)) }
 }
 
+// `mold`, `open` and `approved` are by the mold's id.
+pub data RequestIndexes {
+  mold: store.Index<Int>,
+  open: store.Index<Int>,
+  approved: store.Index<Int>,
+}
+
+pub RequestIndexes is store.Indexes<Int, Request> {
+  fn add_keys(edit self, _id: Int, request: Request) {
+    @mold.add(request.mold_id)
+    if request.is_open() { @open.add(request.mold_id) }
+    if request.status() is :approved(_) { @approved.add(request.mold_id) }
+  }
+}
+
 pub type State {
   // By user id. Show these to others, and not email addresses.
   pub names: store.Table<Text, UserName> = store.Table(),
 
-  // Molds are numbered from 1, and never removed.
+  // Molds and requests are numbered from 1, and never removed.
   pub molds: store.Table<Int, Mold, store.InMemory, MoldIndexes> = store.Table(),
+  pub requests: store.Table<Int, Request, store.InMemory, RequestIndexes> = store.Table(),
 }
 
 pub State is store.Tables
 
 pub fn State.mold(self, id: Int) -> Mold {
   @molds.get(id) else fail calls.not_found("There's no such mold.")
+}
+
+pub fn State.request(self, id: Int) -> Request {
+  @requests.get(id) else fail calls.not_found("There's no such request.")
 }
 
 // Signs something in the caller's name.
@@ -65,7 +86,7 @@ pub State is saved_state.Stored {
   // This runs after every change, whichever mutation, job or sign-up made it. If a rule is broken,
   // nothing is saved. state.tests breaks each one on purpose.
   fn rules(before: State, after: State, edit tx: saved_state.Tx) {
-    State { names, molds } = after
+    State { names, molds, requests } = after
 
     only_own_name = names.all_changes(before.names, (member_id, _, _) => member_id == tx.user_id)
     tx.guard_rule(
@@ -85,5 +106,19 @@ pub State is saved_state.Stored {
 
     kept_trials = tx.keeps_rule("a trial is signed, and is never edited or deleted", trials_stay)
     proved require kept_trials
+
+    history_grows = requests.all_changes(before.requests, (_, old_request, new_request) => {
+      new_request is some(request) and rules.keeps_history(old_request, request, tx)
+    })
+
+    kept_history = tx.keeps_rule("a request only gains steps that are signed", history_grows)
+    proved require kept_history
+
+    in_order = requests.all_changes(before.requests, (_, old_request, new_request) => {
+      rules.is_in_order(old_request else return true, new_request else return true, tx)
+    })
+
+    kept_order = tx.keeps_rule("a request takes its steps in order", in_order)
+    proved require kept_order
   }
 }

@@ -1,6 +1,7 @@
 // These tests break each rule in `State.rules` on purpose. The mutations never do, so nothing else
 // would notice if a rule were weakened or removed.
 
+import ../share/request { Status, Step }
 import ../share/setting { Setting }
 import ../share/trial { signed, tried }
 
@@ -8,9 +9,25 @@ fn mold_with(trials: List<Trial>) -> Mold { Mold { name: "M-1", part: "", resin:
 
 fn line() -> List<Trial> { [tried(Setting(200, 60)), tried(Setting(240, 60))] }
 
+fn asked_by(user_id: Str, setting: Setting) -> Request {
+  Request { mold_id: 1, setting, asked: signed(user_id) }
+}
+
+fn with_step(request: Request, status: Status, user_id: Str) -> Request {
+  Request { ..request, history: request.history + [Step { status, signature: signed(user_id) }] }
+}
+
+// The ids of Tom's requests.
+const inside = 1
+const outside = 2
+const declined = 3
+
 fn plant() -> State {
   var db = State {}
   db.molds.insert(1, mold_with(line()))
+  db.requests.insert(inside, asked_by("tom", Setting(220, 60)))
+  db.requests.insert(outside, asked_by("tom", Setting(200, 61)))
+  db.requests.insert(declined, with_step(asked_by("tom", Setting(220, 60)), :declined, "lee"))
   db
 }
 
@@ -48,4 +65,34 @@ test "a trial is signed, and is never edited or deleted" {
   expect rule_against_trials([first, new]).contains("never edited")
   expect rule_against_trials([first]).contains("never edited")
   expect broken_rule("eva", :engineer, db => db.molds.remove(1)).contains("never edited")
+}
+
+fn rule_against_step(user_id: Str, role: Role, id: Int, status: Status) -> Text {
+  request = plant().requests.get(id) else panic("the plant has it")
+  broken_rule(user_id, role, db => db.requests.put(id, with_step(request, status, user_id)))
+}
+
+test "a request only gains steps that are signed" {
+  toms = asked_by("tom", Setting(220, 60))
+  expect broken_rule("tom", :technician, db => db.requests.put(9, toms)) == ""
+  expect broken_rule("lee", :shift_lead, db => db.requests.put(9, toms)).contains("signed")
+  expect broken_rule("tom", :technician, db => db.requests.remove(inside)).contains("signed")
+
+  (id, forged) = each(
+    (9, with_step(toms, :approved(:outline(2)), "tom")),
+    (inside, with_step(toms, :declined, "lee")),
+    (inside, with_step(asked_by("tom", Setting(221, 60)), :canceled, "tom")),
+    (declined, with_step(toms, :canceled, "tom")),
+  )
+
+  expect broken_rule("tom", :technician, db => db.requests.put(id, forged)).contains("signed")
+}
+
+test "a request takes its steps in order" {
+  expect rule_against_step("tom", :technician, outside, :canceled) == ""
+  expect rule_against_step("eva", :engineer, outside, :canceled).contains("in order")
+  expect rule_against_step("eva", :engineer, inside, :revoked).contains("in order")
+
+  status: Status = each(:waiting, :approved(:outline(2)), :declined, :revoked)
+  expect rule_against_step("eva", :engineer, declined, status).contains("in order")
 }

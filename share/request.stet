@@ -1,0 +1,56 @@
+// A request to run a mold at a setting, and what has become of it. Everyone at the plant may read
+// all of this.
+import ./setting { Setting }
+import ./signature { Signature }
+import ./trial { Placement, Trial, place }
+
+// What an approval rests on. Inside the outline, that's the good ones among the mold's first
+// `trial_count` trials. Outside, it's the nearest good trial, or just the engineer's judgment if
+// there's none.
+pub type Basis = outline(trial_count: Size) | nearest(trial: Size) | judgment
+
+pub fn basis_for(trials: [Trial], setting: Setting) -> Basis {
+  match place(trials, setting) {
+    :inside => :outline(trials.size)
+    :outside(nearest) => :nearest(nearest)
+    :untried => :judgment
+  }
+}
+
+pub type Status = waiting | approved(Basis) | declined | revoked | canceled
+
+pub data Step { status: Status, signature: Signature }
+
+// `history` has what has happened since it was `asked`, oldest first.
+pub data Request { mold_id: Int, setting: Setting, asked: Signature, history: List<Step> = [] }
+
+pub fn request_name(id: Int) -> Text { "R{id}" }
+
+pub fn Request.status(self) -> Status { @history.last()?.status else :waiting }
+
+// Whether someone still has to decide it.
+pub fn Request.is_open(self) -> Bool { @status() is :waiting }
+
+// A status as people see it. Whom a request waits for isn't saved, since it follows the outline.
+pub table Stage  | label: Str                 | tone: Literal {
+  for_shift_lead | "Waiting for a shift lead" | "primary"
+  for_engineer   | "Waiting for an engineer"  | "warning"
+  approved       | "Approved"                 | "success"
+  declined       | "Declined"                 | "closed"
+  revoked        | "Revoked"                  | "closed"
+  canceled       | "Canceled"                 | "closed"
+}
+
+pub fn Request.stage(self, trials: [Trial]) -> Stage {
+  match @status() {
+    :waiting => waiting_stage(place(trials, @setting))
+    :approved(_) => :approved
+    :declined => :declined
+    :revoked => :revoked
+    :canceled => :canceled
+  }
+}
+
+pub fn waiting_stage(placement: Placement) -> Stage {
+  if placement is :inside { :for_shift_lead } else { :for_engineer }
+}

@@ -1,0 +1,73 @@
+// Asking for a setting, and reading what has been asked.
+import calls
+import server/backend { Tx, User }
+import ../share/request { Request, Stage, Step, request_name }
+import ../share/setting { Setting }
+import ../share/signature { Note }
+import ./access
+import ./state { Mold, State }
+
+// A request as a list or a chart shows it.
+pub data Summary {
+  key id: Int,
+  mold_id: Int,
+  mold_name: Text,
+  setting: Setting,
+  stage: Stage,
+  requester: Text,
+  note: Text,
+  asked_at: Moment,
+}
+
+pub fn Summary.new(id: Int, request: Request, mold: Mold) -> Summary {
+  Summary {
+    id,
+    mold_id: request.mold_id,
+    mold_name: mold.name,
+    setting: request.setting,
+    stage: request.stage(mold.trials),
+    requester: request.asked.name,
+    note: request.asked.note,
+    asked_at: request.asked.at,
+  }
+}
+
+// Returns the request's id. Anyone may ask for any setting, inside the outline or not.
+export mutation ask(
+  _user: User,
+  edit db: State,
+  edit tx: Tx,
+  mold_id: Int,
+  setting: Setting,
+  note: Note,
+) -> Int {
+  _ = db.mold(mold_id)
+  for row in db.requests.all_with_key(it => it.open, mold_id) {
+    earlier = row.value()
+    if earlier.asked.user_id == tx.user_id and earlier.setting == setting {
+      fail calls.invalid("You've already asked for that, in {request_name(row.key())}.")
+    }
+  }
+
+  id = db.requests.size() + 1
+  db.requests.insert(id, Request { mold_id, setting, asked: db.sign(tx, note) })
+  id
+}
+
+export mutation cancel(_user: User, edit db: State, edit tx: Tx, id: Int) {
+  var request = db.request(id)
+  if access.cancel_refusal(tx.user_id, request) is some(reason) { fail calls.forbidden(reason) }
+  request.history.push(Step { status: :canceled, signature: db.sign(tx, "") })
+  db.requests.put(id, request)
+}
+
+// How many of a mold's newest approvals are on its chart, beside all of its open requests.
+const charted_approvals = 10
+
+export query on_chart(_user: User, db: State, mold_id: Int) -> List<Summary> {
+  mold = db.mold(mold_id)
+  approved =
+    db.requests.all_with_key(it => it.approved, mold_id).reversed().limit(charted_approvals)
+  open = db.requests.all_with_key(it => it.open, mold_id)
+  (approved.to_list() + open.to_list()).map(((id, request)) => Summary(id, request, mold))
+}
