@@ -11,7 +11,19 @@
 .outline { fill: var(--success-mark); fill-opacity: .16; stroke: var(--success-mark); stroke-width: 2; stroke-linejoin: round }
 .dot { fill: var(--success); stroke: var(--card); stroke-width: 1.5 }
 .cross { stroke: var(--destructive); stroke-width: 2.5; stroke-linecap: round; pointer-events: bounding-box }
-.chart .trial text { fill: var(--success); font-weight: 600 }
+.chart .trial-name { fill: var(--success); font-weight: 600 }
+
+:is(.pin, .halo).primary { color: var(--chart-1) }
+:is(.pin, .halo).warning { color: var(--warning-mark) }
+:is(.pin, .halo).success { color: var(--foreground) }
+:is(.pin, .halo).closed { color: var(--input) }
+.pin { fill: currentColor; stroke: var(--card); stroke-width: 1.5; stroke-linejoin: round }
+.pin.warning { fill: var(--warning-soft); stroke: currentColor; stroke-width: 2.5 }
+.chart .request text { text-anchor: start; fill: var(--foreground); font-weight: 600 }
+.focus, .nearest, .to-nearest { pointer-events: none }
+.halo { fill: currentColor; opacity: .2 }
+.to-nearest { fill: none; stroke: var(--warning-mark); stroke-width: 2; stroke-dasharray: 5 4 }
+.nearest circle { fill: none; stroke: var(--warning-mark); stroke-width: 2 }
 
 .legend { display: flex; flex-wrap: wrap; justify-content: center; gap: .25rem 1rem; margin: 0; padding: 0; list-style: none; font-size: .8125rem; color: var(--muted-foreground) }
 .legend li { display: flex; align-items: center; gap: .3rem; margin: 0 }
@@ -24,5 +36,5 @@
 /* The whole drawing shrinks on a phone, so its words and marks start larger. */
 @media (max-width: 40rem) {
   .chart { font-size: 20px }
-  .chart :is(.dot, .cross) { scale: 1.4 }
+  .chart :is(.dot, .cross, .pin) { scale: 1.4 }
 }

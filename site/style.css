@@ -26,3 +26,21 @@ fieldset[name=code] { display: contents }
 @media (max-width: 60rem) { .workbench { grid-template-columns: minmax(0, 1fr) } }
 figure.card { margin: 0; display: grid; gap: .5rem }
 .facts { font-size: .875em }
+figcaption { font-size: .875em }
+.card h2 { font-size: 1rem }
+.badge.large { font-size: .9375rem; padding: .35rem .8rem }
+
+.verdict { display: grid; grid-template-columns: auto 1fr; gap: .125rem .5rem; align-items: center; padding: .75rem; border-radius: var(--radius) }
+.verdict p { grid-column: 2; margin: 0; color: var(--foreground) }
+.verdict.inside { background: var(--success-soft); color: var(--success) }
+.verdict.outside { background: var(--warning-soft); color: var(--warning) }
+.verdict.caution { background: var(--destructive-soft); color: var(--destructive) }
+
+.history { margin: 0; padding: 0; list-style: none }
+.history li { position: relative; margin: 0 0 0 .25rem; padding: 0 0 1rem 1rem; border-left: 2px solid var(--border); overflow-wrap: anywhere }
+.history li:last-child { padding-bottom: 0; border-color: transparent }
+.history li::before { content: ""; position: absolute; left: -6px; top: .35rem; width: 10px; height: 10px; border-radius: 50%; background: var(--input) }
+.history p { margin: 0 }
+.history blockquote { margin: .25rem 0; padding: .4rem .6rem; border: 0; border-radius: var(--radius); background: var(--muted); color: inherit; white-space: pre-line }
+.tight { --gap: .5rem }
+.tight:empty { position: absolute }

@@ -15,6 +15,7 @@ test "each route keeps users apart" with scenarios {
     :shared("/_calls/molds/*"),
     :shared("/_calls/trials/*"),
     :shared("/_calls/requests/ask"),
+    :shared("/_calls/requests/one"),
     :shared("/_calls/requests/on_chart"),
   ])
 }

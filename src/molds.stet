@@ -10,7 +10,7 @@ import ./state { Label, Mold, MoldName, State }
 
 pub data Details { name: MoldName, part: Label, resin: Label }
 
-fn Details.of(mold: Mold) -> Details {
+pub fn Details.of(mold: Mold) -> Details {
   Details { name: mold.name, part: mold.part, resin: mold.resin }
 }
 

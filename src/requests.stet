@@ -3,8 +3,10 @@ import calls
 import server/backend { Tx, User }
 import ../share/request { Request, Stage, Step, request_name }
 import ../share/setting { Setting }
-import ../share/signature { Note }
+import ../share/signature { Note, Signature }
+import ../share/trial { Trial }
 import ./access
+import ./molds { Details }
 import ./state { Mold, State }
 
 // A request as a list or a chart shows it.
@@ -29,6 +31,32 @@ pub fn Summary.new(id: Int, request: Request, mold: Mold) -> Summary {
     requester: request.asked.name,
     note: request.asked.note,
     asked_at: request.asked.at,
+  }
+}
+
+pub data RequestPage {
+  mold_id: Int,
+  setting: Setting,
+  asked: Signature,
+  history: List<Step>,
+  stage: Stage,
+  mold: Details,
+  trials: List<Trial>,
+  may_cancel: Bool,
+}
+
+export query one(user: User, db: State, id: Int) -> RequestPage {
+  request = db.request(id)
+  mold = db.mold(request.mold_id)
+  RequestPage {
+    mold_id: request.mold_id,
+    setting: request.setting,
+    asked: request.asked,
+    history: request.history,
+    stage: request.stage(mold.trials),
+    mold: Details.of(mold),
+    trials: mold.trials,
+    may_cancel: access.cancel_refusal(user.id, request) is none,
   }
 }
 

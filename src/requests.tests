@@ -1,7 +1,9 @@
-import server/scenarios { TestClient }
+import test_tabs { css }
+import server/scenarios { TestClient, wait }
 import ./main { play }
+import ./molds { add_mold }
 import ./people { invited }
-import ./trials { add_trial, add_triangle }
+import ./trials { add_trial, add_triangle, place_of, type_setting }
 
 // Eva is an engineer, Lee a shift lead and Tom a technician. The mold is `add_triangle`'s.
 pub data Plant { eva: TestClient, lee: TestClient, tom: TestClient, mold_id: Int }
@@ -54,5 +56,89 @@ test "only the person who asked can cancel a request, and only once" with scenar
     plant.tom.send(cancel)
     expect plant.stages().is_empty()
     expect plant.tom.send(cancel) fails e and e.message == "This request is no longer waiting."
+  })
+}
+
+// ## Through the page
+
+test "a technician sees where a setting lies while typing it" with scenarios, test_tabs {
+  play(() => {
+    tab = open_plant().tom.open_tab("/molds/1")
+    type_setting(tab, "210", "80")
+    expect tab.texts(css(".verdict strong")) == ["Inside the outline"]
+    expect tab.is_visible("Send to a shift lead") and tab.count(css(".to-nearest")) == 0
+    expect place_of(tab, css(".focus")) == "translate(300.0 224.0)"
+
+    type_setting(tab, "245", "58")
+    expect tab.texts(css(".verdict p"))
+      == ["The nearest good trial is T2, at 240 °C, 60 MPa. This is 5 °C hotter and 2 MPa lower."]
+    expect tab.attribute(css(".to-nearest"), "points") == "580.0,400.0 540.0,384.0"
+    expect tab.is_visible("Send to an engineer")
+
+    type_setting(tab, "400", "58")
+    expect tab.is_visible("400 °C, 58 MPa is off this chart.")
+    tab.click("Use T2's setting")
+    expect tab.value("Temperature (°C)") == "240" and tab.is_visible("Inside the outline")
+  })
+}
+
+test "a click on the chart picks the nearest whole setting" with scenarios, test_tabs {
+  play(() => {
+    tab = open_plant().tom.open_tab("/molds/1")
+    tab.point_at(css(".chart"), 462.0, 142.0)
+    tab.pointer_down()
+    tab.pointer_up()
+    expect (tab.value("Temperature (°C)"), tab.value("Pressure (MPa)")) == ("230", "90")
+  })
+}
+
+test "a request is sent once whatever the network does, and can be canceled"
+    with scenarios, test_tabs {
+  play(() => {
+    plant = open_plant()
+    tab = plant.tom.open_tab("/molds/1")
+    type_setting(tab, "200", "95")
+    tab.type("What's it for?", "Sink marks")
+    tab.set_network(each(:ok, :lost_request(1), :lost_reply(1)))
+    tab.click("Send to an engineer")
+    wait(45s)
+    expect tab.address() == "/requests/1" and plant.stages() == [:for_engineer]
+    expect tab.is_visible("200 °C, 95 MPa") and tab.is_visible("Waiting for an engineer")
+    expect tab.texts(css(".nearest")) == ["T3"] and tab.is_visible("Sink marks")
+    expect not plant.lee.open_tab("/requests/1").is_visible("Cancel this request")
+
+    tab.click("Cancel this request")
+    tab.click("Yes, cancel it")
+    expect tab.texts(css(".history p")) == ["tom asked for it", "tom canceled it"]
+  })
+}
+
+test "a request is a point on its own mold's chart" with scenarios, test_tabs {
+  play(() => {
+    plant = open_plant()
+    _ = (plant.ask(Setting(220, 80)), plant.ask(Setting(240, 90)))
+    _ = plant.tom.send(Server.requests.ask(add_mold(plant.eva, "M-2"), Setting(230, 70), ""))
+    tab = plant.lee.open_tab("/molds/1")
+    expect tab.texts(css(".chart .request")) == ["R1", "R2"]
+    expect place_of(tab, css(".request", text: "R1")) == "translate(380.0 224.0)"
+    expect place_of(tab, css(".request", text: "R2")) == "translate(540.0 144.0)"
+    tab.click("Show requests")
+    expect tab.count(css(".chart .request")) == 0
+    tab.click("Show requests")
+    tab.click("R2: 240 °C, 90 MPa. Waiting for an engineer")
+    expect tab.address() == "/requests/2"
+
+    tab.visit("/requests/3")
+    expect tab.is_visible("No outline") and tab.is_visible("Waiting for an engineer")
+  })
+}
+
+test "a bad trial inside the outline is pointed out" with scenarios, test_tabs {
+  play(() => {
+    plant = open_plant()
+    add_trial(plant.eva, plant.mold_id, Setting(220, 75), :warping)
+    tab = plant.lee.open_tab("/requests/{plant.ask(Setting(221, 76))}")
+    expect tab.is_visible("Inside the outline")
+      and tab.is_visible("T4, at 220 °C, 75 MPa: Warping.")
   })
 }

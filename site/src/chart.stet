@@ -4,6 +4,10 @@ import ../../share/setting { Setting }
 import ../../share/trial { Trial, good_settings, trial_name }
 import ./frame { Frame, bottom, height, left, right, top, width }
 
+pub fn charted_settings(trials: [Trial]) -> List<Setting> {
+  trials.filter(trial => trial.withdrawn is none).map(trial => trial.setting)
+}
+
 // `children` are drawn over the trials. A click in the plot sends `on.pick`.
 pub view Chart(frame: Frame, trials: List<Trial>, children: view(), on.pick: Setting, ...svg) {
   live corners = outline.corners(good_settings(trials))
@@ -76,7 +80,6 @@ pub view At(frame: Frame, setting: Setting, children: view(), ...g) {
 
 view TrialMark(frame: Frame, position: Int, trial: Trial, is_named: Bool) {
   live about = "{trial_name(position)}: {trial.setting.text()}. {trial.outcome.label}"
-  live is_low = F64(trial.setting.pressure) < frame.pressure
 
   <At
     frame={frame}
@@ -88,11 +91,18 @@ view TrialMark(frame: Frame, position: Int, trial: Trial, is_named: Bool) {
   >
     if trial.outcome is :good { <Dot/> } else { <Cross/> }
     if is_named {
-      <text y={if @is_low { 24 } else { -13 }}>
-        {trial_name(position)}
-      </text>
+      <TrialName frame={frame} position={position} setting={trial.setting}/>
     }
   </At>
+}
+
+// A name goes on the side that's away from the middle, where the outline is least likely to be.
+pub view TrialName(frame: Frame, position: Int, setting: Setting) {
+  live is_low = F64(setting.pressure) < frame.pressure
+
+  <text class="trial-name" y={if @is_low { 26 } else { -15 }}>
+    {trial_name(position)}
+  </text>
 }
 
 view Dot() { <circle class="dot" r="5.5"/> }

@@ -2,8 +2,10 @@
 import avatar { Avatar }
 import icons { Icon }
 import router
+import widgets/dialog
 import widgets/toasts
 import widgets/tooltips
+import ../../share/request { Stage }
 import ../../src/account
 import ./sign_in { SignInAgain }
 import ./words
@@ -15,6 +17,7 @@ pub view Layout(children: view()) {
 
   // An invisible screen keeps its typing and its scroll position.
   <div class.signed-out={Server.session_ended}>children()</div>
+  <dialog.ConfirmDialog/>
   <toasts.ToastList/>
   <tooltips.Tooltips/>
 
@@ -61,3 +64,7 @@ pub view Shell(children: view()) in Layout {
 // An input and its label. If what's typed is refused, Stet puts the reason after the label, inside
 // the div.
 pub view Field(label: Str, ...input) {<div><label>{label} <input .../></label></div>}
+
+pub view StageBadge(stage: Stage, ...span) {
+  <span class="badge {stage.tone}" ...>{stage.label}</span>
+}

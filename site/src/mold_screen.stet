@@ -1,19 +1,24 @@
-// One mold, with its chart and its trials.
+// One mold: its chart, the forms that add to it, and its trials.
 import icons { Icon }
+import widgets/tabs
+import ../../share/request { Stage, waiting_stage }
+import ../../share/trial { place }
 import ../../src/account
-import ../../src/molds
-import ./chart { Chart, Legend }
+import ../../src/molds { MoldPage }
+import ../../src/requests { Summary }
+import ./chart { Chart, Key, Legend, charted_settings }
 import ./frame { Frame }
 import ./layout { Shell }
 import ./mold_forms { EditMold }
-import ./setting_forms { Entry, TrialForm }
+import ./pins { Focus, Pin, RequestPin }
+import ./setting_forms { Entry, RequestForm, TrialForm }
 import ./trials_table { TrialsTable }
 import ./words
 
 view MoldScreen(id: Int) at "/molds/{id}" in Shell {
   live me = await Server.account.me()
   live mold = await Server.molds.one(id)
-  live frame = Frame.around(@mold.trials.filter(it => it.withdrawn is none).map(it => it.setting))
+  live charted = await Server.requests.on_chart(id)
   var entry = Entry {}
   var is_editing = false
 
@@ -25,21 +30,77 @@ view MoldScreen(id: Int) at "/molds/{id}" in Shell {
     }
   </header>
   <div class="workbench">
-    <figure class="card">
-      <Chart
-        frame={@frame}
-        trials={@mold.trials}
-        class="pickable"
-        on.pick={@entry = Entry.of(value)}
-      />
-      <Legend/>
-    </figure>
-    if @me.allowed.has(:keep_trials) {
-      <div class="card stack"><TrialForm mold_id={id} entry={edit @entry}/></div>
-    }
+    <MoldChart mold={@mold} charted={@charted} entry={edit @entry}/>
+    <div class="card stack">
+      if @me.allowed.has(:keep_trials) {
+        <EngineerForms mold={@mold} entry={edit @entry}/>
+      } else {
+        <h2>"Request a setting"</h2>
+        <RequestForm mold={@mold} entry={edit @entry}/>
+      }
+    </div>
   </div>
   <TrialsTable trials={@mold.trials}/>
   if @is_editing {
     <EditMold id={id} details={@mold.details} on.close={@is_editing = false}/>
   }
+}
+
+// The frame leaves out the entry, so that the chart holds still under a click or a keystroke.
+view MoldChart(mold: MoldPage, charted: List<Summary>, edit entry: Entry) {
+  var shows_requests = true
+  live shown = charted.filter(_ => @shows_requests)
+  live frame = Frame.around(charted_settings(mold.trials) + @shown.map(request => request.setting))
+
+  <figure class="card">
+    <figcaption class="row">
+      <span class="muted">
+        if @entry.setting() is some(setting) and not @frame.shows(setting) {
+          "{setting.text()} is off this chart."
+        } else {
+          "Click the chart to pick a setting."
+        }
+      </span>
+      <label class="end">
+        <input type="checkbox" role="switch" checked={edit @shows_requests}/>"Show requests"
+      </label>
+    </figcaption>
+    <Chart frame={@frame} trials={mold.trials} class="pickable" on.pick={@entry = Entry.of(value)}>
+      for request in @shown { <RequestPin frame={@frame} request={request}/> }
+      if @entry.setting() is some(setting) {
+        stage = waiting_stage(place(mold.trials, setting))
+        <Focus frame={@frame} trials={mold.trials} setting={setting} stage={stage}/>
+      }
+    </Chart>
+    <Legend>
+      for stage in Stage.all if @shown.any(request => request.stage == stage) {
+        <Key label={stage.label}><Pin stage={stage}/></Key>
+      }
+    </Legend>
+  </figure>
+}
+
+table Form | label: Str {
+  trial    | "New trial"
+  request  | "New request"
+}
+
+view EngineerForms(mold: MoldPage, edit entry: Entry) {
+  var chosen = Form.trial
+
+  <tabs.Tabs
+    id="forms"
+    aria-label="What to add"
+    items={Form.all}
+    selected={@chosen}
+    on.select={@chosen = value}
+  >
+    view label(tab) { {tab.label} }
+  </tabs.Tabs>
+  <tabs.Panel id="forms">
+    match @chosen {
+      :trial => <TrialForm mold_id={mold.id} entry={edit @entry}/>
+      :request => <RequestForm mold={mold} entry={edit @entry}/>
+    }
+  </tabs.Panel>
 }

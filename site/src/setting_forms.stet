@@ -1,9 +1,13 @@
 // The forms beside a mold's chart.
+import router
 import widgets/toasts
 import ../../share/setting { Celsius, Megapascals, Setting, highest }
-import ../../share/trial { Outcome, trial_name }
+import ../../share/trial { Outcome, place, trial_name }
+import ../../src/molds { MoldPage }
+import ../../src/requests
 import ../../src/trials
 import ./layout { Field }
+import ./verdict { Verdict }
 
 // A setting while it's being entered.
 pub data Entry { temperature: Celsius? = none, pressure: Megapascals? = none }
@@ -33,6 +37,41 @@ view SettingFields(edit entry: Entry) {
       required
     />
   </div>
+}
+
+pub view RequestForm(mold: MoldPage, edit entry: Entry) {
+  live placement = @entry.setting().map(setting => place(mold.trials, setting))
+
+  <form
+    on.submit={
+      setting = @entry.setting() else return
+      id = await Server.requests.ask(mold.id, setting, form)
+      router.push("/requests/{id}")
+    }
+  >
+    <SettingFields entry={edit @entry}/>
+    <div class="stack tight" role="status">
+      if @entry.setting() is some(setting) { <Verdict trials={mold.trials} setting={setting}/> }
+    </div>
+    if @placement is some(:outside(nearest)) {
+      <button type="button" on.click={@entry = Entry.of(mold.trials[nearest].setting)}>
+        "Use {trial_name(nearest)}'s setting"
+      </button>
+    }
+    <div>
+      <label>
+        "What's it for?"
+        <textarea name="note" rows="2" placeholder="Short shots in cavity 3"></textarea>
+      </label>
+    </div>
+    <button class="primary">
+      match @placement {
+        none => "Send request"
+        some(:inside) => "Send to a shift lead"
+        some(_) => "Send to an engineer"
+      }
+    </button>
+  </form>
 }
 
 pub view TrialForm(mold_id: Int, edit entry: Entry) {

@@ -1,4 +1,5 @@
 // What the screens call things.
+import ../../share/setting { Setting }
 import ../../src/molds { Details }
 import ../../src/roles { Role }
 
@@ -13,3 +14,24 @@ pub table role(of: Role) -> Str {
 pub fn dotted(parts: [Text]) -> Text { parts.filter(part => not part.is_blank()).join(" · ") }
 
 pub fn part_and_resin(mold: Details) -> Text { dotted([mold.part, mold.resin]) }
+
+// How `to` differs from `from`, as in "5 °C hotter and 3 MPa lower".
+pub fn difference(from: Setting, to: Setting) -> Text {
+  parts = [
+    change(to.temperature - from.temperature, "°C", "hotter", "colder"),
+    change(to.pressure - from.pressure, "MPa", "higher", "lower"),
+  ]
+
+  parts.filter(part => not part.is_empty()).join(" and ")
+}
+
+fn change(amount: Int, unit: Str, more: Str, less: Str) -> Text {
+  if amount == 0 {
+    ""
+  } else {
+    "{amount.abs()} {unit} {if amount > 0 { more } else { less }}"
+  }
+}
+
+expect difference(Setting(200, 60), Setting(205, 57)) == "5 °C hotter and 3 MPa lower"
+expect difference(Setting(200, 60), Setting(200, 61)) == "1 MPa higher"

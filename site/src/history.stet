@@ -1,0 +1,34 @@
+// What has happened to a request, oldest first.
+import locale
+import ../../share/request { Status, Step }
+import ../../share/signature { Signature }
+import ../../share/trial { trial_name }
+
+pub view History(asked: Signature, steps: List<Step>) {
+  <ol class="history">
+    <Entry what="asked for it" signature={asked}/>
+    for i, step in steps key i {
+      <Entry what={describe(step.status)} signature={step.signature}/>
+    }
+  </ol>
+}
+
+view Entry(what: Str, signature: Signature) {
+  <li>
+    <p><strong>{signature.name}</strong>" {what}"</p>
+    if not signature.note.is_blank() { <blockquote>{signature.note}</blockquote> }
+    <small class="muted">{locale.date_time(signature.at)}</small>
+  </li>
+}
+
+fn describe(status: Status) -> Text {
+  match status {
+    :waiting => "asked for it"
+    :approved(:outline(_)) => "approved it, inside the outline"
+    :approved(:nearest(trial)) => "approved it outside the outline, near {trial_name(trial)}"
+    :approved(:judgment) => "approved it with no good trial to go by"
+    :declined => "declined it"
+    :revoked => "revoked its approval"
+    :canceled => "canceled it"
+  }
+}

@@ -1,0 +1,46 @@
+// What's drawn over a chart: requests, and the setting that's being looked at.
+import ../../share/request { Stage, request_name }
+import ../../share/setting { Setting }
+import ../../share/trial { Trial, place }
+import ../../src/requests { Summary }
+import ./chart { At, TrialName }
+import ./frame { Frame }
+
+pub view Pin(stage: Stage) {
+  match stage {
+    :for_shift_lead | :for_engineer => <path class="pin {stage.tone}" d="M0 -8L8 0L0 8L-8 0Z"/>
+    else => <rect class="pin {stage.tone}" x="-4" y="-4" width="8" height="8"/>
+  }
+}
+
+pub view RequestPin(frame: Frame, request: Summary) {
+  live about = "{request_name(request.id)}: {request.setting.text()}. {request.stage.label}"
+
+  // Without the <g>, this would be an HTML link, which an <svg> doesn't draw.
+  <g>
+    <a href="/requests/{request.id}" aria-label={@about} data-tip={@about}>
+      <At frame={frame} setting={request.setting} class="request">
+        <Pin stage={request.stage}/>
+        if request.stage is not :approved { <text x="11" y="4">{request_name(request.id)}</text> }
+      </At>
+    </a>
+  </g>
+}
+
+// Marks one setting. If it's outside the outline, a line leads to the nearest good trial.
+pub view Focus(frame: Frame, trials: List<Trial>, setting: Setting, stage: Stage) {
+  if frame.shows(setting) {
+    if place(trials, setting) is :outside(position) {
+      nearest = trials[position].setting
+      <polyline class="to-nearest" points={frame.points([setting, nearest])}/>
+      <At frame={frame} setting={nearest} class="nearest">
+        <circle r="10"/>
+        <TrialName frame={frame} position={position} setting={nearest}/>
+      </At>
+    }
+    <At frame={frame} setting={setting} class="focus">
+      <circle class="halo {stage.tone}" r="16"/>
+      <Pin stage={stage}/>
+    </At>
+  }
+}

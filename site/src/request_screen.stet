@@ -1,0 +1,64 @@
+// One request, on its mold's chart.
+import widgets/dialog
+import ../../share/request { request_name }
+import ../../src/requests
+import ./chart { Chart, Key, Legend, charted_settings }
+import ./frame { Frame }
+import ./history { History }
+import ./layout { Shell, StageBadge }
+import ./pins { Focus, Pin }
+import ./verdict { Verdict }
+import ./words
+
+view RequestScreen(id: Int) at "/requests/{id}" in Shell {
+  live page = await Server.requests.one(id)
+  live setting = @page.setting
+  live frame = Frame.around(charted_settings(@page.trials) + [@setting])
+
+  <title>"{request_name(id)} for {@page.mold.name}"</title>
+  <header>
+    <hgroup>
+      <h1>{@setting.text()}</h1>
+      <p>
+        "{request_name(id)} for "
+        <a href="/molds/{@page.mold_id}">
+          {words.dotted([@page.mold.name, @page.mold.part, @page.mold.resin])}
+        </a>
+      </p>
+    </hgroup>
+    <StageBadge stage={@page.stage} class.large={true}/>
+  </header>
+  <div class="workbench">
+    <figure class="card">
+      <Chart frame={@frame} trials={@page.trials}>
+        <Focus frame={@frame} trials={@page.trials} setting={@setting} stage={@page.stage}/>
+      </Chart>
+      <Legend><Key label="This request"><Pin stage={@page.stage}/></Key></Legend>
+    </figure>
+    <div class="stack">
+      <div class="card stack">
+        <Verdict trials={@page.trials} setting={@setting}/>
+        if @page.may_cancel { <CancelButton id={id}/> }
+      </div>
+      <div class="card stack">
+        <h2>"History"</h2><History asked={@page.asked} steps={@page.history}/>
+      </div>
+    </div>
+  </div>
+}
+
+view CancelButton(id: Int) {
+  <button
+    on.click={
+      if await dialog.confirm(
+        "Cancel {request_name(id)}?",
+        accept: "Yes, cancel it",
+        decline: "Keep it",
+      ) {
+        await Server.requests.cancel(id)
+      }
+    }
+  >
+    "Cancel this request"
+  </button>
+}
