@@ -31,6 +31,16 @@ pub fn Request.status(self) -> Status { @history.last()?.status else :waiting }
 // Whether someone still has to decide it.
 pub fn Request.is_open(self) -> Bool { @status() is :waiting }
 
+pub type Choice = approve | decline | revoke
+
+pub fn Request.allows(self, choice: Choice) -> Bool {
+  match choice {
+    :approve => @is_open()
+    :decline => @status() is :waiting
+    :revoke => @status() is :approved(_)
+  }
+}
+
 // A status as people see it. Whom a request waits for isn't saved, since it follows the outline.
 pub table Stage  | label: Str                 | tone: Literal {
   for_shift_lead | "Waiting for a shift lead" | "primary"

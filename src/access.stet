@@ -5,6 +5,8 @@ import ../share/request { Request }
 import ./roles { Role }
 
 pub table Action | least: Role | refusal: Str {
+  decide_inside  | :shift_lead | "Only a shift lead or an engineer can decide a request."
+  decide_outside | :engineer   | "This setting is outside the current outline, so only an engineer can decide it."
   edit_molds     | :engineer   | "Only an engineer can add or edit a mold."
   keep_trials    | :engineer   | "Only an engineer can record or withdraw a trial."
   manage_people  | :admin      | "Only an admin can manage people."
@@ -14,6 +16,19 @@ pub fn may(rank: Int, action: Action) -> Bool { rank >= action.least.rank() }
 
 pub fn permit(rank: Int, action: Action) {
   if not may(rank, action) { fail calls.forbidden(action.refusal) }
+}
+
+// Returns why someone may not decide this request, or none if they may.
+pub fn decision_refusal(user_id: Str, rank: Int, request: Request, is_inside: Bool) -> Str? {
+  // The rules would hold if everyone were refused, so this says exactly who isn't.
+  claim (result is none)
+    == (request.asked.user_id != user_id
+      and (rank >= Role.engineer.rank() or (rank >= Role.shift_lead.rank() and is_inside)))
+
+  if not may(rank, :decide_inside) { return Action.decide_inside.refusal }
+  if request.asked.user_id == user_id { return "Someone else has to decide your own request." }
+  if not is_inside and not may(rank, :decide_outside) { return Action.decide_outside.refusal }
+  none
 }
 
 // Returns why someone may not cancel this request, or none if they may.

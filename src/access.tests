@@ -1,9 +1,13 @@
 import server/access_test { Customer }
 import server/scenarios { anonymous }
 import server/two_worlds
+import ../share/setting { Setting }
 import ./account { joined, signed_in }
+import ./decisions { choose }
 import ./main { play }
 import ./people { invited }
+import ./trials { add_triangle }
+import ./requests
 
 // This fails if a visitor, a leaver or a role can use what isn't for them. It finds each export by
 // itself. The whole plant works on the same molds, so those are listed as shared.
@@ -14,6 +18,7 @@ test "each route keeps users apart" with scenarios {
     :shared("/_calls/reset/*"),
     :shared("/_calls/molds/*"),
     :shared("/_calls/trials/*"),
+    :shared("/_calls/decisions/decide"),
     :shared("/_calls/requests/ask"),
     :shared("/_calls/requests/one"),
     :shared("/_calls/requests/on_chart"),
@@ -48,13 +53,20 @@ fn set_up_users(name: Str) -> Customer {
   (lead, _) = invited("lead-{name}", :shift_lead)
   (engineer, _) = invited("engineer-{name}", :engineer)
   (leaver, leaver_id) = invited("left-{name}", :engineer)
+
+  // The test can't make up a decision by itself, since that takes a request by someone else.
+  mold_id = add_triangle(engineer, name)
+  request_id = technician.send(Server.requests.ask(mold_id, Setting(220, 80), ""))
+  choose(lead, request_id, :approve)
+  choose(lead, request_id, :revoke)
   Customer {
     people: [engineer, copy lead, copy technician],
     staff: [copy admin],
     staff_only: ["/_calls/people/*"],
     refused: [
       (signed_out, "/_calls/account/me"),
-      (technician, above_shift_leads),
+      (copy technician, above_shift_leads),
+      (technician, "/_calls/decisions/*"),
       (lead, above_shift_leads),
     ],
     leavers: [(leaver, admin.new_call(Server.people.set_disabled(leaver_id, true)))],

@@ -1,11 +1,12 @@
 // Asking for a setting, and reading what has been asked.
 import calls
 import server/backend { Tx, User }
-import ../share/request { Request, Stage, Step, request_name }
+import ../share/request { Choice, Request, Stage, Step, request_name }
 import ../share/setting { Setting }
 import ../share/signature { Note, Signature }
 import ../share/trial { Trial }
 import ./access
+import ./decisions { Situation }
 import ./molds { Details }
 import ./state { Mold, State }
 
@@ -42,12 +43,19 @@ pub data RequestPage {
   stage: Stage,
   mold: Details,
   trials: List<Trial>,
+  situation: Situation,
   may_cancel: Bool,
+
+  // What this user may decide, or else why they may not.
+  choices: List<Choice>,
+  refusal: Text?,
 }
 
 export query one(user: User, db: State, id: Int) -> RequestPage {
   request = db.request(id)
   mold = db.mold(request.mold_id)
+  situation = Situation(id, request, mold.trials)
+  refusal = access.decision_refusal(user.id, user.role, request, situation.placement is :inside)
   RequestPage {
     mold_id: request.mold_id,
     setting: request.setting,
@@ -56,7 +64,10 @@ export query one(user: User, db: State, id: Int) -> RequestPage {
     stage: request.stage(mold.trials),
     mold: Details.of(mold),
     trials: mold.trials,
+    situation,
     may_cancel: access.cancel_refusal(user.id, request) is none,
+    choices: Choice.all.filter(choice => refusal is none and request.allows(choice)),
+    refusal: if request.is_open() { refusal.map(reason => Text(reason)) } else { none },
   }
 }
 

@@ -43,3 +43,8 @@ pub fn is_in_order(before: Request, after: Request, tx: Tx) -> Bool {
     :canceled => before.status() is :waiting and before.asked.user_id == tx.user_id
   }
 }
+
+// Whether the latest step is one that takes a shift lead or an engineer.
+pub fn is_decided(request: Request) -> Bool {
+  request.status() is :approved(_) | :declined | :revoked
+}

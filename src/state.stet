@@ -5,9 +5,10 @@ import unicode
 import server/members
 import server/saved_state
 import server/store
-import ../share/request { Request }
+import ../share/outline
+import ../share/request { Request, basis_for }
 import ../share/signature { Note, Signature }
-import ../share/trial { Trial }
+import ../share/trial { Trial, good_settings }
 import ./roles { Role }
 import ./rules
 
@@ -120,5 +121,36 @@ pub State is saved_state.Stored {
 
     kept_order = tx.keeps_rule("a request takes its steps in order", in_order)
     proved require kept_order
+
+    by_another = requests.all_changes(before.requests, (_, _, new_request) => {
+      request = new_request else return true
+      not rules.is_decided(request)
+        or (tx.role >= Role.shift_lead.rank() and request.asked.user_id != tx.user_id)
+    })
+
+    kept_by_another =
+      tx.keeps_rule("nobody decides their own request, and a technician decides none", by_another)
+    proved require kept_by_another
+
+    within_outline = requests.all_changes(before.requests, (_, _, new_request) => {
+      request = new_request else return true
+      mold = molds.get(request.mold_id) else return false
+      not rules.is_decided(request)
+        or is_engineer
+        or outline.is_inside(good_settings(mold.trials), request.setting)
+    })
+
+    kept_within_outline =
+      tx.keeps_rule("only an engineer decides outside the current outline", within_outline)
+    proved require kept_within_outline
+
+    true_basis = requests.all_changes(before.requests, (_, _, new_request) => {
+      request = new_request else return true
+      :approved(basis) = request.status() else return true
+      molds.get(request.mold_id) is some(mold) and basis == basis_for(mold.trials, request.setting)
+    })
+
+    kept_true_basis = tx.keeps_rule("an approval records what it rests on", true_basis)
+    proved require kept_true_basis
   }
 }

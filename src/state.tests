@@ -96,3 +96,21 @@ test "a request takes its steps in order" {
   status: Status = each(:waiting, :approved(:outline(2)), :declined, :revoked)
   expect rule_against_step("eva", :engineer, declined, status).contains("in order")
 }
+
+test "nobody decides their own request, and a technician decides none" {
+  status: Status = each(:approved(:outline(2)), :declined)
+  expect rule_against_step("lee", :shift_lead, inside, status) == ""
+  expect rule_against_step("pat", :technician, inside, status).contains("a technician")
+  expect rule_against_step("tom", :admin, inside, status).contains("their own request")
+}
+
+test "only an engineer decides outside the current outline" {
+  status: Status = each(:approved(:nearest(0)), :declined)
+  expect rule_against_step("eva", :engineer, outside, status) == ""
+  expect rule_against_step("lee", :shift_lead, outside, status).contains("only an engineer")
+}
+
+test "an approval records what it rests on" {
+  wrong: Status = each(:approved(:judgment), :approved(:nearest(1)))
+  expect rule_against_step("eva", :engineer, each(inside, outside), wrong).contains("rests on")
+}

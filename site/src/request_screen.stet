@@ -3,6 +3,7 @@ import widgets/dialog
 import ../../share/request { request_name }
 import ../../src/requests
 import ./chart { Chart, Key, Legend, charted_settings }
+import ./decision_form { DecisionForm }
 import ./frame { Frame }
 import ./history { History }
 import ./layout { Shell, StageBadge }
@@ -38,6 +39,10 @@ view RequestScreen(id: Int) at "/requests/{id}" in Shell {
     <div class="stack">
       <div class="card stack">
         <Verdict trials={@page.trials} setting={@setting}/>
+        if not @page.choices.is_empty() {
+          <DecisionForm situation={@page.situation} choices={@page.choices}/>
+        }
+        if @page.refusal is some(reason) { <p class="muted">{reason}</p> }
         if @page.may_cancel { <CancelButton id={id}/> }
       </div>
       <div class="card stack">

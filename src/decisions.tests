@@ -1,0 +1,170 @@
+import tasks
+import test_tabs { css }
+import server/scenarios { TestClient, becomes_true }
+import ../share/request { Stage }
+import ../share/setting { Setting }
+import ./account { signed_in }
+import ./main { play }
+import ./people { invited }
+import ./requests { open_plant }
+import ./trials { add_trial }
+
+pub fn look_at(person: TestClient, id: Int) -> Seen<Situation> {
+  Seen.of(person.send(Server.requests.one(id)).situation)
+}
+
+// Looks at a request, and decides it at once.
+pub fn choose(person: TestClient, id: Int, choice: Choice, note: Note = "As discussed") {
+  person.send(Server.decisions.decide(look_at(person, id), choice, note))
+}
+
+pub fn stage_of(person: TestClient, id: Int) -> Stage { person.send(Server.requests.one(id)).stage }
+
+test "a shift lead approves a point on the outline, but not one step past it" with scenarios {
+  play(() => {
+    plant = open_plant()
+    (on_edge, past_it) = (plant.ask(Setting(210, 80)), plant.ask(Setting(210, 81)))
+    choose(plant.lee, on_edge, :approve, "")
+    expect stage_of(plant.tom, on_edge) is :approved
+    expect choose(plant.lee, past_it, each(:approve, :decline)) fails e
+      and e.message
+        == "This setting is outside the current outline, so only an engineer can decide it."
+    expect stage_of(plant.tom, past_it) is :for_engineer
+  })
+}
+
+test "a shift lead can't get an approval by saying that the point is inside" with scenarios {
+  play(() => {
+    plant = open_plant()
+    id = plant.ask(Setting(250, 60))
+    forged = Seen.of(Situation { id, step_count: 0, placement: :inside, bad_neighbor: none })
+    expect plant.lee.send(Server.decisions.decide(forged, :approve, "Fine")) fails e
+      and e.kind is :forbidden
+  })
+}
+
+test "a technician decides nothing, and nobody decides their own request" with scenarios {
+  play(() => {
+    plant = open_plant()
+    person = each(copy plant.lee, copy plant.eva)
+    id = person.send(Server.requests.ask(plant.mold_id, Setting(220, 80), ""))
+    expect choose(plant.tom, id, :approve) fails e and e.message.contains("Only a shift lead")
+    expect choose(person, id, :approve) fails e and e.message.contains("your own request")
+    expect plant.tom.send(Server.requests.one(id)).choices.is_empty()
+    expect person.send(Server.requests.one(id)).choices.is_empty()
+  })
+}
+
+test "declining, revoking and approving outside the outline each need a reason" with scenarios {
+  play(() => {
+    plant = open_plant()
+    (inside, outside) = (plant.ask(Setting(220, 80)), plant.ask(Setting(250, 60)))
+    expect choose(plant.eva, outside, :approve, " ") fails e and e.message.contains("Give a reason")
+    expect choose(plant.lee, inside, :decline, "") fails e and e.message.contains("Give a reason")
+    choose(plant.lee, inside, :approve, "")
+    expect choose(plant.lee, inside, :revoke, "") fails e and e.message.contains("Give a reason")
+  })
+}
+
+test "an engineer's approval doesn't widen the outline, and a shift lead can't revoke it"
+    with scenarios {
+  play(() => {
+    plant = open_plant()
+    id = plant.ask(Setting(250, 60))
+    choose(plant.eva, id, :approve)
+    expect stage_of(plant.tom, plant.ask(Setting(245, 60))) is :for_engineer
+    expect choose(plant.lee, id, :revoke) fails e and e.kind is :forbidden
+    choose(plant.eva, id, :revoke)
+    expect choose(plant.eva, id, :approve) fails e
+      and e.message == "eva has already revoked this approval."
+  })
+}
+
+test "a decision is refused if a bad trial has turned up beside the point" with scenarios {
+  play(() => {
+    plant = open_plant()
+    id = plant.ask(Setting(220, 80))
+    seen = look_at(plant.lee, id)
+    add_trial(plant.eva, plant.mold_id, Setting(220, 80), :flash)
+    expect plant.lee.send(Server.decisions.decide(seen, :approve, "")) fails e
+      and e.message == has_changed
+    choose(plant.lee, id, :approve)
+  })
+}
+
+test "of several people who act on a request at once, just one succeeds" with scenarios {
+  play(() => {
+    simulate(only: [], () => {
+      plant = open_plant()
+      id = plant.ask(Setting(220, 80))
+      seen = look_at(plant.lee, id)
+      replies = tasks.map_index(3, i => match i {
+        0 => plant.lee.post_call(Server.decisions.decide(seen, :approve, ""))
+        1 => plant.eva.post_call(Server.decisions.decide(seen, :decline, "Too hot"))
+        else => plant.tom.post_call(Server.requests.cancel(id))
+      })
+
+      expect replies.count(reply => reply.status() == 200) == 1
+      expect plant.tom.send(Server.requests.one(id)).history.size == 1
+    })
+  })
+}
+
+test "a shift lead who has been demoted can't approve from an old screen" with scenarios {
+  play(() => {
+    (plant, (max, max_id)) = (open_plant(), invited("max", :shift_lead))
+    seen = look_at(max, plant.ask(Setting(220, 80)))
+    signed_in("admin").send(Server.people.set_role(max_id, :technician))
+    expect max.send(Server.decisions.decide(seen, :approve, "")) fails e and e.kind is :forbidden
+  })
+}
+
+// ## Through the page
+
+test "a shift lead approves a request, and the technician sees it" with scenarios, test_tabs {
+  play(() => {
+    plant = open_plant()
+    address = "/requests/{plant.ask(Setting(220, 80))}"
+    (toms, lees) = (plant.tom.open_tab(address), plant.lee.open_tab(address))
+    expect not toms.is_visible("Approve")
+    lees.set_network(each(:ok, :lost_reply(1)))
+    lees.click("Approve")
+    expect becomes_true(45s, () => toms.is_visible("Approved") and lees.is_visible("Approved"))
+    expect toms.texts(css(".history p"))
+      == ["tom asked for it", "lee approved it, inside the outline"]
+  })
+}
+
+test "a request outside the outline offers buttons only to an engineer" with scenarios, test_tabs {
+  play(() => {
+    plant = open_plant()
+    address = "/requests/{plant.ask(Setting(250, 60))}"
+    lees = plant.lee.open_tab(address)
+    expect lees.count(css("form")) == 0 and lees.screen().contains("only an engineer can decide it")
+
+    evas = plant.eva.open_tab(address)
+    (button, step) = each(
+      ("Approve anyway", "eva approved it outside the outline, near T2"),
+      ("Decline", "eva declined it"),
+    )
+
+    evas.click(button)
+    expect evas.is_visible("Give a reason, for the record.")
+    evas.type("Reason", "See the resin's data sheet")
+    evas.click(button)
+    expect evas.texts(css(".history p")) == ["tom asked for it", step]
+    expect evas.texts(css(".history blockquote")) == ["Short shots", "See the resin's data sheet"]
+  })
+}
+
+test "the slower of two people is told who decided first" with scenarios, test_tabs {
+  play(() => {
+    plant = open_plant()
+    id = plant.ask(Setting(220, 80))
+    tab = plant.lee.open_tab("/requests/{id}")
+    tab.set_network(:late_request(2s))
+    tab.click("Approve")
+    choose(plant.eva, id, :decline)
+    expect becomes_true(10s, () => tab.screen().contains("eva has already declined this request."))
+  })
+}
