@@ -1,8 +1,9 @@
 // A request to run a mold at a setting, and what has become of it. Everyone at the plant may read
 // all of this.
+import ./outline
 import ./setting { Setting }
 import ./signature { Signature }
-import ./trial { Placement, Trial, place }
+import ./trial { Placement, Trial, good_settings, place }
 
 // What an approval rests on. Inside the outline, that's the good ones among the mold's first
 // `trial_count` trials. Outside, it's the nearest good trial, or just the engineer's judgment if
@@ -17,7 +18,19 @@ pub fn basis_for(trials: [Trial], setting: Setting) -> Basis {
   }
 }
 
-pub type Status = waiting | approved(Basis) | declined | revoked | canceled
+// Whether what an approval rested on is still there. Trials that came later don't count, so one
+// that has lost its own is looked at again, even if it's inside the outline today.
+pub fn Basis.holds(self, trials: [Trial], setting: Setting) -> Bool {
+  match self {
+    :outline(count) =>
+      count <= trials.size and outline.is_inside(good_settings(trials[..count]), setting)
+    :nearest(trial) => trial < trials.size and trials[trial].counts()
+    :judgment => true
+  }
+}
+
+// A flag has the position of the trial whose withdrawal raised it.
+pub type Status = waiting | approved(Basis) | flagged(trial: Size) | declined | revoked | canceled
 
 pub data Step { status: Status, signature: Signature }
 
@@ -29,7 +42,12 @@ pub fn request_name(id: Int) -> Text { "R{id}" }
 pub fn Request.status(self) -> Status { @history.last()?.status else :waiting }
 
 // Whether someone still has to decide it.
-pub fn Request.is_open(self) -> Bool { @status() is :waiting }
+pub fn Request.is_open(self) -> Bool { @status() is :waiting | :flagged(_) }
+
+// Whether it's approved, on a basis that these trials no longer give.
+pub fn Request.has_lost_basis(self, trials: [Trial]) -> Bool {
+  @status() is :approved(basis) and not basis.holds(trials, @setting)
+}
 
 pub type Choice = approve | decline | revoke
 
@@ -37,12 +55,13 @@ pub fn Request.allows(self, choice: Choice) -> Bool {
   match choice {
     :approve => @is_open()
     :decline => @status() is :waiting
-    :revoke => @status() is :approved(_)
+    :revoke => @status() is :approved(_) | :flagged(_)
   }
 }
 
 // A status as people see it. Whom a request waits for isn't saved, since it follows the outline.
 pub table Stage  | label: Str                 | tone: Literal {
+  flagged        | "Flagged"                  | "danger"
   for_shift_lead | "Waiting for a shift lead" | "primary"
   for_engineer   | "Waiting for an engineer"  | "warning"
   approved       | "Approved"                 | "success"
@@ -55,6 +74,7 @@ pub fn Request.stage(self, trials: [Trial]) -> Stage {
   match @status() {
     :waiting => waiting_stage(place(trials, @setting))
     :approved(_) => :approved
+    :flagged(_) => :flagged
     :declined => :declined
     :revoked => :revoked
     :canceled => :canceled

@@ -18,6 +18,7 @@ test "each route keeps users apart" with scenarios {
     :shared("/_calls/reset/*"),
     :shared("/_calls/molds/*"),
     :shared("/_calls/trials/*"),
+    :shared("/_calls/withdrawals/*"),
     :shared("/_calls/decisions/decide"),
     :shared("/_calls/requests/ask"),
     :shared("/_calls/requests/one"),
@@ -42,8 +43,7 @@ test "only an admin can tell what someone's email address is" with scenarios {
 
 // What each role may not use. What it may use follows `except`, so a route that's added later is
 // refused until it's listed.
-const above_shift_leads =
-  "/_calls/molds/* /_calls/trials/* except /_calls/molds/list /_calls/molds/one"
+const above_shift_leads = "/_calls/molds/* /_calls/trials/* /_calls/withdrawals/* except /_calls/molds/list /_calls/molds/one"
 
 // This is called for each of two users, on one server. If the test can't make an export work, it
 // prints a line to add here, and a release waits for that.

@@ -60,6 +60,7 @@ fn too_late(request: Request) -> Text {
   match step.status {
     :waiting => "This request hasn't been approved."
     :approved(_) => "{name} has already approved this request."
+    :flagged(_) => "This approval has been flagged. Approve it again, or revoke it."
     :declined => "{name} has already declined this request."
     :revoked => "{name} has already revoked this approval."
     :canceled => "{name} has canceled this request."

@@ -8,19 +8,25 @@ fn is_signed_by_caller(signature: Signature, tx: Tx) -> Bool {
   signature.user_id == tx.user_id and signature.at == tx.now
 }
 
-// Whether all of the earlier trials are still there, and any new one is in the caller's name.
+// Whether all of the earlier trials are still there, and any that's new or newly withdrawn is so in
+// the caller's name.
 pub fn keeps_trials(before: [Trial], after: [Trial], tx: Tx) -> Bool {
   if after.size < before.size { return false }
   for position, trial in after {
     is_allowed = match before.get(position) {
-      some(earlier) => trial == earlier
-      none => is_signed_by_caller(trial.recorded, tx)
+      some(earlier) => trial == earlier or is_withdrawal(earlier, trial, tx)
+      none => is_signed_by_caller(trial.recorded, tx) and trial.withdrawn is none
     }
 
     if not is_allowed { return false }
   }
 
   true
+}
+
+fn is_withdrawal(before: Trial, after: Trial, tx: Tx) -> Bool {
+  signature = after.withdrawn else return false
+  is_signed_by_caller(signature, tx) and before == Trial { ..after, withdrawn: none }
 }
 
 // Whether this is a new request in the caller's name, or the earlier one with one more step in it.
@@ -38,8 +44,9 @@ pub fn is_in_order(before: Request, after: Request, tx: Tx) -> Bool {
   match after.status() {
     :waiting => false
     :approved(_) => before.is_open()
+    :flagged(_) => before.status() is :approved(_)
     :declined => before.status() is :waiting
-    :revoked => before.status() is :approved(_)
+    :revoked => before.status() is :approved(_) | :flagged(_)
     :canceled => before.status() is :waiting and before.asked.user_id == tx.user_id
   }
 }

@@ -152,5 +152,54 @@ pub State is saved_state.Stored {
 
     kept_true_basis = tx.keeps_rule("an approval records what it rests on", true_basis)
     proved require kept_true_basis
+
+    flagged_for_cause = requests.all_changes(before.requests, (_, old_request, new_request) => {
+      request = new_request else return true
+      if request.status() is not :flagged(_) { return true }
+      molds.get(request.mold_id) is some(mold)
+        and old_request is some(approved)
+        and approved.has_lost_basis(mold.trials)
+    })
+
+    kept_flags =
+      tx.keeps_rule("only an approval that has lost its basis is flagged", flagged_for_cause)
+    proved require kept_flags
+  }
+
+  // A release also tests this on the rows that it starts with.
+  fn invariants(before: State, after: State, edit checks: saved_state.Checks) {
+    State { molds, requests, .. } = after
+
+    // An approval can part from its basis by a change to the request, or by one to the mold.
+    requests_hold = requests.all_changes(before.requests, (_, _, new_request) => {
+      after.is_supported(new_request else return true)
+    })
+
+    molds_hold = molds.all_changes(before.molds, (id, _, _) => {
+      requests
+        .all_with_key(it => it.approved, id)
+        .values()
+        .all(request => after.is_supported(request))
+    })
+
+    checks.guard_rule(
+      "every approval that has lost its basis is flagged",
+      requests_hold and molds_hold,
+    )
+    proved require if before.approvals_hold() and checks.have_passed() { after.approvals_hold() }
+    proved require if before.approvals_hold() { requests_hold and molds_hold }
   }
 }
+
+fn State.is_supported(self, request: Request) -> Bool {
+  :approved(basis) = request.status() else return true
+  @molds.get(request.mold_id) is some(mold) and basis.holds(mold.trials, request.setting)
+}
+
+spec fn State.approvals_hold(self) -> Bool {
+  every id: Int {
+    if @requests.row(id) is some(request) { @is_supported(request) }
+  }
+}
+
+pub proof fn new_state_is_valid() { claim State {}.approvals_hold() }

@@ -3,7 +3,7 @@
 
 import ../share/request { Status, Step }
 import ../share/setting { Setting }
-import ../share/trial { signed, tried }
+import ../share/trial { signed, tried, withdrawn }
 
 fn mold_with(trials: List<Trial>) -> Mold { Mold { name: "M-1", part: "", resin: "", trials } }
 
@@ -21,6 +21,7 @@ fn with_step(request: Request, status: Status, user_id: Str) -> Request {
 const inside = 1
 const outside = 2
 const declined = 3
+const approved = 4
 
 fn plant() -> State {
   var db = State {}
@@ -28,6 +29,10 @@ fn plant() -> State {
   db.requests.insert(inside, asked_by("tom", Setting(220, 60)))
   db.requests.insert(outside, asked_by("tom", Setting(200, 61)))
   db.requests.insert(declined, with_step(asked_by("tom", Setting(220, 60)), :declined, "lee"))
+  db.requests.insert(
+    approved,
+    with_step(asked_by("tom", Setting(220, 60)), :approved(:outline(2)), "lee"),
+  )
   db
 }
 
@@ -113,4 +118,27 @@ test "only an engineer decides outside the current outline" {
 test "an approval records what it rests on" {
   wrong: Status = each(:approved(:judgment), :approved(:nearest(1)))
   expect rule_against_step("eva", :engineer, each(inside, outside), wrong).contains("rests on")
+}
+
+test "a trial that has been withdrawn stays withdrawn" {
+  tx = saved_state.fake_tx("eva", Moment.epoch(), Role.engineer.rank())
+  trial = tried(Setting(200, 60))
+  expect rules.keeps_trials([trial], [withdrawn(trial)], tx)
+  expect not rules.keeps_trials([withdrawn(trial)], [trial], tx)
+  expect not rules.keeps_trials([trial], [withdrawn(tried(Setting(201, 60)))], tx)
+  expect not rules.keeps_trials([trial], [Trial { ..trial, withdrawn: signed("ed") }], tx)
+}
+
+test "an approval is flagged just when it has lost its basis" {
+  shorter = mold_with([withdrawn(line()[0]), line()[1]])
+  expect rule_against_trials(shorter.trials).contains("every approval that has lost")
+  expect rule_against_step("eva", :engineer, approved, :flagged(0)).contains("only an approval")
+
+  flagged = with_step(plant().requests.get(approved) else panic("it's there"), :flagged(0), "eva")
+  broken = broken_rule("eva", :engineer, db => {
+    db.molds.put(1, shorter)
+    db.requests.put(approved, flagged)
+  })
+
+  expect broken == ""
 }
