@@ -41,6 +41,10 @@ pub fn request_name(id: Int) -> Text { "R{id}" }
 
 pub fn Request.status(self) -> Status { @history.last()?.status else :waiting }
 
+pub fn Request.with_step(self, step: Step) -> Request {
+  Request { ..self, history: @history + [step] }
+}
+
 // Whether someone still has to decide it.
 pub fn Request.is_open(self) -> Bool { @status() is :waiting | :flagged(_) }
 
@@ -83,4 +87,20 @@ pub fn Request.stage(self, trials: [Trial]) -> Stage {
 
 pub fn waiting_stage(placement: Placement) -> Stage {
   if placement is :inside { :for_shift_lead } else { :for_engineer }
+}
+
+// However a basis is worked out, an approval that's left standing never rests on a withdrawn trial.
+pub proof fn standing_approvals_are_proven(basis: Basis, trials: [Trial], setting: Setting) {
+  require basis.holds(trials, setting)
+  claim if basis is :outline(_) { outline.is_inside(good_settings(trials), setting) }
+  claim if basis is :nearest(trial) { trials[trial].withdrawn is none }
+
+  if basis is :outline(count) {
+    prove every it in good_settings(trials[..count]) { good_settings(trials).has(it) }
+    outline.more_trials_only_widen_it(
+      good_settings(trials[..count]),
+      good_settings(trials),
+      setting,
+    )
+  }
 }

@@ -1,6 +1,6 @@
 /* Each kind of mark has its own shape, so the chart can be read without its colors. */
 .chart { display: block; width: 100%; font-size: 13px; font-variant-numeric: tabular-nums; user-select: none }
-.chart.pickable { cursor: crosshair }
+.pickable .chart { cursor: crosshair }
 .chart text { fill: var(--muted-foreground); text-anchor: middle }
 
 .axes rect { fill: var(--muted); stroke: var(--border) }

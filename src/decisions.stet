@@ -30,7 +30,7 @@ export mutation decide(
   note: Note,
 ) {
   id = seen.value.id
-  var request = db.request(id)
+  request = db.request(id)
   trials = db.mold(request.mold_id).trials
   situation = Situation(id, request, trials)
   is_inside = situation.placement is :inside
@@ -48,8 +48,7 @@ export mutation decide(
     :revoke => :revoked
   }
 
-  request.history.push(Step { status, signature: db.sign(tx, note) })
-  db.requests.put(id, request)
+  db.requests.put(id, request.with_step(Step { status, signature: db.sign(tx, note) }))
 }
 
 const has_changed = "This request or its mold's trials have changed. Look again before you decide."

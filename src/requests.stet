@@ -94,10 +94,9 @@ export mutation ask(
 }
 
 export mutation cancel(_user: User, edit db: State, edit tx: Tx, id: Int) {
-  var request = db.request(id)
+  request = db.request(id)
   if access.cancel_refusal(tx.user_id, request) is some(reason) { fail calls.forbidden(reason) }
-  request.history.push(Step { status: :canceled, signature: db.sign(tx, "") })
-  db.requests.put(id, request)
+  db.requests.put(id, request.with_step(Step { status: :canceled, signature: db.sign(tx, "") }))
 }
 
 // How many of a mold's newest approvals are on its chart, beside all of its open requests.

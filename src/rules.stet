@@ -11,17 +11,23 @@ fn is_signed_by_caller(signature: Signature, tx: Tx) -> Bool {
 // Whether all of the earlier trials are still there, and any that's new or newly withdrawn is so in
 // the caller's name.
 pub fn keeps_trials(before: [Trial], after: [Trial], tx: Tx) -> Bool {
+  claim result
+    == (after.size >= before.size
+      and every i in 0..after.size { may_become(before.get(i), after[i], tx) })
+
   if after.size < before.size { return false }
   for position, trial in after {
-    is_allowed = match before.get(position) {
-      some(earlier) => trial == earlier or is_withdrawal(earlier, trial, tx)
-      none => is_signed_by_caller(trial.recorded, tx) and trial.withdrawn is none
-    }
-
-    if not is_allowed { return false }
+    if not may_become(before.get(position), trial, tx) { return false }
   }
 
   true
+}
+
+fn may_become(before: Trial?, after: Trial, tx: Tx) -> Bool {
+  match before {
+    some(earlier) => after == earlier or is_withdrawal(earlier, after, tx)
+    none => is_signed_by_caller(after.recorded, tx) and after.withdrawn is none
+  }
 }
 
 fn is_withdrawal(before: Trial, after: Trial, tx: Tx) -> Bool {

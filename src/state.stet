@@ -134,10 +134,9 @@ pub State is saved_state.Stored {
 
     within_outline = requests.all_changes(before.requests, (_, _, new_request) => {
       request = new_request else return true
+      if is_engineer or not rules.is_decided(request) { return true }
       mold = molds.get(request.mold_id) else return false
-      not rules.is_decided(request)
-        or is_engineer
-        or outline.is_inside(good_settings(mold.trials), request.setting)
+      outline.is_inside(good_settings(mold.trials), request.setting)
     })
 
     kept_within_outline =
@@ -164,6 +163,11 @@ pub State is saved_state.Stored {
     kept_flags =
       tx.keeps_rule("only an approval that has lost its basis is flagged", flagged_for_cause)
     proved require kept_flags
+
+    // The invariant below tests the rows that changed. This says the same of all the rows.
+    if not tx.skips_proof {
+      proved require if before.approvals_hold() { after.approvals_hold() }
+    }
   }
 
   // A release also tests this on the rows that it starts with.
@@ -171,29 +175,39 @@ pub State is saved_state.Stored {
     State { molds, requests, .. } = after
 
     // An approval can part from its basis by a change to the request, or by one to the mold.
-    requests_hold = requests.all_changes(before.requests, (_, _, new_request) => {
-      after.is_supported(new_request else return true)
-    })
+    requests_hold = requests.all_new_values(
+      before.requests,
+      request => request,
+      request => after.is_supported(request),
+    )
+    molds_hold = molds.all_changes(before.molds, (id, _, _) => keeps_support(before, after, id))
 
-    molds_hold = molds.all_changes(before.molds, (id, _, _) => {
-      requests
-        .all_with_key(it => it.approved, id)
-        .values()
-        .all(request => after.is_supported(request))
-    })
-
-    checks.guard_rule(
+    kept_approvals = checks.keeps_rule(
       "every approval that has lost its basis is flagged",
       requests_hold and molds_hold,
     )
-    proved require if before.approvals_hold() and checks.have_passed() { after.approvals_hold() }
-    proved require if before.approvals_hold() { requests_hold and molds_hold }
+    proved require kept_approvals
   }
 }
 
-fn State.is_supported(self, request: Request) -> Bool {
+pub fn State.is_supported(self, request: Request) -> Bool {
   :approved(basis) = request.status() else return true
   @molds.get(request.mold_id) is some(mold) and basis.holds(mold.trials, request.setting)
+}
+
+// Whether each of this mold's approvals that was supported `before` still is.
+pub fn keeps_support(before: State, after: State, mold_id: Int) -> Bool {
+  claim result == every id: Int {
+    if after.requests.row(id) is some(request) and request.mold_id == mold_id {
+      after.is_supported(request) or not before.is_supported(request)
+    }
+  }
+
+  approvals = after.requests.all_with_key(it => it.approved, mold_id).keys()
+  approvals.all(id => {
+    request = after.requests.get(id) else return true
+    after.is_supported(request) or not before.is_supported(request)
+  })
 }
 
 spec fn State.approvals_hold(self) -> Bool {

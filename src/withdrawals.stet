@@ -3,7 +3,7 @@ import calls
 import server/backend { Now, Tx, User }
 import ../share/request { Step }
 import ../share/signature { Note, Signature }
-import ../share/trial { trial_name }
+import ../share/trial { Trial, trial_name }
 import ./access
 import ./requests { Summary }
 import ./state { Mold, State }
@@ -25,14 +25,62 @@ export mutation withdraw(
   signature = db.sign(tx, reason)
   mold = without_trial(db.mold(mold_id), position, signature)
   db.molds.put(mold_id, mold)
-  unsupported = unsupported_approvals(db, mold_id, mold)
-  for id in unsupported {
-    var request = db.request(id)
-    request.history.push(Step { status: :flagged(position), signature })
-    db.requests.put(id, request)
+  flagged = dependent_ids(db, mold_id, mold.trials)
+  add_to_each(edit db, flagged, Step { status: :flagged(position), signature })
+  prove every id: Int {
+    if db.requests.row(id) is some(request) and request.mold_id == mold_id {
+      db.is_supported(request)
+    }
+  } by {
+    prove if flagged.has(id) { db.requests.row(id)?.status() == :flagged(position) }
   }
 
-  unsupported.size
+  prove state.keeps_support(old db, db, mold_id)
+  flagged.size
+}
+
+// The mold's approvals that `trials` don't support.
+fn dependent_ids(db: State, mold_id: Int, trials: [Trial]) -> List<Int> {
+  claim every id: Int {
+    result.has(id)
+      == (db.requests.row(id) is some(request)
+        and request.mold_id == mold_id
+        and request.has_lost_basis(trials))
+  }
+
+  claim every i in 0..result.size {
+    every j in 0..i { result[i] != result[j] }
+  }
+
+  approvals = db.requests.all_with_key(it => it.approved, mold_id).keys()
+  approvals.filter(id => db.requests.get(id) is some(request) and request.has_lost_basis(trials))
+}
+
+fn add_to_each(edit db: State, ids: [Int], step: Step) {
+  proved require every i in 0..ids.size {
+    every j in 0..i { ids[i] != ids[j] }
+  }
+
+  claim identical(db.molds, old db.molds) and identical(db.names, old db.names)
+  claim every id: Int { has_gained(db, old db, id, step, ids.has(id)) }
+
+  spec original = db
+  for done, id in ids {
+    invariant every other: Int {
+      has_gained(db, original, other, step, ids[..done].has(other))
+    }
+
+    request = db.requests.get(id) else continue
+    db.requests.put(id, request.with_step(step))
+  }
+}
+
+spec fn has_gained(after: State, before: State, id: Int, step: Step, is_meant: Bool) -> Bool {
+  if is_meant and before.requests.row(id) is some(request) {
+    after.requests.row(id) == request.with_step(step)
+  } else {
+    after.requests.row(id) == before.requests.row(id)
+  }
 }
 
 // The approvals that withdrawing a trial would flag. There are none once it has been withdrawn.
@@ -47,7 +95,7 @@ export query dependents(
   mold = db.mold(mold_id)
   if mold.trials.get(position)?.withdrawn is not none { return [] }
   after = without_trial(mold, position, Signature { user_id: user.id, name: "", at: now, note: "" })
-  unsupported_approvals(db, mold_id, after).map(id => Summary(id, db.request(id), mold))
+  dependent_ids(db, mold_id, after.trials).map(id => Summary(id, db.request(id), mold))
 }
 
 fn without_trial(take mold: Mold, position: Size, signature: Signature) -> Mold {
@@ -58,11 +106,4 @@ fn without_trial(take mold: Mold, position: Size, signature: Signature) -> Mold 
 
   mold.trials[position].withdrawn = signature
   mold
-}
-
-fn unsupported_approvals(db: State, mold_id: Int, mold: Mold) -> List<Int> {
-  approved = db.requests.all_with_key(it => it.approved, mold_id).keys()
-  approved.filter(
-    id => db.requests.get(id) is some(request) and request.has_lost_basis(mold.trials)
-  )
 }

@@ -9,9 +9,10 @@ pub fn charted_settings(trials: [Trial]) -> List<Setting> {
 }
 
 // `children` are drawn over the trials. A click in the plot sends `on.pick`.
-pub view Chart(frame: Frame, trials: List<Trial>, children: view(), on.pick: Setting, ...svg) {
+pub view Chart(frame: Frame, trials: List<Trial>, children: view(), on.pick: Setting) {
   live corners = outline.corners(good_settings(trials))
 
+  // allow(a11y): A click only fills in two fields, which the keyboard can reach.
   <svg
     class="chart"
     viewBox="0 0 {width} {height}"
@@ -21,7 +22,6 @@ pub view Chart(frame: Frame, trials: List<Trial>, children: view(), on.pick: Set
       zoom = width / event.width
       if frame.setting_at(event.x * zoom, event.y * zoom) is some(setting) { on.pick(setting) }
     }
-    ...
   >
     <Axes frame={frame}/>
     <Outline frame={frame} corners={@corners}/>

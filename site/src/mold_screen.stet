@@ -52,7 +52,7 @@ view MoldChart(mold: MoldPage, charted: List<Summary>, edit entry: Entry) {
   live shown = charted.filter(_ => @shows_requests)
   live frame = Frame.around(charted_settings(mold.trials) + @shown.map(request => request.setting))
 
-  <figure class="card">
+  <figure class="card pickable">
     <figcaption class="row">
       <span class="muted">
         if @entry.setting() is some(setting) and not @frame.shows(setting) {
@@ -65,7 +65,7 @@ view MoldChart(mold: MoldPage, charted: List<Summary>, edit entry: Entry) {
         <input type="checkbox" role="switch" checked={edit @shows_requests}/>"Show requests"
       </label>
     </figcaption>
-    <Chart frame={@frame} trials={mold.trials} class="pickable" on.pick={@entry = Entry.of(value)}>
+    <Chart frame={@frame} trials={mold.trials} on.pick={@entry = Entry.of(value)}>
       for request in @shown { <RequestPin frame={@frame} request={request}/> }
       if @entry.setting() is some(setting) {
         stage = waiting_stage(place(mold.trials, setting))

@@ -42,6 +42,7 @@ view SettingFields(edit entry: Entry) {
 pub view RequestForm(mold: MoldPage, edit entry: Entry) {
   live placement = @entry.setting().map(setting => place(mold.trials, setting))
 
+  // allow(unchecked-edit): This adds a request, and only suggests a trial's setting for it.
   <form
     on.submit={
       setting = @entry.setting() else return
