@@ -9,12 +9,14 @@
 .axes .name { font-weight: 600 }
 
 .outline { fill: var(--success-mark); fill-opacity: .16; stroke: var(--success-mark); stroke-width: 2; stroke-linejoin: round }
+.old-outline { fill: none; stroke: var(--input); stroke-width: 1.5; stroke-dasharray: 5 4; vector-effect: non-scaling-stroke }
 .dot { fill: var(--success); stroke: var(--card); stroke-width: 1.5 }
 .cross { stroke: var(--destructive); stroke-width: 2.5; stroke-linecap: round; pointer-events: bounding-box }
 .chart .trial-name { fill: var(--success); font-weight: 600 }
 
 :is(.pin, .halo).primary { color: var(--chart-1) }
 :is(.pin, .halo).warning { color: var(--warning-mark) }
+:is(.pin, .halo).danger { color: var(--destructive) }
 :is(.pin, .halo).success { color: var(--foreground) }
 :is(.pin, .halo).closed { color: var(--input) }
 .pin { fill: currentColor; stroke: var(--card); stroke-width: 1.5; stroke-linejoin: round }

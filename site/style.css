@@ -44,3 +44,10 @@ figcaption { font-size: .875em }
 .history blockquote { margin: .25rem 0; padding: .4rem .6rem; border: 0; border-radius: var(--radius); background: var(--muted); color: inherit; white-space: pre-line }
 .tight { --gap: .5rem }
 .tight:empty { position: absolute }
+
+tr:has(.withdrawn) { color: var(--muted-foreground) }
+dialog figure { margin: 0 }
+dialog .thumbnail { max-height: 13rem }
+.consequences { padding: .75rem; border-radius: var(--radius); background: var(--destructive-soft) }
+.consequences strong { color: var(--destructive) }
+.consequences ul { max-height: 8rem; overflow: auto; margin: .25rem 0 0 }

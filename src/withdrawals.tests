@@ -1,11 +1,12 @@
 import tasks
-import server/scenarios { kill, start }
+import test_tabs { css }
+import server/scenarios { becomes_true, kill, start, wait }
 import ../share/request { Stage }
 import ../share/setting { Setting }
 import ./decisions { choose, look_at, stage_of }
 import ./main { play }
 import ./requests { Plant, open_plant }
-import ./trials { add_trial, add_triangle }
+import ./trials { add_trial, add_triangle, column, drawn_outline }
 
 // Eva withdraws the trial that has this number in its name. Returns how many approvals that
 // flagged.
@@ -125,5 +126,67 @@ test "a withdrawal takes an engineer, a reason and a trial that stands" with sce
     expect withdraw_trial(plant, 4) fails e and e.kind is :not_found
     _ = withdraw_trial(plant, 1)
     expect withdraw_trial(plant, 1) fails e and e.message == "eva has already withdrawn T1."
+  })
+}
+
+// ## Through the page
+
+test "an engineer is shown what a withdrawal will do, and then it does" with scenarios, test_tabs {
+  play(() => {
+    plant = open_plant()
+    add_trial(plant.eva, plant.mold_id, Setting(220, 80))
+    _ = (approved(plant, Setting(220, 70)), approved(plant, Setting(220, 90)))
+    expect not plant.lee.open_tab("/molds/1").is_visible("Withdraw T3")
+
+    tab = plant.eva.open_tab("/molds/1")
+    tab.click("Withdraw T4")
+    expect tab.is_visible("The outline stays as it is.")
+    expect tab.is_visible("No approval depends on this trial.")
+    tab.click("Keep it")
+
+    smaller = "220.0,384.0 540.0,384.0 380.0,224.0"
+    tab.click("Withdraw T3")
+    expect tab.attribute(css("dialog .outline"), "points") == smaller
+    expect tab.texts(css(".consequences li")) == ["R2: 220 °C, 90 MPa, for tom"]
+    tab.type("Reason", "Wet resin")
+    tab.click("Withdraw trial")
+    expect tab.is_visible("Withdrew T3, which flagged 1 approval.")
+    expect column(tab, 4) == ["Good parts", "Withdrawn", "Good parts", "Good parts"]
+    expect column(tab, 5)[1] == "Good parts · Withdrawn by eva: Wet resin"
+    expect tab.count(css(".chart .dot")) == 3 and not tab.is_visible("Withdraw T3")
+    expect tab.is_visible("R2: 220 °C, 90 MPa. Flagged")
+    expect tab.is_visible("R1: 220 °C, 70 MPa. Approved")
+
+    // The chart now fits 60 to 90 MPa, at 10⅔ to each.
+    expect drawn_outline(tab) == "166.7,384.0 593.3,384.0 380.0,170.7"
+  })
+}
+
+test "a technician who is looking at an approval sees it flagged" with scenarios, test_tabs {
+  play(() => {
+    plant = open_plant()
+    tab = plant.tom.open_tab("/requests/{approved(plant, Setting(230, 70))}")
+    _ = withdraw_trial(plant, 3)
+    expect becomes_true(15s, () => tab.is_visible("Flagged"))
+    expect tab.has_text(css(".alert"), "Its approval depended on T3")
+    expect tab.texts(css(".history p")).last() == "eva withdrew T3, which flagged the approval"
+    expect tab.has_text(css(".verdict"), "The nearest good trial is T2")
+  })
+}
+
+test "a shift lead whose click arrives after a withdrawal is told why not"
+    with scenarios, test_tabs {
+  play(() => {
+    plant = open_plant()
+    id = plant.ask(Setting(220, 90))
+    tab = plant.lee.open_tab("/requests/{id}")
+    tab.set_network(:late_request(2s))
+    tab.click("Approve")
+    _ = withdraw_trial(plant, 3)
+    tab.set_network(:ok)
+    expect becomes_true(15s, () => tab.is_visible("Waiting for an engineer"))
+    wait(3s)
+    expect tab.has_text(css("[role=alert]"), "outside the current outline")
+    expect stage_of(plant.tom, id) is :for_engineer and not tab.is_visible("Approve")
   })
 }

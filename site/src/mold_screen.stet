@@ -13,6 +13,7 @@ import ./mold_forms { EditMold }
 import ./pins { Focus, Pin, RequestPin }
 import ./setting_forms { Entry, RequestForm, TrialForm }
 import ./trials_table { TrialsTable }
+import ./withdraw_dialog { WithdrawDialog }
 import ./words
 
 view MoldScreen(id: Int) at "/molds/{id}" in Shell {
@@ -21,6 +22,7 @@ view MoldScreen(id: Int) at "/molds/{id}" in Shell {
   live charted = await Server.requests.on_chart(id)
   var entry = Entry {}
   var is_editing = false
+  var withdrawing: Size? = none
 
   <title>{@mold.details.name}</title>
   <header>
@@ -40,7 +42,14 @@ view MoldScreen(id: Int) at "/molds/{id}" in Shell {
       }
     </div>
   </div>
-  <TrialsTable trials={@mold.trials}/>
+  <TrialsTable
+    trials={@mold.trials}
+    may_withdraw={@me.allowed.has(:keep_trials)}
+    on.withdraw={@withdrawing = value}
+  />
+  if @withdrawing is some(position) {
+    <WithdrawDialog mold={@mold} position={position} on.close={@withdrawing = none}/>
+  }
   if @is_editing {
     <EditMold id={id} details={@mold.details} on.close={@is_editing = false}/>
   }

@@ -9,6 +9,7 @@ import ./frame { Frame }
 pub view Pin(stage: Stage) {
   match stage {
     :for_shift_lead | :for_engineer => <path class="pin {stage.tone}" d="M0 -8L8 0L0 8L-8 0Z"/>
+    :flagged => <path class="pin danger" d="M0 -9L9 7L-9 7Z"/>
     else => <rect class="pin {stage.tone}" x="-4" y="-4" width="8" height="8"/>
   }
 }

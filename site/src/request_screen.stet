@@ -1,6 +1,7 @@
 // One request, on its mold's chart.
 import widgets/dialog
 import ../../share/request { request_name }
+import ../../share/trial { trial_name }
 import ../../src/requests
 import ./chart { Chart, Key, Legend, charted_settings }
 import ./decision_form { DecisionForm }
@@ -29,6 +30,11 @@ view RequestScreen(id: Int) at "/requests/{id}" in Shell {
     </hgroup>
     <StageBadge stage={@page.stage} class.large={true}/>
   </header>
+  if @page.history.last()?.status is some(:flagged(trial)) {
+    <p class="alert danger">
+      "Don't run this setting. Its approval depended on {trial_name(trial)}, which has been withdrawn."
+    </p>
+  }
   <div class="workbench">
     <figure class="card">
       <Chart frame={@frame} trials={@page.trials}>

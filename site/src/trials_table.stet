@@ -3,14 +3,15 @@ import fields
 import locale
 import extra/data_table { DataTable }
 import ../../share/trial { Trial, trial_name }
+import ./words
 
 data Row {
-  position: Int,
+  position: Size,
   name: Text,
   temperature: Int,
   pressure: Int,
   result: Text,
-  is_good: Bool,
+  is_withdrawn: Bool,
   note: Text,
   engineer: Text,
   at: Moment,
@@ -18,21 +19,40 @@ data Row {
 
 Row is fields.Fields
 
-fn Row.new(position: Int, trial: Trial) -> Row {
+fn Row.new(position: Size, trial: Trial) -> Row {
   Row {
     position,
     name: trial_name(position),
     temperature: trial.setting.temperature,
     pressure: trial.setting.pressure,
-    result: trial.outcome.label,
-    is_good: trial.outcome is :good,
-    note: trial.recorded.note,
+    result: if trial.withdrawn is none { trial.outcome.label } else { "Withdrawn" },
+    is_withdrawn: trial.withdrawn is not none,
+    note: note_of(trial),
     engineer: trial.recorded.name,
     at: trial.recorded.at,
   }
 }
 
-pub view TrialsTable(trials: List<Trial>) {
+fn note_of(trial: Trial) -> Text {
+  withdrawal = trial.withdrawn else return trial.recorded.note
+  words.dotted([
+    trial.outcome.label,
+    trial.recorded.note,
+    "Withdrawn by {withdrawal.name}: {withdrawal.note}",
+  ])
+}
+
+fn tone_of(trial: Trial) -> Literal {
+  if trial.withdrawn is not none {
+    "withdrawn"
+  } else if trial.outcome is :good {
+    "success"
+  } else {
+    "danger"
+  }
+}
+
+pub view TrialsTable(trials: List<Trial>, may_withdraw: Bool, on.withdraw: Size) {
   live rows = List.filled_by(trials.size, position => Row(position, trials[position])).reversed()
   live columns = [
     data_table.column("name", "Trial"),
@@ -42,16 +62,26 @@ pub view TrialsTable(trials: List<Trial>) {
     data_table.column("note", "Note", sortable: false, cell_class: "wrap"),
     data_table.column("engineer", "Engineer"),
     data_table.column("at", "Recorded"),
-  ]
+    data_table.actions_column("Actions", width: 110),
+  ].filter(column => may_withdraw or not column.is_actions)
   live table = data_table.table(@rows, row => row.name, @columns)
 
   <DataTable table={@table} label="Trials" empty="No trials have been recorded for this mold.">
     view cell(row, field) {
       match field {
-        "result" => <span class="status" class.success={row.is_good} class.danger={not row.is_good}>
-          {row.result}
-        </span>
+        "result" => <span class="status {tone_of(trials[row.position])}">{row.result}</span>
         "at" => "{locale.date_time(row.at)}"
+        "actions" => {
+          if not row.is_withdrawn {
+            <button
+              class="ghost small"
+              aria-label="Withdraw {row.name}"
+              on.click={on.withdraw(row.position)}
+            >
+              "Withdraw"
+            </button>
+          }
+        }
         else => "{@table.cell_text(row, field)}"
       }
     }

@@ -1,0 +1,85 @@
+// Asks why a trial is being withdrawn, and shows what that will do.
+import widgets/dialog
+import widgets/toasts
+import ../../share/outline
+import ../../share/request { request_name }
+import ../../share/trial { good_settings, trial_name }
+import ../../src/molds { MoldPage }
+import ../../src/requests { Summary }
+import ../../src/withdrawals
+import ./chart { At, Thumbnail }
+import ./frame { Frame }
+import ./pins { Pin }
+
+pub view WithdrawDialog(mold: MoldPage, position: Size, on.close) {
+  live trial = mold.trials[position]
+  live name = trial_name(position)
+  live dependents = Server.withdrawals.dependents(mold.id, position)
+
+  <dialog.Dialog aria-label="Withdraw {@name}" on.close={on.close()}>
+    <form
+      on.submit={
+        count = await Server.withdrawals.withdraw(mold.id, position, form)
+        toasts.show("Withdrew {@name}, which flagged {approvals(count)}.")
+        await on.close()
+      }
+    >
+      <hgroup>
+        <h2>"Withdraw {@name}?"</h2>
+        <p>"{@trial.setting.text()}. {@trial.outcome.label}. This can't be undone."</p>
+      </hgroup>
+      if @trial.counts() {
+        <Preview mold={mold} position={position} flagged={@dependents else []}/>
+      }
+      if @dependents is some(dependents) { <Consequences flagged={dependents}/> }
+      <div>
+        <label>"Reason" <textarea name="reason" rows="2" required autofocus></textarea></label>
+      </div>
+      <footer>
+        <button type="button" on.click={on.close()}>"Keep it"</button>
+        <button class="danger">"Withdraw trial"</button>
+      </footer>
+    </form>
+  </dialog.Dialog>
+}
+
+fn approvals(count: Int) -> Text {
+  if count == 0 { "no approvals" } else { count.with_noun("approval", "approvals") }
+}
+
+view Preview(mold: MoldPage, position: Size, flagged: List<Summary>) {
+  live before = outline.corners(good_settings(mold.trials))
+  live after = outline.corners(good_settings(mold.trials[..position] + mold.trials[position + 1..]))
+  live frame = Frame.around(@before + flagged.map(request => request.setting))
+
+  <figure>
+    <Thumbnail frame={@frame} corners={@after}>
+      <polygon class="old-outline" points={@frame.points(@before)}/>
+      for request in flagged {
+        <At frame={@frame} setting={request.setting}><Pin stage={:flagged}/></At>
+      }
+    </Thumbnail>
+    <figcaption class="muted">
+      if @before == @after {
+        "The outline stays as it is."
+      } else {
+        "The outline shrinks from the dashed line."
+      }
+    </figcaption>
+  </figure>
+}
+
+view Consequences(flagged: List<Summary>) {
+  if flagged.is_empty() {
+    <p>"No approval depends on this trial."</p>
+  } else {
+    <div class="consequences">
+      <strong>"This will flag {approvals(flagged.size)}"</strong>
+      <ul>
+        for request in flagged {
+          <li>"{request_name(request.id)}: {request.setting.text()}, for {request.requester}"</li>
+        }
+      </ul>
+    </div>
+  }
+}
