@@ -32,7 +32,7 @@
 .legend svg { width: 1.125rem; height: 1.125rem }
 
 .thumbnail { display: block; width: 100%; border-radius: var(--radius); background: var(--muted) }
-.thumbnail .outline { vector-effect: non-scaling-stroke }
+.thumbnail :is(.outline, .to-nearest) { vector-effect: non-scaling-stroke }
 .thumbnail g > * { scale: 2 }
 
 /* The whole drawing shrinks on a phone, so its words and marks start larger. */

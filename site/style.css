@@ -51,3 +51,24 @@ dialog .thumbnail { max-height: 13rem }
 .consequences { padding: .75rem; border-radius: var(--radius); background: var(--destructive-soft) }
 .consequences strong { color: var(--destructive) }
 .consequences ul { max-height: 8rem; overflow: auto; margin: .25rem 0 0 }
+
+.lanes { display: grid; grid-template-columns: repeat(auto-fit, minmax(min(18rem, 100%), 1fr)); gap: 1rem }
+.lane { display: grid; gap: .625rem; align-content: start; padding: .75rem; border-radius: calc(var(--radius) * 1.5); background: var(--secondary) }
+.lane h2 { display: flex; align-items: center; gap: .5rem; margin: .125rem .25rem; font-size: .9375rem }
+.lane h2 svg { width: 1.125rem }
+.lane .count { margin-inline-start: auto; color: var(--muted-foreground) }
+.lane .empty { padding: 1.5rem 1rem }
+.ticket { display: grid; grid-template-columns: minmax(0, 1fr) 7.5rem; gap: .125rem .75rem; padding: .875rem; color: inherit; text-decoration: none; overflow-wrap: anywhere }
+.ticket:hover { border-color: var(--ring) }
+.ticket h3 { font-size: 1.0625rem }
+.ticket .thumbnail { grid-row: span 2; align-self: start }
+.ticket .thumbnail .pin { scale: 4.5 }
+.ticket .thumbnail .dot { display: none }
+.ticket .where { font-size: .8125rem; color: var(--muted-foreground) }
+.ticket footer { grid-column: 1 / -1; display: flex; flex-wrap: wrap; gap: .25rem .5rem; align-items: center; justify-content: space-between; margin-top: .5rem }
+
+.request-list li { position: relative }
+.request-list a { color: inherit; font-weight: 600; text-decoration: none }
+.request-list a::after { content: ""; position: absolute; inset: 0 }
+.request-list a:hover { color: var(--primary-text) }
+.request-list small { overflow-wrap: anywhere }

@@ -16,10 +16,12 @@ test "each route keeps users apart" with scenarios {
   access_test.run(play, set_up_users, [
     :shared("/_calls/account/join"),
     :shared("/_calls/reset/*"),
+    :shared("/_calls/board/*"),
     :shared("/_calls/molds/*"),
     :shared("/_calls/trials/*"),
     :shared("/_calls/withdrawals/*"),
     :shared("/_calls/decisions/decide"),
+    :shared("/_calls/request_log/search"),
     :shared("/_calls/requests/ask"),
     :shared("/_calls/requests/one"),
     :shared("/_calls/requests/on_chart"),
@@ -38,6 +40,11 @@ test "only an admin can tell what someone's email address is" with scenarios {
       () => admin.post_call(Server.people.invite("Ann", "ann@example.com", :technician)),
       () => admin.post_call(Server.people.invite("Ann", "amy@example.com", :technician)),
     )
+
+    for person in admin.send(Server.people.list()).filter(it => it.is_invited) {
+      _ = bo.post_call(Server.people.withdraw(person.id))
+      _ = anonymous().post_call(Server.people.withdraw(person.id))
+    }
   })
 }
 

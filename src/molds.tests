@@ -11,9 +11,9 @@ pub fn add_mold(engineer: TestClient, name: Str = "M-1") -> Int {
 
 test "an engineer adds a mold, but not a second with its name" with scenarios, test_tabs {
   play(() => {
-    tab = invited("eva", :engineer).0.open_tab("/")
+    tab = invited("eva", :engineer).0.open_tab("/molds")
     for name in ["M-14", "m-14"] {
-      tab.visit("/")
+      tab.visit("/molds")
       tab.click("Add a mold")
       tab.type("Name or number", name)
       tab.click("Add mold")
@@ -29,7 +29,7 @@ test "only an engineer adds a mold, and a visitor sees none" with scenarios, tes
   play(() => {
     _ = add_mold(signed_in("admin"))
     (person, _) = invited("pat", each(:technician, :shift_lead))
-    expect not person.open_tab("/").is_visible("Add a mold")
+    expect not person.open_tab("/molds").is_visible("Add a mold")
     expect add_mold(person, "M-2") fails e
       and e.message == "Only an engineer can add or edit a mold."
     expect anonymous().send(Server.molds.list()) fails e and e.kind is :signed_out

@@ -1,5 +1,6 @@
 // Asking for a setting, and reading what has been asked.
 import calls
+import fields
 import server/backend { Tx, User }
 import ../share/request { Choice, Request, Stage, Step, request_name }
 import ../share/setting { Setting }
@@ -21,6 +22,8 @@ pub data Summary {
   note: Text,
   asked_at: Moment,
 }
+
+pub Summary is fields.Fields
 
 pub fn Summary.new(id: Int, request: Request, mold: Mold) -> Summary {
   Summary {

@@ -3,9 +3,11 @@ import server/backend
 import server/http
 import ./account
 import ./account_mail
+import ./board
 import ./decisions
 import ./molds
 import ./people
+import ./request_log
 import ./requests
 import ./reset
 import ./state { database }
@@ -22,9 +24,11 @@ pub fn config() -> http.Config {
 // A file's add_routes serves its queries and mutations.
 pub fn add(edit router: backend.Router) {
   account.add_routes(edit router)
+  board.add_routes(edit router)
   decisions.add_routes(edit router)
   molds.add_routes(edit router)
   people.add_routes(edit router)
+  request_log.add_routes(edit router)
   requests.add_routes(edit router)
   reset.add_routes(edit router)
   trials.add_routes(edit router)

@@ -34,11 +34,13 @@ pub data RequestIndexes {
   mold: store.Index<Int>,
   open: store.Index<Int>,
   approved: store.Index<Int>,
+  requester: store.Index<Text>,
 }
 
 pub RequestIndexes is store.Indexes<Int, Request> {
   fn add_keys(edit self, _id: Int, request: Request) {
     @mold.add(request.mold_id)
+    @requester.add(request.asked.user_id)
     if request.is_open() { @open.add(request.mold_id) }
     if request.status() is :approved(_) { @approved.add(request.mold_id) }
   }

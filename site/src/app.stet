@@ -4,6 +4,8 @@ import calls { CallError }
 import site
 import ./layout { Plain }
 import ./account_screen
+import ./board_screen
+import ./log_screen
 import ./mold_screen
 import ./molds_screen
 import ./people_screen

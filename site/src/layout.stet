@@ -7,6 +7,7 @@ import widgets/toasts
 import widgets/tooltips
 import ../../share/request { Stage }
 import ../../src/account
+import ../../src/board
 import ./sign_in { SignInAgain }
 import ./words
 
@@ -31,7 +32,11 @@ pub view Plain(children: view()) in Layout { <main class="flow narrow">children(
 // Goes around the screens that need an account.
 pub view Shell(children: view()) in Layout {
   live me = await Server.account.me()
-  live section = router.segments().first() else ""
+  live to_decide = await Server.board.count_to_decide()
+
+  fn current(section: Str) -> Literal? {
+    if (router.segments().first() else "") == section { "page" } else { none }
+  }
 
   // Shows what other people do, as they do it.
   task live { await Server.follow_changes() }
@@ -40,13 +45,18 @@ pub view Shell(children: view()) in Layout {
     <header>
       <a class="brand" href="/"><Icon name={icons.pentagon}/>"Molding settings"</a>
       <nav>
-        <a href="/" aria-current={if @section == "" { "page" }}>
-          <Icon name={icons.boxes}/>"Molds"
+        <a href="/" aria-current={current("")}>
+          <Icon name={icons.square_kanban}/>"Board"
+          if @to_decide > 0 {
+            <span class="badge primary" title="Requests that you can decide">"{@to_decide}"</span>
+          }
+        </a>
+        <a href="/molds" aria-current={current("molds")}><Icon name={icons.boxes}/>"Molds"</a>
+        <a href="/requests" aria-current={current("requests")}>
+          <Icon name={icons.scroll_text}/>"Requests"
         </a>
         if @me.allowed.has(:manage_people) {
-          <a href="/people" aria-current={if @section == "people" { "page" }}>
-            <Icon name={icons.users}/>"People"
-          </a>
+          <a href="/people" aria-current={current("people")}><Icon name={icons.users}/>"People"</a>
         }
       </nav>
       <div class="row">

@@ -8,7 +8,7 @@ import ./layout { Shell }
 import ./mold_forms { NewMold }
 import ./words
 
-view MoldsScreen() at "/" in Shell {
+view MoldsScreen() at "/molds" in Shell {
   live me = await Server.account.me()
   live all_molds = await Server.molds.list()
   var is_adding = false

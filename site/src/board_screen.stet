@@ -1,0 +1,85 @@
+// The first screen: every open request, in a lane for what it needs.
+import icons { Icon }
+import widgets/relative_time { RelativeTime }
+import ../../share/request { Stage, request_name }
+import ../../src/board { Ticket }
+import ./chart { At, Thumbnail }
+import ./frame { Frame }
+import ./layout { Shell }
+import ./pins { Pin }
+import ./request_list { RequestList }
+import ./words
+
+view BoardScreen() at "/" in Shell {
+  live tickets = await Server.board.tickets()
+  live mine = await Server.board.my_requests()
+
+  <title>"Board"</title>
+  <header>
+    <hgroup><h1>"Board"</h1><p>{headline(@tickets)}</p></hgroup>
+    <a class="button primary" href="/molds"><Icon name={icons.plus}/>"Request a setting"</a>
+  </header>
+  <div class="lanes">
+    <Lane stage={:flagged} tickets={@tickets} empty="No approval has lost a trial."/>
+    <Lane stage={:for_engineer} tickets={@tickets} empty="Nothing is waiting outside an outline."/>
+    <Lane stage={:for_shift_lead} tickets={@tickets} empty="Nothing is waiting inside an outline."/>
+  </div>
+  if not @mine.is_empty() {
+    <section>
+      <h2>"Your latest requests"</h2><RequestList requests={@mine} names_mold={true}/>
+    </section>
+  }
+}
+
+fn headline(tickets: [Ticket]) -> Text {
+  if tickets.is_empty() { return "No requests are open." }
+  open = tickets.size.with_noun("request is", "requests are")
+  mine = tickets.count(ticket => ticket.may_decide)
+  if mine == 0 { "{open} open." } else { "{open} open. You can decide {mine}." }
+}
+
+view Lane(stage: Stage, tickets: List<Ticket>, empty: Str) {
+  live shown = tickets.filter(ticket => ticket.request.stage == stage)
+
+  <div class="lane lane-{stage.name}">
+    <h2>
+      <svg viewBox="-10 -10 20 20" aria-hidden="true"><Pin stage={stage}/></svg>
+      {stage.label}
+      <span class="count">"{@shown.size}"</span>
+    </h2>
+    if @shown.is_empty() { <p class="empty">{empty}</p> }
+    for ticket in @shown key ticket.request.id { <TicketCard ticket={ticket}/> }
+  </div>
+}
+
+view TicketCard(ticket: Ticket) {
+  live request = ticket.request
+  live frame = Frame.around(ticket.corners + [@request.setting])
+
+  <a class="card ticket" href="/requests/{@request.id}">
+    <div>
+      <h3>{@request.setting.text()}</h3>
+      <p>{@request.mold_name}</p>
+    </div>
+    <Thumbnail frame={@frame} corners={ticket.corners}>
+      if ticket.nearest is some(nearest) {
+        <polyline class="to-nearest" points={@frame.points([@request.setting, nearest])}/>
+      }
+      <At frame={@frame} setting={@request.setting}><Pin stage={@request.stage}/></At>
+    </Thumbnail>
+    <p class="where">{where_it_lies(ticket)}</p>
+    <footer>
+      <small class="muted">
+        "{request_name(@request.id)} · {@request.requester} · "
+        <RelativeTime at={@request.asked_at} is_past={true}/>
+      </small>
+      if ticket.may_decide { <span class="badge primary">"You can decide"</span> }
+    </footer>
+  </a>
+}
+
+fn where_it_lies(ticket: Ticket) -> Text {
+  if ticket.is_inside { return "Inside the outline" }
+  nearest = ticket.nearest else return "The mold has no good trial"
+  "{words.difference(nearest, ticket.request.setting)} than the nearest good trial"
+}

@@ -1,0 +1,81 @@
+import test_tabs { BrowserTab, css }
+import server/scenarios { becomes_true }
+import ./decisions { choose }
+import ./main { play }
+import ./molds { add_mold }
+import ./requests { Plant, open_plant }
+import ./trials { add_trial, place_of }
+import ./withdrawals { approved, withdraw_trial }
+
+// What's in one part of each card in a lane.
+fn lane(tab: BrowserTab, name: Str, part: Str = "h3") -> List<Text> {
+  tab.texts(css(".lane-{name} .ticket {part}"))
+}
+
+// The outline ends as (200, 60), (240, 60) and (220, 80). R1 is flagged and outside it, R2 waits
+// outside, and R3 and Lee's R4 wait inside. R5 is declined, R6 approved, and R7's mold is untried.
+pub fn busy_plant() -> Plant {
+  plant = open_plant()
+  add_trial(plant.eva, plant.mold_id, Setting(220, 80))
+  _ = approved(plant, Setting(220, 90))
+  _ = (plant.ask(Setting(245, 62)), plant.ask(Setting(230, 70)))
+  _ = plant.lee.send(Server.requests.ask(plant.mold_id, Setting(210, 65), ""))
+  choose(plant.lee, plant.ask(Setting(221, 61)), :decline)
+  _ = approved(plant, Setting(222, 62))
+  _ = plant.tom.send(Server.requests.ask(add_mold(plant.eva, "M-2"), Setting(180, 50), ""))
+  _ = withdraw_trial(plant, 3)
+  plant
+}
+
+test "the board has each open request in its lane, oldest first" with scenarios, test_tabs {
+  play(() => {
+    tab = busy_plant().tom.open_tab("/")
+    expect lane(tab, "flagged") == ["220 °C, 90 MPa"]
+    expect lane(tab, "for_engineer") == ["245 °C, 62 MPa", "180 °C, 50 MPa"]
+    expect lane(tab, "for_shift_lead") == ["230 °C, 70 MPa", "210 °C, 65 MPa"]
+    expect tab.texts(css(".lane .count")) == ["1", "2", "2"]
+    expect lane(tab, "for_engineer", "h3 + p") == ["M-1", "M-2"]
+    expect lane(tab, "for_engineer", ".where")
+      == ["5 °C hotter and 2 MPa higher than the nearest good trial", "The mold has no good trial"]
+
+    // The flagged sketch fits 60 to 90 MPa, at 10⅔ to each.
+    expect place_of(tab, css(".lane-flagged .ticket g:last-child")) == "translate(380.0 64.0)"
+    expect tab.attribute(css(".lane-flagged .to-nearest"), "points") == "380.0,64.0 380.0,170.7"
+  })
+}
+
+test "the board tells each person what they can decide" with scenarios, test_tabs {
+  play(() => {
+    plant = busy_plant()
+    (toms, lees, evas) = (plant.tom.open_tab("/"), plant.lee.open_tab("/"), plant.eva.open_tab("/"))
+    expect toms.is_visible("5 requests are open.") and toms.count(css("nav .badge")) == 0
+    expect lees.is_visible("5 requests are open. You can decide 1.")
+    expect lees.texts(css(".ticket:has(.badge) h3")) == ["230 °C, 70 MPa"]
+    expect evas.texts(css("nav .badge")) == ["5"]
+
+    choose(plant.lee, 3, :approve)
+    expect becomes_true(15s, () => evas.texts(css("nav .badge")) == ["4"])
+  })
+}
+
+test "a technician sees their own five newest requests" with scenarios, test_tabs {
+  play(() => {
+    tab = busy_plant().tom.open_tab("/")
+    expect tab.texts(css(".request-list small")).map(line => line.first_bytes(2))
+      == ["R7", "R6", "R5", "R3", "R2"]
+    expect tab.texts(css(".request-list .badge")) == [
+      "Waiting for an engineer",
+      "Approved",
+      "Declined",
+      "Waiting for a shift lead",
+      "Waiting for an engineer",
+    ]
+  })
+}
+
+test "an empty board says so" with scenarios, test_tabs {
+  play(() => {
+    tab = open_plant().lee.open_tab("/")
+    expect tab.is_visible("No requests are open.") and tab.count(css(".lane .empty")) == 3
+  })
+}
