@@ -25,7 +25,7 @@ fieldset[name=code] { display: contents }
 .pair input { width: 100%; min-width: 0 }
 @media (max-width: 60rem) { .workbench { grid-template-columns: minmax(0, 1fr) } }
 figure.card { margin: 0; display: grid; gap: .5rem }
-.facts { font-size: .875em }
+.facts { display: flex; align-items: center; justify-content: space-between; min-height: 1.5rem; font-size: .875em }
 figcaption { font-size: .875em }
 .card h2 { font-size: 1rem }
 .badge.large { font-size: .9375rem; padding: .35rem .8rem }

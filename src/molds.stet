@@ -14,15 +14,27 @@ pub fn Details.of(mold: Mold) -> Details {
   Details { name: mold.name, part: mold.part, resin: mold.resin }
 }
 
-pub data MoldCard { key id: Int, details: Details, corners: List<Setting>, good_trials: Int }
+pub data MoldCard {
+  key id: Int,
+  details: Details,
+  corners: List<Setting>,
+  good_trials: Int,
+  open_requests: Int,
+}
 
-fn MoldCard.new(id: Int, mold: Mold) -> MoldCard {
+fn MoldCard.new(db: State, id: Int, mold: Mold) -> MoldCard {
   good = good_settings(mold.trials)
-  MoldCard { id, details: Details.of(mold), corners: outline.corners(good), good_trials: good.size }
+  MoldCard {
+    id,
+    details: Details.of(mold),
+    corners: outline.corners(good),
+    good_trials: good.size,
+    open_requests: db.requests.count_by(it => it.open, id),
+  }
 }
 
 export query list(_user: User, db: State) -> List<MoldCard> {
-  db.molds.all().map(row => MoldCard(row.key(), row.value()))
+  db.molds.all().map(row => MoldCard(db, row.key(), row.value()))
 }
 
 pub data MoldPage { key id: Int, details: Details, trials: List<Trial> }

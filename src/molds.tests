@@ -1,6 +1,7 @@
 import test_tabs { css }
 import server/scenarios { TestClient, anonymous }
 import ./account { signed_in }
+import ./board { busy_plant }
 import ./main { play }
 import ./people { invited }
 import ./trials { add_triangle }
@@ -50,5 +51,29 @@ test "an edit keeps a mold's trials, and doesn't undo someone else's" with scena
     second.click("Save")
     expect second.has_text(css("dialog"), "This changed to “Lid”")
     expect first.is_visible("Lid · PP") and admin.send(Server.molds.one(id)).trials.size == 3
+  })
+}
+
+test "molds are listed by name with their counts, and can be searched" with scenarios, test_tabs {
+  play(() => {
+    plant = busy_plant()
+    _ = add_mold(plant.eva, "A-9")
+    tab = plant.tom.open_tab("/molds")
+    expect tab.texts(css(".mold-card h3")) == ["A-9", "M-1", "M-2"]
+    expect tab.texts(css(".facts span"))
+      == ["0 good trials", "3 good trials", "4 open", "0 good trials", "1 open"]
+    tab.type("Find a mold", "m-2")
+    expect tab.texts(css(".mold-card h3")) == ["M-2"]
+  })
+}
+
+test "a mold lists its open requests apart from those that may be run" with scenarios, test_tabs {
+  play(() => {
+    tab = busy_plant().tom.open_tab("/molds/1")
+    expect tab.texts(css("[aria-label=Open] small"))
+      == ["R1 · tom", "R2 · tom", "R3 · tom", "R4 · lee"]
+    expect tab.texts(css("[aria-label='Latest approved'] a")) == ["222 °C, 62 MPa"]
+    tab.click("All for this mold")
+    expect tab.texts(css(".row-link")) == ["R6", "R5", "R4", "R3", "R2", "R1"]
   })
 }

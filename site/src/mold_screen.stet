@@ -1,16 +1,13 @@
-// One mold: its chart, the forms that add to it, and its trials.
+// One mold: its chart, the forms that add to it, its requests and its trials.
 import icons { Icon }
 import widgets/tabs
-import ../../share/request { Stage, waiting_stage }
-import ../../share/trial { place }
 import ../../src/account
 import ../../src/molds { MoldPage }
 import ../../src/requests { Summary }
-import ./chart { Chart, Key, Legend, charted_settings }
-import ./frame { Frame }
 import ./layout { Shell }
+import ./mold_chart { MoldChart }
 import ./mold_forms { EditMold }
-import ./pins { Focus, Pin, RequestPin }
+import ./request_list { RequestList }
 import ./setting_forms { Entry, RequestForm, TrialForm }
 import ./trials_table { TrialsTable }
 import ./withdraw_dialog { WithdrawDialog }
@@ -42,11 +39,32 @@ view MoldScreen(id: Int) at "/molds/{id}" in Shell {
       }
     </div>
   </div>
-  <TrialsTable
-    trials={@mold.trials}
-    may_withdraw={@me.allowed.has(:keep_trials)}
-    on.withdraw={@withdrawing = value}
-  />
+  <section>
+    <header>
+      <h2>"Requests"</h2>
+      <a href="/requests?filter=mold_name:{id}">"All for this mold"</a>
+    </header>
+    <div class="columns">
+      <Requests
+        title="Open"
+        requests={@charted.filter(it => it.stage is not :approved)}
+        empty="Nothing is waiting or flagged."
+      />
+      <Requests
+        title="Latest approved"
+        requests={@charted.filter(it => it.stage is :approved)}
+        empty="No setting is approved."
+      />
+    </div>
+  </section>
+  <section>
+    <h2>"Trials"</h2>
+    <TrialsTable
+      trials={@mold.trials}
+      may_withdraw={@me.allowed.has(:keep_trials)}
+      on.withdraw={@withdrawing = value}
+    />
+  </section>
   if @withdrawing is some(position) {
     <WithdrawDialog mold={@mold} position={position} on.close={@withdrawing = none}/>
   }
@@ -55,38 +73,15 @@ view MoldScreen(id: Int) at "/molds/{id}" in Shell {
   }
 }
 
-// The frame leaves out the entry, so that the chart holds still under a click or a keystroke.
-view MoldChart(mold: MoldPage, charted: List<Summary>, edit entry: Entry) {
-  var shows_requests = true
-  live shown = charted.filter(_ => @shows_requests)
-  live frame = Frame.around(charted_settings(mold.trials) + @shown.map(request => request.setting))
-
-  <figure class="card pickable">
-    <figcaption class="row">
-      <span class="muted">
-        if @entry.setting() is some(setting) and not @frame.shows(setting) {
-          "{setting.text()} is off this chart."
-        } else {
-          "Click the chart to pick a setting."
-        }
-      </span>
-      <label class="end">
-        <input type="checkbox" role="switch" checked={edit @shows_requests}/>"Show requests"
-      </label>
-    </figcaption>
-    <Chart frame={@frame} trials={mold.trials} on.pick={@entry = Entry.of(value)}>
-      for request in @shown { <RequestPin frame={@frame} request={request}/> }
-      if @entry.setting() is some(setting) {
-        stage = waiting_stage(place(mold.trials, setting))
-        <Focus frame={@frame} trials={mold.trials} setting={setting} stage={stage}/>
-      }
-    </Chart>
-    <Legend>
-      for stage in Stage.all if @shown.any(request => request.stage == stage) {
-        <Key label={stage.label}><Pin stage={stage}/></Key>
-      }
-    </Legend>
-  </figure>
+view Requests(title: Str, requests: List<Summary>, empty: Str) {
+  <div role="group" aria-label={title}>
+    <h3>{title}</h3>
+    if requests.is_empty() {
+      <p class="muted">{empty}</p>
+    } else {
+      <RequestList requests={requests}/>
+    }
+  </div>
 }
 
 table Form | label: Str {

@@ -1,5 +1,7 @@
-// Every mold.
+// Every mold, by name.
 import icons { Icon }
+import locale
+import text_search
 import ../../src/account
 import ../../src/molds { MoldCard }
 import ./chart { Thumbnail }
@@ -8,14 +10,21 @@ import ./layout { Shell }
 import ./mold_forms { NewMold }
 import ./words
 
-view MoldsScreen() at "/molds" in Shell {
+view MoldsScreen(edit search: Text = "") at "/molds" in Shell {
   live me = await Server.account.me()
   live all_molds = await Server.molds.list()
+  live shown = matching(@all_molds, @search)
   var is_adding = false
 
   <title>"Molds"</title>
   <header>
-    <h1>"Molds"</h1>
+    <hgroup><h1>"Molds"</h1><p>"Pick one to see its trials, or to request a setting."</p></hgroup>
+    <input
+      type="search"
+      aria-label="Find a mold"
+      placeholder="Name, part or resin"
+      value={edit @search}
+    />
     if @me.allowed.has(:edit_molds) {
       <button class="primary" on.click={@is_adding = true}>
         <Icon name={icons.plus}/>"Add a mold"
@@ -23,12 +32,20 @@ view MoldsScreen() at "/molds" in Shell {
     }
   </header>
   if @all_molds.is_empty() {
-    <p class="empty">"No molds yet. An engineer adds them here."</p>
+    <p class="empty">"No molds yet. An engineer adds one here, and then records its trials."</p>
+  } else if @shown.is_empty() {
+    <p class="empty">"No mold matches that."</p>
   }
   <div class="mold-cards">
-    for mold in @all_molds { <Card mold={mold}/> }
+    for mold in @shown { <Card mold={mold}/> }
   </div>
   if @is_adding { <NewMold on.close={@is_adding = false}/> }
+}
+
+fn matching(all_molds: [MoldCard], search: Str) -> List<MoldCard> {
+  var found = all_molds.filter(mold => text_search.contains(words.mold(mold.details), search))
+  locale.sort_by(edit found, mold => mold.details.name)
+  found
 }
 
 view Card(mold: MoldCard) {
@@ -36,6 +53,11 @@ view Card(mold: MoldCard) {
     <Thumbnail frame={Frame.around(mold.corners)} corners={mold.corners}/>
     <h3>{mold.details.name}</h3>
     <p class="muted">{words.part_and_resin(mold.details)}</p>
-    <p class="facts">{mold.good_trials.with_noun("good trial", "good trials")}</p>
+    <p class="facts">
+      <span>{mold.good_trials.with_noun("good trial", "good trials")}</span>
+      if mold.open_requests > 0 {
+        <span class="badge primary">"{mold.open_requests} open"</span>
+      }
+    </p>
   </a>
 }

@@ -23,9 +23,7 @@ view RequestScreen(id: Int) at "/requests/{id}" in Shell {
       <h1>{@setting.text()}</h1>
       <p>
         "{request_name(id)} for "
-        <a href="/molds/{@page.mold_id}">
-          {words.dotted([@page.mold.name, @page.mold.part, @page.mold.resin])}
-        </a>
+        <a href="/molds/{@page.mold_id}">{words.mold(@page.mold)}</a>
       </p>
     </hgroup>
     <StageBadge stage={@page.stage} class.large={true}/>

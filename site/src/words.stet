@@ -13,7 +13,9 @@ pub table role(of: Role) -> Str {
 // Joins the parts that aren't blank, as in "Bottle cap · PP".
 pub fn dotted(parts: [Text]) -> Text { parts.filter(part => not part.is_blank()).join(" · ") }
 
-pub fn part_and_resin(mold: Details) -> Text { dotted([mold.part, mold.resin]) }
+pub fn mold(of: Details) -> Text { dotted([of.name, of.part, of.resin]) }
+
+pub fn part_and_resin(of: Details) -> Text { dotted([of.part, of.resin]) }
 
 // How `to` differs from `from`, as in "5 °C hotter and 3 MPa lower".
 pub fn difference(from: Setting, to: Setting) -> Text {

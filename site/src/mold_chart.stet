@@ -1,0 +1,43 @@
+// The chart on a mold's screen, which has its requests too, and where a setting is picked.
+import ../../share/request { Stage, waiting_stage }
+import ../../share/trial { place }
+import ../../src/molds { MoldPage }
+import ../../src/requests { Summary }
+import ./chart { Chart, Key, Legend, charted_settings }
+import ./frame { Frame }
+import ./pins { Focus, Pin, RequestPin }
+import ./setting_forms { Entry }
+
+// The frame leaves out the entry, so that the chart holds still under a click or a keystroke.
+pub view MoldChart(mold: MoldPage, charted: List<Summary>, edit entry: Entry) {
+  var shows_requests = true
+  live shown = charted.filter(_ => @shows_requests)
+  live frame = Frame.around(charted_settings(mold.trials) + @shown.map(request => request.setting))
+
+  <figure class="card pickable">
+    <figcaption class="row">
+      <span class="muted">
+        if @entry.setting() is some(setting) and not @frame.shows(setting) {
+          "{setting.text()} is off this chart."
+        } else {
+          "Click the chart to pick a setting."
+        }
+      </span>
+      <label class="end">
+        <input type="checkbox" role="switch" checked={edit @shows_requests}/>"Show requests"
+      </label>
+    </figcaption>
+    <Chart frame={@frame} trials={mold.trials} on.pick={@entry = Entry.of(value)}>
+      for request in @shown { <RequestPin frame={@frame} request={request}/> }
+      if @entry.setting() is some(setting) {
+        stage = waiting_stage(place(mold.trials, setting))
+        <Focus frame={@frame} trials={mold.trials} setting={setting} stage={stage}/>
+      }
+    </Chart>
+    <Legend>
+      for stage in Stage.all if @shown.any(request => request.stage == stage) {
+        <Key label={stage.label}><Pin stage={stage}/></Key>
+      }
+    </Legend>
+  </figure>
+}
