@@ -72,3 +72,8 @@ dialog .thumbnail { max-height: 13rem }
 .request-list a::after { content: ""; position: absolute; inset: 0 }
 .request-list a:hover { color: var(--primary-text) }
 .request-list small { overflow-wrap: anywhere }
+
+.roles { display: grid; grid-template-columns: auto 1fr; gap: .25rem .75rem; margin: 0; font-size: .8125rem }
+.roles dt { font-weight: 600; color: inherit }
+.roles dd { margin: 0; color: var(--muted-foreground) }
+.emblem { width: 100%; padding: .75rem 1.5rem; border-radius: var(--radius); background: var(--muted) }

@@ -1,4 +1,4 @@
-import test_tabs { open_tab }
+import test_tabs { css }
 import server/scenarios { TestClient, anonymous, checkpoint }
 import ./account { mailed_code, signed_in }
 import ./main { play }
@@ -32,9 +32,12 @@ test "an admin invites someone as an engineer, demotes them, and disables them"
 
     ann = signed_in("ann")
     expect ann.send(Server.account.me()).role is :engineer
-    office.click("Make ann@example.com technician")
+    office.click("Change ann@example.com")
+    office.click("Make technician")
+    expect office.texts(css("tbody td:nth-child(3)")) == ["Admin", "Technician"]
     expect ann.send(Server.account.me()).role is :technician
-    office.click("Disable ann@example.com")
+    office.click("Change ann@example.com")
+    office.click("Disable account")
     expect ann.send(Server.people.list()) fails e and e.kind is :signed_out
   })
 }
