@@ -33,10 +33,13 @@
 
 .thumbnail { display: block; width: 100%; border-radius: var(--radius); background: var(--muted) }
 .thumbnail :is(.outline, .to-nearest) { vector-effect: non-scaling-stroke }
+.thumbnail .no-outline { fill: var(--muted-foreground); font-size: 36px; text-anchor: middle; dominant-baseline: central }
 .thumbnail g > * { scale: 2 }
 
 /* The whole drawing shrinks on a phone, so its words and marks start larger. */
 @media (max-width: 40rem) {
-  .chart { font-size: 20px }
+  .chart { font-size: 22px }
+  .axes .name { font-size: 19px }
+  .chart :is(.outline, .to-nearest) { stroke-width: 3.5 }
   .chart :is(.dot, .cross, .pin) { scale: 1.4 }
 }

@@ -5,6 +5,7 @@
 @palette { color: #1d5fa8; gray: cool }
 
 .sign-in { width: 100%; max-width: 24rem; margin-inline: auto }
+main.narrow { padding-top: min(10vh, 5rem) }
 .signed-out { visibility: hidden }
 .sign-in-again { width: 26rem; border: 0; background: none; box-shadow: none }
 .sign-in-again[open] { display: grid; gap: 1rem }
@@ -12,11 +13,17 @@
 .sign-in-again::backdrop { background: var(--background) }
 fieldset[name=code] { display: contents }
 
+nav .badge.to-decide { padding: 0 .45rem; border-radius: 1rem; background: var(--primary); color: var(--primary-foreground) }
+.alert { max-width: none }
+.unbroken { white-space: nowrap }
 .narrow-form { max-width: 28rem }
 .who { display: flex; align-items: center; gap: .5rem; color: inherit; text-decoration: none; line-height: 1.2 }
 .who small { display: block; color: var(--muted-foreground) }
 
+header input[type=search] { width: 14rem }
 .mold-cards { display: grid; grid-template-columns: repeat(auto-fill, minmax(15rem, 1fr)); gap: 1rem }
+.mold-card h3 { margin: .5rem 0 0; font-size: 1.0625rem }
+.mold-card p { margin: 0 }
 .mold-card { display: grid; gap: .25rem; align-content: start; color: inherit; text-decoration: none }
 .mold-card:hover { border-color: var(--ring) }
 
@@ -46,7 +53,7 @@ figcaption { font-size: .875em }
 .tight:empty { position: absolute }
 
 tr:has(.withdrawn) { color: var(--muted-foreground) }
-dialog figure { margin: 0 }
+dialog figure { display: grid; gap: .375rem; margin: 0 }
 dialog .thumbnail { max-height: 13rem }
 .consequences { padding: .75rem; border-radius: var(--radius); background: var(--destructive-soft) }
 .consequences strong { color: var(--destructive) }
@@ -57,16 +64,18 @@ dialog .thumbnail { max-height: 13rem }
 .lane h2 { display: flex; align-items: center; gap: .5rem; margin: .125rem .25rem; font-size: .9375rem }
 .lane h2 svg { width: 1.125rem }
 .lane .count { margin-inline-start: auto; color: var(--muted-foreground) }
-.lane .empty { padding: 1.5rem 1rem }
+.lane .empty { padding: .75rem 1rem }
 .ticket { display: grid; grid-template-columns: minmax(0, 1fr) 7.5rem; gap: .125rem .75rem; padding: .875rem; color: inherit; text-decoration: none; overflow-wrap: anywhere }
 .ticket:hover { border-color: var(--ring) }
+.ticket p { margin: 0 }
 .ticket h3 { font-size: 1.0625rem }
 .ticket .thumbnail { grid-row: span 2; align-self: start }
 .ticket .thumbnail .pin { scale: 4.5 }
-.ticket .thumbnail .dot { display: none }
+.ticket .thumbnail .dot { stroke: none }
 .ticket .where { font-size: .8125rem; color: var(--muted-foreground) }
 .ticket footer { grid-column: 1 / -1; display: flex; flex-wrap: wrap; gap: .25rem .5rem; align-items: center; justify-content: space-between; margin-top: .5rem }
 
+.request-columns { --gap: 1rem 3rem }
 .request-list li { position: relative }
 .request-list a { color: inherit; font-weight: 600; text-decoration: none }
 .request-list a::after { content: ""; position: absolute; inset: 0 }

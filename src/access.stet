@@ -25,10 +25,9 @@ pub fn decision_refusal(user_id: Str, rank: Int, request: Request, is_inside: Bo
     == (request.asked.user_id != user_id
       and (rank >= Role.engineer.rank() or (rank >= Role.shift_lead.rank() and is_inside)))
 
-  if not may(rank, :decide_inside) { return Action.decide_inside.refusal }
-  if request.asked.user_id == user_id { return "Someone else has to decide your own request." }
-  if not is_inside and not may(rank, :decide_outside) { return Action.decide_outside.refusal }
-  none
+  if request.asked.user_id == user_id { return "You can't decide your own request." }
+  action: Action = if is_inside { :decide_inside } else { :decide_outside }
+  if may(rank, action) { none } else { action.refusal }
 }
 
 // Returns why someone may not cancel this request, or none if they may.

@@ -34,7 +34,7 @@ test "the board has each open request in its lane, oldest first" with scenarios,
     expect lane(tab, "for_engineer") == ["245 °C, 62 MPa", "180 °C, 50 MPa"]
     expect lane(tab, "for_shift_lead") == ["230 °C, 70 MPa", "210 °C, 65 MPa"]
     expect tab.texts(css(".lane .count")) == ["1", "2", "2"]
-    expect lane(tab, "for_engineer", "h3 + p") == ["M-1", "M-2"]
+    expect lane(tab, "for_engineer", "h3 + p") == ["R2 for M-1", "R7 for M-2"]
     expect lane(tab, "for_engineer", ".where")
       == ["5 °C hotter and 2 MPa higher than the nearest good trial", "The mold has no good trial"]
 

@@ -72,7 +72,7 @@ test "a mold lists its open requests apart from those that may be run" with scen
     tab = busy_plant().tom.open_tab("/molds/1")
     expect tab.texts(css("[aria-label=Open] small"))
       == ["R1 · tom", "R2 · tom", "R3 · tom", "R4 · lee"]
-    expect tab.texts(css("[aria-label='Latest approved'] a")) == ["222 °C, 62 MPa"]
+    expect tab.texts(css("[aria-label='Newest approved'] a")) == ["222 °C, 62 MPa"]
     tab.click("All for this mold")
     expect tab.texts(css(".row-link")) == ["R6", "R5", "R4", "R3", "R2", "R1"]
   })

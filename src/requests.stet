@@ -49,7 +49,7 @@ pub data RequestPage {
   situation: Situation,
   may_cancel: Bool,
 
-  // What this user may decide, or else why they may not.
+  // What this user may decide, or else why they may not. A technician needs no telling.
   choices: List<Choice>,
   refusal: Text?,
 }
@@ -59,6 +59,7 @@ export query one(user: User, db: State, id: Int) -> RequestPage {
   mold = db.mold(request.mold_id)
   situation = Situation(id, request, mold.trials)
   refusal = access.decision_refusal(user.id, user.role, request, situation.placement is :inside)
+  is_explained = request.is_open() and access.may(user.role, :decide_inside)
   RequestPage {
     mold_id: request.mold_id,
     setting: request.setting,
@@ -70,7 +71,7 @@ export query one(user: User, db: State, id: Int) -> RequestPage {
     situation,
     may_cancel: access.cancel_refusal(user.id, request) is none,
     choices: Choice.all.filter(choice => refusal is none and request.allows(choice)),
-    refusal: if request.is_open() { refusal.map(reason => Text(reason)) } else { none },
+    refusal: if is_explained { refusal.map(reason => Text(reason)) } else { none },
   }
 }
 

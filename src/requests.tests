@@ -70,8 +70,10 @@ test "a technician sees where a setting lies while typing it" with scenarios, te
     expect place_of(tab, css(".focus")) == "translate(300.0 224.0)"
 
     type_setting(tab, "245", "58")
-    expect tab.texts(css(".verdict p"))
-      == ["The nearest good trial is T2, at 240 °C, 60 MPa. This is 5 °C hotter and 2 MPa lower."]
+    expect tab.texts(css(".verdict p")) == [
+      "The nearest good trial is T2, at 240 °C, 60 MPa.",
+      "This is 5 °C hotter and 2 MPa lower.",
+    ]
     expect tab.attribute(css(".to-nearest"), "points") == "580.0,400.0 540.0,384.0"
     expect tab.is_visible("Send to an engineer")
 

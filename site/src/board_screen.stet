@@ -59,7 +59,7 @@ view TicketCard(ticket: Ticket) {
   <a class="card ticket" href="/requests/{@request.id}">
     <div>
       <h3>{@request.setting.text()}</h3>
-      <p>{@request.mold_name}</p>
+      <p>"{request_name(@request.id)} for {@request.mold_name}"</p>
     </div>
     <Thumbnail frame={@frame} corners={ticket.corners}>
       if ticket.nearest is some(nearest) {
@@ -70,7 +70,7 @@ view TicketCard(ticket: Ticket) {
     <p class="where">{where_it_lies(ticket)}</p>
     <footer>
       <small class="muted">
-        "{request_name(@request.id)} · {@request.requester} · "
+        "{@request.requester} · "
         <RelativeTime at={@request.asked_at} is_past={true}/>
       </small>
       if ticket.may_decide { <span class="badge primary">"You can decide"</span> }

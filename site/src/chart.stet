@@ -98,9 +98,10 @@ view TrialMark(frame: Frame, position: Int, trial: Trial, is_named: Bool) {
 
 // A name goes on the side that's away from the middle, where the outline is least likely to be.
 pub view TrialName(frame: Frame, position: Int, setting: Setting) {
+  live is_cold = F64(setting.temperature) < frame.temperature
   live is_low = F64(setting.pressure) < frame.pressure
 
-  <text class="trial-name" y={if @is_low { 26 } else { -15 }}>
+  <text class="trial-name" x={if @is_cold { -8 } else { 8 }} y={if @is_low { 24 } else { -14 }}>
     {trial_name(position)}
   </text>
 }
@@ -130,4 +131,10 @@ pub view Thumbnail(frame: Frame, corners: List<Setting>, children: view()) {
     for i, corner in corners key i { <At frame={frame} setting={corner}><Dot/></At> }
     children()
   </svg>
+}
+
+pub view NoOutline() {
+  <text class="no-outline" x={(left + right) / 2.0} y={(top + bottom) / 2.0}>
+    "No good trial yet"
+  </text>
 }

@@ -16,7 +16,7 @@ pub view DecisionForm(situation: Situation, choices: List<Choice>) {
   >
     <div>
       <label>
-        "Reason"
+        if choices.has(:approve) { "Reason" } else { "Reason to revoke it" }
         <textarea name="note" rows="2"></textarea>
       </label>
     </div>

@@ -48,7 +48,7 @@ pub view Shell(children: view()) in Layout {
         <a href="/" aria-current={current("")}>
           <Icon name={icons.square_kanban}/>"Board"
           if @to_decide > 0 {
-            <span class="badge primary" title="Requests that you can decide">"{@to_decide}"</span>
+            <span class="badge to-decide" title="Requests that you can decide">"{@to_decide}"</span>
           }
         </a>
         <a href="/molds" aria-current={current("molds")}><Icon name={icons.boxes}/>"Molds"</a>

@@ -44,14 +44,14 @@ view MoldScreen(id: Int) at "/molds/{id}" in Shell {
       <h2>"Requests"</h2>
       <a href="/requests?filter=mold_name:{id}">"All for this mold"</a>
     </header>
-    <div class="columns">
+    <div class="columns request-columns">
       <Requests
         title="Open"
         requests={@charted.filter(it => it.stage is not :approved)}
         empty="Nothing is waiting or flagged."
       />
       <Requests
-        title="Latest approved"
+        title="Newest approved"
         requests={@charted.filter(it => it.stage is :approved)}
         empty="No setting is approved."
       />

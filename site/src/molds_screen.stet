@@ -4,7 +4,7 @@ import locale
 import text_search
 import ../../src/account
 import ../../src/molds { MoldCard }
-import ./chart { Thumbnail }
+import ./chart { NoOutline, Thumbnail }
 import ./frame { Frame }
 import ./layout { Shell }
 import ./mold_forms { NewMold }
@@ -19,17 +19,19 @@ view MoldsScreen(edit search: Text = "") at "/molds" in Shell {
   <title>"Molds"</title>
   <header>
     <hgroup><h1>"Molds"</h1><p>"Pick one to see its trials, or to request a setting."</p></hgroup>
-    <input
-      type="search"
-      aria-label="Find a mold"
-      placeholder="Name, part or resin"
-      value={edit @search}
-    />
-    if @me.allowed.has(:edit_molds) {
-      <button class="primary" on.click={@is_adding = true}>
-        <Icon name={icons.plus}/>"Add a mold"
-      </button>
-    }
+    <div class="row">
+      <input
+        type="search"
+        aria-label="Find a mold"
+        placeholder="Name, part or resin"
+        value={edit @search}
+      />
+      if @me.allowed.has(:edit_molds) {
+        <button class="primary" on.click={@is_adding = true}>
+          <Icon name={icons.plus}/>"Add a mold"
+        </button>
+      }
+    </div>
   </header>
   if @all_molds.is_empty() {
     <p class="empty">"No molds yet. An engineer adds one here, and then records its trials."</p>
@@ -50,7 +52,9 @@ fn matching(all_molds: [MoldCard], search: Str) -> List<MoldCard> {
 
 view Card(mold: MoldCard) {
   <a class="card mold-card" href="/molds/{mold.id}">
-    <Thumbnail frame={Frame.around(mold.corners)} corners={mold.corners}/>
+    <Thumbnail frame={Frame.around(mold.corners)} corners={mold.corners}>
+      if mold.corners.is_empty() { <NoOutline/> }
+    </Thumbnail>
     <h3>{mold.details.name}</h3>
     <p class="muted">{words.part_and_resin(mold.details)}</p>
     <p class="facts">

@@ -53,22 +53,23 @@ fn tone_of(trial: Trial) -> Literal {
 }
 
 pub view TrialsTable(trials: List<Trial>, may_withdraw: Bool, on.withdraw: Size) {
-  live rows = List.filled_by(trials.size, position => Row(position, trials[position])).reversed()
+  live rows = List.filled_by(trials.size, position => Row(position, trials[position]))
   live columns = [
-    data_table.column("name", "Trial"),
+    data_table.column("position", "Trial", also_shows: ["name"]),
     data_table.column("temperature", "°C"),
     data_table.column("pressure", "MPa"),
-    data_table.column("result", "Result", filter: true),
+    data_table.column("result", "Result", filter: true, cell_class: "card-top"),
     data_table.column("note", "Note", sortable: false, cell_class: "wrap"),
-    data_table.column("engineer", "Engineer"),
-    data_table.column("at", "Recorded"),
+    data_table.column("engineer", "Engineer", cell_class: "wide-only"),
+    data_table.column("at", "Recorded", cell_class: "wide-only"),
     data_table.actions_column("Actions", width: 110),
   ].filter(column => may_withdraw or not column.is_actions)
-  live table = data_table.table(@rows, row => row.name, @columns)
+  live table = data_table.table(@rows, row => row.name, @columns, default_sort: "-position")
 
   <DataTable table={@table} label="Trials" empty="No trials have been recorded for this mold.">
     view cell(row, field) {
       match field {
+        "position" => "{row.name}"
         "result" => <span class="status {tone_of(trials[row.position])}">{row.result}</span>
         "at" => "{locale.date_time(row.at)}"
         "actions" => {

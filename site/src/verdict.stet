@@ -10,7 +10,7 @@ pub view Verdict(trials: List<Trial>, setting: Setting) {
       <div class="verdict inside">
         <Icon name={icons.circle_check}/>
         <strong>"Inside the outline"</strong>
-        <p>"Good trials prove this setting."</p>
+        <p>"It's within what good trials have proven."</p>
       </div>
     }
     :outside(position) => {
@@ -19,8 +19,10 @@ pub view Verdict(trials: List<Trial>, setting: Setting) {
         <Icon name={icons.circle_dashed}/>
         <strong>"Outside the outline"</strong>
         <p>
-          "The nearest good trial is {trial_name(position)}, at {nearest.text()}. This is {words.difference(nearest, setting)}."
+          "The nearest good trial is {trial_name(position)}, "
+          <span class="unbroken">"at {nearest.text()}."</span>
         </p>
+        <p>"This is {words.difference(nearest, setting)}."</p>
       </div>
     }
     :untried => {
