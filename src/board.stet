@@ -5,6 +5,7 @@ import ../share/request { Request }
 import ../share/setting { Setting }
 import ../share/trial { good_settings, place }
 import ./access
+import ./molds { MoldCard }
 import ./requests { Summary }
 import ./state { State }
 
@@ -46,4 +47,14 @@ fn open_tickets(db: State, user: User) -> List<Ticket> {
 export query my_requests(user: User, db: State) -> List<Summary> {
   newest = db.requests.all_with_key(it => it.requester, user.id).reversed().limit(5).to_list()
   newest.map(((id, request)) => Summary(id, request, db.mold(request.mold_id)))
+}
+
+// The molds that were asked about most recently, and then the newest of the rest.
+export query molds_in_use(_user: User, db: State) -> List<MoldCard> {
+  ids = db.molds.all().keys().sorted_by(id => (newest_request(db, id), id)).reversed()
+  ids[..min(ids.size, 4)].map(id => MoldCard(db, id, db.mold(id)))
+}
+
+fn newest_request(db: State, mold_id: Int) -> Int {
+  db.requests.all_with_key(it => it.mold, mold_id).reversed().limit(1).keys().first() else 0
 }

@@ -79,3 +79,13 @@ test "an empty board says so" with scenarios, test_tabs {
     expect tab.is_visible("No requests are open.") and tab.count(css(".lane .empty")) == 3
   })
 }
+
+test "the board shows the four molds that were asked about last, or added last"
+    with scenarios, test_tabs {
+  play(() => {
+    plant = busy_plant()
+    for name in ["M-3", "M-4", "M-5"] { _ = add_mold(plant.eva, name) }
+    _ = plant.ask(Setting(220, 65))
+    expect plant.lee.open_tab("/").texts(css(".mold-card h3")) == ["M-1", "M-2", "M-5", "M-4"]
+  })
+}

@@ -22,7 +22,7 @@ pub data MoldCard {
   open_requests: Int,
 }
 
-fn MoldCard.new(db: State, id: Int, mold: Mold) -> MoldCard {
+pub fn MoldCard.new(db: State, id: Int, mold: Mold) -> MoldCard {
   good = good_settings(mold.trials)
   MoldCard {
     id,

@@ -6,6 +6,7 @@ import ../../src/board { Ticket }
 import ./chart { At, Thumbnail }
 import ./frame { Frame }
 import ./layout { Shell }
+import ./mold_cards { MoldCards }
 import ./pins { Pin }
 import ./request_list { RequestList }
 import ./words
@@ -13,6 +14,7 @@ import ./words
 view BoardScreen() at "/" in Shell {
   live tickets = await Server.board.tickets()
   live mine = await Server.board.my_requests()
+  live in_use = await Server.board.molds_in_use()
 
   <title>"Board"</title>
   <header>
@@ -29,6 +31,13 @@ view BoardScreen() at "/" in Shell {
       <h2>"Your latest requests"</h2><RequestList requests={@mine} names_mold={true}/>
     </section>
   }
+  <section>
+    <header><h2>"Molds in use"</h2><a href="/molds">"All molds"</a></header>
+    if @in_use.is_empty() {
+      <p class="empty">"No molds yet. To begin, an engineer adds a mold and records its trials."</p>
+    }
+    <MoldCards shown={@in_use}/>
+  </section>
 }
 
 fn headline(tickets: [Ticket]) -> Text {

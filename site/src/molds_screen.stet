@@ -4,9 +4,8 @@ import locale
 import text_search
 import ../../src/account
 import ../../src/molds { MoldCard }
-import ./chart { NoOutline, Thumbnail }
-import ./frame { Frame }
 import ./layout { Shell }
+import ./mold_cards { MoldCards }
 import ./mold_forms { NewMold }
 import ./words
 
@@ -38,9 +37,7 @@ view MoldsScreen(edit search: Text = "") at "/molds" in Shell {
   } else if @shown.is_empty() {
     <p class="empty">"No mold matches that."</p>
   }
-  <div class="mold-cards">
-    for mold in @shown { <Card mold={mold}/> }
-  </div>
+  <MoldCards shown={@shown}/>
   if @is_adding { <NewMold on.close={@is_adding = false}/> }
 }
 
@@ -48,20 +45,4 @@ fn matching(all_molds: [MoldCard], search: Str) -> List<MoldCard> {
   var found = all_molds.filter(mold => text_search.contains(words.mold(mold.details), search))
   locale.sort_by(edit found, mold => mold.details.name)
   found
-}
-
-view Card(mold: MoldCard) {
-  <a class="card mold-card" href="/molds/{mold.id}">
-    <Thumbnail frame={Frame.around(mold.corners)} corners={mold.corners}>
-      if mold.corners.is_empty() { <NoOutline/> }
-    </Thumbnail>
-    <h3>{mold.details.name}</h3>
-    <p class="muted">{words.part_and_resin(mold.details)}</p>
-    <p class="facts">
-      <span>{mold.good_trials.with_noun("good trial", "good trials")}</span>
-      if mold.open_requests > 0 {
-        <span class="badge primary">"{mold.open_requests} open"</span>
-      }
-    </p>
-  </a>
 }
