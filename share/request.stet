@@ -3,7 +3,7 @@
 import ./outline
 import ./setting { Setting }
 import ./signature { Signature }
-import ./trial { Placement, Trial, good_settings, place }
+import ./trial { Placement, Trial, good_settings, nearest_good, place }
 
 // What an approval rests on. Inside the outline, that's the good ones among the mold's first
 // `trial_count` trials. Outside, it's the nearest good trial, or just the engineer's judgment if
@@ -11,6 +11,11 @@ import ./trial { Placement, Trial, good_settings, place }
 pub type Basis = outline(trial_count: Size) | nearest(trial: Size) | judgment
 
 pub fn basis_for(trials: [Trial], setting: Setting) -> Basis {
+  claim (result is :outline(_)) == outline.is_inside(good_settings(trials), setting)
+  claim if result is :outline(count) { count == trials.size }
+  claim if result is :nearest(trial) { nearest_good(trials, setting) == trial }
+  claim if result is :judgment { not trials.any(trial => trial.counts()) }
+
   match place(trials, setting) {
     :inside => :outline(trials.size)
     :outside(nearest) => :nearest(nearest)

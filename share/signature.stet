@@ -4,3 +4,7 @@ pub type Note = Text where it.char_count() <= 500, "Keep this to 500 characters.
 
 // The name is as it was at the time.
 pub data Signature { user_id: Text, name: Text, at: Moment, note: Note }
+
+pub fn Signature.is_by(self, user_id: Str, now: Moment) -> Bool {
+  @user_id == user_id and @at == now
+}

@@ -5,12 +5,12 @@ import unicode
 import server/members
 import server/saved_state
 import server/store
-import ../share/outline
-import ../share/request { Request, basis_for }
+import ../share/request { Request }
 import ../share/signature { Note, Signature }
-import ../share/trial { Trial, good_settings }
+import ../share/trial { Trial }
+import ./mold_rules
+import ./request_rules
 import ./roles { Role }
-import ./rules
 
 // A form shows the message that follows each `where`.
 pub type UserName = Text
@@ -46,13 +46,16 @@ pub RequestIndexes is store.Indexes<Int, Request> {
   }
 }
 
+pub type Molds = store.Table<Int, Mold, store.InMemory, MoldIndexes>
+pub type Requests = store.Table<Int, Request, store.InMemory, RequestIndexes>
+
 pub type State {
   // By user id. Show these to others, and not email addresses.
   pub names: store.Table<Text, UserName> = store.Table(),
 
   // Molds and requests are numbered from 1, and never removed.
-  pub molds: store.Table<Int, Mold, store.InMemory, MoldIndexes> = store.Table(),
-  pub requests: store.Table<Int, Request, store.InMemory, RequestIndexes> = store.Table(),
+  pub molds: Molds = store.Table(),
+  pub requests: Requests = store.Table(),
 }
 
 pub State is store.Tables
@@ -97,74 +100,10 @@ pub State is saved_state.Stored {
       only_own_name or tx.role >= Role.admin.rank(),
     )
 
-    is_engineer = tx.role >= Role.engineer.rank()
-    by_engineer = molds.all_changes(before.molds, (_, _, _) => is_engineer)
-    kept_by_engineer = tx.keeps_rule("only an engineer can change a mold", by_engineer)
-    proved require kept_by_engineer
-
-    trials_stay = molds.all_changes(before.molds, (_, old_mold, new_mold) => {
-      mold = new_mold else return false
-      rules.keeps_trials(old_mold?.trials else [], mold.trials, tx)
-    })
-
-    kept_trials = tx.keeps_rule("a trial is signed, and is never edited or deleted", trials_stay)
-    proved require kept_trials
-
-    history_grows = requests.all_changes(before.requests, (_, old_request, new_request) => {
-      new_request is some(request) and rules.keeps_history(old_request, request, tx)
-    })
-
-    kept_history = tx.keeps_rule("a request only gains steps that are signed", history_grows)
-    proved require kept_history
-
-    in_order = requests.all_changes(before.requests, (_, old_request, new_request) => {
-      rules.is_in_order(old_request else return true, new_request else return true, tx)
-    })
-
-    kept_order = tx.keeps_rule("a request takes its steps in order", in_order)
-    proved require kept_order
-
-    by_another = requests.all_changes(before.requests, (_, _, new_request) => {
-      request = new_request else return true
-      not rules.is_decided(request)
-        or (tx.role >= Role.shift_lead.rank() and request.asked.user_id != tx.user_id)
-    })
-
-    kept_by_another =
-      tx.keeps_rule("nobody decides their own request, and a technician decides none", by_another)
-    proved require kept_by_another
-
-    within_outline = requests.all_changes(before.requests, (_, _, new_request) => {
-      request = new_request else return true
-      if is_engineer or not rules.is_decided(request) { return true }
-      mold = molds.get(request.mold_id) else return false
-      outline.is_inside(good_settings(mold.trials), request.setting)
-    })
-
-    kept_within_outline =
-      tx.keeps_rule("only an engineer decides outside the current outline", within_outline)
-    proved require kept_within_outline
-
-    true_basis = requests.all_changes(before.requests, (_, _, new_request) => {
-      request = new_request else return true
-      :approved(basis) = request.status() else return true
-      molds.get(request.mold_id) is some(mold) and basis == basis_for(mold.trials, request.setting)
-    })
-
-    kept_true_basis = tx.keeps_rule("an approval records what it rests on", true_basis)
-    proved require kept_true_basis
-
-    flagged_for_cause = requests.all_changes(before.requests, (_, old_request, new_request) => {
-      request = new_request else return true
-      if request.status() is not :flagged(_) { return true }
-      molds.get(request.mold_id) is some(mold)
-        and old_request is some(approved)
-        and approved.has_lost_basis(mold.trials)
-    })
-
-    kept_flags =
-      tx.keeps_rule("only an approval that has lost its basis is flagged", flagged_for_cause)
-    proved require kept_flags
+    mold_rules.check(before.molds, molds, edit tx)
+    request_rules.check_history(before.requests, requests, edit tx)
+    request_rules.check_deciders(before.requests, requests, molds, edit tx)
+    request_rules.check_bases(before.requests, requests, molds, edit tx)
 
     // The invariant below tests the rows that changed. This says the same of all the rows.
     if not tx.skips_proof {

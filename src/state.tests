@@ -123,10 +123,10 @@ test "an approval records what it rests on" {
 test "a trial that has been withdrawn stays withdrawn" {
   tx = saved_state.fake_tx("eva", Moment.epoch(), Role.engineer.rank())
   trial = tried(Setting(200, 60))
-  expect rules.keeps_trials([trial], [withdrawn(trial)], tx)
-  expect not rules.keeps_trials([withdrawn(trial)], [trial], tx)
-  expect not rules.keeps_trials([trial], [withdrawn(tried(Setting(201, 60)))], tx)
-  expect not rules.keeps_trials([trial], [Trial { ..trial, withdrawn: signed("ed") }], tx)
+  expect mold_rules.keeps_trials([trial], [withdrawn(trial)], tx)
+  expect not mold_rules.keeps_trials([withdrawn(trial)], [trial], tx)
+  expect not mold_rules.keeps_trials([trial], [withdrawn(tried(Setting(201, 60)))], tx)
+  expect not mold_rules.keeps_trials([trial], [Trial { ..trial, withdrawn: signed("ed") }], tx)
 }
 
 test "an approval is flagged just when it has lost its basis" {

@@ -17,6 +17,15 @@ export mutation withdraw(
   position: Size,
   reason: Note,
 ) -> Int {
+  // None of the mold's approvals is left standing without its basis.
+  claim if succeeds {
+    every id: Int {
+      if db.requests.row(id) is some(request) and request.mold_id == mold_id {
+        db.is_supported(request)
+      }
+    }
+  }
+
   access.permit(tx.role, :keep_trials)
   if reason.is_blank() {
     fail calls.invalid("Give a reason, for the record.", field: "reason")

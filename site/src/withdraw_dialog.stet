@@ -17,6 +17,7 @@ pub view WithdrawDialog(mold: MoldPage, position: Size, on.close) {
   live dependents = Server.withdrawals.dependents(mold.id, position)
 
   <dialog.Dialog aria-label="Withdraw {@name}" on.close={on.close()}>
+    // allow(unchecked-edit): The reason starts blank, and replaces nothing.
     <form
       on.submit={
         count = await Server.withdrawals.withdraw(mold.id, position, form)

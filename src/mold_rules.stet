@@ -1,0 +1,47 @@
+// The part of `State.rules` that's about molds and their trials.
+import server/saved_state { Tx }
+import ../share/trial { Trial }
+import ./roles { Role }
+import ./state { Molds }
+
+pub fn check(before: Molds, after: Molds, edit tx: Tx) {
+  is_engineer = tx.role >= Role.engineer.rank()
+  by_engineer = after.all_changes(before, (_, _, _) => is_engineer)
+  kept_by_engineer = tx.keeps_rule("only an engineer can change a mold", by_engineer)
+  proved require kept_by_engineer
+
+  trials_stay = after.all_changes(before, (_, old_mold, new_mold) => {
+    mold = new_mold else return false
+    keeps_trials(old_mold?.trials else [], mold.trials, tx)
+  })
+
+  kept_trials = tx.keeps_rule("a trial is signed, and is never edited or deleted", trials_stay)
+  proved require kept_trials
+}
+
+// Whether all of the earlier trials are still there, and any that's new or newly withdrawn is so in
+// the caller's name.
+pub fn keeps_trials(before: [Trial], after: [Trial], tx: Tx) -> Bool {
+  claim result
+    == (after.size >= before.size
+      and every i in 0..after.size { may_become(before.get(i), after[i], tx) })
+
+  if after.size < before.size { return false }
+  for position, trial in after {
+    if not may_become(before.get(position), trial, tx) { return false }
+  }
+
+  true
+}
+
+fn may_become(before: Trial?, after: Trial, tx: Tx) -> Bool {
+  match before {
+    some(earlier) => after == earlier or is_withdrawal(earlier, after, tx)
+    none => after.recorded.is_by(tx.user_id, tx.now) and after.withdrawn is none
+  }
+}
+
+fn is_withdrawal(before: Trial, after: Trial, tx: Tx) -> Bool {
+  signature = after.withdrawn else return false
+  signature.is_by(tx.user_id, tx.now) and before == Trial { ..after, withdrawn: none }
+}
