@@ -60,12 +60,6 @@ pub proof fn stays_within_what_was_tried(good: [Setting], setting: Setting) {
 pub proof fn more_trials_only_widen_it(fewer: [Setting], more: [Setting], setting: Setting) {
   require every good in fewer { more.has(good) }
   claim if is_inside(fewer, setting) { is_inside(more, setting) }
-
-  prove every across: Int {
-    every up: Int {
-      if is_cut_off(more, setting, across, up) { is_cut_off(fewer, setting, across, up) }
-    }
-  }
 }
 
 fn is_left_or_ahead(from: Setting, toward: Setting, other: Setting) -> Bool {

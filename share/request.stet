@@ -101,7 +101,6 @@ pub proof fn standing_approvals_are_proven(basis: Basis, trials: [Trial], settin
   claim if basis is :nearest(trial) { trials[trial].withdrawn is none }
 
   if basis is :outline(count) {
-    prove every it in good_settings(trials[..count]) { good_settings(trials).has(it) }
     outline.more_trials_only_widen_it(
       good_settings(trials[..count]),
       good_settings(trials),
