@@ -37,6 +37,7 @@ test "the board has each open request in its lane, oldest first" with scenarios,
     expect lane(tab, "for_engineer", "h3 + p") == ["R2 for M-1", "R7 for M-2"]
     expect lane(tab, "for_engineer", ".where")
       == ["5 °C hotter and 2 MPa higher than the nearest good trial", "The mold has no good trial"]
+    expect lane(tab, "for_shift_lead", ".where") == ["Inside the outline", "Inside the outline"]
 
     // The flagged sketch fits 60 to 90 MPa, at 10⅔ to each.
     expect place_of(tab, css(".lane-flagged .ticket g:last-child")) == "translate(380.0 64.0)"
@@ -51,7 +52,7 @@ test "the board tells each person what they can decide" with scenarios, test_tab
     expect toms.is_visible("5 requests are open.") and toms.count(css("nav .badge")) == 0
     expect lees.is_visible("5 requests are open. You can decide 1.")
     expect lees.texts(css(".ticket:has(.badge) h3")) == ["230 °C, 70 MPa"]
-    expect evas.texts(css("nav .badge")) == ["5"]
+    expect evas.texts(css("nav .badge")) == ["5"] and not evas.is_visible("People")
 
     choose(plant.lee, 3, :approve)
     expect becomes_true(15s, () => evas.texts(css("nav .badge")) == ["4"])

@@ -1,6 +1,6 @@
 import tasks
 import test_tabs { css }
-import server/scenarios { TestClient, becomes_true }
+import server/scenarios { TestClient, becomes_true, wait }
 import ../share/request { Stage }
 import ../share/setting { Setting }
 import ./account { signed_in }
@@ -166,5 +166,33 @@ test "the slower of two people is told who decided first" with scenarios, test_t
     tab.click("Approve")
     choose(plant.eva, id, :decline)
     expect becomes_true(10s, () => tab.screen().contains("eva has already declined this request."))
+  })
+}
+
+test "the history says when each step was taken" with scenarios, test_tabs {
+  play(() => {
+    plant = open_plant()
+    id = plant.ask(Setting(220, 80))
+    wait(3h)
+    choose(plant.lee, id, :approve)
+    tab = plant.eva.open_tab("/requests/{id}")
+    wait(1h)
+    tab.type("Reason to revoke it", "Wrong mold")
+    tab.click("Revoke")
+    expect tab.texts(css(".history small"))
+      == ["Mar 1, 2027, 9:00 AM", "Mar 1, 2027, 12:00 PM", "Mar 1, 2027, 1:00 PM"]
+    expect tab.is_visible("Revoked") and tab.count(css("form")) == 0
+  })
+}
+
+test "a mold's chart has its ten newest approvals" with scenarios {
+  play(() => {
+    plant = open_plant()
+    for pressure in 61..=72 {
+      choose(plant.lee, plant.ask(Setting(220, pressure)), :approve)
+    }
+
+    charted = plant.tom.send(Server.requests.on_chart(plant.mold_id))
+    expect charted.map(request => request.id) == [12, 11, 10, 9, 8, 7, 6, 5, 4, 3]
   })
 }

@@ -77,3 +77,14 @@ test "a mold lists its open requests apart from those that may be run" with scen
     expect tab.texts(css(".row-link")) == ["R6", "R5", "R4", "R3", "R2", "R1"]
   })
 }
+
+test "only an engineer edits a mold, and can't give it another's name" with scenarios {
+  play(() => {
+    (admin, (lead, _)) = (signed_in("admin"), invited("lee", :shift_lead))
+    (id, _) = (add_mold(admin, "M-1"), add_mold(admin, "M-2"))
+    saved = admin.send(Server.molds.one(id)).details
+    renaming = Server.molds.update(id, Edit.of(saved, Details { ..saved, name: "m-2" }))
+    expect lead.send(renaming) fails e and e.kind is :forbidden
+    expect admin.send(renaming) fails e and e.message == "Another mold has that name."
+  })
+}

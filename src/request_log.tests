@@ -33,6 +33,10 @@ test "the log is searched, filtered and sorted" with scenarios, test_tabs {
     expect listed(tab) == "R2"
     tab.visit("/requests?sort=setting.temperature")
     expect listed(tab) == "R7 R4 R1 R5 R6 R3 R2"
+    tab.visit("/requests?sort=stage")
+    expect listed(tab) == "R1 R3 R4 R2 R7 R6 R5"
+    tab.visit("/requests?sort=requester")
+    expect listed(tab) == "R4 R1 R2 R3 R5 R6 R7"
     tab.visit("/requests?sort=-setting.pressure")
     expect listed(tab) == "R1 R3 R4 R6 R2 R5 R7"
   })

@@ -144,3 +144,13 @@ test "a bad trial inside the outline is pointed out" with scenarios, test_tabs {
       and tab.is_visible("T4, at 220 °C, 75 MPa: Warping.")
   })
 }
+
+test "the chart stretches to show a request that's far outside" with scenarios, test_tabs {
+  play(() => {
+    plant = open_plant()
+    tab = plant.tom.open_tab("/requests/{plant.ask(Setting(220, 140))}")
+
+    // It fits 60 to 140 MPa, at 4 to each.
+    expect tab.attribute(css(".to-nearest"), "points") == "380.0,64.0 380.0,224.0"
+  })
+}

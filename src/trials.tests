@@ -41,6 +41,7 @@ test "an engineer records a trial, and it's listed first" with scenarios, test_t
     expect column(tab, 2) == ["250", "220", "240", "200"]
     expect column(tab, 3) == ["110", "100", "60", "60"]
     expect column(tab, 4) == ["Flash", "Good parts", "Good parts", "Good parts"]
+    expect tab.texts(css("td .danger")) == ["Flash"]
     expect column(tab, 5)[0] == "Along the parting line" and tab.value("Pressure (MPa)") == ""
   })
 }

@@ -147,6 +147,7 @@ test "an engineer is shown what a withdrawal will do, and then it does" with sce
     smaller = "220.0,384.0 540.0,384.0 380.0,224.0"
     tab.click("Withdraw T3")
     expect tab.attribute(css("dialog .outline"), "points") == smaller
+    expect tab.attribute(css(".old-outline"), "points") == "220.0,384.0 540.0,384.0 380.0,64.0"
     expect tab.texts(css(".consequences li")) == ["R2: 220 °C, 90 MPa, for tom"]
     tab.type("Reason", "Wet resin")
     tab.click("Withdraw trial")
