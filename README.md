@@ -15,7 +15,7 @@ Before a change lands, run `stet prove --thorough` and `stet test --thorough --s
 Of every change that the server can make, whoever calls it and whatever their screen showed:
 - Only an engineer or an admin approves, declines or revokes a request that's outside the outline as it is at that moment.
 - Nobody decides their own request, and a technician decides none.
-- An approval records what it rests on. It's never left standing once that's gone, and is never flagged while that holds. NOTES.md says what it rests on.
+- An approval records what it rests on. It's never left standing once that's gone, and is never flagged while that holds. So one that was given inside the outline, and still stands, is inside today's. The code and the proof share one definition of what an approval rests on, and that it matches NOTES.md is only tested.
 - Only an engineer or an admin changes a mold or its trials. A trial is never edited or deleted, and stays withdrawn.
 - A request's setting never changes, its history only grows, each entry has the account of whoever made it, and a closed request stays closed.
 
