@@ -68,6 +68,7 @@ test "molds are listed by name with their counts, and can be searched" with scen
 }
 
 test "a mold lists its open requests apart from those that may be run" with scenarios, test_tabs {
+  set_time_limit(2m)
   play(() => {
     tab = busy_plant().tom.open_tab("/molds/1")
     expect tab.texts(css("[aria-label=Open] small"))

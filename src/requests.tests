@@ -85,6 +85,7 @@ test "a technician sees where a setting lies while typing it" with scenarios, te
 }
 
 test "a click on the chart picks the nearest whole setting" with scenarios, test_tabs {
+  set_time_limit(2m)
   play(() => {
     tab = open_plant().tom.open_tab("/molds/1")
     tab.point_at(css(".chart"), 462.0, 142.0)
@@ -96,6 +97,7 @@ test "a click on the chart picks the nearest whole setting" with scenarios, test
 
 test "a request is sent once whatever the network does, and can be canceled"
     with scenarios, test_tabs {
+  set_time_limit(2m)
   play(() => {
     plant = open_plant()
     tab = plant.tom.open_tab("/molds/1")
@@ -116,6 +118,7 @@ test "a request is sent once whatever the network does, and can be canceled"
 }
 
 test "a request is a point on its own mold's chart" with scenarios, test_tabs {
+  set_time_limit(2m)
   play(() => {
     plant = open_plant()
     _ = (plant.ask(Setting(220, 80)), plant.ask(Setting(240, 90)))

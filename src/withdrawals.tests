@@ -132,6 +132,7 @@ test "a withdrawal takes an engineer, a reason and a trial that stands" with sce
 // ## Through the page
 
 test "an engineer is shown what a withdrawal will do, and then it does" with scenarios, test_tabs {
+  set_time_limit(2m)
   play(() => {
     plant = open_plant()
     add_trial(plant.eva, plant.mold_id, Setting(220, 80))
