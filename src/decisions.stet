@@ -1,10 +1,12 @@
 // Approving, declining and revoking requests.
 import calls { Seen }
 import server/backend { Tx, User }
+import ../share/outline
 import ../share/request { Choice, Request, Status, Step, basis_for }
 import ../share/signature { Note }
-import ../share/trial { Placement, Trial, bad_neighbor, place }
+import ../share/trial { Placement, Trial, bad_neighbor, good_settings, place }
 import ./access
+import ./roles { Role }
 import ./state { State }
 
 // All that a decision depends on. A screen may be out of date, so it sends this back in place of an
@@ -12,11 +14,54 @@ import ./state { State }
 pub data Situation { key id: Int, step_count: Int, placement: Placement, bad_neighbor: Size? }
 
 pub fn Situation.new(id: Int, request: Request, trials: [Trial]) -> Situation {
+  claim is_current(result, request, trials) and result.id == id
+
   Situation {
     id,
     step_count: request.history.size,
     placement: place(trials, request.setting),
     bad_neighbor: bad_neighbor(trials, request.setting),
+  }
+}
+
+// Whether a screen that showed this is still right about the request's history, where it lies and
+// the warning about a bad trial.
+spec fn is_current(shown: Situation, request: Request, trials: [Trial]) -> Bool {
+  shown.step_count == request.history.size
+    and shown.placement == place(trials, request.setting)
+    and shown.bad_neighbor == bad_neighbor(trials, request.setting)
+}
+
+// All that NOTES.md asks of a decision.
+spec fn is_acceptable(db: State, tx: Tx, shown: Situation, choice: Choice, note: Note) -> Bool {
+  request = db.requests.row(shown.id) else return false
+  mold = db.molds.row(request.mold_id) else return false
+  is_inside = outline.is_inside(good_settings(mold.trials), request.setting)
+  least: Role = if is_inside { :shift_lead } else { :engineer }
+  is_in_order = match request.status() {
+    :waiting => choice is :approve | :decline
+    :approved(_) => choice is :revoke
+    :flagged(_) => choice is :approve | :revoke
+    :declined | :revoked | :canceled => false
+  }
+
+  tx.role >= least.rank()
+    and tx.user_id != request.asked.user_id
+    and is_in_order
+    and is_current(shown, request, mold.trials)
+    and (not note.is_blank() or (choice is :approve and is_inside))
+}
+
+// Whether this is what someone meant who pressed that button on that screen. Above all, an approval
+// outside the outline rests on the very trial that they were shown.
+spec fn is_as_meant(status: Status, shown: Situation, choice: Choice) -> Bool {
+  match status {
+    :approved(:outline(_)) => choice is :approve and shown.placement is :inside
+    :approved(:nearest(trial)) => choice is :approve and shown.placement == :outside(trial)
+    :approved(:judgment) => choice is :approve and shown.placement is :untried
+    :declined => choice is :decline
+    :revoked => choice is :revoke
+    :waiting | :flagged(_) | :canceled => false
   }
 }
 
@@ -29,6 +74,17 @@ export mutation decide(
   choice: Choice,
   note: Note,
 ) {
+  claim succeeds == is_acceptable(old db, tx, seen.value, choice, note)
+  claim if succeeds {
+    db.requests.row(seen.value.id) is some(decided)
+      and decided.history.last() is some(step)
+      and is_as_meant(step.status, seen.value, choice)
+      and step.signature == (old db).sign(tx, note)
+  }
+
+  claim db.requests.differs_only_at(old db.requests, seen.value.id)
+  claim identical(db.molds, old db.molds)
+
   id = seen.value.id
   request = db.request(id)
   trials = db.mold(request.mold_id).trials

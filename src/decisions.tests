@@ -8,6 +8,7 @@ import ./main { play }
 import ./people { invited }
 import ./requests { open_plant }
 import ./trials { add_trial }
+import ./withdrawals { withdraw_trial }
 
 pub fn look_at(person: TestClient, id: Int) -> Seen<Situation> {
   Seen.of(person.send(Server.requests.one(id)).situation)
@@ -19,6 +20,10 @@ pub fn choose(person: TestClient, id: Int, choice: Choice, note: Note = "As disc
 }
 
 pub fn stage_of(person: TestClient, id: Int) -> Stage { person.send(Server.requests.one(id)).stage }
+
+fn statuses(person: TestClient, id: Int) -> List<Status> {
+  person.send(Server.requests.one(id)).history.map(step => step.status)
+}
 
 test "a shift lead approves a point on the outline, but not one step past it" with scenarios {
   play(() => {
@@ -89,6 +94,57 @@ test "a decision is refused if a bad trial has turned up beside the point" with 
     expect plant.lee.send(Server.decisions.decide(seen, :approve, "")) fails e
       and e.message == has_changed
     choose(plant.lee, id, :approve)
+  })
+}
+
+test "an approval outside the outline is refused if another trial has become the nearest"
+    with scenarios {
+  play(() => {
+    plant = open_plant()
+    id = plant.ask(Setting(250, 60))
+    seen = look_at(plant.eva, id)
+    expect seen.value.placement == :outside(1)
+
+    // T2 gives way to a nearer trial, or to a farther one.
+    is_withdrawn = each(false, true)
+    if is_withdrawn {
+      _ = withdraw_trial(plant, 2)
+    } else {
+      add_trial(plant.eva, plant.mold_id, Setting(245, 60))
+    }
+
+    expect plant.eva.send(Server.decisions.decide(seen, :approve, "Close to T2")) fails e
+      and e.message == has_changed
+    expect statuses(plant.tom, id).is_empty()
+    choose(plant.eva, id, :approve)
+    expect statuses(plant.tom, id) == [:approved(:nearest(if is_withdrawn { 0 } else { 3 }))]
+  })
+}
+
+test "a screen from before an approval and its flag is refused, though the point is still inside"
+    with scenarios {
+  play(() => {
+    plant = open_plant()
+    id = plant.ask(Setting(220, 90))
+    seen = look_at(plant.lee, id)
+    choose(plant.eva, id, :approve)
+    add_trial(plant.eva, plant.mold_id, Setting(220, 110))
+    expect withdraw_trial(plant, 3) == 1
+    expect look_at(plant.lee, id).value.placement is :inside
+    expect plant.lee.send(Server.decisions.decide(seen, :approve, "")) fails e
+      and e.message == has_changed
+    expect stage_of(plant.tom, id) is :flagged
+  })
+}
+
+test "a trial that changes nothing about a request doesn't hold up its decision" with scenarios {
+  play(() => {
+    plant = open_plant()
+    id = plant.ask(Setting(220, 90))
+    seen = look_at(plant.lee, id)
+    add_trial(plant.eva, plant.mold_id, Setting(260, 60), each(:good, :flash))
+    plant.lee.send(Server.decisions.decide(seen, :approve, ""))
+    expect statuses(plant.tom, id) == [:approved(:outline(4))]
   })
 }
 

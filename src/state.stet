@@ -70,6 +70,9 @@ pub fn State.request(self, id: Int) -> Request {
 
 // Signs something in the caller's name.
 pub fn State.sign(self, tx: saved_state.Tx, note: Note) -> Signature {
+  claim result.user_id == tx.user_id and result.at == tx.now and result.note == note
+  claim if @names.row(tx.user_id) is some(name) { result.name == name }
+
   Signature { user_id: tx.user_id, name: @names.get(tx.user_id) else "", at: tx.now, note }
 }
 
