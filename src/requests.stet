@@ -75,6 +75,17 @@ export query one(user: User, db: State, id: Int) -> RequestPage {
   }
 }
 
+// Whether their own request for this setting, on this mold, is waiting or flagged.
+spec fn has_open_request(db: State, user_id: Str, mold_id: Int, setting: Setting) -> Bool {
+  any id: Int {
+    db.requests.row(id) is some(request)
+      and request.asked.user_id == user_id
+      and request.mold_id == mold_id
+      and request.setting == setting
+      and request.status() is :waiting | :flagged(_)
+  }
+}
+
 // Returns the request's id. Anyone may ask for any setting, inside the outline or not.
 export mutation ask(
   _user: User,
@@ -84,6 +95,15 @@ export mutation ask(
   setting: Setting,
   note: Note,
 ) -> Int {
+  claim succeeds
+    == ((old db).molds.row(mold_id) is not none
+      and not has_open_request(old db, tx.user_id, mold_id, setting))
+  claim if succeeds {
+    (old db).requests.row(result) is none
+      and db.requests.row(result) == Request { mold_id, setting, asked: (old db).sign(tx, note) }
+      and db.requests.differs_only_at(old db.requests, result)
+  }
+
   _ = db.mold(mold_id)
   for row in db.requests.all_with_key(it => it.open, mold_id) {
     earlier = row.value()
@@ -98,6 +118,13 @@ export mutation ask(
 }
 
 export mutation cancel(_user: User, edit db: State, edit tx: Tx, id: Int) {
+  claim succeeds
+    == ((old db).requests.row(id) is some(earlier)
+      and earlier.asked.user_id == tx.user_id
+      and earlier.status() is :waiting)
+  claim if succeeds { db.requests.row(id)?.status() == :canceled }
+  claim db.requests.differs_only_at(old db.requests, id)
+
   request = db.request(id)
   if access.cancel_refusal(tx.user_id, request) is some(reason) { fail calls.forbidden(reason) }
   db.requests.put(id, request.with_step(Step { status: :canceled, signature: db.sign(tx, "") }))

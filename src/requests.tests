@@ -1,9 +1,11 @@
 import test_tabs { css }
 import server/scenarios { TestClient, wait }
+import ./decisions { choose }
 import ./main { play }
 import ./molds { add_mold }
 import ./people { invited }
 import ./trials { add_trial, add_triangle, place_of, type_setting }
+import ./withdrawals { approved, withdraw_trial }
 
 // Eva is an engineer, Lee a shift lead and Tom a technician. The mold is `add_triangle`'s.
 pub data Plant { eva: TestClient, lee: TestClient, tom: TestClient, mold_id: Int }
@@ -45,6 +47,27 @@ test "nobody asks twice for a setting, or for a mold that isn't there" with scen
     _ = plant.lee.send(Server.requests.ask(plant.mold_id, setting, ""))
     plant.tom.send(Server.requests.cancel(id))
     expect plant.ask(setting) == 3
+  })
+}
+
+test "a flagged request is open, so its setting can't be asked for until it's decided"
+    with scenarios {
+  play(() => {
+    (plant, setting) = (open_plant(), Setting(220, 90))
+    id = approved(plant, setting)
+    expect withdraw_trial(plant, 3) == 1
+    expect plant.ask(setting) fails e and e.message == "You've already asked for that, in R1."
+    choose(plant.eva, id, each(:approve, :revoke))
+    expect plant.ask(setting) == 2
+  })
+}
+
+test "a setting that's open on one mold can be asked for on another" with scenarios {
+  play(() => {
+    (plant, setting) = (open_plant(), Setting(220, 80))
+    other = Plant { ..plant, mold_id: add_mold(plant.eva, "M-2") }
+    expect (plant.ask(setting), other.ask(setting)) == (1, 2)
+    expect other.ask(setting) fails e and e.message == "You've already asked for that, in R2."
   })
 }
 

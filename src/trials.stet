@@ -4,6 +4,7 @@ import ../share/setting { Setting }
 import ../share/signature { Note }
 import ../share/trial { Outcome, Trial }
 import ./access
+import ./roles { Role }
 import ./state { State }
 
 // Returns the trial's position.
@@ -16,6 +17,16 @@ export mutation record(
   outcome: Outcome,
   note: Note,
 ) -> Int {
+  claim succeeds == (tx.role >= Role.engineer.rank() and (old db).molds.row(mold_id) is not none)
+  claim if succeeds {
+    (old db).molds.row(mold_id) is some(before)
+      and db.molds.row(mold_id) is some(after)
+      and after.trials == before.trials + [Trial { setting, outcome, recorded: (old db).sign(tx, note) }]
+      and result == before.trials.size
+  }
+
+  claim db.molds.differs_only_at(old db.molds, mold_id) and identical(db.requests, old db.requests)
+
   access.permit(tx.role, :keep_trials)
   var mold = db.mold(mold_id)
   position = mold.trials.size
