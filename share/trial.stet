@@ -47,16 +47,38 @@ pub fn place(trials: [Trial], setting: Setting) -> Placement {
   :outside(nearest_good(trials, setting) else return :untried)
 }
 
+// The square of the straight line's length, with 1 °C counting the same as 1 MPa.
+spec fn gap(trial: Trial, setting: Setting) -> Int {
+  (trial.setting.temperature - setting.temperature) * (
+    trial.setting.temperature - setting.temperature
+  ) + (trial.setting.pressure - setting.pressure) * (trial.setting.pressure - setting.pressure)
+}
+
+pub spec fn stands_good(trial: Trial) -> Bool { trial.outcome is :good and trial.withdrawn is none }
+
+spec fn stands_bad(trial: Trial) -> Bool { trial.outcome is not :good and trial.withdrawn is none }
+
+// Whether no good trial is nearer than the one at `position`, and no earlier one is as near.
+pub spec fn is_nearest_good(trials: [Trial], setting: Setting, position: Int) -> Bool {
+  0 <= position < trials.size and stands_good(trials[position]) and every i in 0..trials.size {
+    if stands_good(trials[i]) {
+      gap(trials[position], setting) < gap(trials[i], setting)
+        or (gap(trials[position], setting) == gap(trials[i], setting) and position <= i)
+    }
+  }
+}
+
+// Whether this is a bad trial that's at least as near as any good one, if there are any.
+spec fn is_warning(trials: [Trial], setting: Setting, bad: Trial) -> Bool {
+  stands_bad(bad) and every other in trials {
+    if stands_good(other) { gap(bad, setting) <= gap(other, setting) }
+  }
+}
+
 // Of two that are equally near, this gives the earlier.
 pub fn nearest_good(trials: [Trial], setting: Setting) -> Size? {
   claim (result is none) == not trials.any(trial => trial.counts())
-  claim if result is some(nearest) {
-    nearest < trials.size and trials[nearest].counts() and every other in trials {
-      if other.counts() {
-        trials[nearest].setting.distance_squared(setting) <= other.setting.distance_squared(setting)
-      }
-    }
-  }
+  claim if result is some(nearest) { is_nearest_good(trials, setting, nearest) }
 
   nearest_where(trials, setting, trial => trial.counts())
 }
@@ -64,6 +86,18 @@ pub fn nearest_good(trials: [Trial], setting: Setting) -> Size? {
 // A bad trial doesn't dent the outline. But if one is as near as any good trial, people should
 // know.
 pub fn bad_neighbor(trials: [Trial], setting: Setting) -> Size? {
+  claim (result is none) == every trial in trials { not is_warning(trials, setting, trial) }
+  claim if result is some(named) {
+    named < trials.size and is_warning(trials, setting, trials[named]) and every other in trials {
+      if stands_bad(other) { gap(trials[named], setting) <= gap(other, setting) }
+    }
+  }
+
+  // However distance is measured, nobody goes unwarned at a setting that has made bad parts.
+  claim if trials.any(trial => stands_bad(trial) and trial.setting == setting) {
+    result is not none
+  }
+
   bad = try nearest_where(trials, setting, it => it.outcome is not :good and it.withdrawn is none)
   good = nearest_good(trials, setting) else return bad
   is_as_near =

@@ -40,3 +40,10 @@ test "a bad trial is pointed out only while it stands, and is as near as a good 
   expect bad_neighbor([good, bad], Setting(204, 60)) is none
   expect bad_neighbor([good, withdrawn(bad)], Setting(210, 60)) is none
 }
+
+test "with no good trial, the nearest bad one is pointed out however far it is" {
+  (far, near) = (tried(Setting(600, 600), :flash), tried(Setting(400, 400), :warping))
+  expect bad_neighbor([far, near], Setting(1, 1)) == 1
+  expect bad_neighbor([withdrawn(tried(Setting(1, 1))), far], Setting(1, 1)) == 1
+  expect bad_neighbor([], Setting(1, 1)) is none
+}

@@ -171,6 +171,17 @@ test "a bad trial inside the outline is pointed out" with scenarios, test_tabs {
   })
 }
 
+test "a mold with only bad trials warns of them" with scenarios, test_tabs {
+  play(() => {
+    plant = open_plant()
+    untried = Plant { ..plant, mold_id: add_mold(plant.eva, "M-2") }
+    add_trial(plant.eva, untried.mold_id, Setting(250, 110), :flash)
+    tab = plant.eva.open_tab("/requests/{untried.ask(Setting(220, 80))}")
+    expect tab.texts(css(".verdict strong")) == ["No outline", "The closest trial made bad parts"]
+    expect tab.is_visible("T1, at 250 °C, 110 MPa: Flash.")
+  })
+}
+
 test "the chart stretches to show a request that's far outside" with scenarios, test_tabs {
   play(() => {
     plant = open_plant()
