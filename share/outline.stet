@@ -5,12 +5,12 @@ part proofs/outline
 import ./setting { Setting, advance, turn }
 
 // How far `other` lies beyond `setting`, in the direction that goes `across` and `up`.
-spec fn beyond(setting: Setting, other: Setting, across: Int, up: Int) -> Int {
+pub spec fn beyond(setting: Setting, other: Setting, across: Int, up: Int) -> Int {
   across * (other.temperature - setting.temperature) + up * (other.pressure - setting.pressure)
 }
 
 // Whether a straight line through `setting` has all the good ones strictly on one side.
-spec fn is_cut_off(good: [Setting], setting: Setting, across: Int, up: Int) -> Bool {
+pub spec fn is_cut_off(good: [Setting], setting: Setting, across: Int, up: Int) -> Bool {
   every other in good { beyond(setting, other, across, up) > 0 }
 }
 

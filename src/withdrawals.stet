@@ -5,7 +5,9 @@ import ../share/request { Step }
 import ../share/signature { Note, Signature }
 import ../share/trial { Trial, trial_name }
 import ./access
+import ./dependence  // so that its claims are proved
 import ./requests { Summary }
+import ./roles { Role }
 import ./state { Mold, State }
 
 // The trial stays on the record, but leaves the chart. Returns how many approvals that flagged.
@@ -24,6 +26,27 @@ export mutation withdraw(
         db.is_supported(request)
       }
     }
+  }
+
+  claim succeeds
+    == (tx.role >= Role.engineer.rank()
+      and not reason.is_blank()
+      and (old db).molds.row(mold_id) is some(before)
+      and position < before.trials.size
+      and before.trials[position].withdrawn is none)
+
+  // It withdraws just that trial. Each approval that loses its basis gains a flag which names that
+  // trial, and no other request is touched.
+  claim if succeeds {
+    signed = (old db).sign(tx, reason)
+    flag = Step { status: :flagged(position), signature: signed }
+    (old db).molds.row(mold_id) is some(before)
+      and db.molds.row(mold_id) is some(after)
+      and is_withdrawal(before.trials, after.trials, position, signed)
+      and db.molds.differs_only_at(old db.molds, mold_id)
+      and every id: Int {
+        has_gained(db, old db, id, flag, is_left_without_basis(old db, id, mold_id, after.trials))
+      }
   }
 
   access.permit(tx.role, :keep_trials)
@@ -46,6 +69,19 @@ export mutation withdraw(
 
   prove state.keeps_support(old db, db, mold_id)
   flagged.size
+}
+
+spec fn is_withdrawal(before: [Trial], after: [Trial], position: Int, signed: Signature) -> Bool {
+  after.size == before.size and every i in 0..before.size {
+    after[i] == if i == position { Trial { ..before[i], withdrawn: signed } } else { before[i] }
+  }
+}
+
+spec fn is_left_without_basis(db: State, id: Int, mold_id: Int, trials: [Trial]) -> Bool {
+  db.requests.row(id) is some(request)
+    and request.mold_id == mold_id
+    and request.status() is :approved(basis)
+    and not basis.holds(trials, request.setting)
 }
 
 // The mold's approvals that `trials` don't support.
