@@ -1,0 +1,74 @@
+// Long runs of trials, requests, decisions and withdrawals, each compared with model.tests.
+import calls { Seen }
+import server/backend
+import server/saved_state
+import ../share/request { Request }
+import ./decisions { Situation }
+import ./model { Act, Asked, Day, Model, Person }
+import ./requests
+import ./state { Mold, State }
+import ./trials
+import ./withdrawals
+
+// Calls a mutation with no server around it, which is fast enough for thousands of steps. As the
+// store would, this runs the rules, and drops the edits of one that's refused.
+fn is_saved(edit db: State, person: Person, act: Act) -> Bool {
+  (user, before) = (backend.fake_user(person.name), copy db)
+  var tx = saved_state.fake_tx(person.name, Moment.epoch(), person.role.rank())
+  {
+    match act {
+      :record(mold, setting, is_good) => _ = trials.record(
+        user,
+        edit db,
+        edit tx,
+        mold,
+        setting,
+        if is_good { :good } else { :flash },
+        "",
+      )
+      :withdraw(mold, position, reason) =>
+        _ = withdrawals.withdraw(user, edit db, edit tx, mold, position, reason)
+      :ask(mold, setting) => _ = requests.ask(user, edit db, edit tx, mold, setting, "")
+      :cancel(id) => requests.cancel(user, edit db, edit tx, id)
+      :decide(shown, choice, reason) =>
+        decisions.decide(user, edit db, edit tx, Seen.of(shown), choice, reason)
+    }
+  } catch _ {
+    db = before
+    return false
+  }
+
+  saved_state.run_rules(before, db, edit tx)
+  expect tx.broken_rule is none
+  true
+}
+
+fn agrees(request: Request, asked: Asked) -> Bool {
+  request.history.size == asked.steps and match (request.status(), asked.standing) {
+    (:flagged(trial), :flagged(by)) => trial == by
+    (:approved(:nearest(trial)), :approved(:near(nearest))) => trial == nearest
+    (:approved(:outline(_)), :approved(:around(_))) | (:approved(:judgment), :approved(:nothing)) =>
+      true
+    (:waiting, :waiting) | (:declined, :declined) | (:revoked, :revoked) | (:canceled, :canceled) =>
+      true
+    else => false
+  }
+}
+
+fn compare_a_run(seed: u64, steps: Int) {
+  var db = State {}, model = Model {}, day = Day(seed)
+  for id in 1..=2 {
+    db.molds.insert(id, Mold { name: "M-{id}", part: "", resin: "" })
+  }
+
+  for _ in 0..steps {
+    (person, act) = day.next(model)
+    expect is_saved(edit db, person, act) == model.accepts(person, act)
+    expect db.requests.size() == model.requests.size
+    for i, asked in model.requests { expect agrees(db.request(i + 1), asked) }
+  }
+}
+
+test "the mutations agree with the model at every step of a long run" (seed: u64) {
+  compare_a_run(seed, 400)
+}

@@ -1,0 +1,299 @@
+// A slow, plain plant, written from NOTES.md for other tests to compare the server with. It borrows
+// the server's types, but mustn't call any of its code.
+import random
+import ../share/request { Choice, Stage }
+import ../share/setting { Setting }
+import ../share/trial { Placement }
+import ./decisions { Situation }
+import ./roles { Role }
+
+pub table Person | role: Role {
+  tom            | :technician
+  lee            | :shift_lead
+  eva            | :engineer
+  ada            | :admin
+}
+
+// The molds' ids are 1 and 2.
+pub type Act =
+  | record(mold: Int, setting: Setting, is_good: Bool)
+  | withdraw(mold: Int, position: Size, reason: Text)
+  | ask(mold: Int, setting: Setting)
+  | cancel(id: Int)
+  | decide(shown: Situation, choice: Choice, reason: Text)
+
+pub data Attempt { mold: Int, position: Size, setting: Setting, is_good: Bool, stands: Bool = true }
+
+// An approval keeps the very trials that it rests on, by their positions.
+pub type Support = around(List<Size>) | near(Size) | nothing
+
+pub type Standing = waiting | approved(Support) | flagged(by: Size) | declined | revoked | canceled
+
+pub data Asked {
+  owner: Person,
+  mold: Int,
+  setting: Setting,
+  standing: Standing = :waiting,
+  steps: Int = 0,
+}
+
+pub data Model { trials: List<Attempt> = [], requests: List<Asked> = [] }
+
+// ## Geometry
+
+fn area(a: Setting, b: Setting, c: Setting) -> Int {
+  a.temperature * (b.pressure - c.pressure)
+    + b.temperature * (c.pressure - a.pressure)
+    + c.temperature * (a.pressure - b.pressure)
+}
+
+fn is_between(value: Int, a: Int, b: Int, c: Int) -> Bool {
+  min(a, min(b, c)) <= value <= max(a, max(b, c))
+}
+
+// A point is in a convex hull if it's in a triangle of three of its points, which may coincide.
+fn surrounds(trials: [Attempt], point: Setting) -> Bool {
+  for i, first in trials {
+    for j, second in trials[..i + 1] {
+      for third in trials[..j + 1] {
+        (a, b, c) = (first.setting, second.setting, third.setting)
+        if is_between(point.temperature, a.temperature, b.temperature, c.temperature)
+            and is_between(point.pressure, a.pressure, b.pressure, c.pressure)
+            and area(point, a, b).abs() + area(point, b, c).abs() + area(point, c, a).abs()
+              == area(a, b, c).abs() {
+          return true
+        }
+      }
+    }
+  }
+
+  false
+}
+
+fn distance(trial: Attempt, point: Setting) -> Int {
+  (trial.setting.temperature - point.temperature).pow(2)
+    + (trial.setting.pressure - point.pressure).pow(2)
+}
+
+fn closest(trials: [Attempt], point: Setting) -> Attempt? {
+  trials.min_by(trial => (distance(trial, point), trial.position))
+}
+
+// ## What people see
+
+fn Model.standing_trials(self, mold: Int, is_good: Bool = true) -> List<Attempt> {
+  @trials.filter(trial => trial.mold == mold and trial.stands and trial.is_good == is_good)
+}
+
+pub fn Model.situation(self, id: Int) -> Situation {
+  request = @requests[id - 1]
+  (point, good) = (request.setting, @standing_trials(request.mold))
+  placement: Placement = match closest(good, point) {
+    none => :untried
+    some(nearest) => if surrounds(good, point) { :inside } else { :outside(nearest.position) }
+  }
+
+  warnings = @standing_trials(request.mold, is_good: false)
+    .filter(bad => good.all(other => distance(bad, point) <= distance(other, point)))
+  Situation {
+    id,
+    step_count: request.steps,
+    placement,
+    bad_neighbor: closest(warnings, point)?.position,
+  }
+}
+
+pub fn Model.stage(self, id: Int) -> Stage {
+  match @requests[id - 1].standing {
+    :waiting => if @situation(id).placement is :inside { :for_shift_lead } else { :for_engineer }
+    :approved(_) => :approved
+    :flagged(_) => :flagged
+    :declined => :declined
+    :revoked => :revoked
+    :canceled => :canceled
+  }
+}
+
+// What someone who looked at a request now could decide.
+pub fn Model.choices(self, person: Person, id: Int) -> List<Choice> {
+  request = @requests[id - 1]
+  if person == request.owner or person is :tom { return [] }
+  if person is :lee and @situation(id).placement is not :inside { return [] }
+  match request.standing {
+    :waiting => [:approve, :decline]
+    :approved(_) => [:revoke]
+    :flagged(_) => [:approve, :revoke]
+    else => []
+  }
+}
+
+// ## What people do
+
+// Returns whether it's accepted. If it isn't, nothing changes.
+pub fn Model.accepts(edit self, person: Person, act: Act) -> Bool {
+  is_engineer = person is :eva | :ada
+  match act {
+    :record(mold, setting, is_good) => {
+      if not is_engineer { return false }
+      position = @trials.count(trial => trial.mold == mold)
+      @trials.push(Attempt { mold, position, setting, is_good })
+    }
+    :withdraw(mold, position, reason) => {
+      if not is_engineer or reason.is_blank() { return false }
+      found = @trials.find_where(it => it.mold == mold and it.position == position and it.stands)
+      @trials[found else return false].stands = false
+      @flag_dependents(mold, position)
+    }
+    :ask(mold, setting) => {
+      own = @requests.filter(it => it.owner == person and it.mold == mold and it.setting == setting)
+      if own.any(it => it.standing is :waiting | :flagged(_)) { return false }
+      @requests.push(Asked { owner: person, mold, setting })
+    }
+    :cancel(id) => {
+      request = @requests[id - 1]
+      if request.owner != person or request.standing is not :waiting { return false }
+      @requests[id - 1].move_to(:canceled)
+    }
+    :decide(shown, choice, reason) => {
+      if shown != @situation(shown.id) or not @choices(person, shown.id).has(choice) {
+        return false
+      }
+
+      if reason.is_blank() and not (choice is :approve and shown.placement is :inside) {
+        return false
+      }
+
+      standing = @decided(shown, choice)
+      @requests[shown.id - 1].move_to(standing)
+    }
+  }
+
+  true
+}
+
+fn Asked.move_to(edit self, standing: Standing) {
+  @standing = standing
+  @steps += 1
+}
+
+fn Model.decided(self, shown: Situation, choice: Choice) -> Standing {
+  good = @standing_trials(@requests[shown.id - 1].mold)
+  match (choice, shown.placement) {
+    (:approve, :inside) => :approved(:around(good.map(trial => trial.position)))
+    (:approve, :outside(nearest)) => :approved(:near(nearest))
+    (:approve, :untried) => :approved(:nothing)
+    (:decline, _) => :declined
+    (:revoke, _) => :revoked
+  }
+}
+
+fn Model.flag_dependents(edit self, mold: Int, position: Size) {
+  left = @standing_trials(mold)
+  for edit request in @requests {
+    is_flagged = request.mold == mold and match request.standing {
+      :approved(:around(positions)) =>
+        not surrounds(left.filter(trial => positions.has(trial.position)), request.setting)
+      :approved(:near(nearest)) => nearest == position
+      else => false
+    }
+
+    if is_flagged { request.move_to(:flagged(position)) }
+  }
+}
+
+// ## Making up a day at the plant
+
+// This favors what can succeed, and a grid so small that points often repeat, tie or fall in line.
+// `screens` has what people have looked at, some of it long ago.
+pub type Day { rng: random.Rng, screens: List<Situation> = [] }
+
+pub fn Day.new(seed: u64) -> Day { Day { rng: random.new(seed) } }
+
+fn Day.one_of<T: Copy>(edit self, items: [T]) -> T { copy items[@rng.below(items.size)] }
+
+fn Day.point(edit self) -> Setting { Setting(200 + @rng.below(5), 60 + @rng.below(5)) }
+
+pub fn Day.next(edit self, model: Model) -> (Person, Act) {
+  (mold, anyone) = (@one_of([1, 1, 1, 2]), @one_of(Person.all))
+  keeper = @one_of([Person.eva, :eva, :eva, :ada, :ada, anyone])
+  reason: Text = if @rng.below(8) == 0 { " " } else { "Why not" }
+  trials = model.trials.filter(trial => trial.mold == mold)
+  standing = trials.filter(trial => trial.stands)
+  roll = @rng.below(100)
+  if roll < 35 {
+    // The more trials stand, the likelier a withdrawal, so the outline keeps growing and shrinking.
+    if @rng.below(14) >= standing.size {
+      return (keeper, :record(mold, @point(), @rng.below(5) > 0))
+    }
+
+    position = if roll < 3 { @rng.below(trials.size + 1) } else { @one_of(standing).position }
+    return (keeper, :withdraw(mold, position, reason))
+  }
+
+  if roll < 45 or model.requests.is_empty() { return (anyone, :ask(mold, @point())) }
+  id = max(1, model.requests.size - @rng.below(12))
+  earlier = model.requests[id - 1]
+  if roll < 50 { return (earlier.owner, :ask(mold, earlier.setting)) }
+  if roll < 53 { return (@one_of([earlier.owner, anyone]), :cancel(id)) }
+
+  @screens.push(model.situation(id))
+  age = if roll < 80 { 0 } else { @rng.below(min(@screens.size, 20)) }
+  choice =
+    @one_of([Choice.approve, :approve, :approve, :approve, :approve, :approve, :decline, :revoke])
+  (@one_of([Person.lee, :eva, anyone]), :decide(@screens[@screens.size - 1 - age], choice, reason))
+}
+
+// Names what's hard about a step that's about to be taken, if anything is.
+fn hard_case(before: Model, person: Person, act: Act) -> Str? {
+  var after = copy before
+  is_accepted = after.accepts(person, act)
+  match act {
+    :withdraw(_, position, _) if is_accepted => {
+      i = try after.requests.find_where(it => it.standing == :flagged(position))
+      match before.requests[i].standing {
+        :approved(:near(_)) => "flagged outside"
+        :approved(_) if after.situation(i + 1).placement is :inside => "flagged, though inside"
+        :approved(_) => "flagged inside"
+        else => none
+      }
+    }
+    :ask(mold, setting) => {
+      same = try before.requests.last_where(it => it.owner == person and it.setting == setting)
+      if same.standing is not :flagged(_) { return none }
+      if same.mold == mold { "repeats a flagged request" } else { "repeats on another mold" }
+    }
+    :decide(shown, choice, _) if before.choices(person, shown.id).has(choice) => {
+      current = before.situation(shown.id)
+      if is_accepted and before.stage(shown.id) is :flagged { return "decides a flag" }
+      if shown == current { return none }
+      if (Situation { ..shown, step_count: current.step_count }) == current { return "old history" }
+      if (Situation { ..shown, bad_neighbor: current.bad_neighbor }) == current {
+        return "old warning"
+      }
+
+      if shown.placement is :outside(_)
+          and current.placement is :outside(_)
+          and (Situation { ..shown, placement: current.placement }) == current {
+        "old nearest"
+      } else {
+        none
+      }
+    }
+    else => none
+  }
+}
+
+// A comparison that never got to these would pass all the same.
+test "the days that are made up reach the hard cases often" {
+  var counts = Map<Text, Int>()
+  for seed in 0..20 {
+    var model = Model {}, day = Day(u64(seed))
+    for _ in 0..400 {
+      (person, act) = day.next(model)
+      if hard_case(model, person, act) is some(name) { counts.get_or_insert(name, 0) += 1 }
+      _ = model.accepts(person, act)
+    }
+  }
+
+  expect counts.size == 9 and counts.all((_, count) => count >= 5)
+}
