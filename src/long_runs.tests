@@ -2,8 +2,11 @@
 import calls { Seen }
 import server/backend
 import server/saved_state
+import server/scenarios { power_loss, start }
 import ../share/request { Request }
 import ./decisions { Situation }
+import ./main { play }
+import ./staffed { Staffed }
 import ./model { Act, Asked, Day, Model, Person }
 import ./requests
 import ./state { Mold, State }
@@ -71,4 +74,38 @@ fn compare_a_run(seed: u64, steps: Int) {
 
 test "the mutations agree with the model at every step of a long run" (seed: u64) {
   compare_a_run(seed, 400)
+}
+
+// ## Through the server
+
+// The approvals that a step has just flagged.
+fn newly_flagged(before: Model, after: Model) -> List<Int> {
+  ids = List.filled_by(before.requests.size, i => i + 1)
+  ids.filter(id => before.stage(id) is :approved and after.stage(id) is :flagged)
+}
+
+test "what the server shows agrees with the model, through power cuts" (seed: u64) with scenarios {
+  set_time_limit(2m)
+  play(() => {
+    plant = Staffed.open()
+    var model = Model {}, day = Day(seed)
+    for step in 1..=150 {
+      (person, act) = day.next(model)
+      before = copy model
+      is_accepted = model.accepts(person, act)
+      if is_accepted and act is :withdraw(mold, position, _) {
+        preview = plant.client(person).send(Server.withdrawals.dependents(mold, position))
+        expect preview.map(request => request.id) == newly_flagged(before, model)
+      }
+
+      expect plant.accepts(person, act) == is_accepted
+      if step % 50 == 0 {
+        power_loss()
+        start([])
+      }
+
+      if step % 10 == 0 { plant.expect_lists(model, person) }
+      if act is :decide(shown, _, _) { plant.expect_page(model, person, shown.id) }
+    }
+  })
 }

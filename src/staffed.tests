@@ -1,0 +1,75 @@
+// The real server, with the model's people and molds, for tests that compare the two.
+import calls { Seen }
+import server/scenarios { Reply, TestClient }
+import ../share/request { Stage }
+import ./board
+import ./model { Act, Model, Person }
+import ./molds { add_mold }
+import ./people { invited }
+import ./trials
+import ./withdrawals
+import ./requests
+import ./decisions
+
+pub data Staffed { clients: List<TestClient> }
+
+pub fn Staffed.open() -> Staffed {
+  plant = Staffed { clients: Person.all.map(person => invited(person.name, person.role).0) }
+  for name in ["M-1", "M-2"] { _ = add_mold(plant.client(:eva), name) }
+  plant
+}
+
+pub fn Staffed.client(self, person: Person) -> TestClient { copy @clients[Int(person)] }
+
+// Returns whether it's accepted. A 500, as when a rule is broken, isn't a refusal.
+pub fn Staffed.accepts(self, person: Person, act: Act) -> Bool {
+  status = post(@client(person), act).status()
+  expect status is 200 | 400 | 403 | 404 | 409
+  status == 200
+}
+
+fn post(client: TestClient, act: Act) -> Reply {
+  match act {
+    :record(mold, setting, is_good) => client.post_call(
+      Server.trials.record(mold, setting, if is_good { :good } else { :flash }, "")
+    )
+    :withdraw(mold, position, reason) =>
+      client.post_call(Server.withdrawals.withdraw(mold, position, reason))
+    :ask(mold, setting) => client.post_call(Server.requests.ask(mold, setting, ""))
+    :cancel(id) => client.post_call(Server.requests.cancel(id))
+    :decide(shown, choice, reason) =>
+      client.post_call(Server.decisions.decide(Seen.of(shown), choice, reason))
+  }
+}
+
+// Compares this person's board, and each mold's chart.
+pub fn Staffed.expect_lists(self, model: Model, person: Person) {
+  (client, ids) = (@client(person), List.filled_by(model.requests.size, i => i + 1))
+  open = ids.filter(id => model.stage(id) is :flagged | :for_shift_lead | :for_engineer)
+  tickets = client.send(Server.board.tickets())
+  expect tickets.map(it => (it.request.id, it.request.stage, it.is_inside, it.may_decide))
+    == open.map(
+      id => (
+        id,
+        model.stage(id),
+        model.situation(id).placement is :inside,
+        model.choices(person, id).has(:approve),
+      )
+    )
+
+  for mold in 1..=2 {
+    approved = ids.reversed()
+      .filter(id => model.stage(id) is :approved and model.requests[id - 1].mold == mold)
+    expected =
+      approved[..min(approved.size, 10)] + open.filter(id => model.requests[id - 1].mold == mold)
+    expect client.send(Server.requests.on_chart(mold)).map(it => (it.id, it.setting, it.stage))
+      == expected.map(id => (id, model.requests[id - 1].setting, model.stage(id)))
+  }
+}
+
+pub fn Staffed.expect_page(self, model: Model, person: Person, id: Int) {
+  page = @client(person).send(Server.requests.one(id))
+  expect (page.situation, page.stage, page.choices)
+    == (model.situation(id), model.stage(id), model.choices(person, id))
+  expect page.asked.name == model.requests[id - 1].owner.name
+}
