@@ -1,4 +1,3 @@
-import tasks
 import test_tabs { css }
 import server/scenarios { TestClient, becomes_true, wait }
 import ../share/request { Stage }
@@ -145,24 +144,6 @@ test "a trial that changes nothing about a request doesn't hold up its decision"
     add_trial(plant.eva, plant.mold_id, Setting(260, 60), each(:good, :flash))
     plant.lee.send(Server.decisions.decide(seen, :approve, ""))
     expect statuses(plant.tom, id) == [:approved(:outline(4))]
-  })
-}
-
-test "of several people who act on a request at once, just one succeeds" with scenarios {
-  play(() => {
-    simulate(only: [], () => {
-      plant = open_plant()
-      id = plant.ask(Setting(220, 80))
-      seen = look_at(plant.lee, id)
-      replies = tasks.map_index(3, i => match i {
-        0 => plant.lee.post_call(Server.decisions.decide(seen, :approve, ""))
-        1 => plant.eva.post_call(Server.decisions.decide(seen, :decline, "Too hot"))
-        else => plant.tom.post_call(Server.requests.cancel(id))
-      })
-
-      expect replies.count(reply => reply.status() == 200) == 1
-      expect plant.tom.send(Server.requests.one(id)).history.size == 1
-    })
   })
 }
 

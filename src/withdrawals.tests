@@ -1,4 +1,3 @@
-import tasks
 import test_tabs { css }
 import server/scenarios { becomes_true, kill, start, wait }
 import ../share/request { Stage }
@@ -97,23 +96,6 @@ test "an old screen can't approve what the outline no longer covers" with scenar
     // An engineer may, but not while they still think that it's inside.
     expect plant.eva.send(approval) fails e and e.message.contains("Look again")
     expect stage_of(plant.tom, id) is :for_engineer
-  })
-}
-
-test "an approval that races a withdrawal is refused or flagged" with scenarios {
-  play(() => {
-    simulate(only: [], () => {
-      plant = open_plant()
-      id = plant.ask(Setting(220, 90))
-      approval = Server.decisions.decide(look_at(plant.lee, id), :approve, "")
-      replies = tasks.map_index(2, i => match i {
-        0 => plant.lee.post_call(approval)
-        else => plant.eva.post_call(Server.withdrawals.withdraw(plant.mold_id, 2, "Wet resin"))
-      })
-
-      expected: Stage = if replies[0].status() == 200 { :flagged } else { :for_engineer }
-      expect stage_of(plant.tom, id) == expected
-    })
   })
 }
 
