@@ -137,6 +137,9 @@ pub fn Model.accepts(edit self, person: Person, act: Act) -> Bool {
       if not is_engineer { return false }
       position = @trials.count(trial => trial.mold == mold)
       @trials.push(Attempt { mold, position, setting, is_good })
+
+      // The order of work on two molds leaves no trace.
+      @trials.sort_by(trial => trial.mold)
     }
     :withdraw(mold, position, reason) => {
       if not is_engineer or reason.is_blank() { return false }

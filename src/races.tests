@@ -6,7 +6,9 @@ import ../share/request { Stage }
 import ../share/setting { Setting }
 import ./decisions { look_at, stage_of }
 import ./main { play }
+import ./model { Act, Day, Model, Person }
 import ./requests { open_plant }
+import ./staffed { Staffed, records_of }
 import ./withdrawals
 
 // Makes the calls together, each after its own pause of up to 3 ms.
@@ -61,5 +63,50 @@ test "a setting that's asked for from three screens at once gets one request" (p
     replies = race(pauses, _ => plant.tom.post_call(asking))
     expect replies.count(reply => reply.status() == 200) == 1
     expect replies.count(reply => reply.contains("You've already asked for that, in R1.")) == 2
+  })
+}
+
+// ## Races that nobody thought of
+
+data Played { person: Person, act: Act, was_accepted: Bool }
+
+// What the model can become, by each order of these steps that gives the replies that they got.
+fn outcomes(model: Model, steps: [Played]) -> List<Model> {
+  if steps.is_empty() { return [model] }
+  var found = List<Model>()
+  for i, step in steps {
+    var next = copy model
+    if next.accepts(step.person, step.act) == step.was_accepted {
+      found.append(outcomes(next, steps[..i] + steps[i + 1..]))
+    }
+  }
+
+  found
+}
+
+test "whatever three people do at once, it's as if they had taken turns" (
+  seed: u64,
+  pauses: [u8; 3],
+) with scenarios {
+  set_time_limit(2m)
+  play(() => {
+    plant = Staffed.open()
+    var day = Day(seed), possible: List<Model> = [Model {}]
+    for _ in 0..25 {
+      planned = [day.next(possible[0]), day.next(possible[0]), day.next(possible[0])]
+      played = race(pauses, i => {
+        (person, act) = planned[i]
+        Played { person, act, was_accepted: plant.accepts(person, act) }
+      })
+
+      shown = plant.records()
+      var fitting = List<Model>()
+      for model in possible.flat_map(model => outcomes(model, played)) {
+        if records_of(model) == shown and not fitting.has(model) { fitting.push(model) }
+      }
+
+      expect not fitting.is_empty()
+      possible = fitting
+    }
   })
 }

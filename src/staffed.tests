@@ -1,11 +1,14 @@
 // The real server, with the model's people and molds, for tests that compare the two.
 import calls { Seen }
+import extra/data_table { Query }
 import server/scenarios { Reply, TestClient }
 import ../share/request { Stage }
+import ../share/setting { Setting }
 import ./board
-import ./model { Act, Model, Person }
+import ./model { Act, Attempt, Model, Person }
 import ./molds { add_mold }
 import ./people { invited }
+import ./request_log
 import ./trials
 import ./withdrawals
 import ./requests
@@ -72,4 +75,34 @@ pub fn Staffed.expect_page(self, model: Model, person: Person, id: Int) {
   expect (page.situation, page.stage, page.choices)
     == (model.situation(id), model.stage(id), model.choices(person, id))
   expect page.asked.name == model.requests[id - 1].owner.name
+}
+
+// Every trial by its mold, and every request, in a form that both sides can give.
+pub data Records { trials: List<Attempt>, requests: List<(Int, Setting, Text, Stage)> }
+
+pub fn Staffed.records(self) -> Records {
+  var records = Records { trials: [], requests: [] }
+  for mold in 1..=2 {
+    for position, trial in @client(:tom).send(Server.molds.one(mold)).trials {
+      (is_good, stands) = (trial.outcome is :good, trial.withdrawn is none)
+      records.trials.push(Attempt { mold, position, setting: trial.setting, is_good, stands })
+    }
+  }
+
+  for request in @client(:tom)
+      .send(Server.request_log.search(Query { page_size: 100 })).rows
+      .reversed() {
+    records.requests.push((request.mold_id, request.setting, request.requester, request.stage))
+  }
+
+  records
+}
+
+pub fn records_of(model: Model) -> Records {
+  requests = List.filled_by(model.requests.size, i => {
+    asked = model.requests[i]
+    (asked.mold, asked.setting, Text(asked.owner.name), model.stage(i + 1))
+  })
+
+  Records { trials: model.trials, requests }
 }
