@@ -1,5 +1,6 @@
 // The outline around a mold's good settings, which is their convex hull. The server decides with
 // this, and the page uses it to say where a setting lies while it's being typed.
+part proofs/corners
 part proofs/outline
 
 import ./setting { Setting, advance, turn }
@@ -108,23 +109,67 @@ fn rightmost(good: [Setting], from: Setting) -> Setting {
   edge
 }
 
+// Settings are sorted by temperature, and then by pressure.
+spec fn rank(setting: Setting) -> Int { 1000 * setting.temperature + setting.pressure }
+
+// Whether `setting` is on or to the left of each line of a path that goes on to `end`.
+spec fn is_left_of_path(path: [Setting], end: Setting, setting: Setting) -> Bool {
+  every i in 0..path.size {
+    turn(path[i], if i + 1 < path.size { path[i + 1] } else { end }, setting) >= 0
+  }
+}
+
+// Whether `setting` is in the shape that has these corners, counterclockwise. That it's between two
+// of them only matters if the shape is a point or a line.
+spec fn is_in_shape(drawn: [Setting], setting: Setting) -> Bool {
+  drawn.any(corner => rank(corner) <= rank(setting))
+    and drawn.any(corner => rank(corner) >= rank(setting))
+    and is_left_of_path(drawn, drawn[0], setting)
+}
+
 // The outline's corners, counterclockwise from the coldest. There are two if the good settings are
 // all in line, and one if they're all the same. This is only for drawing.
 pub fn corners(good: [Setting]) -> List<Setting> {
+  claim every corner in result { good.has(corner) }
+  claim every setting: Setting { is_in_shape(result, setting) == is_inside(good, setting) }
+
   sorted = good.sorted_by(it => (it.temperature, it.pressure))
   first = sorted.first() else return []
-  if sorted.last() == first { return [first] }
-  left_turns(sorted) + left_turns(sorted.reversed())
+  if sorted.last() == first {
+    proof shape_is_outline(good, [first])
+    return [first]
+  }
+
+  (lower, upper) = (left_turns(sorted), left_turns(sorted.reversed()))
+  proof halves_make_outline(good, lower, upper)
+  lower + upper
 }
 
 // Half of the outline, without its last corner, which is the first of the other half.
 fn left_turns(sorted: [Setting]) -> List<Setting> {
+  proved require sorted.size >= 2
+  spec is_back = rank(sorted[0]) > rank(sorted[sorted.size - 1])
+  proved require is_in_order(sorted, is_back)
+  claim result.size > 0 and result[0] == sorted[0]
+  claim every corner in result { sorted.has(corner) }
+  claim every other in sorted { is_left_of_path(result, sorted[sorted.size - 1], other) }
+
   var chain = List<Setting>()
-  for next in sorted {
+  for done, next in sorted {
+    invariant chain.size >= min(done, 2) and is_chain(chain, sorted[..done], is_back)
+    invariant if done > 0 { chain[chain.size - 1] == sorted[done - 1] }
+
     while chain.size >= 2 and turn(chain[chain.size - 2], chain[chain.size - 1], next) <= 0 {
+      invariant is_chain(chain, sorted[..done], is_back)
+      invariant if done > 0 {
+        covers_the_rest(chain[chain.size - 1], next, sorted[..done], is_back)
+      }
+
+      proof corner_can_go(chain, next, sorted[..done], is_back)
       _ = chain.pop()
     }
 
+    proof chain_can_grow(chain, next, sorted[..done], is_back)
     chain.push(next)
   }
 

@@ -1,3 +1,5 @@
+import ./setting { Celsius, Megapascals }
+
 const triangle = [Setting(200, 60), Setting(240, 60), Setting(220, 100)]
 
 test "a corner and a point on an edge are inside, and one step past them isn't" {
@@ -54,6 +56,27 @@ test "what's drawn is what the server decides by" (points: List<(Near, Near)>) {
     for pressure in 1..=8 {
       setting = Setting(temperature, pressure)
       expect is_within_drawing(drawn, setting) == is_inside(good, setting)
+    }
+  }
+}
+
+// The whole settings that are nearest to a line are the ones that rounding would get wrong.
+test "what's drawn is what the server decides by, all along each edge at any size" (
+  good: List<Setting>,
+) {
+  drawn = corners(good)
+  for i, from in drawn {
+    to = drawn[(i + 1) % drawn.size]
+    for part in 0..=20 {
+      temperature = from.temperature + (to.temperature - from.temperature) * part / 20
+      pressure = from.pressure + (to.pressure - from.pressure) * part / 20
+      for (across, up) in [(0, 0), (1, 0), (-1, 0), (0, 1), (0, -1)] {
+        probe = Setting(
+          Celsius.of(temperature + across) else continue,
+          Megapascals.of(pressure + up) else continue,
+        )
+        expect is_within_drawing(drawn, probe) == is_inside(good, probe)
+      }
     }
   }
 }
