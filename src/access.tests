@@ -1,13 +1,15 @@
 import server/access_test { Customer }
-import server/scenarios { anonymous }
+import server/scenarios { Reply, anonymous, checkpoint }
 import server/two_worlds
 import ../share/setting { Setting }
-import ./account { joined, signed_in }
-import ./decisions { choose }
+import ./account { joined, mailed_code, signed_in }
+import ./decisions { choose, look_at }
 import ./main { play }
 import ./people { invited }
-import ./trials { add_triangle }
-import ./requests
+import ./requests { Plant, open_plant }
+import ./trials { add_trial, add_triangle }
+import ./withdrawals { withdraw_trial }
+import ./reset
 
 // This fails if a visitor, a leaver or a role can use what isn't for them. It finds each export by
 // itself. The whole plant works on the same molds, so those are listed as shared.
@@ -45,6 +47,47 @@ test "only an admin can tell what someone's email address is" with scenarios {
       _ = bo.post_call(Server.people.withdraw(person.id))
       _ = anonymous().post_call(Server.people.withdraw(person.id))
     }
+  })
+}
+
+// Signs in, and leaves this person's name on a trial, a withdrawal, a flag, a request and a
+// decision.
+fn work_as(address: Str, plant: Plant) -> Reply {
+  since = checkpoint()
+  signed_in("admin").send(Server.people.invite("Ann", "{address}@example.com", :engineer))
+  anonymous().send(Server.reset.set_password(mailed_code(address, since), "a-password"))
+  ann = signed_in(address)
+  add_trial(ann, plant.mold_id, Setting(220, 70))
+  choose(ann, 1, :approve)
+  choose(ann, 2, :decline)
+  _ = withdraw_trial(Plant { ..plant, eva: ann }, 3)
+  ann.post_call(Server.requests.ask(plant.mold_id, Setting(210, 62), ""))
+}
+
+test "what someone signs doesn't give their email address away" with scenarios {
+  set_time_limit(5m)
+
+  // The outsiders would repeat her own sign-in, password and all, so the scene tries a wrong one.
+  two_worlds.run(play, except: ["POST /_calls/account/sign_in"], worlds => {
+    plant = open_plant()
+    _ = (plant.ask(Setting(220, 90)), plant.ask(Setting(220, 65)))
+    _ = worlds.secretly_either(
+      owner: signed_in("admin"),
+      outsiders: [copy plant.eva, copy plant.tom, anonymous()],
+      () => work_as("ann", plant),
+      () => work_as("amy", plant),
+    )
+
+    _ = anonymous().post_call(Server.account.sign_in("ann@example.com", "a-wrong-guess"))
+    for person in signed_in("admin").send(Server.people.list()).filter(it => it.name == "Ann") {
+      for outsider in [copy plant.eva, copy plant.tom, anonymous()] {
+        _ = outsider.post_call(Server.people.withdraw(person.id))
+      }
+    }
+
+    // These refusals name her.
+    _ = plant.eva.post_call(Server.decisions.decide(look_at(plant.eva, 2), :approve, ""))
+    _ = plant.eva.post_call(Server.withdrawals.withdraw(plant.mold_id, 2, "Again"))
   })
 }
 
