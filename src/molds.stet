@@ -60,6 +60,10 @@ export mutation update(
   id: Int,
   change: Edit<Details>,
 ) -> Details {
+  // An edit keeps the mold's trials and approvals.
+  claim db.molds.row(id)?.trials == (old db).molds.row(id)?.trials
+  claim db.molds.differs_only_at(old db.molds, id) and identical(db.requests, old db.requests)
+
   access.permit(tx.role, :edit_molds)
   mold = db.mold(id)
   details = change.over(Details.of(mold))

@@ -14,3 +14,12 @@ pub table Role.rank(self) -> Int {
 pub fn with_rank(rank: Int) -> Role {
   Role.all.filter(role => role.rank() <= rank).max_by(role => role.rank()) else :technician
 }
+
+// The rules and the code both go by `rank`, so a slip in it would leave their proofs true.
+pub proof fn each_role_is_above_the_last() {
+  claim Role.technician.rank() < Role.shift_lead.rank() < Role.engineer.rank() < Role.admin.rank()
+}
+
+// Accounts have been saved with these.
+expect [0, 1, 2, 5].map(with_rank) == [:technician, :shift_lead, :engineer, :admin]
+expect Role.all.map(role => role.rank()) == [0, 1, 2, 5]

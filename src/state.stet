@@ -98,10 +98,11 @@ pub State is saved_state.Stored {
     State { names, molds, requests } = after
 
     only_own_name = names.all_changes(before.names, (member_id, _, _) => member_id == tx.user_id)
-    tx.guard_rule(
+    kept_own_name = tx.keeps_rule(
       "only an admin can set someone else's name",
       only_own_name or tx.role >= Role.admin.rank(),
     )
+    proved require kept_own_name
 
     mold_rules.check(before.molds, molds, edit tx)
     request_rules.check_history(before.requests, requests, edit tx)

@@ -22,6 +22,10 @@ const inside = 1
 const outside = 2
 const declined = 3
 const approved = 4
+const approved_outside = 5
+const flagged_before = 6
+const revoked = 7
+const canceled = 8
 
 fn plant() -> State {
   var db = State {}
@@ -33,6 +37,16 @@ fn plant() -> State {
     approved,
     with_step(asked_by("tom", Setting(220, 60)), :approved(:outline(2)), "lee"),
   )
+
+  toms = asked_by("tom", Setting(220, 60))
+  given = with_step(toms, :approved(:outline(2)), "lee")
+  db.requests.insert(
+    approved_outside,
+    with_step(asked_by("tom", Setting(250, 60)), :approved(:nearest(1)), "eva"),
+  )
+  db.requests.insert(flagged_before, with_step(given, :flagged(0), "eva"))
+  db.requests.insert(revoked, with_step(given, :revoked, "lee"))
+  db.requests.insert(canceled, with_step(toms, :canceled, "tom"))
   db
 }
 
@@ -113,6 +127,47 @@ test "only an engineer decides outside the current outline" {
   status: Status = each(:approved(:nearest(0)), :declined)
   expect rule_against_step("eva", :engineer, outside, status) == ""
   expect rule_against_step("lee", :shift_lead, outside, status).contains("only an engineer")
+}
+
+test "revoking is a decision too" {
+  expect rule_against_step("lee", :shift_lead, approved, :revoked) == ""
+  expect rule_against_step("pat", :technician, approved, :revoked).contains("a technician")
+  expect rule_against_step("tom", :admin, approved, :revoked).contains("their own request")
+  expect rule_against_step("eva", :engineer, approved_outside, :revoked) == ""
+  expect rule_against_step("lee", :shift_lead, approved_outside, :revoked)
+    .contains("only an engineer")
+}
+
+test "a closed request stays closed, and a flag is only ever approved or revoked" {
+  status: Status =
+    each(:waiting, :approved(:outline(2)), :flagged(0), :declined, :revoked, :canceled)
+  (user_id, role) = if status is :canceled {
+    ("tom", Role.technician)
+  } else {
+    ("eva", Role.engineer)
+  }
+
+  for closed in [declined, revoked, canceled] {
+    expect rule_against_step(user_id, role, closed, status).contains("in order")
+  }
+
+  expect (rule_against_step(user_id, role, flagged_before, status) == "")
+    == (status is :approved(_) | :revoked)
+}
+
+test "a step can't be backdated, slipped in with another, or written over an earlier one" {
+  (toms, earlier) = (asked_by("tom", Setting(220, 60)), Moment.epoch() - 1h)
+  backdated = Step { status: :declined, signature: Signature { ..signed("eva"), at: earlier } }
+  twice = with_step(with_step(toms, :approved(:outline(2)), "eva"), :revoked, "eva")
+  (id, forged) = each(
+    (inside, Request { ..toms, history: [backdated] }),
+    (inside, copy twice),
+    (approved, copy twice),
+    (inside, with_step(Request { ..toms, mold_id: 2 }, :declined, "eva")),
+    (inside, with_step(asked_by("pat", Setting(220, 60)), :declined, "eva")),
+  )
+
+  expect broken_rule("eva", :engineer, db => db.requests.put(id, forged)).contains("signed")
 }
 
 test "an approval records what it rests on" {

@@ -21,7 +21,8 @@ export mutation record(
   claim if succeeds {
     (old db).molds.row(mold_id) is some(before)
       and db.molds.row(mold_id) is some(after)
-      and after.trials == before.trials + [Trial { setting, outcome, recorded: (old db).sign(tx, note) }]
+      and after.trials
+        == before.trials + [Trial { setting, outcome, recorded: (old db).sign(tx, note) }]
       and result == before.trials.size
   }
 
