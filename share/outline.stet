@@ -160,7 +160,6 @@ fn left_turns(sorted: [Setting]) -> List<Setting> {
     invariant if done > 0 { chain[chain.size - 1] == sorted[done - 1] }
 
     while chain.size >= 2 and turn(chain[chain.size - 2], chain[chain.size - 1], next) <= 0 {
-      invariant is_chain(chain, sorted[..done], is_back)
       invariant if done > 0 {
         covers_the_rest(chain[chain.size - 1], next, sorted[..done], is_back)
       }

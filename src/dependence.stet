@@ -58,7 +58,10 @@ pub proof fn a_basis_is_what_the_notes_say(then: [Trial], now: [Trial], point: S
   require is_later(then, now)
   claim basis_for(then, point).holds(now, point) == not is_due_a_flag(then, now, point)
 
+  // The code asks whether the point is inside when it's approved,
   surrounded_is_inside(then, then, point)
+
+  // and again of the trials that are left.
   surrounded_is_inside(then, now, point)
 }
 

@@ -65,6 +65,7 @@ proof fn corner_can_go(chain: [Setting], next: Setting, seen: [Setting], is_back
 
   claim covers_the_rest(a, next, seen, is_back)
 
+  // From `a`, `b` is to the left of `next`, and each of the others is to the left of `b`.
   prove every other in seen {
     if lead(a, other, is_back) >= 0 { turn(a, next, other) >= 0 }
   } by {
@@ -108,17 +109,7 @@ proof fn halves_make_outline(good: [Setting], lower: [Setting], upper: [Setting]
     is_in_shape(lower + upper, setting) == is_inside(good, setting)
   }
 
-  prove every other in good { is_in_shape(lower + upper, other) } by {
-    paths_join(lower, upper, lower[0], other)
-  }
-
   shape_is_outline(good, lower + upper)
-}
-
-proof fn paths_join(first: [Setting], second: [Setting], end: Setting, setting: Setting) {
-  require second.size > 0
-  require is_left_of_path(first, second[0], setting) and is_left_of_path(second, end, setting)
-  claim is_left_of_path(first + second, end, setting)
 }
 
 // A shape is the outline if its corners are good settings, and it has all the good settings in it.
@@ -149,11 +140,9 @@ proof fn side_is_kept(good: [Setting], a: Setting, b: Setting, setting: Setting)
   require is_inside(good, setting) and every other in good { turn(a, b, other) >= 0 }
   claim turn(a, b, setting) >= 0
 
+  // This direction points straight to the left of the line from `a` to `b`.
   (across, up) = (a.pressure - b.pressure, b.temperature - a.temperature)
   prove not is_cut_off(good, setting, across, up)
-  prove every other in good {
-    beyond(setting, other, across, up) == turn(a, b, other) - turn(a, b, setting)
-  }
 }
 
 proof fn shape_is_inside(good: [Setting], drawn: [Setting], setting: Setting) {
@@ -196,7 +185,6 @@ proof fn path_moves_left(drawn: [Setting], from: Setting, i: Int, j: Int, across
 
   if i < j {
     path_moves_left(drawn, from, i, j - 1, across, up)
-    prove turn(drawn[j - 1], drawn[j], from) >= 0
     turns_add_up(from, drawn[i], drawn[j - 1], drawn[j], across, up)
   }
 }
