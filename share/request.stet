@@ -44,7 +44,16 @@ pub data Request { mold_id: Int, setting: Setting, asked: Signature, history: Li
 
 pub fn request_name(id: Int) -> Text { "R{id}" }
 
-pub fn Request.status(self) -> Status { @history.last()?.status else :waiting }
+pub fn Request.status(self) -> Status {
+  // Every rule about a request reads it through this.
+  claim if @history.is_empty() {
+    result is :waiting
+  } else {
+    result == @history[@history.size - 1].status
+  }
+
+  @history.last()?.status else :waiting
+}
 
 pub fn Request.with_step(self, step: Step) -> Request {
   Request { ..self, history: @history + [step] }

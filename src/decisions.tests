@@ -206,6 +206,23 @@ test "the slower of two people is told who decided first" with scenarios, test_t
   })
 }
 
+test "a press is stopped once if the nearest trial has changed under an engineer's eyes"
+    with scenarios, test_tabs {
+  play(() => {
+    plant = open_plant()
+    id = plant.ask(Setting(250, 60))
+    tab = plant.eva.open_tab("/requests/{id}")
+    tab.type("Reason", "Close to T2")
+    add_trial(plant.eva, plant.mold_id, Setting(245, 60))
+    expect becomes_true(15s, () => tab.has_text(css(".verdict"), "The nearest good trial is T4"))
+
+    tab.click("Approve anyway")
+    expect statuses(plant.tom, id).is_empty() and tab.has_text(css("[role=alert]"), "changed")
+    tab.click("Approve anyway")
+    expect statuses(plant.tom, id) == [:approved(:nearest(3))]
+  })
+}
+
 test "the history says when each step was taken" with scenarios, test_tabs {
   play(() => {
     plant = open_plant()

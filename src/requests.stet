@@ -55,6 +55,15 @@ pub data RequestPage {
 }
 
 export query one(user: User, db: State, id: Int) -> RequestPage {
+  // The screen draws the trials and the history, and a decision sends back the situation. So they
+  // have to be of one moment.
+  claim if succeeds {
+    db.requests.row(id) is some(saved)
+      and db.molds.row(saved.mold_id)?.trials == result.trials
+      and (result.setting, result.history) == (saved.setting, saved.history)
+      and result.situation == Situation(id, saved, result.trials)
+  }
+
   request = db.request(id)
   mold = db.mold(request.mold_id)
   situation = Situation(id, request, mold.trials)
