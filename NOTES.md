@@ -5,7 +5,7 @@ Each has an answer that the app follows today. Say so if one is wrong.
 
 1. **When does an approval "depend on" a trial?** An approval inside the outline rests on the good trials that stood when it was given. It's flagged once those that are left no longer surround its point, even if newer trials do. An engineer's approval outside the outline rests on the nearest good trial that they were shown, and is flagged if that one is withdrawn.
 2. **What is "nearest", when the axes have different units?** Settings are in °C and MPa, and distance is a straight line on which 1 °C counts the same as 1 MPa. The chart draws both at one scale, so the nearest trial also looks nearest. In a tie it's the earlier trial.
-3. **What about a bad trial inside the outline?** It doesn't dent the outline, so a shift lead may still approve there. The screen warns when a bad trial is at least as near to a setting as any good one.
+3. **What about a bad trial inside the outline?** It doesn't dent the outline, so a shift lead may still approve there. The screen warns when a bad trial is at least as near to a setting as any good one, which any bad trial is if the mold has no good one.
 4. **May someone approve their own request?** No, not even an engineer.
 5. **Is an admin an engineer?** Yes, and so "engineer" below includes them. Give that role only to someone who may approve any setting.
 
@@ -33,11 +33,11 @@ Each has an answer that the app follows today. Say so if one is wrong.
 - A note or a reason has up to 500 characters, a person's name 100, a mold's name 40, and its part and resin 80 each.
 - No two molds have the same name, whatever its capitals.
 - Whom a request waits for follows the outline as it is now, so a new or withdrawn trial can move it between the shift leads and the engineers.
-- A decision is refused once if the request, where it lies, or the warning about a bad trial has changed since the screen showed it.
+- A decision is refused once if the request, where it lies, its nearest good trial when it's outside, or the warning about a bad trial has changed since the screen showed it.
 - Declining, revoking, approving outside the outline and withdrawing a trial each need a reason.
 - A flagged approval no longer stands. It's approved again or revoked, by the same rules as a new request.
 - A declined, revoked or canceled request is closed for good.
 - An approval isn't a trial, so it never widens the outline.
-- Nobody can ask for a setting while their own request for it on that mold is open.
+- Nobody can ask for a setting while their own request for it on that mold is waiting or flagged.
 - A mold's screen has all of its open requests, and the ten newest that stand approved. The Requests screen has every one.
 - Editing a mold's name, part or resin keeps its trials and approvals. A mold is never deleted.

@@ -15,25 +15,47 @@ Before a change lands, run `stet prove --thorough` and `stet test --thorough --s
 Of every change that the server can make, whoever calls it and whatever their screen showed:
 - Only an engineer or an admin approves, declines or revokes a request that's outside the outline as it is at that moment.
 - Nobody decides their own request, and a technician decides none.
-- An approval records what it rests on. It's never left standing once that's gone, and is never flagged while that holds. So one that was given inside the outline, and still stands, is inside today's. The code and the proof share one definition of what an approval rests on, and that it matches NOTES.md is only tested.
-- Only an engineer or an admin changes a mold or its trials. A trial is never edited or deleted, and stays withdrawn.
+- An approval records what it rests on. It's never left standing once that's gone, and is never flagged while that holds. So one that was given inside the outline, and still stands, is inside today's.
+- What it rests on is what NOTES.md says it depends on, however many trials come and go. src/dependence.stet states that apart from the code, and proves that the two agree.
+- Only an engineer or an admin changes a mold or its trials. A mold is never deleted, and a trial is never edited or deleted, and stays withdrawn.
 - A request's setting never changes, its history only grows, each entry has the account of whoever made it, and a closed request stays closed.
+- Only an admin sets someone else's name, and no note has over 500 characters.
+
+Of today's ways to make a change, though not of any that's added later:
+- A decision goes through just when the person may make it, the request allows it, any reason that's needed is given, and their screen was up to date. That means that the request has had no step since, it lies where it did with the same nearest good trial, and the warning is the same. An approval outside the outline rests on the trial that the screen named.
+- A request is accepted just when its mold exists, and that person has none waiting or flagged for that setting on that mold. They can cancel it just while it waits.
+- An engineer can always record a trial of a mold that exists, and withdraw one that stands if they give a reason. A withdrawal touches only that trial and the approvals that it flags, and each flag names it.
+- Each of those saves what was entered, and editing a mold keeps its trials and approvals.
 
 Of the geometry:
 - "Inside" is exactly the convex hull of the good trials that stand, edges included. That holds for none, one, repeats and trials in a row.
-- No good trial is nearer than the one that's called nearest. The formula for distance is only tested, and so is the choice in a tie.
+- The corners that the page is given to draw are good trials, and enclose exactly the settings that are inside.
+- No good trial is nearer by a straight line than the one that's called nearest, and in a tie it's the earlier.
+- There's a warning just when a bad trial stands at least as near as any good one, or there's a bad one and no good one. It names a nearest bad trial.
 
-The proofs take Stet's store and accounts on trust.
+### Where the proofs stop
+- They take Stet's store and accounts on trust, including who is calling and their role.
+- They're about calls that return. That none panics is only tested.
+- They know a screen only by what it sends back. That the page sends back what it showed is only tested.
+- They cover the changes that this build makes. Of rows that another build saved, a start checks only that no approval has lost its basis.
+
+## What's checked as it runs
+- A setting's range and the length of each text are checked as a call is read.
+- The store refuses a second mold with the same name.
+- The rules in `State.rules` and `State.invariants` are checked at each change, as well as proved.
 
 ## What's only tested
-- Everything on the page. The outline is drawn by other code than decides what's inside, and a test compares the two on generated trials.
-- That what's allowed goes through, and saves what was entered. Also the wording of refusals, the reasons that are required, and the warning about a bad trial.
-- That a decision is refused if the screen was out of date, and what happens in a race, a lost reply or a restart.
+- Everything on the page, including where the outline's corners and the trials are put on the chart.
+- What the board, a mold's chart, the log and a withdrawal's preview list, and the wording of refusals.
+- That an engineer can add or edit a mold, and all that's done to accounts.
+- What happens in a race, a lost reply, a restart or a power cut. Each race is run about 200 times, with varied timing.
 - That a visitor sees nothing, and only an admin sees email addresses. Everyone who's signed in may read every mold, trial and request, so no table is private.
+
+src/model.tests is a plain plant that's written from NOTES.md, with its own geometry. The mutations are compared with it over runs of 400 steps, and the running server over runs of 150, and with three people acting at once.
 
 ## The code
 - share/ has the geometry, trials and requests, which the server and the page both use. Start with outline.stet.
-- src/ is the server. state.stet has what's saved, mold_rules.stet and request_rules.stet the rules about it, and access.stet who may do what. The .tests files play scenes against the real server and page.
+- src/ is the server. state.stet has what's saved, mold_rules.stet and request_rules.stet the rules about it, and access.stet who may do what. Most of the .tests files play scenes against the real server and page.
 - site/ is the page, which starts in site/src/app.stet.
 
 The tables, tabs, dialogs, menus, toasts and tooltips are Stet's own. It has no part for charts, so that's plain SVG. extra/zoomable was left out, since it would push the axes out of sight, and a click on the chart already picks a setting. The chart fits itself to its points instead.
