@@ -6,6 +6,7 @@ import ./molds { add_mold }
 import ./people { invited }
 import ./trials { add_trial, add_triangle, place_of, type_setting }
 import ./withdrawals { approved, withdraw_trial }
+import ./board
 
 // Eva is an engineer, Lee a shift lead and Tom a technician. The mold is `add_triangle`'s.
 pub data Plant { eva: TestClient, lee: TestClient, tom: TestClient, mold_id: Int }
@@ -68,6 +69,31 @@ test "a setting that's open on one mold can be asked for on another" with scenar
     other = Plant { ..plant, mold_id: add_mold(plant.eva, "M-2") }
     expect (plant.ask(setting), other.ask(setting)) == (1, 2)
     expect other.ask(setting) fails e and e.message == "You've already asked for that, in R2."
+  })
+}
+
+test "one person can have 200 requests waiting, and can't bury the board in more" with scenarios {
+  play(() => {
+    plant = open_plant()
+    other = Plant { ..plant, mold_id: add_mold(plant.eva, "M-2") }
+
+    // A flag isn't Tom's doing, so it doesn't count against him.
+    _ = approved(plant, Setting(220, 90))
+    expect withdraw_trial(plant, 3) == 1
+    for pressure in 1..=100 {
+      _ = (plant.ask(Setting(300, pressure)), other.ask(Setting(300, pressure)))
+    }
+
+    expect plant.ask(Setting(301, 1)) fails e
+      and e.message == "You have 200 requests waiting. Cancel one, or wait for a decision."
+    expect plant.lee.send(Server.board.tickets()).size == 201
+
+    // Others can still ask, and so can he once there's room.
+    _ = plant.lee.send(Server.requests.ask(plant.mold_id, Setting(301, 1), ""))
+    plant.tom.send(Server.requests.cancel(2))
+    choose(plant.eva, 3, :approve)
+    _ = (plant.ask(Setting(301, 1)), plant.ask(Setting(301, 2)))
+    expect plant.ask(Setting(301, 3)) fails e and e.kind is :invalid
   })
 }
 
