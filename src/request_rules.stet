@@ -22,6 +22,19 @@ pub fn check_history(before: Requests, after: Requests, edit tx: Tx) {
   proved require kept_order
 }
 
+// Every screen reads all of the open requests, so one person mustn't be able to add them without end.
+pub const most_waiting = 200
+
+// Only a new request is waiting, since no step leads back to that.
+pub fn check_backlog(before: Requests, after: Requests, edit tx: Tx) {
+  has_room = after.all_changes(before, (_, old_request, _) => {
+    old_request is not none or after.count_by(it => it.waiting, tx.user_id) <= most_waiting
+  })
+
+  kept_room = tx.keeps_rule("nobody adds a request beyond their share of the board", has_room)
+  proved require kept_room
+}
+
 pub fn check_deciders(before: Requests, after: Requests, molds: Molds, edit tx: Tx) {
   by_another = after.all_changes(before, (_, _, new_request) => {
     request = new_request else return true

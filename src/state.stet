@@ -29,18 +29,20 @@ pub MoldIndexes is store.Indexes<Int, Mold> {
   fn add_keys(edit self, _id: Int, mold: Mold) { @name.add_unique(unicode.name_key(mold.name)) }
 }
 
-// `mold`, `open` and `approved` are by the mold's id.
+// `mold`, `open` and `approved` are by the mold's id, and the others by who asked.
 pub data RequestIndexes {
   mold: store.Index<Int>,
   open: store.Index<Int>,
   approved: store.Index<Int>,
   requester: store.Index<Text>,
+  waiting: store.Index<Text>,
 }
 
 pub RequestIndexes is store.Indexes<Int, Request> {
   fn add_keys(edit self, _id: Int, request: Request) {
     @mold.add(request.mold_id)
     @requester.add(request.asked.user_id)
+    if request.status() is :waiting { @waiting.add(request.asked.user_id) }
     if request.is_open() { @open.add(request.mold_id) }
     if request.status() is :approved(_) { @approved.add(request.mold_id) }
   }
@@ -106,6 +108,7 @@ pub State is saved_state.Stored {
 
     mold_rules.check(before.molds, molds, edit tx)
     request_rules.check_history(before.requests, requests, edit tx)
+    request_rules.check_backlog(before.requests, requests, edit tx)
     request_rules.check_deciders(before.requests, requests, molds, edit tx)
     request_rules.check_bases(before.requests, requests, molds, edit tx)
 

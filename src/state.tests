@@ -116,6 +116,19 @@ test "a request takes its steps in order" {
   expect rule_against_step("eva", :engineer, declined, status).contains("in order")
 }
 
+fn rule_against_asking(user_id: Str, count: Int) -> Text {
+  broken_rule(user_id, :admin, db => {
+    for id in 100..100 + count { db.requests.insert(id, asked_by(user_id, Setting(220, 60))) }
+  })
+}
+
+test "nobody adds a request beyond their share of the board" {
+  // Two of Tom's are waiting already.
+  (user_id, room) = each(("tom", 198), ("pat", 200))
+  expect rule_against_asking(user_id, room) == ""
+  expect rule_against_asking(user_id, room + 1).contains("their share")
+}
+
 test "nobody decides their own request, and a technician decides none" {
   status: Status = each(:approved(:outline(2)), :declined)
   expect rule_against_step("lee", :shift_lead, inside, status) == ""
