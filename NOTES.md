@@ -39,5 +39,6 @@ Each has an answer that the app follows today. Say so if one is wrong.
 - A declined, revoked or canceled request is closed for good.
 - An approval isn't a trial, so it never widens the outline.
 - Nobody can ask for a setting while their own request for it on that mold is waiting or flagged.
+- Nobody can make a request while 200 of their own are waiting, on all molds together. Flagged ones don't count.
 - A mold's screen has all of its open requests, and the ten newest that stand approved. The Requests screen has every one.
 - Editing a mold's name, part or resin keeps its trials and approvals. A mold is never deleted.

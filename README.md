@@ -19,11 +19,12 @@ Of every change that the server can make, whoever calls it and whatever their sc
 - What it rests on is what NOTES.md says it depends on, however many trials come and go. src/dependence.stet states that apart from the code, and proves that the two agree.
 - Only an engineer or an admin changes a mold or its trials. A mold is never deleted, and a trial is never edited or deleted, and stays withdrawn.
 - A request's setting never changes, its history only grows, each entry has the account of whoever made it, and a closed request stays closed.
+- Nobody adds a request that leaves them with over 200 waiting.
 - Only an admin sets someone else's name, and no note has over 500 characters.
 
 Of today's ways to make a change, though not of any that's added later:
 - A decision goes through just when the person may make it, the request allows it, any reason that's needed is given, and their screen was up to date. That means that the request has had no step since, it lies where it did with the same nearest good trial, and the warning is the same. An approval outside the outline rests on the trial that the screen named.
-- A request is accepted just when its mold exists, and that person has none waiting or flagged for that setting on that mold. They can cancel it just while it waits.
+- A request is accepted just when its mold exists, that person has none waiting or flagged for that setting on that mold, and they have fewer than 200 waiting. They can cancel it just while it waits.
 - An engineer can always record a trial of a mold that exists, and withdraw one that stands if they give a reason. A withdrawal touches only that trial and the approvals that it flags, and each flag names it.
 - Each of those saves what was entered, and editing a mold keeps its trials and approvals.
 

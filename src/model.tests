@@ -150,6 +150,10 @@ pub fn Model.accepts(edit self, person: Person, act: Act) -> Bool {
     :ask(mold, setting) => {
       own = @requests.filter(it => it.owner == person and it.mold == mold and it.setting == setting)
       if own.any(it => it.standing is :waiting | :flagged(_)) { return false }
+      if @requests.count(it => it.owner == person and it.standing is :waiting) >= 200 {
+        return false
+      }
+
       @requests.push(Asked { owner: person, mold, setting })
     }
     :cancel(id) => {

@@ -22,7 +22,8 @@ pub fn check_history(before: Requests, after: Requests, edit tx: Tx) {
   proved require kept_order
 }
 
-// Every screen reads all of the open requests, so one person mustn't be able to add them without end.
+// Every screen reads all of the open requests, so one person mustn't be able to add them without
+// end.
 pub const most_waiting = 200
 
 // Only a new request is waiting, since no step leads back to that.

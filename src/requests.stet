@@ -9,6 +9,7 @@ import ../share/trial { Trial }
 import ./access
 import ./decisions { Situation }
 import ./molds { Details }
+import ./request_rules { most_waiting }
 import ./state { Mold, State }
 
 // A request as a list or a chart shows it.
@@ -95,6 +96,21 @@ spec fn has_open_request(db: State, user_id: Str, mold_id: Int, setting: Setting
   }
 }
 
+fn waiting_count(db: State, user_id: Text) -> Int {
+  spec counted = db.requests.rows_with(it => it.waiting, user_id)
+  claim result == min(counted.size(), 1 << 50)
+
+  // The claims and the code all go by this index, so a slip in it would leave the others true.
+  claim every id: Int {
+    counted.has(id)
+      == (db.requests.row(id) is some(request)
+        and request.asked.user_id == user_id
+        and request.status() is :waiting)
+  }
+
+  db.requests.count_by(it => it.waiting, user_id)
+}
+
 // Returns the request's id. Anyone may ask for any setting, inside the outline or not.
 export mutation ask(
   _user: User,
@@ -106,7 +122,8 @@ export mutation ask(
 ) -> Int {
   claim succeeds
     == ((old db).molds.row(mold_id) is not none
-      and not has_open_request(old db, tx.user_id, mold_id, setting))
+      and not has_open_request(old db, tx.user_id, mold_id, setting)
+      and (old db).requests.rows_with(it => it.waiting, tx.user_id).size() < 200)
   claim if succeeds {
     (old db).requests.row(result) is none
       and db.requests.row(result) == Request { mold_id, setting, asked: (old db).sign(tx, note) }
@@ -119,6 +136,11 @@ export mutation ask(
     if earlier.asked.user_id == tx.user_id and earlier.setting == setting {
       fail calls.invalid("You've already asked for that, in {request_name(row.key())}.")
     }
+  }
+
+  waiting = waiting_count(db, tx.user_id)
+  if waiting >= most_waiting {
+    fail calls.invalid("You have {waiting} requests waiting. Cancel one, or wait for a decision.")
   }
 
   id = db.requests.size() + 1
