@@ -52,3 +52,11 @@ test "the second page starts where the first one ends" with scenarios, test_tabs
     expect listed(tab) == "R2 R1"
   })
 }
+
+test "a search for 20,000 different words is refused unread" with scenarios {
+  play(() => {
+    words = List.filled_by(20_000, i => "w{i}").join(" ")
+    searching = Server.request_log.search(Query { search: words })
+    expect open_plant().tom.post_call(searching).status() == 413
+  })
+}
