@@ -1,11 +1,13 @@
 // The limits on what people enter. The page's types can't break them, so these tests write the
 // JSON by hand, as a hostile caller would.
 import json
+import extra/data_table { Query }
 import server/scenarios { Reply }
 import ../share/setting { Setting }
 import ./account { signed_in }
 import ./main { play }
 import ./requests { Plant, open_plant }
+import ./request_log
 
 // Each has two bytes, so a limit that counted bytes would refuse too soon.
 fn letters(count: Int) -> Text { "é".repeat(count) }
@@ -87,5 +89,27 @@ test "a person's name has 1 to 100 characters" with scenarios {
     (name, status) = each((letters(100), 200), (letters(101), 400), (Text(" "), 400))
     body = json.fill(`{"name": ?, "email": "ann@example.com", "role": "technician"}`, name)
     expect signed_in("admin").post("/_calls/people/invite", body).status() == status
+  })
+}
+
+// Whatever an export does with its arguments, they can't be large enough to make that slow.
+test "no export reads a call of over 64 KiB" with scenarios {
+  play(() => {
+    (admin, padding) = (signed_in("admin"), " ".repeat(64 << 10))
+    for name in [
+      "account/sign_in", "board/tickets", "molds/add", "people/invite", "request_log/search",
+    ] {
+      expect admin.post("/_calls/{name}", "\{}{padding}").status() == 413
+    }
+  })
+}
+
+// The largest call that the page makes.
+test "the log can be searched for a whole note, among 2,000 molds" with scenarios {
+  play(() => {
+    (tom, note) = (open_plant().tom, "😀".repeat(500))
+    _ = tom.send(Server.requests.ask(1, Setting(220, 80), note))
+    filter = List.filled_by(2000, i => "mold_name:{i + 1}").join(",")
+    expect tom.send(Server.request_log.search(Query { search: note, filter })).total == 1
   })
 }
