@@ -41,7 +41,7 @@ Of the geometry:
 - They cover the changes that this build makes. Of rows that another build saved, a start checks only that no approval has lost its basis.
 
 ## What's checked as it runs
-- A setting's range and the length of each text are checked as a call is read.
+- A setting's range and the length of each text are checked as a call is read, and a call may have 64 KiB in all.
 - The store refuses a second mold with the same name.
 - The rules in `State.rules` and `State.invariants` are checked at each change, as well as proved.
 
