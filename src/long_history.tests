@@ -1,0 +1,41 @@
+// Requests are never removed, so a screen mustn't need more memory as the years go by.
+import tasks
+import extra/data_table { Query }
+import server/backend
+import ../share/request { Request, Status, Step }
+import ../share/setting { Setting }
+import ../share/signature { Signature }
+import ../share/trial { signed }
+import ./request_log
+import ./state { Mold, State }
+
+const request_count = 3000
+
+// None of its requests is open, and their notes come to 6 MB.
+fn old_plant() -> State {
+  var db = State {}
+  db.molds.insert(1, Mold { name: "M-1", part: "", resin: "" })
+  asked = Signature { ..signed("tom"), note: "😀".repeat(500) }
+  statuses: [Status] = [:approved(:judgment), :declined, :canceled]
+  for id in 1..=request_count {
+    step = Step { status: statuses[id % 3], signature: signed("eva") }
+    db.requests.insert(id, Request {
+      mold_id: 1,
+      setting: Setting(220, 80),
+      asked,
+      history: [step],
+    })
+  }
+
+  db
+}
+
+// Fails the test if `count` needs more than a third of that.
+fn in_little_memory(count: concurrent fn() -> Int) -> Int {
+  tasks.isolated(limits: tasks.Limits { memory: 2 << 20 }, count)
+}
+
+test "a page of the log doesn't hold every request's note" {
+  (db, tom) = (old_plant(), backend.fake_user("tom"))
+  expect in_little_memory(() => request_log.search(tom, db, Query {}).total) == request_count
+}
