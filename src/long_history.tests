@@ -6,7 +6,10 @@ import ../share/request { Request, Status, Step }
 import ../share/setting { Setting }
 import ../share/signature { Signature }
 import ../share/trial { signed }
+import ./board
+import ./molds
 import ./request_log
+import ./requests
 import ./state { Mold, State }
 
 const request_count = 3000
@@ -38,4 +41,24 @@ fn in_little_memory(count: concurrent fn() -> Int) -> Int {
 test "a page of the log doesn't hold every request's note" {
   (db, tom) = (old_plant(), backend.fake_user("tom"))
   expect in_little_memory(() => request_log.search(tom, db, Query {}).total) == request_count
+}
+
+test "no search of the log holds every note, in any order" {
+  (db, tom) = (old_plant(), backend.fake_user("tom"))
+  for sort in [
+    "id", "-mold_name", "setting.temperature", "setting.pressure", "stage", "requester",
+  ] {
+    query = Query { search: "😀", filter: "mold_name:1", sort, page: 7 }
+    expect in_little_memory(() => request_log.search(tom, db, query).rows.size) == 25
+  }
+}
+
+test "the board, the molds and a chart don't hold the requests that are over" {
+  (db, tom) = (old_plant(), backend.fake_user("tom"))
+  expect in_little_memory(() => board.tickets(tom, db).size) == 0
+  expect in_little_memory(() => board.count_to_decide(tom, db)) == 0
+  expect in_little_memory(() => board.my_requests(tom, db).size) == 5
+  expect in_little_memory(() => board.molds_in_use(tom, db).size) == 1
+  expect in_little_memory(() => molds.list(tom, db).size) == 1
+  expect in_little_memory(() => requests.on_chart(tom, db, 1).size) == 10
 }
