@@ -3,7 +3,8 @@ import server/scenarios { wait }
 import ../share/setting { Setting }
 import ./board { busy_plant }
 import ./main { play }
-import ./requests { open_plant }
+import ./molds { add_mold }
+import ./requests { Plant, open_plant }
 import ./trials { column }
 
 fn listed(tab: BrowserTab) -> Text {
@@ -27,6 +28,8 @@ test "the log is searched, filtered and sorted" with scenarios, test_tabs {
     tab = busy_plant().tom.open_tab("/requests")
     tab.type("Search", "LEE")
     expect listed(tab) == "R4"
+    tab.type("Search", "SHÓRT 245 °c")
+    expect listed(tab) == "R2"
     tab.visit("/requests?filter=stage:for_engineer,stage:flagged")
     expect listed(tab) == "R7 R2 R1"
     tab.visit("/requests?filter=mold_name:1,stage:for_engineer")
@@ -39,6 +42,16 @@ test "the log is searched, filtered and sorted" with scenarios, test_tabs {
     expect listed(tab) == "R4 R1 R2 R3 R5 R6 R7"
     tab.visit("/requests?sort=-setting.pressure")
     expect listed(tab) == "R1 R3 R4 R6 R2 R5 R7"
+  })
+}
+
+test "the log is sorted by a mold's name, whatever its capitals" with scenarios {
+  play(() => {
+    plant = open_plant()
+    other = Plant { ..plant, mold_id: add_mold(plant.eva, "a-1") }
+    _ = (plant.ask(Setting(220, 80)), other.ask(Setting(220, 80)), plant.ask(Setting(220, 81)))
+    page = plant.tom.send(Server.request_log.search(Query { sort: "mold_name" }))
+    expect page.rows.map(request => request.id) == [2, 1, 3]
   })
 }
 
