@@ -89,3 +89,11 @@ test "only an engineer edits a mold, and can't give it another's name" with scen
     expect admin.send(renaming) fails e and e.message == "Another mold has that name."
   })
 }
+
+test "a second space doesn't make a new name" with scenarios {
+  play(() => {
+    admin = signed_in("admin")
+    _ = add_mold(admin, "Cap 28")
+    expect add_mold(admin, "Cap  28") fails e and e.message == "Another mold has that name."
+  })
+}
