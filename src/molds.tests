@@ -97,3 +97,41 @@ test "a second space doesn't make a new name" with scenarios {
     expect add_mold(admin, "Cap  28") fails e and e.message == "Another mold has that name."
   })
 }
+
+// Ways to type a space, and things that a screen doesn't draw.
+const spaces: List<Text> = [" ", "  ", "\t", "\n", "\u{a0}", " \u{a0}", "\u{202f}"]
+const unseen: List<Text> = ["", "", "\u{ad}", "\u{200b}", "\u{200e}", "\u{2060}", "\u{feff}"]
+
+// Writes a name in another way that reads the same, as `picks` say.
+fn disguised(name: Str, picks: [u8; 8]) -> Text {
+  var written = ""
+  for i, letter in "{name} ".bytes {
+    (pick, plain) = (Int(picks[i % 8]), "{Char(letter)}")
+    written.add(unseen[pick % unseen.size])
+    if plain == " " {
+      written.add(spaces[pick / 8 % spaces.size])
+    } else {
+      written.add(if pick < 128 { plain } else { plain.upper_ascii() })
+    }
+  }
+
+  written
+}
+
+test "no mold is added or renamed to look like another, but one that looks different can be" (
+  picks: [u8; 8],
+) with scenarios {
+  play(() => {
+    (admin, twin) = (signed_in("admin"), disguised("cap 28", picks))
+    (first, second) = (add_mold(admin, "cap 28"), add_mold(admin, disguised("cap28", picks)))
+    expect add_mold(admin, twin) fails e and e.message == "Another mold has that name."
+    expect rename(admin, second, twin) fails e and e.message == "Another mold has that name."
+    rename(admin, first, twin)
+    expect add_mold(admin, "cap 28") fails e and e.message == "Another mold has that name."
+  })
+}
+
+fn rename(engineer: TestClient, id: Int, name: Str) {
+  saved = engineer.send(Server.molds.one(id)).details
+  _ = engineer.send(Server.molds.update(id, Edit.of(saved, Details { ..saved, name })))
+}
