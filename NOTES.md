@@ -31,7 +31,7 @@ Each has an answer that the app follows today. Say so if one is wrong.
 
 - Temperature is from 1 to 600 °C, and pressure from 1 to 600 MPa.
 - A note or a reason has up to 500 characters, a person's name 100, a mold's name 40, and its part and resin 80 each.
-- No two molds have the same name, whatever its capitals.
+- No two molds have the same name, whatever its capitals, extra spaces or invisible characters.
 - Whom a request waits for follows the outline as it is now, so a new or withdrawn trial can move it between the shift leads and the engineers.
 - A decision is refused once if the request, where it lies, its nearest good trial when it's outside, or the warning about a bad trial has changed since the screen showed it.
 - Declining, revoking, approving outside the outline and withdrawing a trial each need a reason.

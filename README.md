@@ -42,7 +42,7 @@ Of the geometry:
 
 ## What's checked as it runs
 - A setting's range and the length of each text are checked as a call is read, and a call may have 64 KiB in all.
-- The store refuses a second mold with the same name.
+- The store refuses a second mold with the same name, whatever its capitals. That extra spaces or invisible characters don't make a new name is only tested.
 - The rules in `State.rules` and `State.invariants` are checked at each change, as well as proved.
 
 ## What's only tested

@@ -72,8 +72,18 @@ export mutation update(
   details
 }
 
+// This is stricter than the table's unique index, which has to accept the names that are saved.
 fn check_name_is_free(db: State, name: Str, own_id: Int) {
-  if db.molds.find(it => it.name, unicode.name_key(name)) is some((id, _)) and id != own_id {
-    fail calls.invalid("Another mold has that name.", field: "name")
+  wanted = as_read(name)
+  for row in db.molds.all() {
+    if row.key() != own_id and as_read(row.value().name) == wanted {
+      fail calls.invalid("Another mold has that name.", field: "name")
+    }
   }
+}
+
+// A screen draws any run of spaces as one, and some characters not at all.
+fn as_read(name: Str) -> Text {
+  visible = unicode.split_where(name, unicode.is_default_ignorable).join("")
+  unicode.name_key(unicode.words(visible).join(" "))
 }
