@@ -46,6 +46,17 @@ test "an engineer records a trial, and it's listed first" with scenarios, test_t
   })
 }
 
+test "a trial's note outlasts a look at the other tab" with scenarios, test_tabs {
+  play(() => {
+    (eva, _) = invited("eva", :engineer)
+    tab = eva.open_tab("/molds/{add_triangle(eva)}")
+    tab.type("Note", "Along the parting line")
+    tab.click("New request")
+    tab.click("New trial")
+    expect tab.value("Note") == "Along the parting line"
+  })
+}
+
 test "a setting has to be a whole number within the limits" with scenarios, test_tabs {
   play(() => {
     admin = signed_in("admin")
