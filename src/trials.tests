@@ -57,6 +57,40 @@ test "a trial's note outlasts a look at the other tab" with scenarios, test_tabs
   })
 }
 
+test "all that's entered on either tab is what gets saved, whatever is done in between"
+    with scenarios, test_tabs {
+  set_time_limit(2m)
+  play(() => {
+    (eva, _) = invited("eva", :engineer)
+    id = add_triangle(eva)
+    tab = eva.open_tab("/molds/{id}")
+    tab.click("New request")
+    tab.type("What's it for?", "Sink marks")
+    tab.click("New trial")
+    type_setting(tab, "250", "110")
+    tab.type(css("form select"), "flash")
+    tab.type("Note", "Along the parting line")
+    for button in each<List<Text>>(
+      ["New request", "New trial"],
+      ["Edit", "Cancel"],
+      ["Withdraw T1", "Keep it"],
+    ) {
+      tab.click(button)
+    }
+
+    tab.click("Record trial")
+    trial = eva.send(Server.molds.one(id)).trials[3]
+    expect (trial.setting, trial.outcome) == (Setting(250, 110), :flash)
+    expect trial.recorded.note == "Along the parting line"
+
+    tab.click("New request")
+    type_setting(tab, "220", "80")
+    tab.click("Send to a shift lead")
+    expect tab.address() == "/requests/1" and tab.texts(css("blockquote")) == ["Sink marks"]
+    expect not tab.screen().contains("may not have been saved")
+  })
+}
+
 test "a setting has to be a whole number within the limits" with scenarios, test_tabs {
   play(() => {
     admin = signed_in("admin")
