@@ -102,9 +102,8 @@ view EngineerForms(mold: MoldPage, edit entry: Entry) {
     view label(tab) { {tab.label} }
   </tabs.Tabs>
   <tabs.Panel id="forms">
-    match @chosen {
-      :trial => <TrialForm mold_id={mold.id} entry={edit @entry}/>
-      :request => <RequestForm mold={mold} entry={edit @entry}/>
-    }
+    // Both are always drawn, since a form that's removed loses what was typed in it.
+    <div hidden={@chosen is not :trial}><TrialForm mold_id={mold.id} entry={edit @entry}/></div>
+    <div hidden={@chosen is not :request}><RequestForm mold={mold} entry={edit @entry}/></div>
   </tabs.Panel>
 }
