@@ -1,4 +1,4 @@
-import test_tabs { css }
+import test_tabs { BrowserTab, css }
 import server/scenarios { TestClient, wait }
 import ./decisions { choose }
 import ./main { play }
@@ -140,7 +140,24 @@ test "a click on the chart picks the nearest whole setting" with scenarios, test
     tab.point_at(css(".chart"), 462.0, 142.0)
     tab.pointer_down()
     tab.pointer_up()
-    expect (tab.value("Temperature (°C)"), tab.value("Pressure (MPa)")) == ("230", "90")
+    expect entered(tab) == ("230", "90")
+  })
+}
+
+fn entered(tab: BrowserTab) -> (Text, Text) {
+  (tab.value("Temperature (°C)"), tab.value("Pressure (MPa)"))
+}
+
+test "opening a request in a new tab leaves the setting that was typed" with scenarios, test_tabs {
+  set_time_limit(2m)
+  play(() => {
+    plant = open_plant()
+    _ = plant.ask(Setting(220, 80))
+    tab = plant.tom.open_tab("/molds/1")
+    type_setting(tab, "210", "70")
+    tab.key_down("ctrl")
+    tab.click("R1: 220 °C, 80 MPa. Waiting for a shift lead")
+    expect tab.address() == "/molds/1" and entered(tab) == ("210", "70")
   })
 }
 
