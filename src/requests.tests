@@ -6,7 +6,7 @@ import ./molds { add_mold }
 import ./people { invited }
 import ./trials { add_trial, add_triangle, place_of, type_setting }
 import ./withdrawals { approved, withdraw_trial }
-import ./board
+import ./board { busy_plant }
 
 // Eva is an engineer, Lee a shift lead and Tom a technician. The mold is `add_triangle`'s.
 pub data Plant { eva: TestClient, lee: TestClient, tom: TestClient, mold_id: Int }
@@ -158,6 +158,27 @@ test "opening a request in a new tab leaves the setting that was typed" with sce
     tab.key_down("ctrl")
     tab.click("R1: 220 °C, 80 MPa. Waiting for a shift lead")
     expect tab.address() == "/molds/1" and entered(tab) == ("210", "70")
+  })
+}
+
+test "a click on a chart follows a link or picks a setting, and never both"
+    with scenarios, test_tabs {
+  set_time_limit(2m)
+  play(() => {
+    tab = busy_plant().tom.open_tab("/molds/1")
+    type_setting(tab, "215", "62")
+
+    // The links are to a flag, to requests that wait inside and outside, and to an approval.
+    expect tab.count(css(".chart a")) == 5
+    tab.key_down("ctrl")
+    for id in [1, 2, 3, 4, 6] {
+      tab.click(css(".chart a[href='/requests/{id}'] .pin"))
+      expect entered(tab) == ("215", "62")
+    }
+
+    tab.key_up("ctrl")
+    tab.click(css(".chart [aria-label^='T2:'] .dot"))
+    expect tab.address() == "/molds/1" and entered(tab) == ("240", "60")
   })
 }
 
