@@ -135,3 +135,12 @@ fn rename(engineer: TestClient, id: Int, name: Str) {
   saved = engineer.send(Server.molds.one(id)).details
   _ = engineer.send(Server.molds.update(id, Edit.of(saved, Details { ..saved, name })))
 }
+
+test "a name with no spaces stays in its card" with scenarios, test_tabs {
+  set_time_limit(2m)
+  play(() => {
+    admin = signed_in("admin")
+    _ = add_mold(admin, "HOUSING_LEFT_REV_C_4CAVITY_2026")
+    expect not admin.open_tab("/molds").overflows_horizontally(css(".mold-card"))
+  })
+}
