@@ -15,9 +15,12 @@ fieldset[name=code] { display: contents }
 
 nav .badge.to-decide { padding: 0 .45rem; border-radius: 1rem; background: var(--primary); color: var(--primary-foreground) }
 .alert { max-width: none }
+/* What people enter may have nowhere to break, as a part number doesn't. */
+hgroup, .mold-card { overflow-wrap: anywhere }
 .unbroken { white-space: nowrap }
 .narrow-form { max-width: 28rem }
 .who { display: flex; align-items: center; gap: .5rem; color: inherit; text-decoration: none; line-height: 1.2 }
+.shell > header .who span { max-width: 14rem; overflow: hidden; text-overflow: ellipsis; white-space: nowrap }
 .who small { display: block; color: var(--muted-foreground) }
 
 header input[type=search] { width: 14rem }
