@@ -26,7 +26,8 @@ Of today's ways to make a change, though not of any that's added later:
 - A decision goes through just when the person may make it, the request allows it, any reason that's needed is given, and their screen was up to date. That means that the request has had no step since, it lies where it did with the same nearest good trial, and the warning is the same. An approval outside the outline rests on the trial that the screen named.
 - A request is accepted just when its mold exists, that person has none waiting or flagged for that setting on that mold, and they have fewer than 200 waiting. They can cancel it just while it waits.
 - An engineer can always record a trial of a mold that exists, and withdraw one that stands if they give a reason. A withdrawal touches only that trial and the approvals that it flags, and each flag names it.
-- Each of those saves what was entered, and editing a mold keeps its trials and approvals.
+- Each of those saves what was entered, and none changes a mold's name, part or resin. A request, a cancellation or a decision changes no trial.
+- A new mold has the details that were entered, and no trials. An edit saves the details that it answers with, and keeps the mold's trials and approvals.
 
 Of the geometry:
 - "Inside" is exactly the convex hull of the good trials that stand, edges included. That holds for none, one, repeats and trials in a row.

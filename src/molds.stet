@@ -46,6 +46,14 @@ export query one(_user: User, db: State, id: Int) -> MoldPage {
 
 // Returns the new mold's id.
 export mutation add(_user: User, edit db: State, edit tx: Tx, details: Details) -> Int {
+  // A new mold has no trials, so it starts with no outline.
+  claim if succeeds {
+    (old db).molds.row(result) is none
+      and db.molds.row(result)
+        == Mold { name: details.name, part: details.part, resin: details.resin }
+      and db.molds.differs_only_at(old db.molds, result)
+  }
+
   access.permit(tx.role, :edit_molds)
   id = db.molds.size() + 1
   check_name_is_free(db, details.name, id)
@@ -60,6 +68,11 @@ export mutation update(
   id: Int,
   change: Edit<Details>,
 ) -> Details {
+  claim if succeeds {
+    db.molds.row(id) is some(saved)
+      and (saved.name, saved.part, saved.resin) == (result.name, result.part, result.resin)
+  }
+
   // An edit keeps the mold's trials and approvals.
   claim db.molds.row(id)?.trials == (old db).molds.row(id)?.trials
   claim db.molds.differs_only_at(old db.molds, id) and identical(db.requests, old db.requests)

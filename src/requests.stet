@@ -130,6 +130,8 @@ export mutation ask(
       and db.requests.differs_only_at(old db.requests, result)
   }
 
+  claim identical(db.molds, old db.molds)
+
   _ = db.mold(mold_id)
   for row in db.requests.all_with_key(it => it.open, mold_id) {
     earlier = row.value()
@@ -154,7 +156,7 @@ export mutation cancel(_user: User, edit db: State, edit tx: Tx, id: Int) {
       and earlier.asked.user_id == tx.user_id
       and earlier.status() is :waiting)
   claim if succeeds { db.requests.row(id)?.status() == :canceled }
-  claim db.requests.differs_only_at(old db.requests, id)
+  claim db.requests.differs_only_at(old db.requests, id) and identical(db.molds, old db.molds)
 
   request = db.request(id)
   if access.cancel_refusal(tx.user_id, request) is some(reason) { fail calls.forbidden(reason) }

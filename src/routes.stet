@@ -17,7 +17,7 @@ import ./withdrawals
 // To keep one user from filling the server, add `calls_per_tenant` (`stet doc OVERLOAD`).
 pub fn config() -> http.Config {
   http.Config {
-    max_body: 64 << 10,  // The work of reading a search grows with the square of its length.
+    max_body: 64 << 10,     // The work of reading a search grows with the square of its length.
     logged_params: ["id"],  // The log shows each mutation's id, so it mustn't be a secret.
   }
 }

@@ -5,7 +5,7 @@ import ../share/signature { Note }
 import ../share/trial { Outcome, Trial }
 import ./access
 import ./roles { Role }
-import ./state { State }
+import ./state { Mold, State }
 
 // Returns the trial's position.
 export mutation record(
@@ -23,6 +23,7 @@ export mutation record(
       and db.molds.row(mold_id) is some(after)
       and after.trials
         == before.trials + [Trial { setting, outcome, recorded: (old db).sign(tx, note) }]
+      and after == Mold { ..before, trials: after.trials }
       and result == before.trials.size
   }
 

@@ -43,6 +43,7 @@ export mutation withdraw(
     (old db).molds.row(mold_id) is some(before)
       and db.molds.row(mold_id) is some(after)
       and is_withdrawal(before.trials, after.trials, position, signed)
+      and after == Mold { ..before, trials: after.trials }
       and db.molds.differs_only_at(old db.molds, mold_id)
       and every id: Int {
         has_gained(db, old db, id, flag, is_left_without_basis(old db, id, mold_id, after.trials))

@@ -20,7 +20,12 @@ pub view RequestPin(frame: Frame, request: Summary) {
   // Without the <g>, this would be an HTML link, which an <svg> doesn't draw.
   <g>
     // The chart would take this click for a pick.
-    <a href="/requests/{request.id}" aria-label={@about} data-tip={@about} on.click={event.stop_propagation()}>
+    <a
+      href="/requests/{request.id}"
+      aria-label={@about}
+      data-tip={@about}
+      on.click={event.stop_propagation()}
+    >
       <At frame={frame} setting={request.setting} class="request">
         <Pin stage={request.stage}/>
         if request.stage is not :approved { <text x="11" y="4">{request_name(request.id)}</text> }
