@@ -29,6 +29,9 @@ Of today's ways to make a change, though not of any that's added later:
 - Each of those saves what was entered, and none changes a mold's name, part or resin. A request, a cancellation or a decision changes no trial.
 - A new mold has the details that were entered, and no trials. An edit saves the details that it answers with, and keeps the mold's trials and approvals.
 
+Of the status that a request's screen is sent:
+- It's Approved just while an approval stands, and Flagged just while it's flagged. One that waits is for a shift lead just when it's inside, and otherwise for an engineer. A row of a list gets its status in the same way, but which request and mold it's given is only tested.
+
 Of the geometry:
 - "Inside" is exactly the convex hull of the good trials that stand, edges included. That holds for none, one, repeats and trials in a row.
 - The corners that the page is given to draw are good trials, and enclose exactly the settings that are inside.

@@ -89,6 +89,14 @@ pub table Stage  | label: Str                 | tone: Literal {
 }
 
 pub fn Request.stage(self, trials: [Trial]) -> Stage {
+  // People run a setting because it's shown as approved, and stop because it's shown as flagged.
+  claim (result is :approved) == (@status() is :approved(_))
+  claim (result is :flagged) == (@status() is :flagged(_))
+
+  spec is_inside = outline.is_inside(good_settings(trials), @setting)
+  claim (result is :for_shift_lead) == (@status() is :waiting and is_inside)
+  claim (result is :for_engineer) == (@status() is :waiting and not is_inside)
+
   match @status() {
     :waiting => waiting_stage(place(trials, @setting))
     :approved(_) => :approved

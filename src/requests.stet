@@ -27,6 +27,9 @@ pub data Summary {
 pub Summary is fields.Fields
 
 pub fn Summary.new(id: Int, request: Request, mold: Mold) -> Summary {
+  claim (result.id, result.setting, result.stage)
+    == (id, request.setting, request.stage(mold.trials))
+
   Summary {
     id,
     mold_id: request.mold_id,
@@ -62,6 +65,7 @@ export query one(user: User, db: State, id: Int) -> RequestPage {
     db.requests.row(id) is some(saved)
       and db.molds.row(saved.mold_id)?.trials == result.trials
       and (result.setting, result.history) == (saved.setting, saved.history)
+      and result.stage == saved.stage(result.trials)
       and result.situation == Situation(id, saved, result.trials)
   }
 
