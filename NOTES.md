@@ -1,13 +1,19 @@
 # Notes
 
 ## Open questions about the spec
-Each has an answer that the app follows today. Say so if one is wrong.
+Each has an answer that the app follows today. Say so if one is wrong. Settle 1, 3, 6 and 7 before a plant relies on it, since each can leave a doubtful setting shown as approved.
 
 1. **When does an approval "depend on" a trial?** An approval inside the outline rests on the good trials that stood when it was given. It's flagged once those that are left no longer surround its point, even if newer trials do. An engineer's approval outside the outline rests on the nearest good trial that they were shown, and is flagged if that one is withdrawn.
+   - So a riskier approval can outlast a safer one. With good trials at (200, 60), (240, 60) and (220, 100), withdrawing the second flags an approval at (219, 60), on the outline, but not one at (219, 59), just outside. The alternative is to flag an outside approval whenever the outline of its time shrinks, too.
 2. **What is "nearest", when the axes have different units?** Settings are in °C and MPa, and distance is a straight line on which 1 °C counts the same as 1 MPa. The chart draws both at one scale, so the nearest trial also looks nearest. In a tie it's the earlier trial.
 3. **What about a bad trial inside the outline?** It doesn't dent the outline, so a shift lead may still approve there. The screen warns when a bad trial is at least as near to a setting as any good one, which any bad trial is if the mold has no good one.
+   - A bad trial that's recorded later flags nothing, even at the very setting that was approved. Only that request's own screen warns, and the lists still say Approved. The alternative is to flag it, and to send any request that has a warning to an engineer.
 4. **May someone approve their own request?** No, not even an engineer.
 5. **Is an admin an engineer?** Yes, and so "engineer" below includes them. Give that role only to someone who may approve any setting.
+6. **May a mold's resin be changed once it has trials?** Yes, so that a typo can be mended, and the form says to add a new mold for another resin. Nothing enforces that or records the edit. The outline and the approvals carry over, and a decision from a screen that showed the old resin goes through. The alternative is to lock the resin at the first trial.
+7. **Is a decision about the request, or about the setting?** The request. A setting that an engineer has declined or revoked can be asked for again, and a shift lead may approve it if it's inside, with no sign of the earlier decision. Revoking one of two approvals of a setting leaves the other standing. The alternative is to show earlier decisions on that setting, and revoke its approvals together.
+8. **How many requests may one person make?** 200 may be waiting, since with no limit one account could stop every screen. Closed ones aren't limited, so a script that asks and cancels could fill the server until an admin disables it. The alternative is a limit for each day too.
+9. **Can a person's name be changed?** Not once they've joined, and two people may have the same one. Each admin that ADMIN_EMAIL adds is called "Admin", so their entries in a history look alike. The alternative is to let an admin rename people.
 
 ## Rules that must always hold
 - Settings are whole numbers.
@@ -35,6 +41,7 @@ Each has an answer that the app follows today. Say so if one is wrong.
 - Whom a request waits for follows the outline as it is now, so a new or withdrawn trial can move it between the shift leads and the engineers.
 - A decision is refused once if the request, where it lies, its nearest good trial when it's outside, or the warning about a bad trial has changed since the screen showed it.
 - Declining, revoking, approving outside the outline and withdrawing a trial each need a reason.
+- A withdrawal flags what depends on the trial when it's saved, which may be more than its preview listed a moment before. The engineer is then told how many.
 - A flagged approval no longer stands. It's approved again or revoked, by the same rules as a new request.
 - A declined, revoked or canceled request is closed for good.
 - An approval isn't a trial, so it never widens the outline.

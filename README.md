@@ -41,6 +41,7 @@ Of the geometry:
 ### Where the proofs stop
 - They take Stet's store and accounts on trust, including who is calling and their role.
 - They're about calls that return. That none panics is only tested.
+- They leave out the server's limits. One change can write 64 MiB, so a withdrawal that would flag too many approvals is refused whole. With the longest notes, that's somewhere between 12,000 and 20,000 on one mold.
 - They know a screen only by what it sends back. That the page sends back what it showed is only tested.
 - They cover the changes that this build makes. Of rows that another build saved, a start checks only that no approval has lost its basis.
 
@@ -52,6 +53,7 @@ Of the geometry:
 ## What's only tested
 - Everything on the page, including where the outline's corners and the trials are put on the chart.
 - What the board, a mold's chart, the log and a withdrawal's preview list, and the wording of refusals.
+- That the lists don't hold every past request in memory. A search of the log still reads them all.
 - That an engineer can add or edit a mold, and all that's done to accounts.
 - What happens in a race, a lost reply, a restart or a power cut. Each race is run about 200 times, with varied timing.
 - That a visitor sees nothing, and only an admin sees email addresses. Everyone who's signed in may read every mold, trial and request, so no table is private.
