@@ -1,0 +1,72 @@
+// earlier_data/ is a store that the server wrote when saved/0002 was its newest layout. It has
+// `open_plant`'s people, and M-1 and M-2 have `add_triangle`'s trials. Tom asked for everything.
+// - M-1: R1 was approved at (220, 80), and T4 then made burn marks there. Eva approved R2 at
+//   (219, 59).
+// - M-2: withdrawing T3 flagged R3. R4 and R5 were approved at (220, 60), and Eva revoked R5. R6
+//   was declined, R7 was canceled, and R8 waits.
+// - M-3 has no trials, and Eva approved R9.
+import test_tabs { css }
+import server/scenarios { TestClient, anonymous, checkpoint, kill, start }
+import ../share/request { Stage }
+import ./account { mailed_code, signed_in }
+import ./decisions { stage_of }
+import ./main { play_with_files }
+import ./requests { Plant }
+import ./withdrawals { withdraw_trial }
+import ./reset
+
+const first_file: [u8] = embed "earlier_data/state.0"
+const journal: [u8] = embed "earlier_data/state.1"
+const end_mark: [u8] = embed "earlier_data/state.end"
+
+fn play_on_earlier_data(scene: fn(Plant)) {
+  files: [(Str, [u8])] = [
+    ("data/state.0", first_file),
+    ("data/state.1", journal),
+    ("data/state.end", end_mark),
+  ]
+  play_with_files(files, () => {
+    scene(Plant { eva: back("eva"), lee: back("lee"), tom: back("tom"), mold_id: 1 })
+  })
+}
+
+// A scene can't check a password that the real server hashed, so they set theirs again.
+fn back(name: Str) -> TestClient {
+  since = checkpoint()
+  anonymous().send(Server.reset.send_link("{name}@example.com"))
+  anonymous().send(Server.reset.set_password(mailed_code(name, since), "a-password"))
+  signed_in(name)
+}
+
+fn stages(plant: Plant) -> List<Stage> { List.filled_by(9, i => stage_of(plant.tom, i + 1)) }
+
+test "earlier data opens with every status as it was" with scenarios, test_tabs {
+  play_on_earlier_data(plant => {
+    expect stages(plant) == [
+      :approved, :approved, :flagged, :approved, :revoked, :declined, :canceled, :for_shift_lead,
+      :approved,
+    ]
+
+    tab = plant.tom.open_tab("/requests/3")
+    expect tab.has_text(css(".alert"), "Its approval depended on T3, which has been withdrawn.")
+    expect tab.texts(css(".history p")) == [
+      "tom asked for it",
+      "lee approved it, inside the outline",
+      "eva withdrew T3, which flagged the approval",
+    ]
+    expect tab.texts(css(".history blockquote")) == ["Short shots", "Wet resin"]
+
+    tab.visit("/requests/2")
+    expect tab.texts(css(".history p")).last() == "eva approved it outside the outline, near T1"
+  })
+}
+
+test "an earlier approval outside the outline depends only on its nearest good trial"
+    with scenarios {
+  play_on_earlier_data(plant => {
+    expect withdraw_trial(plant, 2) == 1 and stages(plant)[..2] == [:flagged, :approved]
+    kill()
+    start([])
+    expect withdraw_trial(plant, 1) == 1 and stages(plant)[..2] == [:flagged, :flagged]
+  })
+}

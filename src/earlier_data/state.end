@@ -1,0 +1,2 @@
+
+3195759582 27173 51 2 4735
