@@ -1,5 +1,6 @@
 // A request to run a mold at a setting, and what has become of it. Everyone at the plant may read
 // all of this.
+import bytes { Bytes }
 import ./outline
 import ./setting { Setting }
 import ./signature { Signature }
@@ -34,10 +35,35 @@ pub fn Basis.holds(self, trials: [Trial], setting: Setting) -> Bool {
   }
 }
 
-// A flag has the position of the trial whose withdrawal raised it.
-pub type Status = waiting | approved(Basis) | flagged(trial: Size) | declined | revoked | canceled
+// What raised a flag.
+pub type Cause = | withdrawal(trial: Size)
+
+pub type Status = waiting | approved(Basis) | flagged(Cause) | declined | revoked | canceled
 
 pub data Step { status: Status, signature: Signature }
+
+pub Step is Bytes {
+  version = 2
+
+  fn upgrade(take old: StepV1) -> Step {
+    status: Status = match old.status {
+      :waiting => :waiting
+      :approved(basis) => :approved(basis)
+      :flagged(trial) => :flagged(:withdrawal(trial))
+      :declined => :declined
+      :revoked => :revoked
+      :canceled => :canceled
+    }
+
+    Step { status, signature: old.signature }
+  }
+}
+
+// A step as it was saved when only a withdrawal could raise a flag.
+data StepV1 { status: StatusV1, signature: Signature }
+type StatusV1 = waiting | approved(Basis) | flagged(trial: Size) | declined | revoked | canceled
+
+pub StepV1 is Bytes
 
 // `history` has what has happened since it was `asked`, oldest first.
 pub data Request { mold_id: Int, setting: Setting, asked: Signature, history: List<Step> = [] }

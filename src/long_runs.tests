@@ -48,7 +48,7 @@ fn is_saved(edit db: State, person: Person, act: Act) -> Bool {
 
 fn agrees(request: Request, asked: Asked) -> Bool {
   request.history.size == asked.steps and match (request.status(), asked.standing) {
-    (:flagged(trial), :flagged(by)) => trial == by
+    (:flagged(:withdrawal(trial)), :flagged(by)) => trial == by
     (:approved(:nearest(trial)), :approved(:near(nearest))) => trial == nearest
     (:approved(:outline(_)), :approved(:around(_))) | (:approved(:judgment), :approved(:nothing)) =>
       true

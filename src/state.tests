@@ -44,7 +44,7 @@ fn plant() -> State {
     approved_outside,
     with_step(asked_by("tom", Setting(250, 60)), :approved(:nearest(1)), "eva"),
   )
-  db.requests.insert(flagged_before, with_step(given, :flagged(0), "eva"))
+  db.requests.insert(flagged_before, with_step(given, :flagged(:withdrawal(0)), "eva"))
   db.requests.insert(revoked, with_step(given, :revoked, "lee"))
   db.requests.insert(canceled, with_step(toms, :canceled, "tom"))
   db
@@ -153,7 +153,7 @@ test "revoking is a decision too" {
 
 test "a closed request stays closed, and a flag is only ever approved or revoked" {
   status: Status =
-    each(:waiting, :approved(:outline(2)), :flagged(0), :declined, :revoked, :canceled)
+    each(:waiting, :approved(:outline(2)), :flagged(:withdrawal(0)), :declined, :revoked, :canceled)
   (user_id, role) = if status is :canceled {
     ("tom", Role.technician)
   } else {
@@ -200,9 +200,14 @@ test "a trial that has been withdrawn stays withdrawn" {
 test "an approval is flagged just when it has lost its basis" {
   shorter = mold_with([withdrawn(line()[0]), line()[1]])
   expect rule_against_trials(shorter.trials).contains("every approval that has lost")
-  expect rule_against_step("eva", :engineer, approved, :flagged(0)).contains("only an approval")
+  expect rule_against_step("eva", :engineer, approved, :flagged(:withdrawal(0)))
+    .contains("only an approval")
 
-  flagged = with_step(plant().requests.get(approved) else panic("it's there"), :flagged(0), "eva")
+  flagged = with_step(
+    plant().requests.get(approved) else panic("it's there"),
+    :flagged(:withdrawal(0)),
+    "eva",
+  )
   broken = broken_rule("eva", :engineer, db => {
     db.molds.put(1, shorter)
     db.requests.put(approved, flagged)

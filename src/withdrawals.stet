@@ -39,7 +39,7 @@ export mutation withdraw(
   // trial, and no other request is touched.
   claim if succeeds {
     signed = (old db).sign(tx, reason)
-    flag = Step { status: :flagged(position), signature: signed }
+    flag = Step { status: :flagged(:withdrawal(position)), signature: signed }
     (old db).molds.row(mold_id) is some(before)
       and db.molds.row(mold_id) is some(after)
       and is_withdrawal(before.trials, after.trials, position, signed)
@@ -59,13 +59,15 @@ export mutation withdraw(
   mold = without_trial(db.mold(mold_id), position, signature)
   db.molds.put(mold_id, mold)
   flagged = dependent_ids(db, mold_id, mold.trials)
-  add_to_each(edit db, flagged, Step { status: :flagged(position), signature })
+  add_to_each(edit db, flagged, Step { status: :flagged(:withdrawal(position)), signature })
   prove every id: Int {
     if db.requests.row(id) is some(request) and request.mold_id == mold_id {
       db.is_supported(request)
     }
   } by {
-    prove if flagged.has(id) { db.requests.row(id)?.status() == :flagged(position) }
+    prove if flagged.has(id) {
+      db.requests.row(id)?.status() == :flagged(:withdrawal(position))
+    }
   }
 
   prove state.keeps_support(old db, db, mold_id)

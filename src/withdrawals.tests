@@ -81,7 +81,7 @@ test "an approval outside the outline depends on its nearest good trial" with sc
     choose(plant.eva, id, :approve)
     history = plant.tom.send(Server.requests.one(id)).history
     expect history.map(step => step.status)
-      == [:approved(:nearest(1)), :flagged(1), :approved(:judgment)]
+      == [:approved(:nearest(1)), :flagged(:withdrawal(1)), :approved(:judgment)]
   })
 }
 

@@ -27,7 +27,7 @@ fn describe(status: Status) -> Text {
     :approved(:outline(_)) => "approved it, inside the outline"
     :approved(:nearest(trial)) => "approved it outside the outline, near {trial_name(trial)}"
     :approved(:judgment) => "approved it with no good trial to go by"
-    :flagged(trial) => "withdrew {trial_name(trial)}, which flagged the approval"
+    :flagged(:withdrawal(trial)) => "withdrew {trial_name(trial)}, which flagged the approval"
     :declined => "declined it"
     :revoked => "revoked its approval"
     :canceled => "canceled it"

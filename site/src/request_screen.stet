@@ -28,7 +28,7 @@ view RequestScreen(id: Int) at "/requests/{id}" in Shell {
     </hgroup>
     <StageBadge stage={@page.stage} class.large={true}/>
   </header>
-  if @page.history.last()?.status is some(:flagged(trial)) {
+  if @page.history.last()?.status is some(:flagged(:withdrawal(trial))) {
     <p class="alert danger">
       "Don't run this setting. Its approval depended on {trial_name(trial)}, which has been withdrawn."
     </p>
