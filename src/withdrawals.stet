@@ -6,6 +6,7 @@ import ../share/signature { Note, Signature }
 import ../share/trial { Trial, trial_name }
 import ./access
 import ./dependence  // so that its claims are proved
+import ./flags { has_gained }
 import ./requests { Summary }
 import ./roles { Role }
 import ./state { Mold, State }
@@ -59,7 +60,7 @@ export mutation withdraw(
   mold = without_trial(db.mold(mold_id), position, signature)
   db.molds.put(mold_id, mold)
   flagged = dependent_ids(db, mold_id, mold.trials)
-  add_to_each(edit db, flagged, Step { status: :flagged(:withdrawal(position)), signature })
+  flags.add_to_each(edit db, flagged, Step { status: :flagged(:withdrawal(position)), signature })
   prove every id: Int {
     if db.requests.row(id) is some(request) and request.mold_id == mold_id {
       db.is_supported(request)
@@ -89,46 +90,7 @@ spec fn is_left_without_basis(db: State, id: Int, mold_id: Int, trials: [Trial])
 
 // The mold's approvals that `trials` don't support.
 fn dependent_ids(db: State, mold_id: Int, trials: [Trial]) -> List<Int> {
-  claim every id: Int {
-    result.has(id)
-      == (db.requests.row(id) is some(request)
-        and request.mold_id == mold_id
-        and request.has_lost_basis(trials))
-  }
-
-  claim every i in 0..result.size {
-    every j in 0..i { result[i] != result[j] }
-  }
-
-  approvals = db.requests.all_with_key(it => it.approved, mold_id).keys()
-  approvals.filter(id => db.requests.get(id) is some(request) and request.has_lost_basis(trials))
-}
-
-fn add_to_each(edit db: State, ids: [Int], step: Step) {
-  proved require every i in 0..ids.size {
-    every j in 0..i { ids[i] != ids[j] }
-  }
-
-  claim identical(db.molds, old db.molds) and identical(db.names, old db.names)
-  claim every id: Int { has_gained(db, old db, id, step, ids.has(id)) }
-
-  spec original = db
-  for done, id in ids {
-    invariant every other: Int {
-      has_gained(db, original, other, step, ids[..done].has(other))
-    }
-
-    request = db.requests.get(id) else continue
-    db.requests.put(id, request.with_step(step))
-  }
-}
-
-spec fn has_gained(after: State, before: State, id: Int, step: Step, is_meant: Bool) -> Bool {
-  if is_meant and before.requests.row(id) is some(request) {
-    after.requests.row(id) == request.with_step(step)
-  } else {
-    after.requests.row(id) == before.requests.row(id)
-  }
+  flags.approvals_where(db, mold_id, request => request.has_lost_basis(trials))
 }
 
 // The approvals that withdrawing a trial would flag. There are none once it has been withdrawn.
