@@ -105,6 +105,20 @@ pub fn bad_neighbor(trials: [Trial], setting: Setting) -> Size? {
   if is_as_near { bad } else { none }
 }
 
+// Whether this made bad parts, and is at least as near to `setting` as each good one of `trials`.
+// Another bad trial may be nearer still.
+pub fn Trial.casts_doubt_on(self, setting: Setting, trials: [Trial]) -> Bool {
+  claim result == is_warning(trials, setting, self)
+
+  // However distance is measured, bad parts at the very setting always count against it.
+  claim if stands_bad(self) and @setting == setting { result }
+
+  distance = @setting.distance_squared(setting)
+  @outcome is not :good
+    and @withdrawn is none
+    and not trials.any(it => it.counts() and it.setting.distance_squared(setting) < distance)
+}
+
 fn nearest_where(trials: [Trial], setting: Setting, is_wanted: fn(Trial) -> Bool) -> Size? {
   positions = List.filled_by(trials.size, position => position)
   positions

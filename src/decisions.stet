@@ -45,11 +45,12 @@ spec fn is_acceptable(db: State, tx: Tx, shown: Situation, choice: Choice, note:
     :declined | :revoked | :canceled => false
   }
 
+  is_routine = choice is :approve and is_inside and bad_neighbor(mold.trials, request.setting) is none
   tx.role >= least.rank()
     and tx.user_id != request.asked.user_id
     and is_in_order
     and is_current(shown, request, mold.trials)
-    and (not note.is_blank() or (choice is :approve and is_inside))
+    and (not note.is_blank() or is_routine)
 }
 
 // Whether this is what someone meant who pressed that button on that screen. Above all, an approval

@@ -1,7 +1,7 @@
 // A slow, plain plant, written from NOTES.md for other tests to compare the server with. It borrows
 // the server's types, but mustn't call any of its code.
 import random
-import ../share/request { Choice, Stage }
+import ../share/request { Cause, Choice, Stage }
 import ../share/setting { Setting }
 import ../share/trial { Placement }
 import ./decisions { Situation }
@@ -27,7 +27,7 @@ pub data Attempt { mold: Int, position: Size, setting: Setting, is_good: Bool, s
 // An approval keeps the very trials that it rests on, by their positions.
 pub type Support = around(List<Size>) | near(Size) | nothing
 
-pub type Standing = waiting | approved(Support) | flagged(by: Size) | declined | revoked | canceled
+pub type Standing = waiting | approved(Support) | flagged(Cause) | declined | revoked | canceled
 
 pub data Asked {
   owner: Person,
@@ -140,6 +140,7 @@ pub fn Model.accepts(edit self, person: Person, act: Act) -> Bool {
 
       // The order of work on two molds leaves no trace.
       @trials.sort_by(trial => trial.mold)
+      if not is_good { @flag_around(Attempt { mold, position, setting, is_good }) }
     }
     :withdraw(mold, position, reason) => {
       if not is_engineer or reason.is_blank() { return false }
@@ -166,9 +167,8 @@ pub fn Model.accepts(edit self, person: Person, act: Act) -> Bool {
         return false
       }
 
-      if reason.is_blank() and not (choice is :approve and shown.placement is :inside) {
-        return false
-      }
+      is_doubtful = shown.placement is not :inside or shown.bad_neighbor is not none
+      if reason.is_blank() and (choice is not :approve or is_doubtful) { return false }
 
       standing = @decided(shown, choice)
       @requests[shown.id - 1].move_to(standing)
@@ -204,7 +204,17 @@ fn Model.flag_dependents(edit self, mold: Int, position: Size) {
       else => false
     }
 
-    if is_flagged { request.move_to(:flagged(position)) }
+    if is_flagged { request.move_to(:flagged(:withdrawal(position))) }
+  }
+}
+
+fn Model.flag_around(edit self, bad: Attempt) {
+  good = @standing_trials(bad.mold)
+  for edit request in @requests {
+    if request.mold != bad.mold or request.standing is not :approved(_) { continue }
+    if good.all(other => distance(bad, request.setting) <= distance(other, request.setting)) {
+      request.move_to(:flagged(:bad_trial(bad.position)))
+    }
   }
 }
 
@@ -255,8 +265,19 @@ fn hard_case(before: Model, person: Person, act: Act) -> Str? {
   var after = copy before
   is_accepted = after.accepts(person, act)
   match act {
+    :record(mold, _, false) if is_accepted => {
+      position = before.trials.count(trial => trial.mold == mold)
+      flag: Standing = :flagged(:bad_trial(position))
+      i = try after.requests.find_where(it => it.mold == mold and it.standing == flag)
+      is_named = after.situation(i + 1).bad_neighbor == position
+      if is_named {
+        "flagged by a bad trial"
+      } else {
+        "flagged, though another bad trial is nearer"
+      }
+    }
     :withdraw(_, position, _) if is_accepted => {
-      i = try after.requests.find_where(it => it.standing == :flagged(position))
+      i = try after.requests.find_where(it => it.standing == :flagged(:withdrawal(position)))
       match before.requests[i].standing {
         :approved(:near(_)) => "flagged outside"
         :approved(_) if after.situation(i + 1).placement is :inside => "flagged, though inside"
@@ -302,5 +323,5 @@ test "the days that are made up reach the hard cases often" {
     }
   }
 
-  expect counts.size == 9 and counts.all((_, count) => count >= 5)
+  expect counts.size == 11 and counts.all((_, count) => count >= 5)
 }

@@ -68,18 +68,6 @@ pub fn check_bases(before: Requests, after: Requests, molds: Molds, edit tx: Tx)
 
   kept_true_basis = tx.keeps_rule("an approval records what it rests on", true_basis)
   proved require kept_true_basis
-
-  flagged_for_cause = after.all_changes(before, (_, old_request, new_request) => {
-    request = new_request else return true
-    if request.status() is not :flagged(_) { return true }
-    molds.get(request.mold_id) is some(mold)
-      and old_request is some(approved)
-      and approved.has_lost_basis(mold.trials)
-  })
-
-  kept_flags =
-    tx.keeps_rule("only an approval that has lost its basis is flagged", flagged_for_cause)
-  proved require kept_flags
 }
 
 // Whether this is a new request in the caller's name, or the earlier one with one more step in it.

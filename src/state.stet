@@ -8,6 +8,7 @@ import server/store
 import ../share/request { Request }
 import ../share/signature { Note, Signature }
 import ../share/trial { Trial }
+import ./flag_rules
 import ./mold_rules
 import ./request_rules
 import ./roles { Role }
@@ -111,6 +112,8 @@ pub State is saved_state.Stored {
     request_rules.check_backlog(before.requests, requests, edit tx)
     request_rules.check_deciders(before.requests, requests, molds, edit tx)
     request_rules.check_bases(before.requests, requests, molds, edit tx)
+    flag_rules.check_causes(before, after, edit tx)
+    flag_rules.check_bad_trials(before, after, edit tx)
 
     // The invariant below tests the rows that changed. This says the same of all the rows.
     if not tx.skips_proof {

@@ -1,7 +1,7 @@
 // These tests break each rule in `State.rules` on purpose. The mutations never do, so nothing else
 // would notice if a rule were weakened or removed.
 
-import ../share/request { Status, Step }
+import ../share/request { Cause, Status, Step }
 import ../share/setting { Setting }
 import ../share/trial { signed, tried, withdrawn }
 
@@ -201,7 +201,7 @@ test "an approval is flagged just when it has lost its basis" {
   shorter = mold_with([withdrawn(line()[0]), line()[1]])
   expect rule_against_trials(shorter.trials).contains("every approval that has lost")
   expect rule_against_step("eva", :engineer, approved, :flagged(:withdrawal(0)))
-    .contains("only an approval")
+    .contains("only flagged for")
 
   flagged = with_step(
     plant().requests.get(approved) else panic("it's there"),
@@ -214,4 +214,34 @@ test "an approval is flagged just when it has lost its basis" {
   })
 
   expect broken == ""
+}
+
+// Eva adds a trial, and flags the approval at (220, 60) if she's given a cause.
+fn rule_against_trial(trial: Trial, cause: Cause?) -> Text {
+  request = plant().requests.get(approved) else panic("the plant has it")
+  broken_rule("eva", :engineer, db => {
+    db.molds.put(1, mold_with(line() + [trial]))
+    if cause is some(named) {
+      db.requests.put(approved, with_step(request, :flagged(named), "eva"))
+    }
+  })
+}
+
+test "a bad trial flags just the approvals that it's as near to as any good one" {
+  (tied, farther) = (tried(Setting(220, 80), :flash), tried(Setting(220, 81), :flash))
+  expect rule_against_trial(tied, :bad_trial(2)) == "" and rule_against_trial(farther, none) == ""
+  expect rule_against_trial(tied, none).contains("a bad trial leaves no approval")
+  expect rule_against_trial(each(farther, tried(Setting(220, 60))), :bad_trial(2))
+    .contains("only flagged for")
+  expect rule_against_trial(tied, each(:bad_trial(1), :bad_trial(3), :withdrawal(2)))
+    .contains("only flagged for")
+}
+
+test "a bad trial from before an approval can't flag it" {
+  var before = plant(), tx = saved_state.fake_tx("eva", Moment.epoch(), Role.engineer.rank())
+  before.molds.put(1, mold_with(line() + [tried(Setting(220, 60), :flash)]))
+  var after = copy before
+  after.requests.put(approved, with_step(before.request(approved), :flagged(:bad_trial(2)), "eva"))
+  saved_state.run_rules(before, after, edit tx)
+  expect tx.broken_rule is some(rule) and "{rule.text()}".contains("only flagged for")
 }

@@ -28,6 +28,8 @@ fn describe(status: Status) -> Text {
     :approved(:nearest(trial)) => "approved it outside the outline, near {trial_name(trial)}"
     :approved(:judgment) => "approved it with no good trial to go by"
     :flagged(:withdrawal(trial)) => "withdrew {trial_name(trial)}, which flagged the approval"
+    :flagged(:bad_trial(trial)) =>
+      "recorded bad parts in {trial_name(trial)}, which flagged the approval"
     :declined => "declined it"
     :revoked => "revoked its approval"
     :canceled => "canceled it"

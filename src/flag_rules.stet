@@ -1,0 +1,44 @@
+// The part of `State.rules` that says when an approval is flagged. That none outlasts its basis is
+// true of all the rows, so it's in `State.invariants`. The rest is about the moment of a change,
+// since an approval that's given afterward stands.
+import server/saved_state { Tx }
+import ../share/request { Cause, Request }
+import ./flags { approvals_where }
+import ./state { State }
+
+pub fn check_causes(before: State, after: State, edit tx: Tx) {
+  has_cause = after.requests.all_changes(before.requests, (_, old_request, new_request) => {
+    :flagged(cause) = (new_request else return true).status() else return true
+    old_request is some(approval) and is_true_cause(cause, approval, before, after)
+  })
+
+  kept_cause = tx.keeps_rule("an approval is only flagged for the cause that's named", has_cause)
+  proved require kept_cause
+}
+
+fn is_true_cause(cause: Cause, approval: Request, before: State, after: State) -> Bool {
+  mold = after.molds.get(approval.mold_id) else return false
+  match cause {
+    :withdrawal(position) =>
+      mold.trials.get(position)?.withdrawn is not none and approval.has_lost_basis(mold.trials)
+    :bad_trial(position) => {
+      trial = mold.trials.get(position) else return false
+      is_new = position >= (before.molds.get(approval.mold_id)?.trials.size else 0)
+      is_new and trial.casts_doubt_on(approval.setting, mold.trials)
+    }
+  }
+}
+
+pub fn check_bad_trials(before: State, after: State, edit tx: Tx) {
+  are_heeded = after.molds.all_changes(before.molds, (id, old_mold, new_mold) => {
+    trials = new_mold?.trials else return true
+    added = trials[min(old_mold?.trials.size else 0, trials.size)..]
+    added.all(trial => {
+      trial.outcome is :good
+        or approvals_where(after, id, it => trial.casts_doubt_on(it.setting, trials)).is_empty()
+    })
+  })
+
+  kept_heeded = tx.keeps_rule("a bad trial leaves no approval that it casts doubt on", are_heeded)
+  proved require kept_heeded
+}
