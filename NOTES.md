@@ -1,13 +1,11 @@
 # Notes
 
 ## Open questions about the spec
-Each has an answer that the app follows today. Say so if one is wrong. Settle 1, 3, 6 and 7 before a plant relies on it, since each can leave a doubtful setting shown as approved.
+Each has an answer that the app follows today. Say so if one is wrong. Settle 1, 6 and 7 before a plant relies on it, since each can leave a doubtful setting shown as approved.
 
 1. **When does an approval "depend on" a trial?** An approval inside the outline rests on the good trials that stood when it was given. It's flagged once those that are left no longer surround its point, even if newer trials do. An engineer's approval outside the outline rests on the nearest good trial that they were shown, and is flagged if that one is withdrawn.
    - So a riskier approval can outlast a safer one. With good trials at (200, 60), (240, 60) and (220, 100), withdrawing the second flags an approval at (219, 60), on the outline, but not one at (219, 59), just outside. The alternative is to flag an outside approval whenever the outline of its time shrinks, too.
 2. **What is "nearest", when the axes have different units?** Settings are in °C and MPa, and distance is a straight line on which 1 °C counts the same as 1 MPa. The chart draws both at one scale, so the nearest trial also looks nearest. In a tie it's the earlier trial.
-3. **What about a bad trial inside the outline?** It doesn't dent the outline, so a shift lead may still approve there. The screen warns when a bad trial is at least as near to a setting as any good one, which any bad trial is if the mold has no good one.
-   - A bad trial that's recorded later flags nothing, even at the very setting that was approved. Only that request's own screen warns, and the lists still say Approved. The alternative is to flag it, and to send any request that has a warning to an engineer.
 4. **May someone approve their own request?** No, not even an engineer.
 5. **Is an admin an engineer?** Yes, and so "engineer" below includes them. Give that role only to someone who may approve any setting.
 6. **May a mold's resin be changed once it has trials?** Yes, so that a typo can be mended, and the form says to add a new mold for another resin. Nothing enforces that or records the edit. The outline and the approvals carry over, and a decision from a screen that showed the old resin goes through. The alternative is to lock the resin at the first trial.
@@ -20,7 +18,9 @@ Each has an answer that the app follows today. Say so if one is wrong. Settle 1,
 - A mold's outline is the convex hull of its good trials that haven't been withdrawn. A point exactly on it is inside. With one good trial it's a point, and with several in a row it's a line.
 - A shift lead never approves a point outside the current outline, even from an old screen.
 - A request outside the outline waits for an engineer, and shows the nearest good trial.
-- Withdrawing a trial flags every approval that depended on it, in the same change, and no others.
+- Withdrawing a trial flags every approval that depended on it.
+- Recording a bad trial flags each standing approval on that mold to which it's at least as near as every standing good trial, or all of them if there's no good trial.
+- Nothing else flags an approval. A flag is raised in the same change as its cause, in the name of whoever made that change, and names its cause.
 - Nobody decides their own request, and a technician decides none.
 - Only an engineer adds or edits a mold, or records or withdraws a trial.
 - A trial is never edited or deleted, and one that's withdrawn stays withdrawn.
@@ -40,9 +40,11 @@ Each has an answer that the app follows today. Say so if one is wrong. Settle 1,
 - No two molds have the same name, whatever its capitals, extra spaces or invisible characters.
 - Whom a request waits for follows the outline as it is now, so a new or withdrawn trial can move it between the shift leads and the engineers.
 - A decision is refused once if the request, where it lies, its nearest good trial when it's outside, or the warning about a bad trial has changed since the screen showed it.
-- Declining, revoking, approving outside the outline and withdrawing a trial each need a reason.
+- A screen warns when a bad trial is at least as near to a setting as every good one, which any bad trial is if the mold has no good one. A bad trial doesn't dent the outline, so a shift lead may still approve there.
+- Declining, revoking and withdrawing a trial each need a reason. So does approving, if the request is outside the outline or has that warning.
+- An engineer whose bad trial flags approvals is told how many.
 - A withdrawal flags what depends on the trial when it's saved, which may be more than its preview listed a moment before. The engineer is then told how many.
-- A flagged approval no longer stands. It's approved again or revoked, by the same rules as a new request.
+- A flagged approval no longer stands. It's approved again or revoked, by the same rules as a new request, and once approved it stands until something new flags it. Withdrawing a bad trial lifts no flag.
 - A declined, revoked or canceled request is closed for good.
 - An approval isn't a trial, so it never widens the outline.
 - Nobody can ask for a setting while their own request for it on that mold is waiting or flagged.

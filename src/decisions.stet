@@ -24,6 +24,9 @@ pub fn Situation.new(id: Int, request: Request, trials: [Trial]) -> Situation {
   }
 }
 
+// Whether there's nothing against an approval, so that it needs no reason.
+pub fn Situation.is_routine(self) -> Bool { @placement is :inside and @bad_neighbor is none }
+
 // Whether a screen that showed this is still right about the request's history, where it lies and
 // the warning about a bad trial.
 spec fn is_current(shown: Situation, request: Request, trials: [Trial]) -> Bool {
@@ -45,7 +48,8 @@ spec fn is_acceptable(db: State, tx: Tx, shown: Situation, choice: Choice, note:
     :declined | :revoked | :canceled => false
   }
 
-  is_routine = choice is :approve and is_inside and bad_neighbor(mold.trials, request.setting) is none
+  is_routine =
+    choice is :approve and is_inside and bad_neighbor(mold.trials, request.setting) is none
   tx.role >= least.rank()
     and tx.user_id != request.asked.user_id
     and is_in_order
@@ -95,7 +99,7 @@ export mutation decide(
   if refusal is some(reason) { fail calls.forbidden(reason) }
   if not request.allows(choice) { fail calls.invalid(too_late(request)) }
   seen.check_unchanged(situation, message: has_changed)
-  if note.is_blank() and (choice is not :approve or not is_inside) {
+  if note.is_blank() and (choice is not :approve or not situation.is_routine()) {
     fail calls.invalid("Give a reason, for the record.", field: "note")
   }
 

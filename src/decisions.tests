@@ -20,7 +20,7 @@ pub fn choose(person: TestClient, id: Int, choice: Choice, note: Note = "As disc
 
 pub fn stage_of(person: TestClient, id: Int) -> Stage { person.send(Server.requests.one(id)).stage }
 
-fn statuses(person: TestClient, id: Int) -> List<Status> {
+pub fn statuses(person: TestClient, id: Int) -> List<Status> {
   person.send(Server.requests.one(id)).history.map(step => step.status)
 }
 

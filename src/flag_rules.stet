@@ -3,6 +3,7 @@
 // since an approval that's given afterward stands.
 import server/saved_state { Tx }
 import ../share/request { Cause, Request }
+import ../share/trial { Trial }
 import ./flags { approvals_where }
 import ./state { State }
 
@@ -33,12 +34,20 @@ pub fn check_bad_trials(before: State, after: State, edit tx: Tx) {
   are_heeded = after.molds.all_changes(before.molds, (id, old_mold, new_mold) => {
     trials = new_mold?.trials else return true
     added = trials[min(old_mold?.trials.size else 0, trials.size)..]
-    added.all(trial => {
-      trial.outcome is :good
-        or approvals_where(after, id, it => trial.casts_doubt_on(it.setting, trials)).is_empty()
-    })
+    added.all(trial => trial.outcome is :good or is_heeded(after, id, trial, trials))
   })
 
   kept_heeded = tx.keeps_rule("a bad trial leaves no approval that it casts doubt on", are_heeded)
   proved require kept_heeded
+}
+
+// Whether `bad` casts doubt on none of the mold's standing approvals.
+pub fn is_heeded(db: State, mold_id: Int, bad: Trial, trials: [Trial]) -> Bool {
+  claim result == every id: Int {
+    if db.requests.row(id) is some(request) and request.mold_id == mold_id {
+      request.status() is not :approved(_) or not bad.casts_doubt_on(request.setting, trials)
+    }
+  }
+
+  approvals_where(db, mold_id, it => bad.casts_doubt_on(it.setting, trials)).is_empty()
 }

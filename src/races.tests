@@ -10,6 +10,7 @@ import ./model { Act, Day, Model, Person }
 import ./requests { open_plant }
 import ./staffed { Staffed, records_of }
 import ./withdrawals
+import ./trials
 
 // Makes the calls together, each after its own pause of up to 3 ms.
 fn race<T: Owned>(pauses: [u8], call: concurrent fn(Int) -> T) -> List<T> {
@@ -51,6 +52,23 @@ test "an approval that races a withdrawal is refused or flagged" (pauses: [u8; 2
 
     expect replies[0].status() is 200 | 403 and replies[1].status() == 200
     expected: Stage = if replies[0].status() == 200 { :flagged } else { :for_engineer }
+    expect stage_of(plant.tom, id) == expected
+  })
+}
+
+test "an approval that races a bad trial is refused or flagged" (pauses: [u8; 2]) with scenarios {
+  play(() => {
+    plant = open_plant()
+    id = plant.ask(Setting(220, 80))
+    approval = Server.decisions.decide(look_at(plant.lee, id), :approve, "Fine")
+    replies = race(pauses, i => match i {
+      0 => plant.lee.post_call(approval)
+      else => plant.eva.post_call(Server.trials.record(plant.mold_id, Setting(220, 80), :flash, ""))
+    })
+
+    expect replies[0].status() == 200 or replies[0].contains("Look again before you decide.")
+    expect replies[1].status() == 200
+    expected: Stage = if replies[0].status() == 200 { :flagged } else { :for_shift_lead }
     expect stage_of(plant.tom, id) == expected
   })
 }

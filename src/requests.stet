@@ -51,6 +51,7 @@ pub data RequestPage {
   mold: Details,
   trials: List<Trial>,
   situation: Situation,
+  is_routine: Bool,
   may_cancel: Bool,
 
   // What this user may decide, or else why they may not. A technician needs no telling.
@@ -83,6 +84,7 @@ export query one(user: User, db: State, id: Int) -> RequestPage {
     mold: Details.of(mold),
     trials: mold.trials,
     situation,
+    is_routine: situation.is_routine(),
     may_cancel: access.cancel_refusal(user.id, request) is none,
     choices: Choice.all.filter(choice => refusal is none and request.allows(choice)),
     refusal: if is_explained { refusal.map(reason => Text(reason)) } else { none },

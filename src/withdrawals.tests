@@ -20,7 +20,7 @@ pub fn approved(plant: Plant, setting: Setting) -> Int {
   id
 }
 
-fn stages_of(plant: Plant, ids: [Int]) -> List<Stage> { ids.map(id => stage_of(plant.tom, id)) }
+pub fn stages_of(plant: Plant, ids: [Int]) -> List<Stage> { ids.map(id => stage_of(plant.tom, id)) }
 
 test "withdrawing a trial flags the approvals that needed it, and no others" with scenarios {
   play(() => {

@@ -22,7 +22,7 @@ view BoardScreen() at "/" in Shell {
     <a class="button primary" href="/molds"><Icon name={icons.plus}/>"Request a setting"</a>
   </header>
   <div class="lanes">
-    <Lane stage={:flagged} tickets={@tickets} empty="No approval has lost a trial."/>
+    <Lane stage={:flagged} tickets={@tickets} empty="No approval is flagged."/>
     <Lane stage={:for_engineer} tickets={@tickets} empty="Nothing is waiting outside an outline."/>
     <Lane stage={:for_shift_lead} tickets={@tickets} empty="Nothing is waiting inside an outline."/>
   </div>

@@ -4,7 +4,7 @@ import icons { Icon }
 import ../../share/request { Choice }
 import ../../src/decisions { Situation }
 
-pub view DecisionForm(situation: Situation, choices: List<Choice>) {
+pub view DecisionForm(situation: Situation, choices: List<Choice>, is_routine: Bool) {
   live decision = calls.deciding_on(situation)
   live is_inside = situation.placement is :inside
 
@@ -20,8 +20,10 @@ pub view DecisionForm(situation: Situation, choices: List<Choice>) {
         <textarea name="note" rows="2"></textarea>
       </label>
     </div>
-    if @is_inside and choices.has(:approve) {
-      <small class="muted">"An approval inside the outline needs no reason."</small>
+    if choices.has(:approve) {
+      <small class="muted">
+        if is_routine { "This approval needs no reason." } else { "This approval needs a reason." }
+      </small>
     }
     <div class="row">
       for choice in choices key choice {

@@ -1,6 +1,6 @@
 // One request, on its mold's chart.
 import widgets/dialog
-import ../../share/request { request_name }
+import ../../share/request { Cause, request_name }
 import ../../share/trial { trial_name }
 import ../../src/requests
 import ./chart { Chart, Key, Legend, charted_settings }
@@ -28,10 +28,8 @@ view RequestScreen(id: Int) at "/requests/{id}" in Shell {
     </hgroup>
     <StageBadge stage={@page.stage} class.large={true}/>
   </header>
-  if @page.history.last()?.status is some(:flagged(:withdrawal(trial))) {
-    <p class="alert danger">
-      "Don't run this setting. Its approval depended on {trial_name(trial)}, which has been withdrawn."
-    </p>
+  if @page.history.last()?.status is some(:flagged(cause)) {
+    <p class="alert danger">"Don't run this setting. {explain(cause)}"</p>
   }
   <div class="workbench">
     <figure class="card">
@@ -44,7 +42,11 @@ view RequestScreen(id: Int) at "/requests/{id}" in Shell {
       <div class="card stack">
         <Verdict trials={@page.trials} setting={@setting}/>
         if not @page.choices.is_empty() {
-          <DecisionForm situation={@page.situation} choices={@page.choices}/>
+          <DecisionForm
+            situation={@page.situation}
+            choices={@page.choices}
+            is_routine={@page.is_routine}
+          />
         }
         if @page.refusal is some(reason) { <p class="muted">{reason}</p> }
         if @page.may_cancel { <CancelButton id={id}/> }
@@ -54,6 +56,14 @@ view RequestScreen(id: Int) at "/requests/{id}" in Shell {
       </div>
     </div>
   </div>
+}
+
+fn explain(cause: Cause) -> Text {
+  match cause {
+    :withdrawal(trial) => "Its approval depended on {trial_name(trial)}, which has been withdrawn."
+    :bad_trial(trial) =>
+      "{trial_name(trial)} made bad parts after it was approved, and no good trial was nearer."
+  }
 }
 
 view CancelButton(id: Int) {

@@ -8,6 +8,7 @@ import ../../src/requests
 import ../../src/trials
 import ./layout { Field }
 import ./verdict { Verdict }
+import ./words
 
 // A setting while it's being entered.
 pub data Entry { temperature: Celsius? = none, pressure: Megapascals? = none }
@@ -79,10 +80,15 @@ pub view TrialForm(mold_id: Int, edit entry: Entry) {
   <form
     on.submit={
       setting = @entry.setting() else return
-      position = await Server.trials.record(mold_id, setting, form)
+      recorded = await Server.trials.record(mold_id, setting, form)
       form.reset()
       @entry = Entry {}
-      toasts.show("Recorded {trial_name(position)} at {setting.text()}.", kind: :success)
+      what = "Recorded {trial_name(recorded.position)} at {setting.text()}"
+      if recorded.flag_count == 0 {
+        toasts.show("{what}.", kind: :success)
+      } else {
+        toasts.show("{what}, which flagged {words.approvals(recorded.flag_count)}.")
+      }
     }
   >
     <SettingFields entry={edit @entry}/>

@@ -10,6 +10,7 @@ import ../../src/withdrawals
 import ./chart { At, Thumbnail }
 import ./frame { Frame }
 import ./pins { Pin }
+import ./words
 
 pub view WithdrawDialog(mold: MoldPage, position: Size, on.close) {
   live trial = mold.trials[position]
@@ -21,7 +22,7 @@ pub view WithdrawDialog(mold: MoldPage, position: Size, on.close) {
     <form
       on.submit={
         count = await Server.withdrawals.withdraw(mold.id, position, form)
-        toasts.show("Withdrew {@name}, which flagged {approvals(count)}.")
+        toasts.show("Withdrew {@name}, which flagged {words.approvals(count)}.")
         await on.close()
       }
     >
@@ -42,10 +43,6 @@ pub view WithdrawDialog(mold: MoldPage, position: Size, on.close) {
       </footer>
     </form>
   </dialog.Dialog>
-}
-
-fn approvals(count: Int) -> Text {
-  if count == 0 { "no approvals" } else { count.with_noun("approval", "approvals") }
 }
 
 view Preview(mold: MoldPage, position: Size, flagged: List<Summary>) {
@@ -75,7 +72,7 @@ view Consequences(flagged: List<Summary>) {
     <p>"No approval depends on this trial."</p>
   } else {
     <div class="consequences">
-      <strong>"This will flag {approvals(flagged.size)}"</strong>
+      <strong>"This will flag {words.approvals(flagged.size)}"</strong>
       <ul>
         for request in flagged {
           <li>"{request_name(request.id)}: {request.setting.text()}, for {request.requester}"</li>

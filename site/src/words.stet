@@ -17,6 +17,10 @@ pub fn mold(of: Details) -> Text { dotted([of.name, of.part, of.resin]) }
 
 pub fn part_and_resin(of: Details) -> Text { dotted([of.part, of.resin]) }
 
+pub fn approvals(count: Int) -> Text {
+  if count == 0 { "no approvals" } else { count.with_noun("approval", "approvals") }
+}
+
 // How `to` differs from `from`, as in "5 °C hotter and 3 MPa lower".
 pub fn difference(from: Setting, to: Setting) -> Text {
   parts = [
