@@ -3,6 +3,7 @@
 // since an approval that's given afterward stands.
 import server/saved_state { Tx }
 import ../share/request { Cause, Request }
+import ../share/setting { Setting }
 import ../share/trial { Trial }
 import ./flags { approvals_where }
 import ./state { State }
@@ -27,7 +28,16 @@ fn is_true_cause(cause: Cause, approval: Request, before: State, after: State) -
       is_new = position >= (before.molds.get(approval.mold_id)?.trials.size else 0)
       is_new and trial.casts_doubt_on(approval.setting, mold.trials)
     }
+    :revocation(id) => {
+      other = after.requests.get(id) else return false
+      is_revocation(before.requests.get(id), other)
+        and (other.mold_id, other.setting) == (approval.mold_id, approval.setting)
+    }
   }
+}
+
+fn is_revocation(before: Request?, after: Request) -> Bool {
+  after.status() is :revoked and before?.status() != :revoked
 }
 
 pub fn check_bad_trials(before: State, after: State, edit tx: Tx) {
@@ -50,4 +60,26 @@ pub fn is_heeded(db: State, mold_id: Int, bad: Trial, trials: [Trial]) -> Bool {
   }
 
   approvals_where(db, mold_id, it => bad.casts_doubt_on(it.setting, trials)).is_empty()
+}
+
+pub fn check_revocations(before: State, after: State, edit tx: Tx) {
+  are_heeded = after.requests.all_changes(before.requests, (_, old_request, new_request) => {
+    request = new_request else return true
+    not is_revocation(old_request, request)
+      or not is_approved(after, request.mold_id, request.setting)
+  })
+
+  kept_heeded = tx.keeps_rule("a revocation leaves no approval of that setting", are_heeded)
+  proved require kept_heeded
+}
+
+// Whether anyone has a standing approval of this setting on this mold.
+pub fn is_approved(db: State, mold_id: Int, setting: Setting) -> Bool {
+  claim result == any id: Int {
+    db.requests.row(id) is some(request)
+      and (request.mold_id, request.setting) == (mold_id, setting)
+      and request.status() is :approved(_)
+  }
+
+  not approvals_where(db, mold_id, it => it.setting == setting).is_empty()
 }

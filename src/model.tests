@@ -172,6 +172,7 @@ pub fn Model.accepts(edit self, person: Person, act: Act) -> Bool {
 
       standing = @decided(shown, choice)
       @requests[shown.id - 1].move_to(standing)
+      if choice is :revoke { @flag_twins(shown.id) }
     }
   }
 
@@ -218,6 +219,14 @@ fn Model.flag_around(edit self, bad: Attempt) {
   }
 }
 
+fn Model.flag_twins(edit self, id: Int) {
+  revoked = copy @requests[id - 1]
+  for edit request in @requests {
+    is_twin = request.mold == revoked.mold and request.setting == revoked.setting
+    if is_twin and request.standing is :approved(_) { request.move_to(:flagged(:revocation(id))) }
+  }
+}
+
 // ## Making up a day at the plant
 
 // This favors what can succeed, and a grid so small that points often repeat, tie or fall in line.
@@ -252,6 +261,14 @@ pub fn Day.next(edit self, model: Model) -> (Person, Act) {
   earlier = model.requests[id - 1]
   if roll < 50 { return (earlier.owner, :ask(mold, earlier.setting)) }
   if roll < 53 { return (@one_of([earlier.owner, anyone]), :cancel(id)) }
+  if roll < 57 { return (anyone, :ask(earlier.mold, earlier.setting)) }
+
+  // A revocation matters most where the setting has been approved for someone else too.
+  same = model.requests.filter(it => it.setting == earlier.setting and it != earlier)
+  if roll < 75 and same.any(it => it.standing is :approved(_) | :flagged(_)) {
+    is_due = earlier.standing is not :waiting and same.any(it => it.standing is :approved(_))
+    return (keeper, :decide(model.situation(id), if is_due { :revoke } else { :approve }, reason))
+  }
 
   @screens.push(model.situation(id))
   age = if roll < 80 { 0 } else { @rng.below(min(@screens.size, 20)) }
@@ -292,7 +309,12 @@ fn hard_case(before: Model, person: Person, act: Act) -> Str? {
     }
     :decide(shown, choice, _) if before.choices(person, shown.id).has(choice) => {
       current = before.situation(shown.id)
-      if is_accepted and before.stage(shown.id) is :flagged { return "decides a flag" }
+      is_flagged = before.stage(shown.id) is :flagged
+      if is_accepted and after.requests.any(it => it.standing == :flagged(:revocation(shown.id))) {
+        return if is_flagged { "revoking a flag flags a twin" } else { "revoking flags a twin" }
+      }
+
+      if is_accepted and is_flagged { return "decides a flag" }
       if shown == current { return none }
       if (Situation { ..shown, step_count: current.step_count }) == current { return "old history" }
       if (Situation { ..shown, bad_neighbor: current.bad_neighbor }) == current {
@@ -323,5 +345,5 @@ test "the days that are made up reach the hard cases often" {
     }
   }
 
-  expect counts.size == 11 and counts.all((_, count) => count >= 5)
+  expect counts.size == 13 and counts.all((_, count) => count >= 5)
 }

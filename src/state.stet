@@ -114,6 +114,7 @@ pub State is saved_state.Stored {
     request_rules.check_bases(before.requests, requests, molds, edit tx)
     flag_rules.check_causes(before, after, edit tx)
     flag_rules.check_bad_trials(before, after, edit tx)
+    flag_rules.check_revocations(before, after, edit tx)
 
     // The invariant below tests the rows that changed. This says the same of all the rows.
     if not tx.skips_proof {

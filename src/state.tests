@@ -164,8 +164,13 @@ test "a closed request stays closed, and a flag is only ever approved or revoked
     expect rule_against_step(user_id, role, closed, status).contains("in order")
   }
 
-  expect (rule_against_step(user_id, role, flagged_before, status) == "")
-    == (status is :approved(_) | :revoked)
+  // To revoke it, the approval of the same setting would have to be flagged too.
+  broken = rule_against_step(user_id, role, flagged_before, status)
+  match status {
+    :approved(_) => expect broken == ""
+    :revoked => expect broken == "a revocation leaves no approval of that setting"
+    else => expect broken.contains("in order")
+  }
 }
 
 test "a step can't be backdated, slipped in with another, or written over an earlier one" {
@@ -244,4 +249,31 @@ test "a bad trial from before an approval can't flag it" {
   after.requests.put(approved, with_step(before.request(approved), :flagged(:bad_trial(2)), "eva"))
   saved_state.run_rules(before, after, edit tx)
   expect tx.broken_rule is some(rule) and "{rule.text()}".contains("only flagged for")
+}
+
+// Eva takes a step in each of these requests, in one change.
+fn rule_against_steps(steps: [(Int, Status)]) -> Text {
+  broken_rule("eva", :engineer, db => {
+    for (id, status) in steps {
+      request = db.requests.get(id) else panic("the plant has it")
+      db.requests.put(id, with_step(request, status, "eva"))
+    }
+  })
+}
+
+test "a revocation flags just the approvals of its own setting, and names itself" {
+  flag: Status = :flagged(:revocation(flagged_before))
+  expect rule_against_steps([(flagged_before, :revoked), (approved, flag)]) == ""
+  expect rule_against_steps([(flagged_before, :revoked)]).contains("leaves no approval")
+  expect rule_against_steps([
+    (flagged_before, :revoked),
+    (approved, flag),
+    (approved_outside, flag),
+  ]).contains("only flagged for")
+
+  // Neither an earlier revocation nor a declined request is a cause.
+  expect rule_against_steps([(approved, :flagged(:revocation(revoked)))])
+    .contains("only flagged for")
+  expect rule_against_steps([(inside, :declined), (approved, :flagged(:revocation(inside)))])
+    .contains("only flagged for")
 }

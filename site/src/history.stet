@@ -1,6 +1,6 @@
 // What has happened to a request, oldest first.
 import locale
-import ../../share/request { Status, Step }
+import ../../share/request { Status, Step, request_name }
 import ../../share/signature { Signature }
 import ../../share/trial { trial_name }
 
@@ -30,6 +30,7 @@ fn describe(status: Status) -> Text {
     :flagged(:withdrawal(trial)) => "withdrew {trial_name(trial)}, which flagged the approval"
     :flagged(:bad_trial(trial)) =>
       "recorded bad parts in {trial_name(trial)}, which flagged the approval"
+    :flagged(:revocation(id)) => "revoked {request_name(id)}, which flagged this approval"
     :declined => "declined it"
     :revoked => "revoked its approval"
     :canceled => "canceled it"
