@@ -9,7 +9,7 @@ Each has an answer that the app follows today. Say so if one is wrong. Settle 1,
 4. **May someone approve their own request?** No, not even an engineer.
 5. **Is an admin an engineer?** Yes, and so "engineer" below includes them. Give that role only to someone who may approve any setting.
 6. **May a mold's resin be changed once it has trials?** Yes, so that a typo can be mended, and the form says to add a new mold for another resin. Nothing enforces that or records the edit. The outline and the approvals carry over, and a decision from a screen that showed the old resin goes through. The alternative is to lock the resin at the first trial.
-7. **Is a decision about the request, or about the setting?** The request. A setting that an engineer has declined or revoked can be asked for again, and a shift lead may approve it if it's inside, with no sign of the earlier decision. Revoking one of two approvals of a setting leaves the other standing. The alternative is to show earlier decisions on that setting, and revoke its approvals together.
+7. **Is a decision about the request, or about the setting?** The request. A setting that an engineer has declined or revoked can be asked for again, and a shift lead may approve it if it's inside, with no sign of the earlier decision. The alternative is to show earlier decisions on that setting.
 8. **How many requests may one person make?** 200 may be waiting, since with no limit one account could stop every screen. Closed ones aren't limited, so a script that asks and cancels could fill the server until an admin disables it. The alternative is a limit for each day too.
 9. **Can a person's name be changed?** Not once they've joined, and two people may have the same one. Each admin that ADMIN_EMAIL adds is called "Admin", so their entries in a history look alike. The alternative is to let an admin rename people.
 
@@ -20,6 +20,7 @@ Each has an answer that the app follows today. Say so if one is wrong. Settle 1,
 - A request outside the outline waits for an engineer, and shows the nearest good trial.
 - Withdrawing a trial flags every approval that depended on it.
 - Recording a bad trial flags each standing approval on that mold to which it's at least as near as every standing good trial, or all of them if there's no good trial.
+- Revoking an approval, even a flagged one, flags the other standing approvals of exactly that setting on that mold, whoever asked for them.
 - Nothing else flags an approval. A flag is raised in the same change as its cause, in the name of whoever made that change, and names its cause.
 - Nobody decides their own request, and a technician decides none.
 - Only an engineer adds or edits a mold, or records or withdraws a trial.

@@ -6,6 +6,8 @@ import ../share/request { Choice, Request, Status, Step, basis_for }
 import ../share/signature { Note }
 import ../share/trial { Placement, Trial, bad_neighbor, good_settings, place }
 import ./access
+import ./flag_rules
+import ./flags { has_gained }
 import ./roles { Role }
 import ./state { State }
 
@@ -87,7 +89,18 @@ export mutation decide(
       and step.signature == (old db).sign(tx, note)
   }
 
-  claim db.requests.differs_only_at(old db.requests, seen.value.id)
+  // A revocation gives each other approval of that setting a flag which names it. No other request
+  // is touched.
+  claim if succeeds and choice is :revoke {
+    flag = Step { status: :flagged(:revocation(seen.value.id)), signature: (old db).sign(tx, note) }
+    every other: Int {
+      other == seen.value.id
+        or has_gained(db, old db, other, flag, is_approved_twin(old db, other, seen.value.id))
+    }
+  } else {
+    db.requests.differs_only_at(old db.requests, seen.value.id)
+  }
+
   claim identical(db.molds, old db.molds)
 
   id = seen.value.id
@@ -109,7 +122,27 @@ export mutation decide(
     :revoke => :revoked
   }
 
-  db.requests.put(id, request.with_step(Step { status, signature: db.sign(tx, note) }))
+  signature = db.sign(tx, note)
+  db.requests.put(id, request.with_step(Step { status, signature }))
+  if choice is :revoke {
+    twins = flags.approvals_where(db, request.mold_id, it => it.setting == request.setting)
+    flags.add_to_each(edit db, twins, Step { status: :flagged(:revocation(id)), signature })
+    prove every other: Int {
+      if twins.has(other) {
+        db.requests.row(other)?.status() == :flagged(:revocation(id))
+      }
+    }
+
+    prove not flag_rules.is_approved(db, request.mold_id, request.setting)
+  }
+}
+
+// Whether `other` is a standing approval of the same setting as request `id`, on the same mold.
+spec fn is_approved_twin(db: State, other: Int, id: Int) -> Bool {
+  db.requests.row(id) is some(request)
+    and db.requests.row(other) is some(twin)
+    and (twin.mold_id, twin.setting) == (request.mold_id, request.setting)
+    and twin.status() is :approved(_)
 }
 
 const has_changed = "This request or its mold's trials have changed. Look again before you decide."

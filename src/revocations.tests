@@ -1,11 +1,13 @@
 // What a revocation or a declined request means for the other requests for that setting.
+import test_tabs { css }
 import server/scenarios
 import ../share/setting { Setting }
-import ./decisions { choose, stage_of }
+import ./decisions { choose, stage_of, statuses }
 import ./main { play }
 import ./people { invited }
 import ./requests { Plant, open_plant }
-import ./withdrawals { approved }
+import ./trials { add_trial, add_triangle }
+import ./withdrawals { approved, stages_of }
 
 test "a setting that's revoked for one person isn't left approved for another" with scenarios {
   play(() => {
@@ -14,5 +16,39 @@ test "a setting that's revoked for one person isn't left approved for another" w
     (first, second) = (approved(plant, Setting(220, 70)), approved(pats, Setting(220, 70)))
     choose(plant.eva, first, :revoke, "Parts crack")
     expect stage_of(plant.tom, second) == :flagged
+  })
+}
+
+test "a revocation flags no other setting or mold, and its flag names it"
+    with scenarios, test_tabs {
+  play(() => {
+    (plant, setting) = (open_plant(), Setting(220, 70))
+    pats = Plant { ..plant, tom: invited("pat").0 }
+    elsewhere = Plant { ..plant, mold_id: add_triangle(plant.eva, "M-2") }
+    ids = [
+      approved(plant, setting),
+      approved(pats, setting),
+      approved(pats, Setting(221, 70)),
+      approved(elsewhere, setting),
+    ]
+
+    choose(plant.eva, ids[0], :revoke, "Parts crack")
+    expect stages_of(plant, ids) == [:revoked, :flagged, :approved, :approved]
+
+    tab = pats.tom.open_tab("/requests/2")
+    expect tab.texts(css(".alert"))
+      == ["Don't run this setting. R1, an approval of the same setting, has been revoked."]
+    expect tab.texts(css(".history p")).has("eva revoked R1, which flagged this approval")
+  })
+}
+
+test "a shift lead who revokes a flagged approval flags the others, even their own" with scenarios {
+  play(() => {
+    (plant, setting) = (open_plant(), Setting(220, 70))
+    first = approved(plant, setting)
+    add_trial(plant.eva, plant.mold_id, setting, :flash)
+    own = approved(Plant { ..plant, tom: plant.lee }, setting)
+    choose(plant.lee, first, :revoke)
+    expect statuses(plant.tom, own).last() == :flagged(:revocation(first))
   })
 }
