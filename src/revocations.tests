@@ -1,4 +1,4 @@
-// What a revocation or a declined request means for the other requests for that setting.
+// What a revocation does to the other approvals of that setting.
 import test_tabs { css }
 import server/scenarios
 import ../share/setting { Setting }
