@@ -50,13 +50,26 @@ spec fn is_acceptable(db: State, tx: Tx, shown: Situation, choice: Choice, note:
     :declined | :revoked | :canceled => false
   }
 
-  is_routine =
-    choice is :approve and is_inside and bad_neighbor(mold.trials, request.setting) is none
+  is_routine = choice is :approve
+    and is_inside
+    and bad_neighbor(mold.trials, request.setting) is none
+    and not any other: Int { is_rejected_twin(db, other, shown.id) }
+
   tx.role >= least.rank()
     and tx.user_id != request.asked.user_id
     and is_in_order
     and is_current(shown, request, mold.trials)
     and (not note.is_blank() or is_routine)
+}
+
+// Whether `other` is another request for the same setting on the same mold as request `id`, and was
+// declined or revoked.
+spec fn is_rejected_twin(db: State, other: Int, id: Int) -> Bool {
+  other != id
+    and db.requests.row(id) is some(request)
+    and db.requests.row(other) is some(twin)
+    and (twin.mold_id, twin.setting) == (request.mold_id, request.setting)
+    and twin.status() is :declined | :revoked
 }
 
 // Whether this is what someone meant who pressed that button on that screen. Above all, an approval

@@ -85,6 +85,18 @@ fn Model.standing_trials(self, mold: Int, is_good: Bool = true) -> List<Attempt>
   @trials.filter(trial => trial.mold == mold and trial.stands and trial.is_good == is_good)
 }
 
+// The other requests for that setting that were declined or revoked, the highest id first.
+pub fn Model.rejections(self, id: Int) -> List<Int> {
+  request = @requests[id - 1]
+  var found = List<Int>()
+  for i, other in reverse @requests {
+    is_twin = i + 1 != id and other.mold == request.mold and other.setting == request.setting
+    if is_twin and other.standing is :declined | :revoked { found.push(i + 1) }
+  }
+
+  found
+}
+
 pub fn Model.situation(self, id: Int) -> Situation {
   request = @requests[id - 1]
   (point, good) = (request.setting, @standing_trials(request.mold))
@@ -167,7 +179,9 @@ pub fn Model.accepts(edit self, person: Person, act: Act) -> Bool {
         return false
       }
 
-      is_doubtful = shown.placement is not :inside or shown.bad_neighbor is not none
+      is_doubtful = shown.placement is not :inside
+        or shown.bad_neighbor is not none
+        or not @rejections(shown.id).is_empty()
       if reason.is_blank() and (choice is not :approve or is_doubtful) { return false }
 
       standing = @decided(shown, choice)
