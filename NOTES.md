@@ -1,7 +1,7 @@
 # Notes
 
 ## Open questions about the spec
-Each has an answer that the app follows today. Say so if one is wrong. Settle 1, 6 and 7 before a plant relies on it, since each can leave a doubtful setting shown as approved.
+Each has an answer that the app follows today. Say so if one is wrong. Settle 1 and 6 before a plant relies on it, since each can leave a doubtful setting shown as approved.
 
 1. **When does an approval "depend on" a trial?** An approval inside the outline rests on the good trials that stood when it was given. It's flagged once those that are left no longer surround its point, even if newer trials do. An engineer's approval outside the outline rests on the nearest good trial that they were shown, and is flagged if that one is withdrawn.
    - So a riskier approval can outlast a safer one. With good trials at (200, 60), (240, 60) and (220, 100), withdrawing the second flags an approval at (219, 60), on the outline, but not one at (219, 59), just outside. The alternative is to flag an outside approval whenever the outline of its time shrinks, too.
@@ -9,7 +9,6 @@ Each has an answer that the app follows today. Say so if one is wrong. Settle 1,
 4. **May someone approve their own request?** No, not even an engineer.
 5. **Is an admin an engineer?** Yes, and so "engineer" below includes them. Give that role only to someone who may approve any setting.
 6. **May a mold's resin be changed once it has trials?** Yes, so that a typo can be mended, and the form says to add a new mold for another resin. Nothing enforces that or records the edit. The outline and the approvals carry over, and a decision from a screen that showed the old resin goes through. The alternative is to lock the resin at the first trial.
-7. **Is a decision about the request, or about the setting?** The request. A setting that an engineer has declined or revoked can be asked for again, and a shift lead may approve it if it's inside, with no sign of the earlier decision. The alternative is to show earlier decisions on that setting.
 8. **How many requests may one person make?** 200 may be waiting, since with no limit one account could stop every screen. Closed ones aren't limited, so a script that asks and cancels could fill the server until an admin disables it. The alternative is a limit for each day too.
 9. **Can a person's name be changed?** Not once they've joined, and two people may have the same one. Each admin that ADMIN_EMAIL adds is called "Admin", so their entries in a history look alike. The alternative is to let an admin rename people.
 
@@ -40,9 +39,10 @@ Each has an answer that the app follows today. Say so if one is wrong. Settle 1,
 - A note or a reason has up to 500 characters, a person's name 100, a mold's name 40, and its part and resin 80 each.
 - No two molds have the same name, whatever its capitals, extra spaces or invisible characters.
 - Whom a request waits for follows the outline as it is now, so a new or withdrawn trial can move it between the shift leads and the engineers.
-- A decision is refused once if the request, where it lies, its nearest good trial when it's outside, or the warning about a bad trial has changed since the screen showed it.
+- A decision is refused once if the request, where it lies, its nearest good trial when it's outside, the warning about a bad trial, or how often its setting has been declined or revoked has changed since the screen showed it.
 - A screen warns when a bad trial is at least as near to a setting as every good one, which any bad trial is if the mold has no good one. A bad trial doesn't dent the outline, so a shift lead may still approve there.
-- Declining, revoking and withdrawing a trial each need a reason. So does approving, if the request is outside the outline or has that warning.
+- A request's screen shows the other requests for that setting on that mold that were declined or revoked, with who did it, when and why: the five highest-numbered, and how many in all.
+- Declining, revoking and withdrawing a trial each need a reason. So does approving, if the request is outside the outline, has that warning, or has any such other request.
 - An engineer whose bad trial flags approvals is told how many.
 - A withdrawal flags what depends on the trial when it's saved, which may be more than its preview listed a moment before. The engineer is then told how many.
 - A flagged approval no longer stands. It's approved again or revoked, by the same rules as a new request, and once approved it stands until something new flags it. Withdrawing a bad trial lifts no flag.

@@ -88,6 +88,8 @@ pub fn Request.with_step(self, step: Step) -> Request {
 // Whether someone still has to decide it.
 pub fn Request.is_open(self) -> Bool { @status() is :waiting | :flagged(_) }
 
+pub fn Request.is_rejected(self) -> Bool { @status() is :declined | :revoked }
+
 // Whether it's approved, on a basis that these trials no longer give.
 pub fn Request.has_lost_basis(self, trials: [Trial]) -> Bool {
   @status() is :approved(basis) and not basis.holds(trials, @setting)

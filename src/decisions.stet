@@ -8,33 +8,47 @@ import ../share/trial { Placement, Trial, bad_neighbor, good_settings, place }
 import ./access
 import ./flag_rules
 import ./flags { has_gained }
+import ./rejections { is_rejected_twin }
 import ./roles { Role }
 import ./state { State }
 
 // All that a decision depends on. A screen may be out of date, so it sends this back in place of an
 // id, and the decision is refused if any of it has changed.
-pub data Situation { key id: Int, step_count: Int, placement: Placement, bad_neighbor: Size? }
+pub data Situation {
+  key id: Int,
+  step_count: Int,
+  placement: Placement,
+  bad_neighbor: Size?,
+  rejection_count: Int,
+}
 
-pub fn Situation.new(id: Int, request: Request, trials: [Trial]) -> Situation {
-  claim is_current(result, request, trials) and result.id == id
+pub fn Situation.new(db: State, id: Int, request: Request, trials: [Trial]) -> Situation {
+  proved require db.requests.row(id) == request
+  claim result.id == id and is_current(result, db, request, trials)
 
   Situation {
     id,
     step_count: request.history.size,
     placement: place(trials, request.setting),
     bad_neighbor: bad_neighbor(trials, request.setting),
+    rejection_count: rejections.count(db, id, request),
   }
 }
 
 // Whether there's nothing against an approval, so that it needs no reason.
-pub fn Situation.is_routine(self) -> Bool { @placement is :inside and @bad_neighbor is none }
+pub fn Situation.is_routine(self) -> Bool {
+  @placement is :inside and @bad_neighbor is none and @rejection_count == 0
+}
 
-// Whether a screen that showed this is still right about the request's history, where it lies and
-// the warning about a bad trial.
-spec fn is_current(shown: Situation, request: Request, trials: [Trial]) -> Bool {
+// Whether a screen that showed this is still right about the request's history, where it lies, the
+// warning about a bad trial, and how often its setting has been declined or revoked.
+spec fn is_current(shown: Situation, db: State, request: Request, trials: [Trial]) -> Bool {
+  require db.requests.row(shown.id) == request
+
   shown.step_count == request.history.size
     and shown.placement == place(trials, request.setting)
     and shown.bad_neighbor == bad_neighbor(trials, request.setting)
+    and shown.rejection_count == rejections.count(db, shown.id, request)
 }
 
 // All that NOTES.md asks of a decision.
@@ -58,18 +72,8 @@ spec fn is_acceptable(db: State, tx: Tx, shown: Situation, choice: Choice, note:
   tx.role >= least.rank()
     and tx.user_id != request.asked.user_id
     and is_in_order
-    and is_current(shown, request, mold.trials)
+    and is_current(shown, db, request, mold.trials)
     and (not note.is_blank() or is_routine)
-}
-
-// Whether `other` is another request for the same setting on the same mold as request `id`, and was
-// declined or revoked.
-spec fn is_rejected_twin(db: State, other: Int, id: Int) -> Bool {
-  other != id
-    and db.requests.row(id) is some(request)
-    and db.requests.row(other) is some(twin)
-    and (twin.mold_id, twin.setting) == (request.mold_id, request.setting)
-    and twin.status() is :declined | :revoked
 }
 
 // Whether this is what someone meant who pressed that button on that screen. Above all, an approval
@@ -119,7 +123,7 @@ export mutation decide(
   id = seen.value.id
   request = db.request(id)
   trials = db.mold(request.mold_id).trials
-  situation = Situation(id, request, trials)
+  situation = Situation(db, id, request, trials)
   is_inside = situation.placement is :inside
   refusal = access.decision_refusal(tx.user_id, tx.role, request, is_inside)
   if refusal is some(reason) { fail calls.forbidden(reason) }
@@ -158,7 +162,7 @@ spec fn is_approved_twin(db: State, other: Int, id: Int) -> Bool {
     and twin.status() is :approved(_)
 }
 
-const has_changed = "This request or its mold's trials have changed. Look again before you decide."
+const has_changed = "This request, its mold's trials or the decisions on its setting have changed. Look again before you decide."
 
 fn too_late(request: Request) -> Text {
   step = request.history.last() else return "This request hasn't been approved."

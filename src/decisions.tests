@@ -41,7 +41,14 @@ test "a shift lead can't get an approval by saying that the point is inside" wit
   play(() => {
     plant = open_plant()
     id = plant.ask(Setting(250, 60))
-    forged = Seen.of(Situation { id, step_count: 0, placement: :inside, bad_neighbor: none })
+    forged = Seen.of(Situation {
+      id,
+      step_count: 0,
+      placement: :inside,
+      bad_neighbor: none,
+      rejection_count: 0,
+    })
+
     expect plant.lee.send(Server.decisions.decide(forged, :approve, "Fine")) fails e
       and e.kind is :forbidden
   })

@@ -16,7 +16,9 @@ type Noted = trial | request | decision | withdrawal
 
 fn post_note(plant: Plant, noted: Noted, note: Str) -> Reply {
   setting = json.fill_raw(`{"temperature": 220, "pressure": 70}`)
-  seen = json.fill_raw(`{"id": 1, "step_count": 0, "placement": "inside", "bad_neighbor": null}`)
+  seen = json.fill_raw(
+    `{"id": 1, "step_count": 0, "placement": "inside", "bad_neighbor": null, "rejection_count": 0}`
+  )
   match noted {
     :trial => plant.eva.post(
       "/_calls/trials/record",

@@ -53,6 +53,11 @@ test "no search of the log holds every note, in any order" {
   }
 }
 
+test "a request's screen doesn't hold every request that was declined for its setting" {
+  (db, tom) = (old_plant(), backend.fake_user("tom"))
+  expect in_little_memory(() => requests.one(tom, db, 3).situation.rejection_count) == 1000
+}
+
 test "the board, the molds and a chart don't hold the requests that are over" {
   (db, tom) = (old_plant(), backend.fake_user("tom"))
   expect in_little_memory(() => board.tickets(tom, db).size) == 0

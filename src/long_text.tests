@@ -23,6 +23,7 @@ test "the longest text that's accepted fits on every screen" with scenarios, tes
       choose(ada, tom.send(Server.requests.ask(id, setting, word(500))), :approve, word(500))
     }
 
+    choose(ada, tom.send(Server.requests.ask(id, Setting(200, 60), "")), :decline, word(500))
     _ = ada.send(Server.withdrawals.withdraw(id, 0, word(500)))
     _ = ada.send(Server.requests.ask(id, Setting(220, 80), word(500)))
     tab = ada.open_tab("/")

@@ -112,6 +112,7 @@ pub fn Model.situation(self, id: Int) -> Situation {
     step_count: request.steps,
     placement,
     bad_neighbor: closest(warnings, point)?.position,
+    rejection_count: @rejections(id).size,
   }
 }
 
@@ -275,13 +276,26 @@ pub fn Day.next(edit self, model: Model) -> (Person, Act) {
   earlier = model.requests[id - 1]
   if roll < 50 { return (earlier.owner, :ask(mold, earlier.setting)) }
   if roll < 53 { return (@one_of([earlier.owner, anyone]), :cancel(id)) }
-  if roll < 57 { return (anyone, :ask(earlier.mold, earlier.setting)) }
+  if roll < 59 { return (anyone, :ask(earlier.mold, earlier.setting)) }
 
   // A revocation matters most where the setting has been approved for someone else too.
   same = model.requests.filter(it => it.setting == earlier.setting and it != earlier)
-  if roll < 75 and same.any(it => it.standing is :approved(_) | :flagged(_)) {
+  if roll < 85 and same.any(it => it.standing is :approved(_) | :flagged(_)) {
     is_due = earlier.standing is not :waiting and same.any(it => it.standing is :approved(_))
     return (keeper, :decide(model.situation(id), if is_due { :revoke } else { :approve }, reason))
+  }
+
+  // One request is declined while another for that setting is on someone's screen,
+  twin = model.requests[..id - 1].find_last_where(it => same.has(it) and it.standing is :waiting)
+  if roll < 85 and earlier.standing is :waiting and twin is some(i) {
+    @screens.push(model.situation(i + 1))
+    return (keeper, :decide(model.situation(id), :decline, reason))
+  }
+
+  // and they then decide it.
+  if @screens.last()?.id is some(open_id)
+      and @screens.last()?.rejection_count != model.rejections(open_id).size {
+    return (keeper, :decide(@screens.pop() else panic("it has a last"), :approve, reason))
   }
 
   @screens.push(model.situation(id))
@@ -335,6 +349,10 @@ fn hard_case(before: Model, person: Person, act: Act) -> Str? {
         return "old warning"
       }
 
+      if (Situation { ..shown, rejection_count: current.rejection_count }) == current {
+        return "old rejections"
+      }
+
       if shown.placement is :outside(_)
           and current.placement is :outside(_)
           and (Situation { ..shown, placement: current.placement }) == current {
@@ -359,5 +377,5 @@ test "the days that are made up reach the hard cases often" {
     }
   }
 
-  expect counts.size == 13 and counts.all((_, count) => count >= 5)
+  expect counts.size == 14 and counts.all((_, count) => count >= 5)
 }

@@ -9,7 +9,7 @@ import ./main { play }
 import ./model { Act, Day, Model, Person }
 import ./requests { open_plant }
 import ./staffed { Staffed, records_of }
-import ./withdrawals
+import ./withdrawals { approved }
 import ./trials
 
 // Makes the calls together, each after its own pause of up to 3 ms.
@@ -64,6 +64,25 @@ test "an approval that races a bad trial is refused or flagged" (pauses: [u8; 2]
     replies = race(pauses, i => match i {
       0 => plant.lee.post_call(approval)
       else => plant.eva.post_call(Server.trials.record(plant.mold_id, Setting(220, 80), :flash, ""))
+    })
+
+    expect replies[0].status() == 200 or replies[0].contains("Look again before you decide.")
+    expect replies[1].status() == 200
+    expected: Stage = if replies[0].status() == 200 { :flagged } else { :for_shift_lead }
+    expect stage_of(plant.tom, id) == expected
+  })
+}
+
+test "an approval that races a revocation of its setting is refused or flagged" (pauses: [u8; 2])
+    with scenarios {
+  play(() => {
+    plant = open_plant()
+    (first, id) = (approved(plant, Setting(220, 70)), plant.ask(Setting(220, 70)))
+    approval = Server.decisions.decide(look_at(plant.lee, id), :approve, "Fine")
+    revocation = Server.decisions.decide(look_at(plant.eva, first), :revoke, "Parts crack")
+    replies = race(pauses, i => match i {
+      0 => plant.lee.post_call(approval)
+      else => plant.eva.post_call(revocation)
     })
 
     expect replies[0].status() == 200 or replies[0].contains("Look again before you decide.")

@@ -9,6 +9,7 @@ import ../share/trial { Trial }
 import ./access
 import ./decisions { Situation }
 import ./molds { Details }
+import ./rejections { Rejection }
 import ./request_rules { most_waiting }
 import ./state { Mold, State }
 
@@ -51,6 +52,7 @@ pub data RequestPage {
   mold: Details,
   trials: List<Trial>,
   situation: Situation,
+  rejections: List<Rejection>,
   is_routine: Bool,
   may_cancel: Bool,
 
@@ -67,12 +69,12 @@ export query one(user: User, db: State, id: Int) -> RequestPage {
       and db.molds.row(saved.mold_id)?.trials == result.trials
       and (result.setting, result.history) == (saved.setting, saved.history)
       and result.stage == saved.stage(result.trials)
-      and result.situation == Situation(id, saved, result.trials)
+      and result.situation == Situation(db, id, saved, result.trials)
   }
 
   request = db.request(id)
   mold = db.mold(request.mold_id)
-  situation = Situation(id, request, mold.trials)
+  situation = Situation(db, id, request, mold.trials)
   refusal = access.decision_refusal(user.id, user.role, request, situation.placement is :inside)
   is_explained = request.is_open() and access.may(user.role, :decide_inside)
   RequestPage {
@@ -84,6 +86,7 @@ export query one(user: User, db: State, id: Int) -> RequestPage {
     mold: Details.of(mold),
     trials: mold.trials,
     situation,
+    rejections: rejections.shown(db, id, request),
     is_routine: situation.is_routine(),
     may_cancel: access.cancel_refusal(user.id, request) is none,
     choices: Choice.all.filter(choice => refusal is none and request.allows(choice)),

@@ -74,6 +74,8 @@ pub fn Staffed.expect_page(self, model: Model, person: Person, id: Int) {
   page = @client(person).send(Server.requests.one(id))
   expect (page.situation, page.stage, page.choices)
     == (model.situation(id), model.stage(id), model.choices(person, id))
+  rejections = model.rejections(id)
+  expect page.rejections.map(it => it.id) == rejections[..min(rejections.size, 5)]
   expect page.asked.name == model.requests[id - 1].owner.name
 }
 

@@ -30,13 +30,19 @@ pub MoldIndexes is store.Indexes<Int, Mold> {
   fn add_keys(edit self, _id: Int, mold: Mold) { @name.add_unique(unicode.name_key(mold.name)) }
 }
 
-// `mold`, `open` and `approved` are by the mold's id, and the others by who asked.
+// `mold`, `open` and `approved` are by the mold's id, `requester` and `waiting` by who asked, and
+// `rejected` by `setting_key`.
 pub data RequestIndexes {
   mold: store.Index<Int>,
   open: store.Index<Int>,
   approved: store.Index<Int>,
   requester: store.Index<Text>,
   waiting: store.Index<Text>,
+  rejected: store.Index<(Int, Int, Int)>,
+}
+
+pub fn setting_key(request: Request) -> (Int, Int, Int) {
+  (request.mold_id, request.setting.temperature, request.setting.pressure)
 }
 
 pub RequestIndexes is store.Indexes<Int, Request> {
@@ -46,6 +52,7 @@ pub RequestIndexes is store.Indexes<Int, Request> {
     if request.status() is :waiting { @waiting.add(request.asked.user_id) }
     if request.is_open() { @open.add(request.mold_id) }
     if request.status() is :approved(_) { @approved.add(request.mold_id) }
+    if request.is_rejected() { @rejected.add(setting_key(request)) }
   }
 }
 

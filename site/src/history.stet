@@ -1,9 +1,11 @@
-// What has happened to a request, oldest first.
+// What has happened to a request, and to others for its setting.
 import locale
 import ../../share/request { Status, Step, request_name }
 import ../../share/signature { Signature }
 import ../../share/trial { trial_name }
+import ../../src/rejections { Rejection }
 
+// The oldest comes first.
 pub view History(asked: Signature, steps: List<Step>) {
   <ol class="history">
     <Entry what="asked for it" signature={asked}/>
@@ -13,9 +15,34 @@ pub view History(asked: Signature, steps: List<Step>) {
   </ol>
 }
 
-view Entry(what: Str, signature: Signature) {
+// `total` counts those that aren't listed too.
+pub view Rejections(listed: List<Rejection>, total: Int) {
+  <div class="rejections stack tight">
+    <h2>
+      "{total.with_noun("other request", "other requests")} for this setting {if total == 1 { "was" } else { "were" }} declined or revoked"
+    </h2>
+    if total > listed.size {
+      <small>"These are the {listed.size} with the highest numbers."</small>
+    }
+    <ol class="history">
+      for rejection in listed {
+        <Entry
+          what={describe(rejection.step.status)}
+          signature={rejection.step.signature}
+          request_id={rejection.id}
+        />
+      }
+    </ol>
+  </div>
+}
+
+// `request_id` is given if the step is another request's.
+view Entry(what: Str, signature: Signature, request_id: Int? = none) {
   <li>
-    <p><strong>{signature.name}</strong>" {what}"</p>
+    <p>
+      if request_id is some(id) { <a href="/requests/{id}">{request_name(id)}</a>": " }
+      <strong>{signature.name}</strong>" {what}"
+    </p>
     if not signature.note.is_blank() { <blockquote>{signature.note}</blockquote> }
     <small class="muted">{locale.date_time(signature.at)}</small>
   </li>

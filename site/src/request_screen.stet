@@ -6,7 +6,7 @@ import ../../src/requests
 import ./chart { Chart, Key, Legend, charted_settings }
 import ./decision_form { DecisionForm }
 import ./frame { Frame }
-import ./history { History }
+import ./history { History, Rejections }
 import ./layout { Shell, StageBadge }
 import ./pins { Focus, Pin }
 import ./verdict { Verdict }
@@ -41,6 +41,9 @@ view RequestScreen(id: Int) at "/requests/{id}" in Shell {
     <div class="stack">
       <div class="card stack">
         <Verdict trials={@page.trials} setting={@setting}/>
+        if not @page.rejections.is_empty() {
+          <Rejections listed={@page.rejections} total={@page.situation.rejection_count}/>
+        }
         if not @page.choices.is_empty() {
           <DecisionForm
             situation={@page.situation}
