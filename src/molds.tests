@@ -144,3 +144,24 @@ test "a name with no spaces stays in its card" with scenarios, test_tabs {
     expect not admin.open_tab("/molds").overflows_horizontally(css(".mold-card"))
   })
 }
+
+// ## The resin
+
+const resin_refusal =
+  "This mold has trials or requests, so its resin can't change. Add a new mold for another resin."
+
+fn edit_mold(engineer: TestClient, id: Int, wanted: Details) {
+  saved = engineer.send(Server.molds.one(id)).details
+  _ = engineer.send(Server.molds.update(id, Edit.of(saved, wanted)))
+}
+
+test "trials of one resin aren't handed to another" with scenarios {
+  play(() => {
+    admin = signed_in("admin")
+    id = add_triangle(admin)
+    expect edit_mold(admin, id, Details { name: "M-9", part: "Cap", resin: "PC" }) fails e
+      and e.message == resin_refusal
+    expect admin.send(Server.molds.one(id)).details
+      == Details { name: "M-1", part: "Cap", resin: "PP" }
+  })
+}
