@@ -2,7 +2,7 @@
 import server/saved_state { Tx }
 import ../share/trial { Trial }
 import ./roles { Role }
-import ./state { Molds }
+import ./state { Molds, Requests }
 
 pub fn check(before: Molds, after: Molds, edit tx: Tx) {
   is_engineer = tx.role >= Role.engineer.rank()
@@ -17,6 +17,19 @@ pub fn check(before: Molds, after: Molds, edit tx: Tx) {
 
   kept_trials = tx.keeps_rule("a trial is signed, and is never edited or deleted", trials_stay)
   proved require kept_trials
+}
+
+// `requests` is as it stood before the change.
+pub fn check_resins(before: Molds, after: Molds, requests: Requests, edit tx: Tx) {
+  resins_stay = after.all_changes(before, (id, old_mold, new_mold) => {
+    earlier = old_mold else return true
+    new_mold?.resin == earlier.resin
+      or earlier.resin.is_blank()
+      or (earlier.trials.is_empty() and requests.count_by(it => it.mold, id) == 0)
+  })
+
+  kept_resins = tx.keeps_rule("a mold with a trial or a request keeps its resin", resins_stay)
+  proved require kept_resins
 }
 
 // Whether all of the earlier trials are still there, and any that's new or newly withdrawn is so in

@@ -73,6 +73,11 @@ export mutation update(
       and (saved.name, saved.part, saved.resin) == (result.name, result.part, result.resin)
   }
 
+  // The rule in `State.rules` goes by an index, and this by the requests themselves.
+  claim if succeeds and (old db).molds.row(id) is some(before) and before.resin != result.resin {
+    before.resin.is_blank() or not has_history(old db, id)
+  }
+
   // An edit keeps the mold's trials and approvals.
   claim db.molds.row(id)?.trials == (old db).molds.row(id)?.trials
   claim db.molds.differs_only_at(old db.molds, id) and identical(db.requests, old db.requests)
@@ -83,6 +88,11 @@ export mutation update(
   check_name_is_free(db, details.name, id)
   db.molds.put(id, Mold { ..mold, name: details.name, part: details.part, resin: details.resin })
   details
+}
+
+// Whether the mold has any trial or request, even one that's withdrawn or closed.
+spec fn has_history(db: State, id: Int) -> Bool {
+  db.molds.row(id)?.trials.size != 0 or any request: Int { db.requests.row(request)?.mold_id == id }
 }
 
 // This is stricter than the table's unique index, which has to accept the names that are saved.

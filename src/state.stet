@@ -115,6 +115,7 @@ pub State is saved_state.Stored {
     proved require kept_own_name
 
     mold_rules.check(before.molds, molds, edit tx)
+    mold_rules.check_resins(before.molds, molds, before.requests, edit tx)
     request_rules.check_history(before.requests, requests, edit tx)
     request_rules.check_backlog(before.requests, requests, edit tx)
     request_rules.check_deciders(before.requests, requests, molds, edit tx)

@@ -86,6 +86,22 @@ test "a trial is signed, and is never edited or deleted" {
   expect broken_rule("eva", :engineer, db => db.molds.remove(1)).contains("never edited")
 }
 
+test "a mold with a trial or a request keeps its resin" {
+  (has_trial, has_request, resin) = (each(false, true), each(false, true), each("PP", " "))
+  var before = plant(), tx = saved_state.fake_tx("eva", Moment.epoch(), Role.engineer.rank())
+  mold = Mold { name: "M-2", part: "", resin, trials: if has_trial { line() } else { [] } }
+  before.molds.insert(2, mold)
+  if has_request {
+    before.requests.insert(9, Request { ..before.request(canceled), mold_id: 2 })
+  }
+
+  var after = copy before
+  after.molds.put(2, Mold { ..mold, resin: each("PC", "") })
+  saved_state.run_rules(before, after, edit tx)
+  is_refused = tx.broken_rule is some(rule) and "{rule.text()}".contains("keeps its resin")
+  expect is_refused == (resin == "PP" and (has_trial or has_request))
+}
+
 fn rule_against_step(user_id: Str, role: Role, id: Int, status: Status) -> Text {
   request = plant().requests.get(id) else panic("the plant has it")
   broken_rule(user_id, role, db => db.requests.put(id, with_step(request, status, user_id)))
