@@ -1,14 +1,13 @@
 # Notes
 
 ## Open questions about the spec
-Each has an answer that the app follows today. Say so if one is wrong. Settle 1 and 6 before a plant relies on it, since each can leave a doubtful setting shown as approved.
+Each has an answer that the app follows today. Say so if one is wrong. Settle 1 before a plant relies on it, since it can leave a doubtful setting shown as approved.
 
 1. **When does an approval "depend on" a trial?** An approval inside the outline rests on the good trials that stood when it was given. It's flagged once those that are left no longer surround its point, even if newer trials do. An engineer's approval outside the outline rests on the nearest good trial that they were shown, and is flagged if that one is withdrawn.
    - So a riskier approval can outlast a safer one. With good trials at (200, 60), (240, 60) and (220, 100), withdrawing the second flags an approval at (219, 60), on the outline, but not one at (219, 59), just outside. The alternative is to flag an outside approval whenever the outline of its time shrinks, too.
 2. **What is "nearest", when the axes have different units?** Settings are in °C and MPa, and distance is a straight line on which 1 °C counts the same as 1 MPa. The chart draws both at one scale, so the nearest trial also looks nearest. In a tie it's the earlier trial.
 4. **May someone approve their own request?** No, not even an engineer.
 5. **Is an admin an engineer?** Yes, and so "engineer" below includes them. Give that role only to someone who may approve any setting.
-6. **May a mold's resin be changed once it has trials?** Yes, so that a typo can be mended, and the form says to add a new mold for another resin. Nothing enforces that or records the edit. The outline and the approvals carry over, and a decision from a screen that showed the old resin goes through. The alternative is to lock the resin at the first trial.
 8. **How many requests may one person make?** 200 may be waiting, since with no limit one account could stop every screen. Closed ones aren't limited, so a script that asks and cancels could fill the server until an admin disables it. The alternative is a limit for each day too.
 9. **Can a person's name be changed?** Not once they've joined, and two people may have the same one. Each admin that ADMIN_EMAIL adds is called "Admin", so their entries in a history look alike. The alternative is to let an admin rename people.
 
@@ -22,6 +21,7 @@ Each has an answer that the app follows today. Say so if one is wrong. Settle 1 
 - Revoking an approval, even a flagged one, flags the other standing approvals of exactly that setting on that mold, whoever asked for them.
 - Nothing else flags an approval. A flag is raised in the same change as its cause, in the name of whoever made that change, and names its cause.
 - Nobody decides their own request, and a technician decides none.
+- A mold's trials and approvals never carry over from one named resin to another.
 - Only an engineer adds or edits a mold, or records or withdraws a trial.
 - A trial is never edited or deleted, and one that's withdrawn stays withdrawn.
 - What was requested never changes. A request's history only grows, and each entry is in the name of whoever made it.
@@ -51,4 +51,5 @@ Each has an answer that the app follows today. Say so if one is wrong. Settle 1 
 - Nobody can ask for a setting while their own request for it on that mold is waiting or flagged.
 - Nobody can make a request while 200 of their own are waiting, on all molds together. Flagged ones don't count.
 - A mold's screen has all of its open requests, and the ten newest that stand approved. The Requests screen has every one.
-- Editing a mold's name, part or resin keeps its trials and approvals. A mold is never deleted.
+- Once a mold has any trial or request, even a withdrawn or closed one, an edit that changes its resin is refused whole, even if only in its capitals or spaces. A resin that was left blank may still be filled in.
+- Editing a mold keeps its trials and approvals. A mold is never deleted.

@@ -85,9 +85,21 @@ export mutation update(
   access.permit(tx.role, :edit_molds)
   mold = db.mold(id)
   details = change.over(Details.of(mold))
+  if details.resin != mold.resin and is_resin_fixed(db, id, mold) {
+    fail calls.invalid(resin_is_fixed, field: "resin")
+  }
+
   check_name_is_free(db, details.name, id)
   db.molds.put(id, Mold { ..mold, name: details.name, part: details.part, resin: details.resin })
   details
+}
+
+const resin_is_fixed =
+  "This mold has trials or requests, so its resin can't change. Add a new mold for another resin."
+
+fn is_resin_fixed(db: State, id: Int, mold: Mold) -> Bool {
+  has_requests = db.requests.count_by(it => it.mold, id) > 0
+  not mold.resin.is_blank() and (has_requests or not mold.trials.is_empty())
 }
 
 // Whether the mold has any trial or request, even one that's withdrawn or closed.

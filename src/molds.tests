@@ -4,7 +4,9 @@ import ./account { signed_in }
 import ./board { busy_plant }
 import ./main { play }
 import ./people { invited }
-import ./trials { add_triangle }
+import ./requests { Plant, open_plant }
+import ./trials { add_trial, add_triangle }
+import ./withdrawals { withdraw_trial }
 
 pub fn add_mold(engineer: TestClient, name: Str = "M-1") -> Int {
   engineer.send(Server.molds.add(Details { name, part: "Cap", resin: "PP" }))
@@ -147,9 +149,6 @@ test "a name with no spaces stays in its card" with scenarios, test_tabs {
 
 // ## The resin
 
-const resin_refusal =
-  "This mold has trials or requests, so its resin can't change. Add a new mold for another resin."
-
 fn edit_mold(engineer: TestClient, id: Int, wanted: Details) {
   saved = engineer.send(Server.molds.one(id)).details
   _ = engineer.send(Server.molds.update(id, Edit.of(saved, wanted)))
@@ -160,8 +159,65 @@ test "trials of one resin aren't handed to another" with scenarios {
     admin = signed_in("admin")
     id = add_triangle(admin)
     expect edit_mold(admin, id, Details { name: "M-9", part: "Cap", resin: "PC" }) fails e
-      and e.message == resin_refusal
+      and e.message == resin_is_fixed
     expect admin.send(Server.molds.one(id)).details
       == Details { name: "M-1", part: "Cap", resin: "PP" }
+  })
+}
+
+fn set_resin(engineer: TestClient, id: Int, resin: Label) {
+  edit_mold(engineer, id, Details { ..engineer.send(Server.molds.one(id)).details, resin })
+}
+
+test "withdrawn trials still fix the resin, but not the name or the part" with scenarios {
+  play(() => {
+    plant = open_plant()
+    for number in 1..=3 { _ = withdraw_trial(plant, number) }
+    expect set_resin(plant.eva, 1, each("PC", "pp", "")) fails e and e.message == resin_is_fixed
+
+    renamed = Details { name: "M-9", part: "Lid", resin: "PP" }
+    edit_mold(plant.eva, 1, renamed)
+    expect plant.eva.send(Server.molds.one(1)).details == renamed
+  })
+}
+
+test "a resin can be changed until the mold's first request, even a canceled one" with scenarios {
+  play(() => {
+    plant = open_plant()
+    untried = Plant { ..plant, mold_id: add_mold(plant.eva, "M-2") }
+    _ = plant.ask(Setting(220, 80))
+    set_resin(plant.eva, 2, "PC")
+    expect plant.eva.send(Server.molds.one(2)).details.resin == "PC"
+    plant.tom.send(Server.requests.cancel(untried.ask(Setting(220, 80))))
+    expect set_resin(plant.eva, 2, "PP") fails e and e.message == resin_is_fixed
+  })
+}
+
+test "a resin that was left blank can be filled in, once" with scenarios {
+  play(() => {
+    admin = signed_in("admin")
+    id = admin.send(Server.molds.add(Details { name: "M-1", part: "", resin: each("", " ") }))
+    add_trial(admin, id, Setting(200, 60))
+    set_resin(admin, id, "PP")
+    expect set_resin(admin, id, each("PC", "")) fails e and e.message == resin_is_fixed
+  })
+}
+
+test "a form from before the first trial can't change the resin" with scenarios, test_tabs {
+  play(() => {
+    admin = signed_in("admin")
+    id = add_mold(admin)
+    tab = admin.open_tab("/molds/{id}")
+    tab.click("Edit")
+    tab.type("Name or number", "M-9")
+    tab.type("Resin", "PC")
+    add_trial(admin, id, Setting(200, 60))
+    tab.click("Save")
+    expect tab.has_text(css("dialog"), "its resin can't change. Add a new mold for another resin.")
+    expect admin.send(Server.molds.one(id)).details.name == "M-1"
+
+    tab.type("Resin", "PP")
+    tab.click("Save")
+    expect tab.texts(css("hgroup > *")) == ["M-9", "Cap · PP"]
   })
 }

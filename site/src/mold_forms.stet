@@ -41,7 +41,9 @@ pub view EditMold(id: Int, details: Details, on.close) {
     >
       <h2>"Edit mold"</h2>
       <MoldFields mold={edit @draft}/>
-      <p class="muted">"Its trials stay. To run another resin in it, add it as a new mold."</p>
+      <p class="muted">
+        "Once it has a trial or a request, a resin that's filled in can't be changed. To run another resin in it, add it as a new mold."
+      </p>
       <footer>
         <button type="button" on.click={on.close()}>"Cancel"</button>
         <button class="primary">"Save"</button>
