@@ -85,6 +85,30 @@ test "an approval outside the outline depends on its nearest good trial" with sc
   })
 }
 
+test "an approval outside the outline is flagged when that shrinks, and newer trials don't help"
+    with scenarios {
+  play(() => {
+    plant = open_plant()
+    add_trial(plant.eva, plant.mold_id, Setting(220, 85))
+    id = approved(plant, Setting(219, 59))
+    expect withdraw_trial(plant, 4) == 0
+    add_trial(plant.eva, plant.mold_id, Setting(240, 60))
+    preview = plant.eva.send(Server.withdrawals.dependents(plant.mold_id, 1))
+    expect preview.map(request => request.id) == [id]
+    expect withdraw_trial(plant, 2) == 1 and stage_of(plant.tom, id) is :flagged
+  })
+}
+
+test "an approval outside the outline stands while one of two twin corners does" with scenarios {
+  play(() => {
+    plant = open_plant()
+    add_trial(plant.eva, plant.mold_id, Setting(240, 60))
+    id = approved(plant, Setting(219, 59))
+    expect withdraw_trial(plant, 2) == 0
+    expect withdraw_trial(plant, 4) == 1 and stage_of(plant.tom, id) is :flagged
+  })
+}
+
 test "an old screen can't approve what the outline no longer covers" with scenarios {
   play(() => {
     plant = open_plant()
