@@ -38,15 +38,23 @@ spec fn has_one_behind(then: [Trial], now: [Trial], point: Setting, across: Int,
   }
 }
 
+// Whether there's a setting that those trials surrounded then, and no longer do.
+spec fn has_shrunk(then: [Trial], now: [Trial]) -> Bool {
+  require then.size <= now.size
+
+  any other: Setting { is_surrounded(then, then, other) and not is_surrounded(then, now, other) }
+}
+
 // An approval inside the outline is due a flag once those trials no longer surround it. One
-// outside is due a flag once the trial that was nearest has been withdrawn.
+// outside is due a flag once the trial that was nearest has been withdrawn, or the outline of its
+// time has shrunk.
 spec fn is_due_a_flag(then: [Trial], now: [Trial], point: Setting) -> Bool {
   require then.size <= now.size
 
   if is_surrounded(then, then, point) {
     not is_surrounded(then, now, point)
   } else {
-    any i in 0..then.size {
+    has_shrunk(then, now) or any i in 0..then.size {
       is_nearest_good(then, point, i) and now[i].withdrawn is not none
     }
   }
@@ -100,4 +108,12 @@ pub proof fn only_good_trials_of_its_time_matter(then: [Trial], now: [Trial], po
   }
 
   a_basis_is_what_the_notes_say(then, now, point)
+}
+
+// Whatever the rule says, if two approvals are given at once, the one outside the outline never
+// outlasts the one inside.
+pub proof fn the_riskier_goes_first(then: [Trial], now: [Trial], safer: Setting, riskier: Setting) {
+  require is_later(then, now)
+  require is_inside(good_settings(then), safer) and not is_inside(good_settings(then), riskier)
+  claim if basis_for(then, riskier).holds(now, riskier) { basis_for(then, safer).holds(now, safer) }
 }

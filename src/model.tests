@@ -25,7 +25,7 @@ pub type Act =
 pub data Attempt { mold: Int, position: Size, setting: Setting, is_good: Bool, stands: Bool = true }
 
 // An approval keeps the very trials that it rests on, by their positions.
-pub type Support = around(List<Size>) | near(Size) | nothing
+pub type Support = around(List<Size>) | near(Size, beside: List<Size>) | nothing
 
 pub type Standing = waiting | approved(Support) | flagged(Cause) | declined | revoked | canceled
 
@@ -200,10 +200,10 @@ fn Asked.move_to(edit self, standing: Standing) {
 }
 
 fn Model.decided(self, shown: Situation, choice: Choice) -> Standing {
-  good = @standing_trials(@requests[shown.id - 1].mold)
+  positions = @standing_trials(@requests[shown.id - 1].mold).map(trial => trial.position)
   match (choice, shown.placement) {
-    (:approve, :inside) => :approved(:around(good.map(trial => trial.position)))
-    (:approve, :outside(nearest)) => :approved(:near(nearest))
+    (:approve, :inside) => :approved(:around(positions))
+    (:approve, :outside(nearest)) => :approved(:near(nearest, positions))
     (:approve, :untried) => :approved(:nothing)
     (:decline, _) => :declined
     (:revoke, _) => :revoked
@@ -211,12 +211,15 @@ fn Model.decided(self, shown: Situation, choice: Choice) -> Standing {
 }
 
 fn Model.flag_dependents(edit self, mold: Int, position: Size) {
-  left = @standing_trials(mold)
+  (left, trials) = (@standing_trials(mold), @trials.filter(trial => trial.mold == mold))
   for edit request in @requests {
     is_flagged = request.mold == mold and match request.standing {
       :approved(:around(positions)) =>
         not surrounds(left.filter(trial => positions.has(trial.position)), request.setting)
-      :approved(:near(nearest)) => nearest == position
+      :approved(:near(nearest, positions)) => {
+        kept = left.filter(trial => positions.has(trial.position))
+        nearest == position or positions.any(then => not surrounds(kept, trials[then].setting))
+      }
       else => false
     }
 
@@ -324,7 +327,8 @@ fn hard_case(before: Model, person: Person, act: Act) -> Str? {
     :withdraw(_, position, _) if is_accepted => {
       i = try after.requests.find_where(it => it.standing == :flagged(:withdrawal(position)))
       match before.requests[i].standing {
-        :approved(:near(_)) => "flagged outside"
+        :approved(:near(nearest, _)) if nearest == position => "flagged outside"
+        :approved(:near(_, _)) => "flagged outside, though its nearest stands"
         :approved(_) if after.situation(i + 1).placement is :inside => "flagged, though inside"
         :approved(_) => "flagged inside"
         else => none
@@ -377,5 +381,5 @@ test "the days that are made up reach the hard cases often" {
     }
   }
 
-  expect counts.size == 14 and counts.all((_, count) => count >= 5)
+  expect counts.size == 15 and counts.all((_, count) => count >= 5)
 }
