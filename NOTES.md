@@ -1,10 +1,8 @@
 # Notes
 
 ## Open questions about the spec
-Each has an answer that the app follows today. Say so if one is wrong. Settle 1 before a plant relies on it, since it can leave a doubtful setting shown as approved.
+Each has an answer that the app follows today. Say so if one is wrong.
 
-1. **When does an approval "depend on" a trial?** An approval inside the outline rests on the good trials that stood when it was given. It's flagged once those that are left no longer surround its point, even if newer trials do. An engineer's approval outside the outline rests on the nearest good trial that they were shown, and is flagged if that one is withdrawn.
-   - So a riskier approval can outlast a safer one. With good trials at (200, 60), (240, 60) and (220, 100), withdrawing the second flags an approval at (219, 60), on the outline, but not one at (219, 59), just outside. The alternative is to flag an outside approval whenever the outline of its time shrinks, too.
 2. **What is "nearest", when the axes have different units?** Settings are in °C and MPa, and distance is a straight line on which 1 °C counts the same as 1 MPa. The chart draws both at one scale, so the nearest trial also looks nearest. In a tie it's the earlier trial.
 4. **May someone approve their own request?** No, not even an engineer.
 5. **Is an admin an engineer?** Yes, and so "engineer" below includes them. Give that role only to someone who may approve any setting.
@@ -17,6 +15,9 @@ Each has an answer that the app follows today. Say so if one is wrong. Settle 1 
 - A shift lead never approves a point outside the current outline, even from an old screen.
 - A request outside the outline waits for an engineer, and shows the nearest good trial.
 - Withdrawing a trial flags every approval that depended on it.
+  - An approval inside the outline rests on the good trials that stood when it was given. It's flagged once those that are left no longer surround its point, even if newer trials do.
+  - One outside is flagged once the nearest good trial that the engineer was shown is withdrawn, or once the good trials that stood then, and are left, no longer surround all that they did. Newer trials don't help.
+  - An outside approval that was saved before outlines were recorded with them depends on its nearest good trial alone.
 - Recording a bad trial flags each standing approval on that mold to which it's at least as near as every standing good trial, or all of them if there's no good trial.
 - Revoking an approval, even a flagged one, flags the other standing approvals of exactly that setting on that mold, whoever asked for them.
 - Nothing else flags an approval. A flag is raised in the same change as its cause, in the name of whoever made that change, and names its cause.

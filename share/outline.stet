@@ -128,7 +128,7 @@ spec fn is_in_shape(drawn: [Setting], setting: Setting) -> Bool {
 }
 
 // The outline's corners, counterclockwise from the coldest. There are two if the good settings are
-// all in line, and one if they're all the same. This is only for drawing.
+// all in line, and one if they're all the same.
 pub fn corners(good: [Setting]) -> List<Setting> {
   claim every corner in result { good.has(corner) }
   claim every setting: Setting { is_in_shape(result, setting) == is_inside(good, setting) }
@@ -143,6 +143,29 @@ pub fn corners(good: [Setting]) -> List<Setting> {
   (lower, upper) = (left_turns(sorted), left_turns(sorted.reversed()))
   proof halves_make_outline(good, lower, upper)
   lower + upper
+}
+
+// To surround an outline's corners is to surround all of it.
+pub proof fn corners_stand_for_it(good: [Setting], others: [Setting]) {
+  spec drawn = corners(good)
+  claim drawn.all(corner => is_inside(others, corner)) == every setting: Setting {
+    if is_inside(good, setting) { is_inside(others, setting) }
+  }
+
+  prove every corner in drawn { is_inside(good, corner) } by {
+    stays_within_what_was_tried(good, corner)
+  }
+
+  if drawn.all(corner => is_inside(others, corner)) {
+    prove every setting: Setting {
+      if is_inside(good, setting) { is_inside(others, setting) }
+    } by {
+      if is_inside(good, setting) {
+        shape_is_inside(drawn, drawn, setting)
+        inside_carries_over(drawn, others, setting)
+      }
+    }
+  }
 }
 
 // Half of the outline, without its last corner, which is the first of the other half.

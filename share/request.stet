@@ -6,20 +6,32 @@ import ./setting { Setting }
 import ./signature { Signature }
 import ./trial { Placement, Trial, good_settings, nearest_good, place }
 
-// What an approval rests on. Inside the outline, that's the good ones among the mold's first
-// `trial_count` trials. Outside, it's the nearest good trial, or just the engineer's judgment if
-// there's none.
-pub type Basis = outline(trial_count: Size) | nearest(trial: Size) | judgment
+// What an approval rests on.
+pub type Basis =
+  // The good ones among the mold's first `trial_count` trials.
+  | outline(trial_count: Size)
+  // The nearest good trial, and that those same trials still surround their outline's `corners`.
+  | outside(nearest: Size, trial_count: Size, corners: List<Setting>)
+  // The nearest good trial alone. Only earlier releases gave this, outside the outline.
+  | nearest(trial: Size)
+  // The engineer's word, since there was no good trial.
+  | judgment
 
 pub fn basis_for(trials: [Trial], setting: Setting) -> Basis {
   claim (result is :outline(_)) == outline.is_inside(good_settings(trials), setting)
   claim if result is :outline(count) { count == trials.size }
-  claim if result is :nearest(trial) { nearest_good(trials, setting) == trial }
+  claim if result is :outside(nearest, count, corners) {
+    nearest_good(trials, setting) == nearest
+      and count == trials.size
+      and corners == outline.corners(good_settings(trials))
+  }
+
+  claim result is not :nearest(_) and result.holds(trials, setting)
   claim if result is :judgment { not trials.any(trial => trial.counts()) }
 
   match place(trials, setting) {
     :inside => :outline(trials.size)
-    :outside(nearest) => :nearest(nearest)
+    :outside(nearest) => :outside(nearest, trials.size, outline.corners(good_settings(trials)))
     :untried => :judgment
   }
 }
@@ -30,6 +42,11 @@ pub fn Basis.holds(self, trials: [Trial], setting: Setting) -> Bool {
   match self {
     :outline(count) =>
       count <= trials.size and outline.is_inside(good_settings(trials[..count]), setting)
+    :outside(nearest, count, corners) => {
+      if count > trials.size or nearest >= count or not trials[nearest].counts() { return false }
+      left = good_settings(trials[..count])
+      corners.all(corner => outline.is_inside(left, corner))
+    }
     :nearest(trial) => trial < trials.size and trials[trial].counts()
     :judgment => true
   }
@@ -143,7 +160,7 @@ pub fn waiting_stage(placement: Placement) -> Stage {
 pub proof fn standing_approvals_are_proven(basis: Basis, trials: [Trial], setting: Setting) {
   require basis.holds(trials, setting)
   claim if basis is :outline(_) { outline.is_inside(good_settings(trials), setting) }
-  claim if basis is :nearest(trial) { trials[trial].withdrawn is none }
+  claim if basis is :outside(trial, _, _) | :nearest(trial) { trials[trial].withdrawn is none }
 
   if basis is :outline(count) {
     outline.more_trials_only_widen_it(

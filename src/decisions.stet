@@ -81,11 +81,11 @@ spec fn is_acceptable(db: State, tx: Tx, shown: Situation, choice: Choice, note:
 spec fn is_as_meant(status: Status, shown: Situation, choice: Choice) -> Bool {
   match status {
     :approved(:outline(_)) => choice is :approve and shown.placement is :inside
-    :approved(:nearest(trial)) => choice is :approve and shown.placement == :outside(trial)
+    :approved(:outside(trial, _, _)) => choice is :approve and shown.placement == :outside(trial)
     :approved(:judgment) => choice is :approve and shown.placement is :untried
     :declined => choice is :decline
     :revoked => choice is :revoke
-    :waiting | :flagged(_) | :canceled => false
+    :waiting | :approved(:nearest(_)) | :flagged(_) | :canceled => false
   }
 }
 

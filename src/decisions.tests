@@ -123,7 +123,8 @@ test "an approval outside the outline is refused if another trial has become the
       and e.message == has_changed
     expect statuses(plant.tom, id).is_empty()
     choose(plant.eva, id, :approve)
-    expect statuses(plant.tom, id) == [:approved(:nearest(if is_withdrawn { 0 } else { 3 }))]
+    expect statuses(plant.tom, id) is [:approved(:outside(nearest, _, _))]
+      and nearest == if is_withdrawn { 0 } else { 3 }
   })
 }
 
@@ -226,7 +227,7 @@ test "a press is stopped once if the nearest trial has changed under an engineer
     tab.click("Approve anyway")
     expect statuses(plant.tom, id).is_empty() and tab.has_text(css("[role=alert]"), "changed")
     tab.click("Approve anyway")
-    expect statuses(plant.tom, id) == [:approved(:nearest(3))]
+    expect statuses(plant.tom, id) is [:approved(:outside(3, 4, _))]
   })
 }
 

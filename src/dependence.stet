@@ -3,8 +3,8 @@
 // one slip would change both. `then` is a mold's trials when an approval was given, and `now` is
 // later.
 import server/saved_state { Tx }
-import ../share/outline { beyond, is_cut_off, is_inside }
-import ../share/request { basis_for }
+import ../share/outline { beyond, corners_stand_for_it, is_cut_off, is_inside }
+import ../share/request { Basis, basis_for }
 import ../share/setting { Setting }
 import ../share/trial { Trial, good_settings, is_nearest_good, stands_good }
 import ./mold_rules { keeps_trials }
@@ -42,7 +42,9 @@ spec fn has_one_behind(then: [Trial], now: [Trial], point: Setting, across: Int,
 spec fn has_shrunk(then: [Trial], now: [Trial]) -> Bool {
   require then.size <= now.size
 
-  any other: Setting { is_surrounded(then, then, other) and not is_surrounded(then, now, other) }
+  any other: Setting {
+    is_surrounded(then, then, other) and not is_surrounded(then, now, other)
+  }
 }
 
 // An approval inside the outline is due a flag once those trials no longer surround it. One
@@ -71,6 +73,24 @@ pub proof fn a_basis_is_what_the_notes_say(then: [Trial], now: [Trial], point: S
 
   // and again of the trials that are left.
   surrounded_is_inside(then, now, point)
+
+  // Outside, it asks only about the corners, where the rule speaks of every setting.
+  (good, left) = (good_settings(then), good_settings(now[..then.size]))
+  corners_stand_for_it(good, left)
+  prove every other: Setting {
+    is_surrounded(then, then, other) == is_inside(good, other)
+      and is_surrounded(then, now, other) == is_inside(left, other)
+  } by {
+    surrounded_is_inside(then, then, other)
+    surrounded_is_inside(then, now, other)
+  }
+}
+
+// An outside approval that an earlier release gave is due a flag just once its nearest good trial
+// has been withdrawn.
+pub proof fn an_earlier_basis_keeps_its_rule(then: [Trial], now: [Trial], point: Setting, i: Size) {
+  require is_later(then, now) and is_nearest_good(then, point, i)
+  claim Basis.nearest(i).holds(now, point) == (now[i].withdrawn is none)
 }
 
 proof fn surrounded_is_inside(then: [Trial], now: [Trial], point: Setting) {
@@ -116,4 +136,6 @@ pub proof fn the_riskier_goes_first(then: [Trial], now: [Trial], safer: Setting,
   require is_later(then, now)
   require is_inside(good_settings(then), safer) and not is_inside(good_settings(then), riskier)
   claim if basis_for(then, riskier).holds(now, riskier) { basis_for(then, safer).holds(now, safer) }
+
+  corners_stand_for_it(good_settings(then), good_settings(now[..then.size]))
 }

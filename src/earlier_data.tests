@@ -8,10 +8,12 @@
 import test_tabs { css }
 import server/scenarios { TestClient, anonymous, checkpoint, kill, start }
 import ../share/request { Stage }
+import ../share/setting { Setting }
 import ./account { mailed_code, signed_in }
-import ./decisions { stage_of }
+import ./decisions { choose, stage_of }
 import ./main { play_with_files }
 import ./requests { Plant }
+import ./trials { add_trial }
 import ./withdrawals { withdraw_trial }
 import ./reset
 
@@ -68,5 +70,21 @@ test "an earlier approval outside the outline depends only on its nearest good t
     kill()
     start([])
     expect withdraw_trial(plant, 1) == 1 and stages(plant)[..2] == [:flagged, :flagged]
+  })
+}
+
+test "once an earlier approval has been given again, it depends on the outline too" with scenarios {
+  play_on_earlier_data(plant => {
+    add_trial(plant.eva, plant.mold_id, Setting(219, 59), :flash)
+    choose(plant.eva, 2, :approve)
+    expect withdraw_trial(plant, 2) == 2 and stages(plant)[..2] == [:flagged, :flagged]
+  })
+}
+
+test "earlier declines and revocations are shown on other requests" with scenarios {
+  play_on_earlier_data(plant => {
+    fresh = Plant { ..plant, mold_id: 2 }.ask(Setting(221, 60))
+    expect [4, fresh].map(id => plant.lee.send(Server.requests.one(id)).rejections.map(it => it.id))
+      == [[5], [6]]
   })
 }

@@ -49,7 +49,7 @@ fn is_saved(edit db: State, person: Person, act: Act) -> Bool {
 fn agrees(request: Request, asked: Asked) -> Bool {
   request.history.size == asked.steps and match (request.status(), asked.standing) {
     (:flagged(cause), :flagged(expected)) => cause == expected
-    (:approved(:nearest(trial)), :approved(:near(nearest, _))) => trial == nearest
+    (:approved(:outside(trial, _, _)), :approved(:near(nearest, _))) => trial == nearest
     (:approved(:outline(_)), :approved(:around(_))) | (:approved(:judgment), :approved(:nothing)) =>
       true
     (:waiting, :waiting) | (:declined, :declined) | (:revoked, :revoked) | (:canceled, :canceled) =>

@@ -9,6 +9,8 @@ fn mold_with(trials: List<Trial>) -> Mold { Mold { name: "M-1", part: "", resin:
 
 fn line() -> List<Trial> { [tried(Setting(200, 60)), tried(Setting(240, 60))] }
 
+fn ends() -> List<Setting> { line().map(trial => trial.setting) }
+
 fn asked_by(user_id: Str, setting: Setting) -> Request {
   Request { mold_id: 1, setting, asked: signed(user_id) }
 }
@@ -153,7 +155,7 @@ test "nobody decides their own request, and a technician decides none" {
 }
 
 test "only an engineer decides outside the current outline" {
-  status: Status = each(:approved(:nearest(0)), :declined)
+  status: Status = each(:approved(:outside(0, 2, ends())), :declined)
   expect rule_against_step("eva", :engineer, outside, status) == ""
   expect rule_against_step("lee", :shift_lead, outside, status).contains("only an engineer")
 }
@@ -205,7 +207,14 @@ test "a step can't be backdated, slipped in with another, or written over an ear
 }
 
 test "an approval records what it rests on" {
-  wrong: Status = each(:approved(:judgment), :approved(:nearest(1)))
+  wrong: Status = each(
+    :approved(:judgment),
+    :approved(:nearest(0)),
+    :approved(:nearest(1)),
+    :approved(:outside(1, 2, ends())),
+    :approved(:outside(0, 2, [])),
+  )
+
   expect rule_against_step("eva", :engineer, each(inside, outside), wrong).contains("rests on")
 }
 

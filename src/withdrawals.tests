@@ -73,15 +73,18 @@ test "newer trials don't hide a flag, but let a shift lead approve it again" wit
 test "an approval outside the outline depends on its nearest good trial" with scenarios {
   play(() => {
     plant = open_plant()
-    id = approved(plant, Setting(250, 60))
-    expect withdraw_trial(plant, 1) == 0 and withdraw_trial(plant, 2) == 1
-    expect withdraw_trial(plant, 3) == 0
+    add_trial(plant.eva, plant.mold_id, Setting(220, 62))
+    id = approved(plant, Setting(220, 55))
+
+    // T4 is nearest, though the outline is the same without it.
+    expect withdraw_trial(plant, 4) == 1
+    expect [1, 2, 3].map(number => withdraw_trial(plant, number)) == [0, 0, 0]
 
     // With no good trial left, it's the engineer's own judgment.
     choose(plant.eva, id, :approve)
     history = plant.tom.send(Server.requests.one(id)).history
     expect history.map(step => step.status)
-      == [:approved(:nearest(1)), :flagged(:withdrawal(1)), :approved(:judgment)]
+      is [:approved(:outside(3, 4, _)), :flagged(:withdrawal(3)), :approved(:judgment)]
   })
 }
 
@@ -106,6 +109,20 @@ test "an approval outside the outline stands while one of two twin corners does"
     id = approved(plant, Setting(219, 59))
     expect withdraw_trial(plant, 2) == 0
     expect withdraw_trial(plant, 4) == 1 and stage_of(plant.tom, id) is :flagged
+  })
+}
+
+test "an approval outside the outline doesn't depend on a corner from before or after its time"
+    with scenarios {
+  play(() => {
+    plant = open_plant()
+    add_trial(plant.eva, plant.mold_id, Setting(260, 100))
+    _ = withdraw_trial(plant, 4)
+    add_trial(plant.eva, plant.mold_id, Setting(220, 85))
+    id = approved(plant, Setting(219, 59))
+    add_trial(plant.eva, plant.mold_id, Setting(200, 100))
+    expect [5, 6].map(number => withdraw_trial(plant, number)) == [0, 0]
+    expect stage_of(plant.tom, id) is :approved
   })
 }
 

@@ -54,3 +54,21 @@ proof fn line_is_found(good: [Setting], from: Setting, edge: Setting) {
       == 1_000_000 * turn(from, edge, other) + advance(from, edge, other)
   }
 }
+
+// A line that cut `setting` off from `outer` would cut it off from all that `outer` surrounds.
+proof fn inside_carries_over(inner: [Setting], outer: [Setting], setting: Setting) {
+  require is_inside(inner, setting) and every corner in inner { is_inside(outer, corner) }
+  claim is_inside(outer, setting)
+
+  prove every across: Int {
+    every up: Int { not is_cut_off(outer, setting, across, up) }
+  } by {
+    if is_cut_off(outer, setting, across, up) {
+      prove every corner in inner { beyond(setting, corner, across, up) > 0 } by {
+        prove not is_cut_off(outer, corner, across, up)
+      }
+
+      prove is_cut_off(inner, setting, across, up)
+    }
+  }
+}

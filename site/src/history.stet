@@ -52,7 +52,8 @@ fn describe(status: Status) -> Text {
   match status {
     :waiting => "asked for it"
     :approved(:outline(_)) => "approved it, inside the outline"
-    :approved(:nearest(trial)) => "approved it outside the outline, near {trial_name(trial)}"
+    :approved(:outside(trial, _, _) | :nearest(trial)) =>
+      "approved it outside the outline, near {trial_name(trial)}"
     :approved(:judgment) => "approved it with no good trial to go by"
     :flagged(:withdrawal(trial)) => "withdrew {trial_name(trial)}, which flagged the approval"
     :flagged(:bad_trial(trial)) =>
