@@ -163,11 +163,21 @@ pub fn keeps_support(before: State, after: State, mold_id: Int) -> Bool {
     }
   }
 
+  // A new trial takes nothing away, so only a withdrawal has to look at each approval.
+  earlier = before.molds.get(mold_id) else return true
+  if after.molds.get(mold_id) is some(mold) and begins_with(mold.trials, earlier.trials) {
+    return true
+  }
+
   approvals = after.requests.all_with_key(it => it.approved, mold_id).keys()
   approvals.all(id => {
     request = after.requests.get(id) else return true
     after.is_supported(request) or not before.is_supported(request)
   })
+}
+
+fn begins_with(trials: [Trial], earlier: [Trial]) -> Bool {
+  earlier.size <= trials.size and trials[..earlier.size] == earlier
 }
 
 spec fn State.approvals_hold(self) -> Bool {
