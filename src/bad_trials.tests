@@ -107,7 +107,7 @@ test "an engineer is told what a bad trial flagged, and a shift lead is told why
 
     expect becomes_true(15s, () => lees.is_visible("Flagged"))
     expect lees.texts(css(".alert")) == [
-      "Don't run this setting. T4 made bad parts after it was approved, and no good trial was nearer.",
+      "Don't run this setting. After it was approved, T4 made bad parts, and no good trial was nearer.",
     ]
     expect lees.texts(css(".history p")).last()
       == "eva recorded bad parts in T4, which flagged the approval"

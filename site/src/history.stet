@@ -17,10 +17,11 @@ pub view History(asked: Signature, steps: List<Step>) {
 
 // `total` counts those that aren't listed too.
 pub view Rejections(listed: List<Rejection>, total: Int) {
+  live others =
+    total.with_noun("other request for this setting was", "other requests for this setting were")
+
   <div class="rejections stack tight">
-    <h2>
-      "{total.with_noun("other request", "other requests")} for this setting {if total == 1 { "was" } else { "were" }} declined or revoked"
-    </h2>
+    <h2>"{@others} declined or revoked"</h2>
     if total > listed.size {
       <small>"These are the {listed.size} with the highest numbers."</small>
     }

@@ -65,7 +65,7 @@ fn explain(cause: Cause) -> Text {
   match cause {
     :withdrawal(trial) => "Its approval depended on {trial_name(trial)}, which has been withdrawn."
     :bad_trial(trial) =>
-      "{trial_name(trial)} made bad parts after it was approved, and no good trial was nearer."
+      "After it was approved, {trial_name(trial)} made bad parts, and no good trial was nearer."
     :revocation(id) => "{request_name(id)}, an approval of the same setting, has been revoked."
   }
 }
