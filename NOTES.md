@@ -1,13 +1,9 @@
 # Notes
 
 ## Open questions about the spec
-Each has an answer that the app follows today. Say so if one is wrong.
+The app follows this answer today. Say so if it's wrong.
 
-2. **What is "nearest", when the axes have different units?** Settings are in °C and MPa, and distance is a straight line on which 1 °C counts the same as 1 MPa. The chart draws both at one scale, so the nearest trial also looks nearest. In a tie it's the earlier trial.
-4. **May someone approve their own request?** No, not even an engineer.
-5. **Is an admin an engineer?** Yes, and so "engineer" below includes them. Give that role only to someone who may approve any setting.
-8. **How many requests may one person make?** 200 may be waiting, since with no limit one account could stop every screen. Closed ones aren't limited, so a script that asks and cancels could fill the server until an admin disables it. The alternative is a limit for each day too.
-9. **Can a person's name be changed?** Not once they've joined, and two people may have the same one. Each admin that ADMIN_EMAIL adds is called "Admin", so their entries in a history look alike. The alternative is to let an admin rename people.
+1. **Should a mold's first trial or request be refused if its resin has changed since the screen showed it?** It isn't. Until then the resin may be edited, so what's sent from a screen that still shows PP can be saved under PC. The alternative is to refuse it once, like an out-of-date decision.
 
 ## Rules that must always hold
 - Settings are whole numbers.
@@ -21,7 +17,7 @@ Each has an answer that the app follows today. Say so if one is wrong.
 - Recording a bad trial flags each standing approval on that mold to which it's at least as near as every standing good trial, or all of them if there's no good trial.
 - Revoking an approval, even a flagged one, flags the other standing approvals of exactly that setting on that mold, whoever asked for them.
 - Nothing else flags an approval. A flag is raised in the same change as its cause, in the name of whoever made that change, and names its cause.
-- Nobody decides their own request, and a technician decides none.
+- Nobody decides their own request, not even an engineer, and a technician decides none.
 - A mold's trials and approvals never carry over from one named resin to another.
 - Only an engineer adds or edits a mold, or records or withdraws a trial.
 - A trial is never edited or deleted, and one that's withdrawn stays withdrawn.
@@ -36,7 +32,10 @@ Each has an answer that the app follows today. Say so if one is wrong.
 | Engineer | Also decide those outside it, add and edit molds, and record and withdraw trials |
 | Admin | All that an engineer may. Also invite people, give roles and disable accounts |
 
+- "Engineer" includes admins, so give that role only to someone who may approve any setting.
+- A person's name can't be changed once they've joined, and two people may have the same one. Each admin that ADMIN_EMAIL adds is called "Admin".
 - Temperature is from 1 to 600 °C, and pressure from 1 to 600 MPa.
+- Distance is a straight line on which 1 °C counts the same as 1 MPa, and the chart draws both at one scale. Of two good trials that are equally near, the earlier is the nearest.
 - A note or a reason has up to 500 characters, a person's name 100, a mold's name 40, and its part and resin 80 each.
 - No two molds have the same name, whatever its capitals, extra spaces or invisible characters.
 - Whom a request waits for follows the outline as it is now, so a new or withdrawn trial can move it between the shift leads and the engineers.
@@ -44,13 +43,14 @@ Each has an answer that the app follows today. Say so if one is wrong.
 - A screen warns when a bad trial is at least as near to a setting as every good one, which any bad trial is if the mold has no good one. A bad trial doesn't dent the outline, so a shift lead may still approve there.
 - A request's screen shows the other requests for that setting on that mold that were declined or revoked, with who did it, when and why: the five highest-numbered, and how many in all.
 - Declining, revoking and withdrawing a trial each need a reason. So does approving, if the request is outside the outline, has that warning, or has any such other request.
+- A bad trial or a revocation flags only as it's saved. One that an earlier release saved has flagged nothing, though the request's screen shows it.
 - An engineer whose bad trial flags approvals is told how many.
 - A withdrawal flags what depends on the trial when it's saved, which may be more than its preview listed a moment before. The engineer is then told how many.
 - A flagged approval no longer stands. It's approved again or revoked, by the same rules as a new request, and once approved it stands until something new flags it. Withdrawing a bad trial lifts no flag.
 - A declined, revoked or canceled request is closed for good.
 - An approval isn't a trial, so it never widens the outline.
 - Nobody can ask for a setting while their own request for it on that mold is waiting or flagged.
-- Nobody can make a request while 200 of their own are waiting, on all molds together. Flagged ones don't count.
+- Nobody can make a request while 200 of their own are waiting, on all molds together. Flagged ones don't count, and closed ones aren't limited.
 - A mold's screen has all of its open requests, and the ten newest that stand approved. The Requests screen has every one.
 - Once a mold has any trial or request, even a withdrawn or closed one, an edit that changes its resin is refused whole, even if only in its capitals or spaces. A resin that was left blank may still be filled in.
 - Editing a mold keeps its trials and approvals. A mold is never deleted.

@@ -1,6 +1,6 @@
 # Molding settings
 
-A plastics plant's settings board. Engineers record trials of each mold, and the app draws the outline around the good ones. A technician asks for a temperature and a pressure by typing them or clicking the chart. A shift lead may approve a point that's inside the outline, and one that's outside shows the nearest good trial and waits for an engineer. Withdrawing a trial flags the approvals that depended on it. NOTES.md has the rules in full.
+A plastics plant's settings board. Engineers record trials of each mold, and the app draws the outline around the good ones. A technician asks for a temperature and a pressure by typing them or clicking the chart. A shift lead may approve a point that's inside the outline, and one that's outside shows the nearest good trial and waits for an engineer. An approval is flagged when a trial that it depended on is withdrawn, when a new bad trial is as near to it as any good one, or when another approval of its setting is revoked. NOTES.md has the rules in full.
 
 ## Starting it
 It needs Stet, and Node 22.15 or later.
@@ -15,17 +15,21 @@ Before a change lands, run `stet prove --thorough` and `stet test --thorough --s
 Of every change that the server can make, whoever calls it and whatever their screen showed:
 - Only an engineer or an admin approves, declines or revokes a request that's outside the outline as it is at that moment.
 - Nobody decides their own request, and a technician decides none.
-- An approval records what it rests on. It's never left standing once that's gone, and is never flagged while that holds. So one that was given inside the outline, and still stands, is inside today's.
-- What it rests on is what NOTES.md says it depends on, however many trials come and go. src/dependence.stet states that apart from the code, and proves that the two agree.
+- An approval records what it rests on. It's never left standing once that's gone. So one that was given inside the outline, and still stands, is inside today's.
+- What it rests on is what NOTES.md says it depends on, however many trials come and go. src/dependence.stet states that apart from the code, and proves that the two agree. Of two approvals that are given on the same trials, no withdrawal flags the one inside the outline and spares the one outside.
+- A new bad trial leaves no approval standing on its mold that it's at least as near to as every good trial. A revocation leaves none of that setting on that mold.
+- Nothing else flags an approval. A flag names such a trial or revocation from the same change, or else the approval has lost what it rested on, and the flag names a withdrawn trial.
+- Once a mold has a trial or a request, its resin never changes, unless it was blank.
 - Only an engineer or an admin changes a mold or its trials. A mold is never deleted, and a trial is never edited or deleted, and stays withdrawn.
 - A request's setting never changes, its history only grows, each entry has the account of whoever made it, and a closed request stays closed.
 - Nobody adds a request that leaves them with over 200 waiting.
 - Only an admin sets someone else's name, and no note has over 500 characters.
 
 Of today's ways to make a change, though not of any that's added later:
-- A decision goes through just when the person may make it, the request allows it, any reason that's needed is given, and their screen was up to date. That means that the request has had no step since, it lies where it did with the same nearest good trial, and the warning is the same. An approval outside the outline rests on the trial that the screen named.
+- A decision goes through just when the person may make it, the request allows it, any reason that's needed is given, and their screen was up to date. That means that the request has had no step since, it lies where it did with the same nearest good trial, the warning is the same, and so is the number of other requests for its setting that were declined or revoked. Only an approval that's inside, with no warning and no such request, needs no reason. An approval outside the outline rests on the trial that the screen named.
 - A request is accepted just when its mold exists, that person has none waiting or flagged for that setting on that mold, and they have fewer than 200 waiting. They can cancel it just while it waits.
 - An engineer can always record a trial of a mold that exists, and withdraw one that stands if they give a reason. A withdrawal touches only that trial and the approvals that it flags, and each flag names it.
+- A trial or a decision touches no other request than those that it flags, so declining flags nothing. Each flag has the name and the note of its cause.
 - Each of those saves what was entered, and none changes a mold's name, part or resin. A request, a cancellation or a decision changes no trial.
 - A new mold has the details that were entered, and no trials. An edit saves the details that it answers with, and keeps the mold's trials and approvals.
 
@@ -41,9 +45,9 @@ Of the geometry:
 ### Where the proofs stop
 - They take Stet's store and accounts on trust, including who is calling and their role.
 - They're about calls that return. That none panics is only tested.
-- They leave out the server's limits. One change can write 64 MiB, so a withdrawal that would flag too many approvals is refused whole. With the longest notes, that's somewhere between 12,000 and 20,000 on one mold.
+- They leave out the server's limits. One change can write 64 MiB, so a withdrawal, a bad trial or a revocation that would flag too many approvals is refused whole. If each request, approval and flag has the longest note, that's somewhere between 10,000 and 12,000 on one mold.
 - They know a screen only by what it sends back. That the page sends back what it showed is only tested.
-- They cover the changes that this build makes. Of rows that another build saved, a start checks only that no approval has lost its basis.
+- They cover the changes that this build makes. Of rows that another build saved, a start checks only that no approval has lost its basis. So an approval that an earlier release left standing after a bad trial or a revocation still stands.
 
 ## What's checked as it runs
 - A setting's range and the length of each text are checked as a call is read, and a call may have 64 KiB in all.
@@ -53,6 +57,8 @@ Of the geometry:
 ## What's only tested
 - Everything on the page, including where the outline's corners and the trials are put on the chart.
 - What the board, a mold's chart, the log and a withdrawal's preview list, and the wording of refusals.
+- Which five declined or revoked requests a screen lists, and how many flags an engineer is told of.
+- That an earlier release's data opens with every status as it was. src/earlier_data/ is such a store.
 - That the lists don't hold every past request in memory. A search of the log still reads them all.
 - That an engineer can add or edit a mold, and all that's done to accounts.
 - What happens in a race, a lost reply, a restart or a power cut. Each race is run about 200 times, with varied timing.
@@ -62,7 +68,7 @@ src/model.tests is a plain plant that's written from NOTES.md, with its own geom
 
 ## The code
 - share/ has the geometry, trials and requests, which the server and the page both use. Start with outline.stet.
-- src/ is the server. state.stet has what's saved, mold_rules.stet and request_rules.stet the rules about it, and access.stet who may do what. Most of the .tests files play scenes against the real server and page.
+- src/ is the server. state.stet has what's saved, mold_rules.stet, request_rules.stet and flag_rules.stet the rules about it, and access.stet who may do what. Most of the .tests files play scenes against the real server and page.
 - site/ is the page, which starts in site/src/app.stet.
 
 The tables, tabs, dialogs, menus, toasts and tooltips are Stet's own. It has no part for charts, so that's plain SVG. extra/zoomable was left out, since it would push the axes out of sight, and a click on the chart already picks a setting. The chart fits itself to its points instead.
@@ -73,6 +79,6 @@ Stet's pages are experimental, and `stet doc KNOWN.pages` lists their known bugs
 For a hosting service, run `stet release --verify --target x86_64-linux-gnu` and then `stet deploy docker`, which adds a Dockerfile and out/backup. Ship everything in out/, and give it these settings. `stet doc DEPLOY BACKUPS` has the rest.
 - HOST=0.0.0.0 serves other machines, and PORT is 8080 by default. HOSTS lists the names that people call it by, separated by commas, such as notes.example.com or a router's nas.lan or nas.fritz.box. The server refuses any other, apart from an address or a local name such as localhost.
 - STET_BEHIND_PROXY=https says that a proxy in front of it handles TLS. With no proxy, as on a local network, set it to `none`. Passwords and cookies then travel unencrypted.
-- DATA is the folder that it saves in, which has to be on a disk that lasts. After the first start, set DATA_THERE=1, so that it won't start empty if that disk is missing. Back it up with `out/backup --from FOLDER --to NEW_FOLDER`, and never with cp.
+- DATA is the folder that it saves in, which has to be on a disk that lasts. After the first start, set DATA_THERE=1, so that it won't start empty if that disk is missing. Back it up with `out/backup --from FOLDER --to NEW_FOLDER`, and never with cp. Do that before an upgrade, since a release from before flags had causes can't open what this one saves.
 - ADMIN_EMAIL and ADMIN_PASSWORD add an admin. Use an address that's yours, since its mail can reset the password. An admin can demote or disable any other. If no admin can sign in, a new address adds another.
 - SMTP is the mail relay's HOST:PORT, and SMTP_LOGIN is user:password@HOST if it needs a login. MAIL_FROM is the sender's address, and SITE_URL is where a mail's links lead.
