@@ -16,7 +16,7 @@ Of every change that the server can make, whoever calls it and whatever their sc
 - Only an engineer or an admin approves, declines or revokes a request that's outside the outline as it is at that moment.
 - Nobody decides their own request, and a technician decides none.
 - An approval records what it rests on. It's never left standing once that's gone. So one that was given inside the outline, and still stands, is inside today's.
-- What it rests on is what NOTES.md says it depends on, however many trials come and go. src/dependence.stet states that apart from the code, and proves that the two agree. Of two approvals that are given on the same trials, no withdrawal flags the one inside the outline and spares the one outside.
+- What it rests on is what NOTES.md says it depends on, however many trials come and go. src/dependence.stet states that apart from the code, and proves that the two agree. Of two approvals that this release gives on the same trials, no withdrawal flags the one inside the outline and spares the one outside.
 - A new bad trial leaves no approval standing on its mold that it's at least as near to as every good trial. A revocation leaves none of that setting on that mold.
 - Nothing else flags an approval. A flag names such a trial or revocation from the same change, or else the approval has lost what it rested on, and the flag names a withdrawn trial.
 - Once a mold has a trial or a request, its resin never changes, unless it was blank.

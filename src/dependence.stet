@@ -128,6 +128,13 @@ pub proof fn only_good_trials_of_its_time_matter(then: [Trial], now: [Trial], po
   }
 
   a_basis_is_what_the_notes_say(then, now, point)
+  if every i in 0..then.size {
+    if stands_good(then[i]) { stands_good(now[i]) }
+  } {
+    prove every other: Setting {
+      is_surrounded(then, then, other) == is_surrounded(then, now, other)
+    }
+  }
 }
 
 // Whatever the rule says, if two approvals are given at once, the one outside the outline never
