@@ -1,9 +1,10 @@
 # Notes
 
 ## Open questions about the spec
-The app follows this answer today. Say so if it's wrong.
+The app follows these answers today. Say so if one is wrong.
 
-1. **Should a mold's first trial or request be refused if its resin has changed since the screen showed it?** It isn't. Until then the resin may be edited, so what's sent from a screen that still shows PP can be saved under PC. The alternative is to refuse it once, like an out-of-date decision.
+1. **Should a run that was told to stop be recordable as a good trial?** It is. A run whose approval was revoked with "Parts crack" can still be ended as Good parts, and an engineer can then record it, which may widen the outline. The alternative is to refuse that, or to ask for a reason.
+2. **Should a defect count against an approval that's already flagged?** It adds no second flag, so that request still names its first cause. Its card and its screen do warn of the run, and approving it needs a reason.
 
 ## Rules that must always hold
 - Settings are whole numbers.
@@ -16,20 +17,24 @@ The app follows this answer today. Say so if it's wrong.
   - An outside approval that was saved before outlines were recorded with them depends on its nearest good trial alone.
 - Recording a bad trial flags each standing approval on that mold to which it's at least as near as every standing good trial, or all of them if there's no good trial.
 - Revoking an approval, even a flagged one, flags the other standing approvals of exactly that setting on that mold, whoever asked for them.
+- Ending a run with a defect flags every standing approval of exactly that setting on that mold, whoever asked for it.
 - Nothing else flags an approval. A flag is raised in the same change as its cause, in the name of whoever made that change, and names its cause.
 - Nobody decides their own request, not even an engineer, and a technician decides none.
 - A mold's trials and approvals never carry over from one named resin to another.
 - Only an engineer adds or edits a mold, or records or withdraws a trial.
 - A trial is never edited or deleted, and one that's withdrawn stays withdrawn.
 - What was requested never changes. A request's history only grows, and each entry is in the name of whoever made it.
+- A run starts only on an approval that stands at that moment, even from an old screen, and is never shown as Running while that approval doesn't stand.
+- A mold never has two runs going. A run is ended once, and its report is never edited or deleted.
+- A run never changes an outline, unless an engineer records it as a trial. It can be recorded only once, even if that trial is withdrawn.
 - Nobody sees anything without an invitation. Only an admin sees email addresses.
 
 ## Other rules
 | Role | May |
 |-|-|
-| Technician | See every mold, trial and request. Request a setting, and cancel their own request while it waits |
+| Technician | See every mold, trial, request and run. Request a setting, and cancel their own request while it waits. Start a run from anyone's approval, and end anyone's run |
 | Shift lead | Also approve, decline or revoke someone else's request that's inside the outline |
-| Engineer | Also decide those outside it, add and edit molds, and record and withdraw trials |
+| Engineer | Also decide those outside it, add and edit molds, record and withdraw trials, and record a run as a trial |
 | Admin | All that an engineer may. Also invite people, give roles and disable accounts |
 
 - "Engineer" includes admins, so give that role only to someone who may approve any setting.
@@ -39,10 +44,10 @@ The app follows this answer today. Say so if it's wrong.
 - A note or a reason has up to 500 characters, a person's name 100, a mold's name 40, and its part and resin 80 each.
 - No two molds have the same name, whatever its capitals, extra spaces or invisible characters.
 - Whom a request waits for follows the outline as it is now, so a new or withdrawn trial can move it between the shift leads and the engineers.
-- A decision is refused once if the request, where it lies, its nearest good trial when it's outside, the warning about a bad trial, or how often its setting has been declined or revoked has changed since the screen showed it.
+- A decision is refused once if the request, where it lies, its nearest good trial when it's outside, the warning about a bad trial, how often its setting has been declined or revoked, or its setting's latest run with a defect has changed since the screen showed it. Runs with other results hold up no decision.
 - A screen warns when a bad trial is at least as near to a setting as every good one, which any bad trial is if the mold has no good one. A bad trial doesn't dent the outline, so a shift lead may still approve there.
 - A request's screen shows the other requests for that setting on that mold that were declined or revoked, with who did it, when and why: the five highest-numbered, and how many in all.
-- Declining, revoking and withdrawing a trial each need a reason. So does approving, if the request is outside the outline, has that warning, or has any such other request.
+- Declining, revoking and withdrawing a trial each need a reason. So does approving, if the request is outside the outline, has that warning, has any such other request, or if any run of its setting on that mold has ever ended with a defect.
 - A bad trial or a revocation flags only as it's saved. One that an earlier release saved has flagged nothing, though the request's screen shows it.
 - An engineer whose bad trial flags approvals is told how many.
 - A withdrawal flags what depends on the trial when it's saved, which may be more than its preview listed a moment before. The engineer is then told how many.
@@ -53,4 +58,17 @@ The app follows this answer today. Say so if it's wrong.
 - Nobody can make a request while 200 of their own are waiting, on all molds together. Flagged ones don't count, and closed ones aren't limited.
 - A mold's screen has all of its open requests, and the ten newest that stand approved. The Requests screen has every one.
 - Once a mold has any trial or request, even a withdrawn or closed one, an edit that changes its resin is refused whole, even if only in its capitals or spaces. A resin that was left blank may still be filled in.
+- A mold's first trial or request isn't refused because its resin has changed since the screen showed it. It's saved under the resin that the mold has then.
 - Editing a mold keeps its trials and approvals. A mold is never deleted.
+- A board card gives its flag's cause, and any warning of a bad trial, a declined or revoked request, or a run with a defect.
+- Every trial that a request's screen names is marked and labeled on its chart, even a withdrawn one.
+
+### Runs
+- Runs are numbered from 1, across the plant. While a mold has one going, another start is refused, and names it.
+- A mold's card and screen say Running or Not running. They say Stop, with the cause, while the run's own approval is flagged or revoked, and the run then heads the board, oldest first. Approving that request again makes it Running. Approving another request for the setting doesn't, so a revoked approval's run says Stop until it's ended.
+- A run that says Stop is still going, until someone ends it.
+- A withdrawal's preview says if it would stop a run that's Running.
+- A run ends with one of a trial's results and counts of good and scrapped parts, each a whole number from 0 to 9,999,999. Good parts needs at least one good part, and a defect at least one scrapped. Or it ends as No parts made, with no counts. A note is optional, and any flag carries it.
+- A mold's screen lists all of its runs, newest first, in pages. Its chart marks the run that's going, even with its requests switched off.
+- A request's screen shows the runs of its setting on that mold, from any request: the five newest, how many in all, how many had a defect, and the total parts. One that's going counts as a run. It also warns of the latest with a defect, however old.
+- A run that has ended and made parts can be recorded as a trial, with its setting and result. That acts like any trial recorded at that moment, so a bad one flags even an approval that was given again after the run.
