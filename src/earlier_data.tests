@@ -33,7 +33,7 @@ fn play_on_earlier_data(scene: fn(Plant)) {
 }
 
 // A scene can't check a password that the real server hashed, so they set theirs again.
-fn back(name: Str) -> TestClient {
+pub fn back(name: Str) -> TestClient {
   since = checkpoint()
   anonymous().send(Server.reset.send_link("{name}@example.com"))
   anonymous().send(Server.reset.set_password(mailed_code(name, since), "a-password"))
