@@ -7,6 +7,7 @@ import ./decisions { choose, look_at }
 import ./main { play }
 import ./people { invited }
 import ./requests { Plant, open_plant }
+import ./runs { end_run, start_run }
 import ./trials { add_trial, add_triangle }
 import ./withdrawals { withdraw_trial }
 import ./reset
@@ -27,6 +28,7 @@ test "each route keeps users apart" with scenarios {
     :shared("/_calls/requests/ask"),
     :shared("/_calls/requests/one"),
     :shared("/_calls/requests/on_chart"),
+    :shared("/_calls/runs/*"),
   ])
 }
 
@@ -108,6 +110,7 @@ fn set_up_users(name: Str) -> Customer {
   mold_id = add_triangle(engineer, name)
   request_id = technician.send(Server.requests.ask(mold_id, Setting(220, 80), ""))
   choose(lead, request_id, :approve)
+  end_run(technician, start_run(technician, request_id), :good, 100, 0)
   choose(lead, request_id, :revoke)
   Customer {
     people: [engineer, copy lead, copy technician],

@@ -10,6 +10,7 @@ import ./model { Act, Day, Model, Person }
 import ./requests { open_plant }
 import ./staffed { Staffed, records_of }
 import ./withdrawals { approved }
+import ./runs
 import ./trials
 
 // Makes the calls together, each after its own pause of up to 3 ms.
@@ -100,6 +101,18 @@ test "a setting that's asked for from three screens at once gets one request" (p
     replies = race(pauses, _ => plant.tom.post_call(asking))
     expect replies.count(reply => reply.status() == 200) == 1
     expect replies.count(reply => reply.contains("You've already asked for that, in R1.")) == 2
+  })
+}
+
+test "of two runs that are started on a mold at once, just one starts" (pauses: [u8; 2])
+    with scenarios {
+  play(() => {
+    plant = open_plant()
+    ids = [approved(plant, Setting(202, 61)), approved(plant, Setting(238, 61))]
+    people = [copy plant.tom, copy plant.lee]
+    replies = race(pauses, i => people[i].post_call(Server.runs.start(ids[i])))
+    expect replies.count(reply => reply.status() == 200) == 1
+    expect replies.count(reply => reply.contains("Run 1 is still going")) == 1
   })
 }
 

@@ -10,6 +10,7 @@ import ./people
 import ./request_log
 import ./requests
 import ./reset
+import ./runs
 import ./state { database }
 import ./trials
 import ./withdrawals
@@ -32,6 +33,7 @@ pub fn add(edit router: backend.Router) {
   request_log.add_routes(edit router)
   requests.add_routes(edit router)
   reset.add_routes(edit router)
+  runs.add_routes(edit router)
   trials.add_routes(edit router)
   withdrawals.add_routes(edit router)
   backend.add_sign_out(edit router, database)

@@ -6,12 +6,14 @@ import server/members
 import server/saved_state
 import server/store
 import ../share/request { Request }
+import ../share/run { Run }
 import ../share/signature { Note, Signature }
 import ../share/trial { Trial }
 import ./flag_rules
 import ./mold_rules
 import ./request_rules
 import ./roles { Role }
+import ./run_rules
 
 // A form shows the message that follows each `where`.
 pub type UserName = Text
@@ -56,16 +58,27 @@ pub RequestIndexes is store.Indexes<Int, Request> {
   }
 }
 
+// `going` is by the mold's id.
+pub data RunIndexes { going: store.Index<Int> }
+
+pub RunIndexes is store.Indexes<Int, Run> {
+  fn add_keys(edit self, _id: Int, run: Run) {
+    if run.ended is none { @going.add(run.mold_id) }
+  }
+}
+
 pub type Molds = store.Table<Int, Mold, store.InMemory, MoldIndexes>
 pub type Requests = store.Table<Int, Request, store.InMemory, RequestIndexes>
+pub type Runs = store.Table<Int, Run, store.InMemory, RunIndexes>
 
 pub type State {
   // By user id. Show these to others, and not email addresses.
   pub names: store.Table<Text, UserName> = store.Table(),
 
-  // Molds and requests are numbered from 1, and never removed.
+  // Molds, requests and runs are numbered from 1, and never removed.
   pub molds: Molds = store.Table(),
   pub requests: Requests = store.Table(),
+  pub runs: Runs = store.Table(),
 }
 
 pub State is store.Tables
@@ -76,6 +89,10 @@ pub fn State.mold(self, id: Int) -> Mold {
 
 pub fn State.request(self, id: Int) -> Request {
   @requests.get(id) else fail calls.not_found("There's no such request.")
+}
+
+pub fn State.run(self, id: Int) -> Run {
+  @runs.get(id) else fail calls.not_found("There's no such run.")
 }
 
 // Signs something in the caller's name.
@@ -105,7 +122,7 @@ pub State is saved_state.Stored {
   // This runs after every change, whichever mutation, job or sign-up made it. If a rule is broken,
   // nothing is saved. state.tests breaks each one on purpose.
   fn rules(before: State, after: State, edit tx: saved_state.Tx) {
-    State { names, molds, requests } = after
+    State { names, molds, requests, runs } = after
 
     only_own_name = names.all_changes(before.names, (member_id, _, _) => member_id == tx.user_id)
     kept_own_name = tx.keeps_rule(
@@ -120,6 +137,8 @@ pub State is saved_state.Stored {
     request_rules.check_backlog(before.requests, requests, edit tx)
     request_rules.check_deciders(before.requests, requests, molds, edit tx)
     request_rules.check_bases(before.requests, requests, molds, edit tx)
+    run_rules.check_history(before.runs, runs, edit tx)
+    run_rules.check_starts(before.runs, runs, requests, edit tx)
     flag_rules.check_causes(before, after, edit tx)
     flag_rules.check_bad_trials(before, after, edit tx)
     flag_rules.check_revocations(before, after, edit tx)

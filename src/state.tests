@@ -2,6 +2,7 @@
 // would notice if a rule were weakened or removed.
 
 import ../share/request { Cause, Status, Step }
+import ../share/run { Parts, Report }
 import ../share/setting { Setting }
 import ../share/trial { signed, tried, withdrawn }
 
@@ -301,4 +302,63 @@ test "a revocation flags just the approvals of its own setting, and names itself
     .contains("only flagged for")
   expect rule_against_steps([(inside, :declined), (approved, :flagged(:revocation(inside)))])
     .contains("only flagged for")
+}
+
+// ## Runs
+
+fn run_by(user_id: Str, request_id: Int = approved) -> Run {
+  Run { request_id, mold_id: 1, setting: Setting(220, 60), started: signed(user_id) }
+}
+
+// Tom's run, once it has been ended.
+fn ended_by(user_id: Str, parts: Parts?) -> Run {
+  Run { ..run_by("tom"), ended: Report { parts, signature: signed(user_id) } }
+}
+
+// Like `broken_rule`, for Eva's edit to a plant that has one run.
+fn rule_after_run(first: Run, make_edit: fn(edit State)) -> Text {
+  var before = plant(), tx = saved_state.fake_tx("eva", Moment.epoch(), Role.engineer.rank())
+  before.runs.insert(1, first)
+  var after = copy before
+  make_edit(edit after)
+  saved_state.run_rules(before, after, edit tx)
+  tx.broken_rule.map(rule => "{rule.text()}") else ""
+}
+
+fn rule_against_run(first: Run, id: Int, run: Run) -> Text {
+  rule_after_run(first, db => db.runs.put(id, run))
+}
+
+test "a run is signed, ends once, and is never edited or deleted" {
+  (going, ended) = (run_by("tom"), ended_by("tom", none))
+  expect rule_against_run(going, 1, ended_by("eva", none)) == ""
+  expect rule_after_run(ended, db => db.runs.remove(1)).contains("never edited or deleted")
+
+  for (first, id, forged) in [
+    (going, 1, ended),
+    (going, 1, Run { ..ended_by("eva", none), setting: Setting(221, 60) }),
+    (ended, 1, ended_by("eva", none)),
+    (ended, 1, going),
+    (ended, 2, going),
+  ] {
+    expect rule_against_run(first, id, forged).contains("a run is signed")
+  }
+}
+
+test "a run's counts bear out its result" {
+  parts = each(
+    Parts { outcome: :good, good: 0, scrapped: 1 },
+    Parts { outcome: :flash, good: 1, scrapped: 0 },
+  )
+
+  expect rule_against_run(run_by("tom"), 1, ended_by("eva", parts)).contains("bear out")
+}
+
+test "a run starts only on an approval that stands, and only on a mold that has none going" {
+  ended = ended_by("tom", none)
+  expect rule_against_run(ended, 2, run_by("eva")) == ""
+  expect rule_against_run(run_by("tom"), 2, run_by("eva")).contains("two runs going")
+  for id in [inside, flagged_before, revoked, approved_outside, 9] {
+    expect rule_against_run(ended, 2, run_by("eva", id)).contains("an approval that stands")
+  }
 }
