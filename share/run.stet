@@ -22,3 +22,5 @@ pub data Run {
 }
 
 pub fn run_name(id: Int) -> Text { "Run {id}" }
+
+pub fn Run.has_defect(self) -> Bool { @ended?.parts is some(parts) and parts.outcome is not :good }

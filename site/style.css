@@ -52,9 +52,9 @@ figcaption { font-size: .875em }
 .history li::before { content: ""; position: absolute; left: -6px; top: .35rem; width: 10px; height: 10px; border-radius: 50%; background: var(--input) }
 .history p { margin: 0 }
 .history blockquote { margin: .25rem 0; padding: .4rem .6rem; border: 0; border-radius: var(--radius); background: var(--muted); color: inherit; white-space: pre-line }
-.rejections { padding: .75rem; border-radius: var(--radius); background: var(--destructive-soft) }
-.rejections h2 { color: var(--destructive) }
-.rejections blockquote { background: var(--background) }
+:is(.rejections, .defect) { padding: .75rem; border-radius: var(--radius); background: var(--destructive-soft) }
+:is(.rejections, .defect) h2 { color: var(--destructive) }
+:is(.rejections, .defect) blockquote { background: var(--background) }
 .tight { --gap: .5rem }
 .tight:empty { position: absolute }
 

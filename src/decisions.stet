@@ -6,6 +6,7 @@ import ../share/request { Choice, Request, Status, Step, basis_for }
 import ../share/signature { Note }
 import ../share/trial { Placement, Trial, bad_neighbor, good_settings, place }
 import ./access
+import ./defects { is_defect_of }
 import ./flag_rules
 import ./flags { has_gained }
 import ./rejections { is_rejected_twin }
@@ -20,6 +21,7 @@ pub data Situation {
   placement: Placement,
   bad_neighbor: Size?,
   rejection_count: Int,
+  defect_count: Int = 0,  // A screen from before there were runs sends none.
 }
 
 pub fn Situation.new(db: State, id: Int, request: Request, trials: [Trial]) -> Situation {
@@ -32,16 +34,18 @@ pub fn Situation.new(db: State, id: Int, request: Request, trials: [Trial]) -> S
     placement: place(trials, request.setting),
     bad_neighbor: bad_neighbor(trials, request.setting),
     rejection_count: rejections.count(db, id, request),
+    defect_count: defects.count(db, request),
   }
 }
 
 // Whether there's nothing against an approval, so that it needs no reason.
 pub fn Situation.is_routine(self) -> Bool {
-  @placement is :inside and @bad_neighbor is none and @rejection_count == 0
+  @placement is :inside and @bad_neighbor is none and @rejection_count == 0 and @defect_count == 0
 }
 
 // Whether a screen that showed this is still right about the request's history, where it lies, the
-// warning about a bad trial, and how often its setting has been declined or revoked.
+// warning about a bad trial, and how often its setting has been declined or revoked, or has run
+// with a defect.
 spec fn is_current(shown: Situation, db: State, request: Request, trials: [Trial]) -> Bool {
   require db.requests.row(shown.id) == request
 
@@ -49,6 +53,7 @@ spec fn is_current(shown: Situation, db: State, request: Request, trials: [Trial
     and shown.placement == place(trials, request.setting)
     and shown.bad_neighbor == bad_neighbor(trials, request.setting)
     and shown.rejection_count == rejections.count(db, shown.id, request)
+    and shown.defect_count == defects.count(db, request)
 }
 
 // All that NOTES.md asks of a decision.
@@ -68,6 +73,7 @@ spec fn is_acceptable(db: State, tx: Tx, shown: Situation, choice: Choice, note:
     and is_inside
     and bad_neighbor(mold.trials, request.setting) is none
     and not any other: Int { is_rejected_twin(db, other, shown.id) }
+    and not any run: Int { is_defect_of(db, run, request) }
 
   tx.role >= least.rank()
     and tx.user_id != request.asked.user_id
@@ -162,7 +168,7 @@ spec fn is_approved_twin(db: State, other: Int, id: Int) -> Bool {
     and twin.status() is :approved(_)
 }
 
-const has_changed = "This request, its mold's trials or the decisions on its setting have changed. Look again before you decide."
+const has_changed = "This request, its mold's trials, or its setting's decisions or runs have changed. Look again before you decide."
 
 fn too_late(request: Request) -> Text {
   step = request.history.last() else return "This request hasn't been approved."

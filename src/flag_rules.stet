@@ -33,6 +33,12 @@ fn is_true_cause(cause: Cause, approval: Request, before: State, after: State) -
       is_revocation(before.requests.get(id), other)
         and (other.mold_id, other.setting) == (approval.mold_id, approval.setting)
     }
+    :defect(id) => {
+      run = after.runs.get(id) else return false
+      run.has_defect()
+        and before.runs.get(id)?.ended is none
+        and (run.mold_id, run.setting) == (approval.mold_id, approval.setting)
+    }
   }
 }
 
@@ -70,6 +76,16 @@ pub fn check_revocations(before: State, after: State, edit tx: Tx) {
   })
 
   kept_heeded = tx.keeps_rule("a revocation leaves no approval of that setting", are_heeded)
+  proved require kept_heeded
+}
+
+pub fn check_defects(before: State, after: State, edit tx: Tx) {
+  are_heeded = after.runs.all_changes(before.runs, (_, _, new_run) => {
+    run = new_run else return true
+    not run.has_defect() or not is_approved(after, run.mold_id, run.setting)
+  })
+
+  kept_heeded = tx.keeps_rule("a run's defect leaves no approval of that setting", are_heeded)
   proved require kept_heeded
 }
 

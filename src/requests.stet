@@ -8,6 +8,7 @@ import ../share/signature { Note, Signature }
 import ../share/trial { Trial }
 import ./access
 import ./decisions { Situation }
+import ./defects { Defect }
 import ./molds { Details }
 import ./rejections { Rejection }
 import ./request_rules { most_waiting }
@@ -53,6 +54,7 @@ pub data RequestPage {
   trials: List<Trial>,
   situation: Situation,
   rejections: List<Rejection>,
+  latest_defect: Defect?,
   is_routine: Bool,
   may_cancel: Bool,
 
@@ -87,6 +89,7 @@ export query one(user: User, db: State, id: Int) -> RequestPage {
     trials: mold.trials,
     situation,
     rejections: rejections.shown(db, id, request),
+    latest_defect: defects.latest(db, request),
     is_routine: situation.is_routine(),
     may_cancel: access.cancel_refusal(user.id, request) is none,
     choices: Choice.all.filter(choice => refusal is none and request.allows(choice)),

@@ -1,9 +1,10 @@
 // Starting and ending production runs. Anyone who's signed in may do either.
 import calls
 import server/backend { Tx, User }
-import ../share/request { Request, request_name }
+import ../share/request { Request, Step, request_name }
 import ../share/run { Parts, Report, Run, run_name }
 import ../share/signature { Note }
+import ./flags { has_gained }
 import ./state { State }
 
 // The id of the run that a mold has going.
@@ -69,6 +70,15 @@ export mutation end(_user: User, edit db: State, edit tx: Tx, id: Int, parts: Pa
     db.runs.row(id) == Run { ..before, ended: Report { parts, signature: (old db).sign(tx, note) } }
   }
 
+  // A defect gives each approval of that setting a flag which names the run. No other request is
+  // touched.
+  claim if succeeds and parts is some(made) and made.outcome is not :good {
+    flag = Step { status: :flagged(:defect(id)), signature: (old db).sign(tx, note) }
+    every other: Int { has_gained(db, old db, other, flag, approves_run(old db, other, id)) }
+  } else {
+    identical(db.requests, old db.requests)
+  }
+
   claim db.runs.differs_only_at(old db.runs, id) and identical(db.molds, old db.molds)
 
   run = db.run(id)
@@ -79,6 +89,18 @@ export mutation end(_user: User, edit db: State, edit tx: Tx, id: Int, parts: Pa
   if parts is some(made) { check_counts(made) }
   signature = db.sign(tx, note)
   db.runs.put(id, Run { ..run, ended: Report { parts, signature } })
+  if parts is some(made) and made.outcome is not :good {
+    approvals = flags.approvals_where(db, run.mold_id, it => it.setting == run.setting)
+    flags.add_to_each(edit db, approvals, Step { status: :flagged(:defect(id)), signature })
+  }
+}
+
+// Whether this request is a standing approval of the run's setting, on its mold.
+spec fn approves_run(db: State, request_id: Int, run_id: Int) -> Bool {
+  db.requests.row(request_id) is some(request)
+    and db.runs.row(run_id) is some(run)
+    and (request.mold_id, request.setting) == (run.mold_id, run.setting)
+    and request.status() is :approved(_)
 }
 
 // All that NOTES.md asks of a run's counts.

@@ -58,12 +58,14 @@ pub RequestIndexes is store.Indexes<Int, Request> {
   }
 }
 
-// `going` is by the mold's id.
-pub data RunIndexes { going: store.Index<Int> }
+// `going` is by the mold's id, and `defective` by its request's `setting_key`.
+pub data RunIndexes { going: store.Index<Int>, defective: store.Index<(Int, Int, Int)> }
 
 pub RunIndexes is store.Indexes<Int, Run> {
   fn add_keys(edit self, _id: Int, run: Run) {
+    at_setting = (run.mold_id, run.setting.temperature, run.setting.pressure)
     if run.ended is none { @going.add(run.mold_id) }
+    if run.has_defect() { @defective.add(at_setting) }
   }
 }
 
@@ -142,6 +144,7 @@ pub State is saved_state.Stored {
     flag_rules.check_causes(before, after, edit tx)
     flag_rules.check_bad_trials(before, after, edit tx)
     flag_rules.check_revocations(before, after, edit tx)
+    flag_rules.check_defects(before, after, edit tx)
 
     // The invariant below tests the rows that changed. This says the same of all the rows.
     if not tx.skips_proof {

@@ -362,3 +362,32 @@ test "a run starts only on an approval that stands, and only on a mold that has 
     expect rule_against_run(ended, 2, run_by("eva", id)).contains("an approval that stands")
   }
 }
+
+test "a defect flags just the approvals of its own setting, and names its run" {
+  (flash, flag) = (Parts { outcome: :flash, good: 1, scrapped: 1 }, Status.flagged(:defect(1)))
+  cases: [(Parts, List<Int>, Str)] = [
+    (flash, [approved], ""),
+    (flash, [], "a run's defect leaves no approval of that setting"),
+    (flash, [approved, approved_outside], wrong_cause),
+    (Parts { ..flash, outcome: :good }, [approved], wrong_cause),
+  ]
+
+  for (parts, ids, expected) in cases {
+    broken = rule_after_run(run_by("tom"), db => {
+      db.runs.put(1, ended_by("eva", parts))
+      for id in ids { add_step(edit db, id, flag) }
+    })
+
+    expect broken == expected
+  }
+
+  // An earlier defect isn't a cause.
+  expect rule_after_run(ended_by("tom", flash), db => add_step(edit db, approved, flag))
+    == wrong_cause
+}
+
+const wrong_cause = "an approval is only flagged for the cause that's named"
+
+fn add_step(edit db: State, id: Int, status: Status) {
+  db.requests.put(id, with_step(db.requests.get(id) else panic("the plant has it"), status, "eva"))
+}

@@ -1,9 +1,12 @@
 // What has happened to a request, and to others for its setting.
 import locale
 import ../../share/request { Status, Step, request_name }
+import ../../share/run { run_name }
 import ../../share/signature { Signature }
 import ../../share/trial { trial_name }
+import ../../src/defects { Defect }
 import ../../src/rejections { Rejection }
+import ./words
 
 // The oldest comes first.
 pub view History(asked: Signature, steps: List<Step>) {
@@ -37,6 +40,18 @@ pub view Rejections(listed: List<Rejection>, total: Int) {
   </div>
 }
 
+pub view LatestDefect(defect: Defect) {
+  <div class="defect stack tight">
+    <h2>"This setting has run with a defect"</h2>
+    <ol class="history">
+      <Entry
+        what="ended {run_name(defect.run_id)}. {words.result_and_counts(defect.parts)}"
+        signature={defect.reported}
+      />
+    </ol>
+  </div>
+}
+
 // `request_id` is given if the step is another request's.
 view Entry(what: Str, signature: Signature, request_id: Int? = none) {
   <li>
@@ -60,6 +75,7 @@ fn describe(status: Status) -> Text {
     :flagged(:bad_trial(trial)) =>
       "recorded bad parts in {trial_name(trial)}, which flagged the approval"
     :flagged(:revocation(id)) => "revoked {request_name(id)}, which flagged this approval"
+    :flagged(:defect(id)) => "ended {run_name(id)} with a defect, which flagged the approval"
     :declined => "declined it"
     :revoked => "revoked its approval"
     :canceled => "canceled it"

@@ -1,12 +1,13 @@
 // One request, on its mold's chart.
 import widgets/dialog
 import ../../share/request { Cause, request_name }
+import ../../share/run { run_name }
 import ../../share/trial { trial_name }
 import ../../src/requests
 import ./chart { Chart, Key, Legend, charted_settings }
 import ./decision_form { DecisionForm }
 import ./frame { Frame }
-import ./history { History, Rejections }
+import ./history { History, LatestDefect, Rejections }
 import ./layout { Shell, StageBadge }
 import ./pins { Focus, Pin }
 import ./verdict { Verdict }
@@ -41,6 +42,7 @@ view RequestScreen(id: Int) at "/requests/{id}" in Shell {
     <div class="stack">
       <div class="card stack">
         <Verdict trials={@page.trials} setting={@setting}/>
+        if @page.latest_defect is some(defect) { <LatestDefect defect={defect}/> }
         if not @page.rejections.is_empty() {
           <Rejections listed={@page.rejections} total={@page.situation.rejection_count}/>
         }
@@ -67,6 +69,7 @@ fn explain(cause: Cause) -> Text {
     :bad_trial(trial) =>
       "After it was approved, {trial_name(trial)} made bad parts, and no good trial was nearer."
     :revocation(id) => "{request_name(id)}, an approval of the same setting, has been revoked."
+    :defect(id) => "{run_name(id)}, at this setting, ended with a defect."
   }
 }
 

@@ -1,4 +1,5 @@
 // What the screens call things.
+import ../../share/run { Parts }
 import ../../share/setting { Setting }
 import ../../src/molds { Details }
 import ../../src/roles { Role }
@@ -19,6 +20,14 @@ pub fn part_and_resin(of: Details) -> Text { dotted([of.part, of.resin]) }
 
 pub fn approvals(count: Int) -> Text {
   if count == 0 { "no approvals" } else { count.with_noun("approval", "approvals") }
+}
+
+pub fn counts(good: Int, scrapped: Int) -> Text {
+  "{good.with_commas()} good, {scrapped.with_commas()} scrapped"
+}
+
+pub fn result_and_counts(of: Parts) -> Text {
+  "{of.outcome.label}: {counts(of.good, of.scrapped)}"
 }
 
 // How `to` differs from `from`, as in "5 °C hotter and 3 MPa lower".
