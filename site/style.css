@@ -46,6 +46,18 @@ figcaption { font-size: .875em }
 .verdict.outside { background: var(--warning-soft); color: var(--warning) }
 .verdict.caution { background: var(--destructive-soft); color: var(--destructive) }
 
+.run-status { display: flex; flex-wrap: wrap; align-items: center; justify-content: space-between; gap: .5rem 1rem; padding: .75rem 1rem; border-radius: var(--radius); background: var(--secondary); overflow-wrap: anywhere }
+.run-status p { max-width: none; margin: 0 }
+.run-status .headline { display: flex; flex-wrap: wrap; gap: 0 .625rem; font-size: 1.125em; font-weight: 600 }
+.run-status strong { display: inline-flex; align-items: center; gap: .375rem; color: var(--muted-foreground) }
+.run-status.running { background: var(--success-soft) }
+.run-status.running strong { color: var(--success) }
+.run-status.stop { background: var(--destructive-soft); box-shadow: inset 0 0 0 2px var(--destructive) }
+.run-status.stop strong { color: var(--destructive) }
+.mold-card .run-status { margin-top: .25rem; padding: .5rem .625rem; font-size: .875em }
+.stops .run-status { justify-content: start }
+.stops a { order: -1; font-size: 1.25rem; font-weight: 700 }
+
 .history { margin: 0; padding: 0; list-style: none }
 .history li { position: relative; margin: 0 0 0 .25rem; padding: 0 0 1rem 1rem; border-left: 2px solid var(--border); overflow-wrap: anywhere }
 .history li:last-child { padding-bottom: 0; border-color: transparent }

@@ -7,6 +7,7 @@ import ../share/trial { good_settings, place }
 import ./access
 import ./molds { MoldCard }
 import ./requests { Summary }
+import ./run_log { RunSummary }
 import ./state { State }
 
 // An open request, with what it takes to sketch it. `nearest` is the nearest good trial's setting,
@@ -41,6 +42,13 @@ export query count_to_decide(user: User, db: State) -> Int {
 fn open_tickets(db: State, user: User) -> List<Ticket> {
   ids = db.requests.all_by(it => it.open).keys().sorted()
   ids.map(id => Ticket(db, user, id, db.request(id)))
+}
+
+// The runs that are going on an approval which no longer stands. The oldest comes first.
+export query runs_to_stop(_user: User, db: State) -> List<RunSummary> {
+  ids = db.runs.all_by(it => it.going).keys().sorted()
+  going = ids.map(id => RunSummary(db, id, db.mold(db.run(id).mold_id)))
+  going.filter(run => run.progress is not :running)
 }
 
 // The user's own newest requests, whatever has become of them.

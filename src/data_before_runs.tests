@@ -3,11 +3,14 @@
 // - M-1: R1 stands approved at (202, 61). T4's burn marks flagged R2, revoking R4 flagged R3, and
 //   R6 waits.
 // - M-2: withdrawing T3 flagged R5.
+import test_tabs
 import server/scenarios
 import ./decisions { statuses }
 import ./earlier_data { back }
 import ./main { play_with_files }
 import ./requests { Plant }
+import ./run_status { shown_status }
+import ./runs { start_run }
 import ./withdrawals { stages_of }
 
 const first_file: [u8] = embed "data_before_runs/state.0"
@@ -32,5 +35,14 @@ test "data from before runs opens with the same statuses and causes" with scenar
     expect statuses(plant.tom, 2).last() == :flagged(:bad_trial(3))
     expect statuses(plant.tom, 3).last() == :flagged(:revocation(4))
     expect statuses(plant.tom, 5).last() == :flagged(:withdrawal(2))
+  })
+}
+
+test "data from before runs has none, and its approval can be started" with scenarios, test_tabs {
+  play_on_data_before_runs(plant => {
+    expect shown_status(plant.tom.open_tab("/molds")) == ["Not running", "Not running"]
+    expect start_run(plant.tom, 1) == 1
+    expect shown_status(plant.tom.open_tab("/molds"))
+      == ["Running", "202 °C, 61 MPa", "Not running"]
   })
 }

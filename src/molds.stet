@@ -6,6 +6,7 @@ import ../share/outline
 import ../share/setting { Setting }
 import ../share/trial { Trial, good_settings }
 import ./access
+import ./run_log { RunSummary, is_what_runs }
 import ./state { Label, Mold, MoldName, State }
 
 pub data Details { name: MoldName, part: Label, resin: Label }
@@ -20,9 +21,12 @@ pub data MoldCard {
   corners: List<Setting>,
   good_trials: Int,
   open_requests: Int,
+  run: RunSummary?,
 }
 
 pub fn MoldCard.new(db: State, id: Int, mold: Mold) -> MoldCard {
+  claim is_what_runs(result.run, db, id)
+
   good = good_settings(mold.trials)
   MoldCard {
     id,
@@ -30,6 +34,7 @@ pub fn MoldCard.new(db: State, id: Int, mold: Mold) -> MoldCard {
     corners: outline.corners(good),
     good_trials: good.size,
     open_requests: db.requests.count_by(it => it.open, id),
+    run: run_log.going(db, id, mold),
   }
 }
 
@@ -37,11 +42,13 @@ export query list(_user: User, db: State) -> List<MoldCard> {
   db.molds.all().map(row => MoldCard(db, row.key(), row.value()))
 }
 
-pub data MoldPage { key id: Int, details: Details, trials: List<Trial> }
+pub data MoldPage { key id: Int, details: Details, trials: List<Trial>, run: RunSummary? }
 
 export query one(_user: User, db: State, id: Int) -> MoldPage {
+  claim if succeeds { is_what_runs(result.run, db, id) }
+
   mold = db.mold(id)
-  MoldPage { id, details: Details.of(mold), trials: mold.trials }
+  MoldPage { id, details: Details.of(mold), trials: mold.trials, run: run_log.going(db, id, mold) }
 }
 
 // Returns the new mold's id.

@@ -1,4 +1,4 @@
-// The first screen: every open request, in a lane for what it needs.
+// The first screen: any run that has to stop, and every open request, in a lane for what it needs.
 import icons { Icon }
 import widgets/relative_time { RelativeTime }
 import ../../share/request { Stage, request_name }
@@ -9,10 +9,12 @@ import ./layout { Shell }
 import ./mold_cards { MoldCards }
 import ./pins { Pin }
 import ./request_list { RequestList }
+import ./run_status { RunStatus }
 import ./words
 
 view BoardScreen() at "/" in Shell {
   live tickets = await Server.board.tickets()
+  live to_stop = await Server.board.runs_to_stop()
   live mine = await Server.board.my_requests()
   live in_use = await Server.board.molds_in_use()
 
@@ -21,6 +23,13 @@ view BoardScreen() at "/" in Shell {
     <hgroup><h1>"Board"</h1><p>{headline(@tickets)}</p></hgroup>
     <a class="button primary" href="/molds"><Icon name={icons.plus}/>"Request a setting"</a>
   </header>
+  if not @to_stop.is_empty() {
+    <div class="stops stack tight" role="alert" aria-label="Runs to stop">
+      for run in @to_stop {
+        <RunStatus going={run}><a href="/molds/{run.mold_id}">{run.mold_name}</a></RunStatus>
+      }
+    </div>
+  }
   <div class="lanes">
     <Lane stage={:flagged} tickets={@tickets} empty="No approval is flagged."/>
     <Lane stage={:for_engineer} tickets={@tickets} empty="Nothing is waiting outside an outline."/>

@@ -2,6 +2,7 @@
 import ../../src/molds { MoldCard }
 import ./chart { NoOutline, Thumbnail }
 import ./frame { Frame }
+import ./run_status { RunStatus }
 import ./words
 
 pub view MoldCards(shown: List<MoldCard>) {
@@ -23,5 +24,6 @@ view Card(mold: MoldCard) {
         <span class="badge primary">"{mold.open_requests} open"</span>
       }
     </p>
+    <RunStatus going={mold.run}/>
   </a>
 }

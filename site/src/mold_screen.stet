@@ -8,6 +8,7 @@ import ./layout { Shell }
 import ./mold_chart { MoldChart }
 import ./mold_forms { EditMold }
 import ./request_list { RequestList }
+import ./run_status { RunStatus }
 import ./setting_forms { Entry, RequestForm, TrialForm }
 import ./trials_table { TrialsTable }
 import ./withdraw_dialog { WithdrawDialog }
@@ -28,6 +29,7 @@ view MoldScreen(id: Int) at "/molds/{id}" in Shell {
       <button on.click={@is_editing = true}><Icon name={icons.pencil}/>"Edit"</button>
     }
   </header>
+  <RunStatus going={@mold.run}/>
   <div class="workbench">
     <MoldChart mold={@mold} charted={@charted} entry={edit @entry}/>
     <div class="card stack">

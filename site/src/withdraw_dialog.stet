@@ -3,6 +3,7 @@ import widgets/dialog
 import widgets/toasts
 import ../../share/outline
 import ../../share/request { request_name }
+import ../../share/run { run_name }
 import ../../share/trial { good_settings, trial_name }
 import ../../src/molds { MoldPage }
 import ../../src/requests { Summary }
@@ -33,7 +34,14 @@ pub view WithdrawDialog(mold: MoldPage, position: Size, on.close) {
       if @trial.counts() {
         <Preview mold={mold} position={position} flagged={@dependents else []}/>
       }
-      if @dependents is some(dependents) { <Consequences flagged={dependents}/> }
+      if @dependents is some(dependents) {
+        if mold.run is some(run) and dependents.any(request => request.id == run.request_id) {
+          <div class="consequences">
+            <strong>"This will stop {run_name(run.id)}, at {run.setting.text()}"</strong>
+          </div>
+        }
+        <Consequences flagged={dependents}/>
+      }
       <div>
         <label>"Reason" <textarea name="reason" rows="2" required autofocus></textarea></label>
       </div>

@@ -1,8 +1,11 @@
 // What the screens call things.
-import ../../share/run { Parts }
+import ../../share/request { Cause, request_name }
+import ../../share/run { Parts, run_name }
 import ../../share/setting { Setting }
+import ../../share/trial { trial_name }
 import ../../src/molds { Details }
 import ../../src/roles { Role }
+import ../../src/run_log { Progress }
 
 pub table role(of: Role) -> Str {
   :technician => "Technician"
@@ -20,6 +23,25 @@ pub fn part_and_resin(of: Details) -> Text { dotted([of.part, of.resin]) }
 
 pub fn approvals(count: Int) -> Text {
   if count == 0 { "no approvals" } else { count.with_noun("approval", "approvals") }
+}
+
+pub fn cause(of: Cause) -> Text {
+  match of {
+    :withdrawal(trial) => "{trial_name(trial)} was withdrawn"
+    :bad_trial(trial) => "{trial_name(trial)} made bad parts"
+    :revocation(id) => "{request_name(id)} was revoked"
+    :defect(id) => "{run_name(id)} ended with a defect"
+  }
+}
+
+pub const no_parts = "No parts made"
+
+pub fn progress(of: Progress) -> Text {
+  match of {
+    :running => "Running"
+    :flagged(_, _) | :revoked(_) => "Stop"
+    :ended(report) => if report.parts is some(parts) { parts.outcome.label } else { no_parts }
+  }
 }
 
 pub fn counts(good: Int, scrapped: Int) -> Text {

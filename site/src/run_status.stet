@@ -1,0 +1,46 @@
+// Says whether a mold is running, or has to stop.
+import icons { Icon }
+import locale
+import ../../share/request { request_name }
+import ../../share/run { run_name }
+import ../../src/run_log { RunSummary }
+import ./words
+
+// `going` is the run that the mold has going. `children` are links and buttons.
+pub view RunStatus(going: RunSummary?, children: view()) {
+  if going is some(run) {
+    is_running = run.progress is :running
+    <div class="run-status" class.running={is_running} class.stop={not is_running}>
+      <div>
+        <p class="headline">
+          <strong>
+            <Icon name={if is_running { icons.circle_play } else { icons.octagon_alert }}/>
+            {words.progress(run.progress)}
+          </strong>
+          <span class="unbroken">{run.setting.text()}</span>
+        </p>
+        if why_stop(run) is some(cause) { <p class="cause">{cause}</p> }
+        <small>
+          "{run_name(run.id)}, started by {run.started.name} on {locale.date_time(run.started.at)}"
+        </small>
+      </div>
+      children()
+    </div>
+  } else {
+    <div class="run-status">
+      <p class="headline"><strong><Icon name={icons.circle_pause}/>"Not running"</strong></p>
+      children()
+    </div>
+  }
+}
+
+fn why_stop(run: RunSummary) -> Text? {
+  approval = request_name(run.request_id)
+  (what, note) = match run.progress {
+    :flagged(cause, flag) => ("{approval} is flagged, since {words.cause(cause)}", flag.note)
+    :revoked(revocation) => ("{revocation.name} revoked {approval}", revocation.note)
+    :running | :ended(_) => return none
+  }
+
+  if note.is_blank() { "{what}." } else { "{what}: {note}" }
+}

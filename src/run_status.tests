@@ -1,0 +1,99 @@
+// Running, Stop and Not running, wherever they're shown.
+import test_tabs { BrowserTab, css }
+import server/scenarios { becomes_true, kill, start }
+import ../share/setting { Setting }
+import ./decisions { choose }
+import ./main { play }
+import ./molds { add_mold }
+import ./requests { Plant, open_plant }
+import ./runs { end_run, start_run }
+import ./withdrawals { approved, withdraw_trial }
+
+// Its word, its setting and any cause.
+pub fn shown_status(tab: BrowserTab, within: Str = "main") -> List<Text> {
+  tab.texts(css("{within} .run-status :is(strong, .unbroken, .cause)"))
+}
+
+// The plant's one mold says this on its screen and on both of its cards. A Stop heads the board.
+fn expect_status(tab: BrowserTab, expected: List<Text>) {
+  for (address, within) in [("/molds/1", "main"), ("/molds", ".mold-card"), ("/", ".mold-card")] {
+    tab.visit(address)
+    expect shown_status(tab, within) == expected
+  }
+
+  expect shown_status(tab, "header + .stops") == if expected[0] == "Stop" { expected } else { [] }
+}
+
+test "a mold says what it's running, who started it and when" with scenarios, test_tabs {
+  set_time_limit(2m)
+  play(() => {
+    plant = open_plant()
+    (id, tab) = (approved(plant, Setting(220, 70)), plant.tom.open_tab("/"))
+    expect_status(tab, ["Not running"])
+    _ = start_run(plant.lee, id)
+    kill()
+    start([])
+    expect_status(tab, ["Running", "220 °C, 70 MPa"])
+    expect tab.has_text(css(".run-status"), "Run 1, started by lee on Mar 1, 2027")
+  })
+}
+
+test "a run says Stop for as long as its approval is flagged or revoked" with scenarios, test_tabs {
+  set_time_limit(2m)
+  play(() => {
+    plant = open_plant()
+    (id, other) = (approved(plant, Setting(230, 70)), approved(plant, Setting(200, 60)))
+    (run_id, tab) = (start_run(plant.tom, id), plant.tom.open_tab("/"))
+    _ = withdraw_trial(plant, 2)
+    expect becomes_true(15s, () => tab.count(css(".stop")) == 2)
+    expect_status(tab, [
+      "Stop",
+      "230 °C, 70 MPa",
+      "R1 is flagged, since T2 was withdrawn: The gauge was off",
+    ])
+
+    expect choose(plant.lee, id, :approve) fails e and e.kind is :forbidden
+    choose(plant.eva, id, :approve)
+    expect_status(tab, ["Running", "230 °C, 70 MPa"])
+    expect tab.has_text(css(".run-status"), "Run 1,")
+
+    // A new approval of the setting isn't the one that it runs on.
+    choose(plant.eva, id, :revoke, "Parts crack")
+    _ = approved(plant, Setting(230, 70))
+    expect_status(tab, ["Stop", "230 °C, 70 MPa", "eva revoked R1: Parts crack"])
+    expect start_run(plant.tom, other) fails e and e.message.contains("Run 1 is still going")
+
+    end_run(plant.lee, run_id, :good, 500, 0)
+    expect_status(tab, ["Not running"])
+  })
+}
+
+test "every run that has to stop heads the board, oldest first" with scenarios, test_tabs {
+  play(() => {
+    plant = open_plant()
+    for number in 2..=7 {
+      _ = approved(Plant { ..plant, mold_id: add_mold(plant.eva, "M-{number}") }, Setting(220, 70))
+    }
+
+    for id in reverse 1..=6 {
+      _ = start_run(plant.tom, id)
+      if id != 3 { choose(plant.eva, id, :revoke) }
+    }
+
+    expect plant.tom.open_tab("/").texts(css(".stops a")) == ["M-7", "M-6", "M-5", "M-3", "M-2"]
+  })
+}
+
+test "a withdrawal's preview says if it would stop a run" with scenarios, test_tabs {
+  play(() => {
+    plant = open_plant()
+    _ = (start_run(plant.tom, approved(plant, Setting(230, 60))), approved(plant, Setting(220, 90)))
+    tab = plant.eva.open_tab("/molds/1")
+    tab.click("Withdraw T3")
+    expect tab.texts(css(".consequences strong")) == ["This will flag 1 approval"]
+    tab.click("Keep it")
+    tab.click("Withdraw T2")
+    expect tab.texts(css(".consequences strong"))
+      == ["This will stop Run 1, at 230 °C, 60 MPa", "This will flag 2 approvals"]
+  })
+}
