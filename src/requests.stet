@@ -12,6 +12,8 @@ import ./defects { Defect }
 import ./molds { Details }
 import ./rejections { Rejection }
 import ./request_rules { most_waiting }
+import ./run_log { RunSummary, is_what_runs }
+import ./runs
 import ./state { Mold, State }
 
 // A request as a list or a chart shows it.
@@ -58,6 +60,10 @@ pub data RequestPage {
   is_routine: Bool,
   may_cancel: Bool,
 
+  // The run that the mold has going, from any request, and why one can't start from this one.
+  run: RunSummary?,
+  start_refusal: Text?,
+
   // What this user may decide, or else why they may not. A technician needs no telling.
   choices: List<Choice>,
   refusal: Text?,
@@ -72,6 +78,7 @@ export query one(user: User, db: State, id: Int) -> RequestPage {
       and (result.setting, result.history) == (saved.setting, saved.history)
       and result.stage == saved.stage(result.trials)
       and result.situation == Situation(db, id, saved, result.trials)
+      and is_what_runs(result.run, db, saved.mold_id)
   }
 
   request = db.request(id)
@@ -92,6 +99,8 @@ export query one(user: User, db: State, id: Int) -> RequestPage {
     latest_defect: defects.latest(db, request),
     is_routine: situation.is_routine(),
     may_cancel: access.cancel_refusal(user.id, request) is none,
+    run: run_log.going(db, request.mold_id, mold),
+    start_refusal: runs.start_refusal(db, id, request),
     choices: Choice.all.filter(choice => refusal is none and request.allows(choice)),
     refusal: if is_explained { refusal.map(reason => Text(reason)) } else { none },
   }

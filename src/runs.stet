@@ -74,7 +74,9 @@ export mutation end(_user: User, edit db: State, edit tx: Tx, id: Int, parts: Pa
   // touched.
   claim if succeeds and parts is some(made) and made.outcome is not :good {
     flag = Step { status: :flagged(:defect(id)), signature: (old db).sign(tx, note) }
-    every other: Int { has_gained(db, old db, other, flag, approves_run(old db, other, id)) }
+    every other: Int {
+      has_gained(db, old db, other, flag, approves_run(old db, other, id))
+    }
   } else {
     identical(db.requests, old db.requests)
   }

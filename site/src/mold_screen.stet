@@ -4,6 +4,8 @@ import widgets/tabs
 import ../../src/account
 import ../../src/molds { MoldPage }
 import ../../src/requests { Summary }
+import ../../src/run_log { RunSummary }
+import ./end_run_dialog { EndRunDialog }
 import ./layout { Shell }
 import ./mold_chart { MoldChart }
 import ./mold_forms { EditMold }
@@ -21,6 +23,7 @@ view MoldScreen(id: Int) at "/molds/{id}" in Shell {
   var entry = Entry {}
   var is_editing = false
   var withdrawing: Size? = none
+  var ending: RunSummary? = none
 
   <title>{@mold.details.name}</title>
   <header>
@@ -29,7 +32,13 @@ view MoldScreen(id: Int) at "/molds/{id}" in Shell {
       <button on.click={@is_editing = true}><Icon name={icons.pencil}/>"Edit"</button>
     }
   </header>
-  <RunStatus going={@mold.run}/>
+  <RunStatus going={@mold.run}>
+    if @mold.run is some(run) {
+      <button on.click={@ending = run}>"End run"</button>
+    } else {
+      <small class="muted">"To start a run, open an approved request."</small>
+    }
+  </RunStatus>
   <div class="workbench">
     <MoldChart mold={@mold} charted={@charted} entry={edit @entry}/>
     <div class="card stack">
@@ -70,6 +79,7 @@ view MoldScreen(id: Int) at "/molds/{id}" in Shell {
   if @withdrawing is some(position) {
     <WithdrawDialog mold={@mold} position={position} on.close={@withdrawing = none}/>
   }
+  if @ending is some(run) { <EndRunDialog run={run} on.close={@ending = none}/> }
   if @is_editing {
     <EditMold id={id} details={@mold.details} on.close={@is_editing = false}/>
   }

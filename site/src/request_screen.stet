@@ -1,15 +1,20 @@
 // One request, on its mold's chart.
+import icons { Icon }
 import widgets/dialog
 import ../../share/request { Cause, request_name }
 import ../../share/run { run_name }
 import ../../share/trial { trial_name }
 import ../../src/requests
+import ../../src/run_log { RunSummary }
+import ../../src/runs
 import ./chart { Chart, Key, Legend, charted_settings }
 import ./decision_form { DecisionForm }
+import ./end_run_dialog { EndRunDialog }
 import ./frame { Frame }
 import ./history { History, LatestDefect, Rejections }
 import ./layout { Shell, StageBadge }
 import ./pins { Focus, Pin }
+import ./run_status { RunStatus }
 import ./verdict { Verdict }
 import ./words
 
@@ -17,6 +22,7 @@ view RequestScreen(id: Int) at "/requests/{id}" in Shell {
   live page = await Server.requests.one(id)
   live setting = @page.setting
   live frame = Frame.around(charted_settings(@page.trials) + [@setting])
+  var ending: RunSummary? = none
 
   <title>"{request_name(id)} for {@page.mold.name}"</title>
   <header>
@@ -31,6 +37,11 @@ view RequestScreen(id: Int) at "/requests/{id}" in Shell {
   </header>
   if @page.history.last()?.status is some(:flagged(cause)) {
     <p class="alert danger">"Don't run this setting. {explain(cause)}"</p>
+  }
+  if @page.run is some(run) and run.request_id == id {
+    <RunStatus going={run}><button on.click={@ending = run}>"End run"</button></RunStatus>
+  } else if @page.stage is :approved {
+    <StartRun id={id} mold_id={@page.mold_id} refusal={@page.start_refusal}/>
   }
   <div class="workbench">
     <figure class="card">
@@ -61,6 +72,19 @@ view RequestScreen(id: Int) at "/requests/{id}" in Shell {
       </div>
     </div>
   </div>
+  if @ending is some(run) { <EndRunDialog run={run} on.close={@ending = none}/> }
+}
+
+view StartRun(id: Int, mold_id: Int, refusal: Text?) {
+  if refusal is some(reason) {
+    <div class="run-status"><p>{reason}</p><a href="/molds/{mold_id}">"Go to the mold"</a></div>
+  } else {
+    <RunStatus going={none}>
+      <button class="primary" on.click={_ = await Server.runs.start(id)}>
+        <Icon name={icons.play}/>"Start a run"
+      </button>
+    </RunStatus>
+  }
 }
 
 fn explain(cause: Cause) -> Text {
