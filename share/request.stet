@@ -53,7 +53,11 @@ pub fn Basis.holds(self, trials: [Trial], setting: Setting) -> Bool {
 }
 
 // What raised a flag.
-pub type Cause = withdrawal(trial: Size) | bad_trial(trial: Size) | revocation(request: Int) | defect(run: Int)
+pub type Cause =
+  | withdrawal(trial: Size)
+  | bad_trial(trial: Size)
+  | revocation(request: Int)
+  | defect(run: Int)
 
 pub type Status = waiting | approved(Basis) | flagged(Cause) | declined | revoked | canceled
 

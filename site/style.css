@@ -55,6 +55,9 @@ figcaption { font-size: .875em }
 .run-status.stop { background: var(--destructive-soft); box-shadow: inset 0 0 0 2px var(--destructive) }
 .run-status.stop strong { color: var(--destructive) }
 .mold-card .run-status { margin-top: .25rem; padding: .5rem .625rem; font-size: .875em }
+.setting-runs li > div { overflow-wrap: anywhere }
+.signed { display: inline-grid; max-width: 12rem; white-space: normal; overflow-wrap: anywhere }
+.signed small { white-space: nowrap }
 .stops .run-status { justify-content: start }
 .stops a { order: -1; font-size: 1.25rem; font-weight: 700 }
 

@@ -1,8 +1,9 @@
-// Requests are never removed, so a screen mustn't need more memory as the years go by.
+// Requests and runs are never removed, so a screen mustn't need more memory as the years go by.
 import tasks
 import extra/data_table { Query }
 import server/backend
 import ../share/request { Request, Status, Step }
+import ../share/run { Parts, Report, Run }
 import ../share/setting { Setting }
 import ../share/signature { Signature }
 import ../share/trial { signed }
@@ -10,6 +11,7 @@ import ./board
 import ./molds
 import ./request_log
 import ./requests
+import ./run_log
 import ./state { Mold, State }
 
 const request_count = 3000
@@ -66,4 +68,23 @@ test "the board, the molds and a chart don't hold the requests that are over" {
   expect in_little_memory(() => board.molds_in_use(tom, db).size) == 1
   expect in_little_memory(() => molds.list(tom, db).size) == 1
   expect in_little_memory(() => requests.on_chart(tom, db, 1).size) == 10
+}
+
+test "no screen holds every run of a mold or of a setting" {
+  var db = old_plant()
+  (tom, started) = (backend.fake_user("tom"), signed("tom"))
+  ended = Report {
+    parts: Parts { outcome: :flash, good: 9_999_999, scrapped: 1 },
+    signature: Signature { ..started, note: "😀".repeat(500) },
+  }
+
+  for id in 1..=3000 {
+    db.runs.insert(id, Run { request_id: 3, mold_id: 1, setting: Setting(220, 80), started, ended })
+  }
+
+  plant = take db
+  expect in_little_memory(() => requests.one(tom, plant, 3).track_record.good) == 29_999_997_000
+  expect in_little_memory(() => run_log.of_mold(tom, plant, 1, Query { page: 120 }).rows[24].id)
+    == 1
+  expect in_little_memory(() => board.runs_to_stop(tom, plant).size) == 0
 }

@@ -12,7 +12,7 @@ import ./defects { Defect }
 import ./molds { Details }
 import ./rejections { Rejection }
 import ./request_rules { most_waiting }
-import ./run_log { RunSummary, is_what_runs }
+import ./run_log { RunSummary, TrackRecord, is_what_runs }
 import ./runs
 import ./state { Mold, State }
 
@@ -57,6 +57,7 @@ pub data RequestPage {
   situation: Situation,
   rejections: List<Rejection>,
   latest_defect: Defect?,
+  track_record: TrackRecord,
   is_routine: Bool,
   may_cancel: Bool,
 
@@ -97,6 +98,7 @@ export query one(user: User, db: State, id: Int) -> RequestPage {
     situation,
     rejections: rejections.shown(db, id, request),
     latest_defect: defects.latest(db, request),
+    track_record: TrackRecord(db, request, mold),
     is_routine: situation.is_routine(),
     may_cancel: access.cancel_refusal(user.id, request) is none,
     run: run_log.going(db, request.mold_id, mold),

@@ -10,6 +10,7 @@ import ./people
 import ./request_log
 import ./requests
 import ./reset
+import ./run_log
 import ./runs
 import ./state { database }
 import ./trials
@@ -33,6 +34,7 @@ pub fn add(edit router: backend.Router) {
   request_log.add_routes(edit router)
   requests.add_routes(edit router)
   reset.add_routes(edit router)
+  run_log.add_routes(edit router)
   runs.add_routes(edit router)
   trials.add_routes(edit router)
   withdrawals.add_routes(edit router)

@@ -1,10 +1,13 @@
 // Runs as the screens show them.
-import ../share/request { Cause }
+import extra/data_table { Query, ServerPage }
+import server/backend { User }
+import ../share/request { Cause, Request }
 import ../share/run { Report, Run }
 import ../share/setting { Setting }
 import ../share/signature { Signature }
+import ./defects
 import ./runs { is_going }
-import ./state { Mold, State }
+import ./state { Mold, State, setting_key }
 
 // This isn't saved, since until a run ends it follows its approval. People are told to stop a run
 // that's `flagged` or `revoked`.
@@ -73,4 +76,42 @@ pub fn going(db: State, mold_id: Int, mold: Mold) -> RunSummary? {
   claim is_what_runs(result, db, mold_id)
 
   RunSummary(db, try runs.going_id(db, mold_id), mold)
+}
+
+// One page of a mold's runs, newest first.
+export query of_mold(_user: User, db: State, mold_id: Int, query: Query) -> ServerPage<RunSummary> {
+  mold = db.mold(mold_id)
+  page = query.page_of(db.runs.all_with_key(it => it.mold, mold_id).reversed().keys())
+  rows = page.rows.map(id => RunSummary(db, id, mold))
+  ServerPage { rows, total: page.total, query: page.query }
+}
+
+// How one setting has run on one mold, from any request.
+pub data TrackRecord {
+  newest: List<RunSummary>,
+  run_count: Int,
+  defect_count: Int,
+  good: Int,
+  scrapped: Int,
+}
+
+const most_shown = 5
+
+pub fn TrackRecord.new(db: State, request: Request, mold: Mold) -> TrackRecord {
+  key = setting_key(request)
+  var good = 0, scrapped = 0
+  for row in db.runs.all_with_key(it => it.setting, key) {
+    parts = row.value().ended?.parts else continue
+    good += parts.good
+    scrapped += parts.scrapped
+  }
+
+  newest = db.runs.all_with_key(it => it.setting, key).reversed().limit(most_shown).keys()
+  TrackRecord {
+    newest: newest.map(id => RunSummary(db, id, mold)),
+    run_count: db.runs.count_by(it => it.setting, key),
+    defect_count: defects.count(db, request),
+    good,
+    scrapped,
+  }
 }

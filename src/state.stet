@@ -58,12 +58,19 @@ pub RequestIndexes is store.Indexes<Int, Request> {
   }
 }
 
-// `going` is by the mold's id, and `defective` by its request's `setting_key`.
-pub data RunIndexes { going: store.Index<Int>, defective: store.Index<(Int, Int, Int)> }
+// `mold` and `going` are by the mold's id, and the others by its request's `setting_key`.
+pub data RunIndexes {
+  mold: store.Index<Int>,
+  going: store.Index<Int>,
+  setting: store.Index<(Int, Int, Int)>,
+  defective: store.Index<(Int, Int, Int)>,
+}
 
 pub RunIndexes is store.Indexes<Int, Run> {
   fn add_keys(edit self, _id: Int, run: Run) {
     at_setting = (run.mold_id, run.setting.temperature, run.setting.pressure)
+    @mold.add(run.mold_id)
+    @setting.add(at_setting)
     if run.ended is none { @going.add(run.mold_id) }
     if run.has_defect() { @defective.add(at_setting) }
   }

@@ -67,5 +67,13 @@ pub view EndRunDialog(run: RunSummary, on.close) {
 const no_parts = "no_parts"
 
 view CountField(label: Str, name: Literal, edit count: Count?) {
-  <Field label={label} name={name} type="number" min="0" max={most_parts} value={edit @count} required/>
+  <Field
+    label={label}
+    name={name}
+    type="number"
+    min="0"
+    max={most_parts}
+    value={edit @count}
+    required
+  />
 }

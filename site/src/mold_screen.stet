@@ -1,5 +1,6 @@
 // One mold: its chart, the forms that add to it, its requests and its trials.
 import icons { Icon }
+import extra/data_table { Query }
 import widgets/tabs
 import ../../src/account
 import ../../src/molds { MoldPage }
@@ -11,15 +12,18 @@ import ./mold_chart { MoldChart }
 import ./mold_forms { EditMold }
 import ./request_list { RequestList }
 import ./run_status { RunStatus }
+import ./runs_table { RunsTable }
 import ./setting_forms { Entry, RequestForm, TrialForm }
 import ./trials_table { TrialsTable }
 import ./withdraw_dialog { WithdrawDialog }
 import ./words
 
-view MoldScreen(id: Int) at "/molds/{id}" in Shell {
+// `page` and `page_size` are those of its runs.
+view MoldScreen(id: Int, edit page: Int = 1, edit page_size: Int = 25) at "/molds/{id}" in Shell {
   live me = await Server.account.me()
   live mold = await Server.molds.one(id)
   live charted = await Server.requests.on_chart(id)
+  live runs = await Server.run_log.of_mold(id, Query { page: @page, page_size: @page_size })
   var entry = Entry {}
   var is_editing = false
   var withdrawing: Size? = none
@@ -67,6 +71,18 @@ view MoldScreen(id: Int) at "/molds/{id}" in Shell {
         empty="No setting is approved."
       />
     </div>
+  </section>
+  <section>
+    <h2>"Runs"</h2>
+    if @runs.total == 0 {
+      <p class="muted">"This mold hasn't been run."</p>
+    } else {
+      <RunsTable
+        found={@runs}
+        query={Query { page: @page, page_size: @page_size }}
+        on.query={(@page, @page_size) = (value.page, value.page_size)}
+      />
+    }
   </section>
   <section>
     <h2>"Trials"</h2>

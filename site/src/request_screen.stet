@@ -15,6 +15,7 @@ import ./history { History, LatestDefect, Rejections }
 import ./layout { Shell, StageBadge }
 import ./pins { Focus, Pin }
 import ./run_status { RunStatus }
+import ./setting_runs { SettingRuns }
 import ./verdict { Verdict }
 import ./words
 
@@ -44,12 +45,15 @@ view RequestScreen(id: Int) at "/requests/{id}" in Shell {
     <StartRun id={id} mold_id={@page.mold_id} refusal={@page.start_refusal}/>
   }
   <div class="workbench">
-    <figure class="card">
-      <Chart frame={@frame} trials={@page.trials}>
-        <Focus frame={@frame} trials={@page.trials} setting={@setting} stage={@page.stage}/>
-      </Chart>
-      <Legend><Key label="This request"><Pin stage={@page.stage}/></Key></Legend>
-    </figure>
+    <div class="stack">
+      <figure class="card">
+        <Chart frame={@frame} trials={@page.trials}>
+          <Focus frame={@frame} trials={@page.trials} setting={@setting} stage={@page.stage}/>
+        </Chart>
+        <Legend><Key label="This request"><Pin stage={@page.stage}/></Key></Legend>
+      </figure>
+      <SettingRuns record={@page.track_record}/>
+    </div>
     <div class="stack">
       <div class="card stack">
         <Verdict trials={@page.trials} setting={@setting}/>

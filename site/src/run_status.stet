@@ -3,7 +3,7 @@ import icons { Icon }
 import locale
 import ../../share/request { request_name }
 import ../../share/run { run_name }
-import ../../src/run_log { RunSummary }
+import ../../src/run_log { Progress, RunSummary }
 import ./words
 
 // `going` is the run that the mold has going. `children` are links and buttons.
@@ -43,4 +43,21 @@ fn why_stop(run: RunSummary) -> Text? {
   }
 
   if note.is_blank() { "{what}." } else { "{what}: {note}" }
+}
+
+// How a run is going or how it ended, for a row of a list.
+pub view RunResult(progress: Progress) {
+  <span class="status {tone_of(progress)}">{words.progress(progress)}</span>
+}
+
+fn tone_of(progress: Progress) -> Literal {
+  match progress {
+    :running => "primary"
+    :flagged(_, _) | :revoked(_) => "danger"
+    :ended(report) => match report.parts?.outcome {
+      none => "closed"
+      some(:good) => "success"
+      some(_) => "danger"
+    }
+  }
 }

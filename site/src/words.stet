@@ -48,9 +48,7 @@ pub fn counts(good: Int, scrapped: Int) -> Text {
   "{good.with_commas()} good, {scrapped.with_commas()} scrapped"
 }
 
-pub fn result_and_counts(of: Parts) -> Text {
-  "{of.outcome.label}: {counts(of.good, of.scrapped)}"
-}
+pub fn result_and_counts(of: Parts) -> Text { "{of.outcome.label}: {counts(of.good, of.scrapped)}" }
 
 // How `to` differs from `from`, as in "5 °C hotter and 3 MPa lower".
 pub fn difference(from: Setting, to: Setting) -> Text {
