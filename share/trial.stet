@@ -19,12 +19,20 @@ pub data Trial {
   outcome: Outcome,
   recorded: Signature,
   withdrawn: Signature? = none,
+  run: Int? = none,  // the id of the run that it was recorded from
 }
 
 pub fn trial_name(position: Int) -> Text { "T{position + 1}" }
 
 // Whether this is one of the trials that the outline goes around.
 pub fn Trial.counts(self) -> Bool { @outcome is :good and @withdrawn is none }
+
+// The position of the trial that a run was recorded as, even if it's been withdrawn.
+pub fn recorded_from(trials: [Trial], run_id: Int) -> Size? {
+  claim (result is none) == every trial in trials { trial.run != run_id }
+
+  trials.find_where(trial => trial.run == run_id)
+}
 
 pub fn good_settings(trials: [Trial]) -> List<Setting> {
   claim every setting: Setting {

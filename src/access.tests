@@ -53,8 +53,8 @@ test "only an admin can tell what someone's email address is" with scenarios {
   })
 }
 
-// Signs in, and leaves this person's name on a trial, a withdrawal, a flag, a request and a
-// decision.
+// Signs in, and leaves this person's name on a trial, a withdrawal, a flag, a request, a decision
+// and a run.
 fn work_as(address: Str, plant: Plant) -> Reply {
   since = checkpoint()
   signed_in("admin").send(Server.people.invite("Ann", "{address}@example.com", :engineer))
@@ -63,6 +63,8 @@ fn work_as(address: Str, plant: Plant) -> Reply {
   add_trial(ann, plant.mold_id, Setting(220, 70))
   choose(ann, 1, :approve)
   choose(ann, 2, :decline)
+  end_run(ann, start_run(ann, 1), :good, 100, 0)
+  _ = start_run(ann, 1)
   _ = withdraw_trial(Plant { ..plant, eva: ann }, 3)
   ann.post_call(Server.requests.ask(plant.mold_id, Setting(210, 62), ""))
 }
@@ -111,7 +113,9 @@ fn set_up_users(name: Str) -> Customer {
   mold_id = add_triangle(engineer, name)
   request_id = technician.send(Server.requests.ask(mold_id, Setting(220, 80), ""))
   choose(lead, request_id, :approve)
-  end_run(technician, start_run(technician, request_id), :good, 100, 0)
+  run_id = start_run(technician, request_id)
+  end_run(technician, run_id, :good, 100, 0)
+  _ = engineer.send(Server.trials.record_run(run_id, ""))
   choose(lead, request_id, :revoke)
   Customer {
     people: [engineer, copy lead, copy technician],

@@ -5,6 +5,7 @@ import ../share/request { Cause, Request }
 import ../share/run { Report, Run }
 import ../share/setting { Setting }
 import ../share/signature { Signature }
+import ../share/trial { recorded_from }
 import ./defects
 import ./runs { is_going }
 import ./state { Mold, State, setting_key }
@@ -39,6 +40,7 @@ pub data RunSummary {
   setting: Setting,
   started: Signature,
   progress: Progress,
+  trial: Size?,
 }
 
 pub fn RunSummary.new(db: State, id: Int, mold: Mold) -> RunSummary {
@@ -53,6 +55,7 @@ pub fn RunSummary.new(db: State, id: Int, mold: Mold) -> RunSummary {
     setting: run.setting,
     started: run.started,
     progress: progress_of(db, run),
+    trial: recorded_from(mold.trials, id),
   }
 }
 

@@ -1,7 +1,8 @@
 // The part of `State.rules` that's about runs.
 import server/saved_state { Tx }
 import ../share/run { Parts, Run }
-import ./state { Requests, Runs }
+import ../share/trial { Trial, recorded_from }
+import ./state { Molds, Requests, Runs }
 
 pub fn check_history(before: Runs, after: Runs, edit tx: Tx) {
   runs_stay = after.all_changes(before, (_, old_run, new_run) => {
@@ -38,6 +39,35 @@ pub fn check_starts(before: Runs, after: Runs, requests: Requests, edit tx: Tx) 
 
   kept_alone = tx.keeps_rule("a mold never has two runs going", is_alone)
   proved require kept_alone
+}
+
+pub fn check_trials(before: Molds, after: Molds, runs: Runs, edit tx: Tx) {
+  are_true = after.all_changes(before, (id, old_mold, new_mold) => {
+    trials = new_mold?.trials else return true
+    are_true_to_runs(trials, old_mold?.trials.size else 0, id, runs)
+  })
+
+  kept_true = tx.keeps_rule("a run is recorded as a trial only once, and as it ran", are_true)
+  proved require kept_true
+}
+
+fn are_true_to_runs(trials: [Trial], first_new: Size, mold_id: Int, runs: Runs) -> Bool {
+  claim result
+    == every i in first_new..trials.size { is_true_to_run(trials[i], trials[..i], mold_id, runs) }
+
+  for i in first_new..trials.size {
+    if not is_true_to_run(trials[i], trials[..i], mold_id, runs) { return false }
+  }
+
+  true
+}
+
+fn is_true_to_run(trial: Trial, earlier: [Trial], mold_id: Int, runs: Runs) -> Bool {
+  run_id = trial.run else return true
+  run = runs.get(run_id) else return false
+  (run.mold_id, run.setting) == (mold_id, trial.setting)
+    and run.ended?.parts?.outcome == trial.outcome
+    and recorded_from(earlier, run_id) is none
 }
 
 fn may_become(before: Run?, after: Run, tx: Tx) -> Bool {

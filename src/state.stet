@@ -148,6 +148,7 @@ pub State is saved_state.Stored {
     request_rules.check_bases(before.requests, requests, molds, edit tx)
     run_rules.check_history(before.runs, runs, edit tx)
     run_rules.check_starts(before.runs, runs, requests, edit tx)
+    run_rules.check_trials(before.molds, molds, runs, edit tx)
     flag_rules.check_causes(before, after, edit tx)
     flag_rules.check_bad_trials(before, after, edit tx)
     flag_rules.check_revocations(before, after, edit tx)

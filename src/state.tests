@@ -391,3 +391,24 @@ const wrong_cause = "an approval is only flagged for the cause that's named"
 fn add_step(edit db: State, id: Int, status: Status) {
   db.requests.put(id, with_step(db.requests.get(id) else panic("the plant has it"), status, "eva"))
 }
+
+test "a run is recorded as a trial only once, and as it ran" {
+  good_run = ended_by("tom", Parts { outcome: :good, good: 1, scrapped: 0 })
+  trial = Trial { ..tried(Setting(220, 60)), run: 1 }
+  expect rule_after_run(good_run, db => db.molds.put(1, mold_with(line() + [trial]))) == ""
+
+  cases: [(Run, List<Trial>)] = [
+    (good_run, [trial, trial]),
+    (good_run, [Trial { ..trial, setting: Setting(220, 90) }]),
+    (good_run, [Trial { ..trial, run: 2 }]),
+    (Run { ..good_run, mold_id: 2 }, [trial]),
+    (ended_by("tom", Parts { outcome: :flash, good: 1, scrapped: 1 }), [trial]),
+    (ended_by("tom", none), [trial]),
+    (run_by("tom"), [trial]),
+  ]
+
+  for (run, added) in cases {
+    expect rule_after_run(run, db => db.molds.put(1, mold_with(line() + added)))
+      .contains("as it ran")
+  }
+}

@@ -1,9 +1,11 @@
 // Recording a mold's trials, and flagging the approvals that a bad one casts doubt on.
+import calls
 import server/backend { Tx, User }
 import ../share/request { Step }
+import ../share/run { run_name }
 import ../share/setting { Setting }
 import ../share/signature { Note }
-import ../share/trial { Outcome, Trial }
+import ../share/trial { Outcome, Trial, recorded_from, trial_name }
 import ./access
 import ./flag_rules
 import ./flags { has_gained }
@@ -23,41 +25,62 @@ export mutation record(
 ) -> Recorded {
   claim succeeds == (tx.role >= Role.engineer.rank() and (old db).molds.row(mold_id) is not none)
   claim if succeeds {
-    (old db).molds.row(mold_id) is some(before)
-      and db.molds.row(mold_id) is some(after)
-      and after.trials
-        == before.trials + [Trial { setting, outcome, recorded: (old db).sign(tx, note) }]
-      and after == Mold { ..before, trials: after.trials }
-      and result.position == before.trials.size
-  }
-
-  // Each approval that it casts doubt on gains a flag which names it, and no other request is
-  // touched.
-  claim if succeeds {
-    flag = Step {
-      status: :flagged(:bad_trial(result.position)),
-      signature: (old db).sign(tx, note),
-    }
-
-    db.molds.row(mold_id) is some(after) and every id: Int {
-      has_gained(db, old db, id, flag, is_doubted(old db, id, mold_id, after.trials))
-    }
+    trial = Trial { setting, outcome, recorded: (old db).sign(tx, note) }
+    was_added(db, old db, mold_id, trial, result.position)
   }
 
   claim if fails or outcome is :good { identical(db.requests, old db.requests) }
   claim db.molds.differs_only_at(old db.molds, mold_id)
 
   access.permit(tx.role, :keep_trials)
+  trial = Trial { setting, outcome, recorded: db.sign(tx, note) }
+  add(edit db, mold_id, trial)
+}
+
+export mutation record_run(
+  _user: User,
+  edit db: State,
+  edit tx: Tx,
+  run_id: Int,
+  note: Note,
+) -> Recorded {
+  claim succeeds == (tx.role >= Role.engineer.rank() and is_recordable(old db, run_id))
+  claim if succeeds and db.runs.row(run_id) is some(ran) and ran.ended?.parts is some(made) {
+    recorded = (old db).sign(tx, note)
+    trial = Trial { setting: ran.setting, outcome: made.outcome, recorded, run: run_id }
+    was_added(db, old db, ran.mold_id, trial, result.position)
+      and db.molds.differs_only_at(old db.molds, ran.mold_id)
+  }
+
+  access.permit(tx.role, :keep_trials)
+  run = db.run(run_id)
+  parts = run.ended?.parts
+    else fail calls.invalid("Only a run that has ended and made parts can be recorded as a trial.")
+  if recorded_from(db.mold(run.mold_id).trials, run_id) is some(earlier) {
+    fail calls.invalid("{run_name(run_id)} has already been recorded, as {trial_name(earlier)}.")
+  }
+
+  recorded = db.sign(tx, note)
+  trial = Trial { setting: run.setting, outcome: parts.outcome, recorded, run: run_id }
+  add(edit db, run.mold_id, trial)
+}
+
+spec fn is_recordable(db: State, run_id: Int) -> Bool {
+  db.runs.row(run_id) is some(run)
+    and run.ended?.parts is not none
+    and db.molds.row(run.mold_id) is some(mold)
+    and every trial in mold.trials { trial.run != run_id }
+}
+
+fn add(edit db: State, mold_id: Int, trial: Trial) -> Recorded {
   var mold = db.mold(mold_id)
   position = mold.trials.size
-  signature = db.sign(tx, note)
-  trial = Trial { setting, outcome, recorded: signature }
   mold.trials.push(trial)
   db.molds.put(mold_id, mold)
-  if outcome is :good { return Recorded { position, flag_count: 0 } }
+  if trial.outcome is :good { return Recorded { position, flag_count: 0 } }
 
   flagged = flags.approvals_where(db, mold_id, it => trial.casts_doubt_on(it.setting, mold.trials))
-  flag = Step { status: :flagged(:bad_trial(position)), signature }
+  flag = Step { status: :flagged(:bad_trial(position)), signature: trial.recorded }
   flags.add_to_each(edit db, flagged, flag)
   prove every id: Int {
     if flagged.has(id) { db.requests.row(id)?.status() == flag.status }
@@ -65,6 +88,20 @@ export mutation record(
 
   prove flag_rules.is_heeded(db, mold_id, trial, mold.trials)
   Recorded { position, flag_count: flagged.size }
+}
+
+// Whether the mold has gained just this trial, each approval that it casts doubt on has gained a
+// flag which names it, and no other request was touched.
+spec fn was_added(db: State, earlier: State, mold_id: Int, trial: Trial, position: Size) -> Bool {
+  flag = Step { status: :flagged(:bad_trial(position)), signature: trial.recorded }
+  earlier.molds.row(mold_id) is some(before)
+    and db.molds.row(mold_id) is some(after)
+    and after.trials == before.trials + [trial]
+    and after == Mold { ..before, trials: after.trials }
+    and position == before.trials.size
+    and every id: Int {
+      has_gained(db, earlier, id, flag, is_doubted(earlier, id, mold_id, after.trials))
+    }
 }
 
 // Whether this is a standing approval on the mold, and the newest of `trials` casts doubt on it.

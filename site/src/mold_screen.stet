@@ -10,6 +10,7 @@ import ./end_run_dialog { EndRunDialog }
 import ./layout { Shell }
 import ./mold_chart { MoldChart }
 import ./mold_forms { EditMold }
+import ./record_run_dialog { RecordRunDialog }
 import ./request_list { RequestList }
 import ./run_status { RunStatus }
 import ./runs_table { RunsTable }
@@ -28,6 +29,7 @@ view MoldScreen(id: Int, edit page: Int = 1, edit page_size: Int = 25) at "/mold
   var is_editing = false
   var withdrawing: Size? = none
   var ending: RunSummary? = none
+  var recording: RunSummary? = none
 
   <title>{@mold.details.name}</title>
   <header>
@@ -80,6 +82,8 @@ view MoldScreen(id: Int, edit page: Int = 1, edit page_size: Int = 25) at "/mold
       <RunsTable
         found={@runs}
         query={Query { page: @page, page_size: @page_size }}
+        may_record={@me.allowed.has(:keep_trials)}
+        on.record={@recording = value}
         on.query={(@page, @page_size) = (value.page, value.page_size)}
       />
     }
@@ -96,6 +100,9 @@ view MoldScreen(id: Int, edit page: Int = 1, edit page_size: Int = 25) at "/mold
     <WithdrawDialog mold={@mold} position={position} on.close={@withdrawing = none}/>
   }
   if @ending is some(run) { <EndRunDialog run={run} on.close={@ending = none}/> }
+  if @recording is some(run) {
+    <RecordRunDialog run={run} on.close={@recording = none}/>
+  }
   if @is_editing {
     <EditMold id={id} details={@mold.details} on.close={@is_editing = false}/>
   }

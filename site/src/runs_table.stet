@@ -5,6 +5,7 @@ import extra/data_table { Query, ServerPage }
 import ../../share/request { request_name }
 import ../../share/run { run_name }
 import ../../share/signature { Signature }
+import ../../share/trial { trial_name }
 import ../../src/run_log { RunSummary }
 import ./run_status { RunResult }
 
@@ -24,7 +25,13 @@ fn Row.new(position: Size, run: RunSummary) -> Row {
   }
 }
 
-pub view RunsTable(found: ServerPage<RunSummary>, query: Query, on.query: Query) {
+pub view RunsTable(
+  found: ServerPage<RunSummary>,
+  query: Query,
+  may_record: Bool,
+  on.query: Query,
+  on.record: RunSummary,
+) {
   live rows = List.filled_by(found.rows.size, position => Row(position, found.rows[position]))
   live columns = [
     data_table.column("name", "Run", sortable: false),
@@ -35,6 +42,7 @@ pub view RunsTable(found: ServerPage<RunSummary>, query: Query, on.query: Query)
     data_table.column("note", "Note", sortable: false, cell_class: "wrap"),
     data_table.column("started", "Started", has_data: false),
     data_table.column("ended", "Ended", has_data: false),
+    data_table.column("trial", "Trial", has_data: false),
   ]
 
   live table = data_table.table(
@@ -58,6 +66,19 @@ pub view RunsTable(found: ServerPage<RunSummary>, query: Query, on.query: Query)
         "started" => <Signed signature={run.started}/>
         "ended" => {
           if run.progress is :ended(report) { <Signed signature={report.signature}/> }
+        }
+        "trial" => {
+          if run.trial is some(position) {
+            {trial_name(position)}
+          } else if may_record and run.progress is :ended(report) and report.parts is not none {
+            <button
+              class="ghost small"
+              aria-label="Record as trial: {row.name}"
+              on.click={on.record(run)}
+            >
+              "Record as trial"
+            </button>
+          }
         }
         else => "{@table.cell_text(row, field)}"
       }

@@ -5,7 +5,7 @@ import ../../share/setting { Celsius, Megapascals, Setting, highest }
 import ../../share/trial { Outcome, place, trial_name }
 import ../../src/molds { MoldPage }
 import ../../src/requests
-import ../../src/trials
+import ../../src/trials { Recorded }
 import ./layout { Field }
 import ./verdict { Verdict }
 import ./words
@@ -83,12 +83,7 @@ pub view TrialForm(mold_id: Int, edit entry: Entry) {
       recorded = await Server.trials.record(mold_id, setting, form)
       form.reset()
       @entry = Entry {}
-      what = "Recorded {trial_name(recorded.position)} at {setting.text()}"
-      if recorded.flag_count == 0 {
-        toasts.show("{what}.", kind: :success)
-      } else {
-        toasts.show("{what}, which flagged {words.approvals(recorded.flag_count)}.")
-      }
+      announce(recorded, setting)
     }
   >
     <SettingFields entry={edit @entry}/>
@@ -104,4 +99,13 @@ pub view TrialForm(mold_id: Int, edit entry: Entry) {
     <div><label>"Note" <textarea name="note" rows="2"></textarea></label></div>
     <button class="primary">"Record trial"</button>
   </form>
+}
+
+pub fn announce(recorded: Recorded, setting: Setting) {
+  what = "Recorded {trial_name(recorded.position)} at {setting.text()}"
+  if recorded.flag_count == 0 {
+    toasts.show("{what}.", kind: :success)
+  } else {
+    toasts.show("{what}, which flagged {words.approvals(recorded.flag_count)}.")
+  }
 }

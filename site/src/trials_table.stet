@@ -2,6 +2,7 @@
 import fields
 import locale
 import extra/data_table { DataTable }
+import ../../share/run { run_name }
 import ../../share/trial { Trial, trial_name }
 import ./words
 
@@ -34,12 +35,10 @@ fn Row.new(position: Size, trial: Trial) -> Row {
 }
 
 fn note_of(trial: Trial) -> Text {
-  withdrawal = trial.withdrawn else return trial.recorded.note
-  words.dotted([
-    trial.outcome.label,
-    trial.recorded.note,
-    "Withdrawn by {withdrawal.name}: {withdrawal.note}",
-  ])
+  origin: Text = if trial.run is some(id) { "From {run_name(id)}" } else { "" }
+  note = words.dotted([origin, trial.recorded.note])
+  withdrawal = trial.withdrawn else return note
+  words.dotted([trial.outcome.label, note, "Withdrawn by {withdrawal.name}: {withdrawal.note}"])
 }
 
 fn tone_of(trial: Trial) -> Literal {

@@ -1,0 +1,34 @@
+// Asks an engineer before recording a run as a trial.
+import widgets/dialog
+import ../../share/run { run_name }
+import ../../src/run_log { RunSummary }
+import ../../src/trials
+import ./setting_forms { announce }
+import ./words
+
+pub view RecordRunDialog(run: RunSummary, on.close) {
+  live question = "Record {run_name(run.id)} as a trial?"
+
+  <dialog.Dialog aria-label={@question} on.close={on.close()}>
+    <form
+      key={run.id}
+      on.submit={
+        announce(await Server.trials.record_run(run.id, form), run.setting)
+        await on.close()
+      }
+    >
+      <hgroup>
+        <h2>{@question}</h2>
+        <p>"{run.setting.text()}. {words.progress(run.progress)}."</p>
+      </hgroup>
+      <p>
+        "Like any trial, a good one can widen the outline, and a bad one can flag approvals. A run can be recorded only once."
+      </p>
+      <div><label>"Note" <textarea name="note" rows="2" autofocus></textarea></label></div>
+      <footer>
+        <button type="button" on.click={on.close()}>"Cancel"</button>
+        <button class="primary">"Record it"</button>
+      </footer>
+    </form>
+  </dialog.Dialog>
+}

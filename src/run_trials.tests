@@ -1,0 +1,78 @@
+// Recording a run as a trial.
+import test_tabs { css }
+import server/scenarios { TestClient }
+import ../share/setting { Setting }
+import ./decisions { stage_of }
+import ./main { play }
+import ./molds
+import ./requests { open_plant }
+import ./run_log { run_column }
+import ./run_status { shown_status }
+import ./runs { end_run, start_run }
+import ./trials { Recorded }
+import ./withdrawals { approved, stages_of, withdraw_trial }
+
+fn record_as_trial(person: TestClient, run_id: Int) -> Recorded {
+  person.send(Server.trials.record_run(run_id, "Checked the parts"))
+}
+
+test "a good run widens the outline only when an engineer records it, and only once"
+    with scenarios {
+  play(() => {
+    plant = open_plant()
+    end_run(plant.tom, start_run(plant.tom, approved(plant, Setting(250, 70))), :good, 1000, 0)
+    id = plant.ask(Setting(243, 68))
+    for person in [copy plant.tom, copy plant.lee] {
+      expect record_as_trial(person, 1) fails e and e.kind is :forbidden
+    }
+
+    expect stage_of(plant.tom, id) == :for_engineer
+    expect record_as_trial(plant.eva, 1) == Recorded { position: 3, flag_count: 0 }
+    trial = plant.tom.send(Server.molds.one(1)).trials[3]
+    expect trial.setting == Setting(250, 70) and trial.outcome is :good and trial.run == 1
+    expect trial.recorded.name == "eva" and trial.recorded.note == "Checked the parts"
+    expect stage_of(plant.tom, id) == :for_shift_lead
+
+    refusal = "Run 1 has already been recorded, as T4."
+    expect record_as_trial(plant.eva, 1) fails e and e.message == refusal
+    expect withdraw_trial(plant, 4) == 0 and stage_of(plant.tom, id) == :for_engineer
+    expect record_as_trial(plant.eva, 1) fails e and e.message == refusal
+  })
+}
+
+test "a run that's going, or that made no parts, can't be recorded" with scenarios, test_tabs {
+  play(() => {
+    plant = open_plant()
+    id = approved(plant, Setting(220, 70))
+    plant.tom.send(Server.runs.end(start_run(plant.tom, id), none, ""))
+    for run_id in [1, start_run(plant.tom, id)] {
+      expect record_as_trial(plant.eva, run_id) fails e
+        and e.message.contains("ended and made parts")
+    }
+
+    expect record_as_trial(plant.eva, 3) fails e and e.kind is :not_found
+    expect run_column(plant.eva.open_tab("/molds/1"), 9) == ["", ""]
+  })
+}
+
+test "a run with a defect that's recorded flags its neighbors, and can stop another run"
+    with scenarios, test_tabs {
+  play(() => {
+    plant = open_plant()
+    ids = [80, 90, 91].map(pressure => approved(plant, Setting(220, pressure)))
+    end_run(plant.tom, start_run(plant.tom, ids[0]), :burn_marks, 10, 50)
+    expect stages_of(plant, ids) == [:flagged, :approved, :approved]
+    _ = start_run(plant.tom, ids[1])
+    expect run_column(plant.lee.open_tab("/molds/1"), 9) == ["", ""]
+
+    tab = plant.eva.open_tab("/molds/1")
+    tab.click("Record as trial: Run 1")
+    tab.type(css("dialog textarea"), "At the gate")
+    tab.click("Record it")
+    expect tab.is_visible("Recorded T4 at 220 °C, 80 MPa, which flagged 1 approval.")
+    expect stages_of(plant, ids) == [:flagged, :flagged, :approved]
+    expect shown_status(tab)
+      == ["Stop", "220 °C, 90 MPa", "R2 is flagged, since T4 made bad parts: At the gate"]
+    expect run_column(tab, 9) == ["", "T4"] and tab.is_visible("From Run 1 · At the gate")
+  })
+}
