@@ -94,6 +94,8 @@ dialog .thumbnail { max-height: 13rem }
 .ticket .thumbnail .pin { scale: 4.5 }
 .ticket .thumbnail .dot { stroke: none }
 .ticket .where { font-size: .8125rem; color: var(--muted-foreground) }
+.ticket :is(.flag, .caveat) { grid-column: 1 / -1; display: flex; align-items: center; gap: .375rem; margin-top: .25rem; font-size: .8125rem; color: var(--destructive) }
+.ticket .flag { padding: .25rem .5rem; border-radius: var(--radius); background: var(--destructive-soft); font-weight: 600 }
 .ticket footer { grid-column: 1 / -1; display: flex; flex-wrap: wrap; gap: .25rem .5rem; align-items: center; justify-content: space-between; margin-top: .5rem }
 
 .request-columns { --gap: 1rem 3rem }

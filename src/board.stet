@@ -1,11 +1,13 @@
 // What's open across the plant.
 import server/backend { User }
 import ../share/outline
-import ../share/request { Request }
+import ../share/request { Cause, Request }
 import ../share/setting { Setting }
-import ../share/trial { good_settings, place }
+import ../share/trial { bad_neighbor, good_settings, place }
 import ./access
+import ./defects
 import ./molds { MoldCard }
+import ./rejections
 import ./requests { Summary }
 import ./run_log { RunSummary }
 import ./state { State }
@@ -18,9 +20,16 @@ pub data Ticket {
   is_inside: Bool,
   nearest: Setting?,
   may_decide: Bool,
+  flag: Cause?,
+
+  // Its warnings: a trial's position, a count of other requests, and a run's id.
+  bad_neighbor: Size?,
+  rejection_count: Int,
+  latest_defect: Int?,
 }
 
-fn Ticket.new(db: State, user: User, id: Int, request: Request) -> Ticket {
+fn Ticket.new(db: State, user: User, id: Int) -> Ticket {
+  request = db.request(id)
   mold = db.mold(request.mold_id)
   placement = place(mold.trials, request.setting)
   Ticket {
@@ -29,19 +38,25 @@ fn Ticket.new(db: State, user: User, id: Int, request: Request) -> Ticket {
     is_inside: placement is :inside,
     nearest: if placement is :outside(nearest) { mold.trials[nearest].setting } else { none },
     may_decide: access.decision_refusal(user.id, user.role, request, placement is :inside) is none,
+    flag: if request.status() is :flagged(cause) { cause } else { none },
+    bad_neighbor: bad_neighbor(mold.trials, request.setting),
+    rejection_count: rejections.count(db, id, request),
+    latest_defect: defects.latest(db, request)?.run_id,
   }
 }
 
 // The oldest comes first.
-export query tickets(user: User, db: State) -> List<Ticket> { open_tickets(db, user) }
-
-export query count_to_decide(user: User, db: State) -> Int {
-  open_tickets(db, user).count(ticket => ticket.may_decide)
+export query tickets(user: User, db: State) -> List<Ticket> {
+  db.requests.all_by(it => it.open).keys().sorted().map(id => Ticket(db, user, id))
 }
 
-fn open_tickets(db: State, user: User) -> List<Ticket> {
-  ids = db.requests.all_by(it => it.open).keys().sorted()
-  ids.map(id => Ticket(db, user, id, db.request(id)))
+// Every screen asks for this, so it doesn't work out whole tickets.
+export query count_to_decide(user: User, db: State) -> Int {
+  db.requests.all_by(it => it.open).keys().count(id => {
+    request = db.request(id)
+    is_inside = outline.is_inside(good_settings(db.mold(request.mold_id).trials), request.setting)
+    access.decision_refusal(user.id, user.role, request, is_inside) is none
+  })
 }
 
 // The runs that are going on an approval which no longer stands. The oldest comes first.

@@ -1,6 +1,7 @@
 import test_tabs { BrowserTab, css }
 import server/scenarios { becomes_true }
 import ./decisions { choose }
+import ./defects { plant_with_flash }
 import ./main { play }
 import ./molds { add_mold }
 import ./requests { Plant, open_plant }
@@ -88,5 +89,45 @@ test "the board shows the four molds that were asked about last, or added last"
     for name in ["M-3", "M-4", "M-5"] { _ = add_mold(plant.eva, name) }
     _ = plant.ask(Setting(220, 65))
     expect plant.lee.open_tab("/").texts(css(".mold-card h3")) == ["M-1", "M-2", "M-5", "M-4"]
+  })
+}
+
+// A card's flag, and then its warnings.
+fn cautions(tab: BrowserTab, id: Int) -> List<Text> {
+  tab.texts(css(".ticket[href='/requests/{id}'] :is(.flag, .caveat)"))
+}
+
+test "a card gives its flag's cause, and doesn't repeat it as a warning" with scenarios, test_tabs {
+  play(() => {
+    plant = plant_with_flash()
+    choose(plant.eva, approved(plant, Setting(221, 70)), :revoke)
+    _ = withdraw_trial(Plant { ..plant, mold_id: 2 }, 3)
+    _ = approved(plant, Setting(220, 90))
+    add_trial(plant.eva, plant.mold_id, Setting(220, 95), :flash)
+    tab = plant.tom.open_tab("/")
+    for id in [1, 2] {
+      expect cautions(tab, id) == ["Flagged: Run 2 ended with a defect"]
+    }
+
+    expect cautions(tab, 3) == ["Flagged: R5 was revoked"]
+    expect cautions(tab, 4) == ["Flagged: T3 was withdrawn"]
+    expect cautions(tab, 6) == ["Flagged: T4 made bad parts"]
+  })
+}
+
+test "a card warns of a bad trial, a declined request and a defect" with scenarios, test_tabs {
+  play(() => {
+    plant = plant_with_flash()
+    lees = Plant { ..plant, tom: plant.lee }
+    choose(plant.eva, lees.ask(Setting(220, 70)), :decline)
+    add_trial(plant.eva, plant.mold_id, Setting(219, 70), :flash)
+    (warned, plain) = (lees.ask(Setting(220, 70)), lees.ask(Setting(220, 99)))
+    tab = plant.tom.open_tab("/")
+    others: List<Text> = [
+      "The closest trial, T4, made bad parts",
+      "1 other request was declined or revoked",
+    ]
+    expect cautions(tab, warned) == others + ["Run 2 ended with a defect"]
+    expect cautions(tab, 1)[1..] == others and cautions(tab, plain) == []
   })
 }

@@ -2,6 +2,7 @@
 import icons { Icon }
 import widgets/relative_time { RelativeTime }
 import ../../share/request { Stage, request_name }
+import ../../share/trial { trial_name }
 import ../../src/board { Ticket }
 import ./chart { At, Thumbnail }
 import ./frame { Frame }
@@ -86,6 +87,10 @@ view TicketCard(ticket: Ticket) {
       <At frame={@frame} setting={@request.setting}><Pin stage={@request.stage}/></At>
     </Thumbnail>
     <p class="where">{where_it_lies(ticket)}</p>
+    if ticket.flag is some(cause) { <p class="flag">"Flagged: {words.cause(cause)}"</p> }
+    for warning in warnings(ticket) {
+      <p class="caveat"><Icon name={icons.triangle_alert}/>{warning}</p>
+    }
     <footer>
       <small class="muted">
         "{@request.requester} · "
@@ -100,4 +105,23 @@ fn where_it_lies(ticket: Ticket) -> Text {
   if ticket.is_inside { return "Inside the outline" }
   nearest = ticket.nearest else return "The mold has no good trial"
   "{words.difference(nearest, ticket.request.setting)} than the nearest good trial"
+}
+
+// These leave out one that would only repeat the flag's cause.
+fn warnings(ticket: Ticket) -> List<Text> {
+  var found = List<Text>()
+  if ticket.bad_neighbor is some(trial) and ticket.flag != :bad_trial(trial) {
+    found.push("The closest trial, {trial_name(trial)}, made bad parts")
+  }
+
+  if ticket.rejection_count > if ticket.flag is some(:revocation(_)) { 1 } else { 0 } {
+    others = ticket.rejection_count.with_noun("other request was", "other requests were")
+    found.push("{others} declined or revoked")
+  }
+
+  if ticket.latest_defect is some(run) and ticket.flag != :defect(run) {
+    found.push(words.cause(:defect(run)))
+  }
+
+  found
 }
