@@ -1,4 +1,5 @@
-// Long runs of trials, requests, decisions and withdrawals, each compared with model.tests.
+// Long runs of trials, requests, decisions, withdrawals and production runs, each compared with
+// model.tests.
 import calls { Seen }
 import server/backend
 import server/saved_state
@@ -9,6 +10,7 @@ import ./main { play }
 import ./staffed { Staffed }
 import ./model { Act, Asked, Day, Model, Person }
 import ./requests
+import ./runs
 import ./state { Mold, State }
 import ./trials
 import ./withdrawals
@@ -35,6 +37,9 @@ fn is_saved(edit db: State, person: Person, act: Act) -> Bool {
       :cancel(id) => requests.cancel(user, edit db, edit tx, id)
       :decide(shown, choice, reason) =>
         decisions.decide(user, edit db, edit tx, Seen.of(shown), choice, reason)
+      :start(id) => _ = runs.start(user, edit db, edit tx, id)
+      :end(id, parts) => runs.end(user, edit db, edit tx, id, parts, "")
+      :record_run(id) => _ = trials.record_run(user, edit db, edit tx, id, "")
     }
   } catch _ {
     db = before
@@ -73,7 +78,7 @@ fn compare_a_run(seed: u64, steps: Int) {
 }
 
 test "the mutations agree with the model at every step of a long run" (seed: u64) {
-  compare_a_run(seed, 400)
+  compare_a_run(seed, 500)
 }
 
 // ## Through the server
@@ -89,7 +94,7 @@ test "what the server shows agrees with the model, through power cuts" (seed: u6
   play(() => {
     plant = Staffed.open()
     var model = Model {}, day = Day(seed)
-    for step in 1..=150 {
+    for step in 1..=200 {
       (person, act) = day.next(model)
       before = copy model
       is_accepted = model.accepts(person, act)

@@ -2,8 +2,9 @@
 // the server's types, but mustn't call any of its code.
 import random
 import ../share/request { Cause, Choice, Stage }
+import ../share/run { Parts }
 import ../share/setting { Setting }
-import ../share/trial { Placement }
+import ../share/trial { Outcome, Placement }
 import ./decisions { Situation }
 import ./roles { Role }
 
@@ -21,6 +22,9 @@ pub type Act =
   | ask(mold: Int, setting: Setting)
   | cancel(id: Int)
   | decide(shown: Situation, choice: Choice, reason: Text)
+  | start(request: Int)
+  | end(run: Int, parts: Parts?)
+  | record_run(run: Int)
 
 pub data Attempt { mold: Int, position: Size, setting: Setting, is_good: Bool, stands: Bool = true }
 
@@ -37,7 +41,9 @@ pub data Asked {
   steps: Int = 0,
 }
 
-pub data Model { trials: List<Attempt> = [], requests: List<Asked> = [] }
+pub data Ran { request: Int, is_going: Bool = true, parts: Parts? = none, trial: Size? = none }
+
+pub data Model { trials: List<Attempt> = [], requests: List<Asked> = [], runs: List<Ran> = [] }
 
 // ## Geometry
 
@@ -97,6 +103,31 @@ pub fn Model.rejections(self, id: Int) -> List<Int> {
   found
 }
 
+// The ids of a mold's runs, newest first.
+pub fn Model.runs_on(self, mold: Int) -> List<Int> {
+  ids = List.filled_by(@runs.size, i => @runs.size - i)
+  ids.filter(id => @approval_of(id).mold == mold)
+}
+
+fn Model.approval_of(self, run: Int) -> Asked { copy @requests[@runs[run - 1].request - 1] }
+
+// Those of one request's setting.
+pub fn Model.runs_like(self, id: Int) -> List<Int> {
+  request = @requests[id - 1]
+  @runs_on(request.mold).filter(run => @approval_of(run).setting == request.setting)
+}
+
+pub fn Model.defects(self, id: Int) -> List<Int> {
+  @runs_like(id).filter(run => @runs[run - 1].parts is some(parts) and parts.outcome is not :good)
+}
+
+pub type Signal = running | stop | over
+
+pub fn Model.signal(self, id: Int) -> Signal {
+  if not @runs[id - 1].is_going { return :over }
+  if @approval_of(id).standing is :flagged(_) | :revoked { :stop } else { :running }
+}
+
 pub fn Model.situation(self, id: Int) -> Situation {
   request = @requests[id - 1]
   (point, good) = (request.setting, @standing_trials(request.mold))
@@ -113,6 +144,7 @@ pub fn Model.situation(self, id: Int) -> Situation {
     placement,
     bad_neighbor: closest(warnings, point)?.position,
     rejection_count: @rejections(id).size,
+    defect_count: @defects(id).size,
   }
 }
 
@@ -183,11 +215,35 @@ pub fn Model.accepts(edit self, person: Person, act: Act) -> Bool {
       is_doubtful = shown.placement is not :inside
         or shown.bad_neighbor is not none
         or not @rejections(shown.id).is_empty()
+        or not @defects(shown.id).is_empty()
       if reason.is_blank() and (choice is not :approve or is_doubtful) { return false }
 
       standing = @decided(shown, choice)
       @requests[shown.id - 1].move_to(standing)
-      if choice is :revoke { @flag_twins(shown.id) }
+      if choice is :revoke { @flag_setting(shown.id, :revocation(shown.id)) }
+    }
+    :start(id) => {
+      is_busy = @runs_on(@requests[id - 1].mold).any(run => @runs[run - 1].is_going)
+      if is_busy or @stage(id) is not :approved { return false }
+      @runs.push(Ran { request: id })
+    }
+    :end(id, parts) => {
+      if id > @runs.size or not @runs[id - 1].is_going { return false }
+      request = @runs[id - 1].request
+      if parts is some(made) {
+        if (if made.outcome is :good { made.good } else { made.scrapped }) == 0 { return false }
+        if made.outcome is not :good { @flag_setting(request, :defect(id)) }
+      }
+
+      @runs[id - 1] = Ran { request, is_going: false, parts }
+    }
+    :record_run(id) => {
+      if id > @runs.size or @runs[id - 1].trial is not none { return false }
+      is_good = (@runs[id - 1].parts else return false).outcome is :good
+      asked = @approval_of(id)
+      position = @trials.count(trial => trial.mold == asked.mold)
+      if not @accepts(person, :record(asked.mold, asked.setting, is_good)) { return false }
+      @runs[id - 1].trial = position
     }
   }
 
@@ -237,11 +293,11 @@ fn Model.flag_around(edit self, bad: Attempt) {
   }
 }
 
-fn Model.flag_twins(edit self, id: Int) {
-  revoked = copy @requests[id - 1]
+fn Model.flag_setting(edit self, id: Int, cause: Cause) {
+  doubted = copy @requests[id - 1]
   for edit request in @requests {
-    is_twin = request.mold == revoked.mold and request.setting == revoked.setting
-    if is_twin and request.standing is :approved(_) { request.move_to(:flagged(:revocation(id))) }
+    is_twin = request.mold == doubted.mold and request.setting == doubted.setting
+    if is_twin and request.standing is :approved(_) { request.move_to(:flagged(cause)) }
   }
 }
 
@@ -260,6 +316,11 @@ fn Day.point(edit self) -> Setting { Setting(200 + @rng.below(5), 60 + @rng.belo
 pub fn Day.next(edit self, model: Model) -> (Person, Act) {
   (mold, anyone) = (@one_of([1, 1, 1, 2]), @one_of(Person.all))
   keeper = @one_of([Person.eva, :eva, :eva, :ada, :ada, anyone])
+  if not model.requests.is_empty() and @rng.below(5) == 0 {
+    act = @run_step(model, mold)
+    return (if act is :record_run(_) | :decide(_, _, _) { keeper } else { anyone }, act)
+  }
+
   reason: Text = if @rng.below(8) == 0 { " " } else { "Why not" }
   trials = model.trials.filter(trial => trial.mold == mold)
   standing = trials.filter(trial => trial.stands)
@@ -297,7 +358,8 @@ pub fn Day.next(edit self, model: Model) -> (Person, Act) {
 
   // and they then decide it.
   if @screens.last()?.id is some(open_id)
-      and @screens.last()?.rejection_count != model.rejections(open_id).size {
+      and (@screens.last()?.rejection_count != model.rejections(open_id).size
+        or @screens.last()?.defect_count != model.defects(open_id).size) {
     return (keeper, :decide(@screens.pop() else panic("it has a last"), :approve, reason))
   }
 
@@ -306,6 +368,36 @@ pub fn Day.next(edit self, model: Model) -> (Person, Act) {
   choice =
     @one_of([Choice.approve, :approve, :approve, :approve, :approve, :approve, :decline, :revoke])
   (@one_of([Person.lee, :eva, anyone]), :decide(@screens[@screens.size - 1 - age], choice, reason))
+}
+
+fn Day.run_step(edit self, model: Model, mold: Int) -> Act {
+  (roll, recent) = (@rng.below(10), max(1, model.runs.size - @rng.below(3)))
+  if roll == 0 { return :record_run(recent) }
+
+  // A setting that was being run is likely to be approved again.
+  if roll is 2 | 7
+      and model.runs.get(recent - 1) is some(run)
+      and model.stage(run.request) is :flagged {
+    return :decide(model.situation(run.request), :approve, "It's needed")
+  }
+
+  going = model.runs_on(mold).first_where(id => model.runs[id - 1].is_going)
+  if roll == 1 or (roll < 7 and going is not none) {
+    // A request for that setting may be on someone's screen as the run ends.
+    if going is some(id) {
+      setting = model.approval_of(id).setting
+      i = model.requests.find_last_where(it => it.setting == setting) else panic("it ran")
+      @screens.push(model.situation(i + 1))
+    }
+
+    outcome = @one_of([Outcome.good, :good, :flash, :warping])
+    parts = Parts { outcome, good: @rng.below(5), scrapped: @rng.below(5) }
+    return :end(going else recent, if @rng.below(6) == 0 { none } else { parts })
+  }
+
+  ids = List.filled_by(model.requests.size, i => i + 1)
+  approved = ids.filter(id => model.requests[id - 1].standing is :approved(_))
+  :start(@one_of(if roll == 9 or approved.is_empty() { ids } else { approved }))
 }
 
 // Names what's hard about a step that's about to be taken, if anything is.
@@ -357,6 +449,10 @@ fn hard_case(before: Model, person: Person, act: Act) -> Str? {
         return "old rejections"
       }
 
+      if (Situation { ..shown, defect_count: current.defect_count }) == current {
+        return "old defects"
+      }
+
       if shown.placement is :outside(_)
           and current.placement is :outside(_)
           and (Situation { ..shown, placement: current.placement }) == current {
@@ -365,6 +461,17 @@ fn hard_case(before: Model, person: Person, act: Act) -> Str? {
         none
       }
     }
+    :start(id) if not is_accepted and before.stage(id) is :approved => {
+      going = try before.runs_on(before.requests[id - 1].mold).first()
+      if before.signal(going) is :stop { "starts beside a Stop" } else { "starts beside a run" }
+    }
+    :start(id) if before.stage(id) is :flagged => "starts on a flag"
+    :end(id, _) if is_accepted => {
+      flag_count = after.requests.count(it => it.standing == :flagged(:defect(id)))
+      if flag_count > 1 { "a defect flags a twin" } else { none }
+    }
+    :record_run(id) if before.runs.get(id - 1)?.trial is not none => "records a run again"
+    :record_run(_) if after.requests != before.requests => "a recorded run flags"
     else => none
   }
 }
@@ -374,12 +481,12 @@ test "the days that are made up reach the hard cases often" {
   var counts = Map<Text, Int>()
   for seed in 0..20 {
     var model = Model {}, day = Day(u64(seed))
-    for _ in 0..400 {
+    for _ in 0..500 {
       (person, act) = day.next(model)
       if hard_case(model, person, act) is some(name) { counts.get_or_insert(name, 0) += 1 }
       _ = model.accepts(person, act)
     }
   }
 
-  expect counts.size == 15 and counts.all((_, count) => count >= 5)
+  expect counts.size == 22 and counts.all((_, count) => count >= 5)
 }

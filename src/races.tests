@@ -142,7 +142,7 @@ test "whatever three people do at once, it's as if they had taken turns" (
   play(() => {
     plant = Staffed.open()
     var day = Day(seed), possible: List<Model> = [Model {}]
-    for _ in 0..25 {
+    for _ in 0..32 {
       planned = [day.next(possible[0]), day.next(possible[0]), day.next(possible[0])]
       played = race(pauses, i => {
         (person, act) = planned[i]

@@ -5,10 +5,12 @@ import server/scenarios { Reply, TestClient }
 import ../share/request { Stage }
 import ../share/setting { Setting }
 import ./board
-import ./model { Act, Attempt, Model, Person }
+import ./model { Act, Attempt, Model, Person, Signal }
 import ./molds { add_mold }
 import ./people { invited }
 import ./request_log
+import ./run_log { RunSummary }
+import ./runs
 import ./trials
 import ./withdrawals
 import ./requests
@@ -42,10 +44,21 @@ fn post(client: TestClient, act: Act) -> Reply {
     :cancel(id) => client.post_call(Server.requests.cancel(id))
     :decide(shown, choice, reason) =>
       client.post_call(Server.decisions.decide(Seen.of(shown), choice, reason))
+    :start(id) => client.post_call(Server.runs.start(id))
+    :end(id, parts) => client.post_call(Server.runs.end(id, parts, ""))
+    :record_run(id) => client.post_call(Server.trials.record_run(id, ""))
   }
 }
 
-// Compares this person's board, and each mold's chart.
+fn signal_of(run: RunSummary) -> Signal {
+  match run.progress {
+    :running => :running
+    :flagged(_, _) | :revoked(_) => :stop
+    :ended(_) => :over
+  }
+}
+
+// Compares this person's board, and each mold's card and chart.
 pub fn Staffed.expect_lists(self, model: Model, person: Person) {
   (client, ids) = (@client(person), List.filled_by(model.requests.size, i => i + 1))
   open = ids.filter(id => model.stage(id) is :flagged | :for_shift_lead | :for_engineer)
@@ -59,6 +72,21 @@ pub fn Staffed.expect_lists(self, model: Model, person: Person) {
         model.choices(person, id).has(:approve),
       )
     )
+
+  for ticket in tickets {
+    (id, situation) = (ticket.request.id, model.situation(ticket.request.id))
+    expect (ticket.bad_neighbor, ticket.rejection_count)
+      == (situation.bad_neighbor, situation.rejection_count)
+    expect ticket.latest_defect == model.defects(id).first()
+  }
+
+  expect client.send(Server.board.count_to_decide()) == tickets.count(it => it.may_decide)
+  expect client.send(Server.board.runs_to_stop()).map(run => run.id)
+    == List.filled_by(model.runs.size, i => i + 1).filter(id => model.signal(id) is :stop)
+  for card in client.send(Server.molds.list()) {
+    going = model.runs_on(card.id).first_where(id => model.signal(id) is not :over)
+    expect card.run.map(run => (run.id, signal_of(run))) == going.map(id => (id, model.signal(id)))
+  }
 
   for mold in 1..=2 {
     approved = ids.reversed()
@@ -77,17 +105,32 @@ pub fn Staffed.expect_page(self, model: Model, person: Person, id: Int) {
   rejections = model.rejections(id)
   expect page.rejections.map(it => it.id) == rejections[..min(rejections.size, 5)]
   expect page.asked.name == model.requests[id - 1].owner.name
+
+  (record, ids) = (page.track_record, model.runs_like(id))
+  made = ids.filter_map(run => model.runs[run - 1].parts)
+  expect page.latest_defect?.run_id == model.defects(id).first()
+  expect record.newest.map(run => run.id) == ids[..min(ids.size, 5)]
+  expect record.run_count == ids.size and record.defect_count == model.defects(id).size
+  expect record.good == made.sum(it => it.good) and record.scrapped == made.sum(it => it.scrapped)
 }
 
-// Every trial by its mold, and every request, in a form that both sides can give.
-pub data Records { trials: List<Attempt>, requests: List<(Int, Setting, Text, Stage)> }
+// Every trial by its mold, every request and every run, in a form that both sides can give.
+pub data Records {
+  trials: List<Attempt>,
+  requests: List<(Int, Setting, Text, Stage)>,
+  runs: List<(Int, Int, Signal, Size?)>,
+}
 
 pub fn Staffed.records(self) -> Records {
-  var records = Records { trials: [], requests: [] }
+  var records = Records { trials: [], requests: [], runs: [] }
   for mold in 1..=2 {
     for position, trial in @client(:tom).send(Server.molds.one(mold)).trials {
       (is_good, stands) = (trial.outcome is :good, trial.withdrawn is none)
       records.trials.push(Attempt { mold, position, setting: trial.setting, is_good, stands })
+    }
+
+    for run in @client(:tom).send(Server.run_log.of_mold(mold, Query { page_size: 100 })).rows {
+      records.runs.push((run.id, run.request_id, signal_of(run), run.trial))
     }
   }
 
@@ -106,5 +149,8 @@ pub fn records_of(model: Model) -> Records {
     (asked.mold, asked.setting, Text(asked.owner.name), model.stage(i + 1))
   })
 
-  Records { trials: model.trials, requests }
+  all_runs = (model.runs_on(1) + model.runs_on(2)).map(
+    id => (id, model.runs[id - 1].request, model.signal(id), model.runs[id - 1].trial)
+  )
+  Records { trials: model.trials, requests, runs: all_runs }
 }
