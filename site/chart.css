@@ -1,5 +1,5 @@
 /* Each kind of mark has its own shape, so the chart can be read without its colors. */
-.chart { display: block; width: 100%; font-size: 13px; font-variant-numeric: tabular-nums; user-select: none }
+.chart { --zoom: 1; --mark: calc(.4 + .6 * var(--zoom)); display: block; width: 100%; overflow: visible; font-size: calc(13px * var(--zoom)); font-variant-numeric: tabular-nums; user-select: none }
 .pickable .chart { cursor: crosshair }
 .chart text { fill: var(--muted-foreground); text-anchor: middle }
 
@@ -36,10 +36,15 @@
 .thumbnail .no-outline { fill: var(--muted-foreground); font-size: 36px; text-anchor: middle; dominant-baseline: central }
 .thumbnail g > * { scale: 2 }
 
-/* The whole drawing shrinks on a phone, so its words and marks start larger. */
-@media (max-width: 40rem) {
-  .chart { font-size: 22px }
-  .axes .name { font-size: 19px }
+/* The whole drawing shrinks with its card, so --zoom keeps its words at 12 pixels or more. Its marks grow less, and the axes' names move out into its margins. */
+figure:has(> .chart) { container-type: inline-size }
+.chart :is(.dot, .cross, .pin, .halo, .nearest circle) { scale: var(--mark) }
+@container (max-width: 672px) { .chart { --zoom: 1.3 } }
+@container (max-width: 528px) {
+  .chart { --zoom: 1.75; width: calc(100% - 20px); margin: 0 0 20px 20px }
   .chart :is(.outline, .to-nearest) { stroke-width: 3.5 }
-  .chart :is(.dot, .cross, .pin) { scale: 1.4 }
+  .axes .minor { display: none }
 }
+@container (max-width: 416px) { .chart { --zoom: 2.3 } }
+@container (max-width: 320px) { .chart { --zoom: 2.7 } }
+@media (max-width: 40rem) { figure.card:has(> .chart) { padding-inline: .5rem } }

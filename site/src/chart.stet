@@ -51,14 +51,22 @@ view Axes(frame: Frame) {
     <rect x={left} y={top} width={right - left} height={bottom - top}/>
     for tick in frame.temperature_ticks() {
       <line x1={frame.x(tick)} x2={frame.x(tick)} y1={top} y2={bottom}/>
-      <text class="across" x={frame.x(tick)} y={bottom + 22.0}>"{tick}"</text>
+      <text
+        class="across"
+        class.minor={frame.is_minor(tick)}
+        x={frame.x(tick)}
+        y={bottom}
+        dy="1.4em"
+      >
+        "{tick}"
+      </text>
     }
     for tick in frame.pressure_ticks() {
       <line x1={left} x2={right} y1={frame.y(tick)} y2={frame.y(tick)}/>
       <text class="up" x={left - 6.0} y={frame.y(tick)}>"{tick}"</text>
     }
-    <text class="name" x={(left + right) / 2.0} y={height - 10.0}>"Temperature (°C)"</text>
-    <text class="name" transform="rotate(-90)" x={-(top + bottom) / 2.0} y="16">
+    <text class="name" x={(left + right) / 2.0} y={bottom} dy="3em">"Temperature (°C)"</text>
+    <text class="name" transform="rotate(-90)" x={-(top + bottom) / 2.0} y={left} dy="-2.7em">
       "Pressure (MPa)"
     </text>
   </g>

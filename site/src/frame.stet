@@ -62,7 +62,16 @@ pub fn Frame.pressure_ticks(self) -> List<Int> {
   @round_numbers().filter(tick => top <= @y(tick) <= bottom)
 }
 
+// A small chart has larger words, so if its ticks are close it labels only every other one.
+pub fn Frame.is_minor(self, tick: Int) -> Bool {
+  F64(@step()) * @scale < 75.0 and tick % (2 * @step()) != 0
+}
+
+fn Frame.step(self) -> Int {
+  [5, 10, 20, 50].first_where(it => F64(it) * @scale >= 48.0) else 100
+}
+
 fn Frame.round_numbers(self) -> List<Int> {
-  step = [5, 10, 20, 50].first_where(it => F64(it) * @scale >= 48.0) else 100
+  step = @step()
   List.filled_by(highest / step + 1, i => i * step)
 }

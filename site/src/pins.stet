@@ -28,7 +28,9 @@ pub view RequestPin(frame: Frame, request: Summary) {
     >
       <At frame={frame} setting={request.setting} class="request">
         <Pin stage={request.stage}/>
-        if request.stage is not :approved { <text x="11" y="4">{request_name(request.id)}</text> }
+        if request.stage is not :approved {
+          <text dx=".85em" dy=".3em">{request_name(request.id)}</text>
+        }
       </At>
     </a>
   </g>
