@@ -19,14 +19,14 @@ pub fn check_causes(before: State, after: State, edit tx: Tx) {
 }
 
 fn is_true_cause(cause: Cause, approval: Request, before: State, after: State) -> Bool {
-  mold = after.molds.get(approval.mold_id) else return false
+  trials = after.molds.get(approval.mold_id)?.trials else []
   match cause {
     :withdrawal(position) =>
-      mold.trials.get(position)?.withdrawn is not none and approval.has_lost_basis(mold.trials)
+      trials.get(position)?.withdrawn is not none and approval.has_lost_basis(trials)
     :bad_trial(position) => {
-      trial = mold.trials.get(position) else return false
+      trial = trials.get(position) else return false
       is_new = position >= (before.molds.get(approval.mold_id)?.trials.size else 0)
-      is_new and trial.casts_doubt_on(approval.setting, mold.trials)
+      is_new and trial.casts_doubt_on(approval.setting, trials)
     }
     :revocation(id) => {
       other = after.requests.get(id) else return false
