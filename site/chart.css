@@ -12,7 +12,11 @@
 .old-outline { fill: none; stroke: var(--input); stroke-width: 1.5; stroke-dasharray: 5 4; vector-effect: non-scaling-stroke }
 .dot { fill: var(--success); stroke: var(--card); stroke-width: 1.5 }
 .cross { stroke: var(--destructive); stroke-width: 2.5; stroke-linecap: round; pointer-events: bounding-box }
-.chart .trial-name { fill: var(--success); font-weight: 600 }
+.casing { stroke: var(--card); stroke-width: 5; stroke-linecap: round }
+.was-trial { fill: none; stroke: var(--muted-foreground); stroke-width: 2; stroke-dasharray: 4 2.3; pointer-events: all }
+.chart .trial-name text { font-weight: 600; dominant-baseline: central; paint-order: stroke; stroke: var(--muted); stroke-width: .2em; stroke-linejoin: round }
+.trial-name.good text { fill: var(--success) }
+.trial-name.bad text { fill: var(--destructive) }
 
 :is(.pin, .halo).primary { color: var(--chart-1) }
 :is(.pin, .halo).warning { color: var(--warning-mark) }
@@ -22,8 +26,10 @@
 .pin { fill: currentColor; stroke: var(--card); stroke-width: 1.5; stroke-linejoin: round }
 .pin.warning { fill: var(--warning-soft); stroke: currentColor; stroke-width: 2.5 }
 .chart .request text { text-anchor: start; fill: var(--foreground); font-weight: 600 }
-.focus, .nearest, .to-nearest { pointer-events: none }
+.focus, .nearest, .to-nearest, .trial-name { pointer-events: none }
 .halo { fill: currentColor; opacity: .2 }
+.hollow .halo { opacity: 1 }
+.chart .focus.hollow .pin { scale: calc(2.2 * var(--mark)); fill: currentColor; fill-opacity: .1; stroke: currentColor; stroke-width: 1 }
 .to-nearest { fill: none; stroke: var(--warning-mark); stroke-width: 2; stroke-dasharray: 5 4 }
 .nearest circle { fill: none; stroke: var(--warning-mark); stroke-width: 2 }
 
@@ -38,7 +44,7 @@
 
 /* The whole drawing shrinks with its card, so --zoom keeps its words at 12 pixels or more. Its marks grow less, and the axes' names move out into its margins. */
 figure:has(> .chart) { container-type: inline-size }
-.chart :is(.dot, .cross, .pin, .halo, .nearest circle) { scale: var(--mark) }
+.chart :is(.dot, .cross, .casing, .was-trial, .pin, .halo, .nearest circle) { scale: var(--mark) }
 @container (max-width: 672px) { .chart { --zoom: 1.3 } }
 @container (max-width: 528px) {
   .chart { --zoom: 1.75; width: calc(100% - 20px); margin: 0 0 20px 20px }

@@ -2,8 +2,11 @@
 import test_tabs { BoundingBox, BrowserTab, css }
 import server/scenarios
 import ../share/setting { Setting }
+import ./decisions { choose }
 import ./main { play }
 import ./requests { open_plant }
+import ./trials { add_trial }
+import ./withdrawals { approved, withdraw_trial }
 
 fn are_apart(boxes: [BoundingBox]) -> Bool {
   for i, box in boxes {
@@ -33,5 +36,51 @@ test "a chart's words can be read on any screen" with scenarios, test_tabs {
       expect tab.bounding_boxes(css(".chart text")).all(box => box.height >= 13.0)
       expect are_apart(tab.bounding_boxes(css(".axes text"))) and words_fit_their_card(tab)
     }
+  })
+}
+
+fn labels(tab: BrowserTab) -> List<Text> { tab.texts(css(".trial-name")).sorted() }
+
+test "a bad trial that a request's screen names is labeled, and drawn over the request's mark"
+    with scenarios, test_tabs {
+  set_time_limit(2m)
+  play(() => {
+    plant = open_plant()
+    id = approved(plant, Setting(220, 80))
+
+    // T4 flags it, T5 is its warning, and nothing names T6.
+    for setting in [Setting(221, 80), Setting(220, 80), Setting(240, 100)] {
+      add_trial(plant.eva, plant.mold_id, setting, :flash)
+    }
+
+    tab = plant.tom.open_tab("/requests/{id}")
+    expect labels(tab) == ["T1", "T2", "T3", "T4", "T5"]
+    expect tab.count(css(".focus.hollow ~ .trial .cross")) == 2
+    for width in [390, 1280] {
+      tab.resize(width, 800)
+      expect are_apart(tab.bounding_boxes(css(".trial-name text, .focus .pin")))
+    }
+  })
+}
+
+test "a withdrawn trial that a request's screen names is on its chart, however far off"
+    with scenarios, test_tabs {
+  set_time_limit(2m)
+  play(() => {
+    plant = open_plant()
+    add_trial(plant.eva, plant.mold_id, Setting(400, 80))
+    id = approved(plant, Setting(250, 70))
+    _ = withdraw_trial(plant, 4)
+    tab = plant.tom.open_tab("/requests/{id}")
+    expect labels(tab) == ["T1", "T2", "T3", "T4"] and words_fit_their_card(tab)
+    expect tab.count(css(".chart .was-trial")) == 1 and tab.is_visible("Withdrawn trial")
+
+    // Its history still names T4, which shares a label with the new trial there.
+    add_trial(plant.eva, plant.mold_id, Setting(400, 80))
+    choose(plant.eva, id, :approve)
+    tab.reload()
+    expect labels(tab) == ["T1", "T2", "T3", "T4, T5"]
+    tab.visit("/molds/1")
+    expect labels(tab) == ["T1", "T2", "T3", "T5"]
   })
 }

@@ -195,7 +195,8 @@ test "a request is sent once whatever the network does, and can be canceled"
     wait(45s)
     expect tab.address() == "/requests/1" and plant.stages() == [:for_engineer]
     expect tab.is_visible("200 °C, 95 MPa") and tab.is_visible("Waiting for an engineer")
-    expect tab.texts(css(".nearest")) == ["T3"] and tab.is_visible("Sink marks")
+    expect place_of(tab, css(".nearest")) == place_of(tab, css(".trial-name", text: "T3"))
+    expect tab.is_visible("Sink marks")
     expect not plant.lee.open_tab("/requests/1").is_visible("Cancel this request")
 
     tab.click("Cancel this request")

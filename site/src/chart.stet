@@ -3,14 +3,26 @@ import ../../share/outline
 import ../../share/setting { Setting }
 import ../../share/trial { Trial, good_settings, trial_name }
 import ./frame { Frame, bottom, height, left, right, top, width }
+import ./labels { Label }
 
 pub fn charted_settings(trials: [Trial]) -> List<Setting> {
   trials.filter(trial => trial.withdrawn is none).map(trial => trial.setting)
 }
 
-// `children` are drawn over the trials. A click in the plot sends `on.pick`.
-pub view Chart(frame: Frame, trials: List<Trial>, children: view(), on.pick: Setting) {
+// `children` are drawn over the trials, with large marks at `marked`. But the trials that the
+// screen has `named` go over those, and are drawn even if withdrawn. A click in the plot sends
+// `on.pick`.
+pub view Chart(
+  frame: Frame,
+  trials: List<Trial>,
+  named: List<Size>,
+  marked: List<Setting>,
+  children: view(),
+  on.pick: Setting,
+) {
   live corners = outline.corners(good_settings(trials))
+  live labeled = labeled_positions(trials, named, @corners)
+  live names = labels.arrange(frame, names_of(trials, @labeled), marked)
 
   // allow(a11y): A click only fills in two fields, which the keyboard can reach.
   <svg
@@ -26,24 +38,55 @@ pub view Chart(frame: Frame, trials: List<Trial>, children: view(), on.pick: Set
     <Axes frame={frame}/>
     <Outline frame={frame} corners={@corners}/>
     for position, trial in trials key position {
-      if trial.withdrawn is none {
-        <TrialMark
-          frame={frame}
-          position={position}
-          trial={trial}
-          is_named={
-            trial.counts() and @corners.has(trial.setting) and is_first_there(trials, position)
-          }
-        />
+      if trial.withdrawn is none and not named.has(Size(position)) {
+        <TrialMark frame={frame} position={position} trial={trial}/>
       }
     }
     children()
+    // A cross shows over a dot, but not under one.
+    for position in @labeled.sorted_by(it => not is_bad(trials[it])) if named.has(position) {
+      <TrialMark frame={frame} position={position} trial={trials[position]}/>
+    }
+    for name in @names key name.text {
+      there = @labeled.map(it => copy trials[it]).filter(trial => trial.setting == name.setting)
+      <At
+        frame={frame}
+        setting={name.setting}
+        class="trial-name"
+        class.good={there.all(it => it.counts())}
+        class.bad={there.all(is_bad)}
+      >
+        <text dx="{name.dx.to_fixed(2)}em" dy="{name.dy.to_fixed(2)}em">{name.text}</text>
+      </At>
+    }
   </svg>
 }
 
-// A setting that was tried twice gets only one name, since a second would be drawn over it.
-fn is_first_there(trials: [Trial], position: Int) -> Bool {
-  not trials[..position].any(it => it.counts() and it.setting == trials[position].setting)
+fn is_bad(trial: Trial) -> Bool { trial.withdrawn is none and trial.outcome is not :good }
+
+// The trials that are named, and the first good one at each corner.
+fn labeled_positions(trials: [Trial], named: [Size], corners: [Setting]) -> List<Size> {
+  var found = List<Size>()
+  firsts =
+    corners.filter_map(corner => trials.find_where(it => it.counts() and it.setting == corner))
+  for position in named + firsts.map(first => Size(first)) {
+    if not found.has(position) { found.push(position) }
+  }
+
+  found
+}
+
+// Trials of one setting share a label.
+fn names_of(trials: [Trial], positions: [Size]) -> List<Label> {
+  var groups = Map<Setting, List<Size>>()
+  for position in positions {
+    groups.get_or_insert(trials[position].setting, []).push(position)
+  }
+
+  groups.map((setting, group) => Label {
+    setting,
+    text: group.sorted().map(it => trial_name(it)).join(", "),
+  })
 }
 
 view Axes(frame: Frame) {
@@ -86,8 +129,9 @@ pub view At(frame: Frame, setting: Setting, children: view(), ...g) {
   </g>
 }
 
-view TrialMark(frame: Frame, position: Int, trial: Trial, is_named: Bool) {
-  live about = "{trial_name(position)}: {trial.setting.text()}. {trial.outcome.label}"
+view TrialMark(frame: Frame, position: Int, trial: Trial) {
+  live result = if trial.withdrawn is none { trial.outcome.label } else { "Withdrawn" }
+  live about = "{trial_name(position)}: {trial.setting.text()}. {@result}"
 
   <At
     frame={frame}
@@ -97,26 +141,19 @@ view TrialMark(frame: Frame, position: Int, trial: Trial, is_named: Bool) {
     aria-label={@about}
     data-tip={@about}
   >
-    if trial.outcome is :good { <Dot/> } else { <Cross/> }
-    if is_named {
-      <TrialName frame={frame} position={position} setting={trial.setting}/>
-    }
+    if trial.counts() { <Dot/> } else if is_bad(trial) { <Cross/> } else { <Ghost/> }
   </At>
-}
-
-// A name goes on the side that's away from the middle, where the outline is least likely to be.
-pub view TrialName(frame: Frame, position: Int, setting: Setting) {
-  live is_cold = F64(setting.temperature) < frame.temperature
-  live is_low = F64(setting.pressure) < frame.pressure
-
-  <text class="trial-name" x={if @is_cold { -8 } else { 8 }} y={if @is_low { 24 } else { -14 }}>
-    {trial_name(position)}
-  </text>
 }
 
 view Dot() { <circle class="dot" r="5.5"/> }
 
-view Cross() { <path class="cross" d="M-5 -5L5 5M-5 5L5 -5"/> }
+view Cross() {
+  <path class="casing" d="M-5 -5L5 5M-5 5L5 -5"/>
+  <path class="cross" d="M-5 -5L5 5M-5 5L5 -5"/>
+}
+
+// A withdrawn trial.
+pub view Ghost() { <circle class="was-trial" r="8"/> }
 
 // `children` are further entries.
 pub view Legend(children: view()) {

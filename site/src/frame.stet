@@ -33,6 +33,10 @@ pub fn Frame.y(self, pressure: Int) -> F64 {
   tidy((top + bottom) / 2.0 - (F64(pressure) - @pressure) * @scale)
 }
 
+pub fn Frame.distance(self, from: Setting, to: Setting) -> F64 {
+  F64(from.distance_squared(to)).sqrt() * @scale
+}
+
 fn tidy(position: F64) -> F64 { (position * 100.0).round() / 100.0 }
 
 fn is_in_plot(x: F64, y: F64) -> Bool { left <= x <= right and top <= y <= bottom }

@@ -64,6 +64,15 @@ view Entry(what: Str, signature: Signature, request_id: Int? = none) {
   </li>
 }
 
+// The trials that `describe` names.
+pub fn named_trials(steps: [Step]) -> List<Size> {
+  steps.filter_map(step => match step.status {
+    :approved(:outside(trial, _, _) | :nearest(trial)) => some(trial)
+    :flagged(:withdrawal(trial) | :bad_trial(trial)) => some(trial)
+    else => none
+  })
+}
+
 fn describe(status: Status) -> Text {
   match status {
     :waiting => "asked for it"

@@ -1,5 +1,6 @@
 // The chart on a mold's screen, which has its requests too, and where a setting is picked.
 import ../../share/request { Stage, waiting_stage }
+import ../../share/setting { Setting }
 import ../../share/trial { place }
 import ../../src/molds { MoldPage }
 import ../../src/requests { Summary }
@@ -7,11 +8,14 @@ import ./chart { Chart, Key, Legend, charted_settings }
 import ./frame { Frame }
 import ./pins { Focus, Pin, RequestPin }
 import ./setting_forms { Entry }
+import ./verdict
 
 // The frame leaves out the entry, so that the chart holds still under a click or a keystroke.
 pub view MoldChart(mold: MoldPage, charted: List<Summary>, edit entry: Entry) {
   var shows_requests = true
   live shown = charted.filter(_ => @shows_requests)
+  live picked: List<Setting> = if @entry.setting() is some(setting) { [setting] } else { [] }
+  live named = @picked.flat_map(setting => verdict.named_trials(mold.trials, setting))
   live frame = Frame.around(charted_settings(mold.trials) + @shown.map(request => request.setting))
 
   <figure class="card pickable">
@@ -27,7 +31,13 @@ pub view MoldChart(mold: MoldPage, charted: List<Summary>, edit entry: Entry) {
         <input type="checkbox" role="switch" checked={edit @shows_requests}/>"Show requests"
       </label>
     </figcaption>
-    <Chart frame={@frame} trials={mold.trials} on.pick={@entry = Entry.of(value)}>
+    <Chart
+      frame={@frame}
+      trials={mold.trials}
+      named={@named}
+      marked={@picked}
+      on.pick={@entry = Entry.of(value)}
+    >
       for request in @shown { <RequestPin frame={@frame} request={request}/> }
       if @entry.setting() is some(setting) {
         stage = waiting_stage(place(mold.trials, setting))

@@ -3,7 +3,7 @@ import ../../share/request { Stage, request_name }
 import ../../share/setting { Setting }
 import ../../share/trial { Trial, place }
 import ../../src/requests { Summary }
-import ./chart { At, TrialName }
+import ./chart { At }
 import ./frame { Frame }
 
 pub view Pin(stage: Stage) {
@@ -44,11 +44,12 @@ pub view Focus(frame: Frame, trials: List<Trial>, setting: Setting, stage: Stage
       <polyline class="to-nearest" points={frame.points([setting, nearest])}/>
       <At frame={frame} setting={nearest} class="nearest">
         <circle r="10"/>
-        <TrialName frame={frame} position={position} setting={nearest}/>
       </At>
     }
-    <At frame={frame} setting={setting} class="focus">
-      <circle class="halo {stage.tone}" r="16"/>
+    // Next to a trial it's large and hollow, so that neither hides the other.
+    is_hollow = trials.any(trial => frame.distance(trial.setting, setting) < 24.0)
+    <At frame={frame} setting={setting} class="focus" class.hollow={is_hollow}>
+      <circle class="halo {stage.tone}" r={if is_hollow { 2 } else { 16 }}/>
       <Pin stage={stage}/>
     </At>
   }

@@ -7,7 +7,7 @@ import ../../share/trial { trial_name }
 import ../../src/requests
 import ../../src/run_log { RunSummary }
 import ../../src/runs
-import ./chart { Chart, Key, Legend, charted_settings }
+import ./chart { Chart, Ghost, Key, Legend, charted_settings }
 import ./decision_form { DecisionForm }
 import ./end_run_dialog { EndRunDialog }
 import ./frame { Frame }
@@ -22,7 +22,9 @@ import ./words
 view RequestScreen(id: Int) at "/requests/{id}" in Shell {
   live page = await Server.requests.one(id)
   live setting = @page.setting
-  live frame = Frame.around(charted_settings(@page.trials) + [@setting])
+  live named = verdict.named_trials(@page.trials, @setting) + history.named_trials(@page.history)
+  live in_view = @named.map(position => @page.trials[position].setting) + [@setting]
+  live frame = Frame.around(charted_settings(@page.trials) + @in_view)
   var ending: RunSummary? = none
 
   <title>"{request_name(id)} for {@page.mold.name}"</title>
@@ -47,10 +49,15 @@ view RequestScreen(id: Int) at "/requests/{id}" in Shell {
   <div class="workbench">
     <div class="stack">
       <figure class="card">
-        <Chart frame={@frame} trials={@page.trials}>
+        <Chart frame={@frame} trials={@page.trials} named={@named} marked={[@setting]}>
           <Focus frame={@frame} trials={@page.trials} setting={@setting} stage={@page.stage}/>
         </Chart>
-        <Legend><Key label="This request"><Pin stage={@page.stage}/></Key></Legend>
+        <Legend>
+          if @named.any(position => @page.trials[position].withdrawn is not none) {
+            <Key label="Withdrawn trial"><Ghost/></Key>
+          }
+          <Key label="This request"><Pin stage={@page.stage}/></Key>
+        </Legend>
       </figure>
       <SettingRuns record={@page.track_record}/>
     </div>

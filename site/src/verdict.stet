@@ -42,3 +42,10 @@ pub view Verdict(trials: List<Trial>, setting: Setting) {
     </div>
   }
 }
+
+pub fn named_trials(trials: [Trial], setting: Setting) -> List<Size> {
+  var named = List<Size>()
+  if bad_neighbor(trials, setting) is some(bad) { named.push(bad) }
+  if place(trials, setting) is :outside(nearest) { named.push(nearest) }
+  named
+}
