@@ -14,7 +14,7 @@
 .cross { stroke: var(--destructive); stroke-width: 2.5; stroke-linecap: round; pointer-events: bounding-box }
 .casing { stroke: var(--card); stroke-width: 5; stroke-linecap: round }
 .was-trial { fill: none; stroke: var(--muted-foreground); stroke-width: 2; stroke-dasharray: 4 2.3; pointer-events: all }
-.chart .trial-name text { font-weight: 600; dominant-baseline: central; paint-order: stroke; stroke: var(--muted); stroke-width: .2em; stroke-linejoin: round }
+.chart .trial-name text { font-weight: 600; dominant-baseline: central }
 .trial-name.good text { fill: var(--success) }
 .trial-name.bad text { fill: var(--destructive) }
 
@@ -25,7 +25,16 @@
 :is(.pin, .halo).closed { color: var(--input) }
 .pin { fill: currentColor; stroke: var(--card); stroke-width: 1.5; stroke-linejoin: round }
 .pin.warning { fill: var(--warning-soft); stroke: currentColor; stroke-width: 2.5 }
+.tick { fill: none; stroke: var(--card); stroke-width: 2; stroke-linecap: round; stroke-linejoin: round; pointer-events: none }
+.hollow .tick { display: none }
+.run-mark { color: var(--primary-text); pointer-events: none }
+.run-mark.stopped { color: var(--destructive) }
+.run-mark circle { fill: currentColor; fill-opacity: .15; stroke: currentColor; stroke-width: 3.5 }
+.chart .run-mark .pin { color: inherit }
+.chart .run-mark text { fill: currentColor; font-size: 1.1em; font-weight: 700 }
+.chart :is(.trial-name, .request, .run-mark) text { paint-order: stroke; stroke: var(--muted); stroke-width: .2em; stroke-linejoin: round }
 .chart .request text { text-anchor: start; fill: var(--foreground); font-weight: 600 }
+.chart .request .pin.danger ~ text { fill: var(--destructive) }
 .focus, .nearest, .to-nearest, .trial-name { pointer-events: none }
 .halo { fill: currentColor; opacity: .2 }
 .hollow .halo { opacity: 1 }
@@ -44,7 +53,7 @@
 
 /* The whole drawing shrinks with its card, so --zoom keeps its words at 12 pixels or more. Its marks grow less, and the axes' names move out into its margins. */
 figure:has(> .chart) { container-type: inline-size }
-.chart :is(.dot, .cross, .casing, .was-trial, .pin, .halo, .nearest circle) { scale: var(--mark) }
+.chart :is(.dot, .cross, .casing, .was-trial, .pin, .tick, .halo, .nearest circle, .run-mark circle) { scale: var(--mark) }
 @container (max-width: 672px) { .chart { --zoom: 1.3 } }
 @container (max-width: 528px) {
   .chart { --zoom: 1.75; width: calc(100% - 20px); margin: 0 0 20px 20px }

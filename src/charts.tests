@@ -5,7 +5,8 @@ import ../share/setting { Setting }
 import ./decisions { choose }
 import ./main { play }
 import ./requests { open_plant }
-import ./trials { add_trial }
+import ./runs { end_run, start_run }
+import ./trials { add_trial, place_of }
 import ./withdrawals { approved, withdraw_trial }
 
 fn are_apart(boxes: [BoundingBox]) -> Bool {
@@ -82,5 +83,34 @@ test "a withdrawn trial that a request's screen names is on its chart, however f
     expect labels(tab) == ["T1", "T2", "T3", "T4, T5"]
     tab.visit("/molds/1")
     expect labels(tab) == ["T1", "T2", "T3", "T5"]
+  })
+}
+
+test "an approval's mark is larger than a trial's, and is drawn over its neighbors"
+    with scenarios, test_tabs {
+  play(() => {
+    plant = open_plant()
+    _ = (approved(plant, Setting(220, 91)), plant.ask(Setting(220, 90)))
+    tab = plant.tom.open_tab("/molds/1")
+    expect tab.count(css(".chart g:has(> a[href='/requests/2']) ~ g > a[href='/requests/1']")) == 1
+    expect tab.bounding_box(css(".chart .pin.success")).width
+      > 1.3 * tab.bounding_boxes(css(".chart .dot"))[0].width
+  })
+}
+
+test "a mold's chart marks its run until it ends, even once its request has left the chart"
+    with scenarios, test_tabs {
+  play(() => {
+    plant = open_plant()
+    id = approved(plant, Setting(220, 140))
+    (run_id, tab) = (start_run(plant.tom, id), plant.tom.open_tab("/molds/1"))
+    tab.click("Show requests")
+    expect place_of(tab, css(".run-mark", text: "Running")) == "translate(380.0 64.0)"
+    choose(plant.eva, id, :revoke)
+    tab.reload()
+    expect place_of(tab, css(".run-mark", text: "Stop")) == "translate(380.0 64.0)"
+    end_run(plant.tom, run_id, :good, 1, 0)
+    tab.reload()
+    expect tab.count(css(".run-mark")) == 0
   })
 }

@@ -6,17 +6,22 @@ import ../../src/molds { MoldPage }
 import ../../src/requests { Summary }
 import ./chart { Chart, Key, Legend, charted_settings }
 import ./frame { Frame }
-import ./pins { Focus, Pin, RequestPin }
+import ./pins { Focus, Pin, RequestPin, RunMark }
 import ./setting_forms { Entry }
 import ./verdict
 
 // The frame leaves out the entry, so that the chart holds still under a click or a keystroke.
 pub view MoldChart(mold: MoldPage, charted: List<Summary>, edit entry: Entry) {
   var shows_requests = true
-  live shown = charted.filter(_ => @shows_requests)
+
+  // Approvals have no labels, so they're drawn last, over the requests that do.
+  live shown = charted.filter(_ => @shows_requests).sorted_by(request => request.stage is :approved)
+  live on_machine: List<Setting> = if mold.run is some(run) { [run.setting] } else { [] }
   live picked: List<Setting> = if @entry.setting() is some(setting) { [setting] } else { [] }
   live named = @picked.flat_map(setting => verdict.named_trials(mold.trials, setting))
-  live frame = Frame.around(charted_settings(mold.trials) + @shown.map(request => request.setting))
+  live frame = Frame.around(
+    charted_settings(mold.trials) + @shown.map(request => request.setting) + @on_machine
+  )
 
   <figure class="card pickable">
     <figcaption class="row">
@@ -35,10 +40,11 @@ pub view MoldChart(mold: MoldPage, charted: List<Summary>, edit entry: Entry) {
       frame={@frame}
       trials={mold.trials}
       named={@named}
-      marked={@picked}
+      marked={@picked + @on_machine}
       on.pick={@entry = Entry.of(value)}
     >
       for request in @shown { <RequestPin frame={@frame} request={request}/> }
+      if mold.run is some(run) { <RunMark frame={@frame} run={run}/> }
       if @entry.setting() is some(setting) {
         stage = waiting_stage(place(mold.trials, setting))
         <Focus frame={@frame} trials={mold.trials} setting={setting} stage={stage}/>

@@ -1,15 +1,21 @@
-// What's drawn over a chart: requests, and the setting that's being looked at.
+// What's drawn over a chart: requests, a run, and the setting that's being looked at.
 import ../../share/request { Stage, request_name }
 import ../../share/setting { Setting }
 import ../../share/trial { Trial, place }
 import ../../src/requests { Summary }
+import ../../src/run_log { RunSummary }
 import ./chart { At }
 import ./frame { Frame }
+import ./words
 
 pub view Pin(stage: Stage) {
   match stage {
     :for_shift_lead | :for_engineer => <path class="pin {stage.tone}" d="M0 -8L8 0L0 8L-8 0Z"/>
     :flagged => <path class="pin danger" d="M0 -9L9 7L-9 7Z"/>
+    :approved => {
+      <rect class="pin success" x="-8" y="-8" width="16" height="16" rx="3"/>
+      <path class="tick" d="M-4 0L-1 3L4 -3"/>
+    }
     else => <rect class="pin {stage.tone}" x="-4" y="-4" width="8" height="8"/>
   }
 }
@@ -34,6 +40,25 @@ pub view RequestPin(frame: Frame, request: Summary) {
       </At>
     </a>
   </g>
+}
+
+// A ring around the setting that's on the machine. Its label is toward the middle, and so away from
+// the trials' names.
+pub view RunMark(frame: Frame, run: RunSummary) {
+  live is_low = F64(run.setting.pressure) < frame.pressure
+
+  <At
+    frame={frame}
+    setting={run.setting}
+    class="run-mark"
+    class.stopped={run.progress is not :running}
+  >
+    <circle r="17"/>
+    <Pin stage={if run.progress is :running { :approved } else { :flagged }}/>
+    <text dy={if @is_low { "-1.75em" } else { "2.4em" }}>
+      {words.progress(run.progress)}
+    </text>
+  </At>
 }
 
 // Marks one setting. If it's outside the outline, a line leads to the nearest good trial.
