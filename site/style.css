@@ -50,12 +50,13 @@ figcaption { font-size: .875em }
 .run-status p { max-width: none; margin: 0 }
 .run-status .headline { display: flex; flex-wrap: wrap; gap: 0 .625rem; font-size: 1.125em; font-weight: 600 }
 .run-status strong { display: inline-flex; align-items: center; gap: .375rem; color: var(--muted-foreground) }
+.run-status button:not(.primary, :hover) { background: var(--card); box-shadow: inset 0 0 0 1px var(--input) }
 .run-status.running { background: var(--success-soft) }
 .run-status.running strong { color: var(--success) }
 .run-status.stop { background: var(--destructive-soft); box-shadow: inset 0 0 0 2px var(--destructive) }
 .run-status.stop strong { color: var(--destructive) }
 .mold-card .run-status { margin-top: .25rem; padding: .5rem .625rem; font-size: .875em }
-.setting-runs li > div { overflow-wrap: anywhere }
+.setting-runs li small { white-space: normal; overflow-wrap: anywhere }
 .signed { display: inline-grid; max-width: 12rem; white-space: normal; overflow-wrap: anywhere }
 .signed small { white-space: nowrap }
 .stops .run-status { justify-content: start }

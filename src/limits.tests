@@ -7,12 +7,14 @@ import ../share/setting { Setting }
 import ./account { signed_in }
 import ./main { play }
 import ./requests { Plant, open_plant }
+import ./runs { start_run }
+import ./withdrawals { approved }
 import ./request_log
 
 // Each has two bytes, so a limit that counted bytes would refuse too soon.
 fn letters(count: Int) -> Text { "é".repeat(count) }
 
-type Noted = trial | request | decision | withdrawal
+type Noted = trial | request | decision | report | run_trial | withdrawal
 
 fn post_note(plant: Plant, noted: Noted, note: Str) -> Reply {
   setting = json.fill_raw(`{"temperature": 220, "pressure": 70}`)
@@ -32,6 +34,15 @@ fn post_note(plant: Plant, noted: Noted, note: Str) -> Reply {
       "/_calls/decisions/decide",
       json.fill(`{"seen": ?, "choice": "decline", "note": ?}`, seen, note),
     )
+    :report => plant.tom.post(
+      "/_calls/runs/end",
+      json.fill(
+        `{"id": 1, "parts": {"outcome": "good", "good": 1, "scrapped": 0}, "note": ?}`,
+        note,
+      ),
+    )
+    :run_trial =>
+      plant.eva.post("/_calls/trials/record_run", json.fill(`{"run_id": 1, "note": ?}`, note))
     :withdrawal => plant.eva.post(
       "/_calls/withdrawals/withdraw",
       json.fill(`{"mold_id": 1, "position": 0, "reason": ?}`, note),
@@ -43,6 +54,7 @@ test "a note or a reason may have 500 characters, and no more" with scenarios {
   play(() => {
     plant = open_plant()
     _ = plant.ask(Setting(220, 80))
+    _ = start_run(plant.tom, approved(plant, Setting(220, 90)))
     for noted in Noted.all {
       refused = post_note(plant, noted, letters(501))
       expect refused.status() == 400 and refused.contains("Keep this to 500 characters.")
@@ -51,7 +63,7 @@ test "a note or a reason may have 500 characters, and no more" with scenarios {
 
     page = plant.tom.send(Server.requests.one(1))
     expect page.trials[3].recorded.note == letters(500)
-    expect plant.tom.send(Server.requests.one(2)).asked.note == letters(500)
+    expect plant.tom.send(Server.requests.one(3)).asked.note == letters(500)
     expect page.history.map(step => step.signature.note) == [letters(500)]
     expect page.trials[0].withdrawn?.note == letters(500)
   })

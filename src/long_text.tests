@@ -1,11 +1,13 @@
 import test_tabs { css }
 import server/scenarios
+import ../share/run { Parts }
 import ../share/setting { Setting }
 import ./decisions { choose }
 import ./main { play }
 import ./molds { Details }
 import ./people { invited }
 import ./requests
+import ./runs { start_run }
 import ./trials
 import ./withdrawals
 
@@ -24,6 +26,10 @@ test "the longest text that's accepted fits on every screen" with scenarios, tes
     }
 
     choose(ada, tom.send(Server.requests.ask(id, Setting(200, 60), "")), :decline, word(500))
+    most = Parts { outcome: :other_defect, good: 9_999_999, scrapped: 9_999_999 }
+    tom.send(Server.runs.end(start_run(tom, 1), most, word(500)))
+    choose(ada, 1, :approve, word(500))
+    _ = start_run(tom, 1)
     _ = ada.send(Server.withdrawals.withdraw(id, 0, word(500)))
     _ = ada.send(Server.requests.ask(id, Setting(220, 80), word(500)))
     tab = ada.open_tab("/")
