@@ -1,6 +1,8 @@
 # Molding settings
 
-A plastics plant's settings board. Engineers record trials of each mold, and the app draws the outline around the good ones. A technician asks for a temperature and a pressure by typing them or clicking the chart. A shift lead may approve a point that's inside the outline, and one that's outside shows the nearest good trial and waits for an engineer. An approval is flagged when a trial that it depended on is withdrawn, when a new bad trial is as near to it as any good one, or when another approval of its setting is revoked. NOTES.md has the rules in full.
+A plastics plant's settings board. Engineers record trials of each mold, and the app draws the outline around the good ones. A technician asks for a temperature and a pressure by typing them or clicking the chart. A shift lead may approve a point that's inside the outline, and one that's outside shows the nearest good trial and waits for an engineer. An approval is flagged when a trial that it depended on is withdrawn, when a new bad trial is as near to it as any good one, when another approval of its setting is revoked, or when a run of that setting ends with a defect.
+
+Anyone may start a production run from an approval, and end it with a report. Each mold says what it's running, or Stop if that approval no longer stands, and an engineer may record an ended run as a trial. NOTES.md has the rules in full.
 
 ## Starting it
 It needs Stet, and Node 22.15 or later.
@@ -17,24 +19,34 @@ Of every change that the server can make, whoever calls it and whatever their sc
 - Nobody decides their own request, and a technician decides none.
 - An approval records what it rests on. It's never left standing once that's gone. So one that was given inside the outline, and still stands, is inside today's.
 - What it rests on is what NOTES.md says it depends on, however many trials come and go. src/dependence.stet states that apart from the code, and proves that the two agree. Of two approvals that this release gives on the same trials, no withdrawal flags the one inside the outline and spares the one outside.
-- A new bad trial leaves no approval standing on its mold that it's at least as near to as every good trial. A revocation leaves none of that setting on that mold.
-- Nothing else flags an approval. A flag names such a trial or revocation from the same change, or else the approval has lost what it rested on, and the flag names a withdrawn trial.
+- A new bad trial leaves no approval standing on its mold that it's at least as near to as every good trial. A revocation leaves none of that setting on that mold, and nor does a run that ends with a defect.
+- Nothing else flags an approval. A flag names such a trial, revocation or run from the same change, or else the approval has lost what it rested on, and the flag names a withdrawn trial.
 - Once a mold has a trial or a request, its resin never changes, unless it was blank.
 - Only an engineer or an admin changes a mold or its trials. A mold is never deleted, and a trial is never edited or deleted, and stays withdrawn.
 - A request's setting never changes, its history only grows, each entry has the account of whoever made it, and a closed request stays closed.
+- A run starts only on an approval that stands at that moment, and has its mold and setting. A mold never has two runs going.
+- A run is started and ended in the account of whoever did so. It ends once, and is never otherwise edited, or deleted. Good parts has at least one good part, and a defect at least one scrapped.
+- A trial that names a run has that run's mold, setting and result, and no other trial names it, even a withdrawn one.
 - Nobody adds a request that leaves them with over 200 waiting.
 - Only an admin sets someone else's name, and no note has over 500 characters.
 
 Of today's ways to make a change, though not of any that's added later:
-- A decision goes through just when the person may make it, the request allows it, any reason that's needed is given, and their screen was up to date. That means that the request has had no step since, it lies where it did with the same nearest good trial, the warning is the same, and so is the number of other requests for its setting that were declined or revoked. Only an approval that's inside, with no warning and no such request, needs no reason. An approval outside the outline rests on the trial that the screen named.
+- A decision goes through just when the person may make it, the request allows it, any reason that's needed is given, and their screen was up to date. That means that the request has had no step since, it lies where it did with the same nearest good trial, the warning is the same, and so are the numbers of other requests for its setting that were declined or revoked, and of its runs that had a defect. Only an approval that's inside, with no warning and no such request or run, needs no reason. An approval outside the outline rests on the trial that the screen named.
 - A request is accepted just when its mold exists, that person has none waiting or flagged for that setting on that mold, and they have fewer than 200 waiting. They can cancel it just while it waits.
 - An engineer can always record a trial of a mold that exists, and withdraw one that stands if they give a reason. A withdrawal touches only that trial and the approvals that it flags, and each flag names it.
 - A trial or a decision touches no other request than those that it flags, so declining flags nothing. Each flag has the name and the note of its cause.
 - Each of those saves what was entered, and none changes a mold's name, part or resin. A request, a cancellation or a decision changes no trial.
+- Anyone can start a run just when its request stands approved and its mold has none going. They can end it just while it's going, if any counts bear out its result. Neither changes a mold or its trials, and so neither changes an outline.
+- A run's report is saved as it was entered. One with a defect flags just the standing approvals of that setting on that mold, with the report's name and note. Any other touches no request.
+- An engineer, and nobody else, can record a run as a trial just when it has ended, made parts and hasn't been recorded. It flags just what any such trial would.
 - A new mold has the details that were entered, and no trials. An edit saves the details that it answers with, and keeps the mold's trials and approvals.
 
 Of the status that a request's screen is sent:
 - It's Approved just while an approval stands, and Flagged just while it's flagged. One that waits is for a shift lead just when it's inside, and otherwise for an engineer. A row of a list gets its status in the same way, but which request and mold it's given is only tested.
+
+Of the runs that a screen is sent:
+- A run is Running just while it hasn't ended and its own approval stands. If it's sent as flagged, that's with its approval's cause.
+- A mold's card, its screen and its requests' screens get the run that it has going, and none just when there's none.
 
 Of the geometry:
 - "Inside" is exactly the convex hull of the good trials that stand, edges included. That holds for none, one, repeats and trials in a row.
@@ -45,8 +57,9 @@ Of the geometry:
 ### Where the proofs stop
 - They take Stet's store and accounts on trust, including who is calling and their role.
 - They're about calls that return. That none panics is only tested.
-- They leave out the server's limits. One change can write 64 MiB, so a withdrawal, a bad trial or a revocation that would flag too many approvals is refused whole. If each request, approval and flag has the longest note, that's somewhere between 10,000 and 12,000 on one mold.
+- They leave out the server's limits. One change can write 64 MiB, so a withdrawal, a bad trial, a revocation or a defect that would flag too many approvals is refused whole. If each request, approval and flag has the longest note, that's somewhere between 10,000 and 12,000 on one mold.
 - They know a screen only by what it sends back. That the page sends back what it showed is only tested.
+- A screen shows what it was last sent. One that loses its connection goes on saying Running, and can take 30 seconds to say that it's out of date.
 - They cover the changes that this build makes. Of rows that another build saved, a start checks only that no approval has lost its basis. So an approval that an earlier release left standing after a bad trial or a revocation still stands.
 
 ## What's checked as it runs
@@ -57,18 +70,19 @@ Of the geometry:
 ## What's only tested
 - Everything on the page, including where the outline's corners and the trials are put on the chart.
 - What the board, a mold's chart, the log and a withdrawal's preview list, and the wording of refusals.
+- Which runs head the board, which a mold or a request lists, their totals, and which defect is shown as the latest.
 - Which five declined or revoked requests a screen lists, and how many flags an engineer is told of.
-- That an earlier release's data opens with every status as it was. src/earlier_data/ is such a store.
-- That the lists don't hold every past request in memory. A search of the log still reads them all.
+- That an earlier release's data opens with every status as it was. src/earlier_data/ and src/data_before_runs/ are such stores.
+- That the lists don't hold every past request or run in memory. A search of the log still reads all the requests, and a request's screen all the runs of its setting, which takes 25 ms for 30,000.
 - That an engineer can add or edit a mold, and all that's done to accounts.
 - What happens in a race, a lost reply, a restart or a power cut. Each race is run about 200 times, with varied timing.
-- That a visitor sees nothing, and only an admin sees email addresses. Everyone who's signed in may read every mold, trial and request, so no table is private.
+- That a visitor sees nothing, and only an admin sees email addresses. Everyone who's signed in may read every mold, trial, request and run, so no table is private.
 
-src/model.tests is a plain plant that's written from NOTES.md, with its own geometry. The mutations are compared with it over runs of 400 steps, and the running server over runs of 150, and with three people acting at once.
+src/model.tests is a plain plant that's written from NOTES.md, with its own geometry. The mutations are compared with it over 500 steps at a time, and the running server over 200, and with three people acting at once.
 
 ## The code
-- share/ has the geometry, trials and requests, which the server and the page both use. Start with outline.stet.
-- src/ is the server. state.stet has what's saved, mold_rules.stet, request_rules.stet and flag_rules.stet the rules about it, and access.stet who may do what. Most of the .tests files play scenes against the real server and page.
+- share/ has the geometry, trials, requests and runs, which the server and the page both use. Start with outline.stet.
+- src/ is the server. state.stet has what's saved, mold_rules.stet, request_rules.stet, run_rules.stet and flag_rules.stet the rules about it, and access.stet who may do what. Most of the .tests files play scenes against the real server and page.
 - site/ is the page, which starts in site/src/app.stet.
 
 The tables, tabs, dialogs, menus, toasts and tooltips are Stet's own. It has no part for charts, so that's plain SVG. extra/zoomable was left out, since it would push the axes out of sight, and a click on the chart already picks a setting. The chart fits itself to its points instead.
@@ -79,6 +93,6 @@ Stet's pages are experimental, and `stet doc KNOWN.pages` lists their known bugs
 For a hosting service, run `stet release --verify --target x86_64-linux-gnu` and then `stet deploy docker`, which adds a Dockerfile and out/backup. Ship everything in out/, and give it these settings. `stet doc DEPLOY BACKUPS` has the rest.
 - HOST=0.0.0.0 serves other machines, and PORT is 8080 by default. HOSTS lists the names that people call it by, separated by commas, such as notes.example.com or a router's nas.lan or nas.fritz.box. The server refuses any other, apart from an address or a local name such as localhost.
 - STET_BEHIND_PROXY=https says that a proxy in front of it handles TLS. With no proxy, as on a local network, set it to `none`. Passwords and cookies then travel unencrypted.
-- DATA is the folder that it saves in, which has to be on a disk that lasts. After the first start, set DATA_THERE=1, so that it won't start empty if that disk is missing. Back it up with `out/backup --from FOLDER --to NEW_FOLDER`, and never with cp. Do that before an upgrade, since a release from before flags had causes can't open what this one saves.
+- DATA is the folder that it saves in, which has to be on a disk that lasts. After the first start, set DATA_THERE=1, so that it won't start empty if that disk is missing. Back it up with `out/backup --from FOLDER --to NEW_FOLDER`, and never with cp. Do that before an upgrade, since a release from before production runs can't open what this one saves.
 - ADMIN_EMAIL and ADMIN_PASSWORD add an admin. Use an address that's yours, since its mail can reset the password. An admin can demote or disable any other. If no admin can sign in, a new address adds another.
 - SMTP is the mail relay's HOST:PORT, and SMTP_LOGIN is user:password@HOST if it needs a login. MAIL_FROM is the sender's address, and SITE_URL is where a mail's links lead.

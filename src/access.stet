@@ -1,5 +1,5 @@
-// Who may do what. Everyone who has been invited sees every mold, trial and request, so this is
-// only about changes. Queries ask here too, so the page offers just what the server would allow.
+// Who may do what. Everyone who has been invited sees every mold, trial, request and run, so this
+// is only about changes. Queries ask here too, so the page offers just what the server would allow.
 import calls
 import ../share/request { Request }
 import ./roles { Role }
