@@ -97,7 +97,7 @@ view InviteForm() {
 }
 
 table duties(role: Role) -> Str {
-  :technician => "Requests settings."
+  :technician => "Requests settings, and starts and ends runs."
   :shift_lead => "Also decides requests inside the outline."
   :engineer   => "Also decides those outside it, and keeps the molds and their trials."
   :admin      => "Also manages people, and can demote or disable any other admin."
