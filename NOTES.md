@@ -3,8 +3,8 @@
 ## Open questions about the spec
 The app follows these answers today. Say so if one is wrong.
 
-1. **Should a run that was told to stop be recordable as a good trial?** It is. A run whose approval was revoked with "Parts crack" can still be ended as Good parts, and an engineer can then record it, which may widen the outline. The alternative is to refuse that, or to ask for a reason.
-2. **Should a defect count against an approval that's already flagged?** It adds no second flag, so that request still names its first cause. Its card and its screen do warn of the run, and approving it needs a reason.
+1. **May a copy be given another resin?** Not if it would start with any trial, since trials never carry over from one named resin to another. The ticket lets the engineer adjust the form, but such a copy is refused whole. The alternative is to save it with no trials.
+2. **Should a withdrawal's preview name copies of copies?** It does. If M-1 was copied as M-1B, and that as M-1C, the preview on M-1 names both, and still names M-1C once M-1B's copy is withdrawn. The preview on a copy doesn't name its original.
 
 ## Rules that must always hold
 - Settings are whole numbers.
@@ -21,7 +21,9 @@ The app follows these answers today. Say so if one is wrong.
 - Nothing else flags an approval. A flag is raised in the same change as its cause, in the name of whoever made that change, and names its cause.
 - Nobody decides their own request, not even an engineer, and a technician decides none.
 - A mold's trials and approvals never carry over from one named resin to another.
-- Only an engineer adds or edits a mold, or records or withdraws a trial.
+- Copying a mold changes nothing on the original, and a copy is saved whole or not at all.
+- A setting is approved on a mold only by a decision that was made for that mold.
+- Only an engineer adds, copies or edits a mold, or records or withdraws a trial.
 - A trial is never edited or deleted, and one that's withdrawn stays withdrawn.
 - What was requested never changes. A request's history only grows, and each entry is in the name of whoever made it.
 - A run starts only on an approval that stands at that moment, even from an old screen, and is never shown as Running while that approval doesn't stand.
@@ -34,7 +36,7 @@ The app follows these answers today. Say so if one is wrong.
 |-|-|
 | Technician | See every mold, trial, request and run. Request a setting, and cancel their own request while it waits. Start a run from anyone's approval, and end anyone's run |
 | Shift lead | Also approve, decline or revoke someone else's request that's inside the outline |
-| Engineer | Also decide those outside it, add and edit molds, record and withdraw trials, and record a run as a trial |
+| Engineer | Also decide those outside it, add, copy and edit molds, record and withdraw trials, and record a run as a trial |
 | Admin | All that an engineer may. Also invite people, give roles and disable accounts |
 
 - "Engineer" includes admins, so give that role only to someone who may approve any setting.
@@ -62,6 +64,13 @@ The app follows these answers today. Say so if one is wrong.
 - Editing a mold keeps its trials and approvals. A mold is never deleted.
 - A board card gives its flag's cause, and any warning of a bad trial, a declined or revoked request, or a run with a defect.
 - Every trial that a request's screen names is marked and labeled on its chart, even a withdrawn one.
+- No label on a mold's chart covers another. One that has no room beside its mark is left out, and the mark stays. Running or Stop always stays, and so do the labels of the trials that the screen names.
+
+### Copies
+- A copy starts with the original's trials that stand when it's saved, good and bad. They keep their order, settings, results and notes, and are numbered from T1. Requests, approvals and runs stay with the original.
+- Each copied trial is in the name of the engineer who made the copy, and dated then. It says which trial it was copied from, and that mold's name as it is now. One that came from a run doesn't name the run.
+- A copy that would start with any trial is refused unless it has exactly the resin that the original has when it's saved. If the original's is blank, it may have any.
+- Recording or withdrawing a trial changes only its own mold. A withdrawal's preview names each mold where a copy of that trial stands, and the copy's number there.
 
 ### Runs
 - Runs are numbered from 1, across the plant. While a mold has one going, another start is refused, and names it.
@@ -71,4 +80,6 @@ The app follows these answers today. Say so if one is wrong.
 - A run ends with one of a trial's results and counts of good and scrapped parts, each a whole number from 0 to 9,999,999. Good parts needs at least one good part, and a defect at least one scrapped. Or it ends as No parts made, with no counts. A note is optional, and any flag carries it.
 - A mold's screen lists all of its runs, newest first, in pages. Its chart marks the run that's going, even with its requests switched off.
 - A request's screen shows the runs of its setting on that mold, from any request: the five newest, how many in all, how many had a defect, and the total parts. One that's going counts as a run. It also warns of the latest with a defect, however old.
+- A defect adds no second flag to an approval that's already flagged.
+- While a run's own approval is flagged or revoked, the form for recording it as a trial shows the cause, and a good trial needs a note. That goes by the approval as it is when the trial is saved, even if it stood until after the run had ended.
 - A run that has ended and made parts can be recorded as a trial, with its setting and result. That acts like any trial recorded at that moment, so a bad one flags even an approval that was given again after the run.
