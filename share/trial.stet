@@ -14,12 +14,16 @@ pub table Outcome | label: Str {
   other_defect    | "Other defect"
 }
 
+// The trial that another was copied from.
+pub data Origin { mold_id: Int, position: Size }
+
 pub data Trial {
   setting: Setting,
   outcome: Outcome,
   recorded: Signature,
   withdrawn: Signature? = none,
   run: Int? = none,  // the id of the run that it was recorded from
+  origin: Origin? = none,
 }
 
 pub fn trial_name(position: Int) -> Text { "T{position + 1}" }

@@ -20,6 +20,7 @@ test "each route keeps users apart" with scenarios {
     :shared("/_calls/account/join"),
     :shared("/_calls/reset/*"),
     :shared("/_calls/board/*"),
+    :shared("/_calls/copies/*"),
     :shared("/_calls/molds/*"),
     :shared("/_calls/trials/*"),
     :shared("/_calls/withdrawals/*"),
@@ -98,7 +99,7 @@ test "what someone signs doesn't give their email address away" with scenarios {
 
 // What each role may not use. What it may use follows `except`, so a route that's added later is
 // refused until it's listed.
-const above_shift_leads = "/_calls/molds/* /_calls/trials/* /_calls/withdrawals/* except /_calls/molds/list /_calls/molds/one"
+const above_shift_leads = "/_calls/copies/* /_calls/molds/* /_calls/trials/* /_calls/withdrawals/* except /_calls/molds/list /_calls/molds/one"
 
 // This is called for each of two users, on one server. If the test can't make an export work, it
 // prints a line to add here, and a release waits for that.

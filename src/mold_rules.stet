@@ -2,7 +2,7 @@
 import server/saved_state { Tx }
 import ../share/trial { Trial }
 import ./roles { Role }
-import ./state { Molds, Requests }
+import ./state { Mold, Molds, Requests }
 
 pub fn check(before: Molds, after: Molds, edit tx: Tx) {
   is_engineer = tx.role >= Role.engineer.rank()
@@ -30,6 +30,31 @@ pub fn check_resins(before: Molds, after: Molds, requests: Requests, edit tx: Tx
 
   kept_resins = tx.keeps_rule("a mold with a trial or a request keeps its resin", resins_stay)
   proved require kept_resins
+}
+
+pub fn check_copies(before: Molds, after: Molds, edit tx: Tx) {
+  are_true = after.all_changes(before, (_, old_mold, new_mold) => {
+    mold = new_mold else return true
+    added = mold.trials[min(old_mold?.trials.size else 0, mold.trials.size)..]
+    origin = added.first_where(trial => trial.origin is not none)?.origin else return true
+    original = before.get(origin.mold_id) else return false
+    old_mold is none
+      and after.get(origin.mold_id) == original
+      and (mold.resin == original.resin or original.resin.is_blank())
+      and added.all(trial => is_copied_from(trial, origin.mold_id, original))
+  })
+
+  kept_true = tx.keeps_rule("a copy is true to its original's trials and resin", are_true)
+  proved require kept_true
+}
+
+fn is_copied_from(trial: Trial, mold_id: Int, original: Mold) -> Bool {
+  origin = trial.origin else return false
+  source = original.trials.get(origin.position) else return false
+  origin.mold_id == mold_id
+    and source.withdrawn is none
+    and (trial.setting, trial.outcome) == (source.setting, source.outcome)
+    and trial.recorded.note == source.recorded.note
 }
 
 // Whether all of the earlier trials are still there, and any that's new or newly withdrawn is so in

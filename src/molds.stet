@@ -115,7 +115,7 @@ spec fn has_history(db: State, id: Int) -> Bool {
 }
 
 // This is stricter than the table's unique index, which has to accept the names that are saved.
-fn check_name_is_free(db: State, name: Str, own_id: Int) {
+pub fn check_name_is_free(db: State, name: Str, own_id: Int) {
   wanted = as_read(name)
   for row in db.molds.all() {
     if row.key() != own_id and as_read(row.value().name) == wanted {

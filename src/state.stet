@@ -142,6 +142,7 @@ pub State is saved_state.Stored {
 
     mold_rules.check(before.molds, molds, edit tx)
     mold_rules.check_resins(before.molds, molds, before.requests, edit tx)
+    mold_rules.check_copies(before.molds, molds, edit tx)
     request_rules.check_history(before.requests, requests, edit tx)
     request_rules.check_backlog(before.requests, requests, edit tx)
     request_rules.check_deciders(before.requests, requests, molds, edit tx)

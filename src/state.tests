@@ -4,7 +4,7 @@
 import ../share/request { Cause, Status, Step }
 import ../share/run { Parts, Report }
 import ../share/setting { Setting }
-import ../share/trial { signed, tried, withdrawn }
+import ../share/trial { Origin, signed, tried, withdrawn }
 
 fn mold_with(trials: List<Trial>) -> Mold { Mold { name: "M-1", part: "", resin: "", trials } }
 
@@ -103,6 +103,71 @@ test "a mold with a trial or a request keeps its resin" {
   saved_state.run_rules(before, after, edit tx)
   is_refused = tx.broken_rule is some(rule) and "{rule.text()}".contains("keeps its resin")
   expect is_refused == (resin == "PP" and (has_trial or has_request))
+}
+
+// M-2, with a copy of M-1's T2.
+fn copied() -> Mold {
+  trial = Trial { ..line()[1], origin: Origin { mold_id: 1, position: 1 } }
+  Mold { name: "M-2", part: "", resin: "PP", trials: [trial] }
+}
+
+// Eva makes this edit to a plant whose only mold is M-1, which runs PP and has T3 withdrawn.
+fn rule_against_copy(make_edit: fn(edit State)) -> Text {
+  var before = State {}, tx = saved_state.fake_tx("eva", Moment.epoch(), Role.engineer.rank())
+  before.molds.insert(1, Mold { ..mold_with(line() + [withdrawn(line()[1])]), resin: "PP" })
+  var after = copy before
+  make_edit(edit after)
+  saved_state.run_rules(before, after, edit tx)
+  tx.broken_rule.map(rule => "{rule.text()}") else ""
+}
+
+test "a copy is true to its original's trials and resin" {
+  expect rule_against_copy(db => db.molds.put(2, copied())) == ""
+
+  (trial, rule) = (copy copied().trials[0], "a copy is true to its original's trials and resin")
+  for forged in [
+    Trial { ..trial, setting: Setting(241, 60) },
+    Trial { ..trial, outcome: :flash },
+    Trial { ..trial, recorded: Signature { ..signed("eva"), note: "Fine" } },
+    Trial { ..trial, origin: Origin { mold_id: 1, position: 2 } },
+    Trial { ..trial, origin: Origin { mold_id: 1, position: 3 } },
+    Trial { ..trial, origin: Origin { mold_id: 3, position: 1 } },
+    Trial { ..trial, origin: none },
+  ] {
+    mold = Mold { ..copied(), trials: [trial, forged] }
+    expect rule_against_copy(db => db.molds.put(2, mold)) == rule
+  }
+
+  for resin in ["PC", ""] {
+    expect rule_against_copy(db => db.molds.put(2, Mold { ..copied(), resin })) == rule
+  }
+}
+
+test "copied trials go only to a new mold, and leave the original alone" {
+  is_renamed = each(false, true)
+  broken = rule_against_copy(db => {
+    var original = db.molds.get(1) else panic("the plant has it")
+    if is_renamed {
+      original.name = "M-1A"
+      db.molds.put(2, copied())
+    } else {
+      original.trials.append(copied().trials)
+    }
+
+    db.molds.put(1, original)
+  })
+
+  expect broken.contains("a copy is true")
+}
+
+test "an approval can't be copied or moved to another mold" {
+  moved = Request { ..plant().request(approved), mold_id: 2 }
+  broken = broken_rule("eva", :engineer, db => {
+    db.molds.put(2, Mold { ..mold_with(line()), name: "M-2" })
+    db.requests.put(each(approved, 9), moved)
+  })
+
+  expect broken == "a request only gains steps that are signed"
 }
 
 fn rule_against_step(user_id: Str, role: Role, id: Int, status: Status) -> Text {
