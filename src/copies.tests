@@ -1,13 +1,15 @@
-import server/scenarios { TestClient, kill, start }
+import test_tabs { BrowserTab, css }
+import server/scenarios { TestClient, becomes_true, kill, start }
 import ../share/setting { Setting }
 import ./decisions { stage_of }
 import ./main { play }
 import ./molds { add_mold }
 import ./people { invited }
 import ./requests { Plant, open_plant }
+import ./run_status { shown_status }
 import ./runs { end_run, start_run }
 import ./state { Label, MoldName }
-import ./trials { add_trial }
+import ./trials { add_trial, column }
 import ./withdrawals { approved, withdraw_trial }
 
 fn copy_as(person: TestClient, original_id: Int, name: MoldName, resin: Label = "PP") -> Int {
@@ -125,5 +127,115 @@ test "a trial that came from a run is copied, and its run stays behind" with sce
     trial = trials_of(second)[3]
     expect trial.run is none and trial.recorded.note == "Checked" and trials_of(plant)[3].run == 1
     expect stage_of(plant.tom, second.ask(Setting(250, 70))) is :for_shift_lead
+  })
+}
+
+// ## On the page
+
+fn open_copy(engineer: TestClient, name: Str = "M-1B") -> BrowserTab {
+  tab = engineer.open_tab("/molds/1")
+  tab.click("Copy")
+  tab.type("Name or number", name)
+  tab
+}
+
+fn rename_original(plant: Plant, name: MoldName) {
+  saved = plant.eva.send(Server.molds.one(1)).details
+  _ = plant.eva.send(Server.molds.update(1, calls.Edit.of(saved, Details { ..saved, name })))
+}
+
+test "Copy is filled in from the original, and each trial says where it came from"
+    with scenarios, test_tabs {
+  play(() => {
+    plant = plant_with_burn_marks()
+    tab = invited("ed", :engineer).0.open_tab("/molds/1")
+    tab.click("Copy")
+    expect ["Name or number", "Part", "Resin"].map(it => tab.value(it)) == ["M-1", "Cap", "PP"]
+    tab.type("Name or number", "M-1B")
+    tab.click("Add mold")
+    expect tab.address() == "/molds/2" and tab.count(css("dialog[open]")) == 0
+    expect tab.texts(css("h1")) == ["M-1B"] and tab.is_visible("Cap · PP")
+    expect column(tab, 1) == ["T4", "T3", "T2", "T1"] and column(tab, 6) == ["ed", "ed", "ed", "ed"]
+    expect column(tab, 4)[0] == "Burn marks"
+    expect column(tab, 5)
+      == ["From M-1's T5 · Vent blocked", "From M-1's T3", "From M-1's T2", "From M-1's T1"]
+
+    // It's found by the name that it has now, and the copy's own trials come from nowhere.
+    rename_original(plant, "M-1A")
+    add_trial(plant.eva, 2, Setting(230, 90))
+    tab.reload()
+    expect column(tab, 5)[..2] == ["", "From M-1A's T5 · Vent blocked"]
+  })
+}
+
+test "requests, approvals and runs stay with the original" with scenarios, test_tabs {
+  play(() => {
+    plant = open_plant()
+    _ = (start_run(plant.tom, approved(plant, Setting(220, 70))), plant.ask(Setting(225, 70)))
+    before = plant.tom.open_tab("/molds/1").screen()
+    tab = open_copy(plant.eva)
+    tab.type("Part", "Cap, second tool")
+    tab.click("Add mold")
+    expect tab.is_visible("Cap, second tool · PP") and column(tab, 1) == ["T3", "T2", "T1"]
+    expect shown_status(tab) == ["Not running"] and tab.is_visible("This mold hasn't been run.")
+    expect tab.is_visible("Nothing is waiting or flagged.")
+      and tab.is_visible("No setting is approved.")
+
+    id = (Plant { ..plant, mold_id: 2 }).ask(Setting(220, 70))
+    tab.visit("/requests/{id}")
+    expect tab.texts(css(".badge.large")) == ["Waiting for a shift lead"]
+    expect tab.is_visible("It hasn't been run on this mold.")
+
+    original = plant.tom.open_tab("/molds/1")
+    expect original.screen() == before and shown_status(original) == ["Running", "220 °C, 70 MPa"]
+  })
+}
+
+test "Copy is offered only to engineers, and says why it's refused" with scenarios, test_tabs {
+  play(() => {
+    plant = open_plant()
+    expect [copy plant.tom, copy plant.lee, copy plant.eva].map(
+      person => person.open_tab("/molds/1").is_visible("Copy")
+    ) == [false, false, true]
+
+    tab = open_copy(plant.eva, "m-1")
+    tab.click("Add mold")
+    expect tab.is_visible("Another mold has that name.")
+    tab.type("Name or number", "M-1B")
+    tab.type("Resin", "PC")
+    tab.click("Add mold")
+    expect tab.has_text(css("dialog"), "These trials are of PP, so a copy has to keep that resin.")
+    expect mold_names(plant) == ["M-1"]
+  })
+}
+
+test "a copy has the trials as they stand when it's saved" with scenarios, test_tabs {
+  play(() => {
+    plant = open_plant()
+    tab = open_copy(invited("ed", :engineer).0)
+    _ = withdraw_trial(plant, 3)
+    add_trial(plant.eva, 1, Setting(220, 90))
+    rename_original(plant, "M-1A")
+    expect becomes_true(10s, () => tab.is_visible("New mold, copied from M-1A"))
+    tab.click("Add mold")
+
+    second = Plant { ..plant, mold_id: 2 }
+    expect mold_names(plant) == ["M-1A", "M-1B"]
+    expect trials_of(second).map(it => it.setting)
+      == [Setting(200, 60), Setting(240, 60), Setting(220, 90)]
+    tab.visit("/requests/{second.ask(Setting(220, 95))}")
+    expect tab.texts(css(".badge.large")) == ["Waiting for an engineer"]
+    expect tab.has_text(css(".verdict"), "The nearest good trial is T3, at 220 °C, 90 MPa.")
+  })
+}
+
+test "a copy whose reply is lost is saved once" with scenarios, test_tabs {
+  play(() => {
+    plant = open_plant()
+    tab = open_copy(plant.eva)
+    tab.set_network(:lost_reply(1))
+    tab.click("Add mold")
+    expect becomes_true(1m, () => tab.address() == "/molds/2")
+    expect mold_names(plant) == ["M-1", "M-1B"]
   })
 }

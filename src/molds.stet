@@ -42,13 +42,26 @@ export query list(_user: User, db: State) -> List<MoldCard> {
   db.molds.all().map(row => MoldCard(db, row.key(), row.value()))
 }
 
-pub data MoldPage { key id: Int, details: Details, trials: List<Trial>, run: RunSummary? }
+pub data MoldPage {
+  key id: Int,
+  details: Details,
+  trials: List<Trial>,
+  run: RunSummary?,
+  original_name: Text?,  // of the mold that its first trials were copied from
+}
 
 export query one(_user: User, db: State, id: Int) -> MoldPage {
   claim if succeeds { is_what_runs(result.run, db, id) }
 
   mold = db.mold(id)
-  MoldPage { id, details: Details.of(mold), trials: mold.trials, run: run_log.going(db, id, mold) }
+  origin = mold.trials.first()?.origin
+  MoldPage {
+    id,
+    details: Details.of(mold),
+    trials: mold.trials,
+    run: run_log.going(db, id, mold),
+    original_name: if origin is some(source) { db.mold(source.mold_id).name } else { none },
+  }
 }
 
 // Returns the new mold's id.

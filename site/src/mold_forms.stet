@@ -1,7 +1,8 @@
-// The dialogs that add a mold and edit one.
+// The dialogs that add a mold, copy one and edit one.
 import editing { Draft }
 import router
 import widgets/dialog
+import ../../src/copies
 import ../../src/molds { Details }
 import ./layout { Field }
 
@@ -19,6 +20,32 @@ pub view NewMold(on.close) {
     >
       <h2>"New mold"</h2>
       <MoldFields mold={edit @draft}/>
+      <footer>
+        <button type="button" on.click={on.close()}>"Cancel"</button>
+        <button class="primary">"Add mold"</button>
+      </footer>
+    </form>
+  </dialog.Dialog>
+}
+
+pub view CopyMold(id: Int, details: Details, on.close) {
+  // The original's details are only a suggestion, so a later edit of it can't hold up the copy.
+  var draft = Draft<Details>.blank().preset((edit new) => new.set(details))
+
+  <dialog.Dialog aria-label="Copy mold" on.close={on.close()}>
+    <form
+      edits={edit @draft}
+      key={id}
+      on.submit={
+        copy_id = await Server.copies.add(id, form)
+        router.push("/molds/{copy_id}")
+      }
+    >
+      <h2>"New mold, copied from {details.name}"</h2>
+      <MoldFields mold={edit @draft}/>
+      <p class="muted">
+        "It starts with the original's trials, apart from withdrawn ones, and those only hold for the same resin. Requests, approvals and runs stay with the original."
+      </p>
       <footer>
         <button type="button" on.click={on.close()}>"Cancel"</button>
         <button class="primary">"Add mold"</button>

@@ -9,7 +9,7 @@ import ../../src/run_log { RunSummary }
 import ./end_run_dialog { EndRunDialog }
 import ./layout { Shell }
 import ./mold_chart { MoldChart }
-import ./mold_forms { EditMold }
+import ./mold_forms { CopyMold, EditMold }
 import ./record_run_dialog { RecordRunDialog }
 import ./request_list { RequestList }
 import ./run_status { RunStatus }
@@ -27,6 +27,7 @@ view MoldScreen(id: Int, edit page: Int = 1, edit page_size: Int = 25) at "/mold
   live runs = await Server.run_log.of_mold(id, Query { page: @page, page_size: @page_size })
   var entry = Entry {}
   var is_editing = false
+  var is_copying = false
   var withdrawing: Size? = none
   var ending: RunSummary? = none
   var recording: RunSummary? = none
@@ -35,7 +36,10 @@ view MoldScreen(id: Int, edit page: Int = 1, edit page_size: Int = 25) at "/mold
   <header>
     <hgroup><h1>{@mold.details.name}</h1><p>{words.part_and_resin(@mold.details)}</p></hgroup>
     if @me.allowed.has(:edit_molds) {
-      <button on.click={@is_editing = true}><Icon name={icons.pencil}/>"Edit"</button>
+      <div class="row">
+        <button on.click={@is_copying = true}><Icon name={icons.copy_plus}/>"Copy"</button>
+        <button on.click={@is_editing = true}><Icon name={icons.pencil}/>"Edit"</button>
+      </div>
     }
   </header>
   <RunStatus going={@mold.run}>
@@ -92,6 +96,7 @@ view MoldScreen(id: Int, edit page: Int = 1, edit page_size: Int = 25) at "/mold
     <h2>"Trials"</h2>
     <TrialsTable
       trials={@mold.trials}
+      original_name={@mold.original_name}
       may_withdraw={@me.allowed.has(:keep_trials)}
       on.withdraw={@withdrawing = value}
     />
@@ -105,6 +110,9 @@ view MoldScreen(id: Int, edit page: Int = 1, edit page_size: Int = 25) at "/mold
   }
   if @is_editing {
     <EditMold id={id} details={@mold.details} on.close={@is_editing = false}/>
+  }
+  if @is_copying {
+    <CopyMold id={id} details={@mold.details} on.close={@is_copying = false}/>
   }
 }
 

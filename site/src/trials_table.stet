@@ -20,7 +20,7 @@ data Row {
 
 Row is fields.Fields
 
-fn Row.new(position: Size, trial: Trial) -> Row {
+fn Row.new(position: Size, trial: Trial, original_name: Text?) -> Row {
   Row {
     position,
     name: trial_name(position),
@@ -28,15 +28,20 @@ fn Row.new(position: Size, trial: Trial) -> Row {
     pressure: trial.setting.pressure,
     result: if trial.withdrawn is none { trial.outcome.label } else { "Withdrawn" },
     is_withdrawn: trial.withdrawn is not none,
-    note: note_of(trial),
+    note: note_of(trial, original_name),
     engineer: trial.recorded.name,
     at: trial.recorded.at,
   }
 }
 
-fn note_of(trial: Trial) -> Text {
-  origin: Text = if trial.run is some(id) { "From {run_name(id)}" } else { "" }
-  note = words.dotted([origin, trial.recorded.note])
+fn source_of(trial: Trial, original_name: Text?) -> Text {
+  if trial.run is some(id) { return "From {run_name(id)}" }
+  (some(origin), some(name)) = (trial.origin, original_name) else return ""
+  "From {name}'s {trial_name(origin.position)}"
+}
+
+fn note_of(trial: Trial, original_name: Text?) -> Text {
+  note = words.dotted([source_of(trial, original_name), trial.recorded.note])
   withdrawal = trial.withdrawn else return note
   words.dotted([trial.outcome.label, note, "Withdrawn by {withdrawal.name}: {withdrawal.note}"])
 }
@@ -51,8 +56,14 @@ fn tone_of(trial: Trial) -> Literal {
   }
 }
 
-pub view TrialsTable(trials: List<Trial>, may_withdraw: Bool, on.withdraw: Size) {
-  live rows = List.filled_by(trials.size, position => Row(position, trials[position]))
+pub view TrialsTable(
+  trials: List<Trial>,
+  original_name: Text?,
+  may_withdraw: Bool,
+  on.withdraw: Size,
+) {
+  live rows =
+    List.filled_by(trials.size, position => Row(position, trials[position], original_name))
   live columns = [
     data_table.column("position", "Trial", also_shows: ["name"]),
     data_table.column("temperature", "°C"),
