@@ -16,7 +16,7 @@ fieldset[name=code] { display: contents }
 nav .badge.to-decide { padding: 0 .45rem; border-radius: 1rem; background: var(--primary); color: var(--primary-foreground) }
 .alert { max-width: none }
 /* What people enter may have nowhere to break, as a part number doesn't. */
-hgroup, .mold-card { overflow-wrap: anywhere }
+hgroup, .mold-card, .copy-form { overflow-wrap: anywhere }
 .unbroken { white-space: nowrap }
 .narrow-form { max-width: 28rem }
 .who { display: flex; align-items: center; gap: .5rem; color: inherit; text-decoration: none; line-height: 1.2 }
@@ -79,7 +79,9 @@ dialog figure { display: grid; gap: .375rem; margin: 0 }
 dialog .thumbnail { max-height: 13rem }
 .consequences { padding: .75rem; border-radius: var(--radius); background: var(--destructive-soft) }
 .consequences strong { color: var(--destructive) }
-.consequences ul { max-height: 8rem; overflow: auto; margin: .25rem 0 0 }
+.copies { padding: .75rem; border-radius: var(--radius); background: var(--warning-soft); overflow-wrap: anywhere }
+.copies strong { color: var(--warning) }
+:is(.consequences, .copies) ul { max-height: 8rem; overflow: auto; margin: .25rem 0 0 }
 
 .lanes { display: grid; grid-template-columns: repeat(auto-fit, minmax(min(18rem, 100%), 1fr)); gap: 1rem }
 .lane { display: grid; gap: .625rem; align-content: start; padding: .75rem; border-radius: calc(var(--radius) * 1.5); background: var(--secondary) }

@@ -1,4 +1,4 @@
-// Starting a new mold as a copy of another.
+// Starting a new mold as a copy of another, and finding where a trial was copied to.
 import calls
 import server/backend { Tx, User }
 import ../share/signature { Signature }
@@ -91,4 +91,25 @@ spec fn is_copy(trial: Trial, mold_id: Int, trials: [Trial], signed: Signature) 
       run: none,
       origin,
     }
+}
+
+pub data StandingCopy { key mold_id: Int, mold_name: Text, position: Size }
+
+// The copies of a trial that haven't been withdrawn, even those that were made from another copy.
+export query of_trial(user: User, db: State, mold_id: Int, position: Size) -> List<StandingCopy> {
+  access.permit(user.role, :keep_trials)
+  var sources = Set.of([Origin { mold_id, position }]), standing = List<StandingCopy>()
+
+  // A copy has a higher id than its original, so one pass finds them all.
+  for row in db.molds.all().after(mold_id) {
+    mold = row.value()
+    found = mold.trials.find_where(trial => trial.origin is some(origin) and sources.has(origin))
+      else continue
+    sources.add(Origin { mold_id: row.key(), position: found })
+    if mold.trials[found].withdrawn is none {
+      standing.push(StandingCopy { mold_id: row.key(), mold_name: mold.name, position: found })
+    }
+  }
+
+  standing
 }

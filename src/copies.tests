@@ -10,7 +10,7 @@ import ./run_status { shown_status }
 import ./runs { end_run, start_run }
 import ./state { Label, MoldName }
 import ./trials { add_trial, column }
-import ./withdrawals { approved, withdraw_trial }
+import ./withdrawals { approved, stages_of, withdraw_trial }
 
 fn copy_as(person: TestClient, original_id: Int, name: MoldName, resin: Label = "PP") -> Int {
   person.send(Server.copies.add(original_id, Details { name, part: "Cap", resin }))
@@ -237,5 +237,55 @@ test "a copy whose reply is lost is saved once" with scenarios, test_tabs {
     tab.click("Add mold")
     expect becomes_true(1m, () => tab.address() == "/molds/2")
     expect mold_names(plant) == ["M-1", "M-1B"]
+  })
+}
+
+// ## Withdrawing a trial that was copied
+
+fn previewed_copies(plant: Plant, number: Int) -> List<Text> {
+  tab = plant.eva.open_tab("/molds/{plant.mold_id}")
+  tab.click("Withdraw T{number}")
+  tab.texts(css("dialog .copies li"))
+}
+
+test "each mold's trials are its own, and a withdrawal's preview names the copies that stand"
+    with scenarios, test_tabs {
+  play(() => {
+    first = open_plant()
+    second = copied(first)
+    ids = [approved(first, Setting(230, 70)), approved(second, Setting(230, 70))]
+    expect previewed_copies(first, 2) == ["M-1B, as T2"] and previewed_copies(second, 2) == []
+    expect withdraw_trial(first, 2) == 1 and stages_of(first, ids) == [:flagged, :approved]
+    expect trials_of(second)[1].withdrawn is none
+    expect withdraw_trial(second, 2) == 1 and stages_of(first, ids) == [:flagged, :flagged]
+
+    expect previewed_copies(first, 1) == ["M-1B, as T1"]
+    _ = withdraw_trial(second, 1)
+    expect previewed_copies(first, 1) == [] and trials_of(first)[0].withdrawn is none
+
+    add_trial(first.eva, 1, Setting(210, 90))
+    add_trial(first.eva, 2, Setting(230, 90))
+    expect trials_of(first)[3..].map(it => it.setting) == [Setting(210, 90)]
+    expect trials_of(second)[3..].map(it => it.setting) == [Setting(230, 90)]
+    expect previewed_copies(first, 4) == []
+  })
+}
+
+test "a preview follows a trial through new numbers, and through a copy that's withdrawn"
+    with scenarios, test_tabs {
+  play(() => {
+    first = plant_with_burn_marks()
+    second = copied(first)
+    _ = withdraw_trial(second, 1)
+    _ = (copied(second, "M-1C"), copied(first, "M-1D"))
+    expect previewed_copies(first, 5) == ["M-1B, as T4", "M-1C, as T3", "M-1D, as T4"]
+    expect previewed_copies(second, 4) == ["M-1C, as T3"]
+    _ = withdraw_trial(second, 4)
+    expect previewed_copies(first, 5) == ["M-1C, as T3", "M-1D, as T4"]
+
+    tab = first.eva.open_tab("/molds/1")
+    tab.click("Withdraw T5")
+    tab.click("M-1C")
+    expect tab.texts(css("h1")) == ["M-1C"] and tab.count(css("dialog[open]")) == 0
   })
 }

@@ -2,6 +2,7 @@ import test_tabs { css }
 import server/scenarios
 import ../share/run { Parts }
 import ../share/setting { Setting }
+import ./copies
 import ./decisions { choose }
 import ./main { play }
 import ./molds { Details }
@@ -32,11 +33,14 @@ test "the longest text that's accepted fits on every screen" with scenarios, tes
     _ = start_run(tom, 1)
     _ = ada.send(Server.withdrawals.withdraw(id, 0, word(500)))
     _ = ada.send(Server.requests.ask(id, Setting(220, 80), word(500)))
+    _ = ada.send(Server.copies.add(id, Details { name: "M".repeat(40), part: "", resin: word(80) }))
     tab = ada.open_tab("/")
     var spilled = List<Text>()
     for width in [390, 1280] {
       tab.resize(width, 800)
-      for address in ["/", "/molds", "/molds/1", "/requests", "/requests/1", "/people"] {
+      for address in [
+        "/", "/molds", "/molds/1", "/molds/2", "/requests", "/requests/1", "/people",
+      ] {
         tab.visit(address)
         if tab.overflows_horizontally(css("html, .card")) { spilled.push("{address} at {width}") }
       }
@@ -44,6 +48,11 @@ test "the longest text that's accepted fits on every screen" with scenarios, tes
       tab.visit("/molds/1")
       tab.click("Withdraw T2")
       if tab.overflows_horizontally(css("dialog")) { spilled.push("the dialog at {width}") }
+      tab.click("Keep it")
+      tab.click("Copy")
+      tab.type("Resin", "PC")
+      tab.click("Add mold")
+      if tab.overflows_horizontally(css("dialog")) { spilled.push("Copy at {width}") }
     }
 
     expect spilled == []

@@ -34,6 +34,7 @@ pub view CopyMold(id: Int, details: Details, on.close) {
 
   <dialog.Dialog aria-label="Copy mold" on.close={on.close()}>
     <form
+      class="copy-form"
       edits={edit @draft}
       key={id}
       on.submit={

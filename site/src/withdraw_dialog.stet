@@ -5,6 +5,7 @@ import ../../share/outline
 import ../../share/request { request_name }
 import ../../share/run { run_name }
 import ../../share/trial { good_settings, trial_name }
+import ../../src/copies { StandingCopy }
 import ../../src/molds { MoldPage }
 import ../../src/requests { Summary }
 import ../../src/withdrawals
@@ -17,6 +18,7 @@ pub view WithdrawDialog(mold: MoldPage, position: Size, on.close) {
   live trial = mold.trials[position]
   live name = trial_name(position)
   live dependents = Server.withdrawals.dependents(mold.id, position)
+  live standing_copies = Server.copies.of_trial(mold.id, position)
 
   <dialog.Dialog aria-label="Withdraw {@name}" on.close={on.close()}>
     // allow(unchecked-edit): The reason starts blank, and replaces nothing.
@@ -41,6 +43,9 @@ pub view WithdrawDialog(mold: MoldPage, position: Size, on.close) {
           </div>
         }
         <Consequences flagged={dependents}/>
+      }
+      if @standing_copies is some(standing) and not standing.is_empty() {
+        <Copies standing={standing}/>
       }
       <div>
         <label>"Reason" <textarea name="reason" rows="2" required autofocus></textarea></label>
@@ -88,4 +93,17 @@ view Consequences(flagged: List<Summary>) {
       </ul>
     </div>
   }
+}
+
+view Copies(standing: List<StandingCopy>) {
+  <div class="copies">
+    <strong>"This won't withdraw its copies, so look there too"</strong>
+    <ul>
+      for found in standing {
+        <li>
+          <a href="/molds/{found.mold_id}">{found.mold_name}</a>", as {trial_name(found.position)}"
+        </li>
+      }
+    </ul>
+  </div>
 }
