@@ -29,7 +29,7 @@ test "each route keeps users apart" with scenarios {
     :shared("/_calls/requests/ask"),
     :shared("/_calls/requests/one"),
     :shared("/_calls/requests/on_chart"),
-    :shared("/_calls/run_log/of_mold"),
+    :shared("/_calls/run_log/*"),
     :shared("/_calls/runs/*"),
   ])
 }

@@ -39,7 +39,7 @@ fn is_saved(edit db: State, person: Person, act: Act) -> Bool {
         decisions.decide(user, edit db, edit tx, Seen.of(shown), choice, reason)
       :start(id) => _ = runs.start(user, edit db, edit tx, id)
       :end(id, parts) => runs.end(user, edit db, edit tx, id, parts, "")
-      :record_run(id) => _ = trials.record_run(user, edit db, edit tx, id, "")
+      :record_run(id, note) => _ = trials.record_run(user, edit db, edit tx, id, note)
     }
   } catch _ {
     db = before

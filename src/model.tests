@@ -24,7 +24,7 @@ pub type Act =
   | decide(shown: Situation, choice: Choice, reason: Text)
   | start(request: Int)
   | end(run: Int, parts: Parts?)
-  | record_run(run: Int)
+  | record_run(run: Int, note: Text)
 
 pub data Attempt { mold: Int, position: Size, setting: Setting, is_good: Bool, stands: Bool = true }
 
@@ -237,10 +237,11 @@ pub fn Model.accepts(edit self, person: Person, act: Act) -> Bool {
 
       @runs[id - 1] = Ran { request, is_going: false, parts }
     }
-    :record_run(id) => {
+    :record_run(id, note) => {
       if id > @runs.size or @runs[id - 1].trial is not none { return false }
       is_good = (@runs[id - 1].parts else return false).outcome is :good
       asked = @approval_of(id)
+      if is_good and asked.standing is :flagged(_) | :revoked and note.is_blank() { return false }
       position = @trials.count(trial => trial.mold == asked.mold)
       if not @accepts(person, :record(asked.mold, asked.setting, is_good)) { return false }
       @runs[id - 1].trial = position
@@ -318,7 +319,7 @@ pub fn Day.next(edit self, model: Model) -> (Person, Act) {
   keeper = @one_of([Person.eva, :eva, :eva, :ada, :ada, anyone])
   if not model.requests.is_empty() and @rng.below(5) == 0 {
     act = @run_step(model, mold)
-    return (if act is :record_run(_) | :decide(_, _, _) { keeper } else { anyone }, act)
+    return (if act is :record_run(_, _) | :decide(_, _, _) { keeper } else { anyone }, act)
   }
 
   reason: Text = if @rng.below(8) == 0 { " " } else { "Why not" }
@@ -372,7 +373,9 @@ pub fn Day.next(edit self, model: Model) -> (Person, Act) {
 
 fn Day.run_step(edit self, model: Model, mold: Int) -> Act {
   (roll, recent) = (@rng.below(10), max(1, model.runs.size - @rng.below(3)))
-  if roll == 0 { return :record_run(recent) }
+  if roll == 0 {
+    return :record_run(recent, if @rng.below(3) == 0 { "Checked" } else { " " })
+  }
 
   // A setting that was being run is likely to be approved again.
   if roll is 2 | 7
@@ -470,8 +473,10 @@ fn hard_case(before: Model, person: Person, act: Act) -> Str? {
       flag_count = after.requests.count(it => it.standing == :flagged(:defect(id)))
       if flag_count > 1 { "a defect flags a twin" } else { none }
     }
-    :record_run(id) if before.runs.get(id - 1)?.trial is not none => "records a run again"
-    :record_run(_) if after.requests != before.requests => "a recorded run flags"
+    :record_run(id, _) if before.runs.get(id - 1)?.trial is not none => "records a run again"
+    :record_run(_, _) if after.requests != before.requests => "a recorded run flags"
+    :record_run(id, _) if not is_accepted and after.accepts(person, :record_run(id, "Checked")) =>
+      "a good run lacks its note"
     else => none
   }
 }
@@ -488,5 +493,5 @@ test "the days that are made up reach the hard cases often" {
     }
   }
 
-  expect counts.size == 22 and counts.all((_, count) => count >= 5)
+  expect counts.size == 23 and counts.all((_, count) => count >= 5)
 }

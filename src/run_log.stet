@@ -21,7 +21,16 @@ pub fn progress_of(db: State, run: Run) -> Progress {
   claim if result is :flagged(cause, _) { status == :flagged(cause) }
   claim if result is :revoked(_) { status == :revoked }
 
-  if run.ended is some(report) { return :ended(report) }
+  if run.ended is some(report) { :ended(report) } else { signal_for(db, run) }
+}
+
+// What a run is told while it's going, or would be told now if it has ended.
+pub fn signal_for(db: State, run: Run) -> Progress {
+  spec status = db.requests.row(run.request_id)?.status()
+  claim result is not :ended(_) and (result is :running) == (status is some(:approved(_)))
+  claim if result is :flagged(cause, _) { status == :flagged(cause) }
+  claim if result is :revoked(_) { status == :revoked }
+
   request = db.requests.get(run.request_id) else panic("a request is never removed")
   step = request.history.last() else panic("it was approved")
   match step.status {
@@ -31,6 +40,8 @@ pub fn progress_of(db: State, run: Run) -> Progress {
     :waiting | :declined | :canceled => panic("no approval leads there")
   }
 }
+
+export query signal(_user: User, db: State, id: Int) -> Progress { signal_for(db, db.run(id)) }
 
 pub data RunSummary {
   key id: Int,

@@ -1,15 +1,15 @@
 // Recording a run as a trial.
 import test_tabs { css }
-import server/scenarios { TestClient }
+import server/scenarios { TestClient, becomes_true }
 import ../share/setting { Setting }
-import ./decisions { stage_of }
+import ./decisions { choose, stage_of }
 import ./main { play }
 import ./molds
 import ./requests { open_plant }
 import ./run_log { run_column }
 import ./run_status { shown_status }
 import ./runs { end_run, start_run }
-import ./trials { Recorded }
+import ./trials { Recorded, add_trial }
 import ./withdrawals { approved, stages_of, withdraw_trial }
 
 fn record_as_trial(person: TestClient, run_id: Int) -> Recorded {
@@ -74,5 +74,72 @@ test "a run with a defect that's recorded flags its neighbors, and can stop anot
     expect shown_status(tab)
       == ["Stop", "220 °C, 90 MPa", "R2 is flagged, since T4 made bad parts: At the gate"]
     expect run_column(tab, 9) == ["", "T4"] and tab.is_visible("From Run 1 · At the gate")
+  })
+}
+
+// ## A run whose approval no longer stands
+
+test "a run that was told to stop shows why, and needs a note to be a good trial"
+    with scenarios, test_tabs {
+  play(() => {
+    plant = open_plant()
+    (id, nearby) = (approved(plant, Setting(260, 70)), plant.ask(Setting(255, 70)))
+    run_id = start_run(plant.tom, id)
+    choose(plant.eva, id, :revoke, "Parts crack")
+    end_run(plant.tom, run_id, :good, 500, 0)
+
+    tab = plant.eva.open_tab("/molds/1")
+    tab.click("Record as trial: Run 1")
+    expect tab.texts(css("dialog .consequences p"))
+      == ["eva revoked R1: Parts crack", "To record it as a good trial, add a note that says why."]
+    tab.click("Record it")
+    expect tab.is_visible("R1 no longer stands approved, so a good trial needs a note.")
+    expect stage_of(plant.tom, nearby) is :for_engineer
+
+    tab.type(css("dialog textarea"), "The cracks were from wet resin")
+    tab.click("Record it")
+    expect run_column(tab, 9) == ["T4"] and stage_of(plant.tom, nearby) is :for_shift_lead
+  })
+}
+
+test "the note is needed while the run's own approval is flagged, even from an old form"
+    with scenarios, test_tabs {
+  play(() => {
+    plant = open_plant()
+    id = approved(plant, Setting(220, 80))
+    end_run(plant.tom, start_run(plant.tom, id), :good, 500, 0)
+    tab = plant.eva.open_tab("/molds/1")
+    tab.click("Record as trial: Run 1")
+    expect tab.count(css("dialog .consequences")) == 0
+
+    add_trial(plant.eva, 1, Setting(220, 81), :flash)
+    expect becomes_true(10s, () => tab.is_visible("R1 is flagged, since T4 made bad parts."))
+
+    // Another approval of that setting doesn't help.
+    choose(plant.eva, plant.lee.send(Server.requests.ask(1, Setting(220, 80), "")), :approve)
+    expect plant.eva.send(Server.trials.record_run(1, each("", " \n"))) fails e
+      and e.message.contains("needs a note")
+    choose(plant.eva, id, :approve)
+    expect plant.eva.send(Server.trials.record_run(1, "")).position == 4
+  })
+}
+
+test "a good run whose approval stands needs no note, and nor does one with a defect"
+    with scenarios, test_tabs {
+  play(() => {
+    plant = open_plant()
+    id = approved(plant, Setting(220, 70))
+    end_run(plant.tom, start_run(plant.tom, id), :good, 500, 0)
+    tab = plant.eva.open_tab("/molds/1")
+    tab.click("Record as trial: Run 1")
+    tab.click("Record it")
+
+    end_run(plant.tom, start_run(plant.tom, id), :flash, 400, 100)
+    tab.reload()
+    tab.click("Record as trial: Run 2")
+    expect tab.texts(css("dialog .consequences p"))
+      == ["R1 is flagged, since Run 2 ended with a defect."]
+    tab.click("Record it")
+    expect run_column(tab, 9) == ["T5", "T4"]
   })
 }

@@ -46,7 +46,7 @@ fn post(client: TestClient, act: Act) -> Reply {
       client.post_call(Server.decisions.decide(Seen.of(shown), choice, reason))
     :start(id) => client.post_call(Server.runs.start(id))
     :end(id, parts) => client.post_call(Server.runs.end(id, parts, ""))
-    :record_run(id) => client.post_call(Server.trials.record_run(id, ""))
+    :record_run(id, note) => client.post_call(Server.trials.record_run(id, note))
   }
 }
 

@@ -1,7 +1,7 @@
 // Recording a mold's trials, and flagging the approvals that a bad one casts doubt on.
 import calls
 import server/backend { Tx, User }
-import ../share/request { Step }
+import ../share/request { Step, request_name }
 import ../share/run { run_name }
 import ../share/setting { Setting }
 import ../share/signature { Note }
@@ -10,6 +10,7 @@ import ./access
 import ./flag_rules
 import ./flags { has_gained }
 import ./roles { Role }
+import ./run_log
 import ./state { Mold, State }
 
 pub data Recorded { position: Size, flag_count: Int }
@@ -44,7 +45,7 @@ export mutation record_run(
   run_id: Int,
   note: Note,
 ) -> Recorded {
-  claim succeeds == (tx.role >= Role.engineer.rank() and is_recordable(old db, run_id))
+  claim succeeds == (tx.role >= Role.engineer.rank() and is_recordable(old db, run_id, note))
   claim if succeeds and db.runs.row(run_id) is some(ran) and ran.ended?.parts is some(made) {
     recorded = (old db).sign(tx, note)
     trial = Trial { setting: ran.setting, outcome: made.outcome, recorded, run: run_id }
@@ -60,14 +61,25 @@ export mutation record_run(
     fail calls.invalid("{run_name(run_id)} has already been recorded, as {trial_name(earlier)}.")
   }
 
+  if parts.outcome is :good and note.is_blank() and run_log.signal_for(db, run) is not :running {
+    approval = request_name(run.request_id)
+    fail calls.invalid(
+      "{approval} no longer stands approved, so a good trial needs a note.",
+      field: "note",
+    )
+  }
+
   recorded = db.sign(tx, note)
   trial = Trial { setting: run.setting, outcome: parts.outcome, recorded, run: run_id }
   add(edit db, run.mold_id, trial)
 }
 
-spec fn is_recordable(db: State, run_id: Int) -> Bool {
+spec fn is_recordable(db: State, run_id: Int, note: Note) -> Bool {
   db.runs.row(run_id) is some(run)
-    and run.ended?.parts is not none
+    and run.ended?.parts is some(parts)
+    and (parts.outcome is not :good
+      or not note.is_blank()
+      or db.requests.row(run.request_id)?.status() is some(:approved(_)))
     and db.molds.row(run.mold_id) is some(mold)
     and every trial in mold.trials { trial.run != run_id }
 }

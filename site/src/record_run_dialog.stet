@@ -3,11 +3,13 @@ import widgets/dialog
 import ../../share/run { run_name }
 import ../../src/run_log { RunSummary }
 import ../../src/trials
+import ./run_status { why_stop }
 import ./setting_forms { announce }
 import ./words
 
 pub view RecordRunDialog(run: RunSummary, on.close) {
   live question = "Record {run_name(run.id)} as a trial?"
+  live signal = Server.run_log.signal(run.id)
 
   <dialog.Dialog aria-label={@question} on.close={on.close()}>
     <form
@@ -21,6 +23,15 @@ pub view RecordRunDialog(run: RunSummary, on.close) {
         <h2>{@question}</h2>
         <p>"{run.setting.text()}. {words.progress(run.progress)}."</p>
       </hgroup>
+      if @signal is some(signal) and why_stop(run.request_id, signal) is some(cause) {
+        <div class="consequences">
+          <strong>"This run's approval no longer stands"</strong>
+          <p>{cause}</p>
+          if run.progress is :ended(report) and report.parts?.outcome == :good {
+            <p>"To record it as a good trial, add a note that says why."</p>
+          }
+        </div>
+      }
       <p>
         "Like any trial, a good one can widen the outline, and a bad one can flag approvals. A run can be recorded only once."
       </p>

@@ -19,7 +19,7 @@ pub view RunStatus(going: RunSummary?, children: view()) {
           </strong>
           <span class="unbroken">{run.setting.text()}</span>
         </p>
-        if why_stop(run) is some(cause) { <p class="cause">{cause}</p> }
+        if why_stop(run.request_id, run.progress) is some(cause) { <p class="cause">{cause}</p> }
         <small>
           "{run_name(run.id)}, started by {run.started.name} on {locale.date_time(run.started.at)}"
         </small>
@@ -34,9 +34,9 @@ pub view RunStatus(going: RunSummary?, children: view()) {
   }
 }
 
-fn why_stop(run: RunSummary) -> Text? {
-  approval = request_name(run.request_id)
-  (what, note) = match run.progress {
+pub fn why_stop(request_id: Int, progress: Progress) -> Text? {
+  approval = request_name(request_id)
+  (what, note) = match progress {
     :flagged(cause, flag) => ("{approval} is flagged, since {words.cause(cause)}", flag.note)
     :revoked(revocation) => ("{revocation.name} revoked {approval}", revocation.note)
     :running | :ended(_) => return none
