@@ -5,10 +5,12 @@ import server/backend
 import server/saved_state
 import server/scenarios { power_loss, start }
 import ../share/request { Request }
+import ./copies
 import ./decisions { Situation }
 import ./main { play }
 import ./staffed { Staffed }
 import ./model { Act, Asked, Day, Model, Person }
+import ./molds { Details }
 import ./requests
 import ./runs
 import ./state { Mold, State }
@@ -22,6 +24,8 @@ fn is_saved(edit db: State, person: Person, act: Act) -> Bool {
   var tx = saved_state.fake_tx(person.name, Moment.epoch(), person.role.rank())
   {
     match act {
+      :copy_mold(mold, name, resin) =>
+        _ = copies.add(user, edit db, edit tx, mold, Details { name, part: "", resin })
       :record(mold, setting, is_good) => _ = trials.record(
         user,
         edit db,
@@ -66,7 +70,7 @@ fn agrees(request: Request, asked: Asked) -> Bool {
 fn compare_a_run(seed: u64, steps: Int) {
   var db = State {}, model = Model {}, day = Day(seed)
   for id in 1..=2 {
-    db.molds.insert(id, Mold { name: "M-{id}", part: "", resin: "" })
+    db.molds.insert(id, Mold { name: "M-{id}", part: "", resin: "PP" })
   }
 
   for _ in 0..steps {
@@ -101,12 +105,15 @@ test "what the server shows agrees with the model, through power cuts" (seed: u6
       if is_accepted and act is :withdraw(mold, position, _) {
         preview = plant.client(person).send(Server.withdrawals.dependents(mold, position))
         expect preview.map(request => request.id) == newly_flagged(before, model)
+        standing = plant.client(person).send(Server.copies.of_trial(mold, position))
+        expect standing.map(it => (it.mold_id, it.position)) == before.copies(mold, position)
       }
 
       expect plant.accepts(person, act) == is_accepted
       if step % 50 == 0 {
         power_loss()
         start([])
+        expect plant.records().trials == model.trials
       }
 
       if step % 10 == 0 { plant.expect_lists(model, person) }

@@ -15,8 +15,8 @@ pub table Person | role: Role {
   ada            | :admin
 }
 
-// The molds' ids are 1 and 2.
 pub type Act =
+  | copy_mold(mold: Int, name: Text, resin: Text)
   | record(mold: Int, setting: Setting, is_good: Bool)
   | withdraw(mold: Int, position: Size, reason: Text)
   | ask(mold: Int, setting: Setting)
@@ -26,7 +26,17 @@ pub type Act =
   | end(run: Int, parts: Parts?)
   | record_run(run: Int, note: Text)
 
-pub data Attempt { mold: Int, position: Size, setting: Setting, is_good: Bool, stands: Bool = true }
+pub data Tool { name: Text, resin: Text }
+
+// `source` is the mold and the position of the trial that it was copied from.
+pub data Attempt {
+  mold: Int,
+  position: Size,
+  setting: Setting,
+  is_good: Bool,
+  stands: Bool = true,
+  source: (Int, Size)? = none,
+}
 
 // An approval keeps the very trials that it rests on, by their positions.
 pub type Support = around(List<Size>) | near(Size, beside: List<Size>) | nothing
@@ -43,7 +53,12 @@ pub data Asked {
 
 pub data Ran { request: Int, is_going: Bool = true, parts: Parts? = none, trial: Size? = none }
 
-pub data Model { trials: List<Attempt> = [], requests: List<Asked> = [], runs: List<Ran> = [] }
+pub data Model {
+  molds: List<Tool> = [Tool { name: "M-1", resin: "PP" }, Tool { name: "M-2", resin: "PP" }],
+  trials: List<Attempt> = [],
+  requests: List<Asked> = [],
+  runs: List<Ran> = [],
+}
 
 // ## Geometry
 
@@ -89,6 +104,19 @@ fn closest(trials: [Attempt], point: Setting) -> Attempt? {
 
 fn Model.standing_trials(self, mold: Int, is_good: Bool = true) -> List<Attempt> {
   @trials.filter(trial => trial.mold == mold and trial.stands and trial.is_good == is_good)
+}
+
+// The mold and the position of each standing copy of a trial, however it was handed down.
+pub fn Model.copies(self, mold: Int, position: Size) -> List<(Int, Size)> {
+  @trials
+    .filter(trial => trial.stands and @descends_from(trial, (mold, position)))
+    .map(trial => (trial.mold, trial.position))
+}
+
+fn Model.descends_from(self, trial: Attempt, ancestor: (Int, Size)) -> Bool {
+  source = trial.source else return false
+  parent = @trials.first_where(it => (it.mold, it.position) == source) else panic("none is deleted")
+  source == ancestor or @descends_from(parent, ancestor)
 }
 
 // The other requests for that setting that were declined or revoked, the highest id first.
@@ -178,6 +206,20 @@ pub fn Model.choices(self, person: Person, id: Int) -> List<Choice> {
 pub fn Model.accepts(edit self, person: Person, act: Act) -> Bool {
   is_engineer = person is :eva | :ada
   match act {
+    :copy_mold(mold, name, resin) => {
+      if not is_engineer or @molds.any(it => it.name == name) { return false }
+      kept = @trials.filter(trial => trial.mold == mold and trial.stands)
+      if not kept.is_empty() and resin != @molds[mold - 1].resin { return false }
+      @molds.push(Tool { name, resin })
+      for position, trial in kept {
+        @trials.push(Attempt {
+          ..trial,
+          mold: @molds.size,
+          position,
+          source: (mold, trial.position),
+        })
+      }
+    }
     :record(mold, setting, is_good) => {
       if not is_engineer { return false }
       position = @trials.count(trial => trial.mold == mold)
@@ -315,8 +357,13 @@ fn Day.one_of<T: Copy>(edit self, items: [T]) -> T { copy items[@rng.below(items
 fn Day.point(edit self) -> Setting { Setting(200 + @rng.below(5), 60 + @rng.below(5)) }
 
 pub fn Day.next(edit self, model: Model) -> (Person, Act) {
-  (mold, anyone) = (@one_of([1, 1, 1, 2]), @one_of(Person.all))
+  (mold, anyone) = (@one_of([1, 1, 1, 2 + @rng.below(model.molds.size - 1)]), @one_of(Person.all))
   keeper = @one_of([Person.eva, :eva, :eva, :ada, :ada, anyone])
+  if @rng.below(50) == 0 {
+    (original, name) = (@one_of([1, 2, model.molds.size]), "M-{2 + @rng.below(6)}")
+    return (keeper, :copy_mold(original, name, if @rng.below(4) == 0 { "PC" } else { "PP" }))
+  }
+
   if not model.requests.is_empty() and @rng.below(5) == 0 {
     act = @run_step(model, mold)
     return (if act is :record_run(_, _) | :decide(_, _, _) { keeper } else { anyone }, act)
@@ -408,6 +455,16 @@ fn hard_case(before: Model, person: Person, act: Act) -> Str? {
   var after = copy before
   is_accepted = after.accepts(person, act)
   match act {
+    :copy_mold(mold, _, _) if is_accepted => {
+      last = try after.trials.last_where(it => it.mold == after.molds.size)
+      if mold > 2 { return "copies a copy" }
+      if last.source != (mold, last.position) { "a copy renumbers" } else { none }
+    }
+    :copy_mold(mold, name, _) => if after.accepts(person, :copy_mold(mold, name, "PP")) {
+      "copies to another resin"
+    } else {
+      none
+    }
     :record(mold, _, false) if is_accepted => {
       position = before.trials.count(trial => trial.mold == mold)
       flag: Standing = :flagged(:bad_trial(position))
@@ -493,5 +550,5 @@ test "the days that are made up reach the hard cases often" {
     }
   }
 
-  expect counts.size == 23 and counts.all((_, count) => count >= 5)
+  expect counts.size == 26 and counts.all((_, count) => count >= 5)
 }

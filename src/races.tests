@@ -4,9 +4,11 @@ import tasks
 import server/scenarios { wait }
 import ../share/request { Stage }
 import ../share/setting { Setting }
+import ./copies
 import ./decisions { look_at, stage_of }
 import ./main { play }
 import ./model { Act, Day, Model, Person }
+import ./molds { Details }
 import ./requests { open_plant }
 import ./staffed { Staffed, records_of }
 import ./withdrawals { approved }
@@ -113,6 +115,25 @@ test "of two runs that are started on a mold at once, just one starts" (pauses: 
     replies = race(pauses, i => people[i].post_call(Server.runs.start(ids[i])))
     expect replies.count(reply => reply.status() == 200) == 1
     expect replies.count(reply => reply.contains("Run 1 is still going")) == 1
+  })
+}
+
+test "of two copies with one name that race a withdrawal, one is saved, and whole" (pauses: [u8; 3])
+    with scenarios {
+  play(() => {
+    plant = open_plant()
+    copying = Server.copies.add(1, Details { name: "M-1B", part: "Cap", resin: "PP" })
+    replies = race(pauses, i => match i {
+      0 => plant.eva.post_call(Server.withdrawals.withdraw(1, 1, "Wet resin"))
+      else => plant.eva.post_call(copying)
+    })
+
+    expect replies[0].status() == 200 and replies.count(reply => reply.status() == 200) == 2
+    expect replies.count(reply => reply.contains("Another mold has that name.")) == 1
+    expect plant.tom.send(Server.molds.list()).size == 2
+    saved = plant.tom.send(Server.molds.one(2)).trials
+    expect saved.filter_map(trial => trial.origin?.position) is [0, 1, 2] | [0, 2]
+    expect saved.all(trial => trial.withdrawn is none)
   })
 }
 

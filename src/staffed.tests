@@ -5,8 +5,9 @@ import server/scenarios { Reply, TestClient }
 import ../share/request { Stage }
 import ../share/setting { Setting }
 import ./board
-import ./model { Act, Attempt, Model, Person, Signal }
-import ./molds { add_mold }
+import ./copies
+import ./model { Act, Attempt, Model, Person, Signal, Tool }
+import ./molds { Details, add_mold }
 import ./people { invited }
 import ./request_log
 import ./run_log { RunSummary }
@@ -35,6 +36,8 @@ pub fn Staffed.accepts(self, person: Person, act: Act) -> Bool {
 
 fn post(client: TestClient, act: Act) -> Reply {
   match act {
+    :copy_mold(mold, name, resin) =>
+      client.post_call(Server.copies.add(mold, Details { name, part: "Cap", resin }))
     :record(mold, setting, is_good) => client.post_call(
       Server.trials.record(mold, setting, if is_good { :good } else { :flash }, "")
     )
@@ -88,7 +91,7 @@ pub fn Staffed.expect_lists(self, model: Model, person: Person) {
     expect card.run.map(run => (run.id, signal_of(run))) == going.map(id => (id, model.signal(id)))
   }
 
-  for mold in 1..=2 {
+  for mold in 1..=model.molds.size {
     approved = ids.reversed()
       .filter(id => model.stage(id) is :approved and model.requests[id - 1].mold == mold)
     expected =
@@ -114,19 +117,31 @@ pub fn Staffed.expect_page(self, model: Model, person: Person, id: Int) {
   expect record.good == made.sum(it => it.good) and record.scrapped == made.sum(it => it.scrapped)
 }
 
-// Every trial by its mold, every request and every run, in a form that both sides can give.
+// Every mold, every trial by its mold, every request and every run, in a form that both sides can
+// give.
 pub data Records {
+  molds: List<Tool>,
   trials: List<Attempt>,
   requests: List<(Int, Setting, Text, Stage)>,
   runs: List<(Int, Int, Signal, Size?)>,
 }
 
 pub fn Staffed.records(self) -> Records {
-  var records = Records { trials: [], requests: [], runs: [] }
-  for mold in 1..=2 {
+  var records = Records { molds: [], trials: [], requests: [], runs: [] }
+  for card in @client(:tom).send(Server.molds.list()) {
+    mold = card.id
+    records.molds.push(Tool { name: card.details.name, resin: card.details.resin })
     for position, trial in @client(:tom).send(Server.molds.one(mold)).trials {
       (is_good, stands) = (trial.outcome is :good, trial.withdrawn is none)
-      records.trials.push(Attempt { mold, position, setting: trial.setting, is_good, stands })
+      source = trial.origin.map(origin => (origin.mold_id, origin.position))
+      records.trials.push(Attempt {
+        mold,
+        position,
+        setting: trial.setting,
+        is_good,
+        stands,
+        source,
+      })
     }
 
     for run in @client(:tom).send(Server.run_log.of_mold(mold, Query { page_size: 100 })).rows {
@@ -149,8 +164,9 @@ pub fn records_of(model: Model) -> Records {
     (asked.mold, asked.setting, Text(asked.owner.name), model.stage(i + 1))
   })
 
-  all_runs = (model.runs_on(1) + model.runs_on(2)).map(
-    id => (id, model.runs[id - 1].request, model.signal(id), model.runs[id - 1].trial)
-  )
-  Records { trials: model.trials, requests, runs: all_runs }
+  all_runs = List
+    .filled_by(model.molds.size, i => i + 1)
+    .flat_map(mold => model.runs_on(mold))
+    .map(id => (id, model.runs[id - 1].request, model.signal(id), model.runs[id - 1].trial))
+  Records { molds: model.molds, trials: model.trials, requests, runs: all_runs }
 }
