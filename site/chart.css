@@ -14,7 +14,7 @@
 .cross { stroke: var(--destructive); stroke-width: 2.5; stroke-linecap: round; pointer-events: bounding-box }
 .casing { stroke: var(--card); stroke-width: 5; stroke-linecap: round }
 .was-trial { fill: none; stroke: var(--muted-foreground); stroke-width: 2; stroke-dasharray: 4 2.3; pointer-events: all }
-.chart .trial-name text { font-weight: 600; dominant-baseline: central }
+.chart .label { font-weight: 600; dominant-baseline: central }
 .trial-name.good text { fill: var(--success) }
 .trial-name.bad text { fill: var(--destructive) }
 
@@ -33,7 +33,7 @@
 .chart .run-mark .pin { color: inherit }
 .chart .run-mark text { fill: currentColor; font-size: 1.1em; font-weight: 700 }
 .chart :is(.trial-name, .request, .run-mark) text { paint-order: stroke; stroke: var(--muted); stroke-width: .2em; stroke-linejoin: round }
-.chart .request text { text-anchor: start; fill: var(--foreground); font-weight: 600 }
+.chart .request text { fill: var(--foreground) }
 .chart .request .pin.danger ~ text { fill: var(--destructive) }
 .focus, .nearest, .to-nearest, .trial-name { pointer-events: none }
 .halo { fill: currentColor; opacity: .2 }
@@ -51,15 +51,15 @@
 .thumbnail .no-outline { fill: var(--muted-foreground); font-size: 36px; text-anchor: middle; dominant-baseline: central }
 .thumbnail g > * { scale: 2 }
 
-/* The whole drawing shrinks with its card, so --zoom keeps its words at 12 pixels or more. Its marks grow less, and the axes' names move out into its margins. */
+/* The whole drawing shrinks with its card, so --zoom keeps its words at 12 pixels or more. Its marks grow less, and the axes' names move out into its margins. A label is left out once it has no room, which labels.stet works out for each of these zooms. */
 figure:has(> .chart) { container-type: inline-size }
 .chart :is(.dot, .cross, .casing, .was-trial, .pin, .tick, .halo, .nearest circle, .run-mark circle) { scale: var(--mark) }
-@container (max-width: 672px) { .chart { --zoom: 1.3 } }
+@container (max-width: 672px) { .chart { --zoom: 1.3 } .label[data-room="1"] { display: none } }
 @container (max-width: 528px) {
   .chart { --zoom: 1.75; width: calc(100% - 20px); margin: 0 0 20px 20px }
   .chart :is(.outline, .to-nearest) { stroke-width: 3.5 }
-  .axes .minor { display: none }
+  .axes .minor, .label[data-room="2"] { display: none }
 }
-@container (max-width: 416px) { .chart { --zoom: 2.3 } }
-@container (max-width: 320px) { .chart { --zoom: 2.7 } }
+@container (max-width: 416px) { .chart { --zoom: 2.3 } .label[data-room="3"] { display: none } }
+@container (max-width: 320px) { .chart { --zoom: 2.7 } .label[data-room="4"] { display: none } }
 @media (max-width: 40rem) { figure.card:has(> .chart) { padding-inline: .5rem } }

@@ -4,9 +4,10 @@ import server/scenarios
 import ../share/setting { Setting }
 import ./decisions { choose }
 import ./main { play }
-import ./requests { open_plant }
+import ./molds { add_mold }
+import ./requests { Plant, open_plant }
 import ./runs { end_run, start_run }
-import ./trials { add_trial, place_of }
+import ./trials { add_trial, place_of, type_setting }
 import ./withdrawals { approved, withdraw_trial }
 
 fn are_apart(boxes: [BoundingBox]) -> Bool {
@@ -112,5 +113,68 @@ test "a mold's chart marks its run until it ends, even once its request has left
     end_run(plant.tom, run_id, :good, 1, 0)
     tab.reload()
     expect tab.count(css(".run-mark")) == 0
+  })
+}
+
+// ## Labels that crowd one another
+
+// M-2 has R1 running, and R2 and R3 waiting near it.
+fn crowded_plant() -> Plant {
+  first = open_plant()
+  plant = Plant { ..first, mold_id: add_mold(first.eva, "M-2") }
+  for setting in [Setting(210, 70), Setting(232, 66), Setting(245, 82), Setting(215, 95)] {
+    add_trial(plant.eva, plant.mold_id, setting)
+  }
+
+  for setting in [Setting(200, 58), Setting(250, 108)] {
+    add_trial(plant.eva, plant.mold_id, setting, :flash)
+  }
+
+  _ = start_run(plant.tom, approved(plant, Setting(220, 88)))
+  _ = (plant.ask(Setting(237, 79)), plant.ask(Setting(218, 75)))
+  plant
+}
+
+// One that's left out has no box.
+fn shown_boxes(tab: BrowserTab, selector: Str) -> List<BoundingBox> {
+  tab.bounding_boxes(css(selector)).filter(box => box.width > 0.0)
+}
+
+test "on a phone, labels move apart, and Running can be read" with scenarios, test_tabs {
+  set_time_limit(2m)
+  play(() => {
+    tab = crowded_plant().tom.open_tab("/molds/2")
+    for width in [390, 1280] {
+      tab.resize(width, 800)
+      expect tab.texts(css(".chart .label")).sorted()
+        == ["R2", "R3", "Running", "T1", "T2", "T3", "T4"]
+      expect shown_boxes(tab, ".chart .label").size == 7
+      expect are_apart(shown_boxes(tab, ".chart text"))
+      running = tab.bounding_box(css(".run-mark text"))
+      expect not shown_boxes(tab, ".chart :is(.pin, .dot, .cross)").any(it => it.overlaps(running))
+    }
+  })
+}
+
+test "a label that has no room is left out at that size, but never Running"
+    with scenarios, test_tabs {
+  set_time_limit(3m)
+  play(() => {
+    plant = crowded_plant()
+    for i in 0..40 { _ = plant.ask(Setting(200 + i * 37 % 51, 58 + i * 23 % 47)) }
+    tab = plant.tom.open_tab("/molds/2")
+
+    // This names T6 and T3.
+    type_setting(tab, "250", "100")
+    var counts = List<Int>()
+    for width in [320, 360, 375, 390, 480, 600, 667, 844, 970, 1280] {
+      tab.resize(width, 800)
+      expect are_apart(shown_boxes(tab, ".chart text")) and words_fit_their_card(tab)
+      expect ["Running", "T6", "T3"].all(text => tab.is_visible(css(".chart .label", text: text)))
+      expect shown_boxes(tab, ".request .pin").size == 43
+      counts.push(shown_boxes(tab, ".request text").size)
+    }
+
+    expect 0 < counts[0] < counts[counts.size - 1] and counts[counts.size - 1] >= 35
   })
 }

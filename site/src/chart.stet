@@ -3,26 +3,33 @@ import ../../share/outline
 import ../../share/setting { Setting }
 import ../../share/trial { Trial, good_settings, trial_name }
 import ./frame { Frame, bottom, height, left, right, top, width }
-import ./labels { Label }
+import ./labels { Label, Marks }
 
 pub fn charted_settings(trials: [Trial]) -> List<Setting> {
   trials.filter(trial => trial.withdrawn is none).map(trial => trial.setting)
 }
 
-// `children` are drawn over the trials, with large marks at `marked`. But the trials that the
-// screen has `named` go over those, and are drawn even if withdrawn. A click in the plot sends
-// `on.pick`.
+// `overlay` is drawn over the trials, with pins at `pinned` and large marks at `marked`. It's given
+// those of `overlay_labels` that have found a place, by their text. The trials that the screen has
+// `named` go over that, and are drawn even if withdrawn. A click in the plot sends `on.pick`.
 pub view Chart(
   frame: Frame,
   trials: List<Trial>,
   named: List<Size>,
   marked: List<Setting>,
-  children: view(),
+  pinned: List<Setting> = [],
+  overlay_labels: List<Label> = [],
+  overlay: view(Map<Text, Label>),
   on.pick: Setting,
 ) {
   live corners = outline.corners(good_settings(trials))
   live labeled = labeled_positions(trials, named, @corners)
-  live names = labels.arrange(frame, names_of(trials, @labeled), marked)
+  live drawn = charted_settings(trials) + named.map(position => trials[position].setting)
+  live placed = labels.arrange(frame, overlay_labels + names_of(trials, @labeled, named), Marks {
+    trials: @drawn,
+    pins: pinned,
+    large: marked,
+  })
 
   // allow(a11y): A click only fills in two fields, which the keyboard can reach.
   <svg
@@ -42,12 +49,12 @@ pub view Chart(
         <TrialMark frame={frame} position={position} trial={trial}/>
       }
     }
-    children()
+    overlay(Map.of(@placed, label => (label.text, label)))
     // A cross shows over a dot, but not under one.
     for position in @labeled.sorted_by(it => not is_bad(trials[it])) if named.has(position) {
       <TrialMark frame={frame} position={position} trial={trials[position]}/>
     }
-    for name in @names key name.text {
+    for name in @placed if name.kind is :named_trial | :corner key name.text {
       there = @labeled.map(it => copy trials[it]).filter(trial => trial.setting == name.setting)
       <At
         frame={frame}
@@ -56,10 +63,22 @@ pub view Chart(
         class.good={there.all(it => it.counts())}
         class.bad={there.all(is_bad)}
       >
-        <text dx="{name.dx.to_fixed(2)}em" dy="{name.dy.to_fixed(2)}em">{name.text}</text>
+        <LabelText label={name}/>
       </At>
     }
   </svg>
+}
+
+// This goes in an `At` for the label's setting.
+pub view LabelText(label: Label) {
+  <text
+    class="label"
+    data-room={label.room}
+    dx="{(label.dx / label.kind.scale).to_fixed(2)}em"
+    dy="{(label.dy / label.kind.scale).to_fixed(2)}em"
+  >
+    {label.text}
+  </text>
 }
 
 fn is_bad(trial: Trial) -> Bool { trial.withdrawn is none and trial.outcome is not :good }
@@ -77,7 +96,7 @@ fn labeled_positions(trials: [Trial], named: [Size], corners: [Setting]) -> List
 }
 
 // Trials of one setting share a label.
-fn names_of(trials: [Trial], positions: [Size]) -> List<Label> {
+fn names_of(trials: [Trial], positions: [Size], named: [Size]) -> List<Label> {
   var groups = Map<Setting, List<Size>>()
   for position in positions {
     groups.get_or_insert(trials[position].setting, []).push(position)
@@ -86,6 +105,7 @@ fn names_of(trials: [Trial], positions: [Size]) -> List<Label> {
   groups.map((setting, group) => Label {
     setting,
     text: group.sorted().map(it => trial_name(it)).join(", "),
+    kind: if group.any(it => named.has(it)) { :named_trial } else { :corner },
   })
 }
 

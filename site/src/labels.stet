@@ -1,64 +1,144 @@
-// Finds each label on a chart a side of its point where it covers the least.
+// Finds each label on a chart a side of its point where it covers no other, or else leaves it out.
 import ../../share/setting { Setting }
-import ./frame { Frame }
+import ./frame { Frame, bottom, left, width }
+
+// Earlier kinds get the better places. `scale` is the size of the words, as chart.css has it.
+pub table Kind | always_stays: Bool | scale: F64 {
+  run          | true               | 1.1
+  named_trial  | true               | 1.0
+  request      | false              | 1.0
+  corner       | false              | 1.0
+}
+
+// How long an em is at each size of chart, from the largest to a small phone's, as chart.css has
+// it.
+const ems = [13.0, 16.9, 22.75, 29.9, 35.1]
 
 // `dx` and `dy` lead from its point to its middle. They're in ems, so they grow with its words.
-pub data Label { setting: Setting, text: Text, dx: F64 = 0.0, dy: F64 = 0.0 }
+// It's shown at the first `room` sizes of chart.
+pub data Label {
+  setting: Setting,
+  text: Text,
+  kind: Kind,
+  dx: F64 = 0.0,
+  dy: F64 = 0.0,
+  room: Int = ems.size,
+}
 
-// Earlier labels get the better places. All keep clear of the large marks at `marked`.
-pub fn arrange(frame: Frame, labels: [Label], marked: [Setting]) -> List<Label> {
-  var taken = labels.map(label => Area.around(label.setting, 0.55))
-    + marked.map(setting => Area.around(setting, 1.6))
-  var placed = List<Label>()
-  for label in labels {
-    best = places_for(frame, label).min_by(place => clutter(frame, Area.of(place), taken))
+// Where a chart has marks. Only a label that always stays may cover a pin or a large mark.
+pub data Marks { trials: List<Setting>, pins: List<Setting>, large: List<Setting> }
+
+pub fn arrange(frame: Frame, labels: [Label], marks: Marks) -> List<Label> {
+  pins = marks.pins.map(it => Area.around(frame, it, 0.65))
+    + marks.large.map(it => Area.around(frame, it, 1.6))
+  trials = marks.trials.map(it => Area.around(frame, it, 0.55))
+  var placed = List<Label>(), taken = List<Area>()
+  for label in labels.sorted_by(it => Int(it.kind)) {
+    gaps = gaps_for(label, marks)
+    reach = Area.of(frame, label).widened(gaps[gaps.size - 1])
+    in_the_way = reach.find(taken) + if label.kind.always_stays { [] } else { reach.find(pins) }
+    places = places_for(frame, label, gaps)
+      .map(place => Label { ..place, room: Area.of(frame, place).room_among(in_the_way) })
+    if not label.kind.always_stays and places.all(place => place.room == 0) { continue }
+
+    nearby = reach.find(pins) + reach.find(trials)
+    var best = places.min_by(place => (-place.room, Area.of(frame, place).clutter(nearby)))
       else panic("there are always places to try")
-    taken.push(Area.of(best))
+    if label.kind.always_stays { best.room = ems.size }
+    taken.push(Area.of(frame, best))
     placed.push(best)
   }
 
   placed
 }
 
-// The first is close, and away from the middle, where the outline is least likely to be.
-fn places_for(frame: Frame, label: Label) -> List<Label> {
-  out = if F64(label.setting.temperature) < frame.temperature { -1.0 } else { 1.0 }
-  down = if F64(label.setting.pressure) < frame.pressure { 1.0 } else { -1.0 }
-  sides = [
+// A label that's far from its mark may be taken for another's, so most are left out instead.
+fn gaps_for(label: Label, marks: Marks) -> List<F64> {
+  if label.kind.always_stays { return [0.7, 1.7, 2.7] }
+  if marks.large.has(label.setting) { [1.7] } else { [0.7] }
+}
+
+// A trial's first place is away from the middle, where the outline is least likely to be. A run's
+// is toward the middle, and a request's to the right.
+fn places_for(frame: Frame, label: Label, gaps: [F64]) -> List<Label> {
+  away = if F64(label.setting.temperature) < frame.temperature { -1.0 } else { 1.0 }
+  below = if F64(label.setting.pressure) < frame.pressure { 1.0 } else { -1.0 }
+  out = if label.kind is :request { 1.0 } else { away }
+  down = if label.kind is :run { -below } else { below }
+  var sides = [
     (0.0, down), (out, 0.0), (-out, 0.0), (0.0, -down),
     (out, down), (-out, down), (out, -down), (-out, -down),
   ]
 
-  size = Area.of(label)
-  [0.7, 1.7, 2.7].flat_map(gap => sides.map(((x, y)) => Label {
+  if label.kind is :request { sides.swap(0, 1) }
+  size = Area.of(frame, label)
+  gaps.flat_map(gap => sides.map(((x, y)) => Label {
     ..label,
     dx: x * (gap + size.half_width),
     dy: y * (gap + size.half_height),
   }))
 }
 
-// A rectangle near a setting, in ems.
-data Area { setting: Setting, dx: F64, dy: F64, half_width: F64, half_height: F64 }
-
-fn Area.of(label: Label) -> Area {
-  half_width = 0.33 * F64(label.text.size)
-  Area { setting: label.setting, dx: label.dx, dy: label.dy, half_width, half_height: 0.6 }
+// A rectangle near the point (x, y), which is there at the first `room` sizes. The rest is in ems.
+data Area {
+  x: F64,
+  y: F64,
+  dx: F64 = 0.0,
+  dy: F64 = 0.0,
+  half_width: F64,
+  half_height: F64,
+  room: Int = ems.size,
 }
 
-fn Area.around(setting: Setting, radius: F64) -> Area {
-  Area { setting, dx: 0.0, dy: 0.0, half_width: radius, half_height: radius }
+fn Area.around(frame: Frame, setting: Setting, radius: F64) -> Area {
+  (x, y) = (frame.x(setting.temperature), frame.y(setting.pressure))
+  Area { x, y, half_width: radius, half_height: radius }
 }
 
-// How long an em is on a large chart and on a phone's, as chart.css has it.
-const ems = [13.0, 30.0]
-
-fn clutter(frame: Frame, area: Area, taken: [Area]) -> Int {
-  ems.sum(em => taken.count(other => area.overlaps(other, frame, em)))
+fn Area.of(frame: Frame, label: Label) -> Area {
+  Area {
+    ..Area.around(frame, label.setting, 0.62 * label.kind.scale),
+    dx: label.dx,
+    dy: label.dy,
+    half_width: 0.35 * label.kind.scale * F64(label.text.size),
+    room: label.room,
+  }
 }
 
-fn Area.overlaps(self, other: Area, frame: Frame, em: F64) -> Bool {
-  across = (frame.x(@setting.temperature) - frame.x(other.setting.temperature)) / em
-  down = (frame.y(@setting.pressure) - frame.y(other.setting.pressure)) / em
-  (across + @dx - other.dx).abs() < @half_width + other.half_width
-    and (down + @dy - other.dy).abs() < @half_height + other.half_height
+// All that it could cover from any side of its point, at up to this gap.
+fn Area.widened(self, gap: F64) -> Area {
+  Area { ..self, half_width: gap + 2.0 * @half_width, half_height: gap + 2.0 * @half_height }
+}
+
+// Those of `others` that it overlaps at some size.
+fn Area.find(self, others: [Area]) -> List<Area> {
+  others.filter(other => ems.any(em => @overlaps(other, em)))
+}
+
+// At how many sizes, from the largest chart down, it's in the plot and clear of `others`.
+fn Area.room_among(self, others: [Area]) -> Int {
+  for size, em in ems {
+    if not @is_in_plot(em) or others.any(other => size < other.room and @overlaps(other, em)) {
+      return size
+    }
+  }
+
+  ems.size
+}
+
+fn Area.clutter(self, marks: [Area]) -> Int {
+  ems[..@room].sum(em => marks.count(mark => @overlaps(mark, em)))
+}
+
+// The axes' numbers are to the left and below, and the other two margins are free.
+fn Area.is_in_plot(self, em: F64) -> Bool {
+  left <= @x + (@dx - @half_width) * em
+    and @x + (@dx + @half_width) * em <= width
+    and 0.0 <= @y + (@dy - @half_height) * em
+    and @y + (@dy + @half_height) * em <= bottom
+}
+
+fn Area.overlaps(self, other: Area, em: F64) -> Bool {
+  (@x - other.x + (@dx - other.dx) * em).abs() < (@half_width + other.half_width) * em
+    and (@y - other.y + (@dy - other.dy) * em).abs() < (@half_height + other.half_height) * em
 }

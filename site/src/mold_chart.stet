@@ -1,12 +1,13 @@
 // The chart on a mold's screen, which has its requests too, and where a setting is picked.
-import ../../share/request { Stage, waiting_stage }
+import ../../share/request { Stage, request_name, waiting_stage }
 import ../../share/setting { Setting }
 import ../../share/trial { place }
 import ../../src/molds { MoldPage }
 import ../../src/requests { Summary }
 import ./chart { Chart, Key, Legend, charted_settings }
 import ./frame { Frame }
-import ./pins { Focus, Pin, RequestPin, RunMark }
+import ./labels { Label }
+import ./pins { Focus, Pin, RequestPin, RunMark, request_label, run_label }
 import ./setting_forms { Entry }
 import ./verdict
 
@@ -17,6 +18,7 @@ pub view MoldChart(mold: MoldPage, charted: List<Summary>, edit entry: Entry) {
   // Approvals have no labels, so they're drawn last, over the requests that do.
   live shown = charted.filter(_ => @shows_requests).sorted_by(request => request.stage is :approved)
   live on_machine: List<Setting> = if mold.run is some(run) { [run.setting] } else { [] }
+  live run_labels: List<Label> = if mold.run is some(run) { [run_label(run)] } else { [] }
   live picked: List<Setting> = if @entry.setting() is some(setting) { [setting] } else { [] }
   live named = @picked.flat_map(setting => verdict.named_trials(mold.trials, setting))
   live frame = Frame.around(
@@ -41,13 +43,25 @@ pub view MoldChart(mold: MoldPage, charted: List<Summary>, edit entry: Entry) {
       trials={mold.trials}
       named={@named}
       marked={@picked + @on_machine}
+      pinned={@shown.map(request => request.setting)}
+      overlay_labels={@run_labels + @shown.filter_map(request_label)}
       on.pick={@entry = Entry.of(value)}
     >
-      for request in @shown { <RequestPin frame={@frame} request={request}/> }
-      if mold.run is some(run) { <RunMark frame={@frame} run={run}/> }
-      if @entry.setting() is some(setting) {
-        stage = waiting_stage(place(mold.trials, setting))
-        <Focus frame={@frame} trials={mold.trials} setting={setting} stage={stage}/>
+      view overlay(placed) {
+        for request in @shown {
+          <RequestPin
+            frame={@frame}
+            request={request}
+            label={placed.get(request_name(request.id))}
+          />
+        }
+        if mold.run is some(run) {
+          <RunMark frame={@frame} run={run} label={placed.get(run_label(run).text)}/>
+        }
+        if @entry.setting() is some(setting) {
+          stage = waiting_stage(place(mold.trials, setting))
+          <Focus frame={@frame} trials={mold.trials} setting={setting} stage={stage}/>
+        }
       }
     </Chart>
     <Legend>

@@ -4,8 +4,9 @@ import ../../share/setting { Setting }
 import ../../share/trial { Trial, place }
 import ../../src/requests { Summary }
 import ../../src/run_log { RunSummary }
-import ./chart { At }
+import ./chart { At, LabelText }
 import ./frame { Frame }
+import ./labels { Label }
 import ./words
 
 pub view Pin(stage: Stage) {
@@ -20,7 +21,13 @@ pub view Pin(stage: Stage) {
   }
 }
 
-pub view RequestPin(frame: Frame, request: Summary) {
+// An approval has no label.
+pub fn request_label(request: Summary) -> Label? {
+  if request.stage is :approved { return none }
+  Label { setting: request.setting, text: request_name(request.id), kind: :request }
+}
+
+pub view RequestPin(frame: Frame, request: Summary, label: Label?) {
   live about = "{request_name(request.id)}: {request.setting.text()}. {request.stage.label}"
 
   // Without the <g>, this would be an HTML link, which an <svg> doesn't draw.
@@ -34,19 +41,18 @@ pub view RequestPin(frame: Frame, request: Summary) {
     >
       <At frame={frame} setting={request.setting} class="request">
         <Pin stage={request.stage}/>
-        if request.stage is not :approved {
-          <text dx=".85em" dy=".3em">{request_name(request.id)}</text>
-        }
+        if label is some(placed) { <LabelText label={placed}/> }
       </At>
     </a>
   </g>
 }
 
-// A ring around the setting that's on the machine. Its label is toward the middle, and so away from
-// the trials' names.
-pub view RunMark(frame: Frame, run: RunSummary) {
-  live is_low = F64(run.setting.pressure) < frame.pressure
+pub fn run_label(run: RunSummary) -> Label {
+  Label { setting: run.setting, text: words.progress(run.progress), kind: :run }
+}
 
+// A ring around the setting that's on the machine.
+pub view RunMark(frame: Frame, run: RunSummary, label: Label?) {
   <At
     frame={frame}
     setting={run.setting}
@@ -55,9 +61,7 @@ pub view RunMark(frame: Frame, run: RunSummary) {
   >
     <circle r="17"/>
     <Pin stage={if run.progress is :running { :approved } else { :flagged }}/>
-    <text dy={if @is_low { "-1.75em" } else { "2.4em" }}>
-      {words.progress(run.progress)}
-    </text>
+    if label is some(placed) { <LabelText label={placed}/> }
   </At>
 }
 

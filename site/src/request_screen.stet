@@ -50,7 +50,9 @@ view RequestScreen(id: Int) at "/requests/{id}" in Shell {
     <div class="stack">
       <figure class="card">
         <Chart frame={@frame} trials={@page.trials} named={@named} marked={[@setting]}>
-          <Focus frame={@frame} trials={@page.trials} setting={@setting} stage={@page.stage}/>
+          view overlay(_placed) {
+            <Focus frame={@frame} trials={@page.trials} setting={@setting} stage={@page.stage}/>
+          }
         </Chart>
         <Legend>
           if @named.any(position => @page.trials[position].withdrawn is not none) {
