@@ -35,13 +35,15 @@ pub fn arrange(frame: Frame, labels: [Label], marks: Marks) -> List<Label> {
   var placed = List<Label>(), taken = List<Area>()
   for label in labels.sorted_by(it => Int(it.kind)) {
     gaps = gaps_for(label, marks)
-    reach = Area.of(frame, label).widened(gaps[gaps.size - 1])
-    in_the_way = reach.find(taken) + if label.kind.always_stays { [] } else { reach.find(pins) }
+    (area, widest_gap) = (Area.of(frame, label), gaps[gaps.size - 1])
+    near_pins = area.within_reach(widest_gap, pins)
+    var in_the_way = area.within_reach(widest_gap, taken)
+    if not label.kind.always_stays { in_the_way.extend(near_pins) }
     places = places_for(frame, label, gaps)
       .map(place => Label { ..place, room: Area.of(frame, place).room_among(in_the_way) })
     if not label.kind.always_stays and places.all(place => place.room == 0) { continue }
 
-    nearby = reach.find(pins) + reach.find(trials)
+    nearby = near_pins + area.within_reach(widest_gap, trials)
     var best = places.min_by(place => (-place.room, Area.of(frame, place).clutter(nearby)))
       else panic("there are always places to try")
     if label.kind.always_stays { best.room = ems.size }
@@ -105,14 +107,14 @@ fn Area.of(frame: Frame, label: Label) -> Area {
   }
 }
 
-// All that it could cover from any side of its point, at up to this gap.
-fn Area.widened(self, gap: F64) -> Area {
-  Area { ..self, half_width: gap + 2.0 * @half_width, half_height: gap + 2.0 * @half_height }
-}
-
-// Those of `others` that it overlaps at some size.
-fn Area.find(self, others: [Area]) -> List<Area> {
-  others.filter(other => ems.any(em => @overlaps(other, em)))
+// Those of `others` that it might touch from some side of its point, at up to this gap. That's
+// furthest on the smallest chart.
+fn Area.within_reach(self, gap: F64, others: [Area]) -> List<Area> {
+  (across, up, em) = (gap + 2.0 * @half_width, gap + 2.0 * @half_height, ems[ems.size - 1])
+  others.filter(other => {
+    (@x - other.x).abs() < (across + other.dx.abs() + other.half_width) * em
+      and (@y - other.y).abs() < (up + other.dy.abs() + other.half_height) * em
+  })
 }
 
 // At how many sizes, from the largest chart down, it's in the plot and clear of `others`.
