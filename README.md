@@ -2,7 +2,9 @@
 
 A plastics plant's settings board. Engineers record trials of each mold, and the app draws the outline around the good ones. A technician asks for a temperature and a pressure by typing them or clicking the chart. A shift lead may approve a point that's inside the outline, and one that's outside shows the nearest good trial and waits for an engineer. An approval is flagged when a trial that it depended on is withdrawn, when a new bad trial is as near to it as any good one, when another approval of its setting is revoked, or when a run of that setting ends with a defect.
 
-Anyone may start a production run from an approval, and end it with a report. Each mold says what it's running, or Stop if that approval no longer stands, and an engineer may record an ended run as a trial. NOTES.md has the rules in full.
+Anyone may start a production run from an approval, and end it with a report. Each mold says what it's running, or Stop if that approval no longer stands, and an engineer may record an ended run as a trial.
+
+For a second tool from the same drawing, an engineer presses Copy on a mold's screen. The new mold starts with the trials that stand, and none of the requests, approvals or runs. NOTES.md has the rules in full.
 
 ## Starting it
 It needs Stet, and Node 22.15 or later.
@@ -22,8 +24,9 @@ Of every change that the server can make, whoever calls it and whatever their sc
 - A new bad trial leaves no approval standing on its mold that it's at least as near to as every good trial. A revocation leaves none of that setting on that mold, and nor does a run that ends with a defect.
 - Nothing else flags an approval. A flag names such a trial, revocation or run from the same change, or else the approval has lost what it rested on, and the flag names a withdrawn trial.
 - Once a mold has a trial or a request, its resin never changes, unless it was blank.
+- A trial that says it was copied has the setting, result and note of the standing trial that it names. It's added only along with its mold, in a change that leaves the original as it was. That mold then has the original's resin, unless the original's is blank.
 - Only an engineer or an admin changes a mold or its trials. A mold is never deleted, and a trial is never edited or deleted, and stays withdrawn.
-- A request's setting never changes, its history only grows, each entry has the account of whoever made it, and a closed request stays closed.
+- A request starts out waiting, and its mold and setting never change, so no approval is copied or moved to another mold. Its history only grows, each entry has the account of whoever made it, and a closed request stays closed.
 - A run starts only on an approval that stands at that moment, and has its mold and setting. A mold never has two runs going.
 - A run is started and ended in the account of whoever did so. It ends once, and is never otherwise edited, or deleted. Good parts has at least one good part, and a defect at least one scrapped.
 - A trial that names a run has that run's mold, setting and result, and no other trial names it, even a withdrawn one.
@@ -38,8 +41,9 @@ Of today's ways to make a change, though not of any that's added later:
 - Each of those saves what was entered, and none changes a mold's name, part or resin. A request, a cancellation or a decision changes no trial.
 - Anyone can start a run just when its request stands approved and its mold has none going. They can end it just while it's going, if any counts bear out its result. Neither changes a mold or its trials, and so neither changes an outline.
 - A run's report is saved as it was entered. One with a defect flags just the standing approvals of that setting on that mold, with the report's name and note. Any other touches no request.
-- An engineer, and nobody else, can record a run as a trial just when it has ended, made parts and hasn't been recorded. It flags just what any such trial would.
-- A new mold has the details that were entered, and no trials. An edit saves the details that it answers with, and keeps the mold's trials and approvals.
+- An engineer, and nobody else, can record a run as a trial just when it has ended, made parts and hasn't been recorded, and they give a note if it's good and its approval doesn't stand. It flags just what any such trial would.
+- A copy that's saved has the details that were entered, and one trial for each of the original's that stands, in the same order and in the caller's name. It changes no other mold, and no request or run. Recording or withdrawing a trial changes no other mold either.
+- Any other new mold has the details that were entered, and no trials. An edit saves the details that it answers with, and keeps the mold's trials and approvals.
 
 Of the status that a request's screen is sent:
 - It's Approved just while an approval stands, and Flagged just while it's flagged. One that waits is for a shift lead just when it's inside, and otherwise for an engineer. A row of a list gets its status in the same way, but which request and mold it's given is only tested.
@@ -65,16 +69,17 @@ Of the geometry:
 ## What's checked as it runs
 - A setting's range and the length of each text are checked as a call is read, and a call may have 64 KiB in all.
 - The store refuses a second mold with the same name, whatever its capitals. That extra spaces or invisible characters don't make a new name is only tested.
+- That no request already belongs to a copy's new id is checked on every call.
 - The rules in `State.rules` and `State.invariants` are checked at each change, as well as proved.
 
 ## What's only tested
-- Everything on the page, including where the outline's corners and the trials are put on the chart.
-- What the board, a mold's chart, the log and a withdrawal's preview list, and the wording of refusals.
+- Everything on the page, including where the outline's corners and the trials are put on the chart, and that its labels don't cover one another. Their room is reckoned from a typical letter's width, so a very wide font could still make two touch.
+- What the board, a mold's chart, the log and a withdrawal's preview list, including a trial's copies, and the wording of refusals.
 - Which runs head the board, which a mold or a request lists, their totals, and which defect is shown as the latest.
 - Which five declined or revoked requests a screen lists, and how many flags an engineer is told of.
 - That an earlier release's data opens with every status as it was. src/earlier_data/ and src/data_before_runs/ are such stores.
 - That the lists don't hold every past request or run in memory. A search of the log still reads all the requests, and a request's screen all the runs of its setting, which takes 25 ms for 30,000.
-- That an engineer can add or edit a mold, and all that's done to accounts.
+- That an engineer can add, copy or edit a mold, and all that's done to accounts.
 - What happens in a race, a lost reply, a restart or a power cut. Each race is run about 200 times, with varied timing.
 - That a visitor sees nothing, and only an admin sees email addresses. Everyone who's signed in may read every mold, trial, request and run, so no table is private.
 
@@ -93,6 +98,6 @@ Stet's pages are experimental, and `stet doc KNOWN.pages` lists their known bugs
 For a hosting service, run `stet release --verify --target x86_64-linux-gnu` and then `stet deploy docker`, which adds a Dockerfile and out/backup. Ship everything in out/, and give it these settings. `stet doc DEPLOY BACKUPS` has the rest.
 - HOST=0.0.0.0 serves other machines, and PORT is 8080 by default. HOSTS lists the names that people call it by, separated by commas, such as notes.example.com or a router's nas.lan or nas.fritz.box. The server refuses any other, apart from an address or a local name such as localhost.
 - STET_BEHIND_PROXY=https says that a proxy in front of it handles TLS. With no proxy, as on a local network, set it to `none`. Passwords and cookies then travel unencrypted.
-- DATA is the folder that it saves in, which has to be on a disk that lasts. After the first start, set DATA_THERE=1, so that it won't start empty if that disk is missing. Back it up with `out/backup --from FOLDER --to NEW_FOLDER`, and never with cp. Do that before an upgrade, since a release from before production runs can't open what this one saves.
+- DATA is the folder that it saves in, which has to be on a disk that lasts. After the first start, set DATA_THERE=1, so that it won't start empty if that disk is missing. Back it up with `out/backup --from FOLDER --to NEW_FOLDER`, and never with cp. Do that before an upgrade, since a release from before copies can't open data that has a copied trial.
 - ADMIN_EMAIL and ADMIN_PASSWORD add an admin. Use an address that's yours, since its mail can reset the password. An admin can demote or disable any other. If no admin can sign in, a new address adds another.
 - SMTP is the mail relay's HOST:PORT, and SMTP_LOGIN is user:password@HOST if it needs a login. MAIL_FROM is the sender's address, and SITE_URL is where a mail's links lead.

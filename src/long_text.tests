@@ -49,6 +49,9 @@ test "the longest text that's accepted fits on every screen" with scenarios, tes
       tab.click("Withdraw T2")
       if tab.overflows_horizontally(css("dialog")) { spilled.push("the dialog at {width}") }
       tab.click("Keep it")
+      tab.click("Record as trial: Run 1")
+      if tab.overflows_horizontally(css("dialog")) { spilled.push("a run's cause at {width}") }
+      tab.click("Cancel")
       tab.click("Copy")
       tab.type("Resin", "PC")
       tab.click("Add mold")
