@@ -78,7 +78,7 @@ tr:has(.withdrawn) { color: var(--muted-foreground) }
 dialog figure { display: grid; gap: .375rem; margin: 0 }
 dialog .thumbnail { max-height: 13rem }
 .consequences { padding: .75rem; border-radius: var(--radius); background: var(--destructive-soft) }
-.consequences p { margin: .25rem 0 0; overflow-wrap: anywhere }
+.consequences p { max-height: 8rem; overflow: auto; margin: .25rem 0 0; overflow-wrap: anywhere }
 .consequences strong { color: var(--destructive) }
 .copies { padding: .75rem; border-radius: var(--radius); background: var(--warning-soft); overflow-wrap: anywhere }
 .copies strong { color: var(--warning) }

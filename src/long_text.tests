@@ -56,6 +56,7 @@ test "the longest text that's accepted fits on every screen" with scenarios, tes
       tab.type("Resin", "PC")
       tab.click("Add mold")
       if tab.overflows_horizontally(css("dialog")) { spilled.push("Copy at {width}") }
+      tab.click("Cancel")
     }
 
     expect spilled == []
