@@ -16,60 +16,83 @@ Sign in at http://127.0.0.1:8081, add a mold, and record a few trials. Nobody ca
 Before a change lands, run `stet prove --thorough` and `stet test --thorough --scripts`. If you change a saved type, run `stet accept` too.
 
 ## What's proved
-Of every change that the server can make, whoever calls it and whatever their screen showed:
-- Only an engineer or an admin approves, declines or revokes a request that's outside the outline as it is at that moment.
+Here "engineer" includes admins. An approval *stands* until it's flagged or revoked, and a trial until it's withdrawn.
+
+### Of every change that the server can make
+These hold whoever calls it, and whatever their screen showed.
+
+Approvals and flags:
+- Only an engineer approves, declines or revokes a request that's outside the outline as it is at that moment.
 - Nobody decides their own request, and a technician decides none.
-- An approval records what it rests on. It's never left standing once that's gone. So one that was given inside the outline, and still stands, is inside today's.
-- What it rests on is what NOTES.md says it depends on, however many trials come and go. src/dependence.stet states that apart from the code, and proves that the two agree. Of two approvals that this release gives on the same trials, no withdrawal flags the one inside the outline and spares the one outside.
-- A new bad trial leaves no approval standing on its mold that it's at least as near to as every good trial. A revocation leaves none of that setting on that mold, and nor does a run that ends with a defect.
-- Nothing else flags an approval. A flag names such a trial, revocation or run from the same change, or else the approval has lost what it rested on, and the flag names a withdrawn trial.
+- An approval never stands once the trials that it depends on are gone. So one that was given inside the outline, and still stands, is inside today's.
+- It depends on just what NOTES.md says, however many trials come and go. src/dependence.stet states that rule apart from the code, and proves that the two agree.
+- Of two approvals that this release gives on the same trials, no withdrawal flags the one inside the outline and spares the one outside.
+- A new bad trial flags each standing approval on its mold that no good trial is nearer to. A revocation, or a run that ends with a defect, leaves no approval of that setting standing on that mold.
+- Nothing else flags an approval. A flag names the bad trial, revocation or run that has just caused it, or else a withdrawn trial, if the approval has lost what it depended on.
+
+Molds and trials:
+- Only an engineer changes a mold or its trials. A mold is never deleted. A trial is never edited or deleted, and one that's withdrawn stays withdrawn.
 - Once a mold has a trial or a request, its resin never changes, unless it was blank.
-- A trial that says it was copied has the setting, result and note of the standing trial that it names. It's added only along with its mold, in a change that leaves the original as it was. That mold then has the original's resin, unless the original's is blank.
-- Only an engineer or an admin changes a mold or its trials. A mold is never deleted, and a trial is never edited or deleted, and stays withdrawn.
-- A request starts out waiting, and its mold and setting never change, so no approval is copied or moved to another mold. Its history only grows, each entry has the account of whoever made it, and a closed request stays closed.
-- A run starts only on an approval that stands at that moment, and has its mold and setting. A mold never has two runs going.
-- A run is started and ended in the account of whoever did so. It ends once, and is never otherwise edited, or deleted. Good parts has at least one good part, and a defect at least one scrapped.
-- A trial that names a run has that run's mold, setting and result, and no other trial names it, even a withdrawn one.
+- A copied trial has the setting, result and note of the trial that it names, which stood when it was copied. Copied trials go only to a new mold, and the original is left as it was. The new mold has the original's resin, unless that's blank.
+
+Requests:
+- A request starts out waiting, and its mold and setting never change. So no approval is copied or moved to another mold.
+- Its history only grows, each entry has the account of whoever made it, and a closed request stays closed.
 - Nobody adds a request that leaves them with over 200 waiting.
-- Only an admin sets someone else's name, and no note has over 500 characters.
 
-Of today's ways to make a change, though not of any that's added later:
-- A decision goes through just when the person may make it, the request allows it, any reason that's needed is given, and their screen was up to date. That means that the request has had no step since, it lies where it did with the same nearest good trial, the warning is the same, and so are the numbers of other requests for its setting that were declined or revoked, and of its runs that had a defect. Only an approval that's inside, with no warning and no such request or run, needs no reason. An approval outside the outline rests on the trial that the screen named.
-- A request is accepted just when its mold exists, that person has none waiting or flagged for that setting on that mold, and they have fewer than 200 waiting. They can cancel it just while it waits.
-- An engineer can always record a trial of a mold that exists, and withdraw one that stands if they give a reason. A withdrawal touches only that trial and the approvals that it flags, and each flag names it.
-- A trial or a decision touches no other request than those that it flags, so declining flags nothing. Each flag has the name and the note of its cause.
-- Each of those saves what was entered, and none changes a mold's name, part or resin. A request, a cancellation or a decision changes no trial.
-- Anyone can start a run just when its request stands approved and its mold has none going. They can end it just while it's going, if any counts bear out its result. Neither changes a mold or its trials, and so neither changes an outline.
-- A run's report is saved as it was entered. One with a defect flags just the standing approvals of that setting on that mold, with the report's name and note. Any other touches no request.
-- An engineer, and nobody else, can record a run as a trial just when it has ended, made parts and hasn't been recorded, and they give a note if it's good and its approval doesn't stand. It flags just what any such trial would.
-- A copy that's saved has the details that were entered, and one trial for each of the original's that stands, in the same order and in the caller's name. It changes no other mold, and no request or run. Recording or withdrawing a trial changes no other mold either.
-- Any other new mold has the details that were entered, and no trials. An edit saves the details that it answers with, and keeps the mold's trials and approvals.
+Runs:
+- A run starts only on an approval that stands at that moment, and has its mold and setting. A mold never has two runs going.
+- A run records the accounts that started and ended it. It ends once, and is never otherwise edited, or deleted.
+- A run that ends with Good parts has at least one good part, and one with a defect at least one scrapped.
+- A trial that's recorded from a run has that run's mold, setting and result. No run is recorded twice, even if its trial is withdrawn.
 
-Of the status that a request's screen is sent:
-- It's Approved just while an approval stands, and Flagged just while it's flagged. One that waits is for a shift lead just when it's inside, and otherwise for an engineer. A row of a list gets its status in the same way, but which request and mold it's given is only tested.
+Also, only an admin sets someone else's name, and no note has over 500 characters.
 
-Of the runs that a screen is sent:
-- A run is Running just while it hasn't ended and its own approval stands. If it's sent as flagged, that's with its approval's cause.
-- A mold's card, its screen and its requests' screens get the run that it has going, and none just when there's none.
+### Of each action that people have today
+An action that's added later would need proofs of its own. "Just when" means that it's accepted then, and refused otherwise.
 
-Of the geometry:
-- "Inside" is exactly the convex hull of the good trials that stand, edges included. That holds for none, one, repeats and trials in a row.
-- The corners that the page is given to draw are good trials, and enclose exactly the settings that are inside.
+- **Asking** is accepted just when the mold exists, that person has no request waiting or flagged for that setting on that mold, and they have fewer than 200 waiting. They can cancel their request just while it waits.
+- **Deciding** is accepted just when the person may decide, the request's status allows it, any reason that's needed is given, and their screen was up to date.
+  - A screen is up to date if it has the request's whole history, and is right about whether it's inside, its nearest good trial if it's outside, and the warning about a bad trial. It also has to be right about how often that setting has been declined or revoked, and how often it has run with a defect.
+  - Every decision needs a reason, except approving a setting that's inside, has no warning, and has never been declined, revoked or run with a defect on that mold.
+  - An approval outside the outline depends on the trial that the screen named as nearest.
+- **Recording a trial** is always open to an engineer, on any mold that exists. So is **withdrawing** one that stands, given a reason. A withdrawal changes only that trial and the approvals that it flags, and each flag names it. Neither action changes another mold.
+- All of those save what was entered, and none changes a mold's name, part or resin. Asking, canceling and deciding change no trial.
+- A trial or a decision changes no other request than those that it flags, and declining flags nothing. Each flag has the name and the note of whoever caused it.
+- **Starting a run** is open to anyone, just when its request stands approved and its mold has no run going. So is **ending** it, just while it's going, with counts that fit its result. Neither changes a mold or its trials, so neither changes an outline.
+- A run's report is saved as it was entered. A defect flags just the standing approvals of that setting on that mold, with the report's name and note. Any other result changes no request.
+- **Recording a run as a trial** is for engineers alone. It's accepted just when the run has ended, made parts and hasn't been recorded, and a good run whose approval doesn't stand is given a note. It flags just what any such trial would.
+- **A copy** that's saved has the name, part and resin that were entered. It has one trial for each of the original's that stands, in the same order and in the copier's name. It changes no other mold, and no request or run.
+- **Any other new mold** has the name, part and resin that were entered, and no trials.
+- **Editing a mold** keeps its trials and approvals.
+
+### Of what a screen is sent
+- A request's screen gets that request's setting and history, and its mold's trials.
+- Its status there is Approved just while its approval stands, and Flagged just while it's flagged. One that waits is for a shift lead just when it's inside, and otherwise for an engineer.
+- A mold's screen and its requests' screens get the run that the mold has going, if there is one. That run is Running just while its own approval stands.
+
+Lists, cards and the board work out a status with the same proved code, but that they use the right request, run and mold is only tested. So is the cause that comes with Stop.
+
+### Of the geometry
+- "Inside" is exactly the convex hull of the good trials that stand, edges included. That holds with no trials, with one, with repeats and with trials in a row.
+- The outline's corners are good trials, and enclose exactly the settings that are inside.
 - No good trial is nearer by a straight line than the one that's called nearest, and in a tie it's the earlier.
-- There's a warning just when a bad trial stands at least as near as any good one, or there's a bad one and no good one. It names a nearest bad trial.
+- There's a warning just when a standing bad trial is at least as near as every good one, or there's a bad one and no good one. It names a nearest bad trial.
+
+These hold of whichever trials the geometry is given. A decision is proved to use its own mold's. That a chart or a card is drawn from the right trials is only tested.
 
 ### Where the proofs stop
-- They take Stet's store and accounts on trust, including who is calling and their role.
+- They take Stet's store and accounts on trust, including who is calling and their role. To them each account is a person, so someone with two could decide their own request.
 - They're about calls that return. That none panics is only tested.
 - They leave out the server's limits. One change can write 64 MiB, so a withdrawal, a bad trial, a revocation or a defect that would flag too many approvals is refused whole. If each request, approval and flag has the longest note, that's somewhere between 10,000 and 12,000 on one mold.
 - They know a screen only by what it sends back. That the page sends back what it showed is only tested.
-- A screen shows what it was last sent. One that loses its connection goes on saying Running, and can take 30 seconds to say that it's out of date.
-- They cover the changes that this build makes. Of rows that another build saved, a start checks only that no approval has lost its basis. So an approval that an earlier release left standing after a bad trial or a revocation still stands.
+- A screen shows what it was last sent. One that loses its connection goes on saying Running, and can take 30 seconds to say that it's out of date. That notice can be dismissed, and Running then stays with no warning.
+- They cover the changes that this build makes. Of rows that another build saved, the server checks only that no approval has lost the trials that it depends on, as it starts. So an approval that an earlier release left standing after a bad trial or a revocation still stands.
 
 ## What's checked as it runs
 - A setting's range and the length of each text are checked as a call is read, and a call may have 64 KiB in all.
-- The store refuses a second mold with the same name, whatever its capitals. That extra spaces or invisible characters don't make a new name is only tested.
-- That no request already belongs to a copy's new id is checked on every call.
+- The store refuses a second mold with the same name, whatever its capitals. That extra spaces or invisible characters don't make a new name is only tested, and REVIEWS.md has one that does.
+- That a copy starts with no requests is checked each time that one is saved.
 - The rules in `State.rules` and `State.invariants` are checked at each change, as well as proved.
 
 ## What's only tested
@@ -79,7 +102,7 @@ Of the geometry:
 - Which five declined or revoked requests a screen lists, and how many flags an engineer is told of.
 - That an earlier release's data opens with every status as it was. src/earlier_data/ and src/data_before_runs/ are such stores.
 - That the lists don't hold every past request or run in memory. A search of the log still reads all the requests, and a request's screen all the runs of its setting, which takes 25 ms for 30,000.
-- That an engineer can add, copy or edit a mold, and all that's done to accounts.
+- That an engineer can add, copy or edit a mold, that an edit saves what was typed, and all that's done to accounts.
 - What happens in a race, a lost reply, a restart or a power cut. Each race is run about 200 times, with varied timing.
 - That a visitor sees nothing, and only an admin sees email addresses. Everyone who's signed in may read every mold, trial, request and run, so no table is private.
 
