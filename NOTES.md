@@ -1,10 +1,7 @@
 # Notes
 
 ## Open questions about the spec
-The app follows these answers today. Say so if one is wrong.
-
-1. **May a copy be given another resin?** Not if it would start with any trial, since trials never carry over from one named resin to another. The ticket lets the engineer adjust the form, but such a copy is refused whole. The alternative is to save it with no trials.
-2. **Should a withdrawal's preview name copies of copies?** It does. If M-1 was copied as M-1B, and that as M-1C, the preview on M-1 names both, and still names M-1C once M-1B's copy is withdrawn. The preview on a copy doesn't name its original.
+None.
 
 ## Rules that must always hold
 - Settings are whole numbers.
@@ -70,7 +67,7 @@ The app follows these answers today. Say so if one is wrong.
 - A copy starts with the original's trials that stand when it's saved, good and bad. They keep their order, settings, results and notes, and are numbered from T1. Requests, approvals and runs stay with the original.
 - Each copied trial is in the name of the engineer who made the copy, and dated then. It says which trial it was copied from, and that mold's name as it is now. One that came from a run doesn't name the run.
 - A copy that would start with any trial is refused unless it has exactly the resin that the original has when it's saved. If the original's is blank, it may have any.
-- Recording or withdrawing a trial changes only its own mold. A withdrawal's preview names each mold where a copy of that trial stands, and the copy's number there.
+- Recording or withdrawing a trial changes only its own mold. A withdrawal's preview names each mold where a copy of that trial stands, and the copy's number there. That includes a copy of a copy, even once the one between them is withdrawn. The preview on a copy doesn't name its original.
 
 ### Runs
 - Runs are numbered from 1, across the plant. While a mold has one going, another start is refused, and names it.
