@@ -2,9 +2,11 @@ import test_tabs { css }
 import server/scenarios { becomes_true, kill, start, wait }
 import ../share/request { Stage }
 import ../share/setting { Setting }
-import ./decisions { choose, look_at, stage_of }
+import ./decisions { choose, look_at, stage_of, statuses }
 import ./main { play }
 import ./requests { Plant, open_plant }
+import ./run_status { shown_status }
+import ./runs { start_run }
 import ./trials { add_trial, add_triangle, column, drawn_outline }
 
 // Eva withdraws the trial that has this number in its name. Returns how many approvals that
@@ -213,5 +215,81 @@ test "a shift lead whose click arrives after a withdrawal is told why not"
     wait(3s)
     expect tab.has_text(css("[role=alert]"), "outside the current outline")
     expect stage_of(plant.tom, id) is :for_engineer and not tab.is_visible("Approve")
+  })
+}
+
+// ## A good trial that outweighed a bad one
+
+test "withdrawing the good trial that outweighed a bad one stops the run"
+    with scenarios, test_tabs {
+  set_time_limit(2m)
+  play(() => {
+    plant = open_plant()
+    add_trial(plant.eva, plant.mold_id, Setting(220, 80))
+    id = plant.ask(Setting(220, 80))
+    choose(plant.lee, id, :approve, "")
+    _ = start_run(plant.tom, id)
+    add_trial(plant.eva, plant.mold_id, Setting(221, 80), :burn_marks)
+    expect stage_of(plant.tom, id) is :approved
+
+    tab = plant.eva.open_tab("/molds/1")
+    tab.click("Withdraw T4")
+    expect tab.texts(css(".consequences :is(strong, li)")) == [
+      "This will stop Run 1, at 220 °C, 80 MPa",
+      "This will flag 1 approval",
+      "R1: 220 °C, 80 MPa, for tom",
+    ]
+
+    tab.type("Reason", "Wet resin")
+    tab.click("Withdraw trial")
+    kill()
+    start([])
+    tab.visit("/molds/1")
+    expect shown_status(tab)
+      == ["Stop", "220 °C, 80 MPa", "R1 is flagged, since T4 was withdrawn: Wet resin"]
+    tab.visit("/requests/1")
+    expect tab.is_visible("T5, at 221 °C, 80 MPa: Burn marks.")
+
+    expect choose(plant.lee, id, :approve, "") fails e and e.message.contains("Give a reason")
+    choose(plant.lee, id, :approve, "The vent was blocked")
+    kill()
+    start([])
+    tab.visit("/molds/1")
+    expect shown_status(tab) == ["Running", "220 °C, 80 MPa"]
+  })
+}
+
+test "a withdrawal flags for a bad trial that now ties, but not one that's farther or was nearest"
+    with scenarios {
+  play(() => {
+    plant = open_plant()
+    add_trial(plant.eva, plant.mold_id, Setting(220, 80))
+    add_trial(plant.eva, plant.mold_id, Setting(220, 70), :flash)
+    ids = [85, 86, 72].map(pressure => plant.ask(Setting(220, pressure)))
+    for id in ids { choose(plant.lee, id, :approve) }
+    expect withdraw_trial(plant, 4) == 1
+      and stages_of(plant, ids) == [:flagged, :approved, :approved]
+    expect withdraw_trial(plant, 5) == 0
+      and stages_of(plant, ids) == [:flagged, :approved, :approved]
+  })
+}
+
+test "a withdrawal flags for a second bad trial too, and only once for two reasons" with scenarios {
+  play(() => {
+    plant = open_plant()
+    add_trial(plant.eva, plant.mold_id, Setting(220, 80))
+    add_trial(plant.eva, plant.mold_id, Setting(220, 78), :flash)
+    first = plant.ask(Setting(220, 78))
+    choose(plant.lee, first, :approve)
+    add_trial(plant.eva, plant.mold_id, Setting(220, 85), :burn_marks)
+    expect stage_of(plant.tom, first) is :approved
+    expect withdraw_trial(plant, 4) == 1
+
+    // Without T3, this is outside the outline, and nearest to a bad trial.
+    second = plant.ask(Setting(220, 98))
+    choose(plant.lee, second, :approve, "")
+    expect withdraw_trial(plant, 3) == 1
+    expect statuses(plant.tom, first) is [:approved(_), :flagged(:withdrawal(3))]
+    expect statuses(plant.tom, second) is [:approved(_), :flagged(:withdrawal(2))]
   })
 }
