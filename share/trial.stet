@@ -131,6 +131,35 @@ pub fn Trial.casts_doubt_on(self, setting: Setting, trials: [Trial]) -> Bool {
     and not trials.any(it => it.counts() and it.setting.distance_squared(setting) < distance)
 }
 
+// Whether some trial casts doubt on `setting` after a change to the trials, and didn't before it.
+// That's so when the good trials that outweighed a bad one have been withdrawn.
+pub fn is_exposed(before: [Trial], after: [Trial], setting: Setting) -> Bool {
+  claim result == any i in 0..min(before.size, after.size) {
+    is_warning(after, setting, after[i]) and not is_warning(before, setting, before[i])
+  }
+
+  (good_before, good_after) = (least_good_gap(before, setting), least_good_gap(after, setting))
+  for i in 0..min(before.size, after.size) {
+    if after[i].is_bad_within(good_after, setting)
+        and not before[i].is_bad_within(good_before, setting) {
+      return true
+    }
+  }
+
+  false
+}
+
+fn least_good_gap(trials: [Trial], setting: Setting) -> Int? {
+  trials[try nearest_good(trials, setting)].setting.distance_squared(setting)
+}
+
+// With no `limit`, any distance will do.
+fn Trial.is_bad_within(self, limit: Int?, setting: Setting) -> Bool {
+  @outcome is not :good
+    and @withdrawn is none
+    and not (limit is some(most) and @setting.distance_squared(setting) > most)
+}
+
 fn nearest_where(trials: [Trial], setting: Setting, is_wanted: fn(Trial) -> Bool) -> Size? {
   positions = List.filled_by(trials.size, position => position)
   positions

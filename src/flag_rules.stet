@@ -4,9 +4,9 @@
 import server/saved_state { Tx }
 import ../share/request { Cause, Request }
 import ../share/setting { Setting }
-import ../share/trial { Trial }
+import ../share/trial { Trial, is_exposed }
 import ./flags { approvals_where }
-import ./state { State }
+import ./state { State, begins_with }
 
 pub fn check_causes(before: State, after: State, edit tx: Tx) {
   has_cause = after.requests.all_changes(before.requests, (_, old_request, new_request) => {
@@ -19,14 +19,15 @@ pub fn check_causes(before: State, after: State, edit tx: Tx) {
 }
 
 fn is_true_cause(cause: Cause, approval: Request, before: State, after: State) -> Bool {
+  earlier = before.molds.get(approval.mold_id)?.trials else []
   trials = after.molds.get(approval.mold_id)?.trials else []
   match cause {
     :withdrawal(position) =>
-      trials.get(position)?.withdrawn is not none and approval.has_lost_basis(trials)
+      trials.get(position)?.withdrawn is not none
+        and (approval.has_lost_basis(trials) or is_exposed(earlier, trials, approval.setting))
     :bad_trial(position) => {
       trial = trials.get(position) else return false
-      is_new = position >= (before.molds.get(approval.mold_id)?.trials.size else 0)
-      is_new and trial.casts_doubt_on(approval.setting, trials)
+      position >= earlier.size and trial.casts_doubt_on(approval.setting, trials)
     }
     :revocation(id) => {
       other = after.requests.get(id) else return false
@@ -66,6 +67,28 @@ pub fn is_heeded(db: State, mold_id: Int, bad: Trial, trials: [Trial]) -> Bool {
   }
 
   approvals_where(db, mold_id, it => bad.casts_doubt_on(it.setting, trials)).is_empty()
+}
+
+pub fn check_withdrawals(before: State, after: State, edit tx: Tx) {
+  are_heeded = after.molds.all_changes(before.molds, (id, old_mold, new_mold) => {
+    earlier = old_mold?.trials else return true
+    trials = new_mold?.trials else return true
+    begins_with(trials, earlier) or exposes_none(after, id, earlier, trials)
+  })
+
+  kept_heeded = tx.keeps_rule("a withdrawal leaves no approval exposed to a bad trial", are_heeded)
+  proved require kept_heeded
+}
+
+// Whether going from `earlier` to `trials` exposes none of the mold's standing approvals.
+pub fn exposes_none(db: State, mold_id: Int, earlier: [Trial], trials: [Trial]) -> Bool {
+  claim result == every id: Int {
+    if db.requests.row(id) is some(request) and request.mold_id == mold_id {
+      request.status() is not :approved(_) or not is_exposed(earlier, trials, request.setting)
+    }
+  }
+
+  approvals_where(db, mold_id, it => is_exposed(earlier, trials, it.setting)).is_empty()
 }
 
 pub fn check_revocations(before: State, after: State, edit tx: Tx) {

@@ -156,6 +156,13 @@ pub fn Model.signal(self, id: Int) -> Signal {
   if @approval_of(id).standing is :flagged(_) | :revoked { :stop } else { :running }
 }
 
+// The standing bad trials that are at least as near to a request as every good one.
+fn Model.warnings(self, request: Asked) -> List<Attempt> {
+  (point, good) = (request.setting, @standing_trials(request.mold))
+  @standing_trials(request.mold, is_good: false)
+    .filter(bad => good.all(other => distance(bad, point) <= distance(other, point)))
+}
+
 pub fn Model.situation(self, id: Int) -> Situation {
   request = @requests[id - 1]
   (point, good) = (request.setting, @standing_trials(request.mold))
@@ -164,13 +171,11 @@ pub fn Model.situation(self, id: Int) -> Situation {
     some(nearest) => if surrounds(good, point) { :inside } else { :outside(nearest.position) }
   }
 
-  warnings = @standing_trials(request.mold, is_good: false)
-    .filter(bad => good.all(other => distance(bad, point) <= distance(other, point)))
   Situation {
     id,
     step_count: request.steps,
     placement,
-    bad_neighbor: closest(warnings, point)?.position,
+    bad_neighbor: closest(@warnings(request), point)?.position,
     rejection_count: @rejections(id).size,
     defect_count: @defects(id).size,
   }
@@ -232,8 +237,10 @@ pub fn Model.accepts(edit self, person: Person, act: Act) -> Bool {
     :withdraw(mold, position, reason) => {
       if not is_engineer or reason.is_blank() { return false }
       found = @trials.find_where(it => it.mold == mold and it.position == position and it.stands)
+      before = copy self
       @trials[found else return false].stands = false
       @flag_dependents(mold, position)
+      @flag_newly_warned(before, position)
     }
     :ask(mold, setting) => {
       own = @requests.filter(it => it.owner == person and it.mold == mold and it.setting == setting)
@@ -326,6 +333,15 @@ fn Model.flag_dependents(edit self, mold: Int, position: Size) {
   }
 }
 
+fn Model.flag_newly_warned(edit self, before: Model, position: Size) {
+  for i, request in before.requests {
+    if @requests[i].standing is not :approved(_) { continue }
+    if @warnings(request).any(bad => not before.warnings(request).has(bad)) {
+      @requests[i].move_to(:flagged(:withdrawal(position)))
+    }
+  }
+}
+
 fn Model.flag_around(edit self, bad: Attempt) {
   good = @standing_trials(bad.mold)
   for edit request in @requests {
@@ -367,6 +383,13 @@ pub fn Day.next(edit self, model: Model) -> (Person, Act) {
   if not model.requests.is_empty() and @rng.below(5) == 0 {
     act = @run_step(model, mold)
     return (if act is :record_run(_, _) | :decide(_, _, _) { keeper } else { anyone }, act)
+  }
+
+  approvals = model.requests.filter(it => it.standing is :approved(_))
+  if not approvals.is_empty() and @rng.below(7) == 0 {
+    if @rng.below(2) == 0 { return twin_step(model, approvals[approvals.size - 1]) }
+    warned = approvals.last_where(it => not model.warnings(it).is_empty())
+    return (keeper, @trial_step(model, warned else approvals[approvals.size - 1]))
   }
 
   reason: Text = if @rng.below(8) == 0 { " " } else { "Why not" }
@@ -416,6 +439,29 @@ pub fn Day.next(edit self, model: Model) -> (Person, Act) {
   choice =
     @one_of([Choice.approve, :approve, :approve, :approve, :approve, :approve, :decline, :revoke])
   (@one_of([Person.lee, :eva, anyone]), :decide(@screens[@screens.size - 1 - age], choice, reason))
+}
+
+// With so many flags, a setting would seldom stand approved twice by chance.
+fn twin_step(model: Model, approval: Asked) -> (Person, Act) {
+  twin = model.requests.find_last_where(it => {
+    (it.mold, it.setting) == (approval.mold, approval.setting)
+      and it.standing is :waiting | :flagged(_)
+  })
+
+  i = twin else return (:tom, :ask(approval.mold, approval.setting))
+  (:eva, :decide(model.situation(i + 1), :approve, "It's needed"))
+}
+
+// The good trial that's nearest to an approval outweighs the bad ones beyond it, until it's
+// withdrawn.
+fn Day.trial_step(edit self, model: Model, approval: Asked) -> Act {
+  (mold, good) = (approval.mold, model.standing_trials(approval.mold))
+  nearest = closest(good, approval.setting) else return :record(mold, @point(), true)
+  if model.standing_trials(mold, is_good: false).size > model.warnings(approval).size {
+    return :withdraw(mold, nearest.position, "Why not")
+  }
+
+  :record(mold, @point(), false)
 }
 
 fn Day.run_step(edit self, model: Model, mold: Int) -> Act {
@@ -476,7 +522,15 @@ fn hard_case(before: Model, person: Person, act: Act) -> Str? {
         "flagged, though another bad trial is nearer"
       }
     }
-    :withdraw(_, position, _) if is_accepted => {
+    :withdraw(mold, position, _) if is_accepted => {
+      var by_outline = Model { ..after, requests: before.requests }
+      by_outline.flag_dependents(mold, position)
+      for j, request in by_outline.requests {
+        if request == after.requests[j] { continue }
+        is_first = before.warnings(request).is_empty()
+        return if is_first { "exposed to a bad trial" } else { "exposed to a second bad trial" }
+      }
+
       i = try after.requests.find_where(it => it.standing == :flagged(:withdrawal(position)))
       match before.requests[i].standing {
         :approved(:near(nearest, _)) if nearest == position => "flagged outside"
@@ -550,5 +604,5 @@ test "the days that are made up reach the hard cases often" {
     }
   }
 
-  expect counts.size == 26 and counts.all((_, count) => count >= 5)
+  expect counts.size == 28 and counts.all((_, count) => count >= 5)
 }

@@ -152,6 +152,7 @@ pub State is saved_state.Stored {
     run_rules.check_trials(before.molds, molds, runs, edit tx)
     flag_rules.check_causes(before, after, edit tx)
     flag_rules.check_bad_trials(before, after, edit tx)
+    flag_rules.check_withdrawals(before, after, edit tx)
     flag_rules.check_revocations(before, after, edit tx)
     flag_rules.check_defects(before, after, edit tx)
 
@@ -207,7 +208,7 @@ pub fn keeps_support(before: State, after: State, mold_id: Int) -> Bool {
   })
 }
 
-fn begins_with(trials: [Trial], earlier: [Trial]) -> Bool {
+pub fn begins_with(trials: [Trial], earlier: [Trial]) -> Bool {
   earlier.size <= trials.size and trials[..earlier.size] == earlier
 }
 

@@ -342,6 +342,31 @@ test "a bad trial from before an approval can't flag it" {
   expect tx.broken_rule is some(rule) and "{rule.text()}".contains("only flagged for")
 }
 
+// The mold also has a good T3 at (220, 60) and a bad T4 above it. Eva withdraws T3, and may flag
+// the approval that's there.
+fn rule_against_exposure(bad: Setting, is_flagged: Bool) -> Text {
+  var before = plant(), tx = saved_state.fake_tx("eva", Moment.epoch(), Role.engineer.rank())
+  (good, flash) = (tried(Setting(220, 60)), tried(bad, :flash))
+  before.molds.put(1, mold_with(line() + [good, flash]))
+  var after = copy before
+  after.molds.put(1, mold_with(line() + [withdrawn(good), flash]))
+  if is_flagged { add_step(edit after, approved, :flagged(:withdrawal(2))) }
+  saved_state.run_rules(before, after, edit tx)
+  tx.broken_rule.map(rule => "{rule.text()}") else ""
+}
+
+test "a withdrawal flags just the approvals that it exposes to a bad trial" {
+  tied = Setting(220, 80)
+  expect rule_against_exposure(tied, true) == ""
+  expect rule_against_exposure(tied, false).contains("leaves no approval exposed")
+
+  // One is still outweighed, and the other never was.
+  for bad in [Setting(220, 81), Setting(220, 60)] {
+    expect rule_against_exposure(bad, false) == ""
+    expect rule_against_exposure(bad, true) == wrong_cause
+  }
+}
+
 // Eva takes a step in each of these requests, in one change.
 fn rule_against_steps(steps: [(Int, Status)]) -> Text {
   broken_rule("eva", :engineer, db => {
