@@ -11,7 +11,9 @@ None.
 - Withdrawing a trial flags every approval that depended on it.
   - An approval inside the outline rests on the good trials that stood when it was given. It's flagged once those that are left no longer surround its point, even if newer trials do.
   - One outside is flagged once the nearest good trial that the engineer was shown is withdrawn, or once the good trials that stood then, and are left, no longer surround all that they did. Newer trials don't help.
-  - An outside approval that was saved before outlines were recorded with them depends on its nearest good trial alone.
+  - An outside approval that was saved before outlines were recorded with them rests on its nearest good trial alone.
+  - Any standing approval also depends on a good trial that outweighs a bad one. It's flagged when a withdrawal leaves some standing bad trial at least as near to it as every good one, where that bad trial wasn't so just before. It doesn't matter when either trial was recorded.
+  - An approval gets one flag for a withdrawal, however many of these apply, and the flag names the withdrawn trial.
 - Recording a bad trial flags each standing approval on that mold to which it's at least as near as every standing good trial, or all of them if there's no good trial.
 - Revoking an approval, even a flagged one, flags the other standing approvals of exactly that setting on that mold, whoever asked for them.
 - Ending a run with a defect flags every standing approval of exactly that setting on that mold, whoever asked for it.
@@ -47,7 +49,7 @@ None.
 - A screen warns when a bad trial is at least as near to a setting as every good one, which any bad trial is if the mold has no good one. A bad trial doesn't dent the outline, so a shift lead may still approve there.
 - A request's screen shows the other requests for that setting on that mold that were declined or revoked, with who did it, when and why: the five highest-numbered, and how many in all.
 - Declining, revoking and withdrawing a trial each need a reason. So does approving, if the request is outside the outline, has that warning, has any such other request, or if any run of its setting on that mold has ever ended with a defect.
-- A bad trial or a revocation flags only as it's saved. One that an earlier release saved has flagged nothing, though the request's screen shows it.
+- A bad trial or a revocation flags only as it's saved. One that an earlier release saved has flagged nothing, though the request's screen shows it. Nor does a withdrawal that's already saved flag an approval that it exposed to a bad trial.
 - An engineer whose bad trial flags approvals is told how many.
 - A withdrawal flags what depends on the trial when it's saved, which may be more than its preview listed a moment before. The engineer is then told how many.
 - A flagged approval no longer stands. It's approved again or revoked, by the same rules as a new request, and once approved it stands until something new flags it. Withdrawing a bad trial lifts no flag.

@@ -1,6 +1,6 @@
 # Molding settings
 
-A plastics plant's settings board. Engineers record trials of each mold, and the app draws the outline around the good ones. A technician asks for a temperature and a pressure by typing them or clicking the chart. A shift lead may approve a point that's inside the outline, and one that's outside shows the nearest good trial and waits for an engineer. An approval is flagged when a trial that it depended on is withdrawn, when a new bad trial is as near to it as any good one, when another approval of its setting is revoked, or when a run of that setting ends with a defect.
+A plastics plant's settings board. Engineers record trials of each mold, and the app draws the outline around the good ones. A technician asks for a temperature and a pressure by typing them or clicking the chart. A shift lead may approve a point that's inside the outline, and one that's outside shows the nearest good trial and waits for an engineer. An approval is flagged when a trial that it depended on is withdrawn, even if only to outweigh a bad one, when a new bad trial is as near to it as any good one, when another approval of its setting is revoked, or when a run of that setting ends with a defect.
 
 Anyone may start a production run from an approval, and end it with a report. Each mold says what it's running, or Stop if that approval no longer stands, and an engineer may record an ended run as a trial.
 
@@ -24,11 +24,12 @@ These hold whoever calls it, and whatever their screen showed.
 Approvals and flags:
 - Only an engineer approves, declines or revokes a request that's outside the outline as it is at that moment.
 - Nobody decides their own request, and a technician decides none.
-- An approval never stands once the trials that it depends on are gone. So one that was given inside the outline, and still stands, is inside today's.
-- It depends on just what NOTES.md says, however many trials come and go. src/dependence.stet states that rule apart from the code, and proves that the two agree.
-- Of two approvals that this release gives on the same trials, no withdrawal flags the one inside the outline and spares the one outside.
+- An approval never stands once the trials that it rests on are gone. So one that was given inside the outline, and still stands, is inside today's.
+- It rests on just the good trials that NOTES.md says, however many come and go. src/dependence.stet states that rule apart from the code, and proves that the two agree.
+- Of two approvals that this release gives on the same trials, the one inside the outline never loses what it rests on before the one outside does.
+- A withdrawal flags each standing approval that it exposes to a bad trial: one that's now at least as near as every good trial, and wasn't just before. So no withdrawal brings a first warning to an approval and leaves it standing, and withdrawing a bad trial exposes none.
 - A new bad trial flags each standing approval on its mold that no good trial is nearer to. A revocation, or a run that ends with a defect, leaves no approval of that setting standing on that mold.
-- Nothing else flags an approval. A flag names the bad trial, revocation or run that has just caused it, or else a withdrawn trial, if the approval has lost what it depended on.
+- Nothing else flags an approval. A flag names the bad trial, revocation or run that has just caused it, or else a withdrawn trial, if the approval has lost what it rested on or has just been exposed.
 
 Molds and trials:
 - Only an engineer changes a mold or its trials. A mold is never deleted. A trial is never edited or deleted, and one that's withdrawn stays withdrawn.
@@ -87,7 +88,7 @@ These hold of whichever trials the geometry is given. A decision is proved to us
 - They leave out the server's limits. One change can write 64 MiB, so a withdrawal, a bad trial, a revocation or a defect that would flag too many approvals is refused whole. If each request, approval and flag has the longest note, that's somewhere between 10,000 and 12,000 on one mold.
 - They know a screen only by what it sends back. That the page sends back what it showed is only tested.
 - A screen shows what it was last sent. One that loses its connection goes on saying Running, and can take 30 seconds to say that it's out of date. That notice can be dismissed, and Running then stays with no warning.
-- They cover the changes that this build makes. Of rows that another build saved, the server checks only that no approval has lost the trials that it depends on, as it starts. So an approval that an earlier release left standing after a bad trial or a revocation still stands.
+- They cover the changes that this build makes. Of rows that another build saved, the server checks only that no approval has lost the trials that it rests on, as it starts. So an approval that an earlier release left standing after a bad trial, a revocation or a withdrawal that exposed it still stands.
 
 ## What's checked as it runs
 - A setting's range and the length of each text are checked as a call is read, and a call may have 64 KiB in all.

@@ -77,13 +77,14 @@ test "with no good trial, a bad one flags every approval on its own mold" with s
   })
 }
 
-test "a bad trial that's left nearest by a withdrawal flags nothing" with scenarios {
+test "a bad trial that's left nearest flags in the name of the withdrawal" with scenarios {
   play(() => {
     plant = open_plant()
     id = approved(plant, Setting(220, 80))
     expect flags_from(plant, Setting(220, 80), :good) == 0
     expect flags_from(plant, Setting(221, 80), :flash) == 0
-    expect withdraw_trial(plant, 4) == 0 and stage_of(plant.tom, id) == :approved
+    expect withdraw_trial(plant, 4) == 1
+    expect statuses(plant.tom, id).last() == :flagged(:withdrawal(3))
   })
 }
 

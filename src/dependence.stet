@@ -1,4 +1,4 @@
-// What NOTES.md says that an approval depends on, and the proof that the code means the same.
+// What NOTES.md says that an approval rests on, and the proof that the code means the same.
 // Nothing here runs. The statement of the rule mustn't use `Basis` or any other code that runs, or
 // one slip would change both. `then` is a mold's trials when an approval was given, and `now` is
 // later.
@@ -6,7 +6,9 @@ import server/saved_state { Tx }
 import ../share/outline { beyond, corners_stand_for_it, is_cut_off, is_inside }
 import ../share/request { Basis, basis_for }
 import ../share/setting { Setting }
-import ../share/trial { Trial, good_settings, is_nearest_good, stands_good }
+import ../share/trial {
+  Trial, bad_neighbor, good_settings, is_exposed, is_nearest_good, stands_good,
+}
 import ./mold_rules { keeps_trials }
 
 // Trials may have been added or withdrawn, but none was edited, removed or brought back.
@@ -62,7 +64,7 @@ spec fn is_due_a_flag(then: [Trial], now: [Trial], point: Setting) -> Bool {
   }
 }
 
-// `State.rules` has an approval record `basis_for`, and flags it just when that no longer holds.
+// `State.rules` has an approval record `basis_for`, and flags it once that no longer holds.
 // This shows that it's the rule above, however many trials have come and gone since.
 pub proof fn a_basis_is_what_the_notes_say(then: [Trial], now: [Trial], point: Setting) {
   require is_later(then, now)
@@ -86,7 +88,7 @@ pub proof fn a_basis_is_what_the_notes_say(then: [Trial], now: [Trial], point: S
   }
 }
 
-// An outside approval that an earlier release gave is due a flag just once its nearest good trial
+// An outside approval that an earlier release gave loses its basis just once its nearest good trial
 // has been withdrawn.
 pub proof fn an_earlier_basis_keeps_its_rule(then: [Trial], now: [Trial], point: Setting, i: Size) {
   require is_later(then, now) and is_nearest_good(then, point, i)
@@ -111,7 +113,7 @@ pub proof fn every_change_leads_later(then: [Trial], before: [Trial], after: [Tr
   claim if is_later(then, before) and keeps_trials(before, after, tx) { is_later(then, after) }
 }
 
-// Whatever the rule says, a false alarm is never raised by a bad trial or a newer one, and an
+// Whatever the rule says, a basis is never lost with a bad trial or a newer one, and an
 // approval never outlives all of the good trials that there were.
 pub proof fn only_good_trials_of_its_time_matter(then: [Trial], now: [Trial], point: Setting) {
   require is_later(then, now)
@@ -137,12 +139,28 @@ pub proof fn only_good_trials_of_its_time_matter(then: [Trial], now: [Trial], po
   }
 }
 
-// Whatever the rule says, if two approvals are given at once, the one outside the outline never
-// outlasts the one inside.
+// Whatever the rule says, if two approvals are given at once, the basis of the one outside the
+// outline never outlasts that of the one inside.
 pub proof fn the_riskier_goes_first(then: [Trial], now: [Trial], safer: Setting, riskier: Setting) {
   require is_later(then, now)
   require is_inside(good_settings(then), safer) and not is_inside(good_settings(then), riskier)
   claim if basis_for(then, riskier).holds(now, riskier) { basis_for(then, safer).holds(now, safer) }
 
   corners_stand_for_it(good_settings(then), good_settings(now[..then.size]))
+}
+
+// An approval also depends on a good trial that outweighs a bad one. Whatever `is_exposed` says, a
+// withdrawal never brings a warning to a setting without exposing it, and one that takes only bad
+// trials never exposes any.
+pub proof fn no_warning_comes_unannounced(before: [Trial], after: [Trial], point: Setting) {
+  require is_later(before, after) and after.size == before.size
+  claim if bad_neighbor(before, point) is none {
+    is_exposed(before, after, point) == (bad_neighbor(after, point) is not none)
+  }
+
+  claim if every i in 0..before.size {
+    if stands_good(before[i]) { stands_good(after[i]) }
+  } {
+    not is_exposed(before, after, point)
+  }
 }

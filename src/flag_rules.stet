@@ -22,9 +22,8 @@ fn is_true_cause(cause: Cause, approval: Request, before: State, after: State) -
   earlier = before.molds.get(approval.mold_id)?.trials else []
   trials = after.molds.get(approval.mold_id)?.trials else []
   match cause {
-    :withdrawal(position) =>
-      trials.get(position)?.withdrawn is not none
-        and (approval.has_lost_basis(trials) or is_exposed(earlier, trials, approval.setting))
+    :withdrawal(position) => trials.get(position)?.withdrawn is not none
+      and (approval.has_lost_basis(trials) or is_exposed(earlier, trials, approval.setting))
     :bad_trial(position) => {
       trial = trials.get(position) else return false
       position >= earlier.size and trial.casts_doubt_on(approval.setting, trials)

@@ -3,9 +3,10 @@ import calls
 import server/backend { Now, Tx, User }
 import ../share/request { Step }
 import ../share/signature { Note, Signature }
-import ../share/trial { Trial, trial_name }
+import ../share/trial { Trial, is_exposed, trial_name }
 import ./access
 import ./dependence  // so that its claims are proved
+import ./flag_rules
 import ./flags { has_gained }
 import ./requests { Summary }
 import ./roles { Role }
@@ -36,8 +37,8 @@ export mutation withdraw(
       and position < before.trials.size
       and before.trials[position].withdrawn is none)
 
-  // It withdraws just that trial. Each approval that loses its basis gains a flag which names that
-  // trial, and no other request is touched.
+  // It withdraws just that trial. Each approval that loses its basis, or is exposed to a bad trial,
+  // gains one flag which names the withdrawn trial. No other request is touched.
   claim if succeeds {
     signed = (old db).sign(tx, reason)
     flag = Step { status: :flagged(:withdrawal(position)), signature: signed }
@@ -47,7 +48,7 @@ export mutation withdraw(
       and after == Mold { ..before, trials: after.trials }
       and db.molds.differs_only_at(old db.molds, mold_id)
       and every id: Int {
-        has_gained(db, old db, id, flag, is_left_without_basis(old db, id, mold_id, after.trials))
+        has_gained(db, old db, id, flag, depended(old db, id, mold_id, before.trials, after.trials))
       }
   }
 
@@ -57,9 +58,10 @@ export mutation withdraw(
   }
 
   signature = db.sign(tx, reason)
-  mold = without_trial(db.mold(mold_id), position, signature)
+  earlier = db.mold(mold_id)
+  mold = without_trial(earlier, position, signature)
   db.molds.put(mold_id, mold)
-  flagged = dependent_ids(db, mold_id, mold.trials)
+  flagged = dependent_ids(db, mold_id, earlier.trials, mold.trials)
   flags.add_to_each(edit db, flagged, Step { status: :flagged(:withdrawal(position)), signature })
   prove every id: Int {
     if db.requests.row(id) is some(request) and request.mold_id == mold_id {
@@ -72,6 +74,7 @@ export mutation withdraw(
   }
 
   prove state.keeps_support(old db, db, mold_id)
+  prove flag_rules.exposes_none(db, mold_id, earlier.trials, mold.trials)
   flagged.size
 }
 
@@ -81,16 +84,18 @@ spec fn is_withdrawal(before: [Trial], after: [Trial], position: Int, signed: Si
   }
 }
 
-spec fn is_left_without_basis(db: State, id: Int, mold_id: Int, trials: [Trial]) -> Bool {
+spec fn depended(db: State, id: Int, mold_id: Int, before: [Trial], after: [Trial]) -> Bool {
   db.requests.row(id) is some(request)
     and request.mold_id == mold_id
     and request.status() is :approved(basis)
-    and not basis.holds(trials, request.setting)
+    and (not basis.holds(after, request.setting) or is_exposed(before, after, request.setting))
 }
 
-// The mold's approvals that `trials` don't support.
-fn dependent_ids(db: State, mold_id: Int, trials: [Trial]) -> List<Int> {
-  flags.approvals_where(db, mold_id, request => request.has_lost_basis(trials))
+// The mold's approvals that needed a trial which stands `before` a withdrawal, and not `after` it.
+fn dependent_ids(db: State, mold_id: Int, before: [Trial], after: [Trial]) -> List<Int> {
+  flags.approvals_where(db, mold_id, request => {
+    request.has_lost_basis(after) or is_exposed(before, after, request.setting)
+  })
 }
 
 // The approvals that withdrawing a trial would flag. There are none once it has been withdrawn.
@@ -105,7 +110,7 @@ export query dependents(
   mold = db.mold(mold_id)
   if mold.trials.get(position)?.withdrawn is not none { return [] }
   after = without_trial(mold, position, Signature { user_id: user.id, name: "", at: now, note: "" })
-  dependent_ids(db, mold_id, after.trials).map(id => Summary(id, db.request(id), mold))
+  dependent_ids(db, mold_id, mold.trials, after.trials).map(id => Summary(id, db.request(id), mold))
 }
 
 fn without_trial(take mold: Mold, position: Size, signature: Signature) -> Mold {
