@@ -10,7 +10,7 @@ import ./runs { end_run, start_run }
 import ./trials { add_trial, place_of, type_setting }
 import ./withdrawals { approved, withdraw_trial }
 
-fn are_apart(boxes: [BoundingBox]) -> Bool {
+pub fn are_apart(boxes: [BoundingBox]) -> Bool {
   for i, box in boxes {
     if boxes[..i].any(earlier => earlier.overlaps(box)) { return false }
   }
@@ -18,7 +18,7 @@ fn are_apart(boxes: [BoundingBox]) -> Bool {
   true
 }
 
-fn words_fit_their_card(tab: BrowserTab) -> Bool {
+pub fn words_fit_their_card(tab: BrowserTab) -> Bool {
   card = tab.bounding_box(css("figure.card"))
   tab.bounding_boxes(css(".chart text"))
     .all(box => box.x >= card.x and box.x + box.width <= card.x + card.width and box.y >= card.y)
