@@ -29,40 +29,62 @@ pub data Label {
 pub data Marks { trials: List<Setting>, pins: List<Setting>, large: List<Setting> }
 
 pub fn arrange(frame: Frame, labels: [Label], marks: Marks) -> List<Label> {
+  ranked = labels.sorted_by(it => Int(it.kind))
+  (placed, is_clear) = place_in_order(frame, ranked, marks)
+  if is_clear { return placed }
+
+  // A run's label is the widest, and may have boxed in a trial's, so let those choose first.
+  place_in_order(frame, ranked.sorted_by(it => it.kind is not :named_trial), marks).0
+}
+
+// Also says whether each label that always stays found room.
+fn place_in_order(frame: Frame, labels: [Label], marks: Marks) -> (List<Label>, Bool) {
   pins = marks.pins.map(it => Area.around(frame, it, 0.65))
     + marks.large.map(it => Area.around(frame, it, 1.6))
   trials = marks.trials.map(it => Area.around(frame, it, 0.55))
-  var placed = List<Label>(), taken = List<Area>()
-  for label in labels.sorted_by(it => Int(it.kind)) {
+  var placed = List<Label>(), taken = List<Area>(), is_clear = true
+  for label in labels {
     gaps = gaps_for(label, marks)
     (area, widest_gap) = (Area.of(frame, label), gaps[gaps.size - 1])
     near_pins = area.within_reach(widest_gap, pins)
     var in_the_way = area.within_reach(widest_gap, taken)
     if not label.kind.always_stays { in_the_way.extend(near_pins) }
-    places = places_for(frame, label, gaps)
-      .map(place => Label { ..place, room: Area.of(frame, place).room_among(in_the_way) })
+    var places = List<Label>()
+    for i, gap in gaps {
+      if i >= usual_gaps and places.any(place => place.room == ems.size) { break }
+      for place in places_for(frame, label, gap) {
+        places.push(Label { ..place, room: Area.of(frame, place).room_among(in_the_way) })
+      }
+    }
+
     if not label.kind.always_stays and places.all(place => place.room == 0) { continue }
 
     nearby = near_pins + area.within_reach(widest_gap, trials)
     var best = places.min_by(place => (-place.room, Area.of(frame, place).clutter(nearby)))
       else panic("there are always places to try")
-    if label.kind.always_stays { best.room = ems.size }
+    if label.kind.always_stays and best.room < ems.size {
+      (best.room, is_clear) = (ems.size, false)
+    }
+
     taken.push(Area.of(frame, best))
     placed.push(best)
   }
 
-  placed
+  (placed, is_clear)
 }
+
+// A gap after this many is tried only if the label would otherwise cover another, or an axis.
+const usual_gaps = 3
 
 // A label that's far from its mark may be taken for another's, so most are left out instead.
 fn gaps_for(label: Label, marks: Marks) -> List<F64> {
-  if label.kind.always_stays { return [0.7, 1.7, 2.7] }
+  if label.kind.always_stays { return [0.7, 1.7, 2.7, 3.7, 4.7, 5.7, 6.7] }
   if marks.large.has(label.setting) { [1.7] } else { [0.7] }
 }
 
 // A trial's first place is away from the middle, where the outline is least likely to be. A run's
 // is toward the middle, and a request's to the right.
-fn places_for(frame: Frame, label: Label, gaps: [F64]) -> List<Label> {
+fn places_for(frame: Frame, label: Label, gap: F64) -> List<Label> {
   away = if F64(label.setting.temperature) < frame.temperature { -1.0 } else { 1.0 }
   below = if F64(label.setting.pressure) < frame.pressure { 1.0 } else { -1.0 }
   out = if label.kind is :request { 1.0 } else { away }
@@ -74,11 +96,11 @@ fn places_for(frame: Frame, label: Label, gaps: [F64]) -> List<Label> {
 
   if label.kind is :request { sides.swap(0, 1) }
   size = Area.of(frame, label)
-  gaps.flat_map(gap => sides.map(((x, y)) => Label {
+  sides.map(((x, y)) => Label {
     ..label,
     dx: x * (gap + size.half_width),
     dy: y * (gap + size.half_height),
-  }))
+  })
 }
 
 // A rectangle near the point (x, y), which is there at the first `room` sizes. The rest is in ems.

@@ -5,7 +5,7 @@ fn edges_of(frame: Frame, label: Label, zoom: F64) -> Edges {
   em = 13.0 * zoom
   x = frame.x(label.setting.temperature) + label.dx * em
   y = frame.y(label.setting.pressure) + label.dy * em
-  size = if label.text == "Running" { 1.1 * em } else { em }
+  size = if label.kind is :run { 1.1 * em } else { em }
   (across, up) = (0.34 * size * F64(label.text.size), 0.6 * size)
   Edges { west: x - across, east: x + across, north: y - up, south: y + up }
 }
@@ -22,6 +22,7 @@ test "no label covers another at any size, and those that always stay are there"
   named: [(u8, u8); 2],
   others: List<(u8, u8)>,
 ) {
+  word = each("Running", "Not confirmed")
   var wanted = List<Label>()
   for i, spot in others {
     kind: Kind = if i % 4 == 0 { :corner } else { :request }
@@ -32,13 +33,13 @@ test "no label covers another at any size, and those that always stay are there"
     wanted.push(Label { setting: on_grid(spot), text: "T{i + 100}", kind: :named_trial })
   }
 
-  wanted.push(Label { setting: on_grid(running), text: "Running", kind: :run })
+  wanted.push(Label { setting: on_grid(running), text: word, kind: :run })
   settings = wanted.map(label => label.setting)
   frame = Frame.around(settings)
   placed = arrange(frame, wanted, Marks { trials: [], pins: settings, large: [on_grid(running)] })
   for size, zoom in [1.0, 1.3, 1.75, 2.3, 2.7] {
     shown = placed.filter(label => size < label.room)
-    expect ["Running", "T100", "T101"].all(text => shown.any(label => label.text == text))
+    expect [word, "T100", "T101"].all(text => shown.any(label => label.text == text))
     edges = shown.map(label => edges_of(frame, label, zoom))
     for i, own in edges {
       expect edges[..i].all(other => are_apart(own, other))
