@@ -25,7 +25,8 @@ None.
 - Only an engineer adds, copies or edits a mold, or records or withdraws a trial.
 - A trial is never edited or deleted, and one that's withdrawn stays withdrawn.
 - What was requested never changes. A request's history only grows, and each entry is in the name of whoever made it.
-- A run starts only on an approval that stands at that moment, even from an old screen, and is never shown as Running while that approval doesn't stand.
+- A run starts only on an approval that stands at that moment, even from an old screen, and is never sent to a screen as Running while that approval doesn't stand.
+- No screen says Running after a minute out of touch with the server.
 - A mold never has two runs going. A run is ended once, and its report is never edited or deleted.
 - A run never changes an outline, unless an engineer records it as a trial. It can be recorded only once, even if that trial is withdrawn.
 - Nobody sees anything without an invitation. Only an admin sees email addresses.
@@ -63,7 +64,7 @@ None.
 - Editing a mold keeps its trials and approvals. A mold is never deleted.
 - A board card gives its flag's cause, and any warning of a bad trial, a declined or revoked request, or a run with a defect.
 - Every trial that a request's screen names is marked and labeled on its chart, even a withdrawn one.
-- No label on a mold's chart covers another. One that has no room beside its mark is left out, and the mark stays. Running or Stop always stays, and so do the labels of the trials that the screen names.
+- No label on a mold's chart covers another. One that has no room beside its mark is left out, and the mark stays. Running, Not confirmed or Stop always stays, and so do the labels of the trials that the screen names.
 
 ### Copies
 - A copy starts with the original's trials that stand when it's saved, good and bad. They keep their order, settings, results and notes, and are numbered from T1. Requests, approvals and runs stay with the original.
@@ -74,6 +75,8 @@ None.
 ### Runs
 - Runs are numbered from 1, across the plant. While a mold has one going, another start is refused, and names it.
 - A mold's card and screen say Running or Not running. They say Stop, with the cause, while the run's own approval is flagged or revoked, and the run then heads the board, oldest first. Approving that request again makes it Running. Approving another request for the setting doesn't, so a revoked approval's run says Stop until it's ended.
+- A screen that hasn't heard from the server for 45 seconds carries a warning that can't be dismissed, and says Not confirmed wherever it said Running. Stop and Not running stay as they are. It catches up by itself when the connection returns, and the warning goes.
+- A connected screen never has that warning, however quiet the plant is. But a tab that the browser or the device has put to sleep is out of touch, and has it on waking until it has caught up.
 - A run that says Stop is still going, until someone ends it.
 - A withdrawal's preview says if it would stop a run that's Running.
 - A run ends with one of a trial's results and counts of good and scrapped parts, each a whole number from 0 to 9,999,999. Good parts needs at least one good part, and a defect at least one scrapped. Or it ends as No parts made, with no counts. A note is optional, and any flag carries it.

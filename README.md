@@ -2,7 +2,7 @@
 
 A plastics plant's settings board. Engineers record trials of each mold, and the app draws the outline around the good ones. A technician asks for a temperature and a pressure by typing them or clicking the chart. A shift lead may approve a point that's inside the outline, and one that's outside shows the nearest good trial and waits for an engineer. An approval is flagged when a trial that it depended on is withdrawn, even if only to outweigh a bad one, when a new bad trial is as near to it as any good one, when another approval of its setting is revoked, or when a run of that setting ends with a defect.
 
-Anyone may start a production run from an approval, and end it with a report. Each mold says what it's running, or Stop if that approval no longer stands, and an engineer may record an ended run as a trial.
+Anyone may start a production run from an approval, and end it with a report. Each mold says what it's running, or Stop if that approval no longer stands, and an engineer may record an ended run as a trial. A screen that loses touch with the server warns of it within a minute, and says Not confirmed in place of Running.
 
 For a second tool from the same drawing, an engineer presses Copy on a mold's screen. The new mold starts with the trials that stand, and none of the requests, approvals or runs. NOTES.md has the rules in full.
 
@@ -87,7 +87,7 @@ These hold of whichever trials the geometry is given. A decision is proved to us
 - They're about calls that return. That none panics is only tested.
 - They leave out the server's limits. One change can write 64 MiB, so a withdrawal, a bad trial, a revocation or a defect that would flag too many approvals is refused whole. If each request, approval and flag has the longest note, that's somewhere between 10,000 and 12,000 on one mold.
 - They know a screen only by what it sends back. That the page sends back what it showed is only tested.
-- A screen shows what it was last sent. One that loses its connection goes on saying Running, and can take 30 seconds to say that it's out of date. That notice can be dismissed, and Running then stays with no warning.
+- A screen shows what it was last sent. One that loses its connection can go on saying Running for 45 seconds. That it then warns, says Not confirmed and later catches up is only tested.
 - They cover the changes that this build makes. Of rows that another build saved, the server checks only that no approval has lost the trials that it rests on, as it starts. So an approval that an earlier release left standing after a bad trial, a revocation or a withdrawal that exposed it still stands.
 
 ## What's checked as it runs
@@ -112,7 +112,7 @@ src/model.tests is a plain plant that's written from NOTES.md, with its own geom
 ## The code
 - share/ has the geometry, trials, requests and runs, which the server and the page both use. Start with outline.stet.
 - src/ is the server. state.stet has what's saved, mold_rules.stet, request_rules.stet, run_rules.stet and flag_rules.stet the rules about it, and access.stet who may do what. Most of the .tests files play scenes against the real server and page.
-- site/ is the page, which starts in site/src/app.stet.
+- site/ is the page, which starts in site/src/app.stet. Its contact_warning.stet listens for the pulse that src/contact.stet sends.
 
 The tables, tabs, dialogs, menus, toasts and tooltips are Stet's own. It has no part for charts, so that's plain SVG. extra/zoomable was left out, since it would push the axes out of sight, and a click on the chart already picks a setting. The chart fits itself to its points instead.
 

@@ -28,7 +28,8 @@
 .tick { fill: none; stroke: var(--card); stroke-width: 2; stroke-linecap: round; stroke-linejoin: round; pointer-events: none }
 .hollow .tick { display: none }
 .run-mark { color: var(--primary-text); pointer-events: none }
-.run-mark.stopped { color: var(--destructive) }
+.run-mark.unconfirmed { color: var(--warning) }
+.run-mark.stop { color: var(--destructive) }
 .run-mark circle { fill: currentColor; fill-opacity: .15; stroke: currentColor; stroke-width: 3.5 }
 .chart .run-mark .pin { color: inherit }
 .chart .run-mark text { fill: currentColor; font-size: 1.1em; font-weight: 700 }

@@ -46,6 +46,11 @@ figcaption { font-size: .875em }
 .verdict.outside { background: var(--warning-soft); color: var(--warning) }
 .verdict.caution { background: var(--destructive-soft); color: var(--destructive) }
 
+/* It stays in sight, under the top bar, however far the screen is scrolled. */
+.out-of-touch { position: sticky; top: 4rem; z-index: 5; display: flex; align-items: center; gap: .625rem; padding: .75rem 1rem; border-radius: var(--radius); background: var(--warning-soft); box-shadow: inset 0 0 0 2px var(--warning-mark) }
+.out-of-touch p { max-width: none; margin: 0 }
+.out-of-touch :is(svg, strong) { flex: none; color: var(--warning) }
+
 .run-status { display: flex; flex-wrap: wrap; align-items: center; justify-content: space-between; gap: .5rem 1rem; padding: .75rem 1rem; border-radius: var(--radius); background: var(--secondary); overflow-wrap: anywhere }
 .run-status p { max-width: none; margin: 0 }
 .run-status .headline { display: flex; flex-wrap: wrap; gap: 0 .625rem; font-size: 1.125em; font-weight: 600 }
@@ -53,6 +58,8 @@ figcaption { font-size: .875em }
 .run-status button:not(.primary, :hover) { background: var(--card); box-shadow: inset 0 0 0 1px var(--input) }
 .run-status.running { background: var(--success-soft) }
 .run-status.running strong { color: var(--success) }
+.run-status.unconfirmed { background: var(--warning-soft) }
+.run-status.unconfirmed strong { color: var(--warning) }
 .run-status.stop { background: var(--destructive-soft); box-shadow: inset 0 0 0 2px var(--destructive) }
 .run-status.stop strong { color: var(--destructive) }
 .mold-card .run-status { margin-top: .25rem; padding: .5rem .625rem; font-size: .875em }

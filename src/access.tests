@@ -20,6 +20,7 @@ test "each route keeps users apart" with scenarios {
     :shared("/_calls/account/join"),
     :shared("/_calls/reset/*"),
     :shared("/_calls/board/*"),
+    :shared("/_calls/contact/pulse"),
     :shared("/_calls/copies/*"),
     :shared("/_calls/molds/*"),
     :shared("/_calls/trials/*"),

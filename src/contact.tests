@@ -7,7 +7,6 @@ import ./charts { are_apart, words_fit_their_card }
 import ./decisions { choose }
 import ./main { play }
 import ./requests { Plant, open_plant }
-import ./run_status { shown_status }
 import ./runs { start_run }
 import ./trials { add_trial }
 import ./withdrawals { approved, withdraw_trial }
@@ -142,7 +141,7 @@ fn Shift.suffer(edit self, mishap: Mishap, plant: Plant, tab: BrowserTab) {
       @is_hidden = mishap is :hide
       if @is_hidden { tab.hide() } else { tab.show() }
     }
-    :open_board | :open_molds if not @is_hidden and tab.is_visible(css("nav")) => {
+    :open_board | :open_molds if not @is_hidden => {
       from = tab.address()
       tab.click(css(if mishap is :open_board { "nav [href='/']" } else { "nav [href='/molds']" }))
       if tab.address() != from { @depth += 1 }
@@ -185,8 +184,7 @@ test "Running is never a minute old, and only a screen that was cut off warns" (
         shift.pass(seconds)
         if shift.cut_for >= 60 or shift.stopped_for >= 60 { expect times_said(tab, "Running") == 0 }
 
-        // A screen that couldn't be opened has only its error.
-        if shift.cut_for >= 60 and tab.is_visible(css("nav")) { expect has_warning(tab) }
+        if shift.cut_for >= 60 { expect has_warning(tab) }
         if shift.connected_for >= 60 {
           expect not has_warning(tab) and times_said(tab, "Not confirmed") == 0
         }

@@ -4,6 +4,7 @@ import server/http
 import ./account
 import ./account_mail
 import ./board
+import ./contact
 import ./copies
 import ./decisions
 import ./molds
@@ -29,6 +30,7 @@ pub fn config() -> http.Config {
 pub fn add(edit router: backend.Router) {
   account.add_routes(edit router)
   board.add_routes(edit router)
+  contact.add_routes(edit router)
   copies.add_routes(edit router)
   decisions.add_routes(edit router)
   molds.add_routes(edit router)

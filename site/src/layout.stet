@@ -8,6 +8,8 @@ import widgets/tooltips
 import ../../share/request { Stage }
 import ../../src/account
 import ../../src/board
+import ../../src/contact
+import ./contact_warning { ContactWarning }
 import ./sign_in { SignInAgain }
 import ./words
 
@@ -33,6 +35,7 @@ pub view Plain(children: view()) in Layout { <main class="flow narrow">children(
 pub view Shell(children: view()) in Layout {
   live me = await Server.account.me()
   live to_decide = await Server.board.count_to_decide()
+  live pulse = await Server.contact.pulse()
 
   fn current(section: Str) -> Literal? {
     if (router.segments().first() else "") == section { "page" } else { none }
@@ -67,7 +70,7 @@ pub view Shell(children: view()) in Layout {
         <button class="ghost" on.click={Server.sign_out("/")}>"Sign out"</button>
       </div>
     </header>
-    <main class="flow">children()</main>
+    <main class="flow"><ContactWarning pulse={@pulse}/>children()</main>
   </div>
 }
 

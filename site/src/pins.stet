@@ -7,6 +7,7 @@ import ../../src/run_log { RunSummary }
 import ./chart { At, LabelText }
 import ./frame { Frame }
 import ./labels { Label }
+import ./run_status { light_for }
 import ./words
 
 pub view Pin(stage: Stage) {
@@ -53,12 +54,7 @@ pub fn run_label(run: RunSummary) -> Label {
 
 // A ring around the setting that's on the machine.
 pub view RunMark(frame: Frame, run: RunSummary, label: Label?) {
-  <At
-    frame={frame}
-    setting={run.setting}
-    class="run-mark"
-    class.stopped={run.progress is not :running}
-  >
+  <At frame={frame} setting={run.setting} class="run-mark {light_for(run.progress).name}">
     <circle r="17"/>
     <Pin stage={if run.progress is :running { :approved } else { :flagged }}/>
     if label is some(placed) { <LabelText label={placed}/> }

@@ -4,17 +4,30 @@ import locale
 import ../../share/request { request_name }
 import ../../share/run { run_name }
 import ../../src/run_log { Progress, RunSummary }
+import ./contact_warning
 import ./words
+
+// How a run that's going looks.
+pub type Light = running | unconfirmed | stop
+
+pub fn light_for(progress: Progress) -> Light {
+  if progress is not :running { return :stop }
+  if contact_warning.is_out_of_touch { :unconfirmed } else { :running }
+}
 
 // `going` is the run that the mold has going. `children` are links and buttons.
 pub view RunStatus(going: RunSummary?, children: view()) {
   if going is some(run) {
-    is_running = run.progress is :running
-    <div class="run-status" class.running={is_running} class.stop={not is_running}>
+    light = light_for(run.progress)
+    <div class="run-status {light.name}">
       <div>
         <p class="headline">
           <strong>
-            <Icon name={if is_running { icons.circle_play } else { icons.octagon_alert }}/>
+            match light {
+              :running => <Icon name={icons.circle_play}/>
+              :unconfirmed => <Icon name={icons.wifi_off}/>
+              :stop => <Icon name={icons.octagon_alert}/>
+            }
             {words.progress(run.progress)}
           </strong>
           <span class="unbroken">{run.setting.text()}</span>
@@ -52,7 +65,7 @@ pub view RunResult(progress: Progress) {
 
 fn tone_of(progress: Progress) -> Literal {
   match progress {
-    :running => "primary"
+    :running => if light_for(progress) is :running { "primary" } else { "warning" }
     :flagged(_, _) | :revoked(_) => "danger"
     :ended(report) => match report.parts?.outcome {
       none => "closed"
