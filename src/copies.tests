@@ -3,7 +3,7 @@ import server/scenarios { TestClient, becomes_true, kill, start }
 import ../share/setting { Setting }
 import ./decisions { stage_of }
 import ./main { play }
-import ./molds { add_mold }
+import ./molds { add_mold, set_resin }
 import ./people { invited }
 import ./requests { Plant, open_plant }
 import ./run_status { shown_status }
@@ -115,6 +115,28 @@ test "a copy may have any resin if it gets no trials, or if the original's is bl
     add_trial(plant.eva, blank, Setting(200, 60))
     named = plant.eva.send(Server.molds.one(copy_as(plant.eva, blank, "M-2B", "PC")))
     expect named.details.resin == "PC" and named.trials.size == 1
+  })
+}
+
+// Adds M-2, which has one good trial.
+fn add_without_resin(plant: Plant, resin: Label = "") -> Plant {
+  mold_id = plant.eva.send(Server.molds.add(Details { name: "M-2", part: "Cap", resin }))
+  add_trial(plant.eva, mold_id, Setting(200, 60))
+  Plant { ..plant, mold_id }
+}
+
+test "trials aren't copied until their mold's resin has been filled in" with scenarios {
+  play(() => {
+    plant = add_without_resin(open_plant(), each("", " "))
+    for resin in ["PP", "PC", "", " "] {
+      expect copy_as(plant.eva, 2, "M-2B", resin) fails e
+        and e.message.contains("Fill in M-2's resin first")
+    }
+
+    expect mold_names(plant) == ["M-1", "M-2"]
+    set_resin(plant.eva, 2, "PP")
+    expect copy_as(plant.eva, 2, "M-2B", "PP") == 3
+    expect copy_as(plant.eva, 2, "M-2C", "PC") fails e and e.message.contains("trials are of PP")
   })
 }
 

@@ -165,7 +165,7 @@ test "trials of one resin aren't handed to another" with scenarios {
   })
 }
 
-fn set_resin(engineer: TestClient, id: Int, resin: Label) {
+pub fn set_resin(engineer: TestClient, id: Int, resin: Label) {
   edit_mold(engineer, id, Details { ..engineer.send(Server.molds.one(id)).details, resin })
 }
 
