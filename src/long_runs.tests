@@ -69,8 +69,8 @@ fn agrees(request: Request, asked: Asked) -> Bool {
 
 fn compare_a_run(seed: u64, steps: Int) {
   var db = State {}, model = Model {}, day = Day(seed)
-  for id in 1..=2 {
-    db.molds.insert(id, Mold { name: "M-{id}", part: "", resin: "PP" })
+  for i, tool in model.molds {
+    db.molds.insert(i + 1, Mold { name: tool.name, part: "", resin: tool.resin })
   }
 
   for _ in 0..steps {

@@ -54,7 +54,7 @@ pub data Asked {
 pub data Ran { request: Int, is_going: Bool = true, parts: Parts? = none, trial: Size? = none }
 
 pub data Model {
-  molds: List<Tool> = [Tool { name: "M-1", resin: "PP" }, Tool { name: "M-2", resin: "PP" }],
+  molds: List<Tool> = [Tool { name: "M-1", resin: "PP" }, Tool { name: "M-2", resin: "" }],
   trials: List<Attempt> = [],
   requests: List<Asked> = [],
   runs: List<Ran> = [],
@@ -214,7 +214,8 @@ pub fn Model.accepts(edit self, person: Person, act: Act) -> Bool {
     :copy_mold(mold, name, resin) => {
       if not is_engineer or @molds.any(it => it.name == name) { return false }
       kept = @trials.filter(trial => trial.mold == mold and trial.stands)
-      if not kept.is_empty() and resin != @molds[mold - 1].resin { return false }
+      is_same_named_resin = not resin.is_blank() and resin == @molds[mold - 1].resin
+      if not kept.is_empty() and not is_same_named_resin { return false }
       @molds.push(Tool { name, resin })
       for position, trial in kept {
         @trials.push(Attempt {
@@ -375,9 +376,10 @@ fn Day.point(edit self) -> Setting { Setting(200 + @rng.below(5), 60 + @rng.belo
 pub fn Day.next(edit self, model: Model) -> (Person, Act) {
   (mold, anyone) = (@one_of([1, 1, 1, 2 + @rng.below(model.molds.size - 1)]), @one_of(Person.all))
   keeper = @one_of([Person.eva, :eva, :eva, :ada, :ada, anyone])
-  if @rng.below(50) == 0 {
+  if @rng.below(35) == 0 {
     (original, name) = (@one_of([1, 2, model.molds.size]), "M-{2 + @rng.below(6)}")
-    return (keeper, :copy_mold(original, name, if @rng.below(4) == 0 { "PC" } else { "PP" }))
+    resin = @one_of<Text>(["PP", "PP", "PP", "PP", "PC", ""])
+    return (keeper, :copy_mold(original, name, resin))
   }
 
   if not model.requests.is_empty() and @rng.below(5) == 0 {
@@ -461,7 +463,12 @@ fn Day.trial_step(edit self, model: Model, approval: Asked) -> Act {
     return :withdraw(mold, nearest.position, "Why not")
   }
 
-  :record(mold, @point(), false)
+  // One that's flagged and approved again has a warning already.
+  :record(
+    mold,
+    if model.warnings(approval).is_empty() { approval.setting } else { @point() },
+    false,
+  )
 }
 
 fn Day.run_step(edit self, model: Model, mold: Int) -> Act {
@@ -506,6 +513,9 @@ fn hard_case(before: Model, person: Person, act: Act) -> Str? {
       if mold > 2 { return "copies a copy" }
       if last.source != (mold, last.position) { "a copy renumbers" } else { none }
     }
+    :copy_mold(mold, name, _)
+      if before.molds[mold - 1].resin.is_blank()
+        and after.accepts(person, :copy_mold(1, name, "PP")) => "copies from a blank resin"
     :copy_mold(mold, name, _) => if after.accepts(person, :copy_mold(mold, name, "PP")) {
       "copies to another resin"
     } else {
@@ -604,5 +614,5 @@ test "the days that are made up reach the hard cases often" {
     }
   }
 
-  expect counts.size == 28 and counts.all((_, count) => count >= 5)
+  expect counts.size == 29 and counts.all((_, count) => count >= 5)
 }

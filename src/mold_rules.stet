@@ -40,7 +40,8 @@ pub fn check_copies(before: Molds, after: Molds, edit tx: Tx) {
     original = before.get(origin.mold_id) else return false
     old_mold is none
       and after.get(origin.mold_id) == original
-      and (mold.resin == original.resin or original.resin.is_blank())
+      and mold.resin == original.resin
+      and not original.resin.is_blank()
       and added.all(trial => is_copied_from(trial, origin.mold_id, original))
   })
 

@@ -7,7 +7,7 @@ import ../share/setting { Setting }
 import ./board
 import ./copies
 import ./model { Act, Attempt, Model, Person, Signal, Tool }
-import ./molds { Details, add_mold }
+import ./molds { Details }
 import ./people { invited }
 import ./request_log
 import ./run_log { RunSummary }
@@ -21,7 +21,11 @@ pub data Staffed { clients: List<TestClient> }
 
 pub fn Staffed.open() -> Staffed {
   plant = Staffed { clients: Person.all.map(person => invited(person.name, person.role).0) }
-  for name in ["M-1", "M-2"] { _ = add_mold(plant.client(:eva), name) }
+  for tool in (Model {}).molds {
+    details = Details { name: tool.name, part: "Cap", resin: tool.resin }
+    _ = plant.client(:eva).send(Server.molds.add(details))
+  }
+
   plant
 }
 

@@ -111,10 +111,10 @@ fn copied() -> Mold {
   Mold { name: "M-2", part: "", resin: "PP", trials: [trial] }
 }
 
-// Eva makes this edit to a plant whose only mold is M-1, which runs PP and has T3 withdrawn.
-fn rule_against_copy(make_edit: fn(edit State)) -> Text {
+// Eva makes this edit to a plant whose only mold is M-1, which has T3 withdrawn.
+fn rule_against_copy(make_edit: fn(edit State), resin: Label = "PP") -> Text {
   var before = State {}, tx = saved_state.fake_tx("eva", Moment.epoch(), Role.engineer.rank())
-  before.molds.insert(1, Mold { ..mold_with(line() + [withdrawn(line()[1])]), resin: "PP" })
+  before.molds.insert(1, Mold { ..mold_with(line() + [withdrawn(line()[1])]), resin })
   var after = copy before
   make_edit(edit after)
   saved_state.run_rules(before, after, edit tx)
@@ -141,6 +141,12 @@ test "a copy is true to its original's trials and resin" {
   for resin in ["PC", ""] {
     expect rule_against_copy(db => db.molds.put(2, Mold { ..copied(), resin })) == rule
   }
+}
+
+test "a mold whose resin is blank hands its trials to no other" {
+  (blank, resin) = (each("", " "), each("PP", "", " "))
+  expect rule_against_copy(db => db.molds.put(2, Mold { ..copied(), resin }), resin: blank)
+    .contains("a copy is true")
 }
 
 test "copied trials go only to a new mold, and leave the original alone" {
