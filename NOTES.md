@@ -20,6 +20,7 @@ None.
 - Nothing else flags an approval. A flag is raised in the same change as its cause, in the name of whoever made that change, and names its cause.
 - Nobody decides their own request, not even an engineer, and a technician decides none.
 - A mold's trials and approvals never carry over from one named resin to another.
+- A trial is copied only between molds that have the same named resin.
 - Copying a mold changes nothing on the original, and a copy is saved whole or not at all.
 - A setting is approved on a mold only by a decision that was made for that mold.
 - Only an engineer adds, copies or edits a mold, or records or withdraws a trial.
@@ -69,7 +70,7 @@ None.
 ### Copies
 - A copy starts with the original's trials that stand when it's saved, good and bad. They keep their order, settings, results and notes, and are numbered from T1. Requests, approvals and runs stay with the original.
 - Each copied trial is in the name of the engineer who made the copy, and dated then. It says which trial it was copied from, and that mold's name as it is now. One that came from a run doesn't name the run.
-- A copy that would start with any trial is refused unless it has exactly the resin that the original has when it's saved. If the original's is blank, it may have any.
+- A copy that would start with any trial is refused unless it has exactly the resin that the original has when it's saved. While the original's is blank, such a copy is refused, and the engineer is told to fill that in first. A copy that would start with no trial may have any resin.
 - Recording or withdrawing a trial changes only its own mold. A withdrawal's preview names each mold where a copy of that trial stands, and the copy's number there. That includes a copy of a copy, even once the one between them is withdrawn. The preview on a copy doesn't name its original.
 
 ### Runs

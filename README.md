@@ -4,7 +4,9 @@ A plastics plant's settings board. Engineers record trials of each mold, and the
 
 Anyone may start a production run from an approval, and end it with a report. Each mold says what it's running, or Stop if that approval no longer stands, and an engineer may record an ended run as a trial. A screen that loses touch with the server warns of it within a minute, and says Not confirmed in place of Running.
 
-For a second tool from the same drawing, an engineer presses Copy on a mold's screen. The new mold starts with the trials that stand, and none of the requests, approvals or runs. NOTES.md has the rules in full.
+For a second tool from the same drawing, an engineer presses Copy on a mold's screen. The new mold starts with the trials that stand, and none of the requests, approvals or runs. The original's resin has to be filled in before its trials can be copied. An earlier release didn't ask for that, and the copies that it saved stay as they are. So those may have one set of trials under two resins, or under a blank one that can still be filled in with any, and nothing points them out.
+
+NOTES.md has the rules in full.
 
 ## Starting it
 It needs Stet, and Node 22.15 or later.
@@ -34,7 +36,7 @@ Approvals and flags:
 Molds and trials:
 - Only an engineer changes a mold or its trials. A mold is never deleted. A trial is never edited or deleted, and one that's withdrawn stays withdrawn.
 - Once a mold has a trial or a request, its resin never changes, unless it was blank.
-- A copied trial has the setting, result and note of the trial that it names, which stood when it was copied. Copied trials go only to a new mold, and the original is left as it was. The new mold has the original's resin, unless that's blank.
+- A copied trial has the setting, result and note of the trial that it names, which stood when it was copied. Copied trials go only to a new mold, and the original is left as it was. The new mold has the original's resin, which isn't blank, so neither's can change afterward.
 
 Requests:
 - A request starts out waiting, and its mold and setting never change. So no approval is copied or moved to another mold.

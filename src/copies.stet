@@ -35,18 +35,27 @@ export mutation add(
   access.permit(tx.role, :edit_molds)
   original = db.mold(original_id)
   trials = copies_of(original_id, original.trials, db.sign(tx, ""))
-  if details.resin != original.resin and not original.resin.is_blank() and not trials.is_empty() {
-    fail calls.invalid(
-      "These trials are of {original.resin}, so a copy has to keep that resin. Add a new mold for another.",
-      field: "resin",
-    )
-  }
-
+  if not trials.is_empty() { check_resin(original, details.resin) }
   id = db.molds.size() + 1
   molds.check_name_is_free(db, details.name, id)
   if db.requests.count_by(it => it.mold, id) > 0 { panic("a request's mold has to exist") }
   db.molds.insert(id, Mold { name: details.name, part: details.part, resin: details.resin, trials })
   id
+}
+
+fn check_resin(original: Mold, wanted: Str) {
+  if original.resin.is_blank() {
+    fail calls.invalid(
+      "Fill in {original.name}'s resin first, with Edit. Its trials only hold for the resin that they were made with."
+    )
+  }
+
+  if wanted != original.resin {
+    fail calls.invalid(
+      "These trials are of {original.resin}, so a copy has to keep that resin. Add a new mold for another.",
+      field: "resin",
+    )
+  }
 }
 
 // A copy names no run, since runs stay with the original.

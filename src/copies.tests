@@ -1,5 +1,5 @@
 import test_tabs { BrowserTab, css }
-import server/scenarios { TestClient, becomes_true, kill, start }
+import server/scenarios { TestClient, becomes_true, kill, start, wait }
 import ../share/setting { Setting }
 import ./decisions { stage_of }
 import ./main { play }
@@ -106,15 +106,16 @@ test "a copy doesn't hand trials to another resin, even by way of a blank one" w
   })
 }
 
-test "a copy may have any resin if it gets no trials, or if the original's is blank"
-    with scenarios {
+test "a copy may have any resin if it gets no trials" with scenarios {
   play(() => {
-    plant = open_plant()
+    (plant, resin) = (open_plant(), each("PC", ""))
     for number in 1..=3 { _ = withdraw_trial(plant, number) }
-    blank = copy_as(plant.eva, 1, "M-2", "")
-    add_trial(plant.eva, blank, Setting(200, 60))
-    named = plant.eva.send(Server.molds.one(copy_as(plant.eva, blank, "M-2B", "PC")))
-    expect named.details.resin == "PC" and named.trials.size == 1
+    _ = withdraw_trial(add_without_resin(plant), 1)
+    untried = plant.eva.send(Server.molds.add(Details { name: "M-3", part: "", resin: "" }))
+    for id in [1, 2, untried] {
+      made = plant.eva.send(Server.molds.one(copy_as(plant.eva, id, "M-{id}B", resin)))
+      expect made.details.resin == resin and made.trials.is_empty()
+    }
   })
 }
 
@@ -228,6 +229,23 @@ test "Copy is offered only to engineers, and says why it's refused" with scenari
     tab.click("Add mold")
     expect tab.has_text(css("dialog"), "These trials are of PP, so a copy has to keep that resin.")
     expect mold_names(plant) == ["M-1"]
+  })
+}
+
+test "Copy says to fill in a blank resin first, and goes through once that's done"
+    with scenarios, test_tabs {
+  play(() => {
+    plant = add_without_resin(open_plant())
+    tab = plant.eva.open_tab("/molds/2")
+    tab.click("Copy")
+    tab.type("Name or number", "M-2B")
+    tab.type("Resin", "PP")
+    tab.click("Add mold")
+    expect tab.has_text(css("dialog"), "Fill in M-2's resin first, with Edit.")
+    set_resin(plant.eva, 2, "PP")
+    wait(1s)
+    tab.click("Add mold")
+    expect tab.address() == "/molds/3" and tab.is_visible("Cap · PP")
   })
 }
 
