@@ -1,0 +1,53 @@
+// data_with_faults/ is a store that the server wrote when it allowed what it now flags or refuses.
+// It has `open_plant`'s people, and M-1 has `add_triangle`'s trials.
+// - M-1: R1 is running at (220, 80). T5 made burn marks at (221, 80), and the good T4 at (220, 80)
+//   was then withdrawn.
+// - M-2 has a blank resin and one trial. It was copied as M-2B in PP, and as M-2C in PC.
+// - Molds 5 and 6 have names that look like M-1's, and mold 7's can't be seen.
+import server/scenarios
+import ../share/setting { Setting }
+import ./decisions { stage_of }
+import ./earlier_data { back }
+import ./main { play_with_files }
+import ./molds
+import ./requests { Plant }
+import ./trials { add_trial }
+import ./withdrawals { withdraw_trial }
+
+const first_file: [u8] = embed "data_with_faults/state.0"
+const journal: [u8] = embed "data_with_faults/state.1"
+const end_mark: [u8] = embed "data_with_faults/state.end"
+
+fn play_on_data_with_faults(scene: fn(Plant)) {
+  files: [(Str, [u8])] = [
+    ("data/state.0", first_file),
+    ("data/state.1", journal),
+    ("data/state.end", end_mark),
+  ]
+  play_with_files(files, () => {
+    scene(Plant { eva: back("eva"), lee: back("lee"), tom: back("tom"), mold_id: 1 })
+  })
+}
+
+test "a withdrawal that's already saved flags nothing more, even at the next one" with scenarios {
+  play_on_data_with_faults(plant => {
+    expect stage_of(plant.tom, 1) is :approved
+    add_trial(plant.eva, 1, Setting(230, 70))
+    expect withdraw_trial(plant, 6) == 0 and stage_of(plant.tom, 1) is :approved
+  })
+}
+
+test "copies and names that are already saved stay as they are" with scenarios {
+  play_on_data_with_faults(plant => {
+    cards = plant.tom.send(Server.molds.list())
+    expect cards.map(it => (it.details.name, it.details.resin, it.good_trials)) == [
+      ("M-1", "PP", 3),
+      ("M-2", "", 1),
+      ("M-2B", "PP", 1),
+      ("M-2C", "PC", 1),
+      ("M-1\u{2800}", "", 0),
+      ("M\u{2011}1", "", 0),
+      ("\u{2800}", "", 0),
+    ]
+  })
+}
