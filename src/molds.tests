@@ -2,6 +2,7 @@ import test_tabs { css }
 import server/scenarios { TestClient, anonymous }
 import ./account { signed_in }
 import ./board { busy_plant }
+import ./copies
 import ./main { play }
 import ./people { invited }
 import ./requests { Plant, open_plant }
@@ -97,6 +98,34 @@ test "a second space doesn't make a new name" with scenarios {
     admin = signed_in("admin")
     _ = add_mold(admin, "Cap 28")
     expect add_mold(admin, "Cap  28") fails e and e.message == "Another mold has that name."
+  })
+}
+
+// What's said when mold 1 is copied, a mold is added, and mold 2 is renamed, each with this name.
+fn refusals_of(engineer: TestClient, name: Str) -> List<Text> {
+  var said = List<Text>()
+  details = Details { name, part: "Cap", resin: "PP" }
+  _ = engineer.send(Server.copies.add(1, details)) catch e { said.push(e.message) }
+  _ = engineer.send(Server.molds.add(details)) catch e { said.push(e.message) }
+  rename(engineer, 2, name) catch e { said.push(e.message) }
+  said
+}
+
+fn thrice(message: Text) -> List<Text> { List.filled(3, message) }
+
+test "a blank Braille cell or another kind of hyphen doesn't make a new name" with scenarios {
+  play(() => {
+    admin = signed_in("admin")
+    _ = (add_triangle(admin), add_mold(admin, "M-2"))
+    for name in ["M-1\u{2800}", "M\u{2011}1", "M\u{2013}1", "M\u{2212}1"] {
+      expect refusals_of(admin, name) == thrice("Another mold has that name.")
+    }
+
+    expect refusals_of(admin, "\u{2800}") == thrice("Enter a name that can be seen.")
+    _ = (add_mold(admin, "M1"), add_mold(admin, "M-1B"))
+    rename(admin, 1, "M\u{2011}1")
+    expect admin.send(Server.molds.list()).map(card => card.details.name)
+      == ["M\u{2011}1", "M-2", "M1", "M-1B"]
   })
 }
 
