@@ -129,8 +129,30 @@ test "a blank Braille cell or another kind of hyphen doesn't make a new name" wi
   })
 }
 
-// Ways to type a space, and things that a screen doesn't draw.
-const spaces: List<Text> = [" ", "  ", "\t", "\n", "\u{a0}", " \u{a0}", "\u{202f}"]
+// Ways to type a space and a hyphen, and things that a screen doesn't draw.
+const spaces: List<Text> = [
+  " ",
+  "  ",
+  "\t",
+  "\n",
+  "\u{a0}",
+  " \u{a0}",
+  "\u{202f}",
+  "\u{2800}",
+  "\u{2800} ",
+]
+
+const hyphens: List<Text> = [
+  "-",
+  "\u{2010}",
+  "\u{2011}",
+  "\u{2012}",
+  "\u{2013}",
+  "\u{2014}",
+  "\u{2015}",
+  "\u{2212}",
+]
+
 const unseen: List<Text> = ["", "", "\u{ad}", "\u{200b}", "\u{200e}", "\u{2060}", "\u{feff}"]
 
 // Writes a name in another way that reads the same, as `picks` say.
@@ -141,6 +163,8 @@ fn disguised(name: Str, picks: [u8; 8]) -> Text {
     written.add(unseen[pick % unseen.size])
     if plain == " " {
       written.add(spaces[pick / 8 % spaces.size])
+    } else if plain == "-" {
+      written.add(hyphens[pick / 8 % hyphens.size])
     } else {
       written.add(if pick < 128 { plain } else { plain.upper_ascii() })
     }
@@ -149,20 +173,40 @@ fn disguised(name: Str, picks: [u8; 8]) -> Text {
   written
 }
 
-test "no mold is added or renamed to look like another, but one that looks different can be" (
+test "no mold is added, copied or renamed to look like another, but one that looks different can be" (
   picks: [u8; 8],
+  other_picks: [u8; 8],
 ) with scenarios {
   play(() => {
-    (admin, twin) = (signed_in("admin"), disguised("cap 28", picks))
-    (first, second) = (add_mold(admin, "cap 28"), add_mold(admin, disguised("cap28", picks)))
-    expect add_mold(admin, twin) fails e and e.message == "Another mold has that name."
-    expect rename(admin, second, twin) fails e and e.message == "Another mold has that name."
-    rename(admin, first, twin)
-    expect add_mold(admin, "cap 28") fails e and e.message == "Another mold has that name."
+    (admin, twin) = (signed_in("admin"), disguised("cap 2-8", picks))
+    _ = (add_mold(admin, "cap 2-8"), add_mold(admin, disguised("cap2-8", picks)))
+    _ = (add_mold(admin, disguised("cap 2 8", picks)), add_mold(admin, disguised("cap 28", picks)))
+    expect refusals_of(admin, twin) == thrice("Another mold has that name.")
+    rename(admin, 1, twin)
+    for name in ["cap 2-8", disguised("cap 2-8", other_picks)] {
+      expect refusals_of(admin, name) == thrice("Another mold has that name.")
+    }
   })
 }
 
-fn rename(engineer: TestClient, id: Int, name: Str) {
+test "no mold is given a name with nothing visible, but one letter is enough" (picks: [u8; 4])
+    with scenarios {
+  play(() => {
+    admin = signed_in("admin")
+    _ = (add_mold(admin, "M-1"), add_mold(admin, "M-2"))
+    blanks = spaces + unseen + ["\u{3164}", "\u{fe0f}", "\u{1}", "\u{7f}"]
+    name = picks.map(pick => copy blanks[Int(pick) % blanks.size]).join("")
+
+    // Its type refuses a name that's only whitespace, as limits.tests shows.
+    if not name.is_blank() {
+      expect refusals_of(admin, name) == thrice("Enter a name that can be seen.")
+    }
+
+    expect add_mold(admin, "{name}x") == 3
+  })
+}
+
+pub fn rename(engineer: TestClient, id: Int, name: Str) {
   saved = engineer.send(Server.molds.one(id)).details
   _ = engineer.send(Server.molds.update(id, Edit.of(saved, Details { ..saved, name })))
 }
