@@ -45,7 +45,8 @@ None.
 - Temperature is from 1 to 600 °C, and pressure from 1 to 600 MPa.
 - Distance is a straight line on which 1 °C counts the same as 1 MPa, and the chart draws both at one scale. Of two good trials that are equally near, the earlier is the nearest.
 - A note or a reason has up to 500 characters, a person's name 100, a mold's name 40, and its part and resin 80 each.
-- No two molds have the same name, whatever its capitals, extra spaces or invisible characters.
+- A mold can't be given another's name, whatever its capitals, extra spaces or invisible characters. U+2800 counts as a space, and U+2010 to U+2015 and U+2212 as a plain hyphen. A name with nothing visible is refused.
+- A name that's already saved isn't checked again until it's changed, so a mold that has a twin from an earlier release can still be edited.
 - Whom a request waits for follows the outline as it is now, so a new or withdrawn trial can move it between the shift leads and the engineers.
 - A decision is refused once if the request, where it lies, its nearest good trial when it's outside, the warning about a bad trial, how often its setting has been declined or revoked, or its setting's latest run with a defect has changed since the screen showed it. Runs with other results hold up no decision.
 - A screen warns when a bad trial is at least as near to a setting as every good one, which any bad trial is if the mold has no good one. A bad trial doesn't dent the outline, so a shift lead may still approve there.

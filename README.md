@@ -94,7 +94,7 @@ These hold of whichever trials the geometry is given. A decision is proved to us
 
 ## What's checked as it runs
 - A setting's range and the length of each text are checked as a call is read, and a call may have 64 KiB in all.
-- The store refuses a second mold with the same name, whatever its capitals. That extra spaces or invisible characters don't make a new name is only tested, and REVIEWS.md has one that does.
+- The store refuses a second mold with the same name, whatever its capitals. That extra spaces, invisible characters, a blank Braille cell or one of the dashes in NOTES.md don't make a new name is only tested, and so is refusing a name with nothing visible. Other look-alikes are allowed, such as a Cyrillic М for an M, or an O for a 0. Molds that an earlier release gave twin names keep them until they're renamed.
 - That a copy starts with no requests is checked each time that one is saved.
 - The rules in `State.rules` and `State.invariants` are checked at each change, as well as proved.
 
@@ -103,7 +103,7 @@ These hold of whichever trials the geometry is given. A decision is proved to us
 - What the board, a mold's chart, the log and a withdrawal's preview list, including a trial's copies, and the wording of refusals.
 - Which runs head the board, which a mold or a request lists, their totals, and which defect is shown as the latest.
 - Which five declined or revoked requests a screen lists, and how many flags an engineer is told of.
-- That an earlier release's data opens with every status as it was. src/earlier_data/ and src/data_before_runs/ are such stores.
+- That an earlier release's data opens with every status as it was. src/earlier_data/, src/data_before_runs/ and src/data_with_faults/ are such stores.
 - That the lists don't hold every past request or run in memory. A search of the log still reads all the requests, and a request's screen all the runs of its setting, which takes 25 ms for 30,000.
 - That an engineer can add, copy or edit a mold, that an edit saves what was typed, and all that's done to accounts.
 - What happens in a race, a lost reply, a restart or a power cut. Each race is run about 200 times, with varied timing.

@@ -37,7 +37,7 @@ export mutation add(
   trials = copies_of(original_id, original.trials, db.sign(tx, ""))
   if not trials.is_empty() { check_resin(original, details.resin) }
   id = db.molds.size() + 1
-  molds.check_name_is_free(db, details.name, id)
+  molds.check_name(db, details.name, id)
   if db.requests.count_by(it => it.mold, id) > 0 { panic("a request's mold has to exist") }
   db.molds.insert(id, Mold { name: details.name, part: details.part, resin: details.resin, trials })
   id

@@ -9,7 +9,7 @@ import ../share/setting { Setting }
 import ./decisions { stage_of }
 import ./earlier_data { back }
 import ./main { play_with_files }
-import ./molds
+import ./molds { rename, set_resin }
 import ./requests { Plant }
 import ./trials { add_trial }
 import ./withdrawals { withdraw_trial }
@@ -49,5 +49,19 @@ test "copies and names that are already saved stay as they are" with scenarios {
       ("M\u{2011}1", "", 0),
       ("\u{2800}", "", 0),
     ]
+  })
+}
+
+test "a mold whose name would now be refused can be edited, and renamed" with scenarios {
+  play_on_data_with_faults(plant => {
+    expect rename(plant.eva, 6, "m\u{2011}1") fails e and e.message == "Another mold has that name."
+    for id in 5..=7 {
+      set_resin(plant.eva, id, "PC")
+      rename(plant.eva, id, "M-{id}")
+    }
+
+    cards = plant.tom.send(Server.molds.list())[4..]
+    expect cards.map(it => (it.details.name, it.details.resin))
+      == [("M-5", "PC"), ("M-6", "PC"), ("M-7", "PC")]
   })
 }

@@ -76,7 +76,7 @@ export mutation add(_user: User, edit db: State, edit tx: Tx, details: Details) 
 
   access.permit(tx.role, :edit_molds)
   id = db.molds.size() + 1
-  check_name_is_free(db, details.name, id)
+  check_name(db, details.name, id)
   db.molds.insert(id, Mold { name: details.name, part: details.part, resin: details.resin })
   id
 }
@@ -109,7 +109,8 @@ export mutation update(
     fail calls.invalid(resin_is_fixed, field: "resin")
   }
 
-  check_name_is_free(db, details.name, id)
+  // A name that an earlier release saved mustn't hold up the rest of an edit.
+  if details.name != mold.name { check_name(db, details.name, id) }
   db.molds.put(id, Mold { ..mold, name: details.name, part: details.part, resin: details.resin })
   details
 }
@@ -127,9 +128,14 @@ spec fn has_history(db: State, id: Int) -> Bool {
   db.molds.row(id)?.trials.size != 0 or any request: Int { db.requests.row(request)?.mold_id == id }
 }
 
-// This is stricter than the table's unique index, which has to accept the names that are saved.
-pub fn check_name_is_free(db: State, name: Str, own_id: Int) {
+// This is stricter than `MoldName` and the table's unique index, which have to accept the names
+// that are saved.
+pub fn check_name(db: State, name: Str, own_id: Int) {
   wanted = as_read(name)
+  if unicode.trim_where(wanted, c => c == ' ' or unicode.category(c) is :control).is_empty() {
+    fail calls.invalid("Enter a name that can be seen.", field: "name")
+  }
+
   for row in db.molds.all() {
     if row.key() != own_id and as_read(row.value().name) == wanted {
       fail calls.invalid("Another mold has that name.", field: "name")
@@ -137,8 +143,16 @@ pub fn check_name_is_free(db: State, name: Str, own_id: Int) {
   }
 }
 
-// A screen draws any run of spaces as one, and some characters not at all.
+// A screen draws any run of spaces as one, some characters not at all, and several as a hyphen.
 fn as_read(name: Str) -> Text {
-  visible = unicode.split_where(name, unicode.is_default_ignorable).join("")
-  unicode.name_key(unicode.words(visible).join(" "))
+  var drawn = ""
+  for c in name.chars {
+    match c {
+      '\u{2800}' => drawn.push(' ')  // the blank Braille cell
+      '\u{2010}'..='\u{2015}' | '\u{2212}' => drawn.push('-')
+      else => if not unicode.is_default_ignorable(c) { drawn.push_char(c) }
+    }
+  }
+
+  unicode.name_key(unicode.words(drawn).join(" "))
 }
