@@ -46,6 +46,30 @@ test "an engineer records a trial, and it's listed first" with scenarios, test_t
   })
 }
 
+// The screen of a triangle that has sixty more good trials, at (221, 77).
+fn open_many_trials() -> BrowserTab {
+  (eva, _) = invited("eva", :engineer)
+  id = add_triangle(eva)
+  for _ in 0..60 { add_trial(eva, id, Setting(221, 77)) }
+  eva.open_tab("/molds/{id}")
+}
+
+fn found_by(tab: BrowserTab, search: Str) -> List<Text> {
+  tab.type(css("input[type=search]"), search)
+  tab.texts(css("tbody td:first-child")).filter(text => text.starts_with("T"))
+}
+
+test "a search of the trials for a number doesn't list the trial after it"
+    with scenarios, test_tabs {
+  set_time_limit(2m)
+  play(() => {
+    tab = open_many_trials()
+    expect found_by(tab, "60") == ["T60", "T2", "T1"] and found_by(tab, "T61") == ["T61"]
+    tab.click("Trial")
+    expect found_by(tab, "")[..11] == List.filled_by(11, i => "T{i + 1}")
+  })
+}
+
 test "a trial's note outlasts a look at the other tab" with scenarios, test_tabs {
   play(() => {
     (eva, _) = invited("eva", :engineer)
