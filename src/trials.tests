@@ -70,6 +70,25 @@ test "a search of the trials for a number doesn't list the trial after it"
   })
 }
 
+test "a search of the trials lists just the rows that show what was typed"
+    with scenarios, test_tabs {
+  set_time_limit(3m)
+  play(() => {
+    tab = open_many_trials()
+    corners = ["200 60", "240 60", "220 100"]
+    rows = List.filled_by(63, i => {
+      ("T{i + 1}", "t{i + 1} {corners.get(i) else "221 77"} good parts eva mar 1, 2027")
+    })
+
+    // The last of these are what a row holds, and doesn't show.
+    others: List<Text> = ["t6", "t0", "100", "221", "good", "eva", "false", "position", "09"]
+    for search in List.filled_by(65, number => "{number}") + others {
+      names = rows.reversed().filter(row => row.1.contains(search)).map(row => copy row.0)
+      expect (search, found_by(tab, search)) == (search, names[..min(names.size, 25)].list())
+    }
+  })
+}
+
 test "a trial's note outlasts a look at the other tab" with scenarios, test_tabs {
   play(() => {
     (eva, _) = invited("eva", :engineer)
