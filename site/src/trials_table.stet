@@ -65,7 +65,8 @@ pub view TrialsTable(
   live rows =
     List.filled_by(trials.size, position => Row(position, trials[position], original_name))
   live columns = [
-    data_table.column("position", "Trial", also_shows: ["name"]),
+    // This sorts by the position, which is one less than the number that people see and search for.
+    data_table.column("position", "Trial", searchable: false, also_shows: ["name"]),
     data_table.column("temperature", "°C"),
     data_table.column("pressure", "MPa"),
     data_table.column("result", "Result", filter: true, cell_class: "card-top"),
