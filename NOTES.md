@@ -26,7 +26,7 @@ None.
 - Only an engineer adds, copies or edits a mold, or records or withdraws a trial.
 - A trial is never edited or deleted, and one that's withdrawn stays withdrawn.
 - What was requested never changes. A request's history only grows, and each entry is in the name of whoever made it.
-- A run starts only on an approval that stands at that moment, even from an old screen, and is never sent to a screen as Running while that approval doesn't stand.
+- A run starts only on an approval that stands at that moment, even from an old screen, and is never shown as Running while that approval doesn't stand.
 - No screen says Running after a minute out of touch with the server.
 - A mold never has two runs going. A run is ended once, and its report is never edited or deleted.
 - A run never changes an outline, unless an engineer records it as a trial. It can be recorded only once, even if that trial is withdrawn.

@@ -36,7 +36,7 @@ Approvals and flags:
 Molds and trials:
 - Only an engineer changes a mold or its trials. A mold is never deleted. A trial is never edited or deleted, and one that's withdrawn stays withdrawn.
 - Once a mold has a trial or a request, its resin never changes, unless it was blank.
-- A copied trial has the setting, result and note of the trial that it names, which stood when it was copied. Copied trials go only to a new mold, and the original is left as it was. The new mold has the original's resin, which isn't blank, so neither's can change afterward.
+- A copied trial has the setting, result and note of the trial that it names, which stood when it was copied. Copied trials go only to a new mold, and the original is left as it was. A mold that gets any has the original's resin, which isn't blank, so neither resin can change afterward.
 
 Requests:
 - A request starts out waiting, and its mold and setting never change. So no approval is copied or moved to another mold.
@@ -89,7 +89,7 @@ These hold of whichever trials the geometry is given. A decision is proved to us
 - They're about calls that return. That none panics is only tested.
 - They leave out the server's limits. One change can write 64 MiB, so a withdrawal, a bad trial, a revocation or a defect that would flag too many approvals is refused whole. If each request, approval and flag has the longest note, that's somewhere between 10,000 and 12,000 on one mold.
 - They know a screen only by what it sends back. That the page sends back what it showed is only tested.
-- A screen shows what it was last sent. One that loses its connection can go on saying Running for 45 seconds. That it then warns, says Not confirmed and later catches up is only tested.
+- A screen shows what it was last sent. One that loses its connection can go on saying Running for 45 seconds. That it then warns, says Not confirmed and later catches up is only tested. That it does so as a sleeping device wakes was only tried by hand.
 - They cover the changes that this build makes. Of rows that another build saved, the server checks only that no approval has lost the trials that it rests on, as it starts. So an approval that an earlier release left standing after a bad trial, a revocation or a withdrawal that exposed it still stands.
 
 ## What's checked as it runs
@@ -100,7 +100,7 @@ These hold of whichever trials the geometry is given. A decision is proved to us
 
 ## What's only tested
 - Everything on the page, including where the outline's corners and the trials are put on the chart, and that its labels don't cover one another. Their room is reckoned from a typical letter's width, so a very wide font could still make two touch.
-- What the board, a mold's chart, the log and a withdrawal's preview list, including a trial's copies, and the wording of refusals.
+- What a search of the trials finds, and what the board, a mold's chart, the log and a withdrawal's preview list, including a trial's copies, and the wording of refusals.
 - Which runs head the board, which a mold or a request lists, their totals, and which defect is shown as the latest.
 - Which five declined or revoked requests a screen lists, and how many flags an engineer is told of.
 - That an earlier release's data opens with every status as it was. src/earlier_data/, src/data_before_runs/ and src/data_with_faults/ are such stores.
