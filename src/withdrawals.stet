@@ -64,12 +64,14 @@ export mutation withdraw(
   flagged = dependent_ids(db, mold_id, earlier.trials, mold.trials)
   flags.add_to_each(edit db, flagged, Step { status: :flagged(:withdrawal(position)), signature })
   prove every id: Int {
+    if flagged.has(id) {
+      db.requests.row(id)?.status() == :flagged(:withdrawal(position))
+    }
+  }
+
+  prove every id: Int {
     if db.requests.row(id) is some(request) and request.mold_id == mold_id {
       db.is_supported(request)
-    }
-  } by {
-    prove if flagged.has(id) {
-      db.requests.row(id)?.status() == :flagged(:withdrawal(position))
     }
   }
 
