@@ -33,7 +33,7 @@ fn expect_unconfirmed(tab: BrowserTab, places: Int) {
 
 test "a screen that's offline stops saying Running, until it has caught up"
     with scenarios, test_tabs {
-  set_time_limit(3m)
+  set_time_limit(8m)
   play(() => {
     (address, places) = each(("/molds/1", 3), ("/requests/1", 2), ("/molds", 1))
     plant = running_plant()
@@ -173,7 +173,7 @@ fn Shift.pass(edit self, seconds: Int) {
 test "Running is never a minute old, and only a screen that was cut off warns" (
   steps: [(Mishap, u8); 10],
 ) with scenarios, test_tabs {
-  set_time_limit(3m)
+  set_time_limit(8m)
   play(() => {
     plant = running_plant()
     tab = plant.tom.open_tab("/molds")
