@@ -191,6 +191,18 @@ test "Copy is filled in from the original, and each trial says where it came fro
   })
 }
 
+test "a copy of a copy names the trials that it came from, by their numbers there"
+    with scenarios, test_tabs {
+  play(() => {
+    second = copied(open_plant())
+    _ = withdraw_trial(second, 1)
+    tab = second.eva.open_tab("/molds/{copied(second, "M-1C").mold_id}")
+    expect column(tab, 1) == ["T2", "T1"]
+    expect column(tab, 2) == ["220", "240"] and column(tab, 3) == ["100", "60"]
+    expect column(tab, 5) == ["From M-1B's T3", "From M-1B's T2"]
+  })
+}
+
 test "requests, approvals and runs stay with the original" with scenarios, test_tabs {
   play(() => {
     plant = open_plant()

@@ -164,6 +164,27 @@ test "a shift lead who has been demoted can't approve from an old screen" with s
   })
 }
 
+test "a decision that doesn't fit the request is refused, even with a reason" with scenarios {
+  play(() => {
+    plant = open_plant()
+    (id, canceled) = (plant.ask(Setting(220, 80)), plant.ask(Setting(220, 70)))
+    expect choose(plant.eva, id, :revoke) fails e
+      and e.message == "This request hasn't been approved."
+
+    choose(plant.lee, id, :approve)
+    expect choose(plant.eva, id, :approve) fails e
+      and e.message == "lee has already approved this request."
+
+    plant.tom.send(Server.requests.cancel(canceled))
+    expect choose(plant.eva, canceled, :approve) fails e
+      and e.message == "tom has canceled this request."
+
+    expect withdraw_trial(plant, 3) == 1
+    expect choose(plant.eva, id, :decline) fails e
+      and e.message == "This approval has been flagged. Approve it again, or revoke it."
+  })
+}
+
 // ## Through the page
 
 test "a shift lead approves a request, and the technician sees it" with scenarios, test_tabs {

@@ -70,6 +70,33 @@ test "molds are listed by name with their counts, and can be searched" with scen
   })
 }
 
+test "molds are found by their resin, and a search that finds none says so"
+    with scenarios, test_tabs {
+  play(() => {
+    plant = open_plant()
+    _ = add_mold(plant.eva, "M-2")
+    tab = plant.tom.open_tab("/molds")
+    tab.type("Find a mold", "pp")
+    expect tab.texts(css(".mold-card h3")) == ["M-1", "M-2"]
+    expect tab.texts(css(".mold-card:has(.no-outline) :is(.no-outline, h3)"))
+      == ["No good trial yet", "M-2"]
+    tab.type("Find a mold", "ABS")
+    expect tab.is_visible("No mold matches that.") and tab.count(css(".mold-card")) == 0
+  })
+}
+
+test "the address of a mold or a request that isn't there leads back to the board"
+    with scenarios, test_tabs {
+  play(() => {
+    (address, message) =
+      each(("/molds/9", "There's no such mold."), ("/requests/9", "There's no such request."))
+    tab = open_plant().tom.open_tab(address)
+    expect tab.is_visible(message)
+    tab.click("Go to the board")
+    expect tab.address() == "/"
+  })
+}
+
 test "a mold lists its open requests apart from those that may be run" with scenarios, test_tabs {
   set_time_limit(2m)
   play(() => {

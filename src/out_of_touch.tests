@@ -7,7 +7,9 @@ import ./charts { are_apart, words_fit_their_card }
 import ./decisions { choose }
 import ./main { play }
 import ./requests { Plant, open_plant }
-import ./runs { start_run }
+import ./run_log { run_column }
+import ./run_status { shown_status }
+import ./runs { end_run, start_run }
 import ./trials { add_trial }
 import ./withdrawals { approved, withdraw_trial }
 
@@ -70,6 +72,21 @@ test "Stop stays Stop, under the warning" with scenarios, test_tabs {
     wait(1m)
     expect has_warning(tab) and times_said(tab, "Stop") == 2
     expect times_said(tab, "Not confirmed") == 0
+  })
+}
+
+test "a screen with no run going warns too, and an ended run keeps its result"
+    with scenarios, test_tabs {
+  play(() => {
+    plant = open_plant()
+    end_run(plant.tom, start_run(plant.tom, approved(plant, Setting(220, 70))), :good, 500, 0)
+    (mold, log) = (plant.tom.open_tab("/molds/1"), plant.tom.open_tab("/requests"))
+    expect not has_warning(mold) and not has_warning(log)
+    mold.set_network(:offline)
+    log.set_network(:offline)
+    wait(1m)
+    expect has_warning(mold) and has_warning(log)
+    expect shown_status(mold) == ["Not running"] and run_column(mold, 3) == ["Good parts"]
   })
 }
 

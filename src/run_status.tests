@@ -2,7 +2,7 @@
 import test_tabs { BrowserTab, css }
 import server/scenarios { becomes_true, kill, start }
 import ../share/setting { Setting }
-import ./decisions { choose }
+import ./decisions { choose, statuses }
 import ./main { play }
 import ./molds { add_mold }
 import ./requests { Plant, open_plant }
@@ -95,5 +95,30 @@ test "a withdrawal's preview says if it would stop a run" with scenarios, test_t
     tab.click("Withdraw T2")
     expect tab.texts(css(".consequences strong"))
       == ["This will stop Run 1, at 230 °C, 60 MPa", "This will flag 2 approvals"]
+  })
+}
+
+test "a withdrawal doesn't stop a run again, or change why it has to stop"
+    with scenarios, test_tabs {
+  play(() => {
+    plant = open_plant()
+    (first, second) = (approved(plant, Setting(220, 70)), approved(plant, Setting(220, 70)))
+    _ = start_run(plant.tom, second)
+    choose(plant.eva, first, :revoke, "Parts crack")
+    (history, tab) = (statuses(plant.tom, second), plant.eva.open_tab("/molds/1"))
+    stop: List<Text> = [
+      "Stop",
+      "220 °C, 70 MPa",
+      "R2 is flagged, since R1 was revoked: Parts crack",
+    ]
+    expect shown_status(tab) == stop
+
+    tab.click("Withdraw T3")
+    expect tab.is_visible("No approval depends on this trial.")
+    expect tab.count(css("dialog .consequences")) == 0
+    tab.type("Reason", "Wet resin")
+    tab.click("Withdraw trial")
+    expect tab.is_visible("Withdrew T3, which flagged no approvals.")
+    expect statuses(plant.tom, second) == history and shown_status(tab) == stop
   })
 }

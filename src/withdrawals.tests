@@ -4,6 +4,7 @@ import ../share/request { Stage }
 import ../share/setting { Setting }
 import ./decisions { choose, look_at, stage_of, statuses }
 import ./main { play }
+import ./molds { add_mold }
 import ./requests { Plant, open_plant }
 import ./run_status { shown_status }
 import ./runs { start_run }
@@ -218,6 +219,25 @@ test "a shift lead whose click arrives after a withdrawal is told why not"
   })
 }
 
+test "withdrawing a bad trial takes its cross away, and leaves the outline out of its preview"
+    with scenarios, test_tabs {
+  play(() => {
+    plant = open_plant()
+    add_trial(plant.eva, plant.mold_id, Setting(220, 80), :flash)
+    tab = plant.eva.open_tab("/molds/1")
+    expect tab.count(css(".chart .cross")) == 1
+    tab.click("Withdraw T4")
+    expect tab.count(css("dialog figure")) == 0
+    expect tab.is_visible("No approval depends on this trial.")
+
+    tab.type("Reason", "Wet resin")
+    tab.click("Withdraw trial")
+    expect tab.count(css(".chart .cross")) == 0
+    expect [1, 4, 5].map(number => column(tab, number)[0])
+      == ["T4", "Withdrawn", "Flash · Withdrawn by eva: Wet resin"]
+  })
+}
+
 // ## A good trial that outweighed a bad one
 
 test "withdrawing the good trial that outweighed a bad one stops the run"
@@ -291,5 +311,32 @@ test "a withdrawal flags for a second bad trial too, and only once for two reaso
     expect withdraw_trial(plant, 3) == 1
     expect statuses(plant.tom, first) is [:approved(_), :flagged(:withdrawal(3))]
     expect statuses(plant.tom, second) is [:approved(_), :flagged(:withdrawal(2))]
+  })
+}
+
+test "an approval that had no good trial to go by can come to depend on one"
+    with scenarios, test_tabs {
+  play(() => {
+    first = open_plant()
+    plant = Plant { ..first, mold_id: add_mold(first.eva, "M-2") }
+    id = approved(plant, Setting(220, 80))
+    add_trial(plant.eva, plant.mold_id, Setting(220, 81))
+    add_trial(plant.eva, plant.mold_id, Setting(300, 200), :flash)
+    expect stage_of(plant.tom, id) is :approved
+
+    tab = plant.eva.open_tab("/molds/2")
+    tab.click("Withdraw T1")
+    expect tab.texts(css(".consequences li")) == ["R1: 220 °C, 80 MPa, for tom"]
+    tab.type("Reason", "Wet resin")
+    tab.click("Withdraw trial")
+
+    tab.visit("/requests/1")
+    expect tab.has_text(css(".alert"), "Its approval depended on T1, which has been withdrawn")
+    expect tab.texts(css(".verdict.caution p")) == ["T2, at 300 °C, 200 MPa: Flash."]
+    expect tab.texts(css(".history p")) == [
+      "tom asked for it",
+      "eva approved it with no good trial to go by",
+      "eva withdrew T1, which flagged the approval",
+    ]
   })
 }
