@@ -27,7 +27,7 @@ pub fn basis_for(trials: [Trial], setting: Setting) -> Basis {
   }
 
   claim result is not :nearest(_) and result.holds(trials, setting)
-  claim if result is :judgment { not trials.any(trial => trial.counts()) }
+  claim if result is :judgment { not trials.any(trial => trial.is_standing_good()) }
 
   match place(trials, setting) {
     :inside => :outline(trials.size)
@@ -43,11 +43,14 @@ pub fn Basis.holds(self, trials: [Trial], setting: Setting) -> Bool {
     :outline(count) =>
       count <= trials.size and outline.is_inside(good_settings(trials[..count]), setting)
     :outside(nearest, count, corners) => {
-      if count > trials.size or nearest >= count or not trials[nearest].counts() { return false }
+      if count > trials.size or nearest >= count or not trials[nearest].is_standing_good() {
+        return false
+      }
+
       left = good_settings(trials[..count])
       corners.all(corner => outline.is_inside(left, corner))
     }
-    :nearest(trial) => trial < trials.size and trials[trial].counts()
+    :nearest(trial) => trial < trials.size and trials[trial].is_standing_good()
     :judgment => true
   }
 }

@@ -28,8 +28,10 @@ pub data Trial {
 
 pub fn trial_name(position: Int) -> Text { "T{position + 1}" }
 
-// Whether this is one of the trials that the outline goes around.
-pub fn Trial.counts(self) -> Bool { @outcome is :good and @withdrawn is none }
+// A trial stands until it's withdrawn. The outline goes around the good ones that do.
+pub fn Trial.is_standing_good(self) -> Bool { @outcome is :good and @withdrawn is none }
+
+pub fn Trial.is_standing_bad(self) -> Bool { @outcome is not :good and @withdrawn is none }
 
 // The position of the trial that a run was recorded as, even if it's been withdrawn.
 pub fn recorded_from(trials: [Trial], run_id: Int) -> Size? {
@@ -44,7 +46,7 @@ pub fn good_settings(trials: [Trial]) -> List<Setting> {
       == trials.any(it => it.setting == setting and it.outcome is :good and it.withdrawn is none)
   }
 
-  trials.filter(trial => trial.counts()).map(trial => trial.setting)
+  trials.filter(trial => trial.is_standing_good()).map(trial => trial.setting)
 }
 
 // A setting that's outside has the position of the nearest good trial, unless there's none yet.
@@ -53,11 +55,102 @@ pub type Placement = inside | outside(nearest: Size) | untried
 pub fn place(trials: [Trial], setting: Setting) -> Placement {
   claim (result is :inside) == outline.is_inside(good_settings(trials), setting)
   claim if result is :outside(nearest) { nearest_good(trials, setting) == nearest }
-  claim if result is :untried { not trials.any(trial => trial.counts()) }
+  claim if result is :untried { not trials.any(trial => trial.is_standing_good()) }
 
   if outline.is_inside(good_settings(trials), setting) { return :inside }
   :outside(nearest_good(trials, setting) else return :untried)
 }
+
+// Of two that are equally near, this gives the earlier.
+pub fn nearest_good(trials: [Trial], setting: Setting) -> Size? {
+  claim (result is none) == not trials.any(trial => trial.is_standing_good())
+  claim if result is some(nearest) { is_nearest_good(trials, setting, nearest) }
+
+  nearest_where(trials, setting, trial => trial.is_standing_good())
+}
+
+fn nearest_where(trials: [Trial], setting: Setting, is_wanted: fn(Trial) -> Bool) -> Size? {
+  var nearest: Size? = none, least = 0
+  for position, trial in trials {
+    invariant match nearest {
+      none => every i in 0..position { not is_wanted(trials[i]) }
+      some(found) => found < position
+        and is_wanted(trials[found])
+        and least == gap(trials[found], setting)
+        and every i in 0..position {
+          if is_wanted(trials[i]) { (least, found) <= (gap(trials[i], setting), i) }
+        }
+    }
+
+    if not is_wanted(trial) { continue }
+    distance = trial.setting.distance_squared(setting)
+    if nearest is none or distance < least { (nearest, least) = (position, distance) }
+  }
+
+  nearest
+}
+
+// ## Bad trials
+
+// Whether this is a standing bad trial that's at least as near to `setting` as each good one of
+// `trials`. Another bad trial may be nearer still. Every warning and flag comes from this
+// comparison.
+pub fn Trial.casts_doubt_on(self, setting: Setting, trials: [Trial]) -> Bool {
+  claim result == is_warning(trials, setting, self)
+
+  // However distance is measured, bad parts at the very setting always count against it.
+  claim if stands_bad(self) and @setting == setting { result }
+
+  if not @is_standing_bad() { return false }
+  distance = @setting.distance_squared(setting)
+  not trials.any(it => it.is_standing_good() and it.setting.distance_squared(setting) < distance)
+}
+
+// The bad trial that a screen warns of. If the nearest one casts no doubt, no other does.
+pub fn bad_neighbor(trials: [Trial], setting: Setting) -> Size? {
+  claim (result is none) == every trial in trials { not is_warning(trials, setting, trial) }
+  claim if result is some(named) {
+    named < trials.size and is_warning(trials, setting, trials[named]) and every other in trials {
+      if stands_bad(other) { gap(trials[named], setting) <= gap(other, setting) }
+    }
+  }
+
+  // However distance is measured, nobody goes unwarned at a setting that has made bad parts.
+  claim if trials.any(trial => stands_bad(trial) and trial.setting == setting) {
+    result is not none
+  }
+
+  bad = try nearest_where(trials, setting, trial => trial.is_standing_bad())
+  if trials[bad].casts_doubt_on(setting, trials) { bad } else { none }
+}
+
+// Whether some trial casts doubt on `setting` after a change to the trials, and didn't before it.
+// That's so when the good trials that outweighed a bad one have been withdrawn.
+pub fn is_exposed(before: [Trial], after: [Trial], setting: Setting) -> Bool {
+  claim result == any i in 0..min(before.size, after.size) {
+    is_warning(after, setting, after[i]) and not is_warning(before, setting, before[i])
+  }
+
+  // Only the nearest good trial need be asked, which saves reading the rest for each bad one.
+  (good_before, good_after) =
+    (only_nearest_good(before, setting), only_nearest_good(after, setting))
+  for i in 0..min(before.size, after.size) {
+    if after[i].casts_doubt_on(setting, good_after)
+        and not before[i].casts_doubt_on(setting, good_before) {
+      return true
+    }
+  }
+
+  false
+}
+
+fn only_nearest_good(trials: [Trial], setting: Setting) -> [Trial] {
+  nearest = nearest_good(trials, setting) else return []
+  trials[nearest..nearest + 1]
+}
+
+// ## What the claims mean
+// These say it all again without the code above, so that one slip can't change both.
 
 // The square of the straight line's length, with 1 °C counting the same as 1 MPa.
 spec fn gap(trial: Trial, setting: Setting) -> Int {
@@ -85,84 +178,4 @@ spec fn is_warning(trials: [Trial], setting: Setting, bad: Trial) -> Bool {
   stands_bad(bad) and every other in trials {
     if stands_good(other) { gap(bad, setting) <= gap(other, setting) }
   }
-}
-
-// Of two that are equally near, this gives the earlier.
-pub fn nearest_good(trials: [Trial], setting: Setting) -> Size? {
-  claim (result is none) == not trials.any(trial => trial.counts())
-  claim if result is some(nearest) { is_nearest_good(trials, setting, nearest) }
-
-  nearest_where(trials, setting, trial => trial.counts())
-}
-
-// A bad trial doesn't dent the outline. But if one is as near as any good trial, people should
-// know.
-pub fn bad_neighbor(trials: [Trial], setting: Setting) -> Size? {
-  claim (result is none) == every trial in trials { not is_warning(trials, setting, trial) }
-  claim if result is some(named) {
-    named < trials.size and is_warning(trials, setting, trials[named]) and every other in trials {
-      if stands_bad(other) { gap(trials[named], setting) <= gap(other, setting) }
-    }
-  }
-
-  // However distance is measured, nobody goes unwarned at a setting that has made bad parts.
-  claim if trials.any(trial => stands_bad(trial) and trial.setting == setting) {
-    result is not none
-  }
-
-  bad = try nearest_where(trials, setting, it => it.outcome is not :good and it.withdrawn is none)
-  good = nearest_good(trials, setting) else return bad
-  is_as_near =
-    trials[bad].setting.distance_squared(setting) <= trials[good].setting.distance_squared(setting)
-  if is_as_near { bad } else { none }
-}
-
-// Whether this made bad parts, and is at least as near to `setting` as each good one of `trials`.
-// Another bad trial may be nearer still.
-pub fn Trial.casts_doubt_on(self, setting: Setting, trials: [Trial]) -> Bool {
-  claim result == is_warning(trials, setting, self)
-
-  // However distance is measured, bad parts at the very setting always count against it.
-  claim if stands_bad(self) and @setting == setting { result }
-
-  distance = @setting.distance_squared(setting)
-  @outcome is not :good
-    and @withdrawn is none
-    and not trials.any(it => it.counts() and it.setting.distance_squared(setting) < distance)
-}
-
-// Whether some trial casts doubt on `setting` after a change to the trials, and didn't before it.
-// That's so when the good trials that outweighed a bad one have been withdrawn.
-pub fn is_exposed(before: [Trial], after: [Trial], setting: Setting) -> Bool {
-  claim result == any i in 0..min(before.size, after.size) {
-    is_warning(after, setting, after[i]) and not is_warning(before, setting, before[i])
-  }
-
-  (good_before, good_after) = (least_good_gap(before, setting), least_good_gap(after, setting))
-  for i in 0..min(before.size, after.size) {
-    if after[i].is_bad_within(good_after, setting)
-        and not before[i].is_bad_within(good_before, setting) {
-      return true
-    }
-  }
-
-  false
-}
-
-fn least_good_gap(trials: [Trial], setting: Setting) -> Int? {
-  trials[try nearest_good(trials, setting)].setting.distance_squared(setting)
-}
-
-// With no `limit`, any distance will do.
-fn Trial.is_bad_within(self, limit: Int?, setting: Setting) -> Bool {
-  @outcome is not :good
-    and @withdrawn is none
-    and not (limit is some(most) and @setting.distance_squared(setting) > most)
-}
-
-fn nearest_where(trials: [Trial], setting: Setting, is_wanted: fn(Trial) -> Bool) -> Size? {
-  positions = List.filled_by(trials.size, position => position)
-  positions
-    .filter(position => is_wanted(trials[position]))
-    .min_by(position => trials[position].setting.distance_squared(setting))
 }

@@ -51,7 +51,8 @@ pub view Chart(
     }
     overlay(Map.of(@placed, label => (label.text, label)))
     // A cross shows over a dot, but not under one.
-    for position in @labeled.sorted_by(it => not is_bad(trials[it])) if named.has(position) {
+    for position in @labeled.sorted_by(it => not trials[it].is_standing_bad())
+        if named.has(position) {
       <TrialMark frame={frame} position={position} trial={trials[position]}/>
     }
     for name in @placed if name.kind is :named_trial | :corner key name.text {
@@ -60,8 +61,8 @@ pub view Chart(
         frame={frame}
         setting={name.setting}
         class="trial-name"
-        class.good={there.all(it => it.counts())}
-        class.bad={there.all(is_bad)}
+        class.good={there.all(it => it.is_standing_good())}
+        class.bad={there.all(it => it.is_standing_bad())}
       >
         <LabelText label={name}/>
       </At>
@@ -81,13 +82,12 @@ pub view LabelText(label: Label) {
   </text>
 }
 
-fn is_bad(trial: Trial) -> Bool { trial.withdrawn is none and trial.outcome is not :good }
-
 // The trials that are named, and the first good one at each corner.
 fn labeled_positions(trials: [Trial], named: [Size], corners: [Setting]) -> List<Size> {
   var found = List<Size>()
-  firsts =
-    corners.filter_map(corner => trials.find_where(it => it.counts() and it.setting == corner))
+  firsts = corners.filter_map(
+    corner => trials.find_where(it => it.is_standing_good() and it.setting == corner)
+  )
   for position in named + firsts.map(first => Size(first)) {
     if not found.has(position) { found.push(position) }
   }
@@ -161,7 +161,13 @@ view TrialMark(frame: Frame, position: Int, trial: Trial) {
     aria-label={@about}
     data-tip={@about}
   >
-    if trial.counts() { <Dot/> } else if is_bad(trial) { <Cross/> } else { <Ghost/> }
+    if trial.is_standing_good() {
+      <Dot/>
+    } else if trial.is_standing_bad() {
+      <Cross/>
+    } else {
+      <Ghost/>
+    }
   </At>
 }
 

@@ -33,7 +33,7 @@ pub view WithdrawDialog(mold: MoldPage, position: Size, on.close) {
         <h2>"Withdraw {@name}?"</h2>
         <p>"{@trial.setting.text()}. {@trial.outcome.label}. This can't be undone."</p>
       </hgroup>
-      if @trial.counts() {
+      if @trial.is_standing_good() {
         <Preview mold={mold} position={position} flagged={@dependents else []}/>
       }
       if @dependents is some(dependents) {
