@@ -7,7 +7,6 @@ import ../share/signature { Note }
 import ../share/trial { Placement, Trial, bad_neighbor, good_settings, place }
 import ./access
 import ./defects { is_defect_of }
-import ./flag_rules
 import ./flags { has_gained }
 import ./rejections { is_rejected_twin }
 import ./roles { Role }
@@ -148,15 +147,8 @@ export mutation decide(
   signature = db.sign(tx, note)
   db.requests.put(id, request.with_step(Step { status, signature }))
   if choice is :revoke {
-    twins = flags.approvals_where(db, request.mold_id, it => it.setting == request.setting)
-    flags.add_to_each(edit db, twins, Step { status: :flagged(:revocation(id)), signature })
-    prove every other: Int {
-      if twins.has(other) {
-        db.requests.row(other)?.status() == :flagged(:revocation(id))
-      }
-    }
-
-    prove not flag_rules.is_approved(db, request.mold_id, request.setting)
+    (mold_id, setting) = (request.mold_id, request.setting)
+    _ = flags.raise(edit db, mold_id, :revocation(id), signature, it => it.setting == setting)
   }
 }
 

@@ -3,8 +3,7 @@
 // since an approval that's given afterward stands.
 import server/saved_state { Tx }
 import ../share/request { Cause, Request }
-import ../share/setting { Setting }
-import ../share/trial { Trial, is_exposed }
+import ../share/trial { is_exposed }
 import ./flags { approvals_where }
 import ./state { State, begins_with }
 
@@ -50,51 +49,33 @@ pub fn check_bad_trials(before: State, after: State, edit tx: Tx) {
   are_heeded = after.molds.all_changes(before.molds, (id, old_mold, new_mold) => {
     trials = new_mold?.trials else return true
     added = trials[min(old_mold?.trials.size else 0, trials.size)..]
-    added.all(trial => trial.outcome is :good or is_heeded(after, id, trial, trials))
+    added.all(trial => {
+      trial.outcome is :good
+        or leaves_none(after, id, it => trial.casts_doubt_on(it.setting, trials))
+    })
   })
 
   kept_heeded = tx.keeps_rule("a bad trial leaves no approval that it casts doubt on", are_heeded)
   proved require kept_heeded
 }
 
-// Whether `bad` casts doubt on none of the mold's standing approvals.
-pub fn is_heeded(db: State, mold_id: Int, bad: Trial, trials: [Trial]) -> Bool {
-  claim result == every id: Int {
-    if db.requests.row(id) is some(request) and request.mold_id == mold_id {
-      request.status() is not :approved(_) or not bad.casts_doubt_on(request.setting, trials)
-    }
-  }
-
-  approvals_where(db, mold_id, it => bad.casts_doubt_on(it.setting, trials)).is_empty()
-}
-
 pub fn check_withdrawals(before: State, after: State, edit tx: Tx) {
   are_heeded = after.molds.all_changes(before.molds, (id, old_mold, new_mold) => {
     earlier = old_mold?.trials else return true
     trials = new_mold?.trials else return true
-    begins_with(trials, earlier) or exposes_none(after, id, earlier, trials)
+    begins_with(trials, earlier)
+      or leaves_none(after, id, it => is_exposed(earlier, trials, it.setting))
   })
 
   kept_heeded = tx.keeps_rule("a withdrawal leaves no approval exposed to a bad trial", are_heeded)
   proved require kept_heeded
 }
 
-// Whether going from `earlier` to `trials` exposes none of the mold's standing approvals.
-pub fn exposes_none(db: State, mold_id: Int, earlier: [Trial], trials: [Trial]) -> Bool {
-  claim result == every id: Int {
-    if db.requests.row(id) is some(request) and request.mold_id == mold_id {
-      request.status() is not :approved(_) or not is_exposed(earlier, trials, request.setting)
-    }
-  }
-
-  approvals_where(db, mold_id, it => is_exposed(earlier, trials, it.setting)).is_empty()
-}
-
 pub fn check_revocations(before: State, after: State, edit tx: Tx) {
   are_heeded = after.requests.all_changes(before.requests, (_, old_request, new_request) => {
     request = new_request else return true
     not is_revocation(old_request, request)
-      or not is_approved(after, request.mold_id, request.setting)
+      or leaves_none(after, request.mold_id, it => it.setting == request.setting)
   })
 
   kept_heeded = tx.keeps_rule("a revocation leaves no approval of that setting", are_heeded)
@@ -104,20 +85,20 @@ pub fn check_revocations(before: State, after: State, edit tx: Tx) {
 pub fn check_defects(before: State, after: State, edit tx: Tx) {
   are_heeded = after.runs.all_changes(before.runs, (_, _, new_run) => {
     run = new_run else return true
-    not run.has_defect() or not is_approved(after, run.mold_id, run.setting)
+    not run.has_defect() or leaves_none(after, run.mold_id, it => it.setting == run.setting)
   })
 
   kept_heeded = tx.keeps_rule("a run's defect leaves no approval of that setting", are_heeded)
   proved require kept_heeded
 }
 
-// Whether anyone has a standing approval of this setting on this mold.
-pub fn is_approved(db: State, mold_id: Int, setting: Setting) -> Bool {
-  claim result == any id: Int {
-    db.requests.row(id) is some(request)
-      and (request.mold_id, request.setting) == (mold_id, setting)
-      and request.status() is :approved(_)
+// Whether the mold has no standing approval that `is_doubted` picks.
+fn leaves_none(db: State, mold_id: Int, is_doubted: fn(Request) -> Bool) -> Bool {
+  claim result == every id: Int {
+    if db.requests.row(id) is some(request) and request.mold_id == mold_id {
+      request.status() is not :approved(_) or not is_doubted(request)
+    }
   }
 
-  not approvals_where(db, mold_id, it => it.setting == setting).is_empty()
+  approvals_where(db, mold_id, is_doubted).is_empty()
 }

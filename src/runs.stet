@@ -4,7 +4,6 @@ import server/backend { Tx, User }
 import ../share/request { Request, Step, request_name }
 import ../share/run { Parts, Report, Run, run_name }
 import ../share/signature { Note }
-import ./flag_rules
 import ./flags { has_gained }
 import ./state { State }
 
@@ -93,13 +92,7 @@ export mutation end(_user: User, edit db: State, edit tx: Tx, id: Int, parts: Pa
   (mold_id, setting, signature) = (run.mold_id, run.setting, db.sign(tx, note))
   db.runs.put(id, Run { ..run, ended: Report { parts, signature } })
   if parts is some(made) and made.outcome is not :good {
-    approvals = flags.approvals_where(db, mold_id, it => it.setting == setting)
-    flags.add_to_each(edit db, approvals, Step { status: :flagged(:defect(id)), signature })
-    prove every other: Int {
-      if approvals.has(other) { db.requests.row(other)?.status() == :flagged(:defect(id)) }
-    }
-
-    prove not flag_rules.is_approved(db, mold_id, setting)
+    _ = flags.raise(edit db, mold_id, :defect(id), signature, it => it.setting == setting)
   }
 }
 

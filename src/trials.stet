@@ -7,7 +7,6 @@ import ../share/setting { Setting }
 import ../share/signature { Note }
 import ../share/trial { Outcome, Trial, recorded_from, trial_name }
 import ./access
-import ./flag_rules
 import ./flags { has_gained }
 import ./roles { Role }
 import ./run_log
@@ -91,15 +90,11 @@ fn add(edit db: State, mold_id: Int, trial: Trial) -> Recorded {
   db.molds.put(mold_id, mold)
   if trial.outcome is :good { return Recorded { position, flag_count: 0 } }
 
-  flagged = flags.approvals_where(db, mold_id, it => trial.casts_doubt_on(it.setting, mold.trials))
-  flag = Step { status: :flagged(:bad_trial(position)), signature: trial.recorded }
-  flags.add_to_each(edit db, flagged, flag)
-  prove every id: Int {
-    if flagged.has(id) { db.requests.row(id)?.status() == flag.status }
-  }
+  flag_count = flags.raise(edit db, mold_id, :bad_trial(position), trial.recorded, approval => {
+    trial.casts_doubt_on(approval.setting, mold.trials)
+  })
 
-  prove flag_rules.is_heeded(db, mold_id, trial, mold.trials)
-  Recorded { position, flag_count: flagged.size }
+  Recorded { position, flag_count }
 }
 
 // Whether the mold has gained just this trial, each approval that it casts doubt on has gained a

@@ -1,12 +1,11 @@
 // Withdrawing a trial, and flagging the approvals that depended on it.
 import calls
 import server/backend { Now, Tx, User }
-import ../share/request { Step }
+import ../share/request { Request, Step }
 import ../share/signature { Note, Signature }
 import ../share/trial { Trial, is_exposed, trial_name }
 import ./access
 import ./dependence  // so that its claims are proved
-import ./flag_rules
 import ./flags { has_gained }
 import ./requests { Summary }
 import ./roles { Role }
@@ -21,15 +20,6 @@ export mutation withdraw(
   position: Size,
   reason: Note,
 ) -> Int {
-  // None of the mold's approvals is left standing without its basis.
-  claim if succeeds {
-    every id: Int {
-      if db.requests.row(id) is some(request) and request.mold_id == mold_id {
-        db.is_supported(request)
-      }
-    }
-  }
-
   claim succeeds
     == (tx.role >= Role.engineer.rank()
       and not reason.is_blank()
@@ -61,23 +51,9 @@ export mutation withdraw(
   earlier = db.mold(mold_id)
   mold = without_trial(earlier, position, signature)
   db.molds.put(mold_id, mold)
-  flagged = dependent_ids(db, mold_id, earlier.trials, mold.trials)
-  flags.add_to_each(edit db, flagged, Step { status: :flagged(:withdrawal(position)), signature })
-  prove every id: Int {
-    if flagged.has(id) {
-      db.requests.row(id)?.status() == :flagged(:withdrawal(position))
-    }
-  }
-
-  prove every id: Int {
-    if db.requests.row(id) is some(request) and request.mold_id == mold_id {
-      db.is_supported(request)
-    }
-  }
-
-  prove state.keeps_support(old db, db, mold_id)
-  prove flag_rules.exposes_none(db, mold_id, earlier.trials, mold.trials)
-  flagged.size
+  flags.raise(edit db, mold_id, :withdrawal(position), signature, approval => {
+    is_dependent(approval, earlier.trials, mold.trials)
+  })
 }
 
 spec fn is_withdrawal(before: [Trial], after: [Trial], position: Int, signed: Signature) -> Bool {
@@ -93,11 +69,9 @@ spec fn depended(db: State, id: Int, mold_id: Int, before: [Trial], after: [Tria
     and (not basis.holds(after, request.setting) or is_exposed(before, after, request.setting))
 }
 
-// The mold's approvals that needed a trial which stands `before` a withdrawal, and not `after` it.
-fn dependent_ids(db: State, mold_id: Int, before: [Trial], after: [Trial]) -> List<Int> {
-  flags.approvals_where(db, mold_id, request => {
-    request.has_lost_basis(after) or is_exposed(before, after, request.setting)
-  })
+// Whether an approval needed a trial which stands `before` a withdrawal, and not `after` it.
+fn is_dependent(approval: Request, before: [Trial], after: [Trial]) -> Bool {
+  approval.has_lost_basis(after) or is_exposed(before, after, approval.setting)
 }
 
 // The approvals that withdrawing a trial would flag. There are none once it has been withdrawn.
@@ -112,7 +86,8 @@ export query dependents(
   mold = db.mold(mold_id)
   if mold.trials.get(position)?.withdrawn is not none { return [] }
   after = without_trial(mold, position, Signature { user_id: user.id, name: "", at: now, note: "" })
-  dependent_ids(db, mold_id, mold.trials, after.trials).map(id => Summary(id, db.request(id), mold))
+  ids = flags.approvals_where(db, mold_id, it => is_dependent(it, mold.trials, after.trials))
+  ids.map(id => Summary(id, db.request(id), mold))
 }
 
 fn without_trial(take mold: Mold, position: Size, signature: Signature) -> Mold {
