@@ -2,7 +2,7 @@ import server/access_test { Customer }
 import server/scenarios { Reply, anonymous, checkpoint }
 import server/two_worlds
 import ../share/setting { Setting }
-import ./account { joined, mailed_code, signed_in }
+import ./account { mailed_code, signed_in }
 import ./decisions { choose, look_at }
 import ./main { play }
 import ./people { invited }
@@ -105,7 +105,7 @@ const above_shift_leads = "/_calls/copies/* /_calls/molds/* /_calls/trials/* /_c
 // This is called for each of two users, on one server. If the test can't make an export work, it
 // prints a line to add here, and a release waits for that.
 fn set_up_users(name: Str) -> Customer {
-  (technician, signed_out, admin) = (joined(name), joined("old-{name}"), signed_in("admin"))
+  (technician, signed_out, admin) = (invited(name).0, invited("old-{name}").0, signed_in("admin"))
   expect signed_out.post("/_calls/sign_out", "").status() == 204
   (lead, _) = invited("lead-{name}", :shift_lead)
   (engineer, _) = invited("engineer-{name}", :engineer)
