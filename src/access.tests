@@ -2,15 +2,18 @@ import server/access_test { Customer }
 import server/scenarios { Reply, anonymous, checkpoint }
 import server/two_worlds
 import ../share/setting { Setting }
-import ./account { mailed_code, signed_in }
-import ./decisions { choose, look_at }
+import ./account
+import ./decisions
 import ./main { play }
-import ./people { invited }
-import ./requests { Plant, open_plant }
-import ./runs { end_run, start_run }
-import ./trials { add_trial, add_triangle }
-import ./withdrawals { withdraw_trial }
+import ./people
+import ./requests
 import ./reset
+import ./scenes/accounts { invited, mailed_code, signed_in }
+import ./scenes/plant {
+  Plant, add_trial, add_triangle, choose, end_run, look_at, open_plant, start_run, withdraw_trial,
+}
+import ./trials
+import ./withdrawals
 
 // This fails if a visitor, a leaver or a role can use what isn't for them. It finds each export by
 // itself. The whole plant works on the same molds, so those are listed as shared.

@@ -3,12 +3,13 @@ import test_tabs { css }
 import server/scenarios { becomes_true }
 import ../share/setting { Setting }
 import ../share/trial { Outcome }
-import ./decisions { choose, stage_of, statuses }
 import ./main { play }
-import ./molds { add_mold }
-import ./requests { Plant, open_plant }
-import ./trials { add_trial, type_setting }
-import ./withdrawals { approved, stages_of, withdraw_trial }
+import ./scenes/plant {
+  Plant, add_mold, add_trial, approved, choose, open_plant, stage_of, stages_of, statuses,
+  withdraw_trial,
+}
+import ./scenes/screen { type_setting }
+import ./trials
 
 // Eva records a trial. Returns how many approvals she's told that it flagged.
 fn flags_from(plant: Plant, setting: Setting, outcome: Outcome) -> Int {

@@ -1,31 +1,15 @@
 import test_tabs { BrowserTab, css }
 import server/scenarios { becomes_true }
-import ./decisions { choose }
-import ./defects { plant_with_flash }
 import ./main { play }
-import ./molds { add_mold }
-import ./requests { Plant, open_plant }
-import ./trials { add_trial, place_of }
-import ./withdrawals { approved, withdraw_trial }
+import ./scenes/plant {
+  Plant, add_mold, add_trial, approved, busy_plant, choose, open_plant, plant_with_flash,
+  withdraw_trial,
+}
+import ./scenes/screen { place_of }
 
 // What's in one part of each card in a lane.
 fn lane(tab: BrowserTab, name: Str, part: Str = "h3") -> List<Text> {
   tab.texts(css(".lane-{name} .ticket {part}"))
-}
-
-// The outline ends as (200, 60), (240, 60) and (220, 80). R1 is flagged and outside it, R2 waits
-// outside, and R3 and Lee's R4 wait inside. R5 is declined, R6 approved, and R7's mold is untried.
-pub fn busy_plant() -> Plant {
-  plant = open_plant()
-  add_trial(plant.eva, plant.mold_id, Setting(220, 80))
-  _ = approved(plant, Setting(220, 90))
-  _ = (plant.ask(Setting(245, 62)), plant.ask(Setting(230, 70)))
-  _ = plant.lee.send(Server.requests.ask(plant.mold_id, Setting(210, 65), ""))
-  choose(plant.lee, plant.ask(Setting(221, 61)), :decline)
-  _ = approved(plant, Setting(222, 62))
-  _ = plant.tom.send(Server.requests.ask(add_mold(plant.eva, "M-2"), Setting(180, 50), ""))
-  _ = withdraw_trial(plant, 3)
-  plant
 }
 
 test "the board has each open request in its lane, oldest first" with scenarios, test_tabs {

@@ -2,27 +2,11 @@
 import test_tabs { BoundingBox, BrowserTab, css }
 import server/scenarios
 import ../share/setting { Setting }
-import ./decisions { choose }
 import ./main { play }
-import ./molds { add_mold }
-import ./requests { Plant, open_plant }
-import ./runs { end_run, start_run }
-import ./trials { add_trial, place_of, type_setting }
-import ./withdrawals { approved, withdraw_trial }
-
-pub fn are_apart(boxes: [BoundingBox]) -> Bool {
-  for i, box in boxes {
-    if boxes[..i].any(earlier => earlier.overlaps(box)) { return false }
-  }
-
-  true
+import ./scenes/plant {
+  Plant, add_mold, add_trial, approved, choose, end_run, open_plant, start_run, withdraw_trial,
 }
-
-pub fn words_fit_their_card(tab: BrowserTab) -> Bool {
-  card = tab.bounding_box(css("figure.card"))
-  tab.bounding_boxes(css(".chart text"))
-    .all(box => box.x >= card.x and box.x + box.width <= card.x + card.width and box.y >= card.y)
-}
+import ./scenes/screen { are_apart, place_of, type_setting, words_fit_their_card }
 
 test "a chart's words can be read on any screen" with scenarios, test_tabs {
   set_time_limit(2m)

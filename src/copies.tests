@@ -1,23 +1,24 @@
 import test_tabs { BrowserTab, css }
 import server/scenarios { TestClient, becomes_true, kill, start, wait }
 import ../share/setting { Setting }
-import ./decisions { stage_of }
 import ./main { play }
-import ./molds { add_mold, set_resin }
-import ./people { invited }
-import ./requests { Plant, open_plant }
-import ./run_status { shown_status }
-import ./runs { end_run, start_run }
+import ./molds
+import ./requests
+import ./scenes/accounts { invited }
+import ./scenes/plant {
+  Plant, add_mold, add_trial, approved, end_run, open_plant, set_resin, stage_of, stages_of,
+  start_run, withdraw_trial,
+}
+import ./scenes/screen { column, shown_status }
 import ./state { Label, MoldName }
-import ./trials { add_trial, column }
-import ./withdrawals { approved, stages_of, withdraw_trial }
+import ./trials
 
 fn copy_as(person: TestClient, original_id: Int, name: MoldName, resin: Label = "PP") -> Int {
   person.send(Server.copies.add(original_id, Details { name, part: "Cap", resin }))
 }
 
 // The same people, at a copy that Eva makes of their mold.
-pub fn copied(plant: Plant, name: MoldName = "M-1B") -> Plant {
+fn copied(plant: Plant, name: MoldName = "M-1B") -> Plant {
   Plant { ..plant, mold_id: copy_as(plant.eva, plant.mold_id, name) }
 }
 

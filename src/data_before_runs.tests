@@ -5,13 +5,10 @@
 // - M-2: withdrawing T3 flagged R5.
 import test_tabs
 import server/scenarios
-import ./decisions { statuses }
 import ./earlier_data { back }
 import ./main { play_with_files }
-import ./requests { Plant }
-import ./run_status { shown_status }
-import ./runs { start_run }
-import ./withdrawals { stages_of }
+import ./scenes/plant { Plant, stages_of, start_run, statuses }
+import ./scenes/screen { shown_status }
 
 const first_file: [u8] = embed "data_before_runs/state.0"
 const journal: [u8] = embed "data_before_runs/state.1"

@@ -6,13 +6,10 @@
 // - Molds 5 and 6 have names that look like M-1's, and mold 7's can't be seen.
 import server/scenarios
 import ../share/setting { Setting }
-import ./decisions { stage_of }
 import ./earlier_data { back }
 import ./main { play_with_files }
-import ./molds { rename, set_resin }
-import ./requests { Plant }
-import ./trials { add_trial }
-import ./withdrawals { withdraw_trial }
+import ./molds
+import ./scenes/plant { Plant, add_trial, rename, set_resin, stage_of, withdraw_trial }
 
 const first_file: [u8] = embed "data_with_faults/state.0"
 const journal: [u8] = embed "data_with_faults/state.1"

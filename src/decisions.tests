@@ -1,27 +1,12 @@
 import test_tabs { css }
-import server/scenarios { TestClient, becomes_true, wait }
-import ../share/request { Stage }
+import server/scenarios { becomes_true, wait }
 import ../share/setting { Setting }
-import ./account { signed_in }
 import ./main { play }
-import ./people { invited }
-import ./requests { open_plant }
-import ./trials { add_trial }
-import ./withdrawals { withdraw_trial }
-
-pub fn look_at(person: TestClient, id: Int) -> Seen<Situation> {
-  Seen.of(person.send(Server.requests.one(id)).situation)
-}
-
-// Looks at a request, and decides it at once.
-pub fn choose(person: TestClient, id: Int, choice: Choice, note: Note = "As discussed") {
-  person.send(Server.decisions.decide(look_at(person, id), choice, note))
-}
-
-pub fn stage_of(person: TestClient, id: Int) -> Stage { person.send(Server.requests.one(id)).stage }
-
-pub fn statuses(person: TestClient, id: Int) -> List<Status> {
-  person.send(Server.requests.one(id)).history.map(step => step.status)
+import ./people
+import ./requests
+import ./scenes/accounts { invited, signed_in }
+import ./scenes/plant {
+  add_trial, approved, choose, look_at, open_plant, stage_of, statuses, withdraw_trial,
 }
 
 test "a shift lead approves a point on the outline, but not one step past it" with scenarios {

@@ -2,26 +2,15 @@
 import test_tabs { css }
 import server/scenarios { becomes_true }
 import ../share/setting { Setting }
-import ./decisions { choose, look_at, stage_of, statuses }
+import ./decisions
 import ./main { play }
 import ./molds
-import ./people { invited }
-import ./requests { Plant, open_plant }
-import ./runs { end_run, start_run }
-import ./trials { add_triangle }
-import ./withdrawals { approved, stages_of }
-
-// Tom's R1 and Bo's R2 are for (220, 70), Bo's R3 is for (221, 70), and R4 is for (220, 70) on M-2.
-// All were approved. R1 then ran twice, the second time with flash.
-pub fn plant_with_flash() -> Plant {
-  plant = open_plant()
-  bos = Plant { ..plant, tom: invited("bo").0 }
-  _ = (approved(plant, Setting(220, 70)), approved(bos, Setting(220, 70)))
-  _ = approved(bos, Setting(221, 70))
-  _ = approved(Plant { ..plant, mold_id: add_triangle(plant.eva, "M-2") }, Setting(220, 70))
-  end_run(plant.tom, start_run(plant.tom, 1), :good, 1000, 10)
-  end_run(plant.tom, start_run(bos.tom, 1), :flash, 300, 90)
-  plant
+import ./requests
+import ./runs
+import ./scenes/accounts { invited }
+import ./scenes/plant {
+  Plant, approved, choose, end_run, look_at, open_plant, plant_with_flash, stage_of, stages_of,
+  start_run, statuses,
 }
 
 test "a defect flags every approval of just that setting on that mold" with scenarios {

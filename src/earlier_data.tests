@@ -9,13 +9,11 @@ import test_tabs { css }
 import server/scenarios { TestClient, anonymous, checkpoint, kill, start }
 import ../share/request { Stage }
 import ../share/setting { Setting }
-import ./account { mailed_code, signed_in }
-import ./decisions { choose, stage_of }
 import ./main { play_with_files }
-import ./requests { Plant }
-import ./trials { add_trial }
-import ./withdrawals { withdraw_trial }
+import ./requests
 import ./reset
+import ./scenes/accounts { mailed_code, signed_in }
+import ./scenes/plant { Plant, add_trial, choose, stage_of, withdraw_trial }
 
 const first_file: [u8] = embed "earlier_data/state.0"
 const journal: [u8] = embed "earlier_data/state.1"

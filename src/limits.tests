@@ -4,12 +4,11 @@ import json
 import extra/data_table { Query }
 import server/scenarios { Reply }
 import ../share/setting { Setting }
-import ./account { signed_in }
 import ./main { play }
-import ./requests { Plant, open_plant }
-import ./runs { start_run }
-import ./withdrawals { approved }
 import ./request_log
+import ./requests
+import ./scenes/accounts { signed_in }
+import ./scenes/plant { Plant, approved, open_plant, start_run }
 
 // Each has two bytes, so a limit that counted bytes would refuse too soon.
 fn letters(count: Int) -> Text { "é".repeat(count) }

@@ -6,13 +6,13 @@ import server/saved_state
 import server/scenarios { power_loss, start }
 import ../share/request { Request }
 import ./copies
-import ./decisions { Situation }
+import ./decisions
 import ./main { play }
-import ./staffed { Staffed }
 import ./model { Act, Asked, Day, Model, Person }
 import ./molds { Details }
 import ./requests
 import ./runs
+import ./staffed { Staffed }
 import ./state { Mold, State }
 import ./trials
 import ./withdrawals

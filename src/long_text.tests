@@ -3,12 +3,12 @@ import server/scenarios
 import ../share/run { Parts }
 import ../share/setting { Setting }
 import ./copies
-import ./decisions { choose }
 import ./main { play }
 import ./molds { Details }
-import ./people { invited }
 import ./requests
-import ./runs { start_run }
+import ./runs
+import ./scenes/accounts { invited }
+import ./scenes/plant { choose, start_run }
 import ./trials
 import ./withdrawals
 

@@ -1,16 +1,12 @@
 import test_tabs { css }
 import server/scenarios { TestClient, anonymous }
-import ./account { signed_in }
-import ./board { busy_plant }
 import ./copies
 import ./main { play }
-import ./people { invited }
-import ./requests { Plant, open_plant }
-import ./trials { add_trial, add_triangle }
-import ./withdrawals { withdraw_trial }
-
-pub fn add_mold(engineer: TestClient, name: Str = "M-1") -> Int {
-  engineer.send(Server.molds.add(Details { name, part: "Cap", resin: "PP" }))
+import ./requests
+import ./scenes/accounts { invited, signed_in }
+import ./scenes/plant {
+  Plant, add_mold, add_trial, add_triangle, busy_plant, edit_mold, open_plant, rename, set_resin,
+  withdraw_trial,
 }
 
 test "an engineer adds a mold, but not a second with its name" with scenarios, test_tabs {
@@ -233,11 +229,6 @@ test "no mold is given a name with nothing visible, but one letter is enough" (p
   })
 }
 
-pub fn rename(engineer: TestClient, id: Int, name: Str) {
-  saved = engineer.send(Server.molds.one(id)).details
-  _ = engineer.send(Server.molds.update(id, Edit.of(saved, Details { ..saved, name })))
-}
-
 test "a name with no spaces stays in its card" with scenarios, test_tabs {
   set_time_limit(2m)
   play(() => {
@@ -249,11 +240,6 @@ test "a name with no spaces stays in its card" with scenarios, test_tabs {
 
 // ## The resin
 
-fn edit_mold(engineer: TestClient, id: Int, wanted: Details) {
-  saved = engineer.send(Server.molds.one(id)).details
-  _ = engineer.send(Server.molds.update(id, Edit.of(saved, wanted)))
-}
-
 test "trials of one resin aren't handed to another" with scenarios {
   play(() => {
     admin = signed_in("admin")
@@ -263,10 +249,6 @@ test "trials of one resin aren't handed to another" with scenarios {
     expect admin.send(Server.molds.one(id)).details
       == Details { name: "M-1", part: "Cap", resin: "PP" }
   })
-}
-
-pub fn set_resin(engineer: TestClient, id: Int, resin: Label) {
-  edit_mold(engineer, id, Details { ..engineer.send(Server.molds.one(id)).details, resin })
 }
 
 test "withdrawn trials still fix the resin, but not the name or the part" with scenarios {

@@ -3,15 +3,11 @@ import test_server
 import test_tabs { BrowserTab, css }
 import server/scenarios { becomes_true, kill, start, wait }
 import ../share/setting { Setting }
-import ./charts { are_apart, words_fit_their_card }
-import ./decisions { choose }
 import ./main { play }
-import ./requests { Plant, open_plant }
-import ./run_log { run_column }
-import ./run_status { shown_status }
-import ./runs { end_run, start_run }
-import ./trials { add_trial }
-import ./withdrawals { approved, withdraw_trial }
+import ./scenes/plant {
+  Plant, add_trial, approved, choose, end_run, open_plant, start_run, withdraw_trial,
+}
+import ./scenes/screen { are_apart, run_column, shown_status, words_fit_their_card }
 
 // R1 is running at (220, 95), which depends on T3.
 fn running_plant() -> Plant {

@@ -5,15 +5,16 @@ import server/scenarios { wait }
 import ../share/request { Stage }
 import ../share/setting { Setting }
 import ./copies
-import ./decisions { look_at, stage_of }
+import ./decisions
 import ./main { play }
 import ./model { Act, Day, Model, Person }
 import ./molds { Details }
-import ./requests { open_plant }
-import ./staffed { Staffed, records_of }
-import ./withdrawals { approved }
+import ./requests
 import ./runs
+import ./scenes/plant { approved, look_at, open_plant, stage_of }
+import ./staffed { Staffed, records_of }
 import ./trials
+import ./withdrawals
 
 // Makes the calls together, each after its own pause of up to 3 ms.
 fn race<T: Owned>(pauses: [u8], call: concurrent fn(Int) -> T) -> List<T> {

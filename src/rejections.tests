@@ -2,12 +2,13 @@
 import test_tabs { css }
 import server/scenarios { wait }
 import ../share/setting { Setting }
-import ./decisions { choose, look_at, stage_of }
+import ./decisions
 import ./main { play }
-import ./molds { add_mold }
-import ./people { invited }
-import ./requests { Plant, open_plant }
-import ./withdrawals { approved, stages_of }
+import ./requests
+import ./scenes/accounts { invited }
+import ./scenes/plant {
+  Plant, add_mold, approved, choose, look_at, open_plant, stage_of, stages_of,
+}
 
 test "a fresh request for a revoked setting shows why, and needs a reason"
     with scenarios, test_tabs {

@@ -1,11 +1,9 @@
 import test_tabs { BrowserTab, css }
 import server/scenarios { wait }
 import ../share/setting { Setting }
-import ./board { busy_plant }
 import ./main { play }
-import ./molds { add_mold }
-import ./requests { Plant, open_plant }
-import ./trials { column }
+import ./scenes/plant { Plant, add_mold, busy_plant, open_plant }
+import ./scenes/screen { column }
 
 fn listed(tab: BrowserTab) -> Text {
   wait(1s)

@@ -1,26 +1,11 @@
 import test_tabs { BrowserTab, css }
-import server/scenarios { TestClient, wait }
-import ./decisions { choose }
+import server/scenarios { wait }
+import ./board
 import ./main { play }
-import ./molds { add_mold }
-import ./people { invited }
-import ./trials { add_trial, add_triangle, place_of, type_setting }
-import ./withdrawals { approved, withdraw_trial }
-import ./board { busy_plant }
-
-// Eva is an engineer, Lee a shift lead and Tom a technician. The mold is `add_triangle`'s.
-pub data Plant { eva: TestClient, lee: TestClient, tom: TestClient, mold_id: Int }
-
-pub fn open_plant() -> Plant {
-  (eva, _) = invited("eva", :engineer)
-  mold_id = add_triangle(eva)
-  Plant { eva, lee: invited("lee", :shift_lead).0, tom: invited("tom").0, mold_id }
+import ./scenes/plant {
+  Plant, add_mold, add_trial, approved, busy_plant, choose, open_plant, withdraw_trial,
 }
-
-// Tom asks for a setting.
-pub fn Plant.ask(self, setting: Setting) -> Int {
-  @tom.send(Server.requests.ask(@mold_id, setting, "Short shots"))
-}
+import ./scenes/screen { place_of, type_setting }
 
 fn Plant.stages(self) -> List<Stage> {
   @tom.send(Server.requests.on_chart(@mold_id)).map(request => request.stage)

@@ -2,12 +2,11 @@
 import test_tabs { css }
 import server/scenarios
 import ../share/setting { Setting }
-import ./decisions { choose, stage_of, statuses }
 import ./main { play }
-import ./people { invited }
-import ./requests { Plant, open_plant }
-import ./trials { add_trial, add_triangle }
-import ./withdrawals { approved, stages_of }
+import ./scenes/accounts { invited }
+import ./scenes/plant {
+  Plant, add_trial, add_triangle, approved, choose, open_plant, stage_of, stages_of, statuses,
+}
 
 test "a setting that's revoked for one person isn't left approved for another" with scenarios {
   play(() => {

@@ -1,16 +1,9 @@
 import test_tabs { BrowserTab, css }
 import server/scenarios { wait }
-import ./defects { plant_with_flash }
-import ./decisions { choose }
 import ./main { play }
-import ./requests { open_plant }
-import ./runs { end_run, start_run }
-import ./withdrawals { approved }
-
-// What's in one column of a mold's runs. The first is 1.
-pub fn run_column(tab: BrowserTab, number: Int) -> List<Text> {
-  tab.texts(css(".runs tbody td:nth-child({number})"))
-}
+import ./runs
+import ./scenes/plant { approved, choose, end_run, open_plant, plant_with_flash, start_run }
+import ./scenes/screen { run_column }
 
 test "a mold's screen lists its own runs, newest first" with scenarios, test_tabs {
   play(() => {

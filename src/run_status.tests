@@ -2,17 +2,11 @@
 import test_tabs { BrowserTab, css }
 import server/scenarios { becomes_true, kill, start }
 import ../share/setting { Setting }
-import ./decisions { choose, statuses }
 import ./main { play }
-import ./molds { add_mold }
-import ./requests { Plant, open_plant }
-import ./runs { end_run, start_run }
-import ./withdrawals { approved, withdraw_trial }
-
-// Its word, its setting and any cause.
-pub fn shown_status(tab: BrowserTab, within: Str = "main") -> List<Text> {
-  tab.texts(css("{within} .run-status :is(strong, .unbroken, .cause)"))
+import ./scenes/plant {
+  Plant, add_mold, approved, choose, end_run, open_plant, start_run, statuses, withdraw_trial,
 }
+import ./scenes/screen { shown_status }
 
 // The plant's one mold says this on its screen and on both of its cards. A Stop heads the board.
 fn expect_status(tab: BrowserTab, expected: List<Text>) {

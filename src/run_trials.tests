@@ -2,15 +2,15 @@
 import test_tabs { css }
 import server/scenarios { TestClient, becomes_true }
 import ../share/setting { Setting }
-import ./decisions { choose, stage_of }
 import ./main { play }
 import ./molds
-import ./requests { open_plant }
-import ./run_log { run_column }
-import ./run_status { shown_status }
-import ./runs { end_run, start_run }
-import ./trials { Recorded, add_trial }
-import ./withdrawals { approved, stages_of, withdraw_trial }
+import ./requests
+import ./runs
+import ./scenes/plant {
+  add_trial, approved, choose, end_run, open_plant, stage_of, stages_of, start_run, withdraw_trial,
+}
+import ./scenes/screen { run_column, shown_status }
+import ./trials { Recorded }
 
 fn record_as_trial(person: TestClient, run_id: Int) -> Recorded {
   person.send(Server.trials.record_run(run_id, "Checked the parts"))

@@ -1,23 +1,12 @@
 import test_tabs { BrowserTab, css }
-import server/scenarios { TestClient, becomes_true, kill, wait }
-import ../share/run { Count }
+import server/scenarios { becomes_true, kill, wait }
 import ../share/setting { Setting }
-import ../share/trial { Outcome }
-import ./decisions { choose }
 import ./main { play }
-import ./requests { Plant, open_plant }
-import ./run_status { shown_status }
-import ./trials { add_trial, add_triangle }
-import ./withdrawals { approved, stages_of }
 import ./molds
-
-pub fn start_run(person: TestClient, request_id: Int) -> Int {
-  person.send(Server.runs.start(request_id))
+import ./scenes/plant {
+  Plant, add_trial, add_triangle, approved, choose, end_run, open_plant, stages_of, start_run,
 }
-
-pub fn end_run(person: TestClient, id: Int, outcome: Outcome, good: Count, scrapped: Count) {
-  person.send(Server.runs.end(id, Parts { outcome, good, scrapped }, ""))
-}
+import ./scenes/screen { shown_status }
 
 test "a mold runs one approved setting at a time, and a run ends once" with scenarios {
   play(() => {

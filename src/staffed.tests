@@ -6,16 +6,16 @@ import ../share/request { Stage }
 import ../share/setting { Setting }
 import ./board
 import ./copies
+import ./decisions
 import ./model { Act, Attempt, Model, Person, Signal, Tool }
 import ./molds { Details }
-import ./people { invited }
 import ./request_log
+import ./requests
 import ./run_log { RunSummary }
 import ./runs
+import ./scenes/accounts { invited }
 import ./trials
 import ./withdrawals
-import ./requests
-import ./decisions
 
 pub data Staffed { clients: List<TestClient> }
 

@@ -1,33 +1,10 @@
 import test_tabs { BrowserTab, css, role }
 import server/scenarios { TestClient, becomes_true, kill, start }
-import ./account { signed_in }
 import ./main { play }
-import ./molds { add_mold }
-import ./people { invited }
-
-pub fn add_trial(engineer: TestClient, mold_id: Int, setting: Setting, outcome: Outcome = :good) {
-  _ = engineer.send(Server.trials.record(mold_id, setting, outcome, ""))
-}
-
-// Adds a mold whose good trials are T1 at (200, 60), T2 at (240, 60) and T3 at (220, 100).
-pub fn add_triangle(engineer: TestClient, name: Str = "M-1") -> Int {
-  id = add_mold(engineer, name)
-  for corner in [Setting(200, 60), Setting(240, 60), Setting(220, 100)] {
-    add_trial(engineer, id, corner)
-  }
-
-  id
-}
-
-pub fn type_setting(tab: BrowserTab, temperature: Str, pressure: Str) {
-  tab.type("Temperature (°C)", temperature)
-  tab.type("Pressure (MPa)", pressure)
-}
-
-// What's in one column of the table that's showing. The first is 1.
-pub fn column(tab: BrowserTab, number: Int) -> List<Text> {
-  tab.texts(css("tbody td:nth-child({number})"))
-}
+import ./molds
+import ./scenes/accounts { invited, signed_in }
+import ./scenes/plant { add_mold, add_trial, add_triangle }
+import ./scenes/screen { column, drawn_outline, place_of, type_setting }
 
 test "an engineer records a trial, and it's listed first" with scenarios, test_tabs {
   play(() => {
@@ -182,14 +159,6 @@ test "a trial that's sent again after a restart is recorded once" with scenarios
     add_trial(same_call, id, Setting(200, 60))
     expect admin.send(Server.molds.one(id)).trials.size == 1
   })
-}
-
-// Where an element of the chart is drawn. In the triangle's chart, (220, 80) is at 380 across and
-// 224 down, and each degree or megapascal is 8 long.
-pub fn place_of(tab: BrowserTab, target: Str) -> Text { tab.attribute(target, "transform") else "" }
-
-pub fn drawn_outline(tab: BrowserTab) -> Text {
-  tab.attribute(css(".chart .outline"), "points") else ""
 }
 
 test "the chart plots each trial by its axes, and outlines the good ones"

@@ -1,29 +1,14 @@
 import test_tabs { css }
 import server/scenarios { becomes_true, kill, start, wait }
-import ../share/request { Stage }
 import ../share/setting { Setting }
-import ./decisions { choose, look_at, stage_of, statuses }
+import ./decisions
 import ./main { play }
-import ./molds { add_mold }
-import ./requests { Plant, open_plant }
-import ./run_status { shown_status }
-import ./runs { start_run }
-import ./trials { add_trial, add_triangle, column, drawn_outline }
-
-// Eva withdraws the trial that has this number in its name. Returns how many approvals that
-// flagged.
-pub fn withdraw_trial(plant: Plant, number: Int) -> Int {
-  plant.eva.send(Server.withdrawals.withdraw(plant.mold_id, number - 1, "The gauge was off"))
+import ./requests
+import ./scenes/plant {
+  Plant, add_mold, add_trial, add_triangle, approved, choose, look_at, open_plant, stage_of,
+  stages_of, start_run, statuses, withdraw_trial,
 }
-
-// Tom asks for a setting, and Eva approves it.
-pub fn approved(plant: Plant, setting: Setting) -> Int {
-  id = plant.ask(setting)
-  choose(plant.eva, id, :approve)
-  id
-}
-
-pub fn stages_of(plant: Plant, ids: [Int]) -> List<Stage> { ids.map(id => stage_of(plant.tom, id)) }
+import ./scenes/screen { column, drawn_outline, shown_status }
 
 test "withdrawing a trial flags the approvals that needed it, and no others" with scenarios {
   play(() => {
