@@ -10,7 +10,7 @@ import ./requests
 import ./reset
 import ./scenes/accounts { invited, mailed_code, signed_in }
 import ./scenes/plant {
-  Plant, add_trial, add_triangle, choose, end_run, look_at, open_plant, start_run, withdraw_trial,
+  Plant, add_trial, add_triangle, choose, end_run, look_at, open_plant, start_run,
 }
 import ./trials
 import ./withdrawals
@@ -70,7 +70,7 @@ fn work_as(address: Str, plant: Plant) -> Reply {
   choose(ann, 2, :decline)
   end_run(ann, start_run(ann, 1), :good, 100, 0)
   _ = start_run(ann, 1)
-  _ = withdraw_trial(Plant { ..plant, eva: ann }, 3)
+  _ = ann.send(Server.withdrawals.withdraw(plant.mold_id, 2, "The gauge was off"))
   ann.post_call(Server.requests.ask(plant.mold_id, Setting(210, 62), ""))
 }
 

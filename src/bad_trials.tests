@@ -66,7 +66,7 @@ test "a bad trial flags the approvals that no good one is nearer to, and only on
 test "with no good trial, a bad one flags every approval on its own mold" with scenarios {
   play(() => {
     plant = open_plant()
-    untried = Plant { ..plant, mold_id: add_mold(plant.eva, "M-2") }
+    untried = plant.at(add_mold(plant.eva, "M-2"))
     ids = [
       approved(untried, Setting(1, 1)),
       approved(untried, Setting(220, 80)),

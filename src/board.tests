@@ -2,8 +2,7 @@ import test_tabs { BrowserTab, css }
 import server/scenarios { becomes_true }
 import ./main { play }
 import ./scenes/plant {
-  Plant, add_mold, add_trial, approved, busy_plant, choose, open_plant, plant_with_flash,
-  withdraw_trial,
+  add_mold, add_trial, approved, busy_plant, choose, open_plant, plant_with_flash, withdraw_trial,
 }
 import ./scenes/screen { place_of }
 
@@ -85,7 +84,7 @@ test "a card gives its flag's cause, and doesn't repeat it as a warning" with sc
   play(() => {
     plant = plant_with_flash()
     choose(plant.eva, approved(plant, Setting(221, 70)), :revoke)
-    _ = withdraw_trial(Plant { ..plant, mold_id: 2 }, 3)
+    _ = withdraw_trial(plant.at(2), 3)
     _ = approved(plant, Setting(220, 90))
     add_trial(plant.eva, plant.mold_id, Setting(220, 95), :flash)
     tab = plant.tom.open_tab("/")
@@ -102,10 +101,10 @@ test "a card gives its flag's cause, and doesn't repeat it as a warning" with sc
 test "a card warns of a bad trial, a declined request and a defect" with scenarios, test_tabs {
   play(() => {
     plant = plant_with_flash()
-    lees = Plant { ..plant, tom: plant.lee }
-    choose(plant.eva, lees.ask(Setting(220, 70)), :decline)
+    choose(plant.eva, plant.ask(Setting(220, 70), asker: plant.lee), :decline)
     add_trial(plant.eva, plant.mold_id, Setting(219, 70), :flash)
-    (warned, plain) = (lees.ask(Setting(220, 70)), lees.ask(Setting(220, 99)))
+    (warned, plain) =
+      (plant.ask(Setting(220, 70), asker: plant.lee), plant.ask(Setting(220, 99), asker: plant.lee))
     tab = plant.tom.open_tab("/")
     others: List<Text> = [
       "The closest trial, T4, made bad parts",

@@ -105,7 +105,7 @@ test "a mold's chart marks its run until it ends, even once its request has left
 // M-2 has R1 running, and R2 and R3 waiting near it.
 fn crowded_plant() -> Plant {
   first = open_plant()
-  plant = Plant { ..first, mold_id: add_mold(first.eva, "M-2") }
+  plant = first.at(add_mold(first.eva, "M-2"))
   for setting in [Setting(210, 70), Setting(232, 66), Setting(245, 82), Setting(215, 95)] {
     add_trial(plant.eva, plant.mold_id, setting)
   }

@@ -6,7 +6,7 @@ import ./molds
 import ./requests
 import ./scenes/accounts { invited }
 import ./scenes/plant {
-  Plant, add_mold, add_trial, approved, end_run, open_plant, set_resin, stage_of, stages_of,
+  Plant, add_mold, add_trial, approved, edit_mold, end_run, open_plant, stage_of, stages_of,
   start_run, withdraw_trial,
 }
 import ./scenes/screen { column, shown_status }
@@ -19,7 +19,7 @@ fn copy_as(person: TestClient, original_id: Int, name: MoldName, resin: Label = 
 
 // The same people, at a copy that Eva makes of their mold.
 fn copied(plant: Plant, name: MoldName = "M-1B") -> Plant {
-  Plant { ..plant, mold_id: copy_as(plant.eva, plant.mold_id, name) }
+  plant.at(copy_as(plant.eva, plant.mold_id, name))
 }
 
 fn trials_of(plant: Plant) -> List<Trial> { plant.tom.send(Server.molds.one(plant.mold_id)).trials }
@@ -42,7 +42,7 @@ test "a copy has the trials that stand, in its maker's name, and outlasts a rest
   play(() => {
     plant = plant_with_burn_marks()
     (before, (ed, ed_id)) = (plant.tom.send(Server.molds.one(1)), invited("ed", :engineer))
-    second = Plant { ..plant, mold_id: copy_as(ed, 1, "M-1B") }
+    second = plant.at(copy_as(ed, 1, "M-1B"))
     ids = [Setting(220, 60), Setting(245, 70), Setting(220, 79)].map(it => second.ask(it))
     kill()
     start([])
@@ -87,7 +87,7 @@ test "only an engineer copies a mold, and a copy that's refused adds nothing" wi
 test "a mold with no trials can be copied, and its copy has none" with scenarios {
   play(() => {
     plant = open_plant()
-    empty = Plant { ..plant, mold_id: add_mold(plant.eva, "M-2") }
+    empty = plant.at(add_mold(plant.eva, "M-2"))
     expect trials_of(copied(empty, "M-2B")) == [] and mold_names(plant) == ["M-1", "M-2", "M-2B"]
   })
 }
@@ -100,9 +100,7 @@ test "a copy doesn't hand trials to another resin, even by way of a blank one" w
     }
 
     expect mold_names(plant) == ["M-1"]
-    saved = plant.eva.send(Server.molds.one(copied(plant).mold_id)).details
-    change = calls.Edit.of(saved, Details { ..saved, resin: "PC" })
-    expect plant.eva.send(Server.molds.update(2, change)) fails e
+    expect edit_mold(plant.eva, copied(plant).mold_id, resin: "PC") fails e
       and e.message.contains("its resin can't change")
   })
 }
@@ -124,7 +122,7 @@ test "a copy may have any resin if it gets no trials" with scenarios {
 fn add_without_resin(plant: Plant, resin: Label = "") -> Plant {
   mold_id = plant.eva.send(Server.molds.add(Details { name: "M-2", part: "Cap", resin }))
   add_trial(plant.eva, mold_id, Setting(200, 60))
-  Plant { ..plant, mold_id }
+  plant.at(mold_id)
 }
 
 test "trials aren't copied until their mold's resin has been filled in" with scenarios {
@@ -136,7 +134,7 @@ test "trials aren't copied until their mold's resin has been filled in" with sce
     }
 
     expect mold_names(plant) == ["M-1", "M-2"]
-    set_resin(plant.eva, 2, "PP")
+    edit_mold(plant.eva, 2, resin: "PP")
     expect copy_as(plant.eva, 2, "M-2B", "PP") == 3
     expect copy_as(plant.eva, 2, "M-2C", "PC") fails e and e.message.contains("trials are of PP")
   })
@@ -163,11 +161,6 @@ fn open_copy(engineer: TestClient, name: Str = "M-1B") -> BrowserTab {
   tab
 }
 
-fn rename_original(plant: Plant, name: MoldName) {
-  saved = plant.eva.send(Server.molds.one(1)).details
-  _ = plant.eva.send(Server.molds.update(1, calls.Edit.of(saved, Details { ..saved, name })))
-}
-
 test "Copy is filled in from the original, and each trial says where it came from"
     with scenarios, test_tabs {
   play(() => {
@@ -185,7 +178,7 @@ test "Copy is filled in from the original, and each trial says where it came fro
       == ["From M-1's T5 · Vent blocked", "From M-1's T3", "From M-1's T2", "From M-1's T1"]
 
     // It's found by the name that it has now, and the copy's own trials come from nowhere.
-    rename_original(plant, "M-1A")
+    edit_mold(plant.eva, 1, name: "M-1A")
     add_trial(plant.eva, 2, Setting(230, 90))
     tab.reload()
     expect column(tab, 5)[..2] == ["", "From M-1A's T5 · Vent blocked"]
@@ -217,7 +210,7 @@ test "requests, approvals and runs stay with the original" with scenarios, test_
     expect tab.is_visible("Nothing is waiting or flagged.")
       and tab.is_visible("No setting is approved.")
 
-    id = (Plant { ..plant, mold_id: 2 }).ask(Setting(220, 70))
+    id = plant.at(2).ask(Setting(220, 70))
     tab.visit("/requests/{id}")
     expect tab.texts(css(".badge.large")) == ["Waiting for a shift lead"]
     expect tab.is_visible("It hasn't been run on this mold.")
@@ -255,7 +248,7 @@ test "Copy says to fill in a blank resin first, and goes through once that's don
     tab.type("Resin", "PP")
     tab.click("Add mold")
     expect tab.has_text(css("dialog"), "Fill in M-2's resin first, with Edit.")
-    set_resin(plant.eva, 2, "PP")
+    edit_mold(plant.eva, 2, resin: "PP")
     wait(1s)
     tab.click("Add mold")
     expect tab.address() == "/molds/3" and tab.is_visible("Cap · PP")
@@ -268,11 +261,11 @@ test "a copy has the trials as they stand when it's saved" with scenarios, test_
     tab = open_copy(invited("ed", :engineer).0)
     _ = withdraw_trial(plant, 3)
     add_trial(plant.eva, 1, Setting(220, 90))
-    rename_original(plant, "M-1A")
+    edit_mold(plant.eva, 1, name: "M-1A")
     expect becomes_true(10s, () => tab.is_visible("New mold, copied from M-1A"))
     tab.click("Add mold")
 
-    second = Plant { ..plant, mold_id: 2 }
+    second = plant.at(2)
     expect mold_names(plant) == ["M-1A", "M-1B"]
     expect trials_of(second).map(it => it.setting)
       == [Setting(200, 60), Setting(240, 60), Setting(220, 90)]

@@ -9,7 +9,7 @@ import ../share/setting { Setting }
 import ./earlier_data { back }
 import ./main { play_with_files }
 import ./molds
-import ./scenes/plant { Plant, add_trial, rename, set_resin, stage_of, withdraw_trial }
+import ./scenes/plant { Plant, add_trial, edit_mold, stage_of, withdraw_trial }
 
 const first_file: [u8] = embed "data_with_faults/state.0"
 const journal: [u8] = embed "data_with_faults/state.1"
@@ -51,10 +51,11 @@ test "copies and names that are already saved stay as they are" with scenarios {
 
 test "a mold whose name would now be refused can be edited, and renamed" with scenarios {
   play_on_data_with_faults(plant => {
-    expect rename(plant.eva, 6, "m\u{2011}1") fails e and e.message == "Another mold has that name."
+    expect edit_mold(plant.eva, 6, name: "m\u{2011}1") fails e
+      and e.message == "Another mold has that name."
     for id in 5..=7 {
-      set_resin(plant.eva, id, "PC")
-      rename(plant.eva, id, "M-{id}")
+      edit_mold(plant.eva, id, resin: "PC")
+      edit_mold(plant.eva, id, name: "M-{id}")
     }
 
     cards = plant.tom.send(Server.molds.list())[4..]

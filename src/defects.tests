@@ -9,8 +9,8 @@ import ./requests
 import ./runs
 import ./scenes/accounts { invited }
 import ./scenes/plant {
-  Plant, approved, choose, end_run, look_at, open_plant, plant_with_flash, stage_of, stages_of,
-  start_run, statuses,
+  approved, choose, end_run, look_at, open_plant, plant_with_flash, stage_of, stages_of, start_run,
+  statuses,
 }
 
 test "a defect flags every approval of just that setting on that mold" with scenarios {
@@ -29,8 +29,8 @@ test "a defect flags every approval of just that setting on that mold" with scen
 test "after a defect, approving that setting on that mold needs a reason" with scenarios {
   play(() => {
     plant = plant_with_flash()
-    pats = Plant { ..plant, tom: invited("pat").0 }
-    for id in [2, pats.ask(Setting(220, 70))] {
+    pat = invited("pat").0
+    for id in [2, plant.ask(Setting(220, 70), asker: pat)] {
       expect choose(plant.lee, id, :approve, "") fails e and e.message.contains("Give a reason")
       choose(plant.lee, id, :approve, "The clamp was loose")
 
@@ -39,8 +39,8 @@ test "after a defect, approving that setting on that mold needs a reason" with s
     }
 
     expect stages_of(plant, [1, 2, 5]) == [:flagged, :approved, :approved]
-    choose(plant.lee, pats.ask(Setting(221, 70)), :approve, "")
-    choose(plant.lee, Plant { ..pats, mold_id: 2 }.ask(Setting(220, 70)), :approve, "")
+    choose(plant.lee, plant.ask(Setting(221, 70), asker: pat), :approve, "")
+    choose(plant.lee, plant.at(2).ask(Setting(220, 70), asker: pat), :approve, "")
   })
 }
 

@@ -81,7 +81,7 @@ test "once an earlier approval has been given again, it depends on the outline t
 
 test "earlier declines and revocations are shown on other requests" with scenarios {
   play_on_earlier_data(plant => {
-    fresh = Plant { ..plant, mold_id: 2 }.ask(Setting(221, 60))
+    fresh = plant.at(2).ask(Setting(221, 60))
     expect [4, fresh].map(id => plant.lee.send(Server.requests.one(id)).rejections.map(it => it.id))
       == [[5], [6]]
   })

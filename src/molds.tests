@@ -5,8 +5,7 @@ import ./main { play }
 import ./requests
 import ./scenes/accounts { invited, signed_in }
 import ./scenes/plant {
-  Plant, add_mold, add_trial, add_triangle, busy_plant, edit_mold, open_plant, rename, set_resin,
-  withdraw_trial,
+  add_mold, add_trial, add_triangle, busy_plant, edit_mold, open_plant, withdraw_trial,
 }
 
 test "an engineer adds a mold, but not a second with its name" with scenarios, test_tabs {
@@ -130,7 +129,7 @@ fn refusals_of(engineer: TestClient, name: Str) -> List<Text> {
   details = Details { name, part: "Cap", resin: "PP" }
   _ = engineer.send(Server.copies.add(1, details)) catch e { said.push(e.message) }
   _ = engineer.send(Server.molds.add(details)) catch e { said.push(e.message) }
-  rename(engineer, 2, name) catch e { said.push(e.message) }
+  edit_mold(engineer, 2, name: name) catch e { said.push(e.message) }
   said
 }
 
@@ -146,7 +145,7 @@ test "a blank Braille cell or another kind of hyphen doesn't make a new name" wi
 
     expect refusals_of(admin, "\u{2800}") == thrice("Enter a name that can be seen.")
     _ = (add_mold(admin, "M1"), add_mold(admin, "M-1B"))
-    rename(admin, 1, "M\u{2011}1")
+    edit_mold(admin, 1, name: "M\u{2011}1")
     expect admin.send(Server.molds.list()).map(card => card.details.name)
       == ["M\u{2011}1", "M-2", "M1", "M-1B"]
   })
@@ -205,7 +204,7 @@ test "no mold is added, copied or renamed to look like another, but one that loo
     _ = (add_mold(admin, "cap 2-8"), add_mold(admin, disguised("cap2-8", picks)))
     _ = (add_mold(admin, disguised("cap 2 8", picks)), add_mold(admin, disguised("cap 28", picks)))
     expect refusals_of(admin, twin) == thrice("Another mold has that name.")
-    rename(admin, 1, twin)
+    edit_mold(admin, 1, name: twin)
     for name in ["cap 2-8", disguised("cap 2-8", other_picks)] {
       expect refusals_of(admin, name) == thrice("Another mold has that name.")
     }
@@ -244,8 +243,7 @@ test "trials of one resin aren't handed to another" with scenarios {
   play(() => {
     admin = signed_in("admin")
     id = add_triangle(admin)
-    expect edit_mold(admin, id, Details { name: "M-9", part: "Cap", resin: "PC" }) fails e
-      and e.message == resin_is_fixed
+    expect edit_mold(admin, id, name: "M-9", resin: "PC") fails e and e.message == resin_is_fixed
     expect admin.send(Server.molds.one(id)).details
       == Details { name: "M-1", part: "Cap", resin: "PP" }
   })
@@ -255,23 +253,24 @@ test "withdrawn trials still fix the resin, but not the name or the part" with s
   play(() => {
     plant = open_plant()
     for number in 1..=3 { _ = withdraw_trial(plant, number) }
-    expect set_resin(plant.eva, 1, each("PC", "pp", "")) fails e and e.message == resin_is_fixed
+    expect edit_mold(plant.eva, 1, resin: each("PC", "pp", "")) fails e
+      and e.message == resin_is_fixed
 
-    renamed = Details { name: "M-9", part: "Lid", resin: "PP" }
-    edit_mold(plant.eva, 1, renamed)
-    expect plant.eva.send(Server.molds.one(1)).details == renamed
+    edit_mold(plant.eva, 1, name: "M-9", part: "Lid")
+    expect plant.eva.send(Server.molds.one(1)).details
+      == Details { name: "M-9", part: "Lid", resin: "PP" }
   })
 }
 
 test "a resin can be changed until the mold's first request, even a canceled one" with scenarios {
   play(() => {
     plant = open_plant()
-    untried = Plant { ..plant, mold_id: add_mold(plant.eva, "M-2") }
+    untried = plant.at(add_mold(plant.eva, "M-2"))
     _ = plant.ask(Setting(220, 80))
-    set_resin(plant.eva, 2, "PC")
+    edit_mold(plant.eva, 2, resin: "PC")
     expect plant.eva.send(Server.molds.one(2)).details.resin == "PC"
     plant.tom.send(Server.requests.cancel(untried.ask(Setting(220, 80))))
-    expect set_resin(plant.eva, 2, "PP") fails e and e.message == resin_is_fixed
+    expect edit_mold(plant.eva, 2, resin: "PP") fails e and e.message == resin_is_fixed
   })
 }
 
@@ -280,8 +279,8 @@ test "a resin that was left blank can be filled in, once" with scenarios {
     admin = signed_in("admin")
     id = admin.send(Server.molds.add(Details { name: "M-1", part: "", resin: each("", " ") }))
     add_trial(admin, id, Setting(200, 60))
-    set_resin(admin, id, "PP")
-    expect set_resin(admin, id, each("PC", "")) fails e and e.message == resin_is_fixed
+    edit_mold(admin, id, resin: "PP")
+    expect edit_mold(admin, id, resin: each("PC", "")) fails e and e.message == resin_is_fixed
   })
 }
 

@@ -7,7 +7,7 @@ import ./main { play }
 import ./scenes/plant {
   Plant, add_trial, approved, choose, end_run, open_plant, start_run, withdraw_trial,
 }
-import ./scenes/screen { are_apart, run_column, shown_status, words_fit_their_card }
+import ./scenes/screen { are_apart, column, shown_status, words_fit_their_card }
 
 // R1 is running at (220, 95), which depends on T3.
 fn running_plant() -> Plant {
@@ -82,7 +82,8 @@ test "a screen with no run going warns too, and an ended run keeps its result"
     log.set_network(:offline)
     wait(1m)
     expect has_warning(mold) and has_warning(log)
-    expect shown_status(mold) == ["Not running"] and run_column(mold, 3) == ["Good parts"]
+    expect shown_status(mold) == ["Not running"]
+      and column(mold, 3, table: ".runs") == ["Good parts"]
   })
 }
 

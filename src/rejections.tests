@@ -6,16 +6,14 @@ import ./decisions
 import ./main { play }
 import ./requests
 import ./scenes/accounts { invited }
-import ./scenes/plant {
-  Plant, add_mold, approved, choose, look_at, open_plant, stage_of, stages_of,
-}
+import ./scenes/plant { add_mold, approved, choose, look_at, open_plant, stage_of, stages_of }
 
 test "a fresh request for a revoked setting shows why, and needs a reason"
     with scenarios, test_tabs {
   play(() => {
     (plant, setting) = (open_plant(), Setting(220, 70))
-    pats = Plant { ..plant, tom: invited("pat").0 }
-    (first, second) = (approved(plant, setting), approved(pats, setting))
+    pat = invited("pat").0
+    (first, second) = (approved(plant, setting), approved(plant, setting, asker: pat))
     choose(plant.eva, first, :revoke, "Parts crack")
     fresh = plant.ask(setting)
     expect stage_of(plant.tom, fresh) == :for_shift_lead
@@ -39,8 +37,8 @@ test "a fresh request for a revoked setting shows why, and needs a reason"
 test "a decision is refused once if the setting has been declined since" with scenarios {
   play(() => {
     (plant, setting) = (open_plant(), Setting(220, 70))
-    (first, second) = (plant.ask(setting), Plant { ..plant, tom: invited("pat").0 }.ask(setting))
-    third = approved(Plant { ..plant, tom: invited("sam").0 }, setting)
+    (first, second) = (plant.ask(setting), plant.ask(setting, asker: invited("pat").0))
+    third = approved(plant, setting, asker: invited("sam").0)
     seen = look_at(plant.lee, second)
     choose(plant.eva, first, :decline)
     expect plant.lee.send(Server.decisions.decide(seen, :approve, "Fine")) fails e
@@ -55,7 +53,7 @@ test "a screen lists the five highest-numbered others, and counts them all"
     with scenarios, test_tabs {
   play(() => {
     (plant, setting) = (open_plant(), Setting(220, 70))
-    slow = Plant { ..plant, tom: invited("pat").0 }.ask(setting)
+    slow = plant.ask(setting, asker: invited("pat").0)
     for number in 2..=7 {
       wait(1h)
       choose(plant.lee, plant.ask(setting), :decline, "No, {number}")
@@ -67,7 +65,7 @@ test "a screen lists the five highest-numbered others, and counts them all"
       choose(plant.lee, plant.ask(other), :decline)
     }
 
-    choose(plant.eva, Plant { ..plant, mold_id: add_mold(plant.eva, "M-2") }.ask(setting), :decline)
+    choose(plant.eva, plant.at(add_mold(plant.eva, "M-2")).ask(setting), :decline)
 
     // The latest to be declined is too low a number to be listed, but still stops an old screen.
     id = plant.ask(setting)

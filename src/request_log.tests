@@ -2,7 +2,7 @@ import test_tabs { BrowserTab, css }
 import server/scenarios { wait }
 import ../share/setting { Setting }
 import ./main { play }
-import ./scenes/plant { Plant, add_mold, busy_plant, open_plant }
+import ./scenes/plant { add_mold, busy_plant, open_plant }
 import ./scenes/screen { column }
 
 fn listed(tab: BrowserTab) -> Text {
@@ -46,7 +46,7 @@ test "the log is searched, filtered and sorted" with scenarios, test_tabs {
 test "the log is sorted by a mold's name, whatever its capitals" with scenarios {
   play(() => {
     plant = open_plant()
-    other = Plant { ..plant, mold_id: add_mold(plant.eva, "a-1") }
+    other = plant.at(add_mold(plant.eva, "a-1"))
     _ = (plant.ask(Setting(220, 80)), other.ask(Setting(220, 80)), plant.ask(Setting(220, 81)))
     page = plant.tom.send(Server.request_log.search(Query { sort: "mold_name" }))
     expect page.rows.map(request => request.id) == [2, 1, 3]

@@ -51,7 +51,7 @@ test "a flagged request is open, so its setting can't be asked for until it's de
 test "a setting that's open on one mold can be asked for on another" with scenarios {
   play(() => {
     (plant, setting) = (open_plant(), Setting(220, 80))
-    other = Plant { ..plant, mold_id: add_mold(plant.eva, "M-2") }
+    other = plant.at(add_mold(plant.eva, "M-2"))
     expect (plant.ask(setting), other.ask(setting)) == (1, 2)
     expect other.ask(setting) fails e and e.message == "You've already asked for that, in R2."
   })
@@ -60,7 +60,7 @@ test "a setting that's open on one mold can be asked for on another" with scenar
 test "one person can have 200 requests waiting, and can't bury the board in more" with scenarios {
   play(() => {
     plant = open_plant()
-    other = Plant { ..plant, mold_id: add_mold(plant.eva, "M-2") }
+    other = plant.at(add_mold(plant.eva, "M-2"))
 
     // A flag isn't Tom's doing, so it doesn't count against him.
     _ = approved(plant, Setting(220, 90))
@@ -224,7 +224,7 @@ test "a bad trial inside the outline is pointed out" with scenarios, test_tabs {
 test "a mold with only bad trials warns of them" with scenarios, test_tabs {
   play(() => {
     plant = open_plant()
-    untried = Plant { ..plant, mold_id: add_mold(plant.eva, "M-2") }
+    untried = plant.at(add_mold(plant.eva, "M-2"))
     add_trial(plant.eva, untried.mold_id, Setting(250, 110), :flash)
     tab = plant.eva.open_tab("/requests/{untried.ask(Setting(220, 80))}")
     expect tab.texts(css(".verdict strong")) == ["No outline", "The closest trial made bad parts"]

@@ -3,7 +3,7 @@ import server/scenarios { wait }
 import ./main { play }
 import ./runs
 import ./scenes/plant { approved, choose, end_run, open_plant, plant_with_flash, start_run }
-import ./scenes/screen { run_column }
+import ./scenes/screen { column }
 
 test "a mold's screen lists its own runs, newest first" with scenarios, test_tabs {
   play(() => {
@@ -13,12 +13,12 @@ test "a mold's screen lists its own runs, newest first" with scenarios, test_tab
     plant.eva.send(Server.runs.end(4, none, "No resin"))
     _ = start_run(plant.tom, 3)
     tab = plant.tom.open_tab("/molds/1")
-    expect run_column(tab, 1) == ["Run 5", "Run 4", "Run 2", "Run 1"]
-    expect run_column(tab, 2)[1..3] == ["221 °C, 70 MPa", "220 °C, 70 MPa"]
-    expect run_column(tab, 3) == ["Running", "No parts made", "Flash", "Good parts"]
-    expect run_column(tab, 4) == ["", "", "300", "1,000"]
-    expect run_column(tab, 5) == ["", "", "90", "10"]
-    expect [6, 7, 8].map(number => run_column(tab, number)[1])
+    expect column(tab, 1, table: ".runs") == ["Run 5", "Run 4", "Run 2", "Run 1"]
+    expect column(tab, 2, table: ".runs")[1..3] == ["221 °C, 70 MPa", "220 °C, 70 MPa"]
+    expect column(tab, 3, table: ".runs") == ["Running", "No parts made", "Flash", "Good parts"]
+    expect column(tab, 4, table: ".runs") == ["", "", "300", "1,000"]
+    expect column(tab, 5, table: ".runs") == ["", "", "90", "10"]
+    expect [6, 7, 8].map(number => column(tab, number, table: ".runs")[1])
       == ["No resin", "lee Mar 1, 2027, 9:00 AM", "eva Mar 1, 2027, 11:00 AM"]
   })
 }
@@ -30,9 +30,9 @@ test "every run of a mold can be reached" with scenarios, test_tabs {
     expect plant.tom.open_tab("/molds/1").is_visible("This mold hasn't been run.")
     for _ in 0..27 { end_run(plant.tom, start_run(plant.tom, id), :good, 1, 0) }
     tab = plant.tom.open_tab("/molds/1")
-    expect run_column(tab, 1) == List.filled_by(25, i => "Run {27 - i}")
+    expect column(tab, 1, table: ".runs") == List.filled_by(25, i => "Run {27 - i}")
     tab.click(css("[aria-label='Pages of runs'] [aria-label^='Next']"))
-    expect run_column(tab, 1) == ["Run 2", "Run 1"]
+    expect column(tab, 1, table: ".runs") == ["Run 2", "Run 1"]
   })
 }
 

@@ -4,7 +4,7 @@ import server/scenarios { becomes_true, kill, start }
 import ../share/setting { Setting }
 import ./main { play }
 import ./scenes/plant {
-  Plant, add_mold, approved, choose, end_run, open_plant, start_run, statuses, withdraw_trial,
+  add_mold, approved, choose, end_run, open_plant, start_run, statuses, withdraw_trial,
 }
 import ./scenes/screen { shown_status }
 
@@ -66,7 +66,7 @@ test "every run that has to stop heads the board, oldest first" with scenarios, 
   play(() => {
     plant = open_plant()
     for number in 2..=7 {
-      _ = approved(Plant { ..plant, mold_id: add_mold(plant.eva, "M-{number}") }, Setting(220, 70))
+      _ = approved(plant.at(add_mold(plant.eva, "M-{number}")), Setting(220, 70))
     }
 
     for id in reverse 1..=6 {

@@ -9,7 +9,7 @@ import ./runs
 import ./scenes/plant {
   add_trial, approved, choose, end_run, open_plant, stage_of, stages_of, start_run, withdraw_trial,
 }
-import ./scenes/screen { run_column, shown_status }
+import ./scenes/screen { column, shown_status }
 import ./trials { Recorded }
 
 fn record_as_trial(person: TestClient, run_id: Int) -> Recorded {
@@ -51,7 +51,7 @@ test "a run that's going, or that made no parts, can't be recorded" with scenari
     }
 
     expect record_as_trial(plant.eva, 3) fails e and e.kind is :not_found
-    expect run_column(plant.eva.open_tab("/molds/1"), 9) == ["", ""]
+    expect column(plant.eva.open_tab("/molds/1"), 9, table: ".runs") == ["", ""]
   })
 }
 
@@ -63,7 +63,7 @@ test "a run with a defect that's recorded flags its neighbors, and can stop anot
     end_run(plant.tom, start_run(plant.tom, ids[0]), :burn_marks, 10, 50)
     expect stages_of(plant, ids) == [:flagged, :approved, :approved]
     _ = start_run(plant.tom, ids[1])
-    expect run_column(plant.lee.open_tab("/molds/1"), 9) == ["", ""]
+    expect column(plant.lee.open_tab("/molds/1"), 9, table: ".runs") == ["", ""]
 
     tab = plant.eva.open_tab("/molds/1")
     tab.click("Record as trial: Run 1")
@@ -73,7 +73,8 @@ test "a run with a defect that's recorded flags its neighbors, and can stop anot
     expect stages_of(plant, ids) == [:flagged, :flagged, :approved]
     expect shown_status(tab)
       == ["Stop", "220 °C, 90 MPa", "R2 is flagged, since T4 made bad parts: At the gate"]
-    expect run_column(tab, 9) == ["", "T4"] and tab.is_visible("From Run 1 · At the gate")
+    expect column(tab, 9, table: ".runs") == ["", "T4"]
+      and tab.is_visible("From Run 1 · At the gate")
   })
 }
 
@@ -98,7 +99,8 @@ test "a run that was told to stop shows why, and needs a note to be a good trial
 
     tab.type(css("dialog textarea"), "The cracks were from wet resin")
     tab.click("Record it")
-    expect run_column(tab, 9) == ["T4"] and stage_of(plant.tom, nearby) is :for_shift_lead
+    expect column(tab, 9, table: ".runs") == ["T4"]
+      and stage_of(plant.tom, nearby) is :for_shift_lead
   })
 }
 
@@ -140,6 +142,6 @@ test "a good run whose approval stands needs no note, and nor does one with a de
     expect tab.texts(css("dialog .consequences p"))
       == ["R1 is flagged, since Run 2 ended with a defect."]
     tab.click("Record it")
-    expect run_column(tab, 9) == ["T5", "T4"]
+    expect column(tab, 9, table: ".runs") == ["T5", "T4"]
   })
 }

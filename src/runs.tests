@@ -4,14 +4,14 @@ import ../share/setting { Setting }
 import ./main { play }
 import ./molds
 import ./scenes/plant {
-  Plant, add_trial, add_triangle, approved, choose, end_run, open_plant, stages_of, start_run,
+  add_trial, add_triangle, approved, choose, end_run, open_plant, stages_of, start_run,
 }
 import ./scenes/screen { shown_status }
 
 test "a mold runs one approved setting at a time, and a run ends once" with scenarios {
   play(() => {
     plant = open_plant()
-    other = Plant { ..plant, mold_id: add_triangle(plant.eva, "M-2") }
+    other = plant.at(add_triangle(plant.eva, "M-2"))
     (first, second) = (approved(plant, Setting(220, 70)), approved(plant, Setting(225, 70)))
     expect start_run(plant.lee, plant.ask(Setting(230, 70))) fails e
       and e.message == "R3 doesn't stand approved, so it can't be run."

@@ -5,8 +5,8 @@ import ./decisions
 import ./main { play }
 import ./requests
 import ./scenes/plant {
-  Plant, add_mold, add_trial, add_triangle, approved, choose, look_at, open_plant, stage_of,
-  stages_of, start_run, statuses, withdraw_trial,
+  add_mold, add_trial, add_triangle, approved, choose, look_at, open_plant, stage_of, stages_of,
+  start_run, statuses, withdraw_trial,
 }
 import ./scenes/screen { column, drawn_outline, shown_status }
 
@@ -18,7 +18,7 @@ test "withdrawing a trial flags the approvals that needed it, and no others" wit
     revoked = approved(plant, Setting(220, 85))
     choose(plant.lee, revoked, :revoke)
     other_mold = add_triangle(plant.eva, "M-2")
-    elsewhere = approved(Plant { ..plant, mold_id: other_mold }, Setting(220, 90))
+    elsewhere = approved(plant.at(other_mold), Setting(220, 90))
 
     warned_of = plant.eva.send(Server.withdrawals.dependents(plant.mold_id, 2))
     expect warned_of.map(request => request.id) == [high, low]
@@ -303,7 +303,7 @@ test "an approval that had no good trial to go by can come to depend on one"
     with scenarios, test_tabs {
   play(() => {
     first = open_plant()
-    plant = Plant { ..first, mold_id: add_mold(first.eva, "M-2") }
+    plant = first.at(add_mold(first.eva, "M-2"))
     id = approved(plant, Setting(220, 80))
     add_trial(plant.eva, plant.mold_id, Setting(220, 81))
     add_trial(plant.eva, plant.mold_id, Setting(300, 200), :flash)

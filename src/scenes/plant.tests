@@ -10,7 +10,6 @@ import ../decisions { Situation }
 import ../molds { Details }
 import ../requests
 import ../runs
-import ../state { Label }
 import ../trials
 import ../withdrawals
 import ./accounts { invited }
@@ -23,6 +22,9 @@ pub fn open_plant() -> Plant {
   mold_id = add_triangle(eva)
   Plant { eva, lee: invited("lee", :shift_lead).0, tom: invited("tom").0, mold_id }
 }
+
+// The same people, at another mold.
+pub fn Plant.at(self, mold_id: Int) -> Plant { Plant { ..self, mold_id } }
 
 // ## Molds and trials
 
@@ -40,18 +42,22 @@ pub fn add_triangle(engineer: TestClient, name: Str = "M-1") -> Int {
   id
 }
 
-pub fn edit_mold(engineer: TestClient, id: Int, wanted: Details) {
+// Changes what's given, and leaves the rest as it's saved.
+pub fn edit_mold(
+  engineer: TestClient,
+  id: Int,
+  name: Str? = none,
+  part: Str? = none,
+  resin: Str? = none,
+) {
   saved = engineer.send(Server.molds.one(id)).details
+  wanted = Details {
+    name: name else saved.name,
+    part: part else saved.part,
+    resin: resin else saved.resin,
+  }
+
   _ = engineer.send(Server.molds.update(id, Edit.of(saved, wanted)))
-}
-
-pub fn rename(engineer: TestClient, id: Int, name: Str) {
-  saved = engineer.send(Server.molds.one(id)).details
-  _ = engineer.send(Server.molds.update(id, Edit.of(saved, Details { ..saved, name })))
-}
-
-pub fn set_resin(engineer: TestClient, id: Int, resin: Label) {
-  edit_mold(engineer, id, Details { ..engineer.send(Server.molds.one(id)).details, resin })
 }
 
 pub fn add_trial(engineer: TestClient, mold_id: Int, setting: Setting, outcome: Outcome = :good) {
@@ -66,14 +72,14 @@ pub fn withdraw_trial(plant: Plant, number: Int) -> Int {
 
 // ## Requests
 
-// Tom asks for a setting.
-pub fn Plant.ask(self, setting: Setting) -> Int {
-  @tom.send(Server.requests.ask(@mold_id, setting, "Short shots"))
+// Tom asks for a setting, unless another `asker` is given.
+pub fn Plant.ask(self, setting: Setting, asker: TestClient? = none) -> Int {
+  (asker else @tom).send(Server.requests.ask(@mold_id, setting, "Short shots"))
 }
 
-// Tom asks for a setting, and Eva approves it.
-pub fn approved(plant: Plant, setting: Setting) -> Int {
-  id = plant.ask(setting)
+// Someone asks in the same way, and Eva approves it.
+pub fn approved(plant: Plant, setting: Setting, asker: TestClient? = none) -> Int {
+  id = plant.ask(setting, asker: asker)
   choose(plant.eva, id, :approve)
   id
 }
@@ -126,11 +132,11 @@ pub fn busy_plant() -> Plant {
 // All were approved. R1 then ran twice, the second time with flash.
 pub fn plant_with_flash() -> Plant {
   plant = open_plant()
-  bos = Plant { ..plant, tom: invited("bo").0 }
-  _ = (approved(plant, Setting(220, 70)), approved(bos, Setting(220, 70)))
-  _ = approved(bos, Setting(221, 70))
-  _ = approved(Plant { ..plant, mold_id: add_triangle(plant.eva, "M-2") }, Setting(220, 70))
+  bo = invited("bo").0
+  _ = (approved(plant, Setting(220, 70)), approved(plant, Setting(220, 70), asker: bo))
+  _ = approved(plant, Setting(221, 70), asker: bo)
+  _ = approved(plant.at(add_triangle(plant.eva, "M-2")), Setting(220, 70))
   end_run(plant.tom, start_run(plant.tom, 1), :good, 1000, 10)
-  end_run(plant.tom, start_run(bos.tom, 1), :flash, 300, 90)
+  end_run(plant.tom, start_run(bo, 1), :flash, 300, 90)
   plant
 }

@@ -12,17 +12,13 @@ pub fn type_setting(tab: BrowserTab, temperature: Str, pressure: Str) {
   tab.type("Pressure (MPa)", pressure)
 }
 
-// What's in one column of the table that's showing. The first is 1.
-pub fn column(tab: BrowserTab, number: Int) -> List<Text> {
-  tab.texts(css("tbody td:nth-child({number})"))
+// What's in one column of the table that's showing, or of the one that `table` selects. The first
+// is 1.
+pub fn column(tab: BrowserTab, number: Int, table: Str = "") -> List<Text> {
+  tab.texts(css("{table} tbody td:nth-child({number})"))
 }
 
-// What's in one column of a mold's runs. The first is 1.
-pub fn run_column(tab: BrowserTab, number: Int) -> List<Text> {
-  tab.texts(css(".runs tbody td:nth-child({number})"))
-}
-
-// Its word, its setting and any cause.
+// A mold's run status: its word, its setting and any cause.
 pub fn shown_status(tab: BrowserTab, within: Str = "main") -> List<Text> {
   tab.texts(css("{within} .run-status :is(strong, .unbroken, .cause)"))
 }
