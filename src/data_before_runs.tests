@@ -5,28 +5,14 @@
 // - M-2: withdrawing T3 flagged R5.
 import test_tabs
 import server/scenarios
-import ./earlier_data { back }
-import ./main { play_with_files }
-import ./scenes/plant { Plant, stages_of, start_run, statuses }
+import ./scenes/old_store { play_on }
+import ./scenes/plant { stages_of, start_run, statuses }
 import ./scenes/screen { shown_status }
 
-const first_file: [u8] = embed "data_before_runs/state.0"
-const journal: [u8] = embed "data_before_runs/state.1"
-const end_mark: [u8] = embed "data_before_runs/state.end"
-
-fn play_on_data_before_runs(scene: fn(Plant)) {
-  files: [(Str, [u8])] = [
-    ("data/state.0", first_file),
-    ("data/state.1", journal),
-    ("data/state.end", end_mark),
-  ]
-  play_with_files(files, () => {
-    scene(Plant { eva: back("eva"), lee: back("lee"), tom: back("tom"), mold_id: 1 })
-  })
-}
+const store = embed "data_before_runs/"
 
 test "data from before runs opens with the same statuses and causes" with scenarios {
-  play_on_data_before_runs(plant => {
+  play_on(store, plant => {
     expect stages_of(plant, [1, 2, 3, 4, 5, 6])
       == [:approved, :flagged, :flagged, :revoked, :flagged, :for_shift_lead]
     expect statuses(plant.tom, 2).last() == :flagged(:bad_trial(3))
@@ -36,7 +22,7 @@ test "data from before runs opens with the same statuses and causes" with scenar
 }
 
 test "data from before runs has none, and its approval can be started" with scenarios, test_tabs {
-  play_on_data_before_runs(plant => {
+  play_on(store, plant => {
     expect shown_status(plant.tom.open_tab("/molds")) == ["Not running", "Not running"]
     expect start_run(plant.tom, 1) == 1
     expect shown_status(plant.tom.open_tab("/molds"))

@@ -6,28 +6,14 @@
 // - Molds 5 and 6 have names that look like M-1's, and mold 7's can't be seen.
 import server/scenarios
 import ../share/setting { Setting }
-import ./earlier_data { back }
-import ./main { play_with_files }
 import ./molds
-import ./scenes/plant { Plant, add_trial, edit_mold, stage_of, withdraw_trial }
+import ./scenes/old_store { play_on }
+import ./scenes/plant { add_trial, edit_mold, stage_of, withdraw_trial }
 
-const first_file: [u8] = embed "data_with_faults/state.0"
-const journal: [u8] = embed "data_with_faults/state.1"
-const end_mark: [u8] = embed "data_with_faults/state.end"
-
-fn play_on_data_with_faults(scene: fn(Plant)) {
-  files: [(Str, [u8])] = [
-    ("data/state.0", first_file),
-    ("data/state.1", journal),
-    ("data/state.end", end_mark),
-  ]
-  play_with_files(files, () => {
-    scene(Plant { eva: back("eva"), lee: back("lee"), tom: back("tom"), mold_id: 1 })
-  })
-}
+const store = embed "data_with_faults/"
 
 test "a withdrawal that's already saved flags nothing more, even at the next one" with scenarios {
-  play_on_data_with_faults(plant => {
+  play_on(store, plant => {
     expect stage_of(plant.tom, 1) is :approved
     add_trial(plant.eva, 1, Setting(230, 70))
     expect withdraw_trial(plant, 6) == 0 and stage_of(plant.tom, 1) is :approved
@@ -35,7 +21,7 @@ test "a withdrawal that's already saved flags nothing more, even at the next one
 }
 
 test "copies and names that are already saved stay as they are" with scenarios {
-  play_on_data_with_faults(plant => {
+  play_on(store, plant => {
     cards = plant.tom.send(Server.molds.list())
     expect cards.map(it => (it.details.name, it.details.resin, it.good_trials)) == [
       ("M-1", "PP", 3),
@@ -50,7 +36,7 @@ test "copies and names that are already saved stay as they are" with scenarios {
 }
 
 test "a mold whose name would now be refused can be edited, and renamed" with scenarios {
-  play_on_data_with_faults(plant => {
+  play_on(store, plant => {
     expect edit_mold(plant.eva, 6, name: "m\u{2011}1") fails e
       and e.message == "Another mold has that name."
     for id in 5..=7 {

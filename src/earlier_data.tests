@@ -6,42 +6,19 @@
 //   was declined, R7 was canceled, and R8 waits.
 // - M-3 has no trials, and Eva approved R9.
 import test_tabs { css }
-import server/scenarios { TestClient, anonymous, checkpoint, kill, start }
+import server/scenarios { kill, start }
 import ../share/request { Stage }
 import ../share/setting { Setting }
-import ./main { play_with_files }
 import ./requests
-import ./reset
-import ./scenes/accounts { mailed_code, signed_in }
+import ./scenes/old_store { play_on }
 import ./scenes/plant { Plant, add_trial, choose, stage_of, withdraw_trial }
 
-const first_file: [u8] = embed "earlier_data/state.0"
-const journal: [u8] = embed "earlier_data/state.1"
-const end_mark: [u8] = embed "earlier_data/state.end"
-
-fn play_on_earlier_data(scene: fn(Plant)) {
-  files: [(Str, [u8])] = [
-    ("data/state.0", first_file),
-    ("data/state.1", journal),
-    ("data/state.end", end_mark),
-  ]
-  play_with_files(files, () => {
-    scene(Plant { eva: back("eva"), lee: back("lee"), tom: back("tom"), mold_id: 1 })
-  })
-}
-
-// A scene can't check a password that the real server hashed, so they set theirs again.
-pub fn back(name: Str) -> TestClient {
-  since = checkpoint()
-  anonymous().send(Server.reset.send_link("{name}@example.com"))
-  anonymous().send(Server.reset.set_password(mailed_code(name, since), "a-password"))
-  signed_in(name)
-}
+const store = embed "earlier_data/"
 
 fn stages(plant: Plant) -> List<Stage> { List.filled_by(9, i => stage_of(plant.tom, i + 1)) }
 
 test "earlier data opens with every status as it was" with scenarios, test_tabs {
-  play_on_earlier_data(plant => {
+  play_on(store, plant => {
     expect stages(plant) == [
       :approved, :approved, :flagged, :approved, :revoked, :declined, :canceled, :for_shift_lead,
       :approved,
@@ -63,7 +40,7 @@ test "earlier data opens with every status as it was" with scenarios, test_tabs 
 
 test "an earlier approval outside the outline depends only on its nearest good trial"
     with scenarios {
-  play_on_earlier_data(plant => {
+  play_on(store, plant => {
     expect withdraw_trial(plant, 2) == 1 and stages(plant)[..2] == [:flagged, :approved]
     kill()
     start([])
@@ -72,7 +49,7 @@ test "an earlier approval outside the outline depends only on its nearest good t
 }
 
 test "once an earlier approval has been given again, it depends on the outline too" with scenarios {
-  play_on_earlier_data(plant => {
+  play_on(store, plant => {
     add_trial(plant.eva, plant.mold_id, Setting(219, 59), :flash)
     choose(plant.eva, 2, :approve)
     expect withdraw_trial(plant, 2) == 2 and stages(plant)[..2] == [:flagged, :flagged]
@@ -80,7 +57,7 @@ test "once an earlier approval has been given again, it depends on the outline t
 }
 
 test "earlier declines and revocations are shown on other requests" with scenarios {
-  play_on_earlier_data(plant => {
+  play_on(store, plant => {
     fresh = plant.at(2).ask(Setting(221, 60))
     expect [4, fresh].map(id => plant.lee.send(Server.requests.one(id)).rejections.map(it => it.id))
       == [[5], [6]]
