@@ -53,14 +53,32 @@ fn plant() -> State {
   db
 }
 
-// Returns the name of the rule that stops `user_id` from making this edit to `plant()`, or "".
-fn broken_rule(user_id: Str, role: Role, make_edit: fn(edit State)) -> Text {
-  before = plant()
+// Returns the name of the rule that stops `user_id` from making this edit to `before`, or "".
+fn broken_rule(
+  user_id: Str,
+  role: Role,
+  make_edit: fn(edit State),
+  before: State = plant(),
+) -> Text {
   var after = copy before, tx = saved_state.fake_tx(user_id, Moment.epoch(), role.rank())
   make_edit(edit after)
   saved_state.run_rules(before, after, edit tx)
   tx.broken_rule.map(rule => "{rule.text()}") else ""
 }
+
+// The same, for Eva's edit to a plant that a test has set up.
+fn rule_against_eva(before: State, make_edit: fn(edit State)) -> Text {
+  broken_rule("eva", :engineer, make_edit, before: before)
+}
+
+fn add_step(edit db: State, id: Int, status: Status, user_id: Str = "eva") {
+  db.requests.put(
+    id,
+    with_step(db.requests.get(id) else panic("the plant has it"), status, user_id),
+  )
+}
+
+const wrong_cause = "an approval is only flagged for the cause that's named"
 
 test "only an admin can set someone else's name" {
   expect broken_rule("ann", :technician, db => db.names.put("ann", "Ann")) == ""
@@ -91,17 +109,15 @@ test "a trial is signed, and is never edited or deleted" {
 
 test "a mold with a trial or a request keeps its resin" {
   (has_trial, has_request, resin) = (each(false, true), each(false, true), each("PP", " "))
-  var before = plant(), tx = saved_state.fake_tx("eva", Moment.epoch(), Role.engineer.rank())
+  var before = plant()
   mold = Mold { name: "M-2", part: "", resin, trials: if has_trial { line() } else { [] } }
   before.molds.insert(2, mold)
   if has_request {
     before.requests.insert(9, Request { ..before.request(canceled), mold_id: 2 })
   }
 
-  var after = copy before
-  after.molds.put(2, Mold { ..mold, resin: each("PC", "") })
-  saved_state.run_rules(before, after, edit tx)
-  is_refused = tx.broken_rule is some(rule) and "{rule.text()}".contains("keeps its resin")
+  changed = Mold { ..mold, resin: each("PC", "") }
+  is_refused = rule_against_eva(before, db => db.molds.put(2, changed)).contains("keeps its resin")
   expect is_refused == (resin == "PP" and (has_trial or has_request))
 }
 
@@ -113,12 +129,9 @@ fn copied() -> Mold {
 
 // Eva makes this edit to a plant whose only mold is M-1, which has T3 withdrawn.
 fn rule_against_copy(make_edit: fn(edit State), resin: Label = "PP") -> Text {
-  var before = State {}, tx = saved_state.fake_tx("eva", Moment.epoch(), Role.engineer.rank())
+  var before = State {}
   before.molds.insert(1, Mold { ..mold_with(line() + [withdrawn(line()[1])]), resin })
-  var after = copy before
-  make_edit(edit after)
-  saved_state.run_rules(before, after, edit tx)
-  tx.broken_rule.map(rule => "{rule.text()}") else ""
+  rule_against_eva(before, make_edit)
 }
 
 test "a copy is true to its original's trials and resin" {
@@ -177,8 +190,7 @@ test "an approval can't be copied or moved to another mold" {
 }
 
 fn rule_against_step(user_id: Str, role: Role, id: Int, status: Status) -> Text {
-  request = plant().requests.get(id) else panic("the plant has it")
-  broken_rule(user_id, role, db => db.requests.put(id, with_step(request, status, user_id)))
+  broken_rule(user_id, role, db => add_step(edit db, id, status, user_id))
 }
 
 test "a request only gains steps that are signed" {
@@ -305,14 +317,9 @@ test "an approval is flagged just when it has lost its basis" {
   expect rule_against_step("eva", :engineer, approved, :flagged(:withdrawal(0)))
     .contains("only flagged for")
 
-  flagged = with_step(
-    plant().requests.get(approved) else panic("it's there"),
-    :flagged(:withdrawal(0)),
-    "eva",
-  )
   broken = broken_rule("eva", :engineer, db => {
     db.molds.put(1, shorter)
-    db.requests.put(approved, flagged)
+    add_step(edit db, approved, :flagged(:withdrawal(0)))
   })
 
   expect broken == ""
@@ -320,12 +327,9 @@ test "an approval is flagged just when it has lost its basis" {
 
 // Eva adds a trial, and flags the approval at (220, 60) if she's given a cause.
 fn rule_against_trial(trial: Trial, cause: Cause?) -> Text {
-  request = plant().requests.get(approved) else panic("the plant has it")
   broken_rule("eva", :engineer, db => {
     db.molds.put(1, mold_with(line() + [trial]))
-    if cause is some(named) {
-      db.requests.put(approved, with_step(request, :flagged(named), "eva"))
-    }
+    if cause is some(named) { add_step(edit db, approved, :flagged(named)) }
   })
 }
 
@@ -340,25 +344,22 @@ test "a bad trial flags just the approvals that it's as near to as any good one"
 }
 
 test "a bad trial from before an approval can't flag it" {
-  var before = plant(), tx = saved_state.fake_tx("eva", Moment.epoch(), Role.engineer.rank())
+  var before = plant()
   before.molds.put(1, mold_with(line() + [tried(Setting(220, 60), :flash)]))
-  var after = copy before
-  after.requests.put(approved, with_step(before.request(approved), :flagged(:bad_trial(2)), "eva"))
-  saved_state.run_rules(before, after, edit tx)
-  expect tx.broken_rule is some(rule) and "{rule.text()}".contains("only flagged for")
+  expect rule_against_eva(before, db => add_step(edit db, approved, :flagged(:bad_trial(2))))
+    == wrong_cause
 }
 
 // The mold also has a good T3 at (220, 60) and a bad T4 above it. Eva withdraws T3, and may flag
 // the approval that's there.
 fn rule_against_exposure(bad: Setting, is_flagged: Bool) -> Text {
-  var before = plant(), tx = saved_state.fake_tx("eva", Moment.epoch(), Role.engineer.rank())
+  var before = plant()
   (good, flash) = (tried(Setting(220, 60)), tried(bad, :flash))
   before.molds.put(1, mold_with(line() + [good, flash]))
-  var after = copy before
-  after.molds.put(1, mold_with(line() + [withdrawn(good), flash]))
-  if is_flagged { add_step(edit after, approved, :flagged(:withdrawal(2))) }
-  saved_state.run_rules(before, after, edit tx)
-  tx.broken_rule.map(rule => "{rule.text()}") else ""
+  rule_against_eva(before, db => {
+    db.molds.put(1, mold_with(line() + [withdrawn(good), flash]))
+    if is_flagged { add_step(edit db, approved, :flagged(:withdrawal(2))) }
+  })
 }
 
 test "a withdrawal flags just the approvals that it exposes to a bad trial" {
@@ -376,10 +377,7 @@ test "a withdrawal flags just the approvals that it exposes to a bad trial" {
 // Eva takes a step in each of these requests, in one change.
 fn rule_against_steps(steps: [(Int, Status)]) -> Text {
   broken_rule("eva", :engineer, db => {
-    for (id, status) in steps {
-      request = db.requests.get(id) else panic("the plant has it")
-      db.requests.put(id, with_step(request, status, "eva"))
-    }
+    for (id, status) in steps { add_step(edit db, id, status) }
   })
 }
 
@@ -411,14 +409,11 @@ fn ended_by(user_id: Str, parts: Parts?) -> Run {
   Run { ..run_by("tom"), ended: Report { parts, signature: signed(user_id) } }
 }
 
-// Like `broken_rule`, for Eva's edit to a plant that has one run.
+// Eva makes this edit to a plant that has one run.
 fn rule_after_run(first: Run, make_edit: fn(edit State)) -> Text {
-  var before = plant(), tx = saved_state.fake_tx("eva", Moment.epoch(), Role.engineer.rank())
+  var before = plant()
   before.runs.insert(1, first)
-  var after = copy before
-  make_edit(edit after)
-  saved_state.run_rules(before, after, edit tx)
-  tx.broken_rule.map(rule => "{rule.text()}") else ""
+  rule_against_eva(before, make_edit)
 }
 
 fn rule_against_run(first: Run, id: Int, run: Run) -> Text {
@@ -480,12 +475,6 @@ test "a defect flags just the approvals of its own setting, and names its run" {
   // An earlier defect isn't a cause.
   expect rule_after_run(ended_by("tom", flash), db => add_step(edit db, approved, flag))
     == wrong_cause
-}
-
-const wrong_cause = "an approval is only flagged for the cause that's named"
-
-fn add_step(edit db: State, id: Int, status: Status) {
-  db.requests.put(id, with_step(db.requests.get(id) else panic("the plant has it"), status, "eva"))
 }
 
 test "a run is recorded as a trial only once, and as it ran" {
