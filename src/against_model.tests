@@ -1,5 +1,4 @@
-// Long runs of trials, requests, decisions, withdrawals and production runs, each compared with
-// model.tests.
+// Hundreds of made-up steps at a time, each taken by both the server and model.tests.
 import calls { Seen }
 import server/backend
 import server/saved_state
@@ -67,7 +66,7 @@ fn agrees(request: Request, asked: Asked) -> Bool {
   }
 }
 
-fn compare_a_run(seed: u64, steps: Int) {
+fn compare_a_day(seed: u64, steps: Int) {
   var db = State {}, model = Model {}, day = Day(seed)
   for i, tool in model.molds {
     db.molds.insert(i + 1, Mold { name: tool.name, part: "", resin: tool.resin })
@@ -81,8 +80,8 @@ fn compare_a_run(seed: u64, steps: Int) {
   }
 }
 
-test "the mutations agree with the model at every step of a long run" (seed: u64) {
-  compare_a_run(seed, 500)
+test "the mutations agree with the model at every step of a long day" (seed: u64) {
+  compare_a_day(seed, 500)
 }
 
 // ## Through the server
