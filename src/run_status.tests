@@ -1,10 +1,12 @@
 // Running, Stop and Not running, wherever they're shown.
 import test_tabs { BrowserTab, css }
-import server/scenarios { becomes_true, kill, start }
+import server/scenarios { becomes_true, kill, start, wait }
 import ../share/setting { Setting }
 import ./main { play }
+import ./runs
 import ./scenes/plant {
-  add_mold, approved, choose, end_run, open_plant, start_run, statuses, withdraw_trial,
+  add_mold, approved, choose, end_run, open_plant, plant_with_flash, start_run, statuses,
+  withdraw_trial,
 }
 import ./scenes/screen { shown_status }
 
@@ -114,5 +116,34 @@ test "a withdrawal doesn't stop a run again, or change why it has to stop"
     tab.click("Withdraw trial")
     expect tab.is_visible("Withdrew T3, which flagged no approvals.")
     expect statuses(plant.tom, second) == history and shown_status(tab) == stop
+  })
+}
+
+// The classes that color each run's result, newest first, and then the chart's ring and its pin.
+fn colors(tab: BrowserTab) -> List<Text> {
+  results =
+    List.filled_by(tab.count(css(".runs .status")), i => ".runs tr:nth-child({i + 1}) .status")
+  marks: List<Text> = [".run-mark", ".run-mark .pin"]
+  (results + marks).map(selector => tab.attribute(css(selector), "class") else "")
+}
+
+test "a run's color goes with its word, in its row and on the chart" with scenarios, test_tabs {
+  set_time_limit(2m)
+  play(() => {
+    plant = plant_with_flash()
+    plant.tom.send(Server.runs.end(start_run(plant.tom, 3), none, ""))
+    _ = start_run(plant.tom, 3)
+    tab = plant.tom.open_tab("/molds/1")
+    ended: List<Text> = ["status closed", "status danger", "status success"]
+    expect colors(tab) == ["status primary"] + ended + ["run-mark running", "pin success"]
+
+    tab.set_network(:offline)
+    wait(1m)
+    expect colors(tab) == ["status warning"] + ended + ["run-mark unconfirmed", "pin success"]
+
+    choose(plant.eva, 3, :revoke)
+    tab.set_network(:ok)
+    wait(1m)
+    expect colors(tab) == ["status danger"] + ended + ["run-mark stop", "pin danger"]
   })
 }

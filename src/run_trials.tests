@@ -67,6 +67,7 @@ test "a run with a defect that's recorded flags its neighbors, and can stop anot
 
     tab = plant.eva.open_tab("/molds/1")
     tab.click("Record as trial: Run 1")
+    expect tab.texts(css("dialog hgroup p")) == ["220 °C, 80 MPa. Burn marks."]
     tab.type(css("dialog textarea"), "At the gate")
     tab.click("Record it")
     expect tab.is_visible("Recorded T4 at 220 °C, 80 MPa, which flagged 1 approval.")
