@@ -14,22 +14,11 @@ import ./state { Mold, State, setting_key }
 // that's `flagged` or `revoked`.
 pub type Progress = running | flagged(Cause, Signature) | revoked(Signature) | ended(Report)
 
-pub fn progress_of(db: State, run: Run) -> Progress {
-  spec status = db.requests.row(run.request_id)?.status()
-  claim (result is :running) == (run.ended is none and status is some(:approved(_)))
-  claim (result is :ended(_)) == (run.ended is not none)
-  claim if result is :flagged(cause, _) { status == :flagged(cause) }
-  claim if result is :revoked(_) { status == :revoked }
-
-  if run.ended is some(report) { :ended(report) } else { signal_for(db, run) }
-}
-
 // What a run is told while it's going, or would be told now if it has ended.
-pub fn signal_for(db: State, run: Run) -> Progress {
-  spec status = db.requests.row(run.request_id)?.status()
-  claim result is not :ended(_) and (result is :running) == (status is some(:approved(_)))
-  claim if result is :flagged(cause, _) { status == :flagged(cause) }
-  claim if result is :revoked(_) { status == :revoked }
+pub type Signal = Progress where it is not :ended(_)
+
+pub fn signal_for(db: State, run: Run) -> Signal {
+  claim follows_approval(result, db, run)
 
   request = db.requests.get(run.request_id) else panic("a request is never removed")
   step = request.history.last() else panic("it was approved")
@@ -41,7 +30,17 @@ pub fn signal_for(db: State, run: Run) -> Progress {
   }
 }
 
-export query signal(_user: User, db: State, id: Int) -> Progress { signal_for(db, db.run(id)) }
+spec fn follows_approval(shown: Progress, db: State, run: Run) -> Bool {
+  status = db.requests.row(run.request_id)?.status()
+  match shown {
+    :running => status is some(:approved(_))
+    :flagged(cause, _) => status == :flagged(cause)
+    :revoked(_) => status == :revoked
+    :ended(_) => false
+  }
+}
+
+export query signal(_user: User, db: State, id: Int) -> Signal { signal_for(db, db.run(id)) }
 
 pub data RunSummary {
   key id: Int,
@@ -65,17 +64,17 @@ pub fn RunSummary.new(db: State, id: Int, mold: Mold) -> RunSummary {
     mold_name: mold.name,
     setting: run.setting,
     started: run.started,
-    progress: progress_of(db, run),
+    progress: if run.ended is some(report) { :ended(report) } else { signal_for(db, run) },
     trial: recorded_from(mold.trials, id),
   }
 }
 
 spec fn is_true_to(shown: RunSummary, db: State) -> Bool {
   run = db.runs.row(shown.id) else return false
-  stands = db.requests.row(run.request_id)?.status() is some(:approved(_))
-  (shown.setting, shown.started) == (run.setting, run.started)
-    and (shown.progress is :running) == (run.ended is none and stands)
-    and (shown.progress is :ended(_)) == (run.ended is not none)
+  (shown.setting, shown.started) == (run.setting, run.started) and match run.ended {
+    some(report) => shown.progress == :ended(report)
+    none => follows_approval(shown.progress, db, run)
+  }
 }
 
 // Whether this is the run that the mold has going, or none if it has none.

@@ -7,8 +7,7 @@ import ../../src/run_log { RunSummary }
 import ./chart { At, LabelText }
 import ./frame { Frame }
 import ./labels { Label }
-import ./run_status { light_for }
-import ./words
+import ./run_look { look_of }
 
 pub view Pin(stage: Stage) {
   match stage {
@@ -49,14 +48,16 @@ pub view RequestPin(frame: Frame, request: Summary, label: Label?) {
 }
 
 pub fn run_label(run: RunSummary) -> Label {
-  Label { setting: run.setting, text: words.progress(run.progress), kind: :run }
+  Label { setting: run.setting, text: look_of(run.progress).word(), kind: :run }
 }
 
 // A ring around the setting that's on the machine.
 pub view RunMark(frame: Frame, run: RunSummary, label: Label?) {
-  <At frame={frame} setting={run.setting} class="run-mark {light_for(run.progress).name}">
+  :going(light) = look_of(run.progress) else return
+
+  <At frame={frame} setting={run.setting} class="run-mark {light.name}">
     <circle r="17"/>
-    <Pin stage={if run.progress is :running { :approved } else { :flagged }}/>
+    <Pin stage={light.pin}/>
     if label is some(placed) { <LabelText label={placed}/> }
   </At>
 }

@@ -3,9 +3,9 @@ import widgets/dialog
 import ../../share/run { run_name }
 import ../../src/run_log { RunSummary }
 import ../../src/trials
+import ./run_look { look_of }
 import ./run_status { why_stop }
 import ./setting_forms { announce }
-import ./words
 
 pub view RecordRunDialog(run: RunSummary, on.close) {
   live question = "Record {run_name(run.id)} as a trial?"
@@ -21,7 +21,7 @@ pub view RecordRunDialog(run: RunSummary, on.close) {
     >
       <hgroup>
         <h2>{@question}</h2>
-        <p>"{run.setting.text()}. {words.progress(run.progress)}."</p>
+        <p>"{run.setting.text()}. {look_of(run.progress).word()}."</p>
       </hgroup>
       if @signal is some(signal) and why_stop(run.request_id, signal) is some(cause) {
         <div class="consequences">

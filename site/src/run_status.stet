@@ -4,32 +4,16 @@ import locale
 import ../../share/request { request_name }
 import ../../share/run { run_name }
 import ../../src/run_log { Progress, RunSummary }
-import ./contact_warning
+import ./run_look { look_of }
 import ./words
-
-// How a run that's going looks.
-pub type Light = running | unconfirmed | stop
-
-pub fn light_for(progress: Progress) -> Light {
-  if progress is not :running { return :stop }
-  if contact_warning.is_out_of_touch { :unconfirmed } else { :running }
-}
 
 // `going` is the run that the mold has going. `children` are links and buttons.
 pub view RunStatus(going: RunSummary?, children: view()) {
-  if going is some(run) {
-    light = light_for(run.progress)
+  if going is some(run) and look_of(run.progress) is :going(light) {
     <div class="run-status {light.name}">
       <div>
         <p class="headline">
-          <strong>
-            match light {
-              :running => <Icon name={icons.circle_play}/>
-              :unconfirmed => <Icon name={icons.wifi_off}/>
-              :stop => <Icon name={icons.octagon_alert}/>
-            }
-            {words.progress(run.progress)}
-          </strong>
+          <strong><Icon name={light.icon}/>{light.word}</strong>
           <span class="unbroken">{run.setting.text()}</span>
         </p>
         if why_stop(run.request_id, run.progress) is some(cause) { <p class="cause">{cause}</p> }
@@ -60,17 +44,7 @@ pub fn why_stop(request_id: Int, progress: Progress) -> Text? {
 
 // How a run is going or how it ended, for a row of a list.
 pub view RunResult(progress: Progress) {
-  <span class="status {tone_of(progress)}">{words.progress(progress)}</span>
-}
+  live look = look_of(progress)
 
-fn tone_of(progress: Progress) -> Literal {
-  match progress {
-    :running => if light_for(progress) is :running { "primary" } else { "warning" }
-    :flagged(_, _) | :revoked(_) => "danger"
-    :ended(report) => match report.parts?.outcome {
-      none => "closed"
-      some(:good) => "success"
-      some(_) => "danger"
-    }
-  }
+  <span class="status {@look.tone()}">{@look.word()}</span>
 }

@@ -5,8 +5,6 @@ import ../../share/setting { Setting }
 import ../../share/trial { trial_name }
 import ../../src/molds { Details }
 import ../../src/roles { Role }
-import ../../src/run_log { Progress }
-import ./contact_warning
 
 pub table role(of: Role) -> Str {
   :technician => "Technician"
@@ -36,15 +34,6 @@ pub fn cause(of: Cause) -> Text {
 }
 
 pub const no_parts = "No parts made"
-
-// Take a run's word from here, since a screen that's out of touch mustn't say Running.
-pub fn progress(of: Progress) -> Text {
-  match of {
-    :running => if contact_warning.is_out_of_touch { "Not confirmed" } else { "Running" }
-    :flagged(_, _) | :revoked(_) => "Stop"
-    :ended(report) => if report.parts is some(parts) { parts.outcome.label } else { no_parts }
-  }
-}
 
 pub fn counts(good: Int, scrapped: Int) -> Text {
   "{good.with_commas()} good, {scrapped.with_commas()} scrapped"
