@@ -7,7 +7,8 @@ import ../share/request { Request }
 import ./copies
 import ./decisions
 import ./main { play }
-import ./model { Act, Asked, Day, Model, Person }
+import ./model { Act, Asked, Model, Person }
+import ./model_days { Day }
 import ./molds { Details }
 import ./requests
 import ./runs

@@ -7,7 +7,8 @@ import ../share/setting { Setting }
 import ./copies
 import ./decisions
 import ./main { play }
-import ./model { Act, Day, Model, Person }
+import ./model { Act, Model, Person }
+import ./model_days { Day }
 import ./molds { Details }
 import ./requests
 import ./runs
